@@ -1,0 +1,19 @@
+// The things that a model railroad is made of, as plain values.
+import unicode
+
+// People read these aloud and put them in paths, as in "ATSF 1234" or "Barrow-Mill".
+pub type Name = Text
+  where is_name(it), "must be 1 to 40 characters, with no slash and no space at either end"
+
+fn is_name(text: Str) -> Bool {
+  1 <= text.char_count() <= 40
+    and unicode.trim(text) == text
+    and text is not "." | ".."
+    and not text.chars.any(c => c == '/' or c.is_unsafe_to_print())
+}
+
+pub type Ends = List<Name> where 1 <= it.size <= 16, "must list 1 to 16 ends"
+
+// A piece of running track, which is what a warrant covers. Its `ends` are the names of the points
+// where it stops. Most have two, and a junction or a crossing has more.
+pub data Stretch { ends: Ends }
