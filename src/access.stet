@@ -1,10 +1,24 @@
 // Who may do what. Any member may read everything, and each role may do all that those below it
 // may.
+import json { Json }
 import server/saved_state { Tx }
 import server/verbs
 
-// These are saved with each member, so they can't be renumbered.
+// A member's rank is saved with their account, so these can't be renumbered.
+pub const dispatcher_rank = 1
 pub const superintendent_rank = 2
+
+pub table Role   | rank: Int {
+  crew           | 0
+  dispatcher     | dispatcher_rank
+  superintendent | superintendent_rank
+}
+
+pub Role is Json
+
+pub fn Role.of_rank(rank: Int) -> Role {
+  Role.all.first_where(role => role.rank == rank) else panic("only a Role's rank is ever saved")
+}
 
 // A handler that takes this as its caller refuses lower roles with 403.
 pub type Superintendent = verbs.HasRole<Text, superintendent_rank>

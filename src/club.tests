@@ -1,4 +1,5 @@
 // Helpers for the scenes, which run the real server on a simulated network, disk and clock.
+import json
 import server/scenarios { Reply, TestClient, anonymous, as_user }
 import ./main
 
@@ -8,7 +9,7 @@ pub fn with_server(scene: fn()) {
   scenarios.run(main.main, settings: settings, scene)
 }
 
-pub fn log_in(name: Str) -> TestClient {
+pub fn signed_in(name: Str) -> TestClient {
   as_user(name)
     .with_login(anonymous().post("/login", "name={name}&password={name}+password", :form))
 }
@@ -20,4 +21,11 @@ pub fn outcome(reply: Reply) -> Text {
   } else {
     "{reply.status()} {reply.text_at("error")}"
   }
+}
+
+// Has Sue add a member, and signs them in.
+pub fn enroll(sue: TestClient, name: Str, role: Str) -> TestClient {
+  form = json.object().put("name", name).put("password", "{name} password").put("role", role)
+  expect sue.post("/members", form.finish()).status() == 201
+  signed_in(name)
 }

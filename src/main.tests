@@ -2,9 +2,9 @@
 import server/access_test { Customer }
 import server/request_search
 import server/scenarios
-import ./club { log_in, with_server }
+import ./club { signed_in, with_server }
 
-fn set_up_club(_name: Str) -> Customer { Customer { people: [log_in("sue")] } }
+fn set_up_club(_name: Str) -> Customer { Customer { people: [signed_in("sue")] } }
 
 // This sends thousands of generated requests, and fails if one breaks a rule in state.stet, causes
 // a panic or gets a 500.

@@ -1,11 +1,11 @@
 import server/scenarios { anonymous }
-import ./club { log_in, outcome, with_server }
+import ./club { signed_in, outcome, with_server }
 
 test "the superintendent lays a stretch, and a stranger can't" with scenarios {
   with_server(() => {
     body = `{"ends":["A","B"]}`
     expect anonymous().put("/stretches/ashby", body).status() == 401
-    sue = log_in("sue")
+    sue = signed_in("sue")
     expect sue.put("/stretches/ashby", body).body == `{"name":"ashby","ends":["A","B"]}`
     expect sue.put("/stretches/ashby", `{"ends":[]}`).status() == 400
     expect outcome(sue.post("/logout", "")) == "204"
