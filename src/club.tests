@@ -29,3 +29,30 @@ pub fn enroll(sue: TestClient, name: Str, role: Str) -> TestClient {
   expect sue.post("/members", form.finish()).status() == 201
   signed_in(name)
 }
+
+// A superintendent, a dispatcher and two crew members.
+pub data Club { sue: TestClient, dee: TestClient, cal: TestClient, cy: TestClient }
+
+// Signs those in, and lays this track:
+//
+//     A --ashby-- B --barrow-- C --cove-- D
+//       yard 200    mill 100     dock 50
+pub fn open_club() -> Club {
+  sue = signed_in("sue")
+  layout = [
+    ("stretches", "ashby", `{"ends":["A","B"]}`),
+    ("stretches", "barrow", `{"ends":["B","C"]}`),
+    ("stretches", "cove", `{"ends":["C","D"]}`),
+    ("sidings", "yard", `{"stretch":"ashby","length":200,"kind":"yard"}`),
+    ("sidings", "mill", `{"stretch":"barrow","length":100}`),
+    ("sidings", "dock", `{"stretch":"cove","length":50}`),
+  ]
+  for (kind, name, body) in layout { expect sue.put("/{kind}/{name}", body).status() == 200 }
+
+  Club {
+    sue,
+    dee: enroll(sue, "dee", "dispatcher"),
+    cal: enroll(sue, "cal", "crew"),
+    cy: enroll(sue, "cy", "crew"),
+  }
+}

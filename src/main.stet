@@ -15,12 +15,14 @@ import server/members
 import server/saved_state
 import ./access
 import ./accounts
+import ./sidings
 import ./state { database }
 import ./stretches
 
 fn add_routes(edit router: http.Router<Text>) {
   accounts.add_routes(edit router)
   stretches.add_routes(edit router)
+  sidings.add_routes(edit router)
   router.health("/healthz", () => true)
 }
 

@@ -1,4 +1,5 @@
 // The things that a model railroad is made of, as plain values.
+import json { Json }
 import unicode
 
 // People read these aloud and put them in paths, as in "ATSF 1234" or "Barrow-Mill".
@@ -17,3 +18,16 @@ pub type Ends = List<Name> where 1 <= it.size <= 16, "must list 1 to 16 ends"
 // A piece of running track, which is what a warrant covers. Its `ends` are the names of the points
 // where it stops. Most have two, and a junction or a crossing has more.
 pub data Stretch { ends: Ends }
+
+// In whatever unit the club measures in, such as scale feet.
+pub type Length = Int where 1 <= it <= 1_000_000
+
+// Cars that can't reach their destination yet wait on a yard's sidings.
+pub type SidingKind = industry | yard
+pub SidingKind is Json
+
+// A side track, which is worked from one stretch. `occupied` is its cars' combined length.
+pub data Siding { stretch: Text, kind: SidingKind, length: Length, occupied: Int = 0 }
+  where occupied <= length
+
+pub fn Siding.room(self) -> Int { @length - @occupied }

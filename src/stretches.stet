@@ -1,13 +1,17 @@
 // The stretches of track that trains run on.
 import error
 import json { Json }
-import server/http { Request, Response }
+import server/http { Request, Response, SignedIn }
 import server/verbs { Verbs }
 import ./access { Superintendent }
 import ./railroad { Ends, Name, Stretch }
 import ./state { database, State }
 
-pub fn add_routes(edit router: http.Router<Text>) { router.write("PUT /stretches/:stretch", put) }
+pub fn add_routes(edit router: http.Router<Text>) {
+  router.read("GET /stretches", list)
+  router.write("PUT /stretches/:stretch", put)
+  router.write("DELETE /stretches/:stretch", delete)
+}
 
 const max_stretches = 1_000
 
@@ -20,12 +24,45 @@ pub fn save(edit state: State, name: Name, ends: Ends) {
   state.stretches.put(name, Stretch { ends })
 }
 
-data StretchView is Json { name: Text, ends: List<Text> }
+pub fn remove(edit state: State, name: Str) {
+  _ = state.stretch(name)
+  if state.sidings.count_by(it => it.stretch, name) > 0 {
+    fail error.conflict("A siding is worked from that stretch.", code: "in_use")
+  }
+
+  state.stretches.remove(name)
+}
+
+data StretchView is Json { name: Text, ends: List<Text>, sidings: List<Text> }
+
+fn view(state: State, name: Str) -> StretchView {
+  StretchView {
+    name,
+    ends: state.stretch(name).ends,
+    sidings: state.sidings.all_with_key(it => it.stretch, name).keys(),
+  }
+}
+
+data StretchList is Json { stretches: List<StretchView> }
+
+fn list(_: SignedIn<Text>, request: Request) -> StretchList {
+  database.read(request, state => {
+    StretchList { stretches: state.stretches.all().keys().map(name => view(state, name)) }
+  })
+}
+
 data StretchForm is Json { ends: Ends }
 
 fn put(by: Superintendent, request: Request, stretch: Name, form: StretchForm) -> Response {
   database.write(request, by.caller, (state, _) => {
     save(edit state, stretch, form.ends)
-    http.json_of(200, StretchView { name: stretch, ends: form.ends })
+    http.json_of(200, view(state, stretch))
+  })
+}
+
+fn delete(by: Superintendent, request: Request, stretch: Str) -> Response {
+  database.write(request, by.caller, (state, _) => {
+    remove(edit state, stretch)
+    http.empty(204)
   })
 }

@@ -1,12 +1,13 @@
 import server/scenarios { anonymous }
-import ./club { signed_in, outcome, with_server }
+import ./club { open_club, outcome, signed_in, with_server }
 
 test "the superintendent lays a stretch, and a stranger can't" with scenarios {
   with_server(() => {
     body = `{"ends":["A","B"]}`
     expect anonymous().put("/stretches/ashby", body).status() == 401
     sue = signed_in("sue")
-    expect sue.put("/stretches/ashby", body).body == `{"name":"ashby","ends":["A","B"]}`
+    expect sue.put("/stretches/ashby", body).body
+      == `{"name":"ashby","ends":["A","B"],"sidings":[]}`
     expect sue.put("/stretches/ashby", `{"ends":[]}`).status() == 400
     expect outcome(sue.post("/logout", "")) == "204"
     expect sue.put("/stretches/ashby", body).status() == 401
@@ -18,4 +19,15 @@ test "a full layout takes no new stretch, but can still be changed" {
   for i in 0..1_000 { save(edit state, "s{i}", ["A"]) }
   expect save(edit state, "more", ["A"]) fails error.Error { status: 409, .. }
   save(edit state, "s0", ["B"])
+}
+
+test "a stretch can be taken up once it has no sidings" with scenarios {
+  with_server(() => {
+    sue = open_club().sue
+    expect sue.get("/stretches").json_at("stretches.2.sidings") == `["dock"]`
+    expect outcome(sue.delete("/stretches/cove")) == "409 in_use"
+    expect outcome(sue.delete("/sidings/dock")) == "204"
+    expect outcome(sue.delete("/stretches/cove")) == "204"
+    expect outcome(sue.delete("/stretches/cove")) == "404 no_such_stretch"
+  })
 }

@@ -1,0 +1,26 @@
+import server/scenarios
+import ./club { Club, open_club, outcome, with_server }
+import ./stretches
+
+test "the superintendent keeps the sidings, and anyone can see them" with scenarios {
+  with_server(() => {
+    Club { sue, dee, cal, .. } = open_club()
+    longer = `{"stretch":"barrow","length":120}`
+    expect dee.put("/sidings/mill", longer).status() == 403
+    expect outcome(sue.put("/sidings/mill", longer)) == "200"
+    expect cal.get("/sidings/mill").body
+      == `{"name":"mill","stretch":"barrow","kind":"industry","length":120,"room":120}`
+    expect outcome(sue.put("/sidings/spur", `{"stretch":"nowhere","length":9}`))
+      == "404 no_such_stretch"
+    expect sue.put("/sidings/spur", `{"stretch":"cove","length":0}`).status() == 400
+    expect cal.get("/sidings").int_at("sidings.size") == 3
+  })
+}
+
+test "a full layout takes no new siding, but can still be changed" {
+  var state = State {}
+  stretches.save(edit state, "ashby", ["A"])
+  for i in 0..1_000 { save(edit state, "s{i}", "ashby", :yard, 10) }
+  expect save(edit state, "more", "ashby", :yard, 10) fails error.Error { status: 409, .. }
+  save(edit state, "s0", "ashby", :yard, 20)
+}
