@@ -20,7 +20,9 @@ pub fn Role.of_rank(rank: Int) -> Role {
   Role.all.first_where(role => role.rank == rank) else panic("only a Role's rank is ever saved")
 }
 
-// A handler that takes this as its caller refuses lower roles with 403.
+// A handler that takes one of these as its caller refuses lower roles with 403.
+pub type Dispatcher = verbs.HasRole<Text, dispatcher_rank>
 pub type Superintendent = verbs.HasRole<Text, superintendent_rank>
 
+pub fn is_dispatcher(tx: Tx) -> Bool { tx.role >= dispatcher_rank }
 pub fn is_superintendent(tx: Tx) -> Bool { tx.role >= superintendent_rank }

@@ -92,9 +92,13 @@ fn reset_password(by: Staff<Text>, request: Request, member: Str, form: Password
 }
 
 fn remove(by: Staff<Text>, request: Request, member: Str) -> Response {
-  database.write(request, by, (_, tx) => {
+  database.write(request, by, (state, tx) => {
     id = error.found(find(tx, member)).id
     members.remove_account(edit tx, id, members.as_staff(by), database)
+    for name in state.trains.all().keys() {
+      _ = state.trains.update(name, train => train.crew.retain(other => other.id != id))
+    }
+
     http.empty(204)
   })
 }

@@ -56,3 +56,9 @@ pub fn open_club() -> Club {
     cy: enroll(sue, "cy", "crew"),
   }
 }
+
+// Cal's train stands on ashby, and is to stop at barrow and cove.
+pub fn make_up_local(dee: TestClient) {
+  local = `{"name":"local","at":"ashby","route":["barrow","cove"],"crew":["cal"]}`
+  expect dee.post("/trains", local).status() == 201
+}

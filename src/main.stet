@@ -3,6 +3,8 @@
 // feature.
 //
 // What must never happen, and what stops it:
+// - Two trains share a stretch. The warrants table has one holder for each, and `State.rules`
+//   keeps each train on a stretch that it holds.
 // - Someone acts beyond their role. Each handler names its caller, and `State.rules` checks again.
 
 import cores
@@ -18,11 +20,13 @@ import ./accounts
 import ./sidings
 import ./state { database }
 import ./stretches
+import ./trains
 
 fn add_routes(edit router: http.Router<Text>) {
   accounts.add_routes(edit router)
   stretches.add_routes(edit router)
   sidings.add_routes(edit router)
+  trains.add_routes(edit router)
   router.health("/healthz", () => true)
 }
 

@@ -31,3 +31,11 @@ pub data Siding { stretch: Text, kind: SidingKind, length: Length, occupied: Int
   where occupied <= length
 
 pub fn Siding.room(self) -> Int { @length - @occupied }
+
+// The stretches that a train has still to stop at, in order. It may pass through others on the way.
+pub type Route = List<Name> where it.size <= 200, "must list at most 200 stops"
+
+pub data CrewMember { id: Text, name: Text }
+
+// `at` is the stretch that it stands on.
+pub data Train { at: Text, route: Route, crew: List<CrewMember> }

@@ -3,7 +3,7 @@ import error
 import server/saved_state { Tx }
 import server/store
 import ./access
-import ./railroad { Siding, Stretch }
+import ./railroad { Siding, Stretch, Train }
 
 pub data SidingIndexes { stretch: store.Index<Text> }
 
@@ -11,10 +11,20 @@ pub SidingIndexes is store.Indexes<Text, Siding> {
   fn add_keys(edit self, _name: Text, siding: Siding) { @stretch.add(siding.stretch) }
 }
 
+pub data WarrantIndexes { train: store.Index<Text> }
+
+pub WarrantIndexes is store.Indexes<Text, Text> {
+  fn add_keys(edit self, _stretch: Text, train: Text) { @train.add(train) }
+}
+
 // Each table's key is its row's name. Every member may see all of it.
 pub type State {
   pub stretches: store.Table<Text, Stretch> = store.Table(),
   pub sidings: store.Table<Text, Siding, store.InMemory, SidingIndexes> = store.Table(),
+  pub trains: store.Table<Text, Train> = store.Table(),
+
+  // The train that holds each stretch. A stretch is a key, so it can't have two.
+  pub warrants: store.Table<Text, Text, store.InMemory, WarrantIndexes> = store.Table(),
 }
 
 pub State is store.Tables
@@ -29,18 +39,58 @@ pub fn State.siding(self, name: Str) -> Siding {
   @sidings.get(name) else fail error.new(404, "There's no such siding.", code: "no_such_siding")
 }
 
+pub fn State.train(self, name: Str) -> Train {
+  @trains.get(name) else fail error.new(404, "There's no such train.", code: "no_such_train")
+}
+
+pub fn State.warrants_of(self, train: Str) -> List<Text> {
+  claim every stretch: Text { result.has(stretch) == (@warrants.row(stretch) == train) }
+
+  @warrants.all_with_key(it => it.train, train).keys()
+}
+
 pub State is saved_state.Stored {
   keeps_members = true
 
   // This runs after every change, whichever route made it. If a rule is broken, nothing is saved.
   fn rules(before: State, after: State, edit tx: Tx) {
-    State { stretches: _, sidings: _ } = after  // A new table won't compile until it's listed here.
+    // A new table won't compile until it's listed here.
+    State { stretches: _, sidings: _, trains: _, warrants: _ } = after
 
+    // Each handler has already refused the wrong role. These are for the day that one forgets.
     tx.guard_rule(
       "only the superintendent changes the layout",
       access.is_superintendent(tx) or after.has_layout_of(before),
     )
+    tx.guard_rule(
+      "only a dispatcher makes up trains and grants warrants",
+      access.is_dispatcher(tx) or after.has_orders_of(before),
+    )
+
+    kept_unshared =
+      tx.keeps_rule("a warrant isn't given to a second train", after.shares_no_warrant(before))
+    proved require kept_unshared
+
+    kept_covered =
+      tx.keeps_rule("a train holds the stretch that it stands on", after.covers_trains(before))
+    proved require kept_covered
   }
+}
+
+// Each of these compares the State after a change with the one `before` it.
+
+fn State.shares_no_warrant(self, before: State) -> Bool {
+  @warrants.all_changes(before.warrants, (_, was, now) => was is none or now is none or was == now)
+}
+
+// This can be broken by placing a train, or by taking a warrant from under one.
+fn State.covers_trains(self, before: State) -> Bool {
+  @trains.all_changes(before.trains, (name, was, now) => {
+    if now is some(train) and was?.at != train.at { @warrants.get(train.at) == name } else { true }
+  })
+    and @warrants.all_changes(before.warrants, (stretch, was, now) => {
+      if was is some(holder) and now != was { @trains.get(holder)?.at != stretch } else { true }
+    })
 }
 
 fn State.has_layout_of(self, before: State) -> Bool {
@@ -48,4 +98,9 @@ fn State.has_layout_of(self, before: State) -> Bool {
     and @sidings.all_changes(before.sidings, (_, was, now) => {
       was?.stretch == now?.stretch and was?.kind == now?.kind and was?.length == now?.length
     })
+}
+
+fn State.has_orders_of(self, before: State) -> Bool {
+  @trains.all_changes(before.trains, (_, was, now) => was?.crew == now?.crew)
+    and @warrants.all_new_values(before.warrants, train => train, _ => false)
 }

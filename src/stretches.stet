@@ -30,16 +30,22 @@ pub fn remove(edit state: State, name: Str) {
     fail error.conflict("A siding is worked from that stretch.", code: "in_use")
   }
 
+  if state.warrants.has(name)
+      or state.trains.all().values().any(train => train.route.any(stop => stop == name)) {
+    fail error.conflict("A train holds that stretch, or is to stop there.", code: "in_use")
+  }
+
   state.stretches.remove(name)
 }
 
-data StretchView is Json { name: Text, ends: List<Text>, sidings: List<Text> }
+data StretchView is Json { name: Text, ends: List<Text>, sidings: List<Text>, held_by: Text? }
 
 fn view(state: State, name: Str) -> StretchView {
   StretchView {
     name,
     ends: state.stretch(name).ends,
     sidings: state.sidings.all_with_key(it => it.stretch, name).keys(),
+    held_by: state.warrants.get(name),
   }
 }
 

@@ -1,0 +1,144 @@
+// Making up trains, giving them orders, and ending them.
+import error
+import json { Json }
+import server/http { Created, Reply, Request, Response, SignedIn }
+import server/saved_state { Tx }
+import server/verbs { Verbs }
+import ./access { Dispatcher }
+import ./accounts
+import ./railroad { CrewMember, Name, Route, Train }
+import ./state { database, State }
+
+pub fn add_routes(edit router: http.Router<Text>) {
+  router.read("GET /trains", list)
+  router.read("GET /trains/:train", show)
+  router.write("POST /trains", post)
+  router.write("PATCH /trains/:train", patch)
+  router.write("DELETE /trains/:train", delete)
+}
+
+const max_trains = 200
+
+// Puts a new train on the track. That takes the warrant for the stretch that it stands on.
+pub fn make_up(edit state: State, name: Name, take train: Train) {
+  _ = state.stretch(train.at)
+  check_route(state, train.route)
+  if state.trains.has(name) { fail error.conflict("A train has that name.", code: "taken") }
+  if state.warrants.has(train.at) {
+    fail error.conflict("Another train holds that stretch.", code: "stretch_held")
+  }
+
+  if state.trains.size() >= max_trains {
+    fail error.conflict("A layout can have {max_trains} trains.", code: "too_many")
+  }
+
+  state.warrants.insert(train.at, name)
+  state.trains.insert(name, train)
+}
+
+pub fn set_route(edit state: State, name: Str, route: Route) {
+  train = state.train(name)
+  check_route(state, route)
+  state.trains.put(name, Train { ..train, route })
+}
+
+fn check_route(state: State, route: Route) {
+  for stop in route { _ = state.stretch(stop) }
+}
+
+// Takes a train off the track, and frees its warrants.
+pub fn end(edit state: State, name: Str) {
+  claim if succeeds {
+    every stretch: Text {
+      held = (old state).warrants.row(stretch)
+      state.warrants.row(stretch) == if held == name { none } else { held }
+    }
+  }
+
+  _ = state.train(name)
+  state.trains.remove(name)
+  freed = state.warrants_of(name)
+  for done, next in freed {
+    invariant every stretch: Text {
+      held = (old state).warrants.row(stretch)
+      state.warrants.row(stretch) == if freed[..done].has(stretch) { none } else { held }
+    }
+
+    state.warrants.remove(next)
+  }
+}
+
+type CrewNames = List<Text> where it.size <= 20, "must list at most 20 members"
+
+fn crew_named(tx: Tx, names: CrewNames) -> List<CrewMember> {
+  var crew = List<CrewMember>()
+  for name in names {
+    member = accounts.find(tx, name)
+      else fail error.new(404, "There's no such member.", code: "no_such_member")
+    crew.push_unique(CrewMember { id: member.id, name: member.name })
+  }
+
+  crew
+}
+
+pub data TrainView is Json {
+  name: Text,
+  at: Text,
+  route: List<Text>,
+  crew: List<Text>,
+  warrants: List<Text>,
+}
+
+pub fn view(state: State, name: Str) -> TrainView {
+  train = state.train(name)
+  TrainView {
+    name,
+    at: train.at,
+    route: train.route,
+    crew: train.crew.map(member => member.name),
+    warrants: state.warrants_of(name),
+  }
+}
+
+data TrainList is Json { trains: List<TrainView> }
+
+fn list(_: SignedIn<Text>, request: Request) -> TrainList {
+  database.read(request, state => {
+    TrainList { trains: state.trains.all().keys().map(name => view(state, name)) }
+  })
+}
+
+fn show(_: SignedIn<Text>, request: Request, train: Str) -> TrainView {
+  database.read(request, state => view(state, train))
+}
+
+data TrainForm is Json { name: Name, at: Name, route: Route = [], crew: CrewNames = [] }
+
+fn post(by: Dispatcher, request: Request, form: TrainForm) -> Response {
+  database.write(request, by.caller, (state, tx) => {
+    train = Train { at: form.at, route: form.route, crew: crew_named(tx, form.crew) }
+    make_up(edit state, form.name, train)
+    Created(view(state, form.name)).respond()
+  })
+}
+
+data Orders { route: Route? = none, crew: CrewNames? = none }
+Orders is Json { null_is_none = false }
+
+fn patch(by: Dispatcher, request: Request, train: Str, orders: Orders) -> Response {
+  database.write(request, by.caller, (state, tx) => {
+    if orders.route is some(route) { set_route(edit state, train, route) }
+    if orders.crew is some(names) {
+      state.trains.put(train, Train { ..state.train(train), crew: crew_named(tx, names) })
+    }
+
+    http.json_of(200, view(state, train))
+  })
+}
+
+fn delete(by: Dispatcher, request: Request, train: Str) -> Response {
+  database.write(request, by.caller, (state, _) => {
+    end(edit state, train)
+    http.empty(204)
+  })
+}
