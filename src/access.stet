@@ -1,8 +1,10 @@
 // Who may do what. Any member may read everything, and each role may do all that those below it
 // may.
+import error
 import json { Json }
 import server/saved_state { Tx }
 import server/verbs
+import ./railroad { Train }
 
 // A member's rank is saved with their account, so these can't be renumbered.
 pub const dispatcher_rank = 1
@@ -26,3 +28,14 @@ pub type Superintendent = verbs.HasRole<Text, superintendent_rank>
 
 pub fn is_dispatcher(tx: Tx) -> Bool { tx.role >= dispatcher_rank }
 pub fn is_superintendent(tx: Tx) -> Bool { tx.role >= superintendent_rank }
+
+// A dispatcher may report for any train, as when its crew calls in by radio.
+pub fn may_report_for(tx: Tx, train: Train) -> Bool {
+  is_dispatcher(tx) or train.crew.any(member => member.id == tx.user_id)
+}
+
+pub fn check_crew(tx: Tx, train: Train) {
+  if not may_report_for(tx, train) {
+    fail error.forbidden("You aren't on that train's crew.", code: "not_your_train")
+  }
+}

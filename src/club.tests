@@ -62,3 +62,12 @@ pub fn make_up_local(dee: TestClient) {
   local = `{"name":"local","at":"ashby","route":["barrow","cove"],"crew":["cal"]}`
   expect dee.post("/trains", local).status() == 201
 }
+
+pub fn warrant(by: TestClient, train: Str, stretches: List<Text>) -> Reply {
+  by.post("/trains/{train}/warrants", json.object().put("stretches", stretches).finish())
+}
+
+// Reports a move of the local.
+pub fn move_to(by: TestClient, stretch: Str) -> Reply {
+  by.post("/trains/local/moves", json.object().put("to", stretch).finish())
+}

@@ -5,6 +5,7 @@
 // What must never happen, and what stops it:
 // - Two trains share a stretch. The warrants table has one holder for each, and `State.rules`
 //   keeps each train on a stretch that it holds.
+// - A train moves without a warrant. `State.rules` refuses that, whichever route tries.
 // - Someone acts beyond their role. Each handler names its caller, and `State.rules` checks again.
 
 import cores
@@ -21,12 +22,14 @@ import ./sidings
 import ./state { database }
 import ./stretches
 import ./trains
+import ./warrants
 
 fn add_routes(edit router: http.Router<Text>) {
   accounts.add_routes(edit router)
   stretches.add_routes(edit router)
   sidings.add_routes(edit router)
   trains.add_routes(edit router)
+  warrants.add_routes(edit router)
   router.health("/healthz", () => true)
 }
 

@@ -19,6 +19,8 @@ pub type Ends = List<Name> where 1 <= it.size <= 16, "must list 1 to 16 ends"
 // where it stops. Most have two, and a junction or a crossing has more.
 pub data Stretch { ends: Ends }
 
+pub fn Stretch.adjoins(self, other: Stretch) -> Bool { @ends.any(end => other.ends.has(end)) }
+
 // In whatever unit the club measures in, such as scale feet.
 pub type Length = Int where 1 <= it <= 1_000_000
 
@@ -39,3 +41,9 @@ pub data CrewMember { id: Text, name: Text }
 
 // `at` is the stretch that it stands on.
 pub data Train { at: Text, route: Route, crew: List<CrewMember> }
+
+// Reaching the next stop takes it off the route.
+pub fn Train.arrive(edit self, stretch: Str) {
+  @at = stretch
+  if @route.first() is some(next) and next == stretch { @route.remove(0) }
+}

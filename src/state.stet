@@ -66,6 +66,7 @@ pub State is saved_state.Stored {
       "only a dispatcher makes up trains and grants warrants",
       access.is_dispatcher(tx) or after.has_orders_of(before),
     )
+    tx.guard_rule("a crew acts only for its own train", after.changes_only_own_train(before, tx))
 
     kept_unshared =
       tx.keeps_rule("a warrant isn't given to a second train", after.shares_no_warrant(before))
@@ -74,6 +75,10 @@ pub State is saved_state.Stored {
     kept_covered =
       tx.keeps_rule("a train holds the stretch that it stands on", after.covers_trains(before))
     proved require kept_covered
+
+    kept_warranted =
+      tx.keeps_rule("no train moves without a warrant", after.moves_under_warrants(before))
+    proved require kept_warranted
   }
 }
 
@@ -93,6 +98,14 @@ fn State.covers_trains(self, before: State) -> Bool {
     })
 }
 
+// The train has to have held the warrant already, so a change can't grant one as it moves a train.
+fn State.moves_under_warrants(self, before: State) -> Bool {
+  @trains.all_changes(before.trains, (name, was, now) => match (was, now) {
+    (some(start), some(end)) => start.at == end.at or before.warrants.get(end.at) == name
+    else => true
+  })
+}
+
 fn State.has_layout_of(self, before: State) -> Bool {
   @stretches.all_changes(before.stretches, (_, was, now) => was == now)
     and @sidings.all_changes(before.sidings, (_, was, now) => {
@@ -103,4 +116,13 @@ fn State.has_layout_of(self, before: State) -> Bool {
 fn State.has_orders_of(self, before: State) -> Bool {
   @trains.all_changes(before.trains, (_, was, now) => was?.crew == now?.crew)
     and @warrants.all_new_values(before.warrants, train => train, _ => false)
+}
+
+fn State.changes_only_own_train(self, before: State, tx: Tx) -> Bool {
+  @trains.all_old_rows(before.trains, train => access.may_report_for(tx, train))
+    and @warrants.all_old_rows(before.warrants, name => before.lets_report(tx, name))
+}
+
+fn State.lets_report(self, tx: Tx, train_name: Str) -> Bool {
+  @trains.get(train_name) is some(train) and access.may_report_for(tx, train)
 }

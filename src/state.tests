@@ -2,10 +2,10 @@
 // notice if a rule were weakened or removed.
 import ./railroad { CrewMember }
 
-// Cal's local stands on ashby, and holds barrow too. The extra stands on cove.
+// Cal's local stands on ashby, and holds barrow too. The extra stands on cove, and holds eden.
 fn railroad_at_work() -> State {
   var state = State {}
-  for name in ["ashby", "barrow", "cove", "dale"] {
+  for name in ["ashby", "barrow", "cove", "dale", "eden"] {
     state.stretches.put(name, Stretch { ends: ["A"] })
   }
 
@@ -13,7 +13,12 @@ fn railroad_at_work() -> State {
   cal = CrewMember { id: "cal", name: "Cal" }
   state.trains.put("local", Train { at: "ashby", route: [], crew: [cal] })
   state.trains.put("extra", Train { at: "cove", route: [], crew: [] })
-  for (stretch, train) in [("ashby", "local"), ("barrow", "local"), ("cove", "extra")] {
+  for (stretch, train) in [
+    ("ashby", "local"),
+    ("barrow", "local"),
+    ("cove", "extra"),
+    ("eden", "extra"),
+  ] {
     state.warrants.put(stretch, train)
   }
 
@@ -55,4 +60,22 @@ test "a train holds the stretch that it stands on" {
   expect broken_rule(:dispatcher, state => state.warrants.remove("ashby")) == rule
   second = Train { at: each("ashby", "dale"), route: [], crew: [] }
   expect broken_rule(:dispatcher, state => state.trains.put("second", second)) == rule
+}
+
+fn place_train(edit state: State, name: Str, stretch: Str) {
+  _ = state.trains.update(name, train => train.at = stretch)
+}
+
+test "no train moves without a warrant" {
+  expect broken_rule(:crew, state => place_train(edit state, "local", "barrow")) == ""
+  expect broken_rule(:dispatcher, state => {
+    state.warrants.put("dale", "local")
+    place_train(edit state, "local", "dale")
+  }) == "no train moves without a warrant"
+}
+
+test "a crew acts only for its own train" {
+  rule = "a crew acts only for its own train"
+  expect broken_rule(:crew, state => place_train(edit state, "extra", "eden")) == rule
+  expect broken_rule(:crew, state => state.warrants.remove("eden")) == rule
 }
