@@ -8,6 +8,7 @@ import server/saved_state { Tx }
 import server/verbs { Verbs }
 import ./access { Role }
 import ./state { database }
+import ./trains
 
 // `Staff` is the superintendent, in the form that server/members asks for.
 pub fn add_routes(edit router: http.Router<Text>) {
@@ -95,10 +96,7 @@ fn remove(by: Staff<Text>, request: Request, member: Str) -> Response {
   database.write(request, by, (state, tx) => {
     id = error.found(find(tx, member)).id
     members.remove_account(edit tx, id, members.as_staff(by), database)
-    for name in state.trains.all().keys() {
-      _ = state.trains.update(name, train => train.crew.retain(other => other.id != id))
-    }
-
+    trains.drop_from_crews(edit state, id)
     http.empty(204)
   })
 }

@@ -71,3 +71,10 @@ pub fn warrant(by: TestClient, train: Str, stretches: List<Text>) -> Reply {
 pub fn move_to(by: TestClient, stretch: Str) -> Reply {
   by.post("/trains/local/moves", json.object().put("to", stretch).finish())
 }
+
+// The car's waybill is mill, dock, mill, yard.
+pub fn add_car(by: TestClient, name: Str, length: Int, siding: Str) -> Reply {
+  waybill: List<Text> = ["mill", "dock", "mill", "yard"]
+  car = json.object().put("name", name).put("length", length).put("waybill", waybill)
+  by.post("/cars", car.object("place", json.object().put("siding", siding)).finish())
+}

@@ -3,6 +3,8 @@
 // feature.
 //
 // What must never happen, and what stops it:
+// - A car is lost, or is in two places. A Car has one Place, and `State.rules` says that it exists.
+// - A siding overfills. `State.rules` keeps its total right, and Siding's `where` limits the total.
 // - Two trains share a stretch. The warrants table has one holder for each, and `State.rules`
 //   keeps each train on a stretch that it holds.
 // - A train moves without a warrant. `State.rules` refuses that, whichever route tries.
@@ -18,6 +20,7 @@ import server/members
 import server/saved_state
 import ./access
 import ./accounts
+import ./cars
 import ./sidings
 import ./state { database }
 import ./stretches
@@ -28,6 +31,7 @@ fn add_routes(edit router: http.Router<Text>) {
   accounts.add_routes(edit router)
   stretches.add_routes(edit router)
   sidings.add_routes(edit router)
+  cars.add_routes(edit router)
   trains.add_routes(edit router)
   warrants.add_routes(edit router)
   router.health("/healthz", () => true)

@@ -47,3 +47,18 @@ pub fn Train.arrive(edit self, stretch: Str) {
   @at = stretch
   if @route.first() is some(next) and next == stretch { @route.remove(0) }
 }
+
+// A car has just one of these, so it can't be in two places.
+pub type Place = siding(Name) | train(Name)
+pub Place is Json
+
+// The sidings that a car goes to in turn. After the fourth, it starts again.
+pub type Waybill = List<Name> where it.size == 4, "must list four sidings"
+pub type Step = Int where 1 <= it <= 4
+
+pub data Car { length: Length, place: Place, waybill: Waybill, step: Step = 1 }
+
+pub fn Car.destination(self) -> Name { @waybill[@step - 1] }
+
+pub fn Car.is_on(self, siding: Str) -> Bool { @place is :siding(name) and name == siding }
+pub fn Car.is_in(self, train: Str) -> Bool { @place is :train(name) and name == train }

@@ -32,11 +32,25 @@ pub fn save(edit state: State, name: Name, stretch: Str, kind: SidingKind, lengt
 }
 
 pub fn remove(edit state: State, name: Str) {
-  _ = state.siding(name)
+  if state.siding(name).occupied != 0 or state.cars.count_by(it => it.siding, name) > 0 {
+    fail error.conflict("A car stands on that siding.", code: "in_use")
+  }
+
+  if state.cars.all().values().any(car => car.waybill.any(destination => destination == name)) {
+    fail error.conflict("A waybill names that siding.", code: "in_use")
+  }
+
   state.sidings.remove(name)
 }
 
-data SidingView is Json { name: Text, stretch: Text, kind: SidingKind, length: Int, room: Int }
+data SidingView is Json {
+  name: Text,
+  stretch: Text,
+  kind: SidingKind,
+  length: Int,
+  room: Int,
+  cars: List<Text>,
+}
 
 fn view(state: State, name: Str) -> SidingView {
   siding = state.siding(name)
@@ -46,6 +60,7 @@ fn view(state: State, name: Str) -> SidingView {
     kind: siding.kind,
     length: siding.length,
     room: siding.room(),
+    cars: state.cars_on(name),
   }
 }
 

@@ -9,7 +9,7 @@ test "the superintendent keeps the sidings, and anyone can see them" with scenar
     expect dee.put("/sidings/mill", longer).status() == 403
     expect outcome(sue.put("/sidings/mill", longer)) == "200"
     expect cal.get("/sidings/mill").body
-      == `{"name":"mill","stretch":"barrow","kind":"industry","length":120,"room":120}`
+      == `{"name":"mill","stretch":"barrow","kind":"industry","length":120,"room":120,"cars":[]}`
     expect outcome(sue.put("/sidings/spur", `{"stretch":"nowhere","length":9}`))
       == "404 no_such_stretch"
     expect sue.put("/sidings/spur", `{"stretch":"cove","length":0}`).status() == 400

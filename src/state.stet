@@ -3,12 +3,23 @@ import error
 import server/saved_state { Tx }
 import server/store
 import ./access
-import ./railroad { Siding, Stretch, Train }
+import ./railroad { Car, Siding, Stretch, Train }
 
 pub data SidingIndexes { stretch: store.Index<Text> }
 
 pub SidingIndexes is store.Indexes<Text, Siding> {
   fn add_keys(edit self, _name: Text, siding: Siding) { @stretch.add(siding.stretch) }
+}
+
+pub data CarIndexes { siding: store.Index<Text>, train: store.Index<Text> }
+
+pub CarIndexes is store.Indexes<Text, Car> {
+  fn add_keys(edit self, _name: Text, car: Car) {
+    match car.place {
+      :siding(name) => @siding.add(name)
+      :train(name) => @train.add(name)
+    }
+  }
 }
 
 pub data WarrantIndexes { train: store.Index<Text> }
@@ -21,6 +32,7 @@ pub WarrantIndexes is store.Indexes<Text, Text> {
 pub type State {
   pub stretches: store.Table<Text, Stretch> = store.Table(),
   pub sidings: store.Table<Text, Siding, store.InMemory, SidingIndexes> = store.Table(),
+  pub cars: store.Table<Text, Car, store.InMemory, CarIndexes> = store.Table(),
   pub trains: store.Table<Text, Train> = store.Table(),
 
   // The train that holds each stretch. A stretch is a key, so it can't have two.
@@ -39,8 +51,24 @@ pub fn State.siding(self, name: Str) -> Siding {
   @sidings.get(name) else fail error.new(404, "There's no such siding.", code: "no_such_siding")
 }
 
+pub fn State.car(self, name: Str) -> Car {
+  @cars.get(name) else fail error.new(404, "There's no such car.", code: "no_such_car")
+}
+
 pub fn State.train(self, name: Str) -> Train {
   @trains.get(name) else fail error.new(404, "There's no such train.", code: "no_such_train")
+}
+
+pub fn State.sidings_at(self, stretch: Str) -> List<Text> {
+  @sidings.all_with_key(it => it.stretch, stretch).keys()
+}
+
+pub fn State.cars_on(self, siding: Str) -> List<Text> {
+  @cars.all_with_key(it => it.siding, siding).keys()
+}
+
+pub fn State.cars_in(self, train: Str) -> List<Text> {
+  @cars.all_with_key(it => it.train, train).keys()
 }
 
 pub fn State.warrants_of(self, train: Str) -> List<Text> {
@@ -55,7 +83,7 @@ pub State is saved_state.Stored {
   // This runs after every change, whichever route made it. If a rule is broken, nothing is saved.
   fn rules(before: State, after: State, edit tx: Tx) {
     // A new table won't compile until it's listed here.
-    State { stretches: _, sidings: _, trains: _, warrants: _ } = after
+    State { stretches: _, sidings: _, cars: _, trains: _, warrants: _ } = after
 
     // Each handler has already refused the wrong role. These are for the day that one forgets.
     tx.guard_rule(
@@ -67,6 +95,14 @@ pub State is saved_state.Stored {
       access.is_dispatcher(tx) or after.has_orders_of(before),
     )
     tx.guard_rule("a crew acts only for its own train", after.changes_only_own_train(before, tx))
+
+    kept_placed = tx.keeps_rule("every car is somewhere", after.places_cars(before))
+    proved require kept_placed
+
+    // Siding's own `where` then keeps that total within its length.
+    kept_measured =
+      tx.keeps_rule("a siding counts its cars' length", after.measures_sidings(before))
+    proved require kept_measured
 
     kept_unshared =
       tx.keeps_rule("a warrant isn't given to a second train", after.shares_no_warrant(before))
@@ -83,6 +119,35 @@ pub State is saved_state.Stored {
 }
 
 // Each of these compares the State after a change with the one `before` it.
+
+// This can be broken by saving a car, or by removing the siding or the train that it's in.
+fn State.places_cars(self, before: State) -> Bool {
+  @cars.all_new_values(
+    before.cars,
+    car => car.place,
+    place => match place {
+      :siding(name) => @sidings.has(name)
+      :train(name) => @trains.has(name)
+    },
+  )
+    and @sidings.all_changes(before.sidings, (name, _, now) => {
+      now is not none or @cars.count_by(it => it.siding, name) == 0
+    })
+    and @trains.all_changes(before.trains, (name, _, now) => {
+      now is not none or @cars.count_by(it => it.train, name) == 0
+    })
+}
+
+fn State.measures_sidings(self, before: State) -> Bool {
+  @cars.totals_match(
+    before.cars,
+    key: car => if car.place is :siding(name) { Text(name) } else { "" },
+    amount: car => if car.place is :siding(_) { car.length } else { 0 },
+    totals: @sidings,
+    totals_before: before.sidings,
+    total: siding => siding.occupied,
+  )
+}
 
 fn State.shares_no_warrant(self, before: State) -> Bool {
   @warrants.all_changes(before.warrants, (_, was, now) => was is none or now is none or was == now)
@@ -110,6 +175,9 @@ fn State.has_layout_of(self, before: State) -> Bool {
   @stretches.all_changes(before.stretches, (_, was, now) => was == now)
     and @sidings.all_changes(before.sidings, (_, was, now) => {
       was?.stretch == now?.stretch and was?.kind == now?.kind and was?.length == now?.length
+    })
+    and @cars.all_changes(before.cars, (_, was, now) => {
+      was?.length == now?.length and was?.waybill == now?.waybill
     })
 }
 

@@ -1,15 +1,19 @@
 // These break each rule in `State.rules` on purpose. The routes never do, so nothing else would
 // notice if a rule were weakened or removed.
-import ./railroad { CrewMember }
+import ./railroad { CrewMember, Place, Waybill }
 
 // Cal's local stands on ashby, and holds barrow too. The extra stands on cove, and holds eden.
+// The box is on the mill, and the tank is in the extra.
 fn railroad_at_work() -> State {
   var state = State {}
   for name in ["ashby", "barrow", "cove", "dale", "eden"] {
     state.stretches.put(name, Stretch { ends: ["A"] })
   }
 
-  state.sidings.put("mill", Siding { stretch: "ashby", kind: :industry, length: 100 })
+  state.sidings.put("mill", Siding { stretch: "ashby", kind: :industry, length: 100, occupied: 40 })
+  waybill: Waybill = ["mill", "dock", "mill", "dock"]
+  state.cars.put("box", Car { length: 40, place: :siding("mill"), waybill })
+  state.cars.put("tank", Car { length: 30, place: :train("extra"), waybill })
   cal = CrewMember { id: "cal", name: "Cal" }
   state.trains.put("local", Train { at: "ashby", route: [], crew: [cal] })
   state.trains.put("extra", Train { at: "cove", route: [], crew: [] })
@@ -40,6 +44,7 @@ test "only the superintendent changes the layout" {
   expect broken_rule(:dispatcher, state => state.stretches.remove("dale")) == rule
   expect broken_rule(:dispatcher, state => _ = state.sidings.update("mill", it => it.length = 200))
     == rule
+  expect broken_rule(:dispatcher, state => state.cars.remove("tank")) == rule
 }
 
 test "only a dispatcher makes up trains and grants warrants" {
@@ -78,4 +83,24 @@ test "a crew acts only for its own train" {
   rule = "a crew acts only for its own train"
   expect broken_rule(:crew, state => place_train(edit state, "extra", "eden")) == rule
   expect broken_rule(:crew, state => state.warrants.remove("eden")) == rule
+}
+
+fn place_car(edit state: State, name: Str, place: Place) {
+  _ = state.cars.update(name, car => car.place = place)
+}
+
+test "every car is somewhere" {
+  rule = "every car is somewhere"
+  expect broken_rule(:dispatcher, state => place_car(edit state, "tank", :train("local"))) == ""
+  nowhere = each(Place.train("ghost"), Place.siding("moon"))
+  expect broken_rule(:dispatcher, state => place_car(edit state, "tank", nowhere)) == rule
+  expect broken_rule(:superintendent, state => state.trains.remove("extra")) == rule
+  expect broken_rule(:superintendent, state => state.sidings.remove("mill")) == rule
+}
+
+test "a siding counts its cars' length" {
+  rule = "a siding counts its cars' length"
+  expect broken_rule(:dispatcher, state => place_car(edit state, "tank", :siding("mill"))) == rule
+  expect broken_rule(:dispatcher, state => _ = state.sidings.update("mill", it => it.occupied = 0))
+    == rule
 }

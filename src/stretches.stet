@@ -44,7 +44,7 @@ fn view(state: State, name: Str) -> StretchView {
   StretchView {
     name,
     ends: state.stretch(name).ends,
-    sidings: state.sidings.all_with_key(it => it.stretch, name).keys(),
+    sidings: state.sidings_at(name),
     held_by: state.warrants.get(name),
   }
 }

@@ -56,6 +56,10 @@ pub fn end(edit state: State, name: Str) {
   }
 
   _ = state.train(name)
+  if state.cars.count_by(it => it.train, name) > 0 {
+    fail error.conflict("The train still has cars.", code: "has_cars")
+  }
+
   state.trains.remove(name)
   freed = state.warrants_of(name)
   for done, next in freed {
@@ -65,6 +69,20 @@ pub fn end(edit state: State, name: Str) {
     }
 
     state.warrants.remove(next)
+  }
+}
+
+pub fn drop_from_crews(edit state: State, member_id: Str) {
+  claim every name: Text {
+    state.trains.row(name)?.at == (old state).trains.row(name)?.at
+  }
+
+  for next in state.trains.all().keys() {
+    invariant every name: Text {
+      state.trains.row(name)?.at == (old state).trains.row(name)?.at
+    }
+
+    _ = state.trains.update(next, train => train.crew.retain(member => member.id != member_id))
   }
 }
 
@@ -87,6 +105,7 @@ pub data TrainView is Json {
   route: List<Text>,
   crew: List<Text>,
   warrants: List<Text>,
+  cars: List<Text>,
 }
 
 pub fn view(state: State, name: Str) -> TrainView {
@@ -97,6 +116,7 @@ pub fn view(state: State, name: Str) -> TrainView {
     route: train.route,
     crew: train.crew.map(member => member.name),
     warrants: state.warrants_of(name),
+    cars: state.cars_in(name),
   }
 }
 

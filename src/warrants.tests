@@ -13,7 +13,7 @@ test "a train moves one stretch at a time, and only under a warrant" {
     expect outcome(move_to(cal, "cove")) == "409 not_adjoining"
     expect outcome(warrant(dee, "local", ["barrow", "cove"])) == "200"
     expect move_to(cal, "barrow").body
-      == `{"name":"local","at":"barrow","route":["cove"],"crew":["cal"],"warrants":["ashby","barrow","cove"]}`
+      == `{"name":"local","at":"barrow","route":["cove"],"crew":["cal"],"warrants":["ashby","barrow","cove"],"cars":[]}`
     expect outcome(move_to(cal, "barrow")) == "409 already_there"
     expect move_to(cal, "ashby").json_at("route") == `["cove"]`
   })
