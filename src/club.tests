@@ -78,3 +78,20 @@ pub fn add_car(by: TestClient, name: Str, length: Int, siding: Str) -> Reply {
   car = json.object().put("name", name).put("length", length).put("waybill", waybill)
   by.post("/cars", car.object("place", json.object().put("siding", siding)).finish())
 }
+
+// Opens the club, with a 40-foot box in the yard, and the local holding all of the track.
+pub fn start_session() -> Club {
+  club = open_club()
+  expect add_car(club.sue, "box", 40, "yard").status() == 201
+  make_up_local(club.dee)
+  expect warrant(club.dee, "local", ["barrow", "cove"]).status() == 200
+  club
+}
+
+pub fn pick_up(by: TestClient, car: Str) -> Reply {
+  by.post("/trains/local/pickups", json.object().put("car", car).finish())
+}
+
+pub fn spot(by: TestClient, car: Str, siding: Str) -> Reply {
+  by.post("/trains/local/spots", json.object().put("car", car).put("siding", siding).finish())
+}

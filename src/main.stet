@@ -5,6 +5,8 @@
 // What must never happen, and what stops it:
 // - A car is lost, or is in two places. A Car has one Place, and `State.rules` says that it exists.
 // - A siding overfills. `State.rules` keeps its total right, and Siding's `where` limits the total.
+// - A waybill moves on without a delivery. `switching.spot` claims when it does, and `State.rules`
+//   checks that for a crew.
 // - Two trains share a stretch. The warrants table has one holder for each, and `State.rules`
 //   keeps each train on a stretch that it holds.
 // - A train moves without a warrant. `State.rules` refuses that, whichever route tries.
@@ -24,6 +26,7 @@ import ./cars
 import ./sidings
 import ./state { database }
 import ./stretches
+import ./switching
 import ./trains
 import ./warrants
 
@@ -34,6 +37,7 @@ fn add_routes(edit router: http.Router<Text>) {
   cars.add_routes(edit router)
   trains.add_routes(edit router)
   warrants.add_routes(edit router)
+  switching.add_routes(edit router)
   router.health("/healthz", () => true)
 }
 

@@ -60,5 +60,11 @@ pub data Car { length: Length, place: Place, waybill: Waybill, step: Step = 1 }
 
 pub fn Car.destination(self) -> Name { @waybill[@step - 1] }
 
+// The car as it is once it has been left on that siding.
+pub fn Car.spotted_on(self, siding: Name) -> Car {
+  step = if siding != @destination() { @step } else if @step == 4 { 1 } else { @step + 1 }
+  Car { ..self, place: :siding(siding), step }
+}
+
 pub fn Car.is_on(self, siding: Str) -> Bool { @place is :siding(name) and name == siding }
 pub fn Car.is_in(self, train: Str) -> Bool { @place is :train(name) and name == train }

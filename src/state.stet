@@ -94,7 +94,14 @@ pub State is saved_state.Stored {
       "only a dispatcher makes up trains and grants warrants",
       access.is_dispatcher(tx) or after.has_orders_of(before),
     )
-    tx.guard_rule("a crew acts only for its own train", after.changes_only_own_train(before, tx))
+    tx.guard_rule(
+      "a crew acts only for its own train",
+      access.is_dispatcher(tx) or after.changes_only_own_train(before, tx),
+    )
+    tx.guard_rule(
+      "a crew moves a waybill on by delivering its car, and in no other way",
+      access.is_dispatcher(tx) or after.follows_waybills(before),
+    )
 
     kept_placed = tx.keeps_rule("every car is somewhere", after.places_cars(before))
     proved require kept_placed
@@ -186,9 +193,24 @@ fn State.has_orders_of(self, before: State) -> Bool {
     and @warrants.all_new_values(before.warrants, train => train, _ => false)
 }
 
+fn State.follows_waybills(self, before: State) -> Bool {
+  @cars.all_changes(before.cars, (_, was, now) => match (was, now) {
+    (some(start), some(end)) => {
+      is_delivered = start.place is :train(_) and end.is_on(start.destination())
+      end.step == if is_delivered { start.step % 4 + 1 } else { start.step }
+    }
+    else => true
+  })
+}
+
 fn State.changes_only_own_train(self, before: State, tx: Tx) -> Bool {
   @trains.all_old_rows(before.trains, train => access.may_report_for(tx, train))
     and @warrants.all_old_rows(before.warrants, name => before.lets_report(tx, name))
+    and @cars.all_changes(before.cars, (_, was, now) => match (was?.place, now?.place) {
+      (some(:siding(_)), some(:train(name))) | (some(:train(name)), some(:siding(_))) =>
+        before.lets_report(tx, name)
+      else => was == now
+    })
 }
 
 fn State.lets_report(self, tx: Tx, train_name: Str) -> Bool {

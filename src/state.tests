@@ -3,7 +3,7 @@
 import ./railroad { CrewMember, Place, Waybill }
 
 // Cal's local stands on ashby, and holds barrow too. The extra stands on cove, and holds eden.
-// The box is on the mill, and the tank is in the extra.
+// The box is on the mill, the flat is in the local, and the tank is in the extra.
 fn railroad_at_work() -> State {
   var state = State {}
   for name in ["ashby", "barrow", "cove", "dale", "eden"] {
@@ -13,6 +13,7 @@ fn railroad_at_work() -> State {
   state.sidings.put("mill", Siding { stretch: "ashby", kind: :industry, length: 100, occupied: 40 })
   waybill: Waybill = ["mill", "dock", "mill", "dock"]
   state.cars.put("box", Car { length: 40, place: :siding("mill"), waybill })
+  state.cars.put("flat", Car { length: 50, place: :train("local"), waybill })
   state.cars.put("tank", Car { length: 30, place: :train("extra"), waybill })
   cal = CrewMember { id: "cal", name: "Cal" }
   state.trains.put("local", Train { at: "ashby", route: [], crew: [cal] })
@@ -83,6 +84,7 @@ test "a crew acts only for its own train" {
   rule = "a crew acts only for its own train"
   expect broken_rule(:crew, state => place_train(edit state, "extra", "eden")) == rule
   expect broken_rule(:crew, state => state.warrants.remove("eden")) == rule
+  expect broken_rule(:crew, state => place_car(edit state, "tank", :train("local"))) == rule
 }
 
 fn place_car(edit state: State, name: Str, place: Place) {
@@ -103,4 +105,16 @@ test "a siding counts its cars' length" {
   expect broken_rule(:dispatcher, state => place_car(edit state, "tank", :siding("mill"))) == rule
   expect broken_rule(:dispatcher, state => _ = state.sidings.update("mill", it => it.occupied = 0))
     == rule
+}
+
+fn deliver_flat(edit state: State, step: railroad.Step) {
+  _ = state.cars.update("flat", car => car = Car { ..car, place: :siding("mill"), step })
+  _ = state.sidings.update("mill", mill => mill.occupied += 50)
+}
+
+test "a crew moves a waybill on by delivering its car, and in no other way" {
+  rule = "a crew moves a waybill on by delivering its car, and in no other way"
+  expect broken_rule(:crew, state => deliver_flat(edit state, 2)) == ""
+  wrong_step = each(1, 3)
+  expect broken_rule(:crew, state => deliver_flat(edit state, wrong_step)) == rule
 }

@@ -8,6 +8,7 @@ import ./access { Dispatcher }
 import ./accounts
 import ./railroad { CrewMember, Name, Route, Train }
 import ./state { database, State }
+import ./switching
 
 pub fn add_routes(edit router: http.Router<Text>) {
   router.read("GET /trains", list)
@@ -132,12 +133,20 @@ fn show(_: SignedIn<Text>, request: Request, train: Str) -> TrainView {
   database.read(request, state => view(state, train))
 }
 
-data TrainForm is Json { name: Name, at: Name, route: Route = [], crew: CrewNames = [] }
+// `cars` are picked up from the sidings where the train starts.
+data TrainForm is Json {
+  name: Name,
+  at: Name,
+  route: Route = [],
+  crew: CrewNames = [],
+  cars: List<Name> = [],
+}
 
 fn post(by: Dispatcher, request: Request, form: TrainForm) -> Response {
   database.write(request, by.caller, (state, tx) => {
     train = Train { at: form.at, route: form.route, crew: crew_named(tx, form.crew) }
     make_up(edit state, form.name, train)
+    for car in form.cars { switching.pick_up(edit state, form.name, car) }
     Created(view(state, form.name)).respond()
   })
 }

@@ -1,0 +1,94 @@
+// A crew's reports of the cars that it picks up and spots.
+import error
+import json { Json }
+import server/http { Request, Response, SignedIn }
+import server/verbs { Verbs }
+import ./access
+import ./cars
+import ./railroad { Car, Name, Train }
+import ./state { database, State }
+
+pub fn add_routes(edit router: http.Router<Text>) {
+  router.write("POST /trains/:train/pickups", post_pickup)
+  router.write("POST /trains/:train/spots", post_spot)
+}
+
+// A crew may pick up any car within reach, whether or not it's on their list.
+pub fn pick_up(edit state: State, train_name: Name, car_name: Str) {
+  claim if succeeds {
+    (old state).cars.row(car_name) is some(was)
+      and state.cars.row(car_name) == Car { ..was, place: :train(train_name) }
+  }
+
+  claim state.cars.differs_only_at((old state).cars, car_name)
+
+  (train, car) = (state.train(train_name), state.car(car_name))
+  :siding(siding) =
+    car.place else fail error.conflict("That car is already in a train.", code: "in_a_train")
+  check_reach(state, train, siding)
+  cars.save(edit state, car_name, Car { ..car, place: :train(train_name) })
+}
+
+// Leaves a car on a siding. If that's its destination, it's delivered and its waybill moves on.
+pub fn spot(edit state: State, train_name: Str, car_name: Str, siding: Name) {
+  claim succeeds == can_spot(old state, train_name, car_name, siding)
+  claim if fails { identical(state.cars, (old state).cars) }
+  claim if succeeds {
+    (old state).cars.row(car_name) is some(was)
+      and state.cars.row(car_name) is some(now)
+      and now.place == :siding(siding)
+      and now.waybill == was.waybill
+      and now.step == if was.waybill[was.step - 1] == siding { was.step % 4 + 1 } else { was.step }
+  }
+
+  claim state.cars.differs_only_at((old state).cars, car_name)
+
+  (train, car) = (state.train(train_name), state.car(car_name))
+  if not car.is_in(train_name) {
+    fail error.conflict("That car isn't in the train.", code: "not_in_train")
+  }
+
+  check_reach(state, train, siding)
+  cars.save(edit state, car_name, car.spotted_on(siding))
+}
+
+spec fn can_spot(state: State, train_name: Str, car_name: Str, siding_name: Str) -> Bool {
+  state.trains.row(train_name) is some(train)
+    and state.cars.row(car_name) is some(car)
+    and state.sidings.row(siding_name) is some(siding)
+    and car.place is :train(carrier)
+    and carrier == train_name
+    and siding.stretch == train.at
+    and siding.occupied + car.length <= siding.length
+}
+
+fn check_reach(state: State, train: Train, siding: Str) {
+  if state.siding(siding).stretch != train.at {
+    fail error.conflict("That siding isn't on the train's stretch.", code: "out_of_reach")
+  }
+}
+
+data PickupForm is Json { car: Name }
+
+fn post_pickup(
+  caller: SignedIn<Text>,
+  request: Request,
+  train: Name,
+  form: PickupForm,
+) -> Response {
+  database.write(request, caller, (state, tx) => {
+    access.check_crew(tx, state.train(train))
+    pick_up(edit state, train, form.car)
+    http.json_of(200, cars.view(state, form.car))
+  })
+}
+
+data SpotForm is Json { car: Name, siding: Name }
+
+fn post_spot(caller: SignedIn<Text>, request: Request, train: Name, form: SpotForm) -> Response {
+  database.write(request, caller, (state, tx) => {
+    access.check_crew(tx, state.train(train))
+    spot(edit state, train, form.car, form.siding)
+    http.json_of(200, cars.view(state, form.car))
+  })
+}
