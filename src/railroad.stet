@@ -68,3 +68,12 @@ pub fn Car.spotted_on(self, siding: Name) -> Car {
 
 pub fn Car.is_on(self, siding: Str) -> Bool { @place is :siding(name) and name == siding }
 pub fn Car.is_in(self, train: Str) -> Bool { @place is :train(name) and name == train }
+
+pub data CarMove { car: Text, from: Place, to: Place, from_step: Step, to_step: Step }
+pub data TrainMove { train: Text, from: Text, to: Text }
+
+pub type Move = car(CarMove) | train(TrainMove)
+pub Move is Json { tag = :member("type") }
+
+// One line of the history. `by` is the name that its member had then.
+pub data Report { time: Moment, by: Text, move: Move }

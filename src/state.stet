@@ -3,7 +3,7 @@ import error
 import server/saved_state { Tx }
 import server/store
 import ./access
-import ./railroad { Car, Siding, Stretch, Train }
+import ./railroad { Car, Report, Siding, Stretch, Train }
 
 pub data SidingIndexes { stretch: store.Index<Text> }
 
@@ -28,7 +28,22 @@ pub WarrantIndexes is store.Indexes<Text, Text> {
   fn add_keys(edit self, _stretch: Text, train: Text) { @train.add(train) }
 }
 
-// Each table's key is its row's name. Every member may see all of it.
+pub data ReportIndexes { car: store.Index<Text>, train: store.Index<Text> }
+
+pub ReportIndexes is store.Indexes<Text, Report> {
+  fn add_keys(edit self, _id: Text, report: Report) {
+    match report.move {
+      :train(move) => @train.add(move.train)
+      :car(move) => {
+        @car.add(move.car)
+        if move.from is :train(name) { @train.add(name) }
+        if move.to is :train(name) { @train.add(name) }
+      }
+    }
+  }
+}
+
+// A row's key is its name, except where a comment says otherwise. Every member may see all of it.
 pub type State {
   pub stretches: store.Table<Text, Stretch> = store.Table(),
   pub sidings: store.Table<Text, Siding, store.InMemory, SidingIndexes> = store.Table(),
@@ -37,6 +52,9 @@ pub type State {
 
   // The train that holds each stretch. A stretch is a key, so it can't have two.
   pub warrants: store.Table<Text, Text, store.InMemory, WarrantIndexes> = store.Table(),
+
+  // The keys come from `tx.new_id()`, so the oldest is first.
+  pub history: store.Table<Text, Report, store.InMemory, ReportIndexes> = store.Table(),
 }
 
 pub State is store.Tables
@@ -83,7 +101,7 @@ pub State is saved_state.Stored {
   // This runs after every change, whichever route made it. If a rule is broken, nothing is saved.
   fn rules(before: State, after: State, edit tx: Tx) {
     // A new table won't compile until it's listed here.
-    State { stretches: _, sidings: _, cars: _, trains: _, warrants: _ } = after
+    State { stretches: _, sidings: _, cars: _, trains: _, warrants: _, history } = after
 
     // Each handler has already refused the wrong role. These are for the day that one forgets.
     tx.guard_rule(
@@ -101,6 +119,11 @@ pub State is saved_state.Stored {
     tx.guard_rule(
       "a crew moves a waybill on by delivering its car, and in no other way",
       access.is_dispatcher(tx) or after.follows_waybills(before),
+    )
+
+    tx.guard_rule(
+      "the history is never rewritten",
+      history.all_old_rows(before.history, _ => false),
     )
 
     kept_placed = tx.keeps_rule("every car is somewhere", after.places_cars(before))

@@ -1,6 +1,12 @@
 // These break each rule in `State.rules` on purpose. The routes never do, so nothing else would
 // notice if a rule were weakened or removed.
-import ./railroad { CrewMember, Place, Waybill }
+import ./railroad { CrewMember, Place, TrainMove, Waybill }
+
+const arrival: Report = Report {
+  time: Moment.epoch(),
+  by: "Cal",
+  move: :train(TrainMove { train: "local", from: "barrow", to: "ashby" }),
+}
 
 // Cal's local stands on ashby, and holds barrow too. The extra stands on cove, and holds eden.
 // The box is on the mill, the flat is in the local, and the tank is in the extra.
@@ -27,6 +33,7 @@ fn railroad_at_work() -> State {
     state.warrants.put(stretch, train)
   }
 
+  state.history.put("1", arrival)
   state
 }
 
@@ -117,4 +124,12 @@ test "a crew moves a waybill on by delivering its car, and in no other way" {
   expect broken_rule(:crew, state => deliver_flat(edit state, 2)) == ""
   wrong_step = each(1, 3)
   expect broken_rule(:crew, state => deliver_flat(edit state, wrong_step)) == rule
+}
+
+test "the history is never rewritten" {
+  rule = "the history is never rewritten"
+  expect broken_rule(:crew, state => state.history.put("2", arrival)) == ""
+  expect broken_rule(:superintendent, state => state.history.remove("1")) == rule
+  expect broken_rule(:superintendent, state => _ = state.history.update("1", it => it.by = "Cy"))
+    == rule
 }

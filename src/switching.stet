@@ -5,7 +5,8 @@ import server/http { Request, Response, SignedIn }
 import server/verbs { Verbs }
 import ./access
 import ./cars
-import ./railroad { Car, Name, Train }
+import ./history
+import ./railroad { Car, Move, Name, Train }
 import ./state { database, State }
 
 pub fn add_routes(edit router: http.Router<Text>) {
@@ -14,7 +15,7 @@ pub fn add_routes(edit router: http.Router<Text>) {
 }
 
 // A crew may pick up any car within reach, whether or not it's on their list.
-pub fn pick_up(edit state: State, train_name: Name, car_name: Str) {
+pub fn pick_up(edit state: State, train_name: Name, car_name: Str) -> Move {
   claim if succeeds {
     (old state).cars.row(car_name) is some(was)
       and state.cars.row(car_name) == Car { ..was, place: :train(train_name) }
@@ -26,11 +27,13 @@ pub fn pick_up(edit state: State, train_name: Name, car_name: Str) {
   :siding(siding) =
     car.place else fail error.conflict("That car is already in a train.", code: "in_a_train")
   check_reach(state, train, siding)
-  cars.save(edit state, car_name, Car { ..car, place: :train(train_name) })
+  picked_up = Car { ..car, place: :train(train_name) }
+  cars.save(edit state, car_name, picked_up)
+  history.car_move(car_name, car, picked_up)
 }
 
 // Leaves a car on a siding. If that's its destination, it's delivered and its waybill moves on.
-pub fn spot(edit state: State, train_name: Str, car_name: Str, siding: Name) {
+pub fn spot(edit state: State, train_name: Str, car_name: Str, siding: Name) -> Move {
   claim succeeds == can_spot(old state, train_name, car_name, siding)
   claim if fails { identical(state.cars, (old state).cars) }
   claim if succeeds {
@@ -49,7 +52,9 @@ pub fn spot(edit state: State, train_name: Str, car_name: Str, siding: Name) {
   }
 
   check_reach(state, train, siding)
-  cars.save(edit state, car_name, car.spotted_on(siding))
+  spotted = car.spotted_on(siding)
+  cars.save(edit state, car_name, spotted)
+  history.car_move(car_name, car, spotted)
 }
 
 spec fn can_spot(state: State, train_name: Str, car_name: Str, siding_name: Str) -> Bool {
@@ -78,7 +83,8 @@ fn post_pickup(
 ) -> Response {
   database.write(request, caller, (state, tx) => {
     access.check_crew(tx, state.train(train))
-    pick_up(edit state, train, form.car)
+    move = pick_up(edit state, train, form.car)
+    history.record(edit state, edit tx, move)
     http.json_of(200, cars.view(state, form.car))
   })
 }
@@ -88,7 +94,8 @@ data SpotForm is Json { car: Name, siding: Name }
 fn post_spot(caller: SignedIn<Text>, request: Request, train: Name, form: SpotForm) -> Response {
   database.write(request, caller, (state, tx) => {
     access.check_crew(tx, state.train(train))
-    spot(edit state, train, form.car, form.siding)
+    move = spot(edit state, train, form.car, form.siding)
+    history.record(edit state, edit tx, move)
     http.json_of(200, cars.view(state, form.car))
   })
 }

@@ -74,6 +74,7 @@ test "the dispatcher can make up a train with cars from its stretch, or not at a
     expect dee.get("/trains").int_at("trains.size") == 0
     expect dee.post("/trains", `{"name":"extra","at":"ashby","cars":["box"]}`).json_at("cars")
       == `["box"]`
+    expect dee.get("/history").int_at("reports.size") == 1
   })
 }
 

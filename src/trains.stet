@@ -6,6 +6,7 @@ import server/saved_state { Tx }
 import server/verbs { Verbs }
 import ./access { Dispatcher }
 import ./accounts
+import ./history
 import ./railroad { CrewMember, Name, Route, Train }
 import ./state { database, State }
 import ./switching
@@ -146,7 +147,11 @@ fn post(by: Dispatcher, request: Request, form: TrainForm) -> Response {
   database.write(request, by.caller, (state, tx) => {
     train = Train { at: form.at, route: form.route, crew: crew_named(tx, form.crew) }
     make_up(edit state, form.name, train)
-    for car in form.cars { switching.pick_up(edit state, form.name, car) }
+    for car in form.cars {
+      move = switching.pick_up(edit state, form.name, car)
+      history.record(edit state, edit tx, move)
+    }
+
     Created(view(state, form.name)).respond()
   })
 }

@@ -4,7 +4,8 @@ import json { Json }
 import server/http { Request, Response, SignedIn }
 import server/verbs { Verbs }
 import ./access { Dispatcher }
-import ./railroad { Name, Train }
+import ./history
+import ./railroad { Move, Name, TrainMove }
 import ./state { database, State }
 import ./trains
 
@@ -51,7 +52,7 @@ pub fn release(edit state: State, train: Str, stretch: Str) {
 
 // Moves a train on by one stretch, so that it needs a warrant for each one that it passes through.
 // It keeps the warrant behind it, so a move that's reported too soon lets no other train in.
-pub fn move(edit state: State, name: Str, to: Str) {
+pub fn move_train(edit state: State, name: Str, to: Str) -> Move {
   var train = state.train(name)
   if to == train.at {
     fail error.conflict("The train is already there.", code: "already_there")
@@ -62,8 +63,10 @@ pub fn move(edit state: State, name: Str, to: Str) {
   }
 
   check_warrant(state, name, to)
+  move = TrainMove { train: name, from: train.at, to }
   train.arrive(to)
   state.trains.put(name, train)
+  :train(move)
 }
 
 fn check_warrant(state: State, train: Str, stretch: Str) {
@@ -95,7 +98,8 @@ data MoveForm is Json { to: Name }
 fn post_move(caller: SignedIn<Text>, request: Request, train: Str, form: MoveForm) -> Response {
   database.write(request, caller, (state, tx) => {
     access.check_crew(tx, state.train(train))
-    move(edit state, train, form.to)
+    move = move_train(edit state, train, form.to)
+    history.record(edit state, edit tx, move)
     http.json_of(200, trains.view(state, train))
   })
 }
