@@ -5,14 +5,14 @@ import json { Json }
 import server/http { Request, SignedIn }
 import server/saved_state { Tx }
 import server/verbs { Verbs }
-import ./railroad { Car, CarMove, Move, Report }
+import ./railroad { Car, CarMove, Move, Reason, Report }
 import ./state { database, State }
 
 pub fn add_routes(edit router: http.Router<Text>) { router.read("GET /history", list) }
 
-pub fn record(edit state: State, edit tx: Tx, take move: Move) {
+pub fn record(edit state: State, edit tx: Tx, take move: Move, correction: Reason? = none) {
   member = tx.members.get(tx.user_id) else panic("the store refuses a removed member's changes")
-  state.history.insert(tx.new_id(), Report { time: tx.now, by: member.name, move })
+  state.history.insert(tx.new_id(), Report { time: tx.now, by: member.name, move, correction })
 }
 
 pub fn car_move(name: Str, was: Car, now: Car) -> Move {
@@ -25,7 +25,7 @@ pub fn car_move(name: Str, was: Car, now: Car) -> Move {
   })
 }
 
-data ReportView is Json { time: Moment, by: Text, move: Move }
+data ReportView is Json { time: Moment, by: Text, move: Move, correction: Text? }
 data HistoryPage is Json { reports: List<ReportView>, next: Text? }
 
 type PageSize = Int where 1 <= it <= 200
@@ -59,5 +59,5 @@ fn list(_: SignedIn<Text>, request: Request, wanted: Wanted) -> HistoryPage {
 }
 
 fn view(report: Report) -> ReportView {
-  ReportView { time: report.time, by: report.by, move: report.move }
+  ReportView { time: report.time, by: report.by, move: report.move, correction: report.correction }
 }

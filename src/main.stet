@@ -23,6 +23,7 @@ import server/saved_state
 import ./access
 import ./accounts
 import ./cars
+import ./corrections
 import ./history
 import ./sidings
 import ./state { database }
@@ -39,6 +40,7 @@ fn add_routes(edit router: http.Router<Text>) {
   trains.add_routes(edit router)
   warrants.add_routes(edit router)
   switching.add_routes(edit router)
+  corrections.add_routes(edit router)
   history.add_routes(edit router)
   router.health("/healthz", () => true)
 }

@@ -75,5 +75,7 @@ pub data TrainMove { train: Text, from: Text, to: Text }
 pub type Move = car(CarMove) | train(TrainMove)
 pub Move is Json { tag = :member("type") }
 
-// One line of the history. `by` is the name that its member had then.
-pub data Report { time: Moment, by: Text, move: Move }
+pub type Reason = Text where not it.is_blank() and it.size <= 1_000, "must be 1 to 1,000 bytes"
+
+// One line of the history. `by` is a member's name, and only a correction has a `correction`.
+pub data Report { time: Moment, by: Text, move: Move, correction: Reason? = none }

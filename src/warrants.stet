@@ -46,7 +46,7 @@ pub fn release(edit state: State, train: Str, stretch: Str) {
     fail error.conflict("The train is standing on that stretch.", code: "stretch_occupied")
   }
 
-  check_warrant(state, train, stretch)
+  check_held(state, train, stretch)
   state.warrants.remove(stretch)
 }
 
@@ -62,14 +62,14 @@ pub fn move_train(edit state: State, name: Str, to: Str) -> Move {
     fail error.conflict("That stretch doesn't adjoin the train's.", code: "not_adjoining")
   }
 
-  check_warrant(state, name, to)
+  check_held(state, name, to)
   move = TrainMove { train: name, from: train.at, to }
   train.arrive(to)
   state.trains.put(name, train)
   :train(move)
 }
 
-fn check_warrant(state: State, train: Str, stretch: Str) {
+pub fn check_held(state: State, train: Str, stretch: Str) {
   if state.warrants.get(stretch) != train {
     fail error.conflict("The train has no warrant for that stretch.", code: "no_warrant")
   }

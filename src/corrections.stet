@@ -1,0 +1,53 @@
+// Putting a mistaken report right. The dispatcher says where a car or a train really is, and why.
+// A correction skips the moves in between, but not the rules on room and warrants.
+import json { Json }
+import server/http { Request, Response }
+import server/verbs { Verbs }
+import ./access { Dispatcher }
+import ./cars
+import ./history
+import ./railroad { Car, Move, Name, Place, Reason, Step, Train, TrainMove }
+import ./state { database, State }
+import ./trains
+import ./warrants
+
+pub fn add_routes(edit router: http.Router<Text>) {
+  router.write("POST /cars/:car/corrections", post_car)
+  router.write("POST /trains/:train/corrections", post_train)
+}
+
+pub fn correct_car(edit state: State, name: Str, place: Place, step: Step) -> Move {
+  was = state.car(name)
+  corrected = Car { ..was, place, step }
+  cars.save(edit state, name, corrected)
+  history.car_move(name, was, corrected)
+}
+
+pub fn correct_train(edit state: State, name: Str, at: Str) -> Move {
+  was = state.train(name)
+  _ = state.stretch(at)
+  warrants.check_held(state, name, at)
+  state.trains.put(name, Train { ..was, at })
+  :train(TrainMove { train: name, from: was.at, to: at })
+}
+
+// The step has no default, since a mistaken spot may have moved the waybill on too.
+data CarCorrection is Json { place: Place, step: Step, reason: Reason }
+
+fn post_car(by: Dispatcher, request: Request, car: Str, form: CarCorrection) -> Response {
+  database.write(request, by.caller, (state, tx) => {
+    move = correct_car(edit state, car, form.place, form.step)
+    history.record(edit state, edit tx, move, correction: form.reason)
+    http.json_of(200, cars.view(state, car))
+  })
+}
+
+data TrainCorrection is Json { at: Name, reason: Reason }
+
+fn post_train(by: Dispatcher, request: Request, train: Str, form: TrainCorrection) -> Response {
+  database.write(request, by.caller, (state, tx) => {
+    move = correct_train(edit state, train, form.at)
+    history.record(edit state, edit tx, move, correction: form.reason)
+    http.json_of(200, trains.view(state, train))
+  })
+}
