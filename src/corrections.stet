@@ -6,7 +6,7 @@ import server/verbs { Verbs }
 import ./access { Dispatcher }
 import ./cars
 import ./history
-import ./railroad { Car, Move, Name, Place, Reason, Step, Train, TrainMove }
+import ./railroad { Car, Move, Name, Place, Reason, Step, TrainMove }
 import ./state { database, State }
 import ./trains
 import ./warrants
@@ -18,17 +18,19 @@ pub fn add_routes(edit router: http.Router<Text>) {
 
 pub fn correct_car(edit state: State, name: Str, place: Place, step: Step) -> Move {
   was = state.car(name)
-  corrected = Car { ..was, place, step }
+  corrected = Car { ..was, place, step, left_on_run: none }
   cars.save(edit state, name, corrected)
   history.car_move(name, was, corrected)
 }
 
 pub fn correct_train(edit state: State, name: Str, at: Str) -> Move {
-  was = state.train(name)
+  var train = state.train(name)
   _ = state.stretch(at)
   warrants.check_held(state, name, at)
-  state.trains.put(name, Train { ..was, at })
-  :train(TrainMove { train: name, from: was.at, to: at })
+  move = TrainMove { train: name, from: train.at, to: at }
+  train.arrive(at)
+  state.trains.put(name, train)
+  :train(move)
 }
 
 // The step has no default, since a mistaken spot may have moved the waybill on too.

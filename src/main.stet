@@ -28,6 +28,7 @@ import ./history
 import ./sidings
 import ./state { database }
 import ./stretches
+import ./switch_list
 import ./switching
 import ./trains
 import ./warrants
@@ -39,6 +40,7 @@ fn add_routes(edit router: http.Router<Text>) {
   cars.add_routes(edit router)
   trains.add_routes(edit router)
   warrants.add_routes(edit router)
+  switch_list.add_routes(edit router)
   switching.add_routes(edit router)
   corrections.add_routes(edit router)
   history.add_routes(edit router)

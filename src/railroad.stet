@@ -39,13 +39,24 @@ pub type Route = List<Name> where it.size <= 200, "must list at most 200 stops"
 
 pub data CrewMember { id: Text, name: Text }
 
-// `at` is the stretch that it stands on.
-pub data Train { at: Text, route: Route, crew: List<CrewMember> }
+// `at` is the stretch that it stands on, and `run` is an id for its trip along the route.
+pub data Train { at: Text, route: Route, crew: List<CrewMember>, run: Text }
 
 // Reaching the next stop takes it off the route.
 pub fn Train.arrive(edit self, stretch: Str) {
   @at = stretch
-  if @route.first() is some(next) and next == stretch { @route.remove(0) }
+  @route = stops_ahead(@route, stretch)
+}
+
+// Changing the route on the way continues the run. Once the route is done, a new one is a new run.
+pub fn Train.set_route(edit self, route: Route, new_run: Str) {
+  if @route.is_empty() { @run = new_run }
+  @route = stops_ahead(route, @at)
+}
+
+fn stops_ahead(route: Route, at: Str) -> Route {
+  reached = route.find_where(stop => stop != at) else route.size
+  copy route[reached..]
 }
 
 // A car has just one of these, so it can't be in two places.
@@ -56,14 +67,21 @@ pub Place is Json
 pub type Waybill = List<Name> where it.size == 4, "must list four sidings"
 pub type Step = Int where 1 <= it <= 4
 
-pub data Car { length: Length, place: Place, waybill: Waybill, step: Step = 1 }
+// `left_on_run` is the run that last spotted it.
+pub data Car {
+  length: Length,
+  place: Place,
+  waybill: Waybill,
+  step: Step = 1,
+  left_on_run: Text? = none,
+}
 
 pub fn Car.destination(self) -> Name { @waybill[@step - 1] }
 
 // The car as it is once it has been left on that siding.
-pub fn Car.spotted_on(self, siding: Name) -> Car {
+pub fn Car.spotted_on(self, siding: Name, run: Str) -> Car {
   step = if siding != @destination() { @step } else if @step == 4 { 1 } else { @step + 1 }
-  Car { ..self, place: :siding(siding), step }
+  Car { ..self, place: :siding(siding), step, left_on_run: run }
 }
 
 pub fn Car.is_on(self, siding: Str) -> Bool { @place is :siding(name) and name == siding }

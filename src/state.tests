@@ -22,8 +22,8 @@ fn railroad_at_work() -> State {
   state.cars.put("flat", Car { length: 50, place: :train("local"), waybill })
   state.cars.put("tank", Car { length: 30, place: :train("extra"), waybill })
   cal = CrewMember { id: "cal", name: "Cal" }
-  state.trains.put("local", Train { at: "ashby", route: [], crew: [cal] })
-  state.trains.put("extra", Train { at: "cove", route: [], crew: [] })
+  state.trains.put("local", Train { at: "ashby", route: [], crew: [cal], run: "1" })
+  state.trains.put("extra", Train { at: "cove", route: [], crew: [], run: "1" })
   for (stretch, train) in [
     ("ashby", "local"),
     ("barrow", "local"),
@@ -71,7 +71,7 @@ test "a train holds the stretch that it stands on" {
   rule = "a train holds the stretch that it stands on"
   expect broken_rule(:dispatcher, state => state.warrants.remove("barrow")) == ""
   expect broken_rule(:dispatcher, state => state.warrants.remove("ashby")) == rule
-  second = Train { at: each("ashby", "dale"), route: [], crew: [] }
+  second = Train { at: each("ashby", "dale"), route: [], crew: [], run: "1" }
   expect broken_rule(:dispatcher, state => state.trains.put("second", second)) == rule
 }
 

@@ -52,7 +52,7 @@ pub fn spot(edit state: State, train_name: Str, car_name: Str, siding: Name) -> 
   }
 
   check_reach(state, train, siding)
-  spotted = car.spotted_on(siding)
+  spotted = car.spotted_on(siding, train.run)
   cars.save(edit state, car_name, spotted)
   history.car_move(car_name, car, spotted)
 }

@@ -22,11 +22,10 @@ pub fn add_routes(edit router: http.Router<Text>) {
 const max_trains = 200
 
 // Puts a new train on the track. That takes the warrant for the stretch that it stands on.
-pub fn make_up(edit state: State, name: Name, take train: Train) {
-  _ = state.stretch(train.at)
-  check_route(state, train.route)
+pub fn make_up(edit state: State, name: Name, at: Str, take crew: List<CrewMember>, run: Str) {
+  _ = state.stretch(at)
   if state.trains.has(name) { fail error.conflict("A train has that name.", code: "taken") }
-  if state.warrants.has(train.at) {
+  if state.warrants.has(at) {
     fail error.conflict("Another train holds that stretch.", code: "stretch_held")
   }
 
@@ -34,18 +33,15 @@ pub fn make_up(edit state: State, name: Name, take train: Train) {
     fail error.conflict("A layout can have {max_trains} trains.", code: "too_many")
   }
 
-  state.warrants.insert(train.at, name)
-  state.trains.insert(name, train)
+  state.warrants.insert(at, name)
+  state.trains.insert(name, Train { at, route: [], crew, run })
 }
 
-pub fn set_route(edit state: State, name: Str, route: Route) {
-  train = state.train(name)
-  check_route(state, route)
-  state.trains.put(name, Train { ..train, route })
-}
-
-fn check_route(state: State, route: Route) {
+pub fn set_route(edit state: State, name: Str, route: Route, new_run: Str) {
+  var train = state.train(name)
   for stop in route { _ = state.stretch(stop) }
+  train.set_route(route, new_run)
+  state.trains.put(name, train)
 }
 
 // Takes a train off the track, and frees its warrants.
@@ -145,8 +141,9 @@ data TrainForm is Json {
 
 fn post(by: Dispatcher, request: Request, form: TrainForm) -> Response {
   database.write(request, by.caller, (state, tx) => {
-    train = Train { at: form.at, route: form.route, crew: crew_named(tx, form.crew) }
-    make_up(edit state, form.name, train)
+    run = tx.new_id()
+    make_up(edit state, form.name, form.at, crew_named(tx, form.crew), run)
+    set_route(edit state, form.name, form.route, run)
     for car in form.cars {
       move = switching.pick_up(edit state, form.name, car)
       history.record(edit state, edit tx, move)
@@ -161,7 +158,7 @@ Orders is Json { null_is_none = false }
 
 fn patch(by: Dispatcher, request: Request, train: Str, orders: Orders) -> Response {
   database.write(request, by.caller, (state, tx) => {
-    if orders.route is some(route) { set_route(edit state, train, route) }
+    if orders.route is some(route) { set_route(edit state, train, route, tx.new_id()) }
     if orders.crew is some(names) {
       state.trains.put(train, Train { ..state.train(train), crew: crew_named(tx, names) })
     }

@@ -54,11 +54,8 @@ test "a stretch isn't taken up under a train, or from its route" with scenarios 
 test "a full layout takes no new train" {
   var state = State {}
   for i in 0..=200 { stretches.save(edit state, "s{i}", ["A"]) }
-  for i in 0..200 {
-    make_up(edit state, "t{i}", Train { at: "s{i}", route: [], crew: [] })
-  }
-
-  expect make_up(edit state, "more", Train { at: "s200", route: [], crew: [] }) fails error.Error {
+  for i in 0..200 { make_up(edit state, "t{i}", "s{i}", crew: [], run: "{i}") }
+  expect make_up(edit state, "more", "s200", crew: [], run: "200") fails error.Error {
     status: 409,
     ..,
   }

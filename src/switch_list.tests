@@ -1,0 +1,77 @@
+import server/scenarios { TestClient }
+import ./club { Club, add_car, move_to, outcome, pick_up, spot, start_session, with_server }
+
+// The local's list, as in "ashby: +box; barrow: box>mill; cove:".
+fn summary(reader: TestClient) -> Text {
+  list = json.decode<SwitchList>(reader.get("/trains/local/switch-list").body)
+  var lines = list.stops.map(stop => {
+    pickups = stop.pickups.map(job => " +{job.car}").join("")
+    spots = stop.spots.map(job => " {job.car}>{job.siding}").join("")
+    "{stop.stretch}:{pickups}{spots}"
+  })
+
+  for car in list.stay_aboard { lines.push("{car} stays") }
+  lines.join("; ")
+}
+
+fn reroute(dee: TestClient, route: List<Text>) {
+  expect dee.patch("/trains/local", json.object().put("route", route).finish()).status() == 200
+}
+
+test "a list follows the waybills, and shrinks as the crew reports" with scenarios {
+  with_server(() => {
+    Club { dee, cal, .. } = start_session()
+    expect cal.get("/trains/local/switch-list").json_at("stops.0")
+      == `{"stretch":"ashby","pickups":[{"car":"box","siding":"yard","destination":"mill"}],"spots":[]}`
+    expect summary(cal) == "ashby: +box; barrow: box>mill; cove:"
+    expect outcome(pick_up(cal, "box")) == "200" and outcome(move_to(cal, "barrow")) == "200"
+    expect summary(cal) == "barrow: box>mill; cove:"
+    expect outcome(spot(cal, "box", "mill")) == "200"
+
+    // The box is now bound for the dock, but it waits for the next run.
+    expect summary(cal) == "barrow:; cove:"
+    reroute(dee, ["cove", "barrow"])
+    expect summary(cal) == "barrow:; cove:; barrow:"
+    expect outcome(move_to(cal, "cove")) == "200" and outcome(move_to(cal, "barrow")) == "200"
+    reroute(dee, ["barrow", "cove", "cove"])
+    expect summary(cal) == "barrow: +box; cove: box>dock; cove:"
+    expect move_to(cal, "cove").json_at("route") == "[]"
+  })
+}
+
+test "an overflow car waits in its train, and then in a yard, until there's room" with scenarios {
+  with_server(() => {
+    Club { sue, dee, cal, .. } = start_session()
+    expect outcome(pick_up(cal, "box")) == "200" and outcome(move_to(cal, "barrow")) == "200"
+    expect add_car(sue, "flat", 70, "mill").status() == 201
+    expect outcome(sue.patch("/cars/flat", `{"step":2}`)) == "200"  // It's too long for the dock.
+    expect summary(cal) == "barrow:; cove:; box stays"
+
+    expect outcome(sue.put("/sidings/yard", `{"stretch":"ashby","length":40,"kind":"yard"}`))
+      == "200"
+    reroute(dee, ["ashby"])
+    expect summary(cal) == "barrow:; ashby: box>yard"
+    expect outcome(move_to(cal, "ashby")) == "200"
+    expect spot(cal, "box", "yard").int_at("step") == 1
+
+    reroute(dee, ["barrow"])
+    expect summary(cal) == "ashby:; barrow:"
+    expect outcome(sue.delete("/cars/flat")) == "204"
+    expect summary(cal) == "ashby: +box; barrow: box>mill"
+  })
+}
+
+test "a train that comes back delivers on the way out, and uses the yard on its return"
+    with scenarios {
+  with_server(() => {
+    Club { sue, dee, cal, .. } = start_session()
+    expect add_car(sue, "tank", 50, "dock").status() == 201
+    expect add_car(sue, "van", 30, "yard").status() == 201
+    expect outcome(pick_up(cal, "van")) == "200"
+    reroute(dee, ["barrow", "cove", "barrow", "ashby"])
+    expect summary(cal)
+      == "ashby: +box; barrow: van>mill box>mill; cove: +tank; barrow:; ashby: tank>yard"
+    expect outcome(sue.delete("/cars/box")) == "204"
+    expect summary(cal) == "ashby:; barrow: van>mill; cove: +tank; barrow: tank>mill; ashby:"
+  })
+}
