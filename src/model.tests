@@ -1,0 +1,228 @@
+// Generated operating sessions, run on both the real State and a plain model of SPEC.md.
+import ./cars
+import ./corrections
+import ./railroad { Car, Place }
+import ./sidings
+import ./state { State }
+import ./stretches
+import ./switch_list
+import ./switching
+import ./trains
+import ./warrants
+
+// The world is small, so that trains and cars often want the same track. Things are known by their
+// numbers. Stretches 0 to 2 are in a line, and siding n is worked from stretch n % 3.
+type StretchNo = Int where 0 <= it <= 2
+type SidingNo = Int where 0 <= it <= 4
+type TrainNo = Int where 0 <= it <= 1
+type CarNo = Int where 0 <= it <= 5
+type StepNo = Int where 1 <= it <= 4
+type Feet = Int where 1 <= it <= 3
+
+const siding_lengths = [7, 3, 4, 3, 6]
+const yards = [0, 4]
+
+type Where = on(SidingNo) | aboard(TrainNo)
+data ModelCar { length: Feet, place: Where, waybill: [SidingNo; 4], step: StepNo }
+
+type Action =
+  | grant(TrainNo, StretchNo)
+  | release(TrainNo, StretchNo)
+  | move(TrainNo, StretchNo)
+  | pick_up(TrainNo, CarNo)
+  | spot(TrainNo, CarNo, SidingNo)
+  | correct_car(CarNo, Where, StepNo)
+  | correct_train(TrainNo, StretchNo)
+
+// Each train has its own list of warrants, so nothing here stops two from holding the same one.
+type Model { cars: List<ModelCar> = [], at: [Int; 2] = [0, 2], held: [List<Int>; 2] = [[0], [2]] }
+
+fn Model.cars_length(self, siding: Int) -> Int {
+  @cars.sum(car => if car.place is :on(it) and it == siding { car.length } else { 0 })
+}
+
+fn Model.is_sound(self) -> Bool {
+  [0, 1, 2, 3, 4].all(siding => @cars_length(siding) <= siding_lengths[siding])
+    and not @held[0].any(stretch => @held[1].has(stretch))
+    and [0, 1].all(train => @held[train].has(@at[train]))
+}
+
+// Returns the model after the action, or none if that has to be refused.
+fn Model.after(self, action: Action) -> Model? {
+  var next = copy self
+  match action {
+    :grant(train, stretch) => next.held[train].push_unique(stretch)
+    :release(train, stretch) => next.held[train].remove(try @held[train].find(stretch))
+    :move(train, stretch) => {
+      if (stretch - @at[train]).abs() != 1 { return none }
+      next.at[train] = stretch
+    }
+    :correct_train(train, stretch) => next.at[train] = stretch
+    :pick_up(train, number) => {
+      :on(siding) = (try @cars.get(number)).place else return none
+      if siding % 3 != @at[train] { return none }
+      next.cars[number].place = :aboard(train)
+    }
+    :spot(train, number, siding) => {
+      car = try @cars.get(number)
+      if car.place != :aboard(train) or siding % 3 != @at[train] { return none }
+      next.cars[number].place = :on(siding)
+      if siding == car.waybill[car.step - 1] { next.cars[number].step = [2, 3, 4, 1][car.step - 1] }
+    }
+    :correct_car(number, place, step) => {
+      car = try @cars.get(number)
+      next.cars[number] = ModelCar { ..car, place, step }
+    }
+  }
+
+  if next.is_sound() { next } else { none }
+}
+
+fn real_place(place: Where) -> Place {
+  match place {
+    :on(siding) => :siding("{siding}")
+    :aboard(train) => :train("{train}")
+  }
+}
+
+fn act(edit state: State, action: Action) {
+  match action {
+    :grant(train, stretch) => warrants.grant(edit state, "{train}", ["{stretch}"])
+    :release(train, stretch) => warrants.release(edit state, "{train}", "{stretch}")
+    :move(train, stretch) => _ = warrants.move_train(edit state, "{train}", "{stretch}")
+    :pick_up(train, car) => _ = switching.pick_up(edit state, "{train}", "{car}")
+    :spot(train, car, siding) => _ = switching.spot(edit state, "{train}", "{car}", "{siding}")
+    :correct_car(car, place, step) =>
+      _ = corrections.correct_car(edit state, "{car}", real_place(place), step)
+    :correct_train(train, stretch) =>
+      _ = corrections.correct_train(edit state, "{train}", "{stretch}")
+  }
+}
+
+// Lays the track, makes up both trains, and adds those of the cars that fit.
+fn set_up(wanted: [ModelCar]) -> (State, Model) {
+  var state = State {}, model = Model {}
+  for at in 0..3 { stretches.save(edit state, "{at}", ["{at}", "{at + 1}"]) }
+  for at, length in siding_lengths {
+    kind = if yards.has(at) { railroad.SidingKind.yard } else { :industry }
+    sidings.save(edit state, "{at}", "{at % 3}", kind, length)
+  }
+
+  for train, at in model.at {
+    trains.make_up(edit state, "{train}", "{at}", crew: [], run: "{train}")
+  }
+
+  for car in wanted {
+    waybill = car.waybill.map(siding => railroad.Name("{siding}"))
+    real = Car { length: car.length, place: real_place(car.place), waybill, step: car.step }
+    is_added = {
+      cars.add(edit state, "{model.cars.size}", real)
+      true
+    } catch _ {
+      false
+    }
+
+    model.cars.push(car)
+    expect is_added == model.is_sound()
+    if not is_added { _ = model.cars.pop() }
+  }
+
+  (state, model)
+}
+
+fn expect_same(state: State, model: Model) {
+  expect state.cars.size() == model.cars.size
+  for number, car in model.cars {
+    real = state.car("{number}")
+    expect real.place == real_place(car.place) and real.step == car.step
+  }
+
+  for siding, length in siding_lengths {
+    expect state.siding("{siding}").room() == length - model.cars_length(siding)
+  }
+
+  for train, held in model.held {
+    expect state.train("{train}").at == "{model.at[train]}"
+    expect state.warrants_of("{train}") == held.sorted().map(stretch => "{stretch}")
+  }
+}
+
+test "the railroad agrees with a plain model" (wanted: [ModelCar; 6], actions: List<Action>) {
+  var (state, model) = set_up(wanted)
+  for action in actions {
+    is_accepted = {
+      act(edit state, action)
+      true
+    } catch _ {
+      false
+    }
+
+    next = model.after(action)
+    expect is_accepted == (next is not none)
+    if next is some(changed) { model = changed }
+    expect_same(state, model)
+  }
+}
+
+// Train 0 has the line to itself, and this route.
+fn set_up_run(wanted: [ModelCar], route: [StretchNo]) -> State {
+  var (state, _) = set_up(wanted.map(car => match car.place {
+    :on(_) => car
+    :aboard(_) => ModelCar { ..car, place: :aboard(0) }
+  }))
+
+  trains.end(edit state, "1")
+  warrants.grant(edit state, "0", ["1", "2"])
+  trains.set_route(edit state, "0", route.map(stretch => railroad.Name("{stretch}")), "new")
+  state
+}
+
+fn travel(edit state: State, stretch: Str) {
+  if state.train("0").at == stretch { return }
+  if state.train("0").at != "1" and stretch != "1" { _ = warrants.move_train(edit state, "0", "1") }
+  _ = warrants.move_train(edit state, "0", stretch)
+}
+
+test "a crew can work a printed list to its end" (wanted: [ModelCar; 10], route: [StretchNo; 3]) {
+  var state = set_up_run(wanted, route)
+  list = switch_list.for_train(state, "0")
+  for stop in list.stops {
+    travel(edit state, stop.stretch)
+    for job in stop.pickups {
+      expect state.car(job.car).is_on(job.siding)
+      _ = switching.pick_up(edit state, "0", job.car)
+    }
+
+    for job in stop.spots {
+      step = state.car(job.car).step
+      _ = switching.spot(edit state, "0", job.car, job.siding)
+      expect (state.car(job.car).step != step) == (job.siding == job.destination)
+      expect job.siding == job.destination or state.siding(job.siding).kind is :yard
+    }
+  }
+
+  expect state.cars_in("0") == list.stay_aboard
+}
+
+// Each list is planned afresh, and may share out tight room differently from the last. So a car
+// that one list had a place for can end up waiting in the train, and the last list has to say so.
+test "a crew that asks again after every job comes to an end, and handles no car twice" (
+  wanted: [ModelCar; 10],
+  route: [StretchNo; 3],
+) {
+  var state = set_up_run(wanted, route), picked_up = Set<Text>()
+  loop {
+    stops = switch_list.for_train(state, "0").stops
+    if stops[0].pickups.first() is some(job) {
+      expect not picked_up.has(job.car)
+      picked_up.add(job.car)
+      _ = switching.pick_up(edit state, "0", job.car)
+    } else if stops[0].spots.first() is some(job) {
+      _ = switching.spot(edit state, "0", job.car, job.siding)
+    } else {
+      travel(edit state, (stops.get(1) else break).stretch)
+    }
+  }
+
+  expect state.cars_in("0") == switch_list.for_train(state, "0").stay_aboard
+}
