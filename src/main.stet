@@ -3,7 +3,8 @@
 // feature.
 //
 // What must never happen, and what stops it:
-// - A car is lost, or is in two places. A Car has one Place, and `State.rules` says that it exists.
+// - A car is lost, or is in two places. A Car has one Place, and `State.rules` proves that it
+//   exists.
 // - A siding overfills. `State.rules` keeps its total right, and Siding's `where` limits the total.
 // - A waybill moves on without a delivery. `switching.spot` claims when it does, and `State.rules`
 //   checks that for a crew.

@@ -32,6 +32,7 @@ pub fn save(edit state: State, name: Name, stretch: Str, kind: SidingKind, lengt
 }
 
 pub fn remove(edit state: State, name: Str) {
+  // Either test would do, but the proof that no car is lost needs both.
   if state.siding(name).occupied != 0 or state.cars.count_by(it => it.siding, name) > 0 {
     fail error.conflict("A car stands on that siding.", code: "in_use")
   }

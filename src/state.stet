@@ -126,13 +126,8 @@ pub State is saved_state.Stored {
       history.all_old_rows(before.history, _ => false),
     )
 
-    kept_placed = tx.keeps_rule("every car is somewhere", after.places_cars(before))
-    proved require kept_placed
-
-    // Siding's own `where` then keeps that total within its length.
-    kept_measured =
-      tx.keeps_rule("a siding counts its cars' length", after.measures_sidings(before))
-    proved require kept_measured
+    tx.guard_rule("every car is somewhere", after.places_cars(before))
+    tx.guard_rule("a siding counts its cars' length", after.measures_sidings(before))
 
     kept_unshared =
       tx.keeps_rule("a warrant isn't given to a second train", after.shares_no_warrant(before))
@@ -145,7 +140,50 @@ pub State is saved_state.Stored {
     kept_warranted =
       tx.keeps_rule("no train moves without a warrant", after.moves_under_warrants(before))
     proved require kept_warranted
+
+    // The rules above look at one change. These are about the whole railroad, after any changes.
+    if not tx.skips_proof {
+      proved require if before.holds_its_cars() { after.holds_its_cars() }
+      proved require if before.protects_its_trains() { after.protects_its_trains() }
+    }
   }
+}
+
+// Every car's place exists, and each siding's total is right.
+pub spec fn State.holds_its_cars(self) -> Bool {
+  (every name: Text {
+    if @cars.row(name) is some(car) {
+      match car.place {
+        :siding(siding) => @sidings.row(siding) is not none
+        :train(train) => @trains.row(train) is not none
+      }
+    }
+  }) and every name: Text { @length_on(name) == (@sidings.row(name)?.occupied else 0) }
+}
+
+// The combined length of the cars on a siding.
+pub spec fn State.length_on(self, siding: Text) -> Int {
+  @cars.sum(car => if car.place is :siding(name) and name == siding { car.length } else { 0 })
+}
+
+spec fn State.protects_its_trains(self) -> Bool {
+  every name: Text {
+    if @trains.row(name) is some(train) { @warrants.row(train.at) == name }
+  }
+}
+
+pub proof fn a_new_railroad_is_sound() {
+  claim State {}.holds_its_cars() and State {}.protects_its_trains()
+}
+
+pub proof fn no_siding_overfills(state: State, name: Text) {
+  require state.holds_its_cars()
+  claim if state.sidings.row(name) is some(siding) { state.length_on(name) <= siding.length }
+}
+
+pub proof fn no_trains_meet(state: State, one: Text, other: Text) {
+  require state.protects_its_trains() and one != other
+  claim if state.trains.row(one) is some(train) { state.trains.row(other)?.at != train.at }
 }
 
 // Each of these compares the State after a change with the one `before` it.

@@ -22,6 +22,7 @@ pub fn pick_up(edit state: State, train_name: Name, car_name: Str) -> Move {
   }
 
   claim state.cars.differs_only_at((old state).cars, car_name)
+  claim if (old state).holds_its_cars() { state.holds_its_cars() }
 
   (train, car) = (state.train(train_name), state.car(car_name))
   :siding(siding) =

@@ -37,6 +37,18 @@ pub fn make_up(edit state: State, name: Name, at: Str, take crew: List<CrewMembe
   state.trains.insert(name, Train { at, route: [], crew, run })
 }
 
+// Picks up a new train's first cars.
+fn couple(edit state: State, edit tx: Tx, train: Name, cars: [Name]) {
+  claim if (old state).holds_its_cars() { state.holds_its_cars() }
+
+  for car in cars {
+    invariant if (old state).holds_its_cars() { state.holds_its_cars() }
+
+    move = switching.pick_up(edit state, train, car)
+    history.record(edit state, edit tx, move)
+  }
+}
+
 pub fn set_route(edit state: State, name: Str, route: Route, new_run: Str) {
   var train = state.train(name)
   for stop in route { _ = state.stretch(stop) }
@@ -144,11 +156,7 @@ fn post(by: Dispatcher, request: Request, form: TrainForm) -> Response {
     run = tx.new_id()
     make_up(edit state, form.name, form.at, crew_named(tx, form.crew), run)
     set_route(edit state, form.name, form.route, run)
-    for car in form.cars {
-      move = switching.pick_up(edit state, form.name, car)
-      history.record(edit state, edit tx, move)
-    }
-
+    couple(edit state, edit tx, form.name, form.cars)
     Created(view(state, form.name)).respond()
   })
 }
