@@ -1,8 +1,9 @@
-// A check of the built server, for what a simulation can't show: real sockets, files and speed.
+// Runs the built server with the largest layout that it allows, on real sockets and files.
 // It runs in an empty folder, with the program's path in PROGRAM and its address in URL.
 import exec
 import json { Json }
 import settings
+import tasks
 import unix
 import web
 
@@ -12,12 +13,17 @@ data Session is Json { token: Text }
 const name: Literal = "sue"
 const password: Literal = "a long password"
 
+const stretches = 1_000
+const sidings = 1_000
+const cars = 10_000
+const trains = 200
+const stops = 200
+
 // Starts the server, and waits until it says that it's ready.
 fn start() -> exec.Child {
   program = settings.program("PROGRAM") else panic("PROGRAM isn't set")
   options = exec.Start {
     output: :pipe,
-    error: :inherit,
     settings: [
       exec.EnvVar { name: "SUPERINTENDENT_NAME", value: "{name}" },
       exec.EnvVar { name: "SUPERINTENDENT_PASSWORD", value: "{password}" },
@@ -30,8 +36,81 @@ fn start() -> exec.Child {
   server
 }
 
-fn put(api: web.Client, path: Url, body: Str) {
-  _ = api.request(path, web.Request { method: "PUT", body: :json(body) })
+// Fails unless the server answers with a 2xx.
+fn send(api: web.Client, method: Literal, path: Url, body: Str) {
+  _ = api.request(path, web.Request { method, body: :json(body) })
+}
+
+// The length of a list in a reply.
+fn count(api: web.Client, path: Url, field: Str) -> Int {
+  began = Clock.monotonic()
+  body = api.get(path).body
+  Console.print("read {field} in {Clock.monotonic() - began}")
+  json.parse(body).at(field).items().count()
+}
+
+fn numbers(from: Int, to: Int) -> List<Text> { List.filled_by(to - from, at => "{from + at}") }
+
+// The stretches are in a line. The first 200 have five sidings each, and all of those are full.
+// Each car is bound for the siding before its own, and those on the first are to stay there.
+fn lay_out(api: web.Client) {
+  _ = tasks.map_index(stretches, max_tasks: 32, at => {
+    send(api, "PUT", "/stretches/{at}", json.object().put("ends", numbers(at, at + 2)).finish())
+  })
+
+  _ = tasks.map_index(sidings, max_tasks: 32, at => {
+    siding = json.object().put("stretch", "{at / 5}").put("length", 400)
+    kind = if at % 2 == 0 { "yard" } else { "industry" }
+    send(api, "PUT", "/sidings/{at}", siding.put("kind", kind).finish())
+  })
+
+  _ = tasks.map_index(cars, max_tasks: 32, at => {
+    siding = at / 10
+    waybill = List.filled(4, "{max(siding - 1, 0)}")
+    car = json.object().put("name", short_name(at)).put("length", 40).put("waybill", waybill)
+    send(
+      api,
+      "POST",
+      "/cars",
+      car.object("place", json.object().put("siding", "{siding}")).finish(),
+    )
+  })
+}
+
+// Short enough that one request can name every car.
+fn short_name(car: Int) -> Text { car.to_radix(36, 3) }
+
+fn run_trains(api: web.Client) {
+  way_freight = json.object().put("name", "way").put("at", "0").put("route", numbers(1, stops + 1))
+  send(api, "POST", "/trains", way_freight.finish())
+  if count(api, "/trains/way/switch-list", "stops") != stops + 1 { panic("a stop is missing") }
+
+  send(
+    api,
+    "POST",
+    "/trains/way/warrants",
+    json.object().put("stretches", numbers(0, stretches)).finish(),
+  )
+
+  // With every siding on one stretch, the planner tries to deliver every car, and then has to turn
+  // them back a siding at a time. That's its slowest case.
+  _ = tasks.map_index(sidings, max_tasks: 32, at => {
+    send(api, "PUT", "/sidings/{at}", `{"stretch":"0","length":400,"kind":"yard"}`)
+  })
+
+  if count(api, "/trains/way/switch-list", "stay_aboard") != 0 { panic("a car is stranded") }
+  _ = api.request("/trains/way", web.Request { method: "DELETE" })
+
+  every_car = List.filled_by(cars, at => short_name(at))
+  drag = json.object().put("name", "drag").put("at", "0").put("cars", every_car)
+  began = Clock.monotonic()
+  send(api, "POST", "/trains", drag.put("route", numbers(1, stops + 1)).finish())
+  Console.print("made up a train of every car in {Clock.monotonic() - began}")
+  if count(api, "/trains/drag/switch-list", "stay_aboard") != 0 { panic("a car has no spot") }
+
+  _ = tasks.map_index(trains - 1, max_tasks: 32, at => {
+    send(api, "POST", "/trains", json.object().put("name", "{at}").put("at", "{at + 1}").finish())
+  })
 }
 
 fn main() {
@@ -39,11 +118,22 @@ fn main() {
   var api = web.Client { site: web.site(url) }, server = start()
   token = api.post_json<Session>("/login", json.encode(Login { name, password })).token
   api.auth = web.bearer_from_secret(copy token, url)
+  lay_out(api)
+  run_trains(api)
 
-  // The session is really on the disk.
+  // It's all really on the disk.
   _ = exec.stop(server, :kill, 0s)
   server = start()
-  put(api, "/stretches/ashby", `{"ends":["A","B"]}`)
+  for (kind, size) in [
+    ("stretches", stretches),
+    ("sidings", sidings),
+    ("cars", cars),
+    ("trains", trains),
+  ] {
+    if count(api, "/{kind}", kind) != size { panic("some rows are lost") }
+  }
+
+  if count(api, "/history?train=drag&limit=200", "reports") != 200 { panic("the history is lost") }
 
   // On Windows, :term is a kill.
   stopped = exec.stop(server, :term, 10s)
