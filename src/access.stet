@@ -2,6 +2,7 @@
 // may.
 import error
 import json { Json }
+import server/members
 import server/saved_state { Tx }
 import server/verbs
 import ./railroad { Train }
@@ -38,4 +39,15 @@ pub fn check_crew(tx: Tx, train: Train) {
   if not may_report_for(tx, train) {
     fail error.forbidden("You aren't on that train's crew.", code: "not_your_train")
   }
+}
+
+// A superintendent manages every account but their own. So the club can replace one who has left,
+// and can't be left with none.
+pub fn to_manage(tx: Tx, member_id: Str) -> members.Permission {
+  if not is_superintendent(tx) { fail error.forbidden() }
+  if member_id == tx.user_id {
+    fail error.forbidden("Another superintendent has to do that.", code: "own_account")
+  }
+
+  members.allowed_by_app()
 }

@@ -2,15 +2,14 @@
 import error
 import json { Json }
 import server/account { Password }
-import server/http { Anyone, Created, NoLimit, Reply, Request, Response, SignedIn, Staff }
+import server/http { Anyone, Created, NoLimit, Reply, Request, Response, SignedIn }
 import server/members { Member }
 import server/saved_state { Tx }
 import server/verbs { Verbs }
-import ./access { Role }
+import ./access { Role, Superintendent }
 import ./state { database }
 import ./trains
 
-// `Staff` is the superintendent, in the form that server/members asks for.
 pub fn add_routes(edit router: http.Router<Text>) {
   router.write("POST /logout", log_out)
   router.read("GET /members", list)
@@ -62,40 +61,45 @@ fn list(_: SignedIn<Text>) -> MemberList {
 
 data MemberForm is Json { name: Text, password: Text, role: Role }
 
-fn add(by: Staff<Text>, request: Request, form: MemberForm) -> Response {
+fn add(by: Superintendent, request: Request, form: MemberForm) -> Response {
   hash = members.hash_password(form.password, database)
-  database.write(request, by, (_, tx) => {
+  database.write(request, by.caller, (_, tx) => {
     member = members.add_account(edit tx, form.name, hash, database)
-    members.set_role(edit tx, member.id, form.role.rank, members.as_staff(by), database)
+    members.set_role(edit tx, member.id, form.role.rank, access.to_manage(tx, member.id), database)
     Created(MemberView { name: member.name, role: form.role }).respond()
   })
 }
 
 data RoleForm is Json { role: Role }
 
-fn set_role(by: Staff<Text>, request: Request, member: Str, form: RoleForm) -> Response {
-  database.write(request, by, (_, tx) => {
+fn set_role(by: Superintendent, request: Request, member: Str, form: RoleForm) -> Response {
+  database.write(request, by.caller, (_, tx) => {
     id = error.found(find(tx, member)).id
-    members.set_role(edit tx, id, form.role.rank, members.as_staff(by), database)
+    members.set_role(edit tx, id, form.role.rank, access.to_manage(tx, id), database)
     http.empty(204)
   })
 }
 
 data PasswordForm is Json { password: Text }
 
-fn reset_password(by: Staff<Text>, request: Request, member: Str, form: PasswordForm) -> Response {
+fn reset_password(
+  by: Superintendent,
+  request: Request,
+  member: Str,
+  form: PasswordForm,
+) -> Response {
   hash = members.hash_password(form.password, database)
-  database.write(request, by, (_, tx) => {
+  database.write(request, by.caller, (_, tx) => {
     id = error.found(find(tx, member)).id
-    members.set_password(edit tx, id, hash, members.as_staff(by), database)
+    members.set_password(edit tx, id, hash, access.to_manage(tx, id), database)
     http.empty(204)
   })
 }
 
-fn remove(by: Staff<Text>, request: Request, member: Str) -> Response {
-  database.write(request, by, (state, tx) => {
+fn remove(by: Superintendent, request: Request, member: Str) -> Response {
+  database.write(request, by.caller, (state, tx) => {
     id = error.found(find(tx, member)).id
-    members.remove_account(edit tx, id, members.as_staff(by), database)
+    members.remove_account(edit tx, id, access.to_manage(tx, id), database)
     trains.drop_from_crews(edit state, id)
     http.empty(204)
   })

@@ -1,3 +1,4 @@
+import tasks
 import server/scenarios { anonymous, as_user }
 import ./club { enroll, signed_in, outcome, with_server }
 
@@ -34,8 +35,25 @@ test "a new role applies to a token that's already out, and so does a removal" {
 test "the club can't lose its last superintendent" {
   with_server(() => {
     sue = signed_in("sue")
-    expect outcome(sue.delete("/members/sue")) == "403 outranked"
-    expect outcome(sue.put("/members/sue/role", `{"role":"crew"}`)) == "403 outranked"
+    expect outcome(sue.delete("/members/sue")) == "403 own_account"
+    expect outcome(sue.put("/members/sue/role", `{"role":"crew"}`)) == "403 own_account"
+  })
+}
+
+test "when two superintendents demote each other at once, one remains" {
+  with_server(() => {
+    sue = signed_in("sue")
+    sam = enroll(sue, "sam", "superintendent")
+    statuses = simulate(
+      only: [],
+      () => tasks.all(
+        () => sue.put("/members/sam/role", `{"role":"crew"}`).status(),
+        () => sam.put("/members/sue/role", `{"role":"crew"}`).status(),
+      ),
+    )
+
+    expect statuses is (204, 403) | (403, 204)
+    expect sue.get("/members").body.count("superintendent") == 1
   })
 }
 
