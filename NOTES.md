@@ -12,3 +12,20 @@
 5. No train moves without a warrant.
 6. Only the superintendent changes the layout, only a dispatcher makes up trains and grants warrants, and a crew reports only for its own train.
 7. A switch list never asks for a move that would be refused, as things stand.
+
+## Other rules
+- A crew may pick up any car within reach, and spot it on any siding there that has room, whatever its list says. Only a spot on the car's destination is a delivery.
+- A car that's added on its destination, or whose waybill names a siding twice running, isn't delivered until a crew picks it up and spots it again.
+- Changing a car's waybill keeps its step, unless the request gives one. A correction sets the step that it's given, and never counts as a delivery.
+- A list gives room first to the cars in the train, and then to the others in the order that the train reaches them.
+- A list takes a car off an industry if it has room at its destination or in a yard ahead. It takes one out of a yard only to deliver it, so a transfer between yards is made up by the dispatcher.
+- A list is planned afresh each time. Where room is tight, a new one may leave in the train a car that an earlier one had a place for.
+- A run lasts until the train ends, or is given a new route after reaching its last stop. A list never sends a train back for a car that it left on the same run.
+- A stop comes off the route when the train reaches it in its turn. If a stop is skipped, or came off through a mistaken report, the dispatcher sets the route again.
+- A request for several warrants is granted whole or not at all. Only a train with no cars can end, and that frees its warrants.
+- A correction is refused if it would overfill a siding, or put a train on a stretch that it doesn't hold. To swap two cars between full sidings, correct one into a train first.
+- The history has moves and corrections. It doesn't have warrants, or the superintendent's edits.
+- A siding can't be removed while a car stands on it or a waybill names it. A stretch can't while it has a siding, is under a warrant or is on a route.
+- A superintendent manages every account but their own, so there's always one left. They can set another member's password, and so could sign in as that member. A removed member leaves their crews.
+- The names of track, cars and trains are 1 to 40 characters, with no slash, and their case matters. Members' names ignore case.
+- A layout can have 1,000 stretches, 1,000 sidings, 10,000 cars and 200 trains. A stretch can have 16 ends, a route 200 stops and a crew 20 members. A length is 1 to 1,000,000, and a request's body is at most 64 KiB.
