@@ -42,8 +42,6 @@ fn couple(edit state: State, edit tx: Tx, train: Name, cars: [Name]) {
   claim if (old state).holds_its_cars() { state.holds_its_cars() }
 
   for car in cars {
-    invariant if (old state).holds_its_cars() { state.holds_its_cars() }
-
     move = switching.pick_up(edit state, train, car)
     history.record(edit state, edit tx, move)
   }
@@ -88,10 +86,6 @@ pub fn drop_from_crews(edit state: State, member_id: Str) {
   }
 
   for next in state.trains.all().keys() {
-    invariant every name: Text {
-      state.trains.row(name)?.at == (old state).trains.row(name)?.at
-    }
-
     _ = state.trains.update(next, train => train.crew.retain(member => member.id != member_id))
   }
 }

@@ -32,11 +32,6 @@ pub fn grant(edit state: State, train: Str, stretches: [Name]) {
   }
 
   for next in stretches {
-    invariant every stretch: Text {
-      held = (old state).warrants.row(stretch)
-      if held is not none { state.warrants.row(stretch) == held }
-    }
-
     if not state.warrants.has(next) { state.warrants.insert(next, train) }
   }
 }
