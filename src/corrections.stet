@@ -17,6 +17,15 @@ pub fn add_routes(edit router: http.Router<Text>) {
 }
 
 pub fn correct_car(edit state: State, name: Str, place: Place, step: Step) -> Move {
+  claim if fails {
+    identical(state, old state)
+  } else {
+    (old state).cars.row(name) is some(was)
+      and state.cars.row(name) == Car { ..was, place, step, left_on_run: none }
+  }
+
+  claim state.cars.differs_only_at((old state).cars, name)
+
   was = state.car(name)
   corrected = Car { ..was, place, step, left_on_run: none }
   cars.save(edit state, name, corrected)
@@ -24,6 +33,9 @@ pub fn correct_car(edit state: State, name: Str, place: Place, step: Step) -> Mo
 }
 
 pub fn correct_train(edit state: State, name: Str, at: Str) -> Move {
+  claim if fails { identical(state, old state) } else { state.trains.row(name)?.at == at }
+  claim state.trains.differs_only_at((old state).trains, name)
+
   var train = state.train(name)
   _ = state.stretch(at)
   warrants.check_held(state, name, at)

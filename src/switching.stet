@@ -16,6 +16,8 @@ pub fn add_routes(edit router: http.Router<Text>) {
 
 // A crew may pick up any car within reach, whether or not it's on their list.
 pub fn pick_up(edit state: State, train_name: Name, car_name: Str) -> Move {
+  claim succeeds == can_pick_up(old state, train_name, car_name)
+  claim if fails { identical(state, old state) }
   claim if succeeds {
     (old state).cars.row(car_name) is some(was)
       and state.cars.row(car_name) == Car { ..was, place: :train(train_name) }
@@ -33,10 +35,18 @@ pub fn pick_up(edit state: State, train_name: Name, car_name: Str) -> Move {
   history.car_move(car_name, car, picked_up)
 }
 
+spec fn can_pick_up(state: State, train_name: Str, car_name: Str) -> Bool {
+  state.trains.row(train_name) is some(train)
+    and state.cars.row(car_name) is some(car)
+    and car.place is :siding(siding_name)
+    and state.sidings.row(siding_name) is some(siding)
+    and siding.stretch == train.at
+}
+
 // Leaves a car on a siding. If that's its destination, it's delivered and its waybill moves on.
 pub fn spot(edit state: State, train_name: Str, car_name: Str, siding: Name) -> Move {
   claim succeeds == can_spot(old state, train_name, car_name, siding)
-  claim if fails { identical(state.cars, (old state).cars) }
+  claim if fails { identical(state, old state) }
   claim if succeeds {
     (old state).cars.row(car_name) is some(was)
       and state.cars.row(car_name) is some(now)

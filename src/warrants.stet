@@ -17,6 +17,17 @@ pub fn add_routes(edit router: http.Router<Text>) {
 
 // Grants all of the stretches, or none. A refusal says which one another train holds.
 pub fn grant(edit state: State, train: Str, stretches: [Name]) {
+  claim succeeds == can_grant(old state, train, stretches)
+  claim if fails { identical(state, old state) }
+  claim if succeeds {
+    every stretch in stretches { state.warrants.row(stretch) == train }
+  }
+
+  claim every stretch: Text {
+    state.warrants.row(stretch) == (old state).warrants.row(stretch)
+      or any wanted in stretches { wanted == stretch }
+  }
+
   claim every stretch: Text {
     held = (old state).warrants.row(stretch)
     if held is not none { state.warrants.row(stretch) == held }
@@ -36,7 +47,18 @@ pub fn grant(edit state: State, train: Str, stretches: [Name]) {
   }
 }
 
+spec fn can_grant(state: State, train: Str, stretches: [Name]) -> Bool {
+  state.trains.row(train) is not none and every stretch in stretches {
+    state.stretches.row(stretch) is not none
+      and (state.warrants.row(stretch) is none or state.warrants.row(stretch) == train)
+  }
+}
+
 pub fn release(edit state: State, train: Str, stretch: Str) {
+  claim succeeds == can_release(old state, train, stretch)
+  claim if fails { identical(state, old state) } else { state.warrants.row(stretch) is none }
+  claim state.warrants.differs_only_at((old state).warrants, stretch)
+
   if state.train(train).at == stretch {
     fail error.conflict("The train is standing on that stretch.", code: "stretch_occupied")
   }
@@ -45,9 +67,20 @@ pub fn release(edit state: State, train: Str, stretch: Str) {
   state.warrants.remove(stretch)
 }
 
+spec fn can_release(state: State, name: Str, stretch: Str) -> Bool {
+  state.trains.row(name) is some(train)
+    and train.at != stretch
+    and state.warrants.row(stretch) == name
+}
+
 // Moves a train on by one stretch, so that it needs a warrant for each one that it passes through.
 // It keeps the warrant behind it, so a move that's reported too soon lets no other train in.
 pub fn move_train(edit state: State, name: Str, to: Str) -> Move {
+  claim succeeds == can_move(old state, name, to)
+  claim if fails { identical(state, old state) } else { state.trains.row(name)?.at == to }
+  claim state.trains.differs_only_at((old state).trains, name)
+  claim identical(state.warrants, (old state).warrants) and identical(state.cars, (old state).cars)
+
   var train = state.train(name)
   if to == train.at {
     fail error.conflict("The train is already there.", code: "already_there")
@@ -62,6 +95,15 @@ pub fn move_train(edit state: State, name: Str, to: Str) -> Move {
   train.arrive(to)
   state.trains.put(name, train)
   :train(move)
+}
+
+spec fn can_move(state: State, name: Str, to: Str) -> Bool {
+  state.trains.row(name) is some(train)
+    and to != train.at
+    and state.warrants.row(to) == name
+    and state.stretches.row(train.at) is some(here)
+    and state.stretches.row(to) is some(there)
+    and any end in here.ends { there.ends.has(end) }
 }
 
 pub fn check_held(state: State, train: Str, stretch: Str) {
