@@ -37,7 +37,7 @@ pub fn remove(edit state: State, name: Str) {
     fail error.conflict("A car stands on that siding.", code: "in_use")
   }
 
-  if state.cars.all().values().any(car => car.waybill.any(destination => destination == name)) {
+  if state.has_waybill_to(name) {
     fail error.conflict("A waybill names that siding.", code: "in_use")
   }
 

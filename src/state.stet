@@ -95,6 +95,14 @@ pub fn State.warrants_of(self, train: Str) -> List<Text> {
   @warrants.all_with_key(it => it.train, train).keys()
 }
 
+pub fn State.has_waybill_to(self, siding: Str) -> Bool {
+  @cars.all().values().any(car => car.waybill.any(destination => destination == siding))
+}
+
+pub fn State.has_route_to(self, stretch: Str) -> Bool {
+  @trains.all().values().any(train => train.route.any(stop => stop == stretch))
+}
+
 pub State is saved_state.Stored {
   keeps_members = true
 
@@ -141,10 +149,25 @@ pub State is saved_state.Stored {
       tx.keeps_rule("no train moves without a warrant", after.moves_under_warrants(before))
     proved require kept_warranted
 
+    kept_waybills =
+      tx.keeps_rule("a waybill names sidings that exist", after.finds_destinations(before))
+    proved require kept_waybills
+
+    kept_stretches = tx.keeps_rule(
+      "a siding, a route and a warrant name stretches that exist",
+      after.finds_stretches(before),
+    )
+    proved require kept_stretches
+
+    kept_holders =
+      tx.keeps_rule("a warrant belongs to a train that exists", after.finds_holders(before))
+    proved require kept_holders
+
     // The rules above look at one change. These are about the whole railroad, after any changes.
     if not tx.skips_proof {
       proved require if before.holds_its_cars() { after.holds_its_cars() }
       proved require if before.protects_its_trains() { after.protects_its_trains() }
+      proved require if before.has_what_it_names() { after.has_what_it_names() }
     }
   }
 }
@@ -172,8 +195,31 @@ spec fn State.protects_its_trains(self) -> Bool {
   }
 }
 
+// No waybill, siding, route or warrant names something that isn't there.
+spec fn State.has_what_it_names(self) -> Bool {
+  (every name: Text {
+    if @cars.row(name) is some(car) {
+      every destination in car.waybill { @sidings.row(destination) is not none }
+    }
+  })
+    and (every name: Text {
+      if @sidings.row(name) is some(siding) { @stretches.row(siding.stretch) is not none }
+    })
+    and (every name: Text {
+      if @trains.row(name) is some(train) {
+        every stop in train.route { @stretches.row(stop) is not none }
+      }
+    })
+    and every stretch: Text {
+      if @warrants.row(stretch) is some(holder) {
+        @stretches.row(stretch) is not none and @trains.row(holder) is not none
+      }
+    }
+}
+
 pub proof fn a_new_railroad_is_sound() {
   claim State {}.holds_its_cars() and State {}.protects_its_trains()
+  claim State {}.has_what_it_names()
 }
 
 pub proof fn no_siding_overfills(state: State, name: Text) {
@@ -237,6 +283,43 @@ fn State.moves_under_warrants(self, before: State) -> Bool {
     (some(start), some(end)) => start.at == end.at or before.warrants.get(end.at) == name
     else => true
   })
+}
+
+// Each of the next three can be broken by saving a name, or by removing the thing that has it.
+
+fn State.finds_destinations(self, before: State) -> Bool {
+  @cars.all_new_values(before.cars, car => car.waybill, names => names.all(it => @sidings.has(it)))
+    and @sidings.all_changes(before.sidings, (name, _, now) => {
+      now is not none or not @has_waybill_to(name)
+    })
+}
+
+fn State.finds_stretches(self, before: State) -> Bool {
+  @sidings.all_new_values(before.sidings, siding => siding.stretch, name => @stretches.has(name))
+    and @trains.all_changes(before.trains, (_, was, now) => {
+      // A stop that was already on the route is left to the test of removed stretches, below.
+      train = now else return true
+      train.route.all(
+        stop => @stretches.has(stop) or (was is some(start) and start.route.has(stop))
+      )
+    })
+    and @warrants.all_changes(
+      before.warrants,
+      (name, _, now) => now is none or @stretches.has(name),
+    )
+    and @stretches.all_changes(before.stretches, (name, _, now) => {
+      now is not none
+        or (@sidings.count_by(it => it.stretch, name) == 0
+          and not @warrants.has(name)
+          and not @has_route_to(name))
+    })
+}
+
+fn State.finds_holders(self, before: State) -> Bool {
+  @warrants.all_new_values(before.warrants, holder => holder, holder => @trains.has(holder))
+    and @trains.all_changes(before.trains, (name, _, now) => {
+      now is not none or @warrants.count_by(it => it.train, name) == 0
+    })
 }
 
 fn State.has_layout_of(self, before: State) -> Bool {

@@ -17,6 +17,7 @@ fn railroad_at_work() -> State {
   }
 
   state.sidings.put("mill", Siding { stretch: "ashby", kind: :industry, length: 100, occupied: 40 })
+  state.sidings.put("dock", Siding { stretch: "barrow", kind: :industry, length: 100 })
   waybill: Waybill = ["mill", "dock", "mill", "dock"]
   state.cars.put("box", Car { length: 40, place: :siding("mill"), waybill })
   state.cars.put("flat", Car { length: 50, place: :train("local"), waybill })
@@ -39,7 +40,10 @@ fn railroad_at_work() -> State {
 
 // Returns the name of the rule that this edit breaks, or "" if Cal may make it in that role.
 fn broken_rule(role: access.Role, make_edit: fn(edit State)) -> Text {
-  before = railroad_at_work()
+  broken_rule_from(railroad_at_work(), role, make_edit)
+}
+
+fn broken_rule_from(before: State, role: access.Role, make_edit: fn(edit State)) -> Text {
   var after = copy before, tx = saved_state.fake_tx("cal", Moment.epoch(), role.rank)
   make_edit(edit after)
   saved_state.run_rules(before, after, edit tx)
@@ -124,6 +128,58 @@ test "a crew moves a waybill on by delivering its car, and in no other way" {
   expect broken_rule(:crew, state => deliver_flat(edit state, 2)) == ""
   wrong_step = each(1, 3)
   expect broken_rule(:crew, state => deliver_flat(edit state, wrong_step)) == rule
+}
+
+test "a waybill names sidings that exist" {
+  rule = "a waybill names sidings that exist"
+  step = each(0..4)
+  expect broken_rule(:superintendent, state => reroute_box(edit state, step, "dock")) == ""
+  expect broken_rule(:superintendent, state => reroute_box(edit state, step, "moon")) == rule
+  expect broken_rule(:superintendent, state => state.sidings.remove("dock")) == rule
+}
+
+fn reroute_box(edit state: State, step: Size, siding: railroad.Name) {
+  _ = state.cars.update("box", car => car.waybill[step] = siding)
+}
+
+test "a siding, a route and a warrant name stretches that exist" {
+  rule = "a siding, a route and a warrant name stretches that exist"
+  use_stretch = each(add_siding_at, add_stop_at, add_warrant_for)
+  expect broken_rule(:superintendent, state => use_stretch(edit state, "dale")) == ""
+  expect broken_rule(:superintendent, state => use_stretch(edit state, "moon")) == rule
+}
+
+test "a stretch isn't removed while something names it" {
+  rule = "a siding, a route and a warrant name stretches that exist"
+  var before = railroad_at_work()
+  use_stretch = each(add_siding_at, add_stop_at, add_warrant_for)
+  use_stretch(edit before, "dale")
+  expect broken_rule_from(before, :superintendent, state => state.stretches.remove("dale")) == rule
+}
+
+fn add_siding_at(edit state: State, stretch: railroad.Name) {
+  state.sidings.put("shed", Siding { stretch, kind: :industry, length: 10 })
+}
+
+fn add_stop_at(edit state: State, stretch: railroad.Name) {
+  _ = state.trains.update("local", train => train.route = ["barrow", stretch])
+}
+
+fn add_warrant_for(edit state: State, stretch: railroad.Name) {
+  state.warrants.put(stretch, "local")
+}
+
+test "a warrant belongs to a train that exists" {
+  rule = "a warrant belongs to a train that exists"
+  expect broken_rule(:dispatcher, state => state.warrants.put("dale", "ghost")) == rule
+  expect broken_rule(:superintendent, state => end_extra(edit state, ["cove", "eden"])) == ""
+  expect broken_rule(:superintendent, state => end_extra(edit state, ["cove"])) == rule
+}
+
+fn end_extra(edit state: State, freed: [Text]) {
+  state.cars.remove("tank")
+  state.trains.remove("extra")
+  for stretch in freed { state.warrants.remove(stretch) }
 }
 
 test "the history is never rewritten" {

@@ -30,8 +30,7 @@ pub fn remove(edit state: State, name: Str) {
     fail error.conflict("A siding is worked from that stretch.", code: "in_use")
   }
 
-  if state.warrants.has(name)
-      or state.trains.all().values().any(train => train.route.any(stop => stop == name)) {
+  if state.warrants.has(name) or state.has_route_to(name) {
     fail error.conflict("A train holds that stretch, or is to stop there.", code: "in_use")
   }
 

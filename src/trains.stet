@@ -40,6 +40,13 @@ pub fn make_up(edit state: State, name: Name, at: Str, take crew: List<CrewMembe
 // Picks up a new train's first cars.
 fn couple(edit state: State, edit tx: Tx, train: Name, cars: [Name]) {
   claim if (old state).holds_its_cars() { state.holds_its_cars() }
+  claim every name: Text {
+    state.cars.row(name)?.waybill == (old state).cars.row(name)?.waybill
+  }
+
+  claim every name: Text {
+    state.sidings.row(name)?.stretch == (old state).sidings.row(name)?.stretch
+  }
 
   for car in cars {
     move = switching.pick_up(edit state, train, car)
