@@ -3,7 +3,7 @@ import error
 import server/saved_state { Tx }
 import server/store
 import ./access
-import ./railroad { Car, Report, Siding, Stretch, Train }
+import ./railroad { Car, Move, Report, Siding, Stretch, Train }
 
 pub data SidingIndexes { stretch: store.Index<Text> }
 
@@ -125,8 +125,12 @@ pub State is saved_state.Stored {
       access.is_dispatcher(tx) or after.changes_only_own_train(before, tx),
     )
     tx.guard_rule(
-      "a crew moves a waybill on by delivering its car, and in no other way",
-      access.is_dispatcher(tx) or after.follows_waybills(before),
+      "only a dispatcher makes corrections",
+      access.is_dispatcher(tx) or not after.adds_correction(before, _ => true),
+    )
+    tx.guard_rule(
+      "only the superintendent sets a waybill's step by hand",
+      access.is_superintendent(tx) or after.follows_waybills(before) or after.has_report(before),
     )
 
     tx.guard_rule(
@@ -136,6 +140,13 @@ pub State is saved_state.Stored {
 
     tx.guard_rule("every car is somewhere", after.places_cars(before))
     tx.guard_rule("a siding counts its cars' length", after.measures_sidings(before))
+
+    // This holds for every role, since a dispatcher or a superintendent can send a crew's reports.
+    kept_steps = tx.keeps_rule(
+      "a report moves a waybill on by delivering its car, and in no other way",
+      after.follows_waybills(before) or not after.has_report(before),
+    )
+    proved require kept_steps
 
     kept_unshared =
       tx.keeps_rule("a warrant isn't given to a second train", after.shares_no_warrant(before))
@@ -338,12 +349,35 @@ fn State.has_orders_of(self, before: State) -> Bool {
 }
 
 fn State.follows_waybills(self, before: State) -> Bool {
-  @cars.all_changes(before.cars, (_, was, now) => match (was, now) {
+  @cars.all_changes(before.cars, (name, was, now) => match (was, now) {
     (some(start), some(end)) => {
       is_delivered = start.place is :train(_) and end.is_on(start.destination())
-      end.step == if is_delivered { start.step % 4 + 1 } else { start.step }
+      due_step = if is_delivered { start.step % 4 + 1 } else { start.step }
+      end.step == due_step or @corrects_car(before, name, end)
     }
     else => true
+  })
+}
+
+// Whether the change does anything that a crew's report does. The superintendent's edits don't.
+fn State.has_report(self, before: State) -> Bool {
+  not (@history.all_changes(before.history, (_, _, _) => false)
+    and @trains.all_changes(before.trains, (_, _, _) => false)
+    and @warrants.all_changes(before.warrants, (_, _, _) => false)
+    and @cars.all_changes(before.cars, (_, was, now) => was?.place == now?.place))
+}
+
+// A correction excuses only the car that it names, and only for the place and step that it gives.
+fn State.corrects_car(self, before: State, name: Str, car: Car) -> Bool {
+  @adds_correction(before, move => {
+    move is :car(it) and it.car == name and it.to == car.place and it.to_step == car.step
+  })
+}
+
+fn State.adds_correction(self, before: State, is_wanted: fn(Move) -> Bool) -> Bool {
+  not @history.all_changes(before.history, (_, _, now) => {
+    report = now else return true
+    report.correction is none or not is_wanted(report.move)
   })
 }
 

@@ -1,6 +1,6 @@
 // These break each rule in `State.rules` on purpose. The routes never do, so nothing else would
 // notice if a rule were weakened or removed.
-import ./railroad { CrewMember, Place, TrainMove, Waybill }
+import ./railroad { CarMove, CrewMember, Place, TrainMove, Waybill }
 
 const arrival: Report = Report {
   time: Moment.epoch(),
@@ -123,11 +123,76 @@ fn deliver_flat(edit state: State, step: railroad.Step) {
   _ = state.sidings.update("mill", mill => mill.occupied += 50)
 }
 
-test "a crew moves a waybill on by delivering its car, and in no other way" {
-  rule = "a crew moves a waybill on by delivering its car, and in no other way"
-  expect broken_rule(:crew, state => deliver_flat(edit state, 2)) == ""
+const by_delivery_alone = "a report moves a waybill on by delivering its car, and in no other way"
+
+test "whoever reports a delivery, it moves the waybill on one step" {
+  role = each(access.Role.all)
+  expect broken_rule(role, state => deliver_flat(edit state, 2)) == ""
   wrong_step = each(1, 3)
-  expect broken_rule(:crew, state => deliver_flat(edit state, wrong_step)) == rule
+  expect broken_rule(role, state => deliver_flat(edit state, wrong_step)) == by_delivery_alone
+}
+
+fn set_step(edit state: State, name: Str, step: railroad.Step) {
+  _ = state.cars.update(name, car => car.step = step)
+}
+
+fn pick_up_box(edit state: State) {
+  place_car(edit state, "box", :train("local"))
+  _ = state.sidings.update("mill", mill => mill.occupied = 0)
+}
+
+fn move_local(edit state: State) { place_train(edit state, "local", "barrow") }
+fn release_barrow(edit state: State) { state.warrants.remove("barrow") }
+
+test "whoever sends any other report, it leaves the waybill where it was" {
+  role = each(access.Role.dispatcher, access.Role.superintendent)
+  report = each(pick_up_box, move_local, release_barrow)
+  expect broken_rule(role, state => report(edit state)) == ""
+  expect broken_rule(role, state => {
+    report(edit state)
+    set_step(edit state, "box", 2)
+  }) == by_delivery_alone
+}
+
+test "only the superintendent sets a waybill's step by hand" {
+  expect broken_rule(:superintendent, state => set_step(edit state, "box", 3)) == ""
+  expect broken_rule(:dispatcher, state => set_step(edit state, "box", 3))
+    == "only the superintendent sets a waybill's step by hand"
+}
+
+const box_to_step_3: CarMove = CarMove {
+  car: "box",
+  from: :siding("mill"),
+  to: :siding("mill"),
+  from_step: 1,
+  to_step: 3,
+}
+
+fn record(edit state: State, move: Move, correction: railroad.Reason?) {
+  state.history.put("2", Report { ..arrival, move, correction })
+}
+
+test "a correction excuses just the step that it records" {
+  role = each(access.Role.dispatcher, access.Role.superintendent)
+  cases: List<(CarMove, railroad.Reason?, Text)> = [
+    (box_to_step_3, "seen", ""),
+    (box_to_step_3, none, by_delivery_alone),
+    (CarMove { ..box_to_step_3, car: "flat" }, "seen", by_delivery_alone),
+    (CarMove { ..box_to_step_3, to: :siding("dock") }, "seen", by_delivery_alone),
+    (CarMove { ..box_to_step_3, to_step: 2 }, "seen", by_delivery_alone),
+  ]
+  for (move, correction, rule) in cases {
+    expect broken_rule(role, state => {
+      set_step(edit state, "box", 3)
+      record(edit state, :car(move), correction)
+    }) == rule
+  }
+}
+
+test "only a dispatcher makes corrections" {
+  expect broken_rule(:dispatcher, state => record(edit state, arrival.move, "seen")) == ""
+  expect broken_rule(:crew, state => record(edit state, arrival.move, "seen"))
+    == "only a dispatcher makes corrections"
 }
 
 test "a waybill names sidings that exist" {

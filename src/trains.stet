@@ -7,7 +7,7 @@ import server/verbs { Verbs }
 import ./access { Dispatcher }
 import ./accounts
 import ./history
-import ./railroad { CrewMember, Name, Route, Train }
+import ./railroad { Car, CrewMember, Name, Route, Train }
 import ./state { database, State }
 import ./switching
 
@@ -41,7 +41,11 @@ pub fn make_up(edit state: State, name: Name, at: Str, take crew: List<CrewMembe
 fn couple(edit state: State, edit tx: Tx, train: Name, cars: [Name]) {
   claim if (old state).holds_its_cars() { state.holds_its_cars() }
   claim every name: Text {
-    state.cars.row(name)?.waybill == (old state).cars.row(name)?.waybill
+    (before, after) = ((old state).cars.row(name), state.cars.row(name))
+    after == before
+      or (before is some(was)
+        and was.place is :siding(_)
+        and after == Car { ..was, place: :train(train) })
   }
 
   claim every name: Text {
