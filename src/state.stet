@@ -174,6 +174,15 @@ pub State is saved_state.Stored {
       tx.keeps_rule("a warrant belongs to a train that exists", after.finds_holders(before))
     proved require kept_holders
 
+    kept_in_reach = tx.keeps_rule(
+      "a car is picked up and spotted only within its train's reach",
+      after.switches_within_reach(before),
+    )
+    proved require kept_in_reach
+
+    kept_on_track = tx.keeps_rule("a train doesn't skip a stretch", after.moves_along_track(before))
+    proved require kept_on_track
+
     // The rules above look at one change. These are about the whole railroad, after any changes.
     if not tx.skips_proof {
       proved require if before.holds_its_cars() { after.holds_its_cars() }
@@ -296,6 +305,35 @@ fn State.moves_under_warrants(self, before: State) -> Bool {
   })
 }
 
+// A correction is let off this rule and the next, since it skips the moves in between.
+fn State.moves_along_track(self, before: State) -> Bool {
+  @trains.all_changes(before.trains, (name, was, now) => match (was, now) {
+    (some(start), some(end)) =>
+      start.at == end.at or @adjoin(start.at, end.at) or @corrects_train(before, name, end)
+    else => true
+  })
+}
+
+fn State.adjoin(self, one: Str, other: Str) -> Bool {
+  @stretches.get(one) is some(here) and @stretches.get(other) is some(there) and here.adjoins(there)
+}
+
+fn State.switches_within_reach(self, before: State) -> Bool {
+  @cars.all_changes(before.cars, (name, was, now) => {
+    (some(start), some(end)) = (was, now) else return true
+    is_in_reach = match (start.place, end.place) {
+      (:siding(siding), :train(train)) | (:train(train), :siding(siding)) => @reaches(train, siding)
+      else => start.place == end.place
+    }
+
+    is_in_reach or @corrects_car(before, name, end)
+  })
+}
+
+pub fn State.reaches(self, train: Str, siding: Str) -> Bool {
+  @trains.get(train) is some(it) and @sidings.get(siding)?.stretch == it.at
+}
+
 // Each of the next three can be broken by saving a name, or by removing the thing that has it.
 
 fn State.finds_destinations(self, before: State) -> Bool {
@@ -372,6 +410,10 @@ fn State.corrects_car(self, before: State, name: Str, car: Car) -> Bool {
   @adds_correction(before, move => {
     move is :car(it) and it.car == name and it.to == car.place and it.to_step == car.step
   })
+}
+
+fn State.corrects_train(self, before: State, name: Str, train: Train) -> Bool {
+  @adds_correction(before, move => move is :train(it) and it.train == name and it.to == train.at)
 }
 
 fn State.adds_correction(self, before: State, is_wanted: fn(Move) -> Bool) -> Bool {

@@ -102,9 +102,21 @@ fn place_car(edit state: State, name: Str, place: Place) {
   _ = state.cars.update(name, car => car.place = place)
 }
 
+const tank_to_local: Move = :car(CarMove {
+  car: "tank",
+  from: :train("extra"),
+  to: :train("local"),
+  from_step: 1,
+  to_step: 1,
+})
+
 test "every car is somewhere" {
   rule = "every car is somewhere"
-  expect broken_rule(:dispatcher, state => place_car(edit state, "tank", :train("local"))) == ""
+  expect broken_rule(:dispatcher, state => {
+    place_car(edit state, "tank", :train("local"))
+    record(edit state, tank_to_local, "seen")
+  }) == ""
+
   nowhere = each(Place.train("ghost"), Place.siding("moon"))
   expect broken_rule(:dispatcher, state => place_car(edit state, "tank", nowhere)) == rule
   expect broken_rule(:superintendent, state => state.trains.remove("extra")) == rule
@@ -136,11 +148,7 @@ fn set_step(edit state: State, name: Str, step: railroad.Step) {
   _ = state.cars.update(name, car => car.step = step)
 }
 
-fn pick_up_box(edit state: State) {
-  place_car(edit state, "box", :train("local"))
-  _ = state.sidings.update("mill", mill => mill.occupied = 0)
-}
-
+fn pick_up_box(edit state: State) { take_box_into(edit state, "local") }
 fn move_local(edit state: State) { place_train(edit state, "local", "barrow") }
 fn release_barrow(edit state: State) { state.warrants.remove("barrow") }
 
@@ -193,6 +201,48 @@ test "only a dispatcher makes corrections" {
   expect broken_rule(:dispatcher, state => record(edit state, arrival.move, "seen")) == ""
   expect broken_rule(:crew, state => record(edit state, arrival.move, "seen"))
     == "only a dispatcher makes corrections"
+}
+
+fn put_on_siding(edit state: State, car: Str, siding: railroad.Name, length: Int) {
+  place_car(edit state, car, :siding(siding))
+  _ = state.sidings.update(siding, it => it.occupied += length)
+}
+
+fn take_box_into(edit state: State, train: railroad.Name) {
+  place_car(edit state, "box", :train(train))
+  _ = state.sidings.update("mill", mill => mill.occupied = 0)
+}
+
+test "a car is picked up and spotted only within its train's reach" {
+  rule = "a car is picked up and spotted only within its train's reach"
+  role = each(access.Role.dispatcher, access.Role.superintendent)
+  expect broken_rule(role, state => take_box_into(edit state, "local")) == ""
+  expect broken_rule(role, state => take_box_into(edit state, "extra")) == rule
+  expect broken_rule(role, state => put_on_siding(edit state, "flat", "dock", 50)) == rule
+  expect broken_rule(role, state => place_car(edit state, "tank", :train("local"))) == rule
+  expect broken_rule(role, state => {
+    take_box_into(edit state, "local")
+    put_on_siding(edit state, "box", "dock", 40)
+  }) == rule
+}
+
+test "a train doesn't skip a stretch, except by a correction that says so" {
+  rule = "a train doesn't skip a stretch"
+  var before = railroad_at_work()
+  before.stretches.put("barrow", Stretch { ends: ["Y", "Z"] })
+  jump = TrainMove { train: "local", from: "ashby", to: "barrow" }
+  cases: List<(TrainMove, railroad.Reason?, Text)> = [
+    (jump, "seen", ""),
+    (jump, none, rule),
+    (TrainMove { ..jump, train: "extra" }, "seen", rule),
+    (TrainMove { ..jump, to: "dale" }, "seen", rule),
+  ]
+  for (move, correction, expected) in cases {
+    expect broken_rule_from(before, :superintendent, state => {
+      move_local(edit state)
+      record(edit state, :train(move), correction)
+    }) == expected
+  }
 }
 
 test "a waybill names sidings that exist" {

@@ -24,6 +24,10 @@ pub fn pick_up(edit state: State, train_name: Name, car_name: Str) -> Move {
   }
 
   claim state.cars.differs_only_at((old state).cars, car_name)
+  claim every name: Text {
+    state.sidings.row(name)?.stretch == (old state).sidings.row(name)?.stretch
+  }
+
   claim if (old state).holds_its_cars() { state.holds_its_cars() }
 
   (train, car) = (state.train(train_name), state.car(car_name))

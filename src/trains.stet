@@ -40,22 +40,29 @@ pub fn make_up(edit state: State, name: Name, at: Str, take crew: List<CrewMembe
 // Picks up a new train's first cars.
 fn couple(edit state: State, edit tx: Tx, train: Name, cars: [Name]) {
   claim if (old state).holds_its_cars() { state.holds_its_cars() }
-  claim every name: Text {
-    (before, after) = ((old state).cars.row(name), state.cars.row(name))
-    after == before
-      or (before is some(was)
-        and was.place is :siding(_)
-        and after == Car { ..was, place: :train(train) })
-  }
-
-  claim every name: Text {
-    state.sidings.row(name)?.stretch == (old state).sidings.row(name)?.stretch
-  }
+  claim has_only_pickups(old state, state, train)
 
   for car in cars {
+    // The proof is slow without this.
+    invariant has_only_pickups(old state, state, train)
+
     move = switching.pick_up(edit state, train, car)
     history.record(edit state, edit tx, move)
   }
+}
+
+// Each siding is where it was. So is each car, unless it was within reach and is now in the train.
+spec fn has_only_pickups(before: State, after: State, train: Name) -> Bool {
+  (every name: Text {
+    after.sidings.row(name)?.stretch == before.sidings.row(name)?.stretch
+  })
+    and every name: Text {
+      after.cars.row(name) == before.cars.row(name)
+        or (before.cars.row(name) is some(was)
+          and was.place is :siding(siding)
+          and before.reaches(train, siding)
+          and after.cars.row(name) == Car { ..was, place: :train(train) })
+    }
 }
 
 pub fn set_route(edit state: State, name: Str, route: Route, new_run: Str) {
