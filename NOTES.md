@@ -3,6 +3,7 @@
 ## Open questions
 - **Should a car wait to be loaded before it moves on?** SPEC.md only says that the waybill moves on at delivery. For now the train that left a car isn't sent back for it on the same run, and any other train may be.
 - **Should two switch lists ever name the same car?** For now they can, since a list reserves neither cars nor room. The first report wins, and the other crew's list changes when they next ask for it.
+- **Should a delivery to a yard come before a car that only needs to wait there?** For now the order below holds for both, so an earlier car with nowhere else to go gets the room. On crowded trial layouts that made up to a quarter fewer deliveries in one run.
 
 ## Rules that must always hold
 1. Every car is in exactly one place: on one siding or in one train. No car gets lost.
@@ -17,7 +18,8 @@
 - A crew may pick up any car within reach, and spot it on any siding there that has room, whatever its list says. Only a spot on the car's destination is a delivery.
 - A car that's added on its destination, or whose waybill names a siding twice running, isn't delivered until a crew picks it up and spots it again.
 - Changing a car's waybill keeps its step, unless the request gives one. A correction sets the step that it's given, and never counts as a delivery.
-- A list gives room first to the cars in the train, and then to the others in the order that the train reaches them.
+- A list gives room first to the cars in the train, and then to the others in the order that the train reaches them. Ties go by the siding's name, and then the car's.
+- So no car misses its delivery, or a place in a yard, for room that later cars could have done without. A later car keeps its room only if its own move is what makes room for that car or an earlier one. Finding which cars should give way is a search, and after 100,000 tries a list stays as it is: it still fits, but its later cars may be out of order.
 - A list takes a car off an industry if it has room at its destination or in a yard ahead. It takes one out of a yard only to deliver it, so a transfer between yards is made up by the dispatcher.
 - A list is planned afresh each time. Where room is tight, a new one may leave in the train a car that an earlier one had a place for.
 - A run lasts until the train ends, or is given a new route after reaching its last stop. A list never sends a train back for a car that it left on the same run.

@@ -30,14 +30,19 @@ pub fn plan(tracks: [Track], loads: [Load]) -> List<Goal> {
   // A car that's turned back takes up its old room again, which may turn back another.
   while draft.turn_back_overflow() {}
 
-  // Taking a car to a yard may make room for a delivery, and the other way round.
-  while draft.add_deliveries() or draft.add_yard_moves() {}
+  // Taking a car to a yard may make room for a delivery, and the other way round. By then a later
+  // car may have taken part of the room that an earlier one needs, and has to give it back.
+  while draft.add_deliveries() or draft.add_yard_moves() or draft.reclaim_room() {}
 
   draft.goals
 }
 
+// Choosing which later cars give way is a packing problem, which can take exponential time. After
+// this many tries, the plan stays as it is. It still fits, but may not be in order.
+const max_tries = 100_000
+
 // Each track's `room` is what it will have once the goals are met.
-type Draft { tracks: List<Track>, loads: List<Load>, goals: List<Goal> }
+type Draft { tracks: List<Track>, loads: List<Load>, goals: List<Goal>, tries: Size = 0 }
 
 fn Draft.assign(edit self, index: Size, goal: Goal) {
   length = @loads[index].length
@@ -95,25 +100,120 @@ fn Draft.add_deliveries(edit self) -> Bool {
 }
 
 // A car goes to the last yard with room, so that a train can carry cars from one yard to the next.
-// One that's already in a yard waits there.
 fn Draft.add_yard_moves(edit self) -> Bool {
-  var yards = List<Size>(), has_changed = false
-  for index, track in @tracks {
-    if track.kind is :yard { yards.push(index) }
-  }
-
-  yards.sort_by(yard => -@tracks[yard].last_stop)
-
+  yards = @yards_from_last()
+  var has_changed = false
   for index in 0..@loads.size {
     load = @loads[index]
-    is_in_yard = load.start is some(start) and @tracks[start].kind is :yard
-    if is_in_yard or @goals[index] is not :stay { continue }
+    if @goals[index] is :deliver(_) or @is_in_yard(load) { continue }
 
-    yard =
-      yards.first_where(it => load.length <= @tracks[it].room and @is_ahead(load, it)) else continue
+    yard = yards.first_where(it => load.length <= @tracks[it].room and @may_wait_in(load, it))
+      else continue
+    if @goals[index] is :wait_in_yard(held) and @tracks[yard].last_stop <= @tracks[held].last_stop {
+      continue
+    }
+
     @assign(index, :wait_in_yard(yard))
     has_changed = true
   }
 
   has_changed
+}
+
+// A car takes room from later ones to be delivered, or if it has no other place, to wait in a yard.
+fn Draft.reclaim_room(edit self) -> Bool {
+  var later = List.filled(@tracks.size, Arrivals {}), has_changed = false
+  for index, load in @loads {
+    if @new_track(index) is some(track) { later[track].push(index, load.length) }
+  }
+
+  yards = @yards_from_last()
+  for index in 0..@loads.size {
+    if @tries >= max_tries { break }
+    load = @loads[index]
+    if @new_track(index) is some(track) { later[track].drop_first() }
+
+    if @goals[index] is not :deliver(_) and @destination_ahead(load) is some(track) {
+      if @take_room(index, :deliver(track), edit later) { has_changed = true }
+    }
+
+    if @goals[index] is not :stay or @is_in_yard(load) { continue }
+    for yard in yards {
+      if load.length <= @tracks[yard].room + later[yard].length
+          and @may_wait_in(load, yard)
+          and @take_room(index, :wait_in_yard(yard), edit later) {
+        has_changed = true
+        break
+      }
+    }
+  }
+
+  has_changed
+}
+
+// Gives the load that goal if the `later` cars can make room for it, and otherwise changes nothing.
+fn Draft.take_room(edit self, index: Size, goal: Goal, edit later: [Arrivals]) -> Bool {
+  previous = @goals[index]
+  @assign(index, goal)
+  if @make_room(edit later) { return true }
+  @assign(index, previous)
+  false
+}
+
+// Turns back some of the `later` cars so that no track overfills, or else returns false and changes
+// nothing. It tries the last car first. That may overfill the track that the car stands on.
+// allow(may-not-terminate): each level takes a car from `later`, so there's at most one for each car
+fn Draft.make_room(edit self, edit later: [Arrivals]) -> Bool {
+  track = @tracks.find_where(it => it.room < 0) else return true
+  if @tracks[track].room + later[track].length < 0 or @tries >= max_tries { return false }
+  @tries += 1
+
+  (index, length) = later[track].pop()
+  if @take_room(index, :stay, edit later) { return true }
+  is_made = @make_room(edit later)
+  later[track].push(index, length)
+  is_made
+}
+
+// The track that the load is to move to, unless it ends where it starts.
+fn Draft.new_track(self, index: Size) -> Size? {
+  track = try @final_track(index)
+  if @loads[index].start == track { none } else { track }
+}
+
+fn Draft.is_in_yard(self, load: Load) -> Bool {
+  load.start is some(start) and @tracks[start].kind is :yard
+}
+
+fn Draft.may_wait_in(self, load: Load, yard: Size) -> Bool {
+  @is_ahead(load, yard) and load.destination != yard
+}
+
+fn Draft.yards_from_last(self) -> List<Size> {
+  var yards = List<Size>()
+  for index, track in @tracks {
+    if track.kind is :yard { yards.push(index) }
+  }
+
+  yards.sort_by(yard => -@tracks[yard].last_stop)
+  yards
+}
+
+// Cars that are bound for one track, earliest first, and their combined length.
+type Arrivals { cars: Deque<(Size, Length)> = Deque(), length: Int = 0 }
+
+fn Arrivals.push(edit self, index: Size, length: Length) {
+  @cars.push_back((index, length))
+  @length += length
+}
+
+fn Arrivals.drop_first(edit self) {
+  (_, length) = @cars.pop_front() else panic("a car that's bound for a track is listed there")
+  @length -= length
+}
+
+fn Arrivals.pop(edit self) -> (Size, Length) {
+  (index, length) = @cars.pop_back() else panic("there's no length without a car")
+  @length -= length
+  (index, length)
 }

@@ -113,6 +113,22 @@ fn run_trains(api: web.Client) {
   })
 }
 
+// Binds the whole drag for one yard, all of which its first car needs in order to wait there. That
+// turns back every other car, which is the planner's deepest search.
+fn crowd_one_yard(api: web.Client) {
+  send(api, "PUT", "/sidings/0", `{"stretch":"0","length":400000,"kind":"yard"}`)
+  _ = tasks.map_index(cars, max_tasks: 32, at => {
+    (length, siding) = if at == 0 { (400_000, "1") } else { (40, "0") }
+    changes = json.object().put("length", length).put("waybill", List.filled(4, Text(siding)))
+    send(api, "PATCH", "/cars/{short_name(at)}", changes.finish())
+  })
+
+  // The other 999 yards hold ten cars each.
+  if count(api, "/trains/drag/switch-list", "stay_aboard") != 9 {
+    panic("the long car has no spot")
+  }
+}
+
 fn main() {
   url = settings.url("URL") else panic("URL isn't set")
   var api = web.Client { site: web.site(url) }, server = start()
@@ -120,6 +136,7 @@ fn main() {
   api.auth = web.bearer_from_secret(copy token, url)
   lay_out(api)
   run_trains(api)
+  crowd_one_yard(api)
 
   // It's all really on the disk.
   _ = exec.stop(server, :kill, 0s)
