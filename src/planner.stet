@@ -5,8 +5,10 @@
 // only has to leave every siding with room for the cars that end up on it.
 import ./railroad { Length, SidingKind }
 
+pub type Room = Int where it >= 0
+
 // A siding along the route. The train first reaches it at one stop, and last at another.
-pub data Track { kind: SidingKind, room: Int, first_stop: Size, last_stop: Size }
+pub data Track { kind: SidingKind, room: Room, first_stop: Size, last_stop: Size }
 
 // A car that the train could move. `start` and `destination` are positions in the list of tracks.
 // It has no `start` if it's in the train, and no `destination` if that isn't along the route.
@@ -16,10 +18,16 @@ pub type Goal = stay | deliver(track: Size) | wait_in_yard(track: Size)
 
 // Returns a goal for each load. Where there isn't room for all, the earlier loads come first.
 pub fn plan(tracks: [Track], loads: [Load]) -> List<Goal> {
+  proved require every load in loads { is_along(tracks, load) }
+  claim result.size == loads.size
+  claim every index, load in loads { suits(tracks, load, result[index]) }
+  claim every at, track in tracks { track.room + room_gained(loads, result, at) >= 0 }
+
   var draft = Draft {
     tracks: copy tracks,
     loads: copy loads,
     goals: List.filled(loads.size, Goal.stay),
+    room: tracks.map(track => Int(track.room)),
   }
 
   // Starting with every delivery lets two full sidings trade cars, which no single move could.
@@ -37,23 +45,91 @@ pub fn plan(tracks: [Track], loads: [Load]) -> List<Goal> {
   draft.goals
 }
 
+pub spec fn is_along(tracks: [Track], load: Load) -> Bool {
+  (load.start is none or (load.start else 0) < tracks.size)
+    and (load.destination is none or (load.destination else 0) < tracks.size)
+}
+
+// A car is delivered only to its destination, and waits only in a yard. The train is at that track
+// once it has the car.
+pub spec fn suits(tracks: [Track], load: Load, goal: Goal) -> Bool {
+  :deliver(end) | :wait_in_yard(end) = goal else return true
+  track = tracks.get(end) else return false
+  (if load.start is some(start) {
+    start < tracks.size and tracks[start].first_stop <= track.last_stop
+  })
+    and (load.destination == end) == (goal is :deliver(_))
+    and (goal is :deliver(_) or track.kind is :yard)
+}
+
+// The length of the cars that leave a track, less that of those that come to it.
+pub spec fn room_gained(loads: [Load], goals: [Goal], track: Int) -> Int {
+  range_list(0, loads.size).sum(index => gain_at(loads, goals, index, track))
+}
+
+pub spec fn gain_at(loads: [Load], goals: [Goal], index: Int, track: Int) -> Int {
+  (some(load), some(goal)) = (loads.get(index), goals.get(index)) else return 0
+  gain(load, goal, track)
+}
+
+pub spec fn gain(load: Load, goal: Goal, track: Int) -> Int {
+  :deliver(end) | :wait_in_yard(end) = goal else return 0
+  (if load.start is some(start) and start == track { load.length } else { 0 })
+    - (if end == track { load.length } else { 0 })
+}
+
 // Choosing which later cars give way is a packing problem, which can take exponential time. After
 // this many tries, the plan stays as it is. It still fits, but may not be in order.
 const max_tries = 100_000
 
-// Each track's `room` is what it will have once the goals are met.
-type Draft { tracks: List<Track>, loads: List<Load>, goals: List<Goal>, tries: Size = 0 }
+// `room` is what each track will have once the goals are met.
+type Draft {
+  tracks: List<Track>,
+  loads: List<Load>,
+  goals: List<Goal>,
+  room: List<Int>,
+  tries: Size = 0,
+}
+  claim @goals.size == @loads.size and @room.size == @tracks.size
+  claim every load in @loads { is_along(@tracks, load) }
+  claim every index, load in @loads { suits(@tracks, load, @goals[index]) }
+  claim every at, track in @tracks { @room[at] == track.room + room_gained(@loads, @goals, at) }
 
-fn Draft.assign(edit self, index: Size, goal: Goal) {
-  length = @loads[index].length
-  if @final_track(index) is some(track) { @tracks[track].room += length }
-  @goals[index] = goal
-  if @final_track(index) is some(track) { @tracks[track].room -= length }
+spec fn Draft.fits(self) -> Bool {
+  every left in @room { left >= 0 }
 }
 
-fn Draft.final_track(self, index: Size) -> Size? {
-  match @goals[index] {
-    :stay => @loads[index].start
+fn Draft.assign(edit self, index: Size, goal: Goal) {
+  proved require if @loads.get(index) is some(load) { suits(@tracks, load, goal) }
+  claim @goals == (old @goals).with_item_at(index, goal)
+  claim every at, left in @room {
+    left
+      == (old @room)[at]
+        + gain(@loads[index], goal, at)
+        - gain(@loads[index], (old @goals)[index], at)
+  }
+
+  load = @loads[index]
+  if final_track(load, @goals[index]) is some(track) { @room[track] += load.length }
+  if final_track(load, goal) is some(track) { @room[track] -= load.length }
+  spec before = @goals
+  @goals[index] = goal
+  prove every at in 0..@room.size {
+    room_gained(@loads, @goals, at)
+      == room_gained(@loads, before, at) + gain(load, goal, at) - gain(load, before[index], at)
+  } by {
+    sum_differs_at(
+      range_list(0, @loads.size),
+      index,
+      i => gain_at(@loads, @goals, i, at),
+      i => gain_at(@loads, before, i, at),
+    )
+  }
+}
+
+fn final_track(load: Load, goal: Goal) -> Size? {
+  match goal {
+    :stay => load.start
     :deliver(track) | :wait_in_yard(track) => track
   }
 }
@@ -72,13 +148,26 @@ fn Draft.destination_ahead(self, load: Load) -> Size? {
 // Each of these makes one pass over the loads, and returns whether it changed a goal.
 
 fn Draft.turn_back_overflow(edit self) -> Bool {
+  proved require every goal in @goals { goal is not :wait_in_yard(_) }
+  claim every goal in @goals { goal is not :wait_in_yard(_) }
+  claim result or @fits()
+
   var has_changed = false
   for index in reverse 0..@loads.size {
-    if @goals[index] is :deliver(track)
-        and @tracks[track].room < 0
-        and @loads[index].start != track {
+    invariant has_changed or every i in index..@loads.size {
+      if @goals[i] is :deliver(track) { @room[track] >= 0 or @loads[i].start == track }
+    }
+
+    if @goals[index] is :deliver(track) and @room[track] < 0 and @loads[index].start != track {
       @assign(index, :stay)
       has_changed = true
+    }
+  }
+
+  // If nothing was turned back, no car is bound for an overfull track, so there can't be one.
+  prove every at in 0..@room.size { has_changed or @room[at] >= 0 } by {
+    if not has_changed and @room[at] < 0 {
+      sum_le(range_list(0, @loads.size), _ => 0, i => gain_at(@loads, @goals, i, at))
     }
   }
 
@@ -86,11 +175,13 @@ fn Draft.turn_back_overflow(edit self) -> Bool {
 }
 
 fn Draft.add_deliveries(edit self) -> Bool {
+  claim if (old self).fits() { @fits() }
+
   var has_changed = false
   for index in 0..@loads.size {
     load = @loads[index]
     track = @destination_ahead(load) else continue
-    if @goals[index] is not :deliver(_) and load.length <= @tracks[track].room {
+    if @goals[index] is not :deliver(_) and load.length <= @room[track] {
       @assign(index, :deliver(track))
       has_changed = true
     }
@@ -101,14 +192,16 @@ fn Draft.add_deliveries(edit self) -> Bool {
 
 // A car goes to the last yard with room, so that a train can carry cars from one yard to the next.
 fn Draft.add_yard_moves(edit self) -> Bool {
+  claim if (old self).fits() { @fits() }
+
   yards = @yards_from_last()
   var has_changed = false
   for index in 0..@loads.size {
     load = @loads[index]
     if @goals[index] is :deliver(_) or @is_in_yard(load) { continue }
 
-    yard = yards.first_where(it => load.length <= @tracks[it].room and @may_wait_in(load, it))
-      else continue
+    yard =
+      yards.first_where(it => load.length <= @room[it] and @may_wait_in(load, it)) else continue
     if @goals[index] is :wait_in_yard(held) and @tracks[yard].last_stop <= @tracks[held].last_stop {
       continue
     }
@@ -122,6 +215,8 @@ fn Draft.add_yard_moves(edit self) -> Bool {
 
 // A car takes room from later ones to be delivered, or if it has no other place, to wait in a yard.
 fn Draft.reclaim_room(edit self) -> Bool {
+  claim if (old self).fits() { @fits() }
+
   var later = List.filled(@tracks.size, Arrivals {}), has_changed = false
   for index, load in @loads {
     if @new_track(index) is some(track) { later[track].push(index, load.length) }
@@ -139,7 +234,7 @@ fn Draft.reclaim_room(edit self) -> Bool {
 
     if @goals[index] is not :stay or @is_in_yard(load) { continue }
     for yard in yards {
-      if load.length <= @tracks[yard].room + later[yard].length
+      if load.length <= @room[yard] + later[yard].length
           and @may_wait_in(load, yard)
           and @take_room(index, :wait_in_yard(yard), edit later) {
         has_changed = true
@@ -153,6 +248,9 @@ fn Draft.reclaim_room(edit self) -> Bool {
 
 // Gives the load that goal if the `later` cars can make room for it, and otherwise changes nothing.
 fn Draft.take_room(edit self, index: Size, goal: Goal, edit later: [Arrivals]) -> Bool {
+  proved require if @loads.get(index) is some(load) { suits(@tracks, load, goal) }
+  claim if result { @fits() } else { @goals == old @goals and @room == old @room }
+
   previous = @goals[index]
   @assign(index, goal)
   if @make_room(edit later) { return true }
@@ -164,8 +262,10 @@ fn Draft.take_room(edit self, index: Size, goal: Goal, edit later: [Arrivals]) -
 // nothing. It tries the last car first. That may overfill the track that the car stands on.
 // allow(may-not-terminate): each level takes a car from `later`, so there's at most one for each car
 fn Draft.make_room(edit self, edit later: [Arrivals]) -> Bool {
-  track = @tracks.find_where(it => it.room < 0) else return true
-  if @tracks[track].room + later[track].length < 0 or @tries >= max_tries { return false }
+  claim if result { @fits() } else { @goals == old @goals and @room == old @room }
+
+  track = @room.find_where(left => left < 0) else return true
+  if @room[track] + later[track].length < 0 or @tries >= max_tries { return false }
   @tries += 1
 
   (index, length) = later[track].pop()
@@ -177,7 +277,7 @@ fn Draft.make_room(edit self, edit later: [Arrivals]) -> Bool {
 
 // The track that the load is to move to, unless it ends where it starts.
 fn Draft.new_track(self, index: Size) -> Size? {
-  track = try @final_track(index)
+  track = try final_track(@loads[index], @goals[index])
   if @loads[index].start == track { none } else { track }
 }
 
@@ -190,6 +290,8 @@ fn Draft.may_wait_in(self, load: Load, yard: Size) -> Bool {
 }
 
 fn Draft.yards_from_last(self) -> List<Size> {
+  claim every yard in result { yard < @tracks.size and @tracks[yard].kind is :yard }
+
   var yards = List<Size>()
   for index, track in @tracks {
     if track.kind is :yard { yards.push(index) }

@@ -1,8 +1,8 @@
-fn industry(stop: Size, room: Int) -> Track {
+fn industry(stop: Size, room: Room) -> Track {
   Track { kind: :industry, room, first_stop: stop, last_stop: stop }
 }
 
-fn yard(stop: Size, room: Int) -> Track { Track { ..industry(stop, room), kind: :yard } }
+fn yard(stop: Size, room: Room) -> Track { Track { ..industry(stop, room), kind: :yard } }
 
 // A 40-foot car.
 fn car(start: Size?, destination: Size?) -> Load { Load { length: 40, start, destination } }

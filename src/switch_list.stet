@@ -65,6 +65,9 @@ type Way {
   tracks: List<Track> = [],
   positions: Map<Text, Size> = Map(),
 }
+  claim @sidings.size == @tracks.size
+  claim every at, name in @sidings { @positions.get(name) == at }
+  claim every name, at in @positions { @sidings.get(at) == name }
 
 fn Way.of(state: State, train: Train) -> Way {
   var way = Way { stretches: [train.at] }
@@ -92,6 +95,8 @@ fn Way.of(state: State, train: Train) -> Way {
 }
 
 fn Way.load_of(self, car: Car) -> Load {
+  claim planner.is_along(@tracks, result)
+
   Load {
     length: car.length,
     start: if car.place is :siding(name) { @positions.get(name) } else { none },
