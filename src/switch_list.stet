@@ -1,10 +1,13 @@
 // A crew's list of cars to pick up and spot. It's worked out afresh each time, and never stored.
+part proofs/switch_list
+
 import json { Json }
 import server/http { Request, SignedIn }
 import server/verbs { Verbs }
-import ./planner { Load, Track }
+import ./planner { Goal, Load, Track }
 import ./railroad { Car, Train }
 import ./state { database, State }
+import ./workable
 
 pub fn add_routes(edit router: http.Router<Text>) {
   router.read("GET /trains/:train/switch-list", show)
@@ -20,41 +23,110 @@ pub data Stop { stretch: Text, pickups: List<Job> = [], spots: List<Job> = [] }
 pub data SwitchList is Json { stops: List<Stop>, stay_aboard: List<Text> = [] }
 
 pub fn for_train(state: State, train_name: Str) -> SwitchList {
+  claim succeeds == (state.trains.row(train_name) is not none)
+  claim if succeeds { workable.is_workable(state, train_name, result.stops) }
+
   train = state.train(train_name)
   way = Way.of(state, train)
-
-  // The train's own cars have first call on any room. It isn't sent back for cars that it has left.
-  var cars = state.cars.get_all(state.cars_in(train_name))
-  for siding in way.sidings {
-    standing = state.cars.get_all(state.cars_on(siding))
-    cars.append(standing.filter(((_, car)) => car.left_on_run != train.run))
-  }
+  cars = cars_to_handle(state, train_name, train.run, way)
+  loads = cars.map(((_, car)) => way.load_of(car))
+  goals = planner.plan(way.tracks, loads)
 
   var list = SwitchList { stops: way.stretches.map(stretch => Stop { stretch }) }
-  loads = cars.map(((_, car)) => way.load_of(car))
-  for index, goal in planner.plan(way.tracks, loads) {
-    (name, car) = cars[index]
-    start = loads[index].start
-    pickup_stop = start.map(track => way.tracks[track].first_stop) else 0
-
-    // A car is delivered at the first chance. It goes to a yard at the last, in case room opens up.
-    (end, spot_stop) = match goal {
-      :deliver(track) => (track, way.next_stop_for(track, pickup_stop))
-      :wait_in_yard(track) => (track, way.tracks[track].last_stop)
-      :stay => {
-        if start is none { list.stay_aboard.push(name) }
-        continue
-      }
+  for index, goal in goals {
+    invariant is_safe_so_far(state, train_name, way, list.stops)
+    invariant every later in index..cars.size { has_no_job(list.stops, cars[later].0) }
+    invariant every at, name in way.sidings {
+      workable.room_gained(state, list.stops, name)
+        == range_list(0, index).sum(i => planner.gain_at(loads, goals, i, at))
     }
 
-    job = Job { car: name, siding: way.sidings[end], destination: car.destination() }
-    list.stops[spot_stop].spots.push(job)
-    if start is some(track) {
-      list.stops[pickup_stop].pickups.push(Job { ..job, siding: way.sidings[track] })
+    (name, car) = cars[index]
+    if goal is not :stay {
+      add_jobs(
+        edit list.stops,
+        way,
+        name,
+        car,
+        goal,
+        proof_only(state),
+        proof_only(Text(train_name)),
+      )
+    } else if loads[index].start is none {
+      list.stay_aboard.push(name)
     }
   }
 
+  proof fits_at_each_stop(state, way, list.stops)
   list
+}
+
+// The train's own cars have first call on any room. It isn't sent back for cars that it has left.
+fn cars_to_handle(state: State, train_name: Str, run: Str, way: Way) -> List<(Text, Car)> {
+  claim every (name, car) in result { can_handle(state, train_name, way, name, car) }
+  claim has_no_repeats(result)
+
+  var cars = state.cars.all_with_key(it => it.train, train_name).to_list()
+  for at, siding in way.sidings {
+    invariant every (name, car) in cars { can_handle(state, train_name, way, name, car) }
+    invariant every (_, car) in cars {
+      if car.place is :siding(name) { way.positions.get(name) is some(track) and track < at }
+    }
+
+    invariant has_no_repeats(cars)
+
+    standing = state.cars.all_with_key(it => it.siding, siding).to_list()
+    cars.append(standing.filter(((_, car)) => car.left_on_run != run))
+  }
+
+  cars
+}
+
+// Adds the spot that meets a car's goal, and its pickup unless it's already in the train.
+fn add_jobs(
+  edit stops: [Stop],
+  way: Way,
+  name: Text,
+  car: Car,
+  goal: Goal,
+  state: ProofOnly<State>,
+  train: ProofOnly<Text>,
+) {
+  proved require way.matches(state) and can_handle(state, train, way, name, car)
+  proved require planner.suits(way.tracks, way.load_of(car), goal)
+  proved require is_safe_so_far(state, train, way, stops) and has_no_job(stops, name)
+  claim is_safe_so_far(state, train, way, stops)
+  claim every other: Text {
+    if other != name and has_no_job(old stops, other) { has_no_job(stops, other) }
+  }
+
+  claim every at, siding in way.sidings {
+    workable.room_gained(state, stops, siding)
+      == workable.room_gained(state, old stops, siding) + planner.gain(way.load_of(car), goal, at)
+  }
+
+  start = way.load_of(car).start
+  pickup_stop = start.map(track => way.tracks[track].first_stop) else 0
+
+  // A car is delivered at the first chance. It goes to a yard at the last, in case room opens up.
+  (end, spot_stop) = match goal {
+    :deliver(track) => (track, way.next_stop_for(track, pickup_stop))
+    :wait_in_yard(track) => (track, way.tracks[track].last_stop)
+    :stay => return
+  }
+
+  job = Job { car: name, siding: way.sidings[end], destination: car.destination() }
+  if start is some(track) {
+    pickup = Job { ..job, siding: way.sidings[track] }
+    spec added = pickup
+    stops[pickup_stop].pickups.push(pickup)
+    proof adding_a_pickup(state, train, way, old stops, stops, pickup_stop, added)
+  }
+
+  spec before = stops
+  spec spot = job
+  stops[spot_stop].spots.push(job)
+  proof adding_a_spot(state, train, way, before, stops, spot_stop, spot)
 }
 
 // What lies ahead of a train. `stretches` has one for each stop. `sidings` names the `tracks`, in
@@ -70,10 +142,16 @@ type Way {
   claim every name, at in @positions { @sidings.get(at) == name }
 
 fn Way.of(state: State, train: Train) -> Way {
+  claim succeeds and result.matches(state)
+
   var way = Way { stretches: [train.at] }
   for stretch in train.route { way.stretches.push(stretch) }
   for stop in 0..way.stretches.size {
+    invariant way.matches(state) and every track in way.tracks { track.first_stop <= stop }
+
     for name in state.sidings_at(way.stretches[stop]) {
+      invariant way.matches(state) and every track in way.tracks { track.first_stop <= stop }
+
       if way.positions.get(name) is some(track) {
         way.tracks[track].last_stop = stop
         continue
@@ -107,7 +185,7 @@ fn Way.load_of(self, car: Car) -> Load {
 // The first stop at that track, from `earliest` on.
 fn Way.next_stop_for(self, track: Size, earliest: Size) -> Size {
   last = @tracks[track].last_stop
-  for stop in earliest..last {
+  for stop in max(earliest, @tracks[track].first_stop)..last {
     if @stretches[stop] == @stretches[last] { return stop }
   }
 

@@ -33,11 +33,11 @@ pub spec fn is_in_reach(state: State, stretch: Text, job: Job) -> Bool {
 }
 
 pub spec fn stands_on_siding(state: State, job: Job) -> Bool {
-  state.cars.row(job.car) is some(car) and car.is_on(job.siding)
+  state.cars.row(job.car) is some(car) and car.place is :siding(name) and name == job.siding
 }
 
 pub spec fn is_aboard(state: State, train: Str, name: Text) -> Bool {
-  state.cars.row(name) is some(car) and car.is_in(train)
+  state.cars.row(name) is some(car) and car.place is :train(carrier) and carrier == train
 }
 
 // No car is picked up twice, or spotted twice.
@@ -87,8 +87,17 @@ pub spec fn length_of(state: State, name: Text) -> Int {
   if state.cars.row(name) is some(car) { car.length } else { 0 }
 }
 
-// Reports every job in turn, as a crew would. The server never calls this.
-pub fn work(edit state: State, train: Name, stops: [Stop]) {
+// Whatever the state, no job on a train's list is refused if the crew does them in turn and nothing
+// else changes. This puts the train at each stop, since getting there is up to the dispatcher.
+// The server never calls it.
+pub fn work_list(edit state: State, train: Name) {
+  claim succeeds == ((old state).trains.row(train) is not none)
+
+  list = switch_list.for_train(state, train)
+  work(edit state, train, list.stops)
+}
+
+fn work(edit state: State, train: Name, stops: [Stop]) {
   proved require state.trains.row(train) is not none and is_workable(state, train, stops)
   claim succeeds
 
@@ -113,6 +122,7 @@ pub fn work(edit state: State, train: Name, stops: [Stop]) {
   }
 }
 
+// `start` is the state that the list was made for.
 fn do_pickups(edit state: State, train: Name, stops: [Stop], at: Size, start: ProofOnly<State>) {
   proved require at < stops.size and state.trains.row(train)?.at == stops[at].stretch
   proved require has_jobs_in_reach(start, stops) and handles_cars_once(stops)
