@@ -1,3 +1,5 @@
+import ./plan_rules
+
 fn industry(stop: Size, room: Room) -> Track {
   Track { kind: :industry, room, first_stop: stop, last_stop: stop }
 }
@@ -94,86 +96,12 @@ fn AnyLoad.load(self) -> Load {
   }
 }
 
-// What each track has left once the goals are met.
-fn room_left(tracks: [Track], loads: [Load], goals: [Goal]) -> List<Int> {
-  var room = tracks.map(track => Int(track.room))
-  for index, load in loads {
-    :deliver(end) | :wait_in_yard(end) = goals[index] else continue
-    if load.start is some(start) { room[start] += load.length }
-    room[end] -= load.length
-  }
-
-  room
-}
-
 test "no siding overfills, and no car is left short of a place that has room" (
   any_tracks: [AnyTrack; 4],
   any_loads: List<AnyLoad>,
 ) {
   (tracks, loads) = (any_tracks.map(it => it.track()), any_loads.map(it => it.load()))
-  goals = plan(tracks, loads)
-  room = room_left(tracks, loads, goals)
-  expect room.all(left => left >= 0)
-  for index, load in loads {
-    picked_up_at = load.start.map(start => tracks[start].first_stop) else 0
-    is_in_yard = load.start is some(start) and tracks[start].kind is :yard
-    for at, track in tracks {
-      is_ahead = picked_up_at <= track.last_stop
-      is_open = is_ahead and load.length <= room[at]
-      match goals[index] {
-        :deliver(end) => if end == at { expect is_ahead and load.destination == at }
-        :wait_in_yard(end) => {
-          if end == at {
-            expect is_ahead and track.kind is :yard and load.destination != at
-          }
-
-          expect not is_in_yard and not (is_open and load.destination == at)
-        }
-        :stay => if is_open {
-          expect load.destination != at and (is_in_yard or track.kind is :industry)
-        }
-      }
-    }
-  }
-}
-
-// The goals that a car would rather have: a delivery, or failing that, a place in a yard.
-fn better_goals(tracks: [Track], load: Load, goal: Goal) -> List<Goal> {
-  var better = List<Goal>()
-  picked_up_at = load.start.map(start => tracks[start].first_stop) else 0
-  is_in_yard = load.start is some(start) and tracks[start].kind is :yard
-  for at, track in tracks {
-    if track.last_stop < picked_up_at { continue }
-    if load.destination == at and goal is not :deliver(_) { better.push(:deliver(at)) }
-    if track.kind is :yard and goal is :stay and not is_in_yard { better.push(:wait_in_yard(at)) }
-  }
-
-  better
-}
-
-// Whether the goals would fit if some of the cars from `first` on were left where they are. It
-// tries every choice of them.
-fn fits_without_some(tracks: [Track], loads: [Load], goals: [Goal], first: Size) -> Bool {
-  if first == loads.size {
-    return room_left(tracks, loads, goals).all(left => left >= 0)
-  }
-
-  if fits_without_some(tracks, loads, goals, first + 1) { return true }
-  if goals[first] is :stay { return false }
-  var fewer = copy goals
-  fewer[first] = :stay
-  fits_without_some(tracks, loads, fewer, first + 1)
-}
-
-// Fails if a car goes short of room that later cars could have done without.
-fn expect_room_in_order(tracks: [Track], loads: [Load], goals: [Goal]) {
-  for index, load in loads {
-    for goal in better_goals(tracks, load, goals[index]) {
-      var changed = copy goals
-      changed[index] = goal
-      expect not fits_without_some(tracks, loads, changed, index + 1)
-    }
-  }
+  plan_rules.expect_room_used(tracks, loads, plan(tracks, loads))
 }
 
 test "no car goes short of room that later cars could have done without" (
@@ -181,7 +109,7 @@ test "no car goes short of room that later cars could have done without" (
   any_loads: [AnyLoad; 9],
 ) {
   (tracks, loads) = (any_tracks.map(it => it.track()), any_loads.map(it => it.load()))
-  expect_room_in_order(tracks, loads, plan(tracks, loads))
+  plan_rules.expect_room_in_order(tracks, loads, plan(tracks, loads))
 }
 
 test "a car waits in the last yard that has room for it" (
@@ -189,14 +117,19 @@ test "a car waits in the last yard that has room for it" (
   any_loads: List<AnyLoad>,
 ) {
   (tracks, loads) = (any_tracks.map(it => it.track()), any_loads.map(it => it.load()))
-  goals = plan(tracks, loads)
-  room = room_left(tracks, loads, goals)
-  for index, load in loads {
-    :wait_in_yard(end) = goals[index] else continue
-    for at, track in tracks {
-      if track.kind is :yard and track.last_stop > tracks[end].last_stop {
-        expect room[at] < load.length
-      }
-    }
+  plan_rules.expect_last_yards(tracks, loads, plan(tracks, loads))
+}
+
+test "cars with nowhere else to go take the yards from the last, each in its turn" (
+  rooms: [Small; 4],
+  extra_lengths: List<Small>,
+) {
+  tracks = List.filled_by(4, at => yard(at, rooms[at]))
+  loads = extra_lengths.map(extra => Load { ..car(none, none), length: 1 + extra })
+  var left = tracks.map(track => Int(track.room))
+  for index, goal in plan(tracks, loads) {
+    last = left.find_last_where(room => room >= loads[index].length)
+    expect goal == (last.map(at => Goal.wait_in_yard(at)) else :stay)
+    if last is some(at) { left[at] -= loads[index].length }
   }
 }

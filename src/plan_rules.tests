@@ -1,0 +1,93 @@
+// What NOTES.md and README.md ask of a plan, written without any of the planner's code.
+import ./planner { Goal, Load, Track }
+
+// What each track has left once the goals are met.
+fn room_left(tracks: [Track], loads: [Load], goals: [Goal]) -> List<Int> {
+  var room = tracks.map(track => Int(track.room))
+  for index, load in loads {
+    :deliver(end) | :wait_in_yard(end) = goals[index] else continue
+    if load.start is some(start) { room[start] += load.length }
+    room[end] -= load.length
+  }
+
+  room
+}
+
+// Fails if a siding overfills, or a car is left short of a place that has room.
+pub fn expect_room_used(tracks: [Track], loads: [Load], goals: [Goal]) {
+  room = room_left(tracks, loads, goals)
+  expect room.all(left => left >= 0)
+  for index, load in loads {
+    picked_up_at = load.start.map(start => tracks[start].first_stop) else 0
+    is_in_yard = load.start is some(start) and tracks[start].kind is :yard
+    for at, track in tracks {
+      is_ahead = picked_up_at <= track.last_stop
+      is_open = is_ahead and load.length <= room[at]
+      match goals[index] {
+        :deliver(end) => if end == at { expect is_ahead and load.destination == at }
+        :wait_in_yard(end) => {
+          if end == at {
+            expect is_ahead and track.kind is :yard and load.destination != at
+          }
+
+          expect not is_in_yard and not (is_open and load.destination == at)
+        }
+        :stay => if is_open {
+          expect load.destination != at and (is_in_yard or track.kind is :industry)
+        }
+      }
+    }
+  }
+}
+
+// The goals that a car would rather have: a delivery, or failing that, a place in a yard.
+fn better_goals(tracks: [Track], load: Load, goal: Goal) -> List<Goal> {
+  var better = List<Goal>()
+  picked_up_at = load.start.map(start => tracks[start].first_stop) else 0
+  is_in_yard = load.start is some(start) and tracks[start].kind is :yard
+  for at, track in tracks {
+    if track.last_stop < picked_up_at { continue }
+    if load.destination == at and goal is not :deliver(_) { better.push(:deliver(at)) }
+    if track.kind is :yard and goal is :stay and not is_in_yard { better.push(:wait_in_yard(at)) }
+  }
+
+  better
+}
+
+// Whether the goals would fit if some of the cars from `first` on were left where they are. It
+// tries every choice of them.
+fn fits_without_some(tracks: [Track], loads: [Load], goals: [Goal], first: Size) -> Bool {
+  if first == loads.size {
+    return room_left(tracks, loads, goals).all(left => left >= 0)
+  }
+
+  if fits_without_some(tracks, loads, goals, first + 1) { return true }
+  if goals[first] is :stay { return false }
+  var fewer = copy goals
+  fewer[first] = :stay
+  fits_without_some(tracks, loads, fewer, first + 1)
+}
+
+// Fails if a car goes short of room that later cars could have done without.
+pub fn expect_room_in_order(tracks: [Track], loads: [Load], goals: [Goal]) {
+  for index, load in loads {
+    for goal in better_goals(tracks, load, goals[index]) {
+      var changed = copy goals
+      changed[index] = goal
+      expect not fits_without_some(tracks, loads, changed, index + 1)
+    }
+  }
+}
+
+// Fails if a car waits in one yard though a later one has room for it.
+pub fn expect_last_yards(tracks: [Track], loads: [Load], goals: [Goal]) {
+  room = room_left(tracks, loads, goals)
+  for index, load in loads {
+    :wait_in_yard(end) = goals[index] else continue
+    for at, track in tracks {
+      if track.kind is :yard and track.last_stop > tracks[end].last_stop {
+        expect room[at] < load.length
+      }
+    }
+  }
+}

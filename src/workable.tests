@@ -1,0 +1,128 @@
+// Generated layouts, on which several trains take turns to work their lists. The proof shows that
+// no job is refused, which an empty list would meet too. These also check what each list ought to
+// hold.
+import ./cars
+import ./plan_rules
+import ./planner { Goal, Load, Track }
+import ./railroad { Car, Place, SidingKind }
+import ./sidings
+import ./stretches
+import ./switch_list { SwitchList }
+import ./trains
+import ./warrants
+
+// Things are named by their numbers. Between runs, each train stands on a stretch of its own.
+type StretchNo = Int where 0 <= it <= 4
+type SidingNo = Int where 0 <= it <= 6
+type TrainNo = Int where 0 <= it <= 2
+type Feet = Int where 1 <= it <= 3
+type Spare = Int where 0 <= it <= 4
+
+// A siding is longer than its first cars by `spare`, so that room is always tight.
+data AnySiding { stretch: StretchNo, kind: SidingKind, spare: Spare }
+type Where = on(SidingNo) | aboard(TrainNo)
+data AnyCar { length: Feet, place: Where, waybill: [SidingNo; 4] }
+data Run { train: TrainNo, start: StretchNo, route: [StretchNo; 5] }
+
+// All of the stretches meet at one junction.
+fn lay_out(any_sidings: [AnySiding], any_cars: [AnyCar]) -> State {
+  var state = State {}
+  for at in 0..5 { stretches.save(edit state, "{at}", ["junction"]) }
+  for train in 0..3 {
+    stretches.save(edit state, "home {train}", ["junction"])
+    trains.make_up(edit state, "{train}", "home {train}", crew: [], run: "")
+  }
+
+  for at, siding in any_sidings {
+    taken = any_cars.sum(car => if car.place is :on(it) and it == at { car.length } else { 0 })
+    sidings.save(edit state, "{at}", "{siding.stretch}", siding.kind, max(taken + siding.spare, 1))
+  }
+
+  for number, car in any_cars {
+    place: Place = match car.place {
+      :on(siding) => :siding("{siding}")
+      :aboard(train) => :train("{train}")
+    }
+
+    waybill = car.waybill.map(siding => Name("{siding}"))
+    cars.add(edit state, "{number}", Car { length: car.length, place, waybill })
+  }
+
+  state
+}
+
+fn travel(edit state: State, train: Str, to: Str) {
+  from = state.train(train).at
+  if from == to { return }
+  warrants.grant(edit state, train, [to])
+  _ = warrants.move_train(edit state, train, to)
+  warrants.release(edit state, train, from)
+}
+
+// Reads the list back as a plan, with its cars in the order that NOTES.md gives, and checks that.
+fn expect_fair(state: State, train_name: Str, list: SwitchList) {
+  train = state.train(train_name)
+  stops = list.stops.map(stop => stop.stretch)
+  expect stops == [train.at] + train.route.map(stop => Text(stop))
+
+  var names = List<Text>(), tracks = List<Track>()
+  for first_stop, stretch in stops {
+    for (name, siding) in state.sidings.all().to_list() {
+      if siding.stretch != stretch or names.has(name) { continue }
+      last_stop = stops.find_last_where(it => it == stretch) else first_stop
+      names.push(name)
+      tracks.push(Track { kind: siding.kind, room: siding.room(), first_stop, last_stop })
+    }
+  }
+
+  every_car = state.cars.all().to_list()
+  var in_order = every_car.filter(((_, car)) => car.is_in(train_name))
+  for siding in names {
+    in_order.append(every_car.filter(((_, car)) => car.is_on(siding)))
+  }
+
+  spots = list.stops.flat_map(stop => stop.spots)
+  var loads = List<Load>(), goals = List<Goal>()
+  for (name, car) in in_order {
+    start = names.find_where(siding => car.is_on(siding))
+    destination = names.find(car.destination())
+    loads.push(Load { length: car.length, start, destination })
+    end = spots.first_where(job => job.car == name).map(job => names.find(job.siding))
+    goals.push(match end {
+      some(some(at)) => if destination == at { :deliver(at) } else { :wait_in_yard(at) }
+      else => :stay
+    })
+  }
+
+  expect goals.count(goal => goal is not :stay) == spots.size
+  plan_rules.expect_room_used(tracks, loads, goals)
+  plan_rules.expect_room_in_order(tracks, loads, goals)
+  plan_rules.expect_last_yards(tracks, loads, goals)
+}
+
+test "trains take turns, and each list gives out room in order and can be worked" (
+  any_sidings: [AnySiding; 7],
+  any_cars: [AnyCar; 10],
+  runs: [Run; 4],
+) {
+  var state = lay_out(any_sidings, any_cars)
+  for number, run in runs {
+    train = Name("{run.train}")
+    travel(edit state, train, "{run.start}")
+    trains.set_route(edit state, train, run.route.map(stop => Name("{stop}")), "run {number}")
+    list = switch_list.for_train(state, train)
+    expect_fair(state, train, list)
+
+    for stop in list.stops {
+      travel(edit state, train, stop.stretch)
+      for job in stop.pickups { _ = switching.pick_up(edit state, train, job.car) }
+      for job in stop.spots {
+        expect job.destination == state.car(job.car).destination()
+        _ = switching.spot(edit state, train, job.car, job.siding)
+      }
+    }
+
+    expect state.cars_in(train) == list.stay_aboard
+    travel(edit state, train, "home {train}")
+  }
+}
