@@ -34,6 +34,7 @@ pub fn for_train(state: State, train_name: Str) -> SwitchList {
 
   var list = SwitchList { stops: way.stretches.map(stretch => Stop { stretch }) }
   for index, goal in goals {
+    // The jobs so far are safe, none is for a car still to come, and they use room as planned.
     invariant is_safe_so_far(state, train_name, way, list.stops)
     invariant every later in index..cars.size { has_no_job(list.stops, cars[later].0) }
     invariant every at, name in way.sidings {
@@ -147,8 +148,6 @@ fn Way.of(state: State, train: Train) -> Way {
   var way = Way { stretches: [train.at] }
   for stretch in train.route { way.stretches.push(stretch) }
   for stop in 0..way.stretches.size {
-    invariant way.matches(state) and every track in way.tracks { track.first_stop <= stop }
-
     for name in state.sidings_at(way.stretches[stop]) {
       invariant way.matches(state) and every track in way.tracks { track.first_stop <= stop }
 

@@ -103,7 +103,6 @@ fn work(edit state: State, train: Name, stops: [Stop]) {
 
   spec start = state
   for at, stop in stops {
-    invariant has_same_layout(start, state) and state.trains.row(train) is not none
     invariant has_cars_ready(start, state, train, stops, at, 0, 0)
     invariant every name: Text {
       occupied(state, name) == occupied(start, name) - room_gained(start, stops[..at], name)
@@ -111,13 +110,6 @@ fn work(edit state: State, train: Name, stops: [Stop]) {
 
     state.trains.put(train, Train { ..state.train(train), at: stop.stretch })
     do_pickups(edit state, train, stops, at, proof_only(start))
-    prove every name: Text {
-      room_gained(start, stops[..at + 1], name)
-        == room_gained(start, stops[..at], name)
-          + length_at(start, stop.pickups, name)
-          - length_at(start, stop.spots, name)
-    }
-
     do_spots(edit state, train, stops, at, proof_only(start))
   }
 }
@@ -143,7 +135,6 @@ fn do_pickups(edit state: State, train: Name, stops: [Stop], at: Size, start: Pr
         == occupied(old state, name) - length_at(start, stops[at].pickups[..done], name)
     }
 
-    prove stands_on_siding(state, job) and is_in_reach(state, stops[at].stretch, job)
     _ = switching.pick_up(edit state, train, job.car)
   }
 }
@@ -175,7 +166,6 @@ fn do_spots(edit state: State, train: Name, stops: [Stop], at: Size, start: Proo
       occupied(state, name) == occupied(old state, name) + length_at(start, spots[..done], name)
     }
 
-    prove is_aboard(state, train, job.car) and is_in_reach(state, stops[at].stretch, job)
     prove length_at(start, spots[..done], job.siding) + length_of(start, job.car)
       <= length_at(start, spots, job.siding)
     _ = switching.spot(edit state, train, job.car, job.siding)

@@ -123,7 +123,6 @@ proof fn fits_at_each_stop(state: State, way: Way, stops: [Stop]) {
         gained == 0
       }
     } by {
-      prove stops == stops[..done] + stops[done..]
       if way.first_stop_at(name) is some(first) and first < done {
         without_pickups(state, stops[done..], name)
       } else {
