@@ -3,16 +3,18 @@
 ## Open questions
 - **Should a car wait to be loaded before it moves on?** SPEC.md only says that the waybill moves on at delivery. For now the train that left a car isn't sent back for it on the same run, and any other train may be.
 - **Should two switch lists ever name the same car?** For now they can, since a list reserves neither cars nor room. The first report wins, and the other crew's list changes when they next ask for it.
-- **Should a delivery to a yard come before a car that only needs to wait there?** For now the order below holds for both, so an earlier car with nowhere else to go gets the room. On crowded trial layouts that made up to a quarter fewer deliveries in one run.
+- **Should a delivery to a yard come before a car that only needs to wait there?** For now the order below holds for both, so an earlier car with nowhere else to go gets the room. On crowded random layouts of 175 cars, keeping to the order made up to about a quarter fewer deliveries in one run than putting deliveries first.
 
 ## Rules that must always hold
 1. Every car is in exactly one place: on one siding or in one train. No car gets lost.
 2. The cars on a siding are never longer, together, than the siding.
-3. A waybill moves on one step when its car is delivered. A refused spot, or any other report, leaves it where it was.
+3. A waybill moves on one step when its car is delivered. A refused spot, or any other report, leaves it where it was, whoever sends it.
 4. No two trains hold a warrant for the same stretch, or stand on the same stretch.
 5. No train moves without a warrant.
 6. Only the superintendent changes the layout, only a dispatcher makes up trains and grants warrants, and a crew reports only for its own train.
 7. A switch list never asks for a move that would be refused, as things stand.
+8. Except by a correction, a train moves only to an adjoining stretch, and picks up and spots cars only on the stretch where it stands.
+9. A waybill names sidings that exist. A siding, a route and a warrant name stretches that exist, and a warrant belongs to a train that exists.
 
 ## Other rules
 - A crew may pick up any car within reach, and spot it on any siding there that has room, whatever its list says. Only a spot on the car's destination is a delivery.

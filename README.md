@@ -74,17 +74,27 @@ A `place` is `{"siding":"mill"}` or `{"train":"local"}`, a `step` is 1 to 4, and
 A refused request changes nothing, and gets a code and a sentence, as in `{"error":"siding_full","message":"The car needs 40, and the siding has room for 39."}`. To retry a report safely, send it with an `Idempotency-Key` header.
 
 ## What's proved
-These hold after any requests to a server that started empty, given that the store works as its authors say. The store also checks each change for them as it's made.
+All of the proofs take it that the store works as its authors say. None rules out a panic, or a request that runs out of time.
+
+**For every route.** These hold after any requests to a server that started empty. The store also checks each change for them as it's made.
 - Every car is on one siding or in one train, and that siding or train exists.
 - The cars on a siding are never longer, together, than the siding.
 - While one train holds a stretch, no other is given it. Every train holds the stretch that it stands on, so no two stand on the same one.
 - A train only ever moves to a stretch that it already held, even by a correction.
+- A train moves only to an adjoining stretch, and a car only between a train and a siding on that train's stretch, unless the history records the move as a correction.
+- Whoever sends a report, it moves a waybill on one step if it delivers the car, and otherwise leaves the step alone. A step is set in just two other ways: by a correction that the history records, or by an edit that moves no car and changes no train, warrant or history.
+- A waybill names sidings that exist. A siding, a route and a warrant name stretches that exist, and a warrant belongs to a train that exists.
 
-These are proved of the functions behind the two reports. That the routes pass them the right names is only tested.
-- A spot succeeds exactly when the car is in the train, the siding is on the train's stretch, and the car fits.
-- It moves the waybill on one step if the siding is the car's destination, and otherwise leaves it alone. A refused spot changes no car.
-- A pickup leaves the waybill alone, and neither report changes another car.
+**For the function behind each request.** That the routes pass them the right names is only tested. Each of these changes nothing if it's refused.
+- A pickup succeeds exactly when the car is on a siding on the train's stretch. It puts the car in the train, and leaves its waybill alone.
+- A spot succeeds exactly when the car is in the train, the siding is on the train's stretch, and the car fits. It moves the waybill on one step if the siding is the car's destination, and otherwise leaves it alone. Neither report changes another car.
+- A move succeeds exactly when it's to another stretch, which adjoins the train's and which the train holds. It puts the train there, and changes no other train, no car and no warrant.
+- A grant succeeds exactly when the train and all of the stretches exist, and no other train holds any of them. The train then holds them all, and no other warrant changes.
+- A release succeeds exactly when the train holds the stretch and isn't standing on it. It frees that warrant and no other.
+- A correction puts its car on the place and step that it gives, or its train on the stretch, and leaves the other cars, or the other trains, alone. When one is accepted is only tested.
 
-**Checked at every change, and tested:** that nobody acts beyond their role or for another crew's train, that a crew moves a waybill only by delivering its car, and that the history is never rewritten.
+**For switch lists.** On any layout, every train gets a list, and none of its pickups or spots is refused if the crew does them in order and nothing else changes meanwhile. The proof puts the train at each stop, so it says nothing of the warrants or the track for getting there. An empty list would meet it too, so what a list ought to hold is tested, as below.
 
-**Only tested:** the switch lists, that a train can't skip over a stretch, that pickups are within reach, corrections' effects, sign-in, and what each reply shows. The tests compare generated sessions with a plain model, race crews and dispatchers against each other, crash the server as it saves, and run the largest layout through the built program.
+**Checked at every change, and tested:** that nobody acts beyond their role or for another crew's train, which includes who may correct and who may set a step by hand, and that the history is never rewritten.
+
+**Only tested:** which cars a list names, the order in which it gives out room, its choice of yard and its `stay_aboard`; how stops come off a route; when a train, a car or a piece of track may be added or removed; that each move is in the history; sign-in; and what each reply shows. The tests compare generated sessions with a plain model, check three trains' lists on generated layouts by trying every choice of later cars to leave standing, race crews and dispatchers against each other, crash the server as it saves, and run the largest layout through the built program.

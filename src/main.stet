@@ -7,10 +7,16 @@
 //   exists.
 // - A siding overfills. `State.rules` keeps its total right, and Siding's `where` limits the total.
 // - A waybill moves on without a delivery. `switching.spot` claims when it does, and `State.rules`
-//   checks that for a crew.
+//   proves that no report moves one otherwise, whoever sends it.
 // - Two trains share a stretch. The warrants table has one holder for each, and `State.rules`
 //   keeps each train on a stretch that it holds.
 // - A train moves without a warrant. `State.rules` refuses that, whichever route tries.
+// - A train skips a stretch, or switches a car that's out of reach. `State.rules` proves that only
+//   a recorded correction does.
+// - Something names a siding, a stretch or a train that's gone. `State.rules` proves that nothing
+//   does.
+// - A switch list asks for a move that would be refused. `workable.work_list` proves that none
+//   does.
 // - Someone acts beyond their role. Each handler names its caller, and `State.rules` checks again.
 
 import cores

@@ -217,6 +217,7 @@ fn Draft.add_yard_moves(edit self) -> Bool {
 fn Draft.reclaim_room(edit self) -> Bool {
   claim if (old self).fits() { @fits() }
 
+  // For each track, the cars after the current one that are to move there.
   var later = List.filled(@tracks.size, Arrivals {}), has_changed = false
   for index, load in @loads {
     if @new_track(index) is some(track) { later[track].push(index, load.length) }
@@ -260,7 +261,7 @@ fn Draft.take_room(edit self, index: Size, goal: Goal, edit later: [Arrivals]) -
 
 // Turns back some of the `later` cars so that no track overfills, or else returns false and changes
 // nothing. It tries the last car first. That may overfill the track that the car stands on.
-// allow(may-not-terminate): each level takes a car from `later`, so there's at most one for each car
+// allow(may-not-terminate): each level takes a car from `later`, so the cars limit its depth
 fn Draft.make_room(edit self, edit later: [Arrivals]) -> Bool {
   claim if result { @fits() } else { @goals == old @goals and @room == old @room }
 
