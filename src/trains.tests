@@ -60,3 +60,15 @@ test "a full layout takes no new train" {
     ..,
   }
 }
+
+test "a train isn't made up under a name that no request could end it by" with scenarios {
+  with_server(() => {
+    dee = open_club().dee
+    for name in [`..\extra`, "extra;.", "\u{FFFD}"] {
+      train = json.object().put("name", name).put("at", "ashby")
+      expect dee.post("/trains", train.finish()).status() == 400
+    }
+
+    make_up_local(dee)
+  })
+}
