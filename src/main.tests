@@ -1,10 +1,12 @@
 // Tests of the whole server. Each feature's own scenes are beside its module.
+import json
 import tasks
 import server/access_test { Customer }
 import server/request_search
 import server/scenarios { Reply, TestClient, anonymous, power_loss, start }
 import ./club {
-  Club, enroll, move_to, outcome, pick_up, signed_in, spot, start_session, with_server,
+  Club, add_car, enroll, move_to, open_club, outcome, pick_up, signed_in, spot, start_session,
+  with_server,
 }
 
 test "the railroad and its sessions outlast a power cut" with scenarios {
@@ -18,6 +20,31 @@ test "the railroad and its sessions outlast a power cut" with scenarios {
     power_loss()
     start([])
     expect paths.map(path => cal.get("/{path}").body) == before
+  })
+}
+
+// Every text of up to three characters, from a letter and those that a path treats specially.
+fn odd_names() -> List<Text> {
+  marks = "a./\\;%?# \u{FFFD}".char_list().map(mark => "{mark}")
+  pairs = marks.flat_map(first => marks.map(mark => first + mark))
+  marks + pairs + pairs.flat_map(pair => marks.map(mark => pair + mark))
+}
+
+// A stretch is added by its path, so it shows which names a path can hold.
+test "a car or a train takes just the names that a stretch does, and can be removed by each"
+    with scenarios {
+  set_time_limit(120s)
+  with_server(() => {
+    sue = open_club().sue
+    for name in odd_names() {
+      segment = name.percent_encode()
+      fits_path = sue.put("/stretches/{segment}", `{"ends":["Z"]}`).status() == 200
+      train = sue.post("/trains", json.object().put("name", name).put("at", "ashby").finish())
+      for (kind, added) in [("trains", train), ("cars", add_car(sue, name, 40, "yard"))] {
+        expect added.status() == if fits_path { 201 } else { 400 }
+        if fits_path { expect sue.delete("/{kind}/{segment}").status() == 204 }
+      }
+    }
   })
 }
 
