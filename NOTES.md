@@ -31,5 +31,5 @@
 - The history has moves and corrections. It doesn't have warrants, or the superintendent's edits.
 - A siding can't be removed while a car stands on it or a waybill names it. A stretch can't while it has a siding, is under a warrant or is on a route.
 - A superintendent manages every account but their own, so there's always one left. They can set another member's password, and so could sign in as that member. A removed member leaves their crews.
-- The names of track, cars and trains are 1 to 40 characters, with no slash, and their case matters. Members' names ignore case.
+- The names of track, cars and trains are 1 to 40 characters, with no slash, and their case matters. They have to fit in a path, so no part between backslashes or semicolons is just `.` or `..`, and U+FFFD isn't a name. Members' names ignore case.
 - A layout can have 1,000 stretches, 1,000 sidings, 10,000 cars and 200 trains. A stretch can have 16 ends, a route 200 stops and a crew 20 members. A length is 1 to 1,000,000, and a request's body is at most 64 KiB.

@@ -5,7 +5,7 @@ import json { Json }
 import server/http { Created, Reply, Request, Response, SignedIn }
 import server/verbs { Verbs }
 import ./access { Superintendent }
-import ./railroad { Car, Length, Name, Place, Step, Waybill }
+import ./railroad { Car, Length, NewName, Place, Step, Waybill }
 import ./state { database, State }
 
 pub fn add_routes(edit router: http.Router<Text>) {
@@ -47,7 +47,7 @@ fn occupy(edit state: State, place: Place, length: Int) {
   }
 }
 
-pub fn add(edit state: State, name: Name, car: Car) {
+pub fn add(edit state: State, name: NewName, car: Car) {
   if state.cars.has(name) { fail error.conflict("A car has that name.", code: "taken") }
   if state.cars.size() >= max_cars {
     fail error.conflict("A layout can have {max_cars} cars.", code: "too_many")
@@ -100,7 +100,13 @@ fn show(_: SignedIn<Text>, request: Request, car: Str) -> CarView {
   database.read(request, state => view(state, car))
 }
 
-data CarForm is Json { name: Name, length: Length, place: Place, waybill: Waybill, step: Step = 1 }
+data CarForm is Json {
+  name: NewName,
+  length: Length,
+  place: Place,
+  waybill: Waybill,
+  step: Step = 1,
+}
 
 fn post(by: Superintendent, request: Request, form: CarForm) -> Response {
   database.write(request, by.caller, (state, _) => {

@@ -13,6 +13,15 @@ fn is_name(text: Str) -> Bool {
     and not text.chars.any(c => c == '/' or c.is_unsafe_to_print())
 }
 
+// What a car or a train is named when it's added. Later requests have the name in their path, so
+// one that the server won't read there could never be removed. Name is saved, and can't be
+// narrowed.
+pub type NewName = Name where fits_in_path(it), "must be a name that can be sent in a path"
+
+fn fits_in_path(name: Str) -> Bool {
+  name != "\u{FFFD}" and not name.split_in(ascii_set("\\;")).any(piece => piece is "." | "..")
+}
+
 pub type Ends = List<Name> where 1 <= it.size <= 16, "must list 1 to 16 ends"
 
 // A piece of running track, which is what a warrant covers. Its `ends` are the names of the points

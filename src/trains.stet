@@ -7,7 +7,7 @@ import server/verbs { Verbs }
 import ./access { Dispatcher }
 import ./accounts
 import ./history
-import ./railroad { Car, CrewMember, Name, Route, Train }
+import ./railroad { Car, CrewMember, Name, NewName, Route, Train }
 import ./state { database, State }
 import ./switching
 
@@ -22,7 +22,7 @@ pub fn add_routes(edit router: http.Router<Text>) {
 const max_trains = 200
 
 // Puts a new train on the track. That takes the warrant for the stretch that it stands on.
-pub fn make_up(edit state: State, name: Name, at: Str, take crew: List<CrewMember>, run: Str) {
+pub fn make_up(edit state: State, name: NewName, at: Str, take crew: List<CrewMember>, run: Str) {
   _ = state.stretch(at)
   if state.trains.has(name) { fail error.conflict("A train has that name.", code: "taken") }
   if state.warrants.has(at) {
@@ -156,7 +156,7 @@ fn show(_: SignedIn<Text>, request: Request, train: Str) -> TrainView {
 
 // `cars` are picked up from the sidings where the train starts.
 data TrainForm is Json {
-  name: Name,
+  name: NewName,
   at: Name,
   route: Route = [],
   crew: CrewNames = [],
