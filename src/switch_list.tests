@@ -75,3 +75,15 @@ test "a train that comes back delivers on the way out, and uses the yard on its 
     expect summary(cal) == "ashby:; barrow: van>mill; cove: +tank; barrow: tank>mill; ashby:"
   })
 }
+
+test "taking back a mistaken pickup doesn't send the train for a car that it has just delivered"
+    with scenarios {
+  with_server(() => {
+    Club { dee, cal, .. } = start_session()
+    expect outcome(pick_up(cal, "box")) == "200" and outcome(move_to(cal, "barrow")) == "200"
+    expect outcome(spot(cal, "box", "mill")) == "200" and outcome(pick_up(cal, "box")) == "200"
+    correction = `{"place":{"siding":"mill"},"step":2,"reason":"Cal read the wrong card"}`
+    expect outcome(dee.post("/cars/box/corrections", correction)) == "200"
+    expect summary(cal) == "barrow:; cove:"
+  })
+}
