@@ -1,4 +1,5 @@
 // Generated operating sessions, run on both the real State and a plain model of SPEC.md.
+import error
 import ./cars
 import ./corrections
 import ./railroad { Car, Place }
@@ -225,4 +226,37 @@ test "a crew that asks again after every job comes to an end, and handles no car
   }
 
   expect state.cars_in("0") == switch_list.for_train(state, "0").stay_aboard
+}
+
+test "correcting a mistaken pickup, spot or step gives the crew its list back" (
+  wanted: [ModelCar; 10],
+  route: [StretchNo; 3],
+) {
+  var state = set_up_run(wanted, route)
+  for stop in switch_list.for_train(state, "0").stops {
+    travel(edit state, stop.stretch)
+    for job in stop.pickups { _ = switching.pick_up(edit state, "0", job.car) }
+    for job in stop.spots { _ = switching.spot(edit state, "0", job.car, job.siding) }
+    for name in state.cars.all().keys() { expect_mistakes_undone(state, name) }
+  }
+}
+
+fn expect_mistakes_undone(state: State, name: Str) {
+  car = state.car(name)
+  expect_undone(state, name, it => _ = switching.pick_up(edit it, "0", name))
+  expect_undone(
+    state,
+    name,
+    it => _ = corrections.correct_car(edit it, name, car.place, 5 - car.step),
+  )
+  for siding in state.sidings_at(state.train("0").at) {
+    expect_undone(state, name, it => _ = switching.spot(edit it, "0", name, siding))
+  }
+}
+
+fn expect_undone(before: State, name: Str, mistake: fn(edit State) fails error.Error) {
+  var state = copy before
+  mistake(edit state) catch _ { return }  // A report that's refused needs no correction.
+  _ = corrections.correct_car(edit state, name, before.car(name).place, before.car(name).step)
+  expect switch_list.for_train(state, "0") == switch_list.for_train(before, "0")
 }
