@@ -24,7 +24,7 @@
 - So no car misses its delivery, or a place in a yard, for room that later cars could have done without. A later car keeps its room only if its own move is what makes room for that car or an earlier one. Finding which cars should give way is a search, and after 100,000 tries a list stays as it is: it still fits, but its later cars may be out of order.
 - A list takes a car off an industry if it has room at its destination or in a yard ahead. It takes one out of a yard only to deliver it, so a transfer between yards is made up by the dispatcher.
 - A list is planned afresh each time. Where room is tight, a new one may leave in the train a car that an earlier one had a place for.
-- A run lasts until the train ends, or is given a new route after reaching its last stop. A list never sends a train back for a car that it left on the same run.
+- A run lasts until the train ends, or is given a new route after reaching its last stop. A list never sends a train back for a car that it left on the same run, unless another train has spotted it since, or a correction has taken it off that siding.
 - A stop comes off the route when the train reaches it in its turn. If a stop is skipped, or came off through a mistaken report, the dispatcher sets the route again.
 - A request for several warrants is granted whole or not at all. Only a train with no cars can end, and that frees its warrants.
 - A correction is refused if it would overfill a siding, or put a train on a stretch that it doesn't hold. To swap two cars between full sidings, correct one into a train first.

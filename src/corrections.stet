@@ -21,13 +21,19 @@ pub fn correct_car(edit state: State, name: Str, place: Place, step: Step) -> Mo
     identical(state, old state)
   } else {
     (old state).cars.row(name) is some(was)
-      and state.cars.row(name) == Car { ..was, place, step, left_on_run: none }
+      and state.cars.row(name) is some(now)
+      and now == Car { ..was, place, step, left_on_run: now.left_on_run }
+      and now.left_on_run
+        == if was.place is :train(_) or place == was.place { was.left_on_run } else { none }
   }
 
   claim state.cars.differs_only_at((old state).cars, name)
 
   was = state.car(name)
-  corrected = Car { ..was, place, step, left_on_run: none }
+  var corrected = Car { ..was, place, step }
+
+  // Taking a car off its siding takes back the spot that left it there.
+  if was.place is :siding(_) and place != was.place { corrected.left_on_run = none }
   cars.save(edit state, name, corrected)
   history.car_move(name, was, corrected)
 }
