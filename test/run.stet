@@ -65,16 +65,17 @@ fn lay_out(api: web.Client) {
   })
 
   _ = tasks.map_index(cars, max_tasks: 32, at => {
-    siding = at / 10
-    waybill = List.filled(4, "{max(siding - 1, 0)}")
-    car = json.object().put("name", short_name(at)).put("length", 40).put("waybill", waybill)
-    send(
-      api,
-      "POST",
-      "/cars",
-      car.object("place", json.object().put("siding", "{siding}")).finish(),
-    )
+    add_car(api, at, Car { length: 40, on: at / 10, bound_for: max(at / 10 - 1, 0) })
   })
+}
+
+fn add_car(api: web.Client, number: Int, car: Car) {
+  form = json.object()
+    .put("name", short_name(number))
+    .put("length", car.length)
+    .put("waybill", List.filled(4, "{car.bound_for}"))
+    .object("place", json.object().put("siding", "{car.on}"))
+  send(api, "POST", "/cars", form.finish())
 }
 
 // Short enough that one request can name every car.
@@ -93,7 +94,7 @@ fn run_trains(api: web.Client) {
   )
 
   // With every siding on one stretch, the planner tries to deliver every car, and then has to turn
-  // them back a siding at a time. That's its slowest case.
+  // them back a siding at a time.
   _ = tasks.map_index(sidings, max_tasks: 32, at => {
     send(api, "PUT", "/sidings/{at}", `{"stretch":"0","length":400,"kind":"yard"}`)
   })
@@ -129,6 +130,54 @@ fn crowd_one_yard(api: web.Client) {
   }
 }
 
+// The drag is to run from stretch 0 to 1 and back, so a siding on stretch 2 is out of its way.
+data Siding { stretch: Int, kind: Text, length: Int }
+data Car { length: Int, on: Int, bound_for: Int }
+
+// Changes every siding, and replaces every car.
+fn rearrange(api: web.Client, siding_at: fn(Int) -> Siding, car_at: fn(Int) -> Car) {
+  send(api, "PATCH", "/trains/drag", `{"route":["1","0"]}`)
+  (new_sidings, new_cars) =
+    (List.filled_by(sidings, at => siding_at(at)), List.filled_by(cars, at => car_at(at)))
+  _ = tasks.map_index(cars, max_tasks: 32, at => {
+    _ = api.request("/cars/{short_name(at)}", web.Request { method: "DELETE" })
+  })
+
+  _ = tasks.map_index(sidings, max_tasks: 32, at => {
+    Siding { stretch, kind, length } = new_sidings[at]
+    siding = json.object().put("stretch", "{stretch}").put("kind", kind).put("length", length)
+    send(api, "PUT", "/sidings/{at}", siding.finish())
+  })
+
+  _ = tasks.map_index(cars, max_tasks: 32, at => add_car(api, at, new_cars[at]))
+}
+
+// Fails unless the drag's list comes promptly, with that many spots.
+fn check_list(api: web.Client, spots: Int) {
+  began = Clock.monotonic()
+  list = json.parse(api.get("/trains/drag/switch-list").body)
+  took = Clock.monotonic() - began
+  found = list.at("stops").items().map(stop => stop.at("spots").items().count()).sum()
+  Console.print("planned {found} spots in {took}")
+  if took > 3s { panic("a list took too long") }
+  if found != spots { panic("a list has the wrong number of spots") }
+}
+
+// 499 yards trade all of their cars with 499 industries, through room for one. Each move makes room
+// for just the next, so the planner needs a pass for each. The last two sidings are out of the way.
+fn trade_through_one_gap(api: web.Client) {
+  rearrange(
+    api,
+    at => Siding {
+      stretch: at / 499,
+      kind: if at < 499 { "yard" } else { "industry" },
+      length: if at == 0 { 440 } else { 400 },
+    },
+    at => Car { length: 40, on: at / 10, bound_for: min(at / 10 + 499, 999) },
+  )
+  check_list(api, 9_980)
+}
+
 fn main() {
   url = settings.url("URL") else panic("URL isn't set")
   var api = web.Client { site: web.site(url) }, server = start()
@@ -137,6 +186,7 @@ fn main() {
   lay_out(api)
   run_trains(api)
   crowd_one_yard(api)
+  trade_through_one_gap(api)
 
   // It's all really on the disk.
   _ = exec.stop(server, :kill, 0s)
