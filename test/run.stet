@@ -41,11 +41,19 @@ fn send(api: web.Client, method: Literal, path: Url, body: Str) {
   _ = api.request(path, web.Request { method, body: :json(body) })
 }
 
-// The length of a list in a reply.
-fn count(api: web.Client, path: Url, field: Str) -> Int {
+// Nobody should have to wait long for a read, on any layout.
+fn read_promptly(api: web.Client, path: Url, what: Str) -> List<u8> {
   began = Clock.monotonic()
   body = api.get(path).body
-  Console.print("read {field} in {Clock.monotonic() - began}")
+  took = Clock.monotonic() - began
+  Console.print("read {what} in {took}")
+  if took > 3s { panic("a read took too long") }
+  body
+}
+
+// The length of a list in a reply.
+fn count(api: web.Client, path: Url, field: Str) -> Int {
+  body = read_promptly(api, path, field)
   json.parse(body).at(field).items().count()
 }
 
@@ -152,14 +160,11 @@ fn rearrange(api: web.Client, siding_at: fn(Int) -> Siding, car_at: fn(Int) -> C
   _ = tasks.map_index(cars, max_tasks: 32, at => add_car(api, at, new_cars[at]))
 }
 
-// Fails unless the drag's list comes promptly, with that many spots.
+// Fails unless the drag's list has that many spots.
 fn check_list(api: web.Client, spots: Int) {
-  began = Clock.monotonic()
-  list = json.parse(api.get("/trains/drag/switch-list").body)
-  took = Clock.monotonic() - began
+  body = read_promptly(api, "/trains/drag/switch-list", "{spots} spots")
+  list = json.parse(body)
   found = list.at("stops").items().map(stop => stop.at("spots").items().count()).sum()
-  Console.print("planned {found} spots in {took}")
-  if took > 3s { panic("a list took too long") }
   if found != spots { panic("a list has the wrong number of spots") }
 }
 
@@ -178,6 +183,32 @@ fn trade_through_one_gap(api: web.Client) {
   check_list(api, 9_980)
 }
 
+// Each of 500 industries has a car that's bound for the next, and fits there only if a short, later
+// car gives way. The last goes to a yard, and then the planner needs a pass for each of the others.
+// The rest of the cars stand on siding 998, and are too long for the other 497 yards.
+fn give_way_in_a_chain(api: web.Client) {
+  rearrange(
+    api,
+    at => match at {
+      0..=499 => Siding { stretch: 1, kind: "industry", length: 2_002 - 2 * at }
+      500 => Siding { stretch: 0, kind: "yard", length: 1_002 }
+      998 => Siding { stretch: 1, kind: "industry", length: 1_000_000 }
+      999 => Siding { stretch: 2, kind: "industry", length: 1 }
+      else => Siding { stretch: 0, kind: "yard", length: 1 }
+    },
+    at => match at {
+      0..=499 => Car {
+        length: 2_000 - 2 * at,
+        on: at,
+        bound_for: if at < 499 { at + 1 } else { 999 },
+      }
+      500..=999 => Car { length: 2, on: 998, bound_for: at - 500 }
+      else => Car { length: 40, on: 998, bound_for: 999 }
+    },
+  )
+  check_list(api, 501)  // One short car keeps its room, on the first industry.
+}
+
 fn main() {
   url = settings.url("URL") else panic("URL isn't set")
   var api = web.Client { site: web.site(url) }, server = start()
@@ -186,6 +217,7 @@ fn main() {
   lay_out(api)
   run_trains(api)
   crowd_one_yard(api)
+  give_way_in_a_chain(api)
   trade_through_one_gap(api)
 
   // It's all really on the disk.
