@@ -195,18 +195,20 @@ fn Draft.add_yard_moves(edit self) -> Bool {
   claim if (old self).fits() { @fits() }
 
   yards = @yards_from_last()
-  var has_changed = false
+  var most = most_room(yards, it => @room[it]), has_changed = false
   for index in 0..@loads.size {
     load = @loads[index]
     if @goals[index] is :deliver(_) or @is_in_yard(load) { continue }
 
-    yard =
-      yards.first_where(it => load.length <= @room[it] and @may_wait_in(load, it)) else continue
+    first = @first_to_try(load, yards, most) else continue
+    yard = yards[first..].first_where(it => load.length <= @room[it] and @may_wait_in(load, it))
+      else continue
     if @goals[index] is :wait_in_yard(held) and @tracks[yard].last_stop <= @tracks[held].last_stop {
       continue
     }
 
     @assign(index, :wait_in_yard(yard))
+    most = most_room(yards, it => @room[it])
     has_changed = true
   }
 
@@ -224,27 +226,40 @@ fn Draft.reclaim_room(edit self) -> Bool {
   }
 
   yards = @yards_from_last()
+  var most = most_room(yards, it => @room_without(later, it))
   for index in 0..@loads.size {
     if @tries >= max_tries { break }
     load = @loads[index]
     if @new_track(index) is some(track) { later[track].drop_first() }
 
     if @goals[index] is not :deliver(_) and @destination_ahead(load) is some(track) {
-      if @take_room(index, :deliver(track), edit later) { has_changed = true }
+      if load.length <= @room_without(later, track)
+          and @take_room(index, :deliver(track), edit later) {
+        most = most_room(yards, it => @room_without(later, it))
+        has_changed = true
+      }
     }
 
     if @goals[index] is not :stay or @is_in_yard(load) { continue }
-    for yard in yards {
-      if load.length <= @room[yard] + later[yard].length
+    first = @first_to_try(load, yards, most) else continue
+    for yard in yards[first..] {
+      if load.length <= @room_without(later, yard)
           and @may_wait_in(load, yard)
           and @take_room(index, :wait_in_yard(yard), edit later) {
         has_changed = true
         break
       }
     }
+
+    most = most_room(yards, it => @room_without(later, it))
   }
 
   has_changed
+}
+
+// The room that a track would have if none of the `later` cars came to it.
+fn Draft.room_without(self, later: [Arrivals], track: Size) -> Int {
+  @room[track] + later[track].length
 }
 
 // Gives the load that goal if the `later` cars can make room for it, and otherwise changes nothing.
@@ -266,7 +281,7 @@ fn Draft.make_room(edit self, edit later: [Arrivals]) -> Bool {
   claim if result { @fits() } else { @goals == old @goals and @room == old @room }
 
   track = @room.find_where(left => left < 0) else return true
-  if @room[track] + later[track].length < 0 or @tries >= max_tries { return false }
+  if @room_without(later, track) < 0 or @tries >= max_tries { return false }
   @tries += 1
 
   (index, length) = later[track].pop()
@@ -300,6 +315,22 @@ fn Draft.yards_from_last(self) -> List<Size> {
 
   yards.sort_by(yard => -@tracks[yard].last_stop)
   yards
+}
+
+// For each of the yards, the most room that it or one before it has. A plan can take a pass for
+// each car, so a pass can't afford to look at every yard for every car.
+fn most_room(yards: [Size], room_in: fn(Size) -> Int) -> List<Int> {
+  var most = yards.map(yard => room_in(yard))
+  for at in 1..most.size { most[at] = max(most[at], most[at - 1]) }
+  most
+}
+
+// The position of the first of `yards_from_last` that may have room for the load. There's none if
+// that yard is behind the load, since so are all of those after it.
+fn Draft.first_to_try(self, load: Load, yards: [Size], most: [Int]) -> Size? {
+  if (try most.last()) < load.length { return none }
+  first = most.partition_point(room => room < load.length)
+  if @is_ahead(load, yards[first]) { first } else { none }
 }
 
 // Cars that are bound for one track, earliest first, and their combined length.

@@ -41,13 +41,14 @@ fn send(api: web.Client, method: Literal, path: Url, body: Str) {
   _ = api.request(path, web.Request { method, body: :json(body) })
 }
 
-// Nobody should have to wait long for a read, on any layout.
+// Nobody should have to wait long for a read, on any layout. The build that scripts are given is
+// about four times slower than that of `stet build`.
 fn read_promptly(api: web.Client, path: Url, what: Str) -> List<u8> {
   began = Clock.monotonic()
   body = api.get(path).body
   took = Clock.monotonic() - began
   Console.print("read {what} in {took}")
-  if took > 3s { panic("a read took too long") }
+  if took > 5s { panic("a read took too long") }
   body
 }
 
