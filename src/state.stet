@@ -381,9 +381,14 @@ fn State.has_layout_of(self, before: State) -> Bool {
     })
 }
 
+// No warrant is granted, and a train changes only by arriving somewhere.
 fn State.has_orders_of(self, before: State) -> Bool {
-  @trains.all_changes(before.trains, (_, was, now) => was?.crew == now?.crew)
-    and @warrants.all_new_values(before.warrants, train => train, _ => false)
+  @trains.all_changes(before.trains, (_, was, now) => {
+    (some(start), some(end)) = (was, now) else return was == now
+    var arrived = copy start
+    arrived.arrive(end.at)
+    end == arrived
+  }) and @warrants.all_new_values(before.warrants, train => train, _ => false)
 }
 
 fn State.follows_waybills(self, before: State) -> Bool {

@@ -66,6 +66,24 @@ test "only a dispatcher makes up trains and grants warrants" {
   expect broken_rule(:crew, state => _ = state.trains.update("local", it => it.crew = [])) == rule
 }
 
+test "a crew changes its route only by reaching the next stop" {
+  rule = "only a dispatcher makes up trains and grants warrants"
+  var before = railroad_at_work()
+  add_stop_at(edit before, "dale")
+  cases: List<(Text, railroad.Route, Text, Text)> = [
+    ("barrow", ["dale"], "1", ""),
+    ("barrow", [], "1", rule),
+    ("barrow", ["dale"], "2", rule),
+    ("ashby", ["dale"], "1", rule),
+    ("ashby", ["barrow", "dale", "eden"], "1", rule),
+  ]
+  for (at, route, run, expected) in cases {
+    train = Train { ..before.train("local"), at, route, run }
+    expect broken_rule_from(before, :crew, state => state.trains.put("local", train)) == expected
+    expect broken_rule_from(before, :dispatcher, state => state.trains.put("local", train)) == ""
+  }
+}
+
 test "a warrant isn't given to a second train" {
   expect broken_rule(:dispatcher, state => state.warrants.put("barrow", "extra"))
     == "a warrant isn't given to a second train"
