@@ -4,7 +4,7 @@
 //
 // What must never happen, and what stops it:
 // - A car is lost, or is in two places. A Car has one Place, and `State.rules` proves that it
-//   exists.
+//   exists, and that no report or order removes a car.
 // - A siding overfills. `State.rules` keeps its total right, and Siding's `where` limits the total.
 // - A waybill moves on without a delivery. `switching.spot` claims when it does, and `State.rules`
 //   proves that no report moves one otherwise, whoever sends it.

@@ -148,6 +148,12 @@ pub State is saved_state.Stored {
     )
     proved require kept_steps
 
+    kept_cars = tx.keeps_rule(
+      "running trains doesn't add, remove or alter a car",
+      after.has_cars_of(before) or not after.runs_trains(before),
+    )
+    proved require kept_cars
+
     kept_unshared =
       tx.keeps_rule("a warrant isn't given to a second train", after.shares_no_warrant(before))
     proved require kept_unshared
@@ -376,9 +382,13 @@ fn State.has_layout_of(self, before: State) -> Bool {
     and @sidings.all_changes(before.sidings, (_, was, now) => {
       was?.stretch == now?.stretch and was?.kind == now?.kind and was?.length == now?.length
     })
-    and @cars.all_changes(before.cars, (_, was, now) => {
-      was?.length == now?.length and was?.waybill == now?.waybill
-    })
+    and @has_cars_of(before)
+}
+
+fn State.has_cars_of(self, before: State) -> Bool {
+  @cars.all_changes(before.cars, (_, was, now) => {
+    was?.length == now?.length and was?.waybill == now?.waybill
+  })
 }
 
 // No warrant is granted, and a train changes only by arriving somewhere.
@@ -404,10 +414,14 @@ fn State.follows_waybills(self, before: State) -> Bool {
 
 // Whether the change does anything that a crew's report does. The superintendent's edits don't.
 fn State.has_report(self, before: State) -> Bool {
+  @runs_trains(before)
+    or not @cars.all_changes(before.cars, (_, was, now) => was?.place == now?.place)
+}
+
+fn State.runs_trains(self, before: State) -> Bool {
   not (@history.all_changes(before.history, (_, _, _) => false)
     and @trains.all_changes(before.trains, (_, _, _) => false)
-    and @warrants.all_changes(before.warrants, (_, _, _) => false)
-    and @cars.all_changes(before.cars, (_, was, now) => was?.place == now?.place))
+    and @warrants.all_changes(before.warrants, (_, _, _) => false))
 }
 
 // A correction excuses only the car that it names, and only for the place and step that it gives.

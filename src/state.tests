@@ -180,6 +180,32 @@ test "whoever sends any other report, it leaves the waybill where it was" {
   }) == by_delivery_alone
 }
 
+fn lose_tank(edit state: State) { state.cars.remove("tank") }
+fn shorten_tank(edit state: State) { _ = state.cars.update("tank", car => car.length = 1) }
+
+fn reroute_tank(edit state: State) {
+  _ = state.cars.update("tank", car => car.waybill[0] = "dock")
+}
+
+test "not even the superintendent's report loses a car, or changes its length or its waybill" {
+  report = each(move_local, release_barrow, record_arrival)
+  slip = each(lose_tank, shorten_tank, reroute_tank)
+  expect broken_rule(:superintendent, state => slip(edit state)) == ""
+  expect broken_rule(:superintendent, state => {
+    report(edit state)
+    slip(edit state)
+  }) == "running trains doesn't add, remove or alter a car"
+}
+
+fn record_arrival(edit state: State) { record(edit state, arrival.move, none) }
+
+test "a train's cars don't end with it" {
+  expect broken_rule(:superintendent, state => {
+    lose_tank(edit state)
+    end_extra(edit state, ["cove", "eden"])
+  }) == "running trains doesn't add, remove or alter a car"
+}
+
 test "only the superintendent sets a waybill's step by hand" {
   expect broken_rule(:superintendent, state => set_step(edit state, "box", 3)) == ""
   expect broken_rule(:dispatcher, state => set_step(edit state, "box", 3))
@@ -305,12 +331,14 @@ fn add_warrant_for(edit state: State, stretch: railroad.Name) {
 test "a warrant belongs to a train that exists" {
   rule = "a warrant belongs to a train that exists"
   expect broken_rule(:dispatcher, state => state.warrants.put("dale", "ghost")) == rule
-  expect broken_rule(:superintendent, state => end_extra(edit state, ["cove", "eden"])) == ""
-  expect broken_rule(:superintendent, state => end_extra(edit state, ["cove"])) == rule
+  var before = railroad_at_work()
+  lose_tank(edit before)
+  expect broken_rule_from(before, :superintendent, state => end_extra(edit state, ["cove", "eden"]))
+    == ""
+  expect broken_rule_from(before, :superintendent, state => end_extra(edit state, ["cove"])) == rule
 }
 
 fn end_extra(edit state: State, freed: [Text]) {
-  state.cars.remove("tank")
   state.trains.remove("extra")
   for stretch in freed { state.warrants.remove(stretch) }
 }
