@@ -91,7 +91,7 @@ All of the proofs take it that the store works as its authors say. None rules ou
 - A move succeeds exactly when it's to another stretch, which adjoins the train's and which the train holds. It puts the train there, and changes no other train, no car and no warrant.
 - A grant succeeds exactly when the train and all of the stretches exist, and no other train holds any of them. The train then holds them all, and no other warrant changes.
 - A release succeeds exactly when the train holds the stretch and isn't standing on it. It frees that warrant and no other.
-- A correction puts its car on the place and step that it gives, or its train on the stretch, and leaves the other cars, or the other trains, alone. When one is accepted is only tested.
+- A car's correction succeeds exactly when the car and the place exist and the car fits there, and a train's exactly when the train holds the stretch. It puts its car on the place and step that it gives, or its train on the stretch, and leaves the other cars, or the other trains, alone.
 
 **For switch lists.** On any layout, every train gets a list, and none of its pickups or spots is refused if the crew does them in order and nothing else changes meanwhile. The proof puts the train at each stop, so it says nothing of the warrants or the track for getting there. An empty list would meet it too, so what a list ought to hold is tested, as below.
 

@@ -17,6 +17,7 @@ pub fn add_routes(edit router: http.Router<Text>) {
 }
 
 pub fn correct_car(edit state: State, name: Str, place: Place, step: Step) -> Move {
+  claim succeeds == can_correct_car(old state, name, place)
   claim if fails {
     identical(state, old state)
   } else {
@@ -38,7 +39,17 @@ pub fn correct_car(edit state: State, name: Str, place: Place, step: Step) -> Mo
   history.car_move(name, was, corrected)
 }
 
+spec fn can_correct_car(state: State, name: Str, place: Place) -> Bool {
+  car = state.cars.row(name) else return false
+  match place {
+    :train(train) => state.trains.row(train) is not none
+    :siding(siding_name) => state.sidings.row(siding_name) is some(siding)
+      and (car.place == place or siding.occupied + car.length <= siding.length)
+  }
+}
+
 pub fn correct_train(edit state: State, name: Str, at: Str) -> Move {
+  claim succeeds == can_correct_train(old state, name, at)
   claim if fails { identical(state, old state) } else { state.trains.row(name)?.at == at }
   claim state.trains.differs_only_at((old state).trains, name)
 
@@ -49,6 +60,12 @@ pub fn correct_train(edit state: State, name: Str, at: Str) -> Move {
   train.arrive(at)
   state.trains.put(name, train)
   :train(move)
+}
+
+spec fn can_correct_train(state: State, name: Str, at: Str) -> Bool {
+  state.trains.row(name) is not none
+    and state.stretches.row(at) is not none
+    and state.warrants.row(at) == name
 }
 
 // The step has no default, since a mistaken spot may have moved the waybill on too.
