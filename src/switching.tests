@@ -96,3 +96,23 @@ test "when two cars are spotted at once in room for one, only one is delivered" 
     expect ["box", "flat"].count(car => cal.get("/cars/{car}").int_at("step") == 2) == 1
   })
 }
+
+// The same race with as little set-up as it needs, so that many more orders are tried.
+test "two spots that race for the last room never both get it" {
+  with_server(() => {
+    sue = club.signed_in("sue")
+    expect outcome(sue.put("/stretches/barrow", `{"ends":["B"]}`)) == "200"
+    expect outcome(sue.put("/sidings/mill", `{"stretch":"barrow","length":40}`)) == "200"
+    expect outcome(sue.post("/trains", `{"name":"local","at":"barrow"}`)) == "201"
+    car =
+      `{"name":"@","length":40,"place":{"train":"local"},"waybill":["mill","mill","mill","mill"]}`
+    for name in ["0", "1"] {
+      expect outcome(sue.post("/cars", car.replace("@", name))) == "201"
+    }
+
+    outcomes =
+      simulate(only: [], () => tasks.map_index(2, at => outcome(club.spot(sue, "{at}", "mill"))))
+    expect outcomes.sorted() == ["200", "409 siding_full"]
+    expect sue.get("/sidings/mill").int_at("cars.size") == 1
+  })
+}
