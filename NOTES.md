@@ -4,15 +4,20 @@
 - **Should a car wait to be loaded before it moves on?** SPEC.md only says that the waybill moves on at delivery. For now the train that left a car isn't sent back for it on the same run, and any other train may be.
 - **Should two switch lists ever name the same car?** For now they can, since a list reserves neither cars nor room. The first report wins, and the other crew's list changes when they next ask for it.
 - **Should a delivery to a yard come before a car that only needs to wait there?** For now the order below holds for both, so an earlier car with nowhere else to go gets the room. On crowded random layouts of 175 cars, keeping to the order made up to about a quarter fewer deliveries in one run than putting deliveries first.
+- **Should a list be kept once a crew starts on it?** For now it's planned afresh, so a car that one list had them pull can lose its place in the next, and a train with a car can't end. That stranded a car in 1 of 300 small, crowded runs. Keeping the list would stop that, but it would go stale as other trains work.
+- **Does the order of room have to be exact?** For now all of a list's cars share one limit on the search, so one hard choice can cost the cars after it their turn. That can happen with 23 cars. A simpler order, in which no car gives way once it has room, would need no search.
+- **Should a route have to be one that the train can travel?** For now its stops only have to exist, so a list may have a crew pull a car for a stop that no track leads to. Refusing such a route would also mean refusing edits that cut the track under it.
+- **Should a correction say which report it takes back?** For now it only says where things are. So putting a train back doesn't restore its route, and if the route had run out, setting it again starts a new run. And a car that's corrected onto a siding doesn't count as left there by a train. In both cases a list may send the train back for a car that it has just delivered.
+- **Should old history be dropped?** For now it's all kept, in memory, at about 8 MB for 100,000 reports. A club won't notice that, but a member's runaway script could fill the memory, and then no report is accepted. The alternatives are to drop old reports, or to limit each member's.
 
 ## Rules that must always hold
-1. Every car is in exactly one place: on one siding or in one train. No car gets lost.
+1. Every car is in exactly one place: on one siding or in one train. No car gets lost, and no report or order adds or removes one, or changes its length or its four destinations.
 2. The cars on a siding are never longer, together, than the siding.
 3. A waybill moves on one step when its car is delivered. A refused spot, or any other report, leaves it where it was, whoever sends it.
 4. No two trains hold a warrant for the same stretch, or stand on the same stretch.
 5. No train moves without a warrant.
-6. Only the superintendent changes the layout, only a dispatcher makes up trains and grants warrants, and a crew reports only for its own train.
-7. A switch list never asks for a move that would be refused, as things stand.
+6. Only the superintendent changes the layout, only a dispatcher makes up trains, sets their routes and grants warrants, and a crew reports only for its own train.
+7. A switch list never asks for a pickup or a spot that would be refused, as things stand.
 8. Except by a correction, a train moves only to an adjoining stretch, and picks up and spots cars only on the stretch where it stands.
 9. A waybill names sidings that exist. A siding, a route and a warrant name stretches that exist, and a warrant belongs to a train that exists.
 
@@ -29,6 +34,7 @@
 - A request for several warrants is granted whole or not at all. Only a train with no cars can end, and that frees its warrants.
 - A correction is refused if it would overfill a siding, or put a train on a stretch that it doesn't hold. To swap two cars between full sidings, correct one into a train first.
 - The history has moves and corrections. It doesn't have warrants, or the superintendent's edits.
+- A siding that's moved to another stretch takes its cars with it.
 - A siding can't be removed while a car stands on it or a waybill names it. A stretch can't while it has a siding, is under a warrant or is on a route.
 - A superintendent manages every account but their own, so there's always one left. They can set another member's password, and so could sign in as that member. A removed member leaves their crews.
 - The names of track, cars and trains are 1 to 40 characters, with no slash, and their case matters. They have to fit in a path, so no part between backslashes or semicolons is just `.` or `..`, and U+FFFD isn't a name. Members' names ignore case.

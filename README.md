@@ -78,6 +78,7 @@ All of the proofs take it that the store works as its authors say. None rules ou
 
 **For every route.** These hold after any requests to a server that started empty. The store also checks each change for them as it's made.
 - Every car is on one siding or in one train, and that siding or train exists.
+- A request that changes a train, a warrant or the history adds no car, removes none, and changes no car's length or four destinations.
 - The cars on a siding are never longer, together, than the siding.
 - While one train holds a stretch, no other is given it. Every train holds the stretch that it stands on, so no two stand on the same one.
 - A train only ever moves to a stretch that it already held, even by a correction.
@@ -95,6 +96,6 @@ All of the proofs take it that the store works as its authors say. None rules ou
 
 **For switch lists.** On any layout, every train gets a list, and none of its pickups or spots is refused if the crew does them in order and nothing else changes meanwhile. The proof puts the train at each stop, so it says nothing of the warrants or the track for getting there. An empty list would meet it too, so what a list ought to hold is tested, as below.
 
-**Checked at every change, and tested:** that nobody acts beyond their role or for another crew's train, which includes who may correct and who may set a step by hand, and that the history is never rewritten.
+**Checked at every change, and tested:** that nobody changes the railroad beyond their role or for another crew's train, which includes who may set a route, who may correct and who may set a step by hand, and that the history is never rewritten.
 
-**Only tested:** which cars a list names, the order in which it gives out room, its choice of yard and its `stay_aboard`; how stops come off a route; when a train, a car or a piece of track may be added or removed; that each move is in the history; sign-in; and what each reply shows. The tests compare generated sessions with a plain model, check three trains' lists on generated layouts by trying every choice of later cars to leave standing, race crews and dispatchers against each other, crash the server as it saves, and run the largest layout through the built program.
+**Only tested:** which cars a list names, the order in which it gives out room, its choice of yard and its `stay_aboard`; how stops come off a route; when a train, a car or a piece of track may be added or removed; that each move is in the history; that every new name can be sent in a path; sign-in, and who may manage members; and what each reply shows. The tests compare generated sessions with a plain model, check three trains' lists on generated layouts by trying every choice of later cars to leave standing, race crews and dispatchers against each other, crash the server as it saves, and time the largest layouts in the built program.

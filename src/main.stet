@@ -15,8 +15,8 @@
 //   a recorded correction does.
 // - Something names a siding, a stretch or a train that's gone. `State.rules` proves that nothing
 //   does.
-// - A switch list asks for a move that would be refused. `workable.work_list` proves that none
-//   does.
+// - A switch list asks for a pickup or a spot that would be refused. `workable.work_list` proves
+//   that none does.
 // - Someone acts beyond their role. Each handler names its caller, and `State.rules` checks again.
 
 import cores
