@@ -103,6 +103,7 @@ fn work(edit state: State, train: Name, stops: [Stop]) {
 
   spec start = state
   for at, stop in stops {
+    // Each car is where the rest of the list expects it, and the sidings have filled as planned.
     invariant has_cars_ready(start, state, train, stops, at, 0, 0)
     invariant every name: Text {
       occupied(state, name) == occupied(start, name) - room_gained(start, stops[..at], name)
