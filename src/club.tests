@@ -2,6 +2,7 @@
 import json
 import server/scenarios { Reply, TestClient, anonymous, as_user }
 import ./main
+import ./switch_list { SwitchList }
 
 // Sue is the first superintendent.
 pub fn with_server(scene: fn()) {
@@ -94,4 +95,86 @@ pub fn pick_up(by: TestClient, car: Str) -> Reply {
 
 pub fn spot(by: TestClient, car: Str, siding: Str) -> Reply {
   by.post("/trains/local/spots", json.object().put("car", car).put("siding", siding).finish())
+}
+
+// The local's list, as in "ashby: +box; barrow: box>mill; cove:".
+pub fn summary(reader: TestClient) -> Text {
+  list = json.decode<SwitchList>(reader.get("/trains/local/switch-list").body)
+  var lines = list.stops.map(stop => {
+    pickups = stop.pickups.map(job => " +{job.car}").join("")
+    spots = stop.spots.map(job => " {job.car}>{job.siding}").join("")
+    "{stop.stretch}:{pickups}{spots}"
+  })
+
+  for car in list.stay_aboard { lines.push("{car} stays") }
+  lines.join("; ")
+}
+
+pub fn reroute(dee: TestClient, route: List<Text>) {
+  expect dee.patch("/trains/local", json.object().put("route", route).finish()).status() == 200
+}
+
+// A car's name, its length, the siding that it's on, and its first destination.
+pub type Waiting = (Text, Int, Text, Text)
+
+// Its waybill is that destination, y1, that destination again and y1.
+pub fn add_waiting(sue: TestClient, car: Waiting) {
+  (name, length, siding, destination) = car
+  waybill: List<Text> = [destination, "y1", destination, "y1"]
+  form = json.object().put("name", name).put("length", length).put("waybill", waybill)
+  place = json.object().put("siding", siding)
+  expect sue.post("/cars", form.object("place", place).finish()).status() == 201
+}
+
+// Has Sue lay this track, on which only y1 and y2 are yards, and add the cars. She then makes up the
+// local at a, to stop at b and c, with the cars that are `coupled`. It holds all but d.
+//
+//     ---- a -------- b -------- c ------- d ----
+//      dock 100   farm 100     y1 50    far 100
+//      mill 100   shed 100     y2 40
+pub fn open_branch(cars: List<Waiting>, coupled: List<Text> = []) -> TestClient {
+  sue = signed_in("sue")
+  for at, name in ["a", "b", "c", "d"] {
+    ends: List<Text> = ["{at}", "{at + 1}"]
+    expect sue.put("/stretches/{name}", json.object().put("ends", ends).finish()).status() == 200
+  }
+
+  for (name, stretch, kind, length) in [
+    ("dock", "a", "industry", 100),
+    ("mill", "a", "industry", 100),
+    ("farm", "b", "industry", 100),
+    ("shed", "b", "industry", 100),
+    ("y1", "c", "yard", 50),
+    ("y2", "c", "yard", 40),
+    ("far", "d", "industry", 100),
+  ] {
+    siding = json.object().put("stretch", stretch).put("kind", kind).put("length", length)
+    expect sue.put("/sidings/{name}", siding.finish()).status() == 200
+  }
+
+  for car in cars { add_waiting(sue, car) }
+  route: List<Text> = ["b", "c"]
+  local = json.object().put("name", "local").put("at", "a").put("route", route)
+  expect sue.post("/trains", local.put("cars", coupled).finish()).status() == 201
+  expect warrant(sue, "local", route).status() == 200
+  sue
+}
+
+// Sends reports for the local, which all have to be accepted. In "+K b K>farm", the crew picks up
+// K, moves to b, and spots K on farm.
+pub fn report(by: TestClient, reports: Str) {
+  for word in reports.words() {
+    reply = match (word.strip_prefix("+"), word.cut('>')) {
+      (some(car), _) => pick_up(by, car)
+      (none, (car, some(siding))) => spot(by, car, siding)
+      else => move_to(by, word)
+    }
+
+    expect outcome(reply) == "200"
+  }
+}
+
+pub fn correct_onto(dee: TestClient, car: Str, siding: Str, step: Int) {
+  form = json.object().object("place", json.object().put("siding", siding)).put("step", step)
+  expect outcome(dee.post("/cars/{car}/corrections", form.put("reason", "seen").finish())) == "200"
 }

@@ -1,5 +1,8 @@
 import server/scenarios
-import ./club { Club, add_car, move_to, outcome, pick_up, spot, start_session, with_server }
+import ./club {
+  Club, add_car, correct_onto, move_to, open_branch, outcome, pick_up, report, reroute, spot,
+  start_session, summary, with_server,
+}
 
 with scenarios
 
@@ -48,5 +51,35 @@ test "a train can be put on any stretch that it holds, and on no other" {
     expect outcome(cal.delete("/trains/local/warrants/ashby")) == "204"
     expect outcome(dee.post("/trains/local/corrections", `{"at":"ashby","reason":"no, here"}`))
       == "409 no_warrant"
+  })
+}
+
+test "a train isn't sent back for a car whose delivery was misreported, or not reported" {
+  reports = each("+K b K>shed", "+K b")
+  with_server(() => {
+    sue = open_branch([("K", 40, "dock", "farm")])
+    report(sue, reports)
+    correct_onto(sue, "K", "farm", 2)
+    expect summary(sue) == "b:; c:"
+    reroute(sue, ["c"])
+    expect summary(sue) == "b:; c:"
+  })
+}
+
+test "a car whose pickup is taken back is on the list again" {
+  with_server(() => {
+    sue = open_branch([("K", 40, "dock", "farm")])
+    report(sue, "+K")
+    correct_onto(sue, "K", "dock", 1)
+    expect summary(sue) == "a: +K; b: K>farm; c:"
+  })
+}
+
+test "a delivery counts for no run if neither its pickup nor its spot was reported" {
+  with_server(() => {
+    sue = open_branch([("K", 40, "dock", "farm")])
+    report(sue, "b")
+    correct_onto(sue, "K", "farm", 2)
+    expect summary(sue) == "b: +K; c: K>y1"
   })
 }

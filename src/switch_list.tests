@@ -1,22 +1,5 @@
-import server/scenarios { TestClient }
-import ./club { Club, add_car, move_to, outcome, pick_up, spot, start_session, with_server }
-
-// The local's list, as in "ashby: +box; barrow: box>mill; cove:".
-fn summary(reader: TestClient) -> Text {
-  list = json.decode<SwitchList>(reader.get("/trains/local/switch-list").body)
-  var lines = list.stops.map(stop => {
-    pickups = stop.pickups.map(job => " +{job.car}").join("")
-    spots = stop.spots.map(job => " {job.car}>{job.siding}").join("")
-    "{stop.stretch}:{pickups}{spots}"
-  })
-
-  for car in list.stay_aboard { lines.push("{car} stays") }
-  lines.join("; ")
-}
-
-fn reroute(dee: TestClient, route: List<Text>) {
-  expect dee.patch("/trains/local", json.object().put("route", route).finish()).status() == 200
-}
+import server/scenarios
+import ./club { Club, add_car, move_to, outcome, pick_up, reroute, spot, start_session, summary, with_server }
 
 test "a list follows the waybills, and shrinks as the crew reports" with scenarios {
   with_server(() => {
