@@ -260,3 +260,33 @@ fn expect_undone(before: State, name: Str, mistake: fn(edit State) fails error.E
   _ = corrections.correct_car(edit state, name, before.car(name).place, before.car(name).step)
   expect switch_list.for_train(state, "0") == switch_list.for_train(before, "0")
 }
+
+test "a delivery that's put right by a correction ends as if it had been reported" (
+  wanted: [ModelCar; 10],
+  route: [StretchNo; 3],
+) {
+  var state = set_up_run(wanted, route)
+  for stop in switch_list.for_train(state, "0").stops {
+    travel(edit state, stop.stretch)
+    for job in stop.pickups { _ = switching.pick_up(edit state, "0", job.car) }
+    for job in stop.spots {
+      before = copy state
+      _ = switching.spot(edit state, "0", job.car, job.siding)
+      if job.siding != job.destination { continue }
+
+      expect_put_right(before, state, job.car)
+      for siding in before.sidings_at(stop.stretch).filter(it => it != job.siding) {
+        var mistaken = copy before
+        _ = switching.spot(edit mistaken, "0", job.car, siding) catch _ { continue }
+        expect_put_right(mistaken, state, job.car)
+      }
+    }
+  }
+}
+
+fn expect_put_right(mistaken: State, reported: State, name: Str) {
+  var state = copy mistaken
+  _ = corrections.correct_car(edit state, name, reported.car(name).place, reported.car(name).step)
+  expect switch_list.for_train(state, "0") == switch_list.for_train(reported, "0")
+  expect state.car(name) == reported.car(name)
+}
