@@ -37,6 +37,10 @@ In another shell, this lays some track, and takes a boxcar from the yard to a mi
 - **Switch lists.** A train's `route` is the stretches that it's to stop at. Its list gives the pickups and then the spots, for where it stands and for each stop ahead.
 - **Overflow cars** stay in their train, on the same step. The list sends them to the last yard on the route that has room, where they wait until a train can deliver them. With no such yard, it names them under `stay_aboard`.
 - **Mistaken reports** are corrected by a dispatcher, who says where the car or train really is, and why. The history keeps both the mistake and the correction, with the place and step before each.
+- **After a correction,** a train isn't sent back for a car that was corrected onto its destination and its next step. A correction doesn't name a report, so that stops short:
+  - If neither the pickup nor the spot was reported, nothing says which train had the car, and any list may name it.
+  - It counts for the run that the car's train is on now, even if the car was delivered on an earlier one.
+  - It doesn't cover a car that's corrected onto any other siding or step, such as one that was left to wait in a yard, or whose place and step are corrected one at a time.
 
 ## Routes
 Each role may do all that those above it in this table may. A `?` marks a field that can be left out.

@@ -24,8 +24,7 @@ pub fn correct_car(edit state: State, name: Str, place: Place, step: Step) -> Mo
     (old state).cars.row(name) is some(was)
       and state.cars.row(name) is some(now)
       and now == Car { ..was, place, step, left_on_run: now.left_on_run }
-      and now.left_on_run
-        == if was.place is :train(_) or place == was.place { was.left_on_run } else { none }
+      and counts_for_right_run(old state, was, now)
   }
 
   claim state.cars.differs_only_at((old state).cars, name)
@@ -33,10 +32,26 @@ pub fn correct_car(edit state: State, name: Str, place: Place, step: Step) -> Mo
   was = state.car(name)
   var corrected = Car { ..was, place, step }
 
-  // Taking a car off its siding takes back the spot that left it there.
-  if was.place is :siding(_) and place != was.place { corrected.left_on_run = none }
+  if corrected.is_on(was.destination()) and step == was.next_step() {
+    // This stands in for the spot that delivered the car.
+    if was.place is :train(train) { corrected.left_on_run = state.trains.get(train)?.run }
+  } else if was.place is :siding(_) and place != was.place {
+    // Taking a car off its siding takes back the spot that left it there.
+    corrected.left_on_run = none
+  }
+
   cars.save(edit state, name, corrected)
   history.car_move(name, was, corrected)
+}
+
+spec fn counts_for_right_run(state: State, was: Car, now: Car) -> Bool {
+  is_delivered = now.place == :siding(was.waybill[was.step - 1]) and now.step == was.step % 4 + 1
+  match was.place {
+    :train(train) =>
+      now.left_on_run == if is_delivered { state.trains.row(train)?.run } else { was.left_on_run }
+    :siding(_) =>
+      now.left_on_run == if is_delivered or now.place == was.place { was.left_on_run } else { none }
+  }
 }
 
 spec fn can_correct_car(state: State, name: Str, place: Place) -> Bool {

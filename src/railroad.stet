@@ -76,7 +76,7 @@ pub Place is Json
 pub type Waybill = List<Name> where it.size == 4, "must list four sidings"
 pub type Step = Int where 1 <= it <= 4
 
-// `left_on_run` is the run that last spotted it.
+// `left_on_run` is the run that last spotted it, by a report or by a correction.
 pub data Car {
   length: Length,
   place: Place,
@@ -86,10 +86,11 @@ pub data Car {
 }
 
 pub fn Car.destination(self) -> Name { @waybill[@step - 1] }
+pub fn Car.next_step(self) -> Step { if @step == 4 { 1 } else { @step + 1 } }
 
 // The car as it is once it has been left on that siding.
 pub fn Car.spotted_on(self, siding: Name, run: Str) -> Car {
-  step = if siding != @destination() { @step } else if @step == 4 { 1 } else { @step + 1 }
+  step = if siding == @destination() { @next_step() } else { @step }
   Car { ..self, place: :siding(siding), step, left_on_run: run }
 }
 
