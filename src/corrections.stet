@@ -47,10 +47,10 @@ pub fn correct_car(edit state: State, name: Str, place: Place, step: Step) -> Mo
 spec fn counts_for_right_run(state: State, was: Car, now: Car) -> Bool {
   is_delivered = now.place == :siding(was.waybill[was.step - 1]) and now.step == was.step % 4 + 1
   match was.place {
-    :train(train) =>
-      now.left_on_run == if is_delivered { state.trains.row(train)?.run } else { was.left_on_run }
-    :siding(_) =>
-      now.left_on_run == if is_delivered or now.place == was.place { was.left_on_run } else { none }
+    :train(train) => now.left_on_run
+      == if is_delivered { state.trains.row(train)?.run } else { was.left_on_run }
+    :siding(_) => now.left_on_run
+      == if is_delivered or now.place == was.place { was.left_on_run } else { none }
   }
 }
 

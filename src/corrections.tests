@@ -83,3 +83,17 @@ test "a delivery counts for no run if neither its pickup nor its spot was report
     expect summary(sue) == "b: +K; c: K>y1"
   })
 }
+
+test "a train that's put back from its last stop is still on its run, until it moves again" {
+  with_server(() => {
+    sue = open_branch([("K", 40, "dock", "farm")])
+    report(sue, "+K b K>farm c")
+    expect outcome(sue.post("/trains/local/corrections", `{"at":"b","reason":"too soon"}`)) == "200"
+    reroute(sue, ["c"])
+    expect summary(sue) == "b:; c:"
+
+    report(sue, "c")
+    reroute(sue, ["b", "c"])
+    expect summary(sue) == "c:; b: +K; c: K>y1"
+  })
+}
