@@ -290,3 +290,51 @@ fn expect_put_right(mistaken: State, reported: State, name: Str) {
   expect switch_list.for_train(state, "0") == switch_list.for_train(reported, "0")
   expect state.car(name) == reported.car(name)
 }
+
+test "putting a train back and setting its route again gives the crew its list back" (
+  wanted: [ModelCar; 10],
+  route: [StretchNo; 3],
+) {
+  var state = set_up_run(wanted, route)
+  for stop in switch_list.for_train(state, "0").stops {
+    travel(edit state, stop.stretch)
+    for job in stop.pickups { _ = switching.pick_up(edit state, "0", job.car) }
+    for job in stop.spots { _ = switching.spot(edit state, "0", job.car, job.siding) }
+    for too_soon in ["0", "1", "2"] {
+      var put_back = copy state
+      travel(edit put_back, too_soon)
+      _ = corrections.correct_train(edit put_back, "0", stop.stretch)
+      trains.set_route(edit put_back, "0", state.train("0").route, "another")
+      expect switch_list.for_train(put_back, "0") == switch_list.for_train(state, "0")
+    }
+  }
+}
+
+type TrainEvent = moved(StretchNo) | corrected(StretchNo) | routed(StretchNo?)
+
+test "a route starts a run just when the last is done, and no correction came since the last move" (
+  events: List<TrainEvent>,
+) {
+  var state = set_up_run([], []), may_start_run = true
+  for number, event in events {
+    was = state.train("0")
+    var run = was.run
+    match event {
+      :moved(to) => {
+        travel(edit state, "{to}")
+        if was.at != "{to}" { may_start_run = true }
+      }
+      :corrected(at) => {
+        _ = corrections.correct_train(edit state, "0", "{at}")
+        may_start_run = false
+      }
+      :routed(stop) => {
+        route: railroad.Route = if stop is some(at) { ["{at}"] } else { [] }
+        trains.set_route(edit state, "0", route, "run {number}")
+        if may_start_run and was.route.is_empty() { run = "run {number}" }
+      }
+    }
+
+    expect state.train("0").run == run
+  }
+}
