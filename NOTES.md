@@ -7,7 +7,6 @@
 - **Should a list be kept once a crew starts on it?** For now it's planned afresh, so a car that one list had them pull can lose its place in the next, and a train with a car can't end. That stranded a car in 1 of 300 small, crowded runs. Keeping the list would stop that, but it would go stale as other trains work.
 - **Does the order of room have to be exact?** For now all of a list's cars share one limit on the search, so one hard choice can cost the cars after it their turn. That can happen with 23 cars. A simpler order, in which no car gives way once it has room, would need no search.
 - **Should a route have to be one that the train can travel?** For now its stops only have to exist, so a list may have a crew pull a car for a stop that no track leads to. Refusing such a route would also mean refusing edits that cut the track under it.
-- **Should a correction say which report it takes back?** For now it only says where things are. So putting a train back doesn't restore its route, and if the route had run out, setting it again starts a new run. A list may then send the train back for a car that it has just delivered.
 - **Should old history be dropped?** For now it's all kept, in memory, at about 8 MB for 100,000 reports. A club won't notice that, but a member's runaway script could fill the memory, and then no report is accepted. The alternatives are to drop old reports, or to limit each member's.
 
 ## Rules that must always hold
@@ -29,7 +28,8 @@
 - So no car misses its delivery, or a place in a yard, for room that later cars could have done without. A later car keeps its room only if its own move is what makes room for that car or an earlier one. Finding which cars should give way is a search, and after 100,000 tries a list stays as it is: it still fits, but its later cars may be out of order.
 - A list takes a car off an industry if it has room at its destination or in a yard ahead. It takes one out of a yard only to deliver it, so a transfer between yards is made up by the dispatcher.
 - A list is planned afresh each time. Where room is tight, a new one may leave in the train a car that an earlier one had a place for.
-- A run lasts until the train ends, or is given a new route after reaching its last stop. A list never sends a train back for a car that it left on the same run, unless another train has spotted it since, or a correction has taken it off that siding.
+- A run lasts until the train ends, or is given a new route after reaching its last stop. But a route that's set after a train's correction, and before its next move, continues its run.
+- A list never sends a train back for a car that it left on the same run, unless another train has spotted it since, or a correction has taken it off that siding.
 - A correction that puts a car on the destination that it had, and on its next step, counts as the car being left there by the run of the train that it was in. If it was on a siding, it counts for the run that left it there, if any.
 - A stop comes off the route when the train reaches it in its turn. If a stop is skipped, or came off through a mistaken report, the dispatcher sets the route again.
 - A request for several warrants is granted whole or not at all. Only a train with no cars can end, and that frees its warrants.

@@ -41,6 +41,9 @@ In another shell, this lays some track, and takes a boxcar from the yard to a mi
   - If neither the pickup nor the spot was reported, nothing says which train had the car, and any list may name it.
   - It counts for the run that the car's train is on now, even if the car was delivered on an earlier one.
   - It doesn't cover a car that's corrected onto any other siding or step, such as one that was left to wait in a yard, or whose place and step are corrected one at a time.
+- **Putting a train back** doesn't restore its route, so the dispatcher sets that again. Any route that's set after a train's correction, and before its next move, continues its run. That stops short too:
+  - If the route had run out, and is set before the correction or after the next move, it starts a new run.
+  - It continues the run even if the correction only supplied a missing report of the last stop. The cars that the train left then stay off its list until its next run.
 
 ## Routes
 Each role may do all that those above it in this table may. A `?` marks a field that can be left out.

@@ -126,8 +126,8 @@ pub fn add_waiting(sue: TestClient, car: Waiting) {
   expect sue.post("/cars", form.object("place", place).finish()).status() == 201
 }
 
-// Has Sue lay this track, on which only y1 and y2 are yards, and add the cars. She then makes up the
-// local at a, to stop at b and c, with the cars that are `coupled`. It holds all but d.
+// Has Sue lay this track, on which only y1 and y2 are yards, and add the cars. She then makes up
+// the local at a, to stop at b and c, with the cars that are `coupled`. It holds all but d.
 //
 //     ---- a -------- b -------- c ------- d ----
 //      dock 100   farm 100     y1 50    far 100

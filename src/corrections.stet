@@ -73,6 +73,7 @@ pub fn correct_train(edit state: State, name: Str, at: Str) -> Move {
   warrants.check_held(state, name, at)
   move = TrainMove { train: name, from: train.at, to: at }
   train.arrive(at)
+  train.is_corrected = true
   state.trains.put(name, train)
   :train(move)
 }

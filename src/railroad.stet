@@ -49,17 +49,26 @@ pub type Route = List<Name> where it.size <= 200, "must list at most 200 stops"
 pub data CrewMember { id: Text, name: Text }
 
 // `at` is the stretch that it stands on, and `run` is an id for its trip along the route.
-pub data Train { at: Text, route: Route, crew: List<CrewMember>, run: Text }
+// `is_corrected` says that it was put there by a correction, and hasn't moved since.
+pub data Train {
+  at: Text,
+  route: Route,
+  crew: List<CrewMember>,
+  run: Text,
+  is_corrected: Bool = false,
+}
 
 // Reaching the next stop takes it off the route.
 pub fn Train.arrive(edit self, stretch: Str) {
   @at = stretch
   @route = stops_ahead(@route, stretch)
+  @is_corrected = false
 }
 
-// Changing the route on the way continues the run. Once the route is done, a new one is a new run.
+// Changing the route on the way continues the run. Once the route is done, a new one is a new run,
+// unless it follows a correction: a mistaken report may be what took the last stop off.
 pub fn Train.set_route(edit self, route: Route, new_run: Str) {
-  if @route.is_empty() { @run = new_run }
+  if @route.is_empty() and not @is_corrected { @run = new_run }
   @route = stops_ahead(route, @at)
 }
 
@@ -86,7 +95,10 @@ pub data Car {
 }
 
 pub fn Car.destination(self) -> Name { @waybill[@step - 1] }
-pub fn Car.next_step(self) -> Step { if @step == 4 { 1 } else { @step + 1 } }
+
+pub fn Car.next_step(self) -> Step {
+  if @step == 4 { 1 } else { @step + 1 }
+}
 
 // The car as it is once it has been left on that siding.
 pub fn Car.spotted_on(self, siding: Name, run: Str) -> Car {

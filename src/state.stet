@@ -397,7 +397,7 @@ fn State.has_orders_of(self, before: State) -> Bool {
     (some(start), some(end)) = (was, now) else return was == now
     var arrived = copy start
     arrived.arrive(end.at)
-    end == arrived
+    end == if end.at == start.at { start } else { arrived }
   }) and @warrants.all_new_values(before.warrants, train => train, _ => false)
 }
 

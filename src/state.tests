@@ -84,6 +84,20 @@ test "a crew changes its route only by reaching the next stop" {
   }
 }
 
+test "a crew ends a correction's hold on its run only by moving" {
+  rule = "only a dispatcher makes up trains and grants warrants"
+  var before = railroad_at_work()
+  _ = before.trains.update("local", train => train.is_corrected = true)
+  for (at, is_corrected, expected) in [
+    ("barrow", false, ""),
+    ("barrow", true, rule),
+    ("ashby", false, rule),
+  ] {
+    train = Train { ..before.train("local"), at, is_corrected }
+    expect broken_rule_from(before, :crew, state => state.trains.put("local", train)) == expected
+  }
+}
+
 test "a warrant isn't given to a second train" {
   expect broken_rule(:dispatcher, state => state.warrants.put("barrow", "extra"))
     == "a warrant isn't given to a second train"

@@ -1,5 +1,7 @@
 import server/scenarios
-import ./club { Club, add_car, move_to, outcome, pick_up, reroute, spot, start_session, summary, with_server }
+import ./club {
+  Club, add_car, move_to, outcome, pick_up, reroute, spot, start_session, summary, with_server,
+}
 
 test "a list follows the waybills, and shrinks as the crew reports" with scenarios {
   with_server(() => {
