@@ -1,6 +1,7 @@
 import server/scenarios
 import ./club {
-  Club, add_car, move_to, outcome, pick_up, reroute, spot, start_session, summary, with_server,
+  Club, add_car, move_to, open_branch, outcome, pick_up, reroute, spot, start_session, summary,
+  with_server,
 }
 
 test "a list follows the waybills, and shrinks as the crew reports" with scenarios {
@@ -70,5 +71,15 @@ test "taking back a mistaken pickup doesn't send the train for a car that it has
     correction = `{"place":{"siding":"mill"},"step":2,"reason":"Cal read the wrong card"}`
     expect outcome(dee.post("/cars/box/corrections", correction)) == "200"
     expect summary(cal) == "barrow:; cove:"
+  })
+}
+
+test "a delivery gets a yard's room ahead of a car that would only wait, unless that's in the train"
+    with scenarios {
+  is_coupled = each(false, true)
+  with_server(() => {
+    coupled: List<Text> = if is_coupled { ["W"] } else { [] }
+    sue = open_branch([("W", 50, "dock", "far"), ("D", 50, "farm", "y1")], coupled)
+    expect summary(sue) == if is_coupled { "a:; b:; c: W>y1" } else { "a:; b: +D; c: D>y1" }
   })
 }
