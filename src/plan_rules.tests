@@ -54,27 +54,58 @@ fn better_goals(tracks: [Track], load: Load, goal: Goal) -> List<Goal> {
   better
 }
 
-// Whether the goals would fit if some of the cars from `first` on were left where they are. It
-// tries every choice of them.
-fn fits_without_some(tracks: [Track], loads: [Load], goals: [Goal], first: Size) -> Bool {
-  if first == loads.size {
-    return room_left(tracks, loads, goals).all(left => left >= 0)
-  }
+// Room goes to the lowest of these first: the train's own cars, then the others' deliveries, and
+// then their places in a yard.
+fn place_in_line(loads: [Load], index: Size, goal: Goal) -> (Int, Size) {
+  (if loads[index].start is none { 0 } else if goal is :deliver(_) { 1 } else { 2 }, index)
+}
 
-  if fits_without_some(tracks, loads, goals, first + 1) { return true }
-  if goals[first] is :stay { return false }
+// Whether the goals would fit if some of the `later` cars were left where they are. It tries every
+// choice of them.
+fn fits_without_some(tracks: [Track], loads: [Load], goals: [Goal], later: [Size]) -> Bool {
+  first = later.first() else return room_left(tracks, loads, goals).all(left => left >= 0)
+  if fits_without_some(tracks, loads, goals, later[1..]) { return true }
   var fewer = copy goals
   fewer[first] = :stay
-  fits_without_some(tracks, loads, fewer, first + 1)
+  fits_without_some(tracks, loads, fewer, later[1..])
+}
+
+// The cars that are to move, and whose place in line is after that one.
+fn moves_after(loads: [Load], goals: [Goal], place: (Int, Size)) -> List<Size> {
+  List.filled_by(loads.size, index => Size(index))
+    .filter(index => goals[index] is not :stay and place_in_line(loads, index, goals[index]) > place)
+}
+
+fn with_goal(goals: [Goal], index: Size, goal: Goal) -> List<Goal> {
+  var changed = copy goals
+  changed[index] = goal
+  changed
 }
 
 // Fails if a car goes short of room that later cars could have done without.
 pub fn expect_room_in_order(tracks: [Track], loads: [Load], goals: [Goal]) {
   for index, load in loads {
     for goal in better_goals(tracks, load, goals[index]) {
-      var changed = copy goals
-      changed[index] = goal
-      expect not fits_without_some(tracks, loads, changed, index + 1)
+      later = moves_after(loads, goals, place_in_line(loads, index, goal)).filter(it => it != index)
+      expect not fits_without_some(tracks, loads, with_goal(goals, index, goal), later)
+      if goal is :deliver(end) { expect_no_way_cleared(tracks, loads, goals, index, end) }
+    }
+  }
+}
+
+// Fails if a car on `end` would make room for that delivery by going to a yard, and its room there
+// has gone to cars that the train reaches after both the delivery and that siding.
+fn expect_no_way_cleared(tracks: [Track], loads: [Load], goals: [Goal], index: Size, end: Size) {
+  last = max(index, loads.find_last_where(load => load.start == end) else return)
+  later = moves_after(loads, goals, (0, loads.size)).filter(it => it > last)
+  for other, load in loads {
+    if load.start != end or goals[other] is not :stay { continue }
+    for goal in better_goals(tracks, load, :stay) {
+      :wait_in_yard(yard) = goal else continue
+      if load.destination == yard { continue }
+      cleared = with_goal(goals, other, goal)
+      expect not (fits_without_some(tracks, loads, cleared, later)
+        and fits_without_some(tracks, loads, with_goal(cleared, index, :deliver(end)), later))
     }
   }
 }

@@ -63,6 +63,29 @@ test "a later car keeps its room if its move is what lets an earlier one in" {
   expect plan(tracks, [car(none, 1), car(0, none), car(1, 2)]) == [:deliver(1), :stay, :deliver(2)]
 }
 
+test "a car that only waits keeps a yard from a delivery if it makes room for an earlier car" {
+  tracks = [industry(0, 0), industry(1, 0), industry(1, 0), yard(2, 40)]
+  expect plan(tracks, [car(0, 1), car(1, none), car(2, 3)])
+    == [:deliver(1), :wait_in_yard(3), :stay]
+}
+
+test "a car that only waits gives way to a delivery, though it would make room for a later one" {
+  tracks = [industry(0, 0), industry(1, 0), yard(2, 40)]
+  expect plan(tracks, [car(0, 2), car(0, 1), car(1, none)]) == [:deliver(2), :stay, :stay]
+}
+
+test "two cars keep a yard from a delivery if they make room for a long car in the train" {
+  tracks = [industry(0, 10), industry(1, 0), yard(2, 80)]
+  long = Load { ..car(none, 0), length: 90 }
+  expect plan(tracks, [long, car(0, none), car(0, none), car(1, 2)])
+    == [:deliver(0), :wait_in_yard(2), :wait_in_yard(2), :stay]
+}
+
+test "an overflow car keeps its place in a yard from a later car that's in its way" {
+  tracks = [industry(0, 0), industry(1, 0), yard(2, 40)]
+  expect plan(tracks, [car(each(none, some(Size(0))), 1), car(1, none)]) == [:wait_in_yard(2), :stay]
+}
+
 test "a car gets the last yard once another has no more need of it" {
   tracks = [industry(0, 0), yard(1, 40), yard(2, 40)]
   expect plan(tracks, [car(none, 0), car(0, none)]) == [:deliver(0), :wait_in_yard(2)]
