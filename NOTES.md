@@ -1,11 +1,10 @@
 # Notes
 
 ## Open questions
+- **Does a waiting car keep its room for any delivery that it makes room for?** Say that W would wait in a yard that D is bound for, and W's move would let E be delivered. For now W gets the room only if E comes before D, since deliveries go in their order. The ticket could also mean that W always does.
 - **Should a car wait to be loaded before it moves on?** SPEC.md only says that the waybill moves on at delivery. For now the train that left a car isn't sent back for it on the same run, and any other train may be.
 - **Should two switch lists ever name the same car?** For now they can, since a list reserves neither cars nor room. The first report wins, and the other crew's list changes when they next ask for it.
-- **Should a delivery to a yard come before a car that only needs to wait there?** For now the order below holds for both, so an earlier car with nowhere else to go gets the room. On crowded random layouts of 175 cars, keeping to the order made up to about a quarter fewer deliveries in one run than putting deliveries first.
 - **Should a list be kept once a crew starts on it?** For now it's planned afresh, so a car that one list had them pull can lose its place in the next, and a train with a car can't end. That stranded a car in 1 of 300 small, crowded runs. Keeping the list would stop that, but it would go stale as other trains work.
-- **Does the order of room have to be exact?** For now all of a list's cars share one limit on the search, so one hard choice can cost the cars after it their turn. That can happen with 23 cars. A simpler order, in which no car gives way once it has room, would need no search.
 - **Should a route have to be one that the train can travel?** For now its stops only have to exist, so a list may have a crew pull a car for a stop that no track leads to. Refusing such a route would also mean refusing edits that cut the track under it.
 - **Should old history be dropped?** For now it's all kept, in memory, at about 8 MB for 100,000 reports. A club won't notice that, but a member's runaway script could fill the memory, and then no report is accepted. The alternatives are to drop old reports, or to limit each member's.
 
@@ -24,8 +23,9 @@
 - A crew may pick up any car within reach, and spot it on any siding there that has room, whatever its list says. Only a spot on the car's destination is a delivery.
 - A car that's added on its destination, or whose waybill names a siding twice running, isn't delivered until a crew picks it up and spots it again.
 - Changing a car's waybill keeps its step, unless the request gives one. A correction sets the step that it's given, and never moves the waybill on by itself.
-- A list gives room first to the cars in the train, and then to the others in the order that the train reaches them. Ties go by the siding's name, and then the car's.
-- So no car misses its delivery, or a place in a yard, for room that later cars could have done without. A later car keeps its room only if its own move is what makes room for that car or an earlier one. Finding which cars should give way is a search, and after 100,000 tries a list stays as it is: it still fits, but its later cars may be out of order.
+- A list that's planned afresh gives room first to the cars in the train, then to the other cars' deliveries, and last to the cars that it pulls only to wait in a yard. Each of those goes in the order that the train reaches the cars. Ties go by the siding's name, and then the car's.
+- So no car misses its delivery, or a place in a yard, for room that later cars could have done without. A later car keeps its room only if its own move is what makes room for that car or an earlier one.
+- A car that stands in the way of a delivery is pulled to a yard ahead of any other standing car, if the delivery is of a car in the train. Otherwise it goes ahead of those that the train reaches after both its siding and the car to be delivered. That doesn't extend to a car that's only in the way through a chain of other deliveries.
 - A list takes a car off an industry if it has room at its destination or in a yard ahead. It takes one out of a yard only to deliver it, so a transfer between yards is made up by the dispatcher.
 - A list is planned afresh each time. Where room is tight, a new one may leave in the train a car that an earlier one had a place for.
 - A run lasts until the train ends, or is given a new route after reaching its last stop. But a route that's set after a train's correction, and before its next move, continues its run.

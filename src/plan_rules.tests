@@ -72,8 +72,11 @@ fn fits_without_some(tracks: [Track], loads: [Load], goals: [Goal], later: [Size
 
 // The cars that are to move, and whose place in line is after that one.
 fn moves_after(loads: [Load], goals: [Goal], place: (Int, Size)) -> List<Size> {
-  List.filled_by(loads.size, index => Size(index))
-    .filter(index => goals[index] is not :stay and place_in_line(loads, index, goals[index]) > place)
+  List
+    .filled_by(loads.size, index => Size(index))
+    .filter(
+      index => goals[index] is not :stay and place_in_line(loads, index, goals[index]) > place
+    )
 }
 
 fn with_goal(goals: [Goal], index: Size, goal: Goal) -> List<Goal> {
@@ -94,10 +97,12 @@ pub fn expect_room_in_order(tracks: [Track], loads: [Load], goals: [Goal]) {
 }
 
 // Fails if a car on `end` would make room for that delivery by going to a yard, and its room there
-// has gone to cars that the train reaches after both the delivery and that siding.
+// has gone to later cars. Unless the delivery is of a car in the train, those are the ones that the
+// train reaches after both that car and `end`.
 fn expect_no_way_cleared(tracks: [Track], loads: [Load], goals: [Goal], index: Size, end: Size) {
   last = max(index, loads.find_last_where(load => load.start == end) else return)
-  later = moves_after(loads, goals, (0, loads.size)).filter(it => it > last)
+  later =
+    moves_after(loads, goals, (0, loads.size)).filter(it => loads[index].start is none or it > last)
   for other, load in loads {
     if load.start != end or goals[other] is not :stay { continue }
     for goal in better_goals(tracks, load, :stay) {

@@ -16,7 +16,14 @@ pub data Load { length: Length, start: Size?, destination: Size? }
 
 pub type Goal = stay | deliver(track: Size) | wait_in_yard(track: Size)
 
-// Returns a goal for each load. Where there isn't room for all, the earlier loads come first.
+// Room is given out in three turns, and in each of them the earlier loads come first.
+type Turn = aboard | deliveries | yard_moves
+
+fn Turn.of(load: Load, goal: Goal) -> Turn {
+  if load.start is none { :aboard } else if goal is :deliver(_) { :deliveries } else { :yard_moves }
+}
+
+// Returns a goal for each load.
 pub fn plan(tracks: [Track], loads: [Load]) -> List<Goal> {
   proved require every load in loads { is_along(tracks, load) }
   claim result.size == loads.size
@@ -40,7 +47,10 @@ pub fn plan(tracks: [Track], loads: [Load]) -> List<Goal> {
 
   // Taking a car to a yard may make room for a delivery, and the other way round. By then a later
   // car may have taken part of the room that an earlier one needs, and has to give it back.
-  while draft.add_deliveries() or draft.add_yard_moves() or draft.reclaim_room() {}
+  while draft.add_deliveries()
+    or draft.add_yard_moves()
+    or draft.reclaim_room()
+    or draft.clear_ways() {}
 
   draft.goals
 }
@@ -221,40 +231,177 @@ fn Draft.reclaim_room(edit self) -> Bool {
 
   // For each track, the cars after the current one that are to move there.
   var later = List.filled(@tracks.size, Arrivals {}), has_changed = false
-  for index, load in @loads {
-    if @new_track(index) is some(track) { later[track].push(index, load.length) }
+  for turn in Turn.all {
+    for index, load in @loads {
+      if Turn.of(load, @goals[index]) == turn and @new_track(index) is some(track) {
+        later[track].push(index, load.length)
+      }
+    }
   }
 
   yards = @yards_from_last()
   var most = most_room(yards, it => @room_without(later, it))
-  for index in 0..@loads.size {
-    if @tries >= max_tries { break }
-    load = @loads[index]
-    if @new_track(index) is some(track) { later[track].drop_first() }
+  for turn in Turn.all {
+    // A car whose goal has changed may now be listed in the wrong turn.
+    if has_changed { break }
 
-    if @goals[index] is not :deliver(_) and @destination_ahead(load) is some(track) {
-      if load.length <= @room_without(later, track)
-          and @take_room(index, :deliver(track), edit later) {
-        most = most_room(yards, it => @room_without(later, it))
-        has_changed = true
+    for index in 0..@loads.size {
+      if @tries >= max_tries { break }
+      load = @loads[index]
+      if (load.start is none) != (turn is :aboard) { continue }
+      if Turn.of(load, @goals[index]) == turn and @new_track(index) is some(track) {
+        later[track].drop_first()
       }
-    }
 
-    if @goals[index] is not :stay or @is_in_yard(load) { continue }
-    first = @first_to_try(load, yards, most) else continue
-    for yard in yards[first..] {
-      if load.length <= @room_without(later, yard)
-          and @may_wait_in(load, yard)
-          and @take_room(index, :wait_in_yard(yard), edit later) {
-        has_changed = true
-        break
+      if @goals[index] is :deliver(_) { continue }
+      if turn is not :yard_moves and @destination_ahead(load) is some(track) {
+        if load.length <= @room_without(later, track)
+            and @take_room(index, :deliver(track), edit later) {
+          most = most_room(yards, it => @room_without(later, it))
+          has_changed = true
+        }
       }
-    }
 
-    most = most_room(yards, it => @room_without(later, it))
+      if turn is :deliveries or @goals[index] is not :stay or @is_in_yard(load) { continue }
+      first = @first_to_try(load, yards, most) else continue
+      for yard in yards[first..] {
+        if @could_wait_in(load, yard, later)
+            and @take_room(index, :wait_in_yard(yard), edit later) {
+          has_changed = true
+          break
+        }
+      }
+
+      most = most_room(yards, it => @room_without(later, it))
+    }
   }
 
   has_changed
+}
+
+// A car that would only wait goes ahead of others if its move makes room for an earlier delivery.
+// Unless that's of a car in the train, it only goes ahead of cars that are reached after them both.
+fn Draft.clear_ways(edit self) -> Bool {
+  claim if (old self).fits() { @fits() }
+
+  var later = List.filled(@tracks.size, Arrivals {}), has_changed = false
+  for index, load in @loads {
+    if load.start is not none and @new_track(index) is some(track) {
+      later[track].push(index, load.length)
+    }
+  }
+
+  yards = @yards_from_last()
+  in_the_way = @cars_in_the_way(yards, most_room(yards, it => @room_without(later, it)))
+
+  // For each load, the blocked cars that are to be tried once it has been reached.
+  var blocked = List.filled(@loads.size, List<Size>())
+  for index in 0..@loads.size {
+    if @goals[index] is :deliver(_) { continue }
+    track = @destination_ahead(@loads[index]) else continue
+    last = in_the_way[track].cars.last() else continue
+    if @loads[index].start is not none {
+      blocked[max(index, last)].push(index)
+    } else if @clear_way_for(index, in_the_way, yards, edit later) {
+      has_changed = true
+    }
+  }
+
+  // The cars that were sent to yards aren't listed in `later`.
+  if has_changed { return true }
+
+  for reached, indexes in blocked {
+    if @loads[reached].start is not none and @new_track(reached) is some(track) {
+      later[track].drop_first()
+    }
+
+    for index in indexes {
+      if @clear_way_for(index, in_the_way, yards, edit later) { has_changed = true }
+    }
+  }
+
+  has_changed
+}
+
+fn Draft.clear_way_for(
+  edit self,
+  index: Size,
+  in_the_way: [Standing],
+  yards: [Size],
+  edit later: [Arrivals],
+) -> Bool {
+  proved require every yard in yards { yard < @tracks.size and @tracks[yard].kind is :yard }
+  claim if (old self).fits() { @fits() }
+
+  track = @destination_ahead(@loads[index]) else return false
+  Standing { cars, length } = in_the_way[track]
+  spare = @room_without(later, track) + length - @loads[index].length
+  @clear_way(index, track, cars, spare, yards, edit later)
+}
+
+// The cars that are to stay on each industry, leaving out those that no yard could take.
+fn Draft.cars_in_the_way(self, yards: [Size], most: [Int]) -> List<Standing> {
+  var standing = List.filled(@tracks.size, Standing {})
+  for index, load in @loads {
+    track = load.start else continue
+    if @goals[index] is not :stay or @is_in_yard(load) { continue }
+    if @first_to_try(load, yards, most) is not none {
+      standing[track].cars.push(index)
+      standing[track].length += load.length
+    }
+  }
+
+  standing
+}
+
+// Delivers the load to that track by sending some of the cars that are `standing` there to yards,
+// or else returns false and changes nothing. Up to `spare` of their length could stay.
+// allow(may-not-terminate): each level has fewer cars standing
+fn Draft.clear_way(
+  edit self,
+  index: Size,
+  track: Size,
+  standing: [Size],
+  spare: Int,
+  yards: [Size],
+  edit later: [Arrivals],
+) -> Bool {
+  proved require if @loads.get(index) is some(load) { suits(@tracks, load, :deliver(track)) }
+  proved require every yard in yards { yard < @tracks.size and @tracks[yard].kind is :yard }
+  claim if result { @fits() } else { @goals == old @goals and @room == old @room }
+
+  var left = spare
+  for at, other in standing {
+    if left < 0 or @tries >= max_tries { break }
+    @tries += 1
+    for yard in yards {
+      if @goals[other] is not :stay or @tries >= max_tries { break }
+      if not @could_wait_in(@loads[other], yard, later) { continue }
+      @tries += 1
+
+      @assign(other, :wait_in_yard(yard))
+      is_enough = @loads[index].length <= @room_without(later, track)
+      is_delivered = if is_enough {
+        @take_room(index, :deliver(track), edit later)
+      } else {
+        @clear_way(index, track, standing[at + 1..], left, yards, edit later)
+      }
+
+      if is_delivered { return true }
+      @assign(other, :stay)
+
+      // Trying every yard for each of several cars would use up the tries.
+      if not is_enough { break }
+    }
+
+    left -= @loads[other].length
+  }
+
+  false
+}
+
+fn Draft.could_wait_in(self, load: Load, yard: Size, later: [Arrivals]) -> Bool {
+  load.length <= @room_without(later, yard) and @may_wait_in(load, yard)
 }
 
 // The room that a track would have if none of the `later` cars came to it.
@@ -284,8 +431,9 @@ fn Draft.make_room(edit self, edit later: [Arrivals]) -> Bool {
   if @room_without(later, track) < 0 or @tries >= max_tries { return false }
   @tries += 1
 
+  // A car that was to wait here may since have been given its delivery.
   (index, length) = later[track].pop()
-  if @take_room(index, :stay, edit later) { return true }
+  if @new_track(index) == track and @take_room(index, :stay, edit later) { return true }
   is_made = @make_room(edit later)
   later[track].push(index, length)
   is_made
@@ -332,6 +480,9 @@ fn Draft.first_to_try(self, load: Load, yards: [Size], most: [Int]) -> Size? {
   first = most.partition_point(room => room < load.length)
   if @is_ahead(load, yards[first]) { first } else { none }
 }
+
+// Cars that stand on one track, earliest first, and their combined length.
+type Standing { cars: List<Size> = [], length: Int = 0 }
 
 // Cars that are bound for one track, earliest first, and their combined length.
 type Arrivals { cars: Deque<(Size, Length)> = Deque(), length: Int = 0 }
