@@ -1,7 +1,7 @@
-import server/scenarios
+import server/scenarios { power_loss, start }
 import ./club {
-  Club, add_car, move_to, open_branch, outcome, pick_up, reroute, spot, start_session, summary,
-  with_server,
+  Club, add_car, move_to, open_branch, outcome, pick_up, report, reroute, spot, start_session,
+  summary, with_server,
 }
 
 test "a list follows the waybills, and shrinks as the crew reports" with scenarios {
@@ -81,5 +81,25 @@ test "a delivery gets a yard's room ahead of a car that would only wait, unless 
     coupled: List<Text> = if is_coupled { ["W"] } else { [] }
     sue = open_branch([("W", 50, "dock", "far"), ("D", 50, "farm", "y1")], coupled)
     expect summary(sue) == if is_coupled { "a:; b:; c: W>y1" } else { "a:; b: +D; c: D>y1" }
+  })
+}
+
+test "a crew that pulls the cars on its list still has a place for each, and can end its train"
+    with scenarios {
+  with_server(() => {
+    sue = open_branch([("Z", 50, "dock", "far"), ("A", 40, "mill", "far")])
+    expect summary(sue) == "a: +Z +A; b:; c: Z>y1 A>y2"
+    report(sue, "+Z +A")
+    expect summary(sue) == "a:; b:; c: Z>y1 A>y2"
+
+    power_loss()
+    start([])
+    expect summary(sue) == "a:; b:; c: Z>y1 A>y2"
+    report(sue, "b")
+    expect summary(sue) == "b:; c: Z>y1 A>y2"
+    report(sue, "c")
+    expect summary(sue) == "c: Z>y1 A>y2"
+    report(sue, "Z>y1 A>y2")
+    expect outcome(sue.delete("/trains/local")) == "204"
   })
 }
