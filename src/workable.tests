@@ -126,3 +126,60 @@ test "trains take turns, and each list gives out room in order and can be worked
     travel(edit state, train, "home {train}")
   }
 }
+
+fn has_jobs(list: SwitchList) -> Bool {
+  list.stops.any(stop => not stop.pickups.is_empty() or not stop.spots.is_empty())
+}
+
+// Crosses off the stop that the train is leaving. Stops in a row on one stretch are reached at
+// once.
+fn cross_off_stop(edit paper: SwitchList, to: Str) {
+  var here = Stop { stretch: to }
+  paper.stops.remove(0)
+  while paper.stops.first() is some(next) and next.stretch == to {
+    here.pickups.extend(next.pickups)
+    here.spots.extend(next.spots)
+    paper.stops.remove(0)
+  }
+
+  paper.stops.insert(0, here)
+}
+
+fn report_pickup(edit state: State, train: Name, car: Str) {
+  _ = switching.pick_up(edit state, train, car)
+}
+
+fn report_spot(edit state: State, train: Name, car: Str, siding: Name) {
+  _ = switching.spot(edit state, train, car, siding)
+}
+
+// The crew crosses each job off a printed list. Between stops, they pass through the `detours`.
+test "a crew that works its list gets just the rest of it each time that they ask" (
+  any_sidings: [AnySiding; 7],
+  any_cars: [AnyCar; 10],
+  run: Run,
+  detours: [StretchNo?; 8],
+) {
+  var state = lay_out(any_sidings, any_cars), moves = 0
+  train = Name("{run.train}")
+  travel(edit state, train, "{run.start}")
+  trains.set_route(edit state, train, run.route.map(stop => Name("{stop}")), "run")
+  var paper = switch_list.for_train(state, train)
+  while has_jobs(paper) {
+    expect switch_list.for_train(state, train) == paper
+    edit here = paper.stops[0]
+    if not here.pickups.is_empty() {
+      report_pickup(edit state, train, here.pickups.remove(0).car)
+    } else if not here.spots.is_empty() {
+      job = here.spots.remove(0)
+      report_spot(edit state, train, job.car, job.siding)
+    } else {
+      to = if detours.get(moves) is some(some(via)) { "{via}" } else { paper.stops[1].stretch }
+      travel(edit state, train, to)
+      cross_off_stop(edit paper, to)
+      moves += 1
+    }
+  }
+
+  expect state.cars_in(train) == paper.stay_aboard
+}
