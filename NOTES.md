@@ -2,11 +2,7 @@
 
 ## Open questions
 - **Does a waiting car keep its room for any delivery that it makes room for?** Say that W would wait in a yard that D is bound for, and W's move would let E be delivered. For now W gets the room only if E comes before D, since deliveries go in their order. The ticket could also mean that W always does.
-- **Should a car wait to be loaded before it moves on?** SPEC.md only says that the waybill moves on at delivery. For now the train that left a car isn't sent back for it on the same run, and any other train may be.
-- **Should two switch lists ever name the same car?** For now they can, since a list reserves neither cars nor room. The first report wins, and the other crew's list changes when they next ask for it.
-- **Should a list be kept once a crew starts on it?** For now it's planned afresh, so a car that one list had them pull can lose its place in the next, and a train with a car can't end. That stranded a car in 1 of 300 small, crowded runs. Keeping the list would stop that, but it would go stale as other trains work.
-- **Should a route have to be one that the train can travel?** For now its stops only have to exist, so a list may have a crew pull a car for a stop that no track leads to. Refusing such a route would also mean refusing edits that cut the track under it.
-- **Should old history be dropped?** For now it's all kept, in memory, at about 8 MB for 100,000 reports. A club won't notice that, but a member's runaway script could fill the memory, and then no report is accepted. The alternatives are to drop old reports, or to limit each member's.
+- **Should a job that the crew skips always end the kept list?** For now it's dropped with its stop. That nearly always leaves a spot without its car, or a car without its spot, so the list is planned afresh. But if both jobs for a car were at that stop, the rest of the list stands.
 
 ## Rules that must always hold
 1. Every car is in exactly one place: on one siding or in one train. No car gets lost, and no report or order adds or removes one, or changes its length or its four destinations.
@@ -15,9 +11,10 @@
 4. No two trains hold a warrant for the same stretch, or stand on the same stretch.
 5. No train moves without a warrant.
 6. Only the superintendent changes the layout, only a dispatcher makes up trains, sets their routes and grants warrants, and a crew reports only for its own train.
-7. A switch list never asks for a pickup or a spot that would be refused, as things stand.
+7. No switch list, kept or fresh, asks for a pickup or a spot that would be refused, as things stand.
 8. Except by a correction, a train moves only to an adjoining stretch, and picks up and spots cars only on the stretch where it stands.
 9. A waybill names sidings that exist. A siding, a route and a warrant name stretches that exist, and a warrant belongs to a train that exists.
+10. If a crew works its list in order, and nothing else changes, then each time they ask they get just the rest of that list, until it's done.
 
 ## Other rules
 - A crew may pick up any car within reach, and spot it on any siding there that has room, whatever its list says. Only a spot on the car's destination is a delivery.
@@ -27,14 +24,19 @@
 - So no car misses its delivery, or a place in a yard, for room that later cars could have done without. A later car keeps its room only if its own move is what makes room for that car or an earlier one.
 - A car that stands in the way of a delivery is pulled to a yard ahead of any other standing car, if the delivery is of a car in the train. Otherwise it goes ahead of those that the train reaches after both its siding and the car to be delivered. That doesn't extend to a car that's only in the way through a chain of other deliveries.
 - A list takes a car off an industry if it has room at its destination or in a yard ahead. It takes one out of a yard only to deliver it, so a transfer between yards is made up by the dispatcher.
-- A list is planned afresh each time. Where room is tight, a new one may leave in the train a car that an earlier one had a place for.
+- A list that's planned afresh may, where room is tight, leave in the train a car that an earlier one had a place for.
+- A kept list's jobs are done when the cars are where it wants them, by a report or by a correction. A pickup is done while its car is in the train, and a spot while the car is on that siding. A delivery also has to count as left there by the train's run. So a correction can take back the last job that was reported, but removing a car that was just spotted doesn't.
+- A kept list names a car under `stay_aboard` only while it's in the train. Stops in a row on one stretch become one when the train reaches them.
+- Making up a train keeps no list, even with cars. Nor does a correction, or a report that's refused.
+- Two lists may name the same car, and the first report wins. A delivered car doesn't wait to be loaded, so any other run may pull it at once.
 - A run lasts until the train ends, or is given a new route after reaching its last stop. But a route that's set after a train's correction, and before its next move, continues its run.
 - A list never sends a train back for a car that it left on the same run, unless another train has spotted it since, or a correction has taken it off that siding.
 - A correction that puts a car on the destination that it had, and on its next step, counts as the car being left there by the run of the train that it was in. If it was on a siding, it counts for the run that left it there, if any.
+- A route's stops only have to exist, so a list may have a crew pull a car for a stop that no track leads to.
 - A stop comes off the route when the train reaches it in its turn. If a stop is skipped, or came off through a mistaken report, the dispatcher sets the route again.
 - A request for several warrants is granted whole or not at all. Only a train with no cars can end, and that frees its warrants.
 - A correction is refused if it would overfill a siding, or put a train on a stretch that it doesn't hold. To swap two cars between full sidings, correct one into a train first.
-- The history has moves and corrections. It doesn't have warrants, or the superintendent's edits.
+- The history has moves and corrections, and all of it is kept. It doesn't have warrants, or the superintendent's edits.
 - A siding that's moved to another stretch takes its cars with it.
 - A siding can't be removed while a car stands on it or a waybill names it. A stretch can't while it has a siding, is under a warrant or is on a route.
 - A superintendent manages every account but their own, so there's always one left. They can set another member's password, and so could sign in as that member. A removed member leaves their crews.

@@ -35,7 +35,12 @@ In another shell, this lays some track, and takes a boxcar from the yard to a mi
 - **Track.** A *stretch* is what a warrant covers. Two stretches adjoin if they share the name of an end. Each *siding* is worked from one stretch, and is an `industry` or part of a `yard`. Lengths are whole numbers, in any one unit.
 - **Warrants.** A train always holds the stretch that it stands on, from when it's made up. It moves to an adjoining stretch that it holds, and keeps the one behind until that's released.
 - **Switch lists.** A train's `route` is the stretches that it's to stop at. Its list gives the pickups and then the spots, for where it stands and for each stop ahead.
-- **Room** goes first to the cars in the train, then to other deliveries, and last to cars that are only to wait in a yard. Finding which cars should give way is a search, and it's limited to 100,000 tries for a list, which as few as 23 cars can reach. The list then still fits, but its later cars may be out of order.
+- **A list that a crew has started is kept.** Each pickup, spot or move keeps the list that stood just before it. From then on the train's list is that one, less the jobs that are done and the stops that are passed. It gains no jobs, and reserves nothing against other trains. Setting the route, even to the same stops, drops it, and that's how a dispatcher gets a crew a fresh one. The list is also planned afresh while any of these is true:
+  - The kept list has no job left.
+  - Its remaining jobs can't all be done, in order, at the stops that are left.
+  - A car that it has still to handle has a different destination now.
+  - The train has a car that it has no spot for, and doesn't name under `stay_aboard`.
+- **Room** in a fresh list goes first to the cars in the train, then to other deliveries, and last to cars that are only to wait in a yard. Finding which cars should give way is a search, and it's limited to 100,000 tries for a list, which as few as 23 cars can reach. The list then still fits, but its later cars may be out of order.
 - **Overflow cars** stay in their train, on the same step. The list sends them to the last yard on the route that has room, where they wait until a train can deliver them. With no such yard, it names them under `stay_aboard`.
 - **Mistaken reports** are corrected by a dispatcher, who says where the car or train really is, and why. The history keeps both the mistake and the correction, with the place and step before each.
 - **After a correction,** a train isn't sent back for a car that was corrected onto its destination and its next step. A correction doesn't name a report, so that stops short:

@@ -2,7 +2,7 @@
 import json
 import server/scenarios { Reply, TestClient, anonymous, as_user }
 import ./main
-import ./switch_list { SwitchList }
+import ./railroad { SwitchList }
 
 // Sue is the first superintendent.
 pub fn with_server(scene: fn()) {

@@ -2,6 +2,7 @@
 import error
 import ./cars
 import ./corrections
+import ./kept_list
 import ./railroad { Car, Place }
 import ./sidings
 import ./state { State }
@@ -178,10 +179,22 @@ fn set_up_run(wanted: [ModelCar], route: [StretchNo]) -> State {
   state
 }
 
+fn report_pickup(edit state: State, car: Str) {
+  _ = kept_list.report(edit state, "0", it => switching.pick_up(edit it, "0", car))
+}
+
+fn report_spot(edit state: State, car: Str, siding: railroad.Name) {
+  _ = kept_list.report(edit state, "0", it => switching.spot(edit it, "0", car, siding))
+}
+
+fn report_move(edit state: State, to: Str) {
+  _ = kept_list.report(edit state, "0", it => warrants.move_train(edit it, "0", to))
+}
+
 fn travel(edit state: State, stretch: Str) {
   if state.train("0").at == stretch { return }
-  if state.train("0").at != "1" and stretch != "1" { _ = warrants.move_train(edit state, "0", "1") }
-  _ = warrants.move_train(edit state, "0", stretch)
+  if state.train("0").at != "1" and stretch != "1" { report_move(edit state, "1") }
+  report_move(edit state, stretch)
 }
 
 test "a crew can work a printed list to its end" (wanted: [ModelCar; 10], route: [StretchNo; 3]) {
@@ -191,12 +204,12 @@ test "a crew can work a printed list to its end" (wanted: [ModelCar; 10], route:
     travel(edit state, stop.stretch)
     for job in stop.pickups {
       expect state.car(job.car).is_on(job.siding)
-      _ = switching.pick_up(edit state, "0", job.car)
+      report_pickup(edit state, job.car)
     }
 
     for job in stop.spots {
       step = state.car(job.car).step
-      _ = switching.spot(edit state, "0", job.car, job.siding)
+      report_spot(edit state, job.car, job.siding)
       expect (state.car(job.car).step != step) == (job.siding == job.destination)
       expect job.siding == job.destination or state.siding(job.siding).kind is :yard
     }
@@ -205,21 +218,23 @@ test "a crew can work a printed list to its end" (wanted: [ModelCar; 10], route:
   expect state.cars_in("0") == list.stay_aboard
 }
 
-// Each list is planned afresh, and may share out tight room differently from the last. So a car
-// that one list had a place for can end up waiting in the train, and the last list has to say so.
+// A list that's planned afresh may share out tight room differently from the last. So a car that
+// one list had a place for can end up waiting in the train, and the last list has to say so.
 test "a crew that asks again after every job comes to an end, and handles no car twice" (
   wanted: [ModelCar; 10],
   route: [StretchNo; 3],
+  keeps_lists: Bool,
 ) {
   var state = set_up_run(wanted, route), picked_up = Set<Text>()
   loop {
+    if not keeps_lists { state.kept_lists.clear() }
     stops = switch_list.for_train(state, "0").stops
     if stops[0].pickups.first() is some(job) {
       expect not picked_up.has(job.car)
       picked_up.add(job.car)
-      _ = switching.pick_up(edit state, "0", job.car)
+      report_pickup(edit state, job.car)
     } else if stops[0].spots.first() is some(job) {
-      _ = switching.spot(edit state, "0", job.car, job.siding)
+      report_spot(edit state, job.car, job.siding)
     } else {
       travel(edit state, (stops.get(1) else break).stretch)
     }
@@ -231,32 +246,41 @@ test "a crew that asks again after every job comes to an end, and handles no car
 test "correcting a mistaken pickup, spot or step gives the crew its list back" (
   wanted: [ModelCar; 10],
   route: [StretchNo; 3],
+  keeps_lists: Bool,
 ) {
   var state = set_up_run(wanted, route)
   for stop in switch_list.for_train(state, "0").stops {
     travel(edit state, stop.stretch)
-    for job in stop.pickups { _ = switching.pick_up(edit state, "0", job.car) }
-    for job in stop.spots { _ = switching.spot(edit state, "0", job.car, job.siding) }
-    for name in state.cars.all().keys() { expect_mistakes_undone(state, name) }
+    for job in stop.pickups { report_pickup(edit state, job.car) }
+    for job in stop.spots { report_spot(edit state, job.car, job.siding) }
+    if not keeps_lists { state.kept_lists.clear() }
+    for name in state.cars.all().keys() { expect_mistakes_undone(state, name, keeps_lists) }
   }
 }
 
-fn expect_mistakes_undone(state: State, name: Str) {
+fn expect_mistakes_undone(state: State, name: Str, keeps_lists: Bool) {
   car = state.car(name)
-  expect_undone(state, name, it => _ = switching.pick_up(edit it, "0", name))
+  expect_undone(state, name, keeps_lists, it => report_pickup(edit it, name))
   expect_undone(
     state,
     name,
+    keeps_lists,
     it => _ = corrections.correct_car(edit it, name, car.place, 5 - car.step),
   )
   for siding in state.sidings_at(state.train("0").at) {
-    expect_undone(state, name, it => _ = switching.spot(edit it, "0", name, siding))
+    expect_undone(state, name, keeps_lists, it => report_spot(edit it, name, siding))
   }
 }
 
-fn expect_undone(before: State, name: Str, mistake: fn(edit State) fails error.Error) {
+fn expect_undone(
+  before: State,
+  name: Str,
+  keeps_lists: Bool,
+  mistake: fn(edit State) fails error.Error,
+) {
   var state = copy before
   mistake(edit state) catch _ { return }  // A report that's refused needs no correction.
+  if not keeps_lists { state.kept_lists.clear() }
   _ = corrections.correct_car(edit state, name, before.car(name).place, before.car(name).step)
   expect switch_list.for_train(state, "0") == switch_list.for_train(before, "0")
 }
@@ -268,16 +292,16 @@ test "a delivery that's put right by a correction ends as if it had been reporte
   var state = set_up_run(wanted, route)
   for stop in switch_list.for_train(state, "0").stops {
     travel(edit state, stop.stretch)
-    for job in stop.pickups { _ = switching.pick_up(edit state, "0", job.car) }
+    for job in stop.pickups { report_pickup(edit state, job.car) }
     for job in stop.spots {
       before = copy state
-      _ = switching.spot(edit state, "0", job.car, job.siding)
+      report_spot(edit state, job.car, job.siding)
       if job.siding != job.destination { continue }
 
       expect_put_right(before, state, job.car)
       for siding in before.sidings_at(stop.stretch).filter(it => it != job.siding) {
         var mistaken = copy before
-        _ = switching.spot(edit mistaken, "0", job.car, siding) catch _ { continue }
+        report_spot(edit mistaken, job.car, siding) catch _ { continue }
         expect_put_right(mistaken, state, job.car)
       }
     }
@@ -298,14 +322,18 @@ test "putting a train back and setting its route again gives the crew its list b
   var state = set_up_run(wanted, route)
   for stop in switch_list.for_train(state, "0").stops {
     travel(edit state, stop.stretch)
-    for job in stop.pickups { _ = switching.pick_up(edit state, "0", job.car) }
-    for job in stop.spots { _ = switching.spot(edit state, "0", job.car, job.siding) }
+    for job in stop.pickups { report_pickup(edit state, job.car) }
+    for job in stop.spots { report_spot(edit state, job.car, job.siding) }
+
+    // Setting a route drops the kept list, mistake or not.
+    var rerouted = copy state
+    rerouted.kept_lists.clear()
     for too_soon in ["0", "1", "2"] {
       var put_back = copy state
       travel(edit put_back, too_soon)
       _ = corrections.correct_train(edit put_back, "0", stop.stretch)
       trains.set_route(edit put_back, "0", state.train("0").route, "another")
-      expect switch_list.for_train(put_back, "0") == switch_list.for_train(state, "0")
+      expect switch_list.for_train(put_back, "0") == switch_list.for_train(rerouted, "0")
     }
   }
 }

@@ -109,6 +109,19 @@ pub fn Car.spotted_on(self, siding: Name, run: Str) -> Car {
 pub fn Car.is_on(self, siding: Str) -> Bool { @place is :siding(name) and name == siding }
 pub fn Car.is_in(self, train: Str) -> Bool { @place is :train(name) and name == train }
 
+// A spot whose `siding` isn't the car's `destination` leaves it to wait in a yard.
+pub data Job { car: Text, siding: Text, destination: Text }
+
+// The pickups come first, since they make room for the spots.
+pub data Stop { stretch: Text, pickups: List<Job> = [], spots: List<Job> = [] }
+
+// The first stop is where the train stands. `stay_aboard` has the cars with nowhere to go.
+pub data SwitchList { stops: List<Stop>, stay_aboard: List<Text> = [] }
+pub SwitchList is Json
+
+// The list that stood just before a train's last `report`.
+pub data KeptList { list: SwitchList, report: Move }
+
 pub data CarMove { car: Text, from: Place, to: Place, from_step: Step, to_step: Step }
 pub data TrainMove { train: Text, from: Text, to: Text }
 

@@ -3,7 +3,7 @@ import error
 import server/saved_state { Tx }
 import server/store
 import ./access
-import ./railroad { Car, Move, Report, Siding, Stretch, Train }
+import ./railroad { Car, KeptList, Move, Report, Siding, Stretch, Train }
 
 pub data SidingIndexes { stretch: store.Index<Text> }
 
@@ -52,6 +52,9 @@ pub type State {
 
   // The train that holds each stretch. A stretch is a key, so it can't have two.
   pub warrants: store.Table<Text, Text, store.InMemory, WarrantIndexes> = store.Table(),
+
+  // The list that each train's crew has started, by the train's name.
+  pub kept_lists: store.Table<Text, KeptList> = store.Table(),
 
   // The keys come from `tx.new_id()`, so the oldest is first.
   pub history: store.Table<Text, Report, store.InMemory, ReportIndexes> = store.Table(),
@@ -109,7 +112,8 @@ pub State is saved_state.Stored {
   // This runs after every change, whichever route made it. If a rule is broken, nothing is saved.
   fn rules(before: State, after: State, edit tx: Tx) {
     // A new table won't compile until it's listed here.
-    State { stretches: _, sidings: _, cars: _, trains: _, warrants: _, history } = after
+    State { stretches: _, sidings: _, cars: _, trains: _, warrants: _, kept_lists: _, history } =
+      after
 
     // Each handler has already refused the wrong role. These are for the day that one forgets.
     tx.guard_rule(
@@ -445,6 +449,7 @@ fn State.adds_correction(self, before: State, is_wanted: fn(Move) -> Bool) -> Bo
 fn State.changes_only_own_train(self, before: State, tx: Tx) -> Bool {
   @trains.all_old_rows(before.trains, train => access.may_report_for(tx, train))
     and @warrants.all_old_rows(before.warrants, name => before.lets_report(tx, name))
+    and @kept_lists.all_changes(before.kept_lists, (name, _, _) => before.lets_report(tx, name))
     and @cars.all_changes(before.cars, (_, was, now) => match (was?.place, now?.place) {
       (some(:siding(_)), some(:train(name))) | (some(:train(name)), some(:siding(_))) =>
         before.lets_report(tx, name)

@@ -127,6 +127,9 @@ test "a crew acts only for its own train" {
   rule = "a crew acts only for its own train"
   expect broken_rule(:crew, state => place_train(edit state, "extra", "eden")) == rule
   expect broken_rule(:crew, state => state.warrants.remove("eden")) == rule
+  kept = KeptList { list: railroad.SwitchList { stops: [] }, report: arrival.move }
+  expect broken_rule(:crew, state => state.kept_lists.put("local", kept)) == ""
+  expect broken_rule(:crew, state => state.kept_lists.put("extra", kept)) == rule
   expect broken_rule(:crew, state => place_car(edit state, "tank", :train("local"))) == rule
 }
 

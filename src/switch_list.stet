@@ -1,11 +1,12 @@
-// A crew's list of cars to pick up and spot. It's worked out afresh each time, and never stored.
+// A crew's list of cars to pick up and spot. It's planned afresh, unless the crew has started one
+// that still stands.
 part proofs/switch_list
 
-import json { Json }
 import server/http { Request, SignedIn }
 import server/verbs { Verbs }
+import ./kept_list
 import ./planner { Goal, Load, Track }
-import ./railroad { Car, Train }
+import ./railroad { Car, Job, Stop, SwitchList, Train }
 import ./state { database, State }
 import ./workable
 
@@ -13,20 +14,17 @@ pub fn add_routes(edit router: http.Router<Text>) {
   router.read("GET /trains/:train/switch-list", show)
 }
 
-// A spot whose `siding` isn't the car's `destination` leaves it to wait in a yard.
-pub data Job { car: Text, siding: Text, destination: Text }
-
-// The pickups come first, since they make room for the spots.
-pub data Stop { stretch: Text, pickups: List<Job> = [], spots: List<Job> = [] }
-
-// The first stop is where the train stands. `stay_aboard` has the cars with nowhere to go.
-pub data SwitchList is Json { stops: List<Stop>, stay_aboard: List<Text> = [] }
-
 pub fn for_train(state: State, train_name: Str) -> SwitchList {
   claim succeeds == (state.trains.row(train_name) is not none)
   claim if succeeds { workable.is_workable(state, train_name, result.stops) }
 
   train = state.train(train_name)
+  kept_list.rest(state, train_name, train) else plan_afresh(state, train_name, train)
+}
+
+fn plan_afresh(state: State, train_name: Str, train: Train) -> SwitchList {
+  claim succeeds and workable.is_workable(state, train_name, result.stops)
+
   way = Way.of(state, train)
   cars = cars_to_handle(state, train_name, train.run, way)
   loads = cars.map(((_, car)) => way.load_of(car))

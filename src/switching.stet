@@ -6,6 +6,7 @@ import server/verbs { Verbs }
 import ./access
 import ./cars
 import ./history
+import ./kept_list
 import ./railroad { Car, Move, Name, Train }
 import ./state { database, State }
 
@@ -98,7 +99,7 @@ fn post_pickup(
 ) -> Response {
   database.write(request, caller, (state, tx) => {
     access.check_crew(tx, state.train(train))
-    move = pick_up(edit state, train, form.car)
+    move = kept_list.report(edit state, train, it => pick_up(edit it, train, form.car))
     history.record(edit state, edit tx, move)
     http.json_of(200, cars.view(state, form.car))
   })
@@ -109,7 +110,7 @@ data SpotForm is Json { car: Name, siding: Name }
 fn post_spot(caller: SignedIn<Text>, request: Request, train: Name, form: SpotForm) -> Response {
   database.write(request, caller, (state, tx) => {
     access.check_crew(tx, state.train(train))
-    move = spot(edit state, train, form.car, form.siding)
+    move = kept_list.report(edit state, train, it => spot(edit it, train, form.car, form.siding))
     history.record(edit state, edit tx, move)
     http.json_of(200, cars.view(state, form.car))
   })

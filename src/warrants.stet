@@ -5,6 +5,7 @@ import server/http { Request, Response, SignedIn }
 import server/verbs { Verbs }
 import ./access { Dispatcher }
 import ./history
+import ./kept_list
 import ./railroad { Move, Name, TrainMove }
 import ./state { database, State }
 import ./trains
@@ -135,7 +136,7 @@ data MoveForm is Json { to: Name }
 fn post_move(caller: SignedIn<Text>, request: Request, train: Str, form: MoveForm) -> Response {
   database.write(request, caller, (state, tx) => {
     access.check_crew(tx, state.train(train))
-    move = move_train(edit state, train, form.to)
+    move = kept_list.report(edit state, train, it => move_train(edit it, train, form.to))
     history.record(edit state, edit tx, move)
     http.json_of(200, trains.view(state, train))
   })

@@ -1,7 +1,7 @@
 // What makes a switch list safe to work, and the proof that a crew can work such a list.
-import ./railroad { Name, Train }
+import ./railroad { Job, Name, Stop, Train }
 import ./state { State }
-import ./switch_list { Job, Stop }
+import ./switch_list
 import ./switching
 
 pub spec fn is_workable(state: State, train: Str, stops: [Stop]) -> Bool {

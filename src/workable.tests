@@ -2,12 +2,12 @@
 // no job is refused, which an empty list would meet too. These also check what each list ought to
 // hold.
 import ./cars
+import ./kept_list
 import ./plan_rules
 import ./planner { Goal, Load, Track }
-import ./railroad { Car, Place, SidingKind }
+import ./railroad { Car, Place, SidingKind, SwitchList }
 import ./sidings
 import ./stretches
-import ./switch_list { SwitchList }
 import ./trains
 import ./warrants
 
@@ -55,7 +55,7 @@ fn travel(edit state: State, train: Str, to: Str) {
   from = state.train(train).at
   if from == to { return }
   warrants.grant(edit state, train, [to])
-  _ = warrants.move_train(edit state, train, to)
+  _ = kept_list.report(edit state, train, it => warrants.move_train(edit it, train, to))
   warrants.release(edit state, train, from)
 }
 
@@ -146,11 +146,11 @@ fn cross_off_stop(edit paper: SwitchList, to: Str) {
 }
 
 fn report_pickup(edit state: State, train: Name, car: Str) {
-  _ = switching.pick_up(edit state, train, car)
+  _ = kept_list.report(edit state, train, it => switching.pick_up(edit it, train, car))
 }
 
 fn report_spot(edit state: State, train: Name, car: Str, siding: Name) {
-  _ = switching.spot(edit state, train, car, siding)
+  _ = kept_list.report(edit state, train, it => switching.spot(edit it, train, car, siding))
 }
 
 // The crew crosses each job off a printed list. Between stops, they pass through the `detours`.
@@ -182,4 +182,102 @@ test "a crew that works its list gets just the rest of it each time that they as
   }
 
   expect state.cars_in(train) == paper.stay_aboard
+}
+
+type CarNo = Int where 0 <= it <= 9
+
+type Event =
+  | next_job
+  | pick_up(CarNo)
+  | spot(CarNo, SidingNo)
+  | move(StretchNo)
+  | edit_car(CarNo, Feet, railroad.Step)
+  | remove_car(CarNo)
+
+// Whether a list should still be used, found by trying its jobs.
+fn still_stands(before: State, train: Name, paper: SwitchList) -> Bool {
+  var state = copy before
+  for stop in paper.stops {
+    travel(edit state, train, stop.stretch)
+    for job in stop.pickups {
+      _ = switching.pick_up(edit state, train, job.car) catch _ { return false }
+    }
+
+    for job in stop.spots {
+      if state.cars.get(job.car)?.destination() != job.destination { return false }
+      _ = switching.spot(edit state, train, job.car, job.siding) catch _ { return false }
+    }
+  }
+
+  has_jobs(paper) and state.cars_in(train).all(car => paper.stay_aboard.has(car))
+}
+
+// Makes the event happen, and returns the list that's kept if it's a report.
+fn happen(edit state: State, train: Name, event: Event, take list: SwitchList) -> SwitchList? {
+  match event {
+    :next_job => {
+      here = list.stops[0]
+      next: Event = if here.pickups.first() is some(job) {
+        :pick_up(try job.car.to_int())
+      } else if here.spots.first() is some(job) {
+        :spot(try job.car.to_int(), try job.siding.to_int())
+      } else {
+        :move(try (try list.stops.get(1)).stretch.to_int())
+      }
+
+      return happen(edit state, train, next, list)
+    }
+    :pick_up(car) => {
+      report_pickup(edit state, train, "{car}")
+      for edit stop in list.stops { stop.pickups.retain(job => job.car != "{car}") }
+    }
+    :spot(car, siding) => {
+      report_spot(edit state, train, "{car}", "{siding}")
+      for edit stop in list.stops {
+        stop.spots.retain(job => job.car != "{car}" or job.siding != "{siding}")
+      }
+    }
+    :move(to) => {
+      if state.train(train).at == "{to}" { return none }
+      travel(edit state, train, "{to}")
+      cross_off_stop(edit list, "{to}")
+    }
+    :edit_car(car, length, step) => {
+      cars.save(edit state, "{car}", Car { ..state.car("{car}"), length, step })
+      return none
+    }
+    :remove_car(car) => {
+      cars.remove(edit state, "{car}")
+      return none
+    }
+  }
+
+  list
+}
+
+test "whatever the crew and the superintendent do, a list is kept for just as long as it stands" (
+  any_sidings: [AnySiding; 7],
+  any_cars: [AnyCar; 10],
+  run: Run,
+  events: [Event; 24],
+) {
+  var state = lay_out(any_sidings, any_cars), kept: SwitchList? = none
+  train = Name("{run.train}")
+  travel(edit state, train, "{run.start}")
+  trains.set_route(edit state, train, run.route.map(stop => Name("{stop}")), "run")
+  for event in events {
+    var afresh = copy state
+    afresh.kept_lists.clear()
+    var expected = switch_list.for_train(afresh, train)
+    if kept is some(paper) and still_stands(state, train, paper) {
+      expected = SwitchList {
+        ..paper,
+        stay_aboard: paper.stay_aboard.filter(car => state.cars_in(train).has(car)),
+      }
+    }
+
+    expect switch_list.for_train(state, train) == expected
+    crossed_off = happen(edit state, train, event, expected) catch _ { continue }
+    if crossed_off is not none { kept = crossed_off }
+  }
 }

@@ -1,0 +1,165 @@
+// The list that a crew has started. Which of its jobs are done is read from where the cars are, so
+// a correction can take a job back, or stand in for its report.
+import error
+import ./railroad { Job, KeptList, Move, Stop, SwitchList, Train }
+import ./state { State }
+import ./switch_list
+import ./workable
+
+// Makes a crew's report. If it's accepted, this keeps the list that stood just before it.
+pub fn report(
+  edit state: State,
+  train: Str,
+  make: fn(edit State) -> Move fails error.Error,
+) -> Move {
+  list = switch_list.for_train(state, train)
+  move = make(edit state)
+  state.kept_lists.put(train, KeptList { list, report: move })
+  move
+}
+
+// What's left of the train's kept list, or none if its list has to be planned afresh.
+pub fn rest(state: State, name: Str, train: Train) -> SwitchList? {
+  claim if result is some(list) { workable.is_workable(state, name, list.stops) }
+
+  list = cross_off(state, name, train, try state.kept_lists.get(name))
+  stands = list.stops.any(stop => not stop.pickups.is_empty() or not stop.spots.is_empty())
+    and can_be_worked(state, name, list.stops)
+    and has_same_destinations(state, list.stops)
+    and names_cars_aboard(state, name, list)
+  if stands { list } else { none }
+}
+
+fn cross_off(state: State, name: Str, train: Train, kept: KeptList) -> SwitchList {
+  var stops = stops_left(kept.list.stops, train), spotted = Set<Text>()
+  for edit stop in stops {
+    for job in stop.spots {
+      if is_spotted(state, train, kept.report, job) { spotted.add(job.car) }
+    }
+
+    stop.spots.retain(job => not spotted.has(job.car))
+  }
+
+  for edit stop in stops {
+    stop.pickups.retain(job => not spotted.has(job.car) and not is_aboard(state, name, job.car))
+  }
+
+  SwitchList {
+    stops,
+    stay_aboard: kept.list.stay_aboard.filter(car => is_aboard(state, name, car)),
+  }
+}
+
+// The first is where the train stands, which has no jobs if it's only passing through.
+fn stops_left(stops: [Stop], train: Train) -> List<Stop> {
+  // Setting the route drops the list, so the route is still the end of its stops.
+  next = stops.size - train.route.size
+
+  // Stops in a row on one stretch are all reached at once.
+  first = stops[..next].find_last_where(stop => stop.stretch != train.at).map(at => at + 1) else 0
+  var left: List<Stop> = [
+    Stop {
+      stretch: train.at,
+      pickups: stops[first..next].flat_map(stop => stop.pickups),
+      spots: stops[first..next].flat_map(stop => stop.spots),
+    },
+  ]
+
+  left.extend(stops[next..])
+  left
+}
+
+fn is_spotted(state: State, train: Train, last_report: Move, job: Job) -> Bool {
+  // A car that has been taken off the layout may have been spotted first.
+  car = state.cars.get(job.car)
+    else return last_report is :car(move)
+      and move.car == job.car
+      and move.to is :siding(siding)
+      and siding == job.siding
+
+  // A car can stand on its destination without having been delivered.
+  car.is_on(job.siding) and (job.siding != job.destination or car.left_on_run == train.run)
+}
+
+fn is_aboard(state: State, train: Str, name: Str) -> Bool {
+  state.cars.get(name) is some(car) and car.is_in(train)
+}
+
+// Every car that a list handles has a spot.
+fn has_same_destinations(state: State, stops: [Stop]) -> Bool {
+  stops.all(stop => stop.spots.all(job => {
+    state.cars.get(job.car) is some(car) and car.destination() == job.destination
+  }))
+}
+
+fn names_cars_aboard(state: State, train: Str, list: SwitchList) -> Bool {
+  var named = Set.of(list.stay_aboard)
+  for stop in list.stops {
+    for job in stop.spots { named.add(job.car) }
+  }
+
+  state.cars_in(train).all(car => named.has(car))
+}
+
+// Whether each of the jobs would be accepted in its turn.
+fn can_be_worked(state: State, train: Str, stops: [Stop]) -> Bool {
+  claim if result { workable.is_workable(state, train, stops) }
+
+  stops.all(stop => is_in_reach(state, stop))
+    and has_cars_in_turn(state, train, stops)
+    and fits(state, stops)
+}
+
+fn is_in_reach(state: State, stop: Stop) -> Bool {
+  stop.pickups.all(job => {
+    state.sidings.get(job.siding)?.stretch == stop.stretch
+      and state.cars.get(job.car) is some(car)
+      and car.is_on(job.siding)
+  }) and stop.spots.all(job => state.sidings.get(job.siding)?.stretch == stop.stretch)
+}
+
+fn has_cars_in_turn(state: State, train: Str, stops: [Stop]) -> Bool {
+  claim if result {
+    workable.handles_cars_once(stops) and workable.spots_cars_aboard(state, train, stops)
+  }
+
+  var picked_up = Set<Text>(), spotted = Set<Text>()
+  for stop in stops {
+    for job in stop.pickups {
+      if picked_up.has(job.car) { return false }
+      picked_up.add(job.car)
+    }
+
+    for job in stop.spots {
+      if spotted.has(job.car) { return false }
+      if not picked_up.has(job.car) and not is_aboard(state, train, job.car) { return false }
+      spotted.add(job.car)
+    }
+  }
+
+  true
+}
+
+fn fits(state: State, stops: [Stop]) -> Bool {
+  claim if result {
+    every done in 0..=stops.size { workable.fits_after(state, stops[..done]) }
+  }
+
+  var gained = Map<Text, Int>()
+  for stop in stops {
+    for job in stop.pickups {
+      car = state.cars.get(job.car) else return false
+      gained.get_or_insert(job.siding, 0) += car.length
+    }
+
+    for job in stop.spots {
+      car = state.cars.get(job.car) else return false
+      siding = state.sidings.get(job.siding) else return false
+      edit room_gained = gained.get_or_insert(job.siding, 0)
+      room_gained -= car.length
+      if siding.room() + room_gained < 0 { return false }
+    }
+  }
+
+  true
+}

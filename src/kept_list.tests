@@ -1,0 +1,167 @@
+import tasks
+import server/scenarios { TestClient }
+import ./club {
+  add_waiting, correct_onto, move_to, open_branch, outcome, reroute, summary, warrant, with_server,
+}
+
+with scenarios
+
+// Z and A fill the two yards only as the first list has them. Planned afresh once they're both in
+// the train, A takes y1. K is for a delivery on the way, and M is too long for either yard.
+fn open_tight_branch() -> TestClient {
+  open_branch([
+    ("Z", 50, "dock", "far"),
+    ("A", 40, "mill", "far"),
+    ("K", 30, "dock", "farm"),
+    ("M", 60, "mill", "far"),
+  ])
+}
+
+const both_placed = "c: Z>y1 A>y2"
+const replanned = "c: A>y1; Z stays"
+
+test "a kept list reserves nothing, and is planned afresh while another train's car has its room" {
+  with_server(() => {
+    sue = open_branch([
+      ("Z", 50, "dock", "far"),
+      ("A", 40, "mill", "far"),
+      ("X", 40, "far", "dock"),
+    ])
+    club.report(sue, "+Z +A")
+    expect outcome(sue.delete("/trains/local/warrants/c")) == "204"
+    expect outcome(sue.post("/trains", `{"name":"extra","at":"d","cars":["X"]}`)) == "201"
+    expect outcome(warrant(sue, "extra", ["c"])) == "200"
+    expect outcome(sue.post("/trains/extra/moves", `{"to":"c"}`)) == "200"
+    expect summary(sue) == "a:; b:; {both_placed}"
+    expect outcome(sue.post("/trains/extra/spots", `{"car":"X","siding":"y2"}`)) == "200"
+    expect summary(sue) == "a:; b:; {replanned}"
+    expect outcome(sue.post("/trains/extra/pickups", `{"car":"X"}`)) == "200"
+    expect summary(sue) == "a:; b:; {both_placed}"
+  })
+}
+
+test "a kept list gains no jobs until the route is set" {
+  with_server(() => {
+    sue = open_branch([("Z", 50, "dock", "far")])
+    club.report(sue, "+Z")
+    add_waiting(sue, ("N", 40, "farm", "shed"))
+    expect summary(sue) == "a:; b:; c: Z>y1"
+
+    // Neither new crew nor a route that's refused drops it.
+    expect outcome(sue.patch("/trains/local", `{"crew":["sue"]}`)) == "200"
+    expect outcome(sue.patch("/trains/local", `{"route":["moon"]}`)) == "404 no_such_stretch"
+    expect summary(sue) == "a:; b:; c: Z>y1"
+    reroute(sue, ["b", "c"])
+    expect summary(sue) == "a:; b: +N N>shed; c: Z>y1"
+  })
+}
+
+test "a kept list gains no jobs where the train only passes through, until it's done" {
+  with_server(() => {
+    sue = open_branch([("Z", 50, "dock", "far"), ("N", 40, "farm", "shed")])
+    reroute(sue, ["c"])
+    club.report(sue, "+Z b")
+    expect summary(sue) == "b:; c: Z>y1"
+    club.report(sue, "c")
+    add_waiting(sue, ("X", 40, "y2", "y2"))
+    expect summary(sue) == "c: Z>y1"
+    club.report(sue, "Z>y1")
+    expect summary(sue) == "c: +X X>y2"
+  })
+}
+
+test "reading a list, a refused report and making up a train keep none" {
+  with_server(() => {
+    sue = open_branch([("Z", 50, "dock", "far")], coupled: ["Z"])
+    expect summary(sue) == "a:; b:; c: Z>y1"
+    expect outcome(move_to(sue, "c")) == "409 not_adjoining"
+    add_waiting(sue, ("N", 40, "farm", "shed"))
+    expect summary(sue) == "a:; b: +N N>shed; c: Z>y1"
+  })
+}
+
+test "a list is planned afresh while the train has a car that it doesn't name" {
+  with_server(() => {
+    sue = open_branch([
+      ("Z", 50, "dock", "far"),
+      ("A", 40, "mill", "far"),
+      ("M", 60, "mill", "far"),
+    ])
+    club.report(sue, "+Z +A +M")
+    expect summary(sue) == "a:; b:; c: A>y1; M stays; Z stays"
+    correct_onto(sue, "M", "mill", 1)
+    expect summary(sue) == "a:; b:; {both_placed}"
+  })
+}
+
+test "a car that stays aboard is on a kept list only while it's in the train" {
+  with_server(() => {
+    sue = open_branch(
+      [("Z", 50, "dock", "far"), ("A", 40, "mill", "far"), ("M", 60, "mill", "far")],
+      coupled: ["M"],
+    )
+    club.report(sue, "+Z +A")
+    expect summary(sue) == "a:; b:; {both_placed}; M stays"
+    club.report(sue, "M>mill")
+    expect summary(sue) == "a:; b:; {both_placed}"
+  })
+}
+
+test "a list is planned afresh if a job that's left can't be done, or its car is bound elsewhere" {
+  (method, path, body, expected) = each(
+    ("PATCH", "/cars/K", `{"waybill":["shed","y1","shed","y1"]}`, "b: K>shed; {replanned}"),
+    ("PATCH", "/cars/K", `{"waybill":["farm","y2","shed","y2"]}`, "b: K>farm; {both_placed}"),
+    ("PATCH", "/cars/M", `{"step":2}`, "b: K>farm; {both_placed}"),
+    ("PATCH", "/cars/A", `{"length":41}`, "b: K>farm; {replanned}"),
+    ("DELETE", "/cars/K", "", "b:; {replanned}"),
+    ("DELETE", "/sidings/y2", "", "b: K>farm; {replanned}"),
+    ("PUT", "/sidings/y2", `{"stretch":"d","kind":"yard","length":40}`, "b: K>farm; {replanned}"),
+  )
+  with_server(() => {
+    sue = open_tight_branch()
+    club.report(sue, "+K +Z +A b")
+    expect sue.call(method, path, body).status() < 300
+    expect summary(sue) == expected
+  })
+}
+
+test "a list is planned afresh if the crew leaves a stop without a car, or with one" {
+  (reports, expected) =
+    each(("+Z +A b", "b:; {replanned}"), ("+K +Z +A b c", "c: A>y1 K>y2; Z stays"))
+  with_server(() => {
+    sue = open_tight_branch()
+    club.report(sue, reports)
+    expect summary(sue) == expected
+  })
+}
+
+test "a job stays done if its car is then given a new waybill, or taken off the layout" {
+  (method, body) = each(("PATCH", `{"waybill":["shed","shed","shed","shed"]}`), ("DELETE", ""))
+  with_server(() => {
+    sue = open_tight_branch()
+    club.report(sue, "+K +Z +A b K>farm")
+    expect sue.call(method, "/cars/K", body).status() < 300
+    expect summary(sue) == "b:; {both_placed}"
+  })
+}
+
+test "a correction can do a job, or take it back" {
+  reports = each("+K +Z +A b K>shed", "+K +Z +A b")
+  with_server(() => {
+    sue = open_tight_branch()
+    club.report(sue, reports)
+    correct_onto(sue, "K", "farm", 2)
+    expect summary(sue) == "b:; {both_placed}"
+    aboard = `{"place":{"train":"local"},"step":1,"reason":"seen"}`
+    expect outcome(sue.post("/cars/K/corrections", aboard)) == "200"
+    expect summary(sue) == "b: K>farm; {both_placed}"
+  })
+}
+
+test "reports that are sent at once all keep the same list" {
+  with_server(() => {
+    sue = open_branch([("Z", 50, "dock", "far"), ("A", 40, "mill", "far")])
+    _ = simulate(only: [], () => tasks.map(["+Z", "+A"], pickup => club.report(sue, pickup)))
+    expect summary(sue) == "a:; b:; {both_placed}"
+  })
+}
