@@ -1,18 +1,21 @@
 // The list that a crew has started. Which of its jobs are done is read from where the cars are, so
 // a correction can take a job back, or stand in for its report.
 import error
+import ./planner { Plan }
 import ./railroad { Job, KeptList, Move, Stop, SwitchList, Train }
 import ./state { State }
 import ./switch_list
 import ./workable
 
-// Makes a crew's report. If it's accepted, this keeps the list that stood just before it.
+// Makes a crew's report. If it's accepted, this keeps the list that stood just before it. The
+// `plan` comes from `switch_list.plan_ahead`.
 pub fn report(
   edit state: State,
   train: Str,
+  plan: Plan?,
   make: fn(edit State) -> Move fails error.Error,
 ) -> Move {
-  list = switch_list.for_train(state, train)
+  list = switch_list.for_train(state, train, plan)
   move = make(edit state)
   state.kept_lists.put(train, KeptList { list, report: move })
   move

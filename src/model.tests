@@ -180,15 +180,15 @@ fn set_up_run(wanted: [ModelCar], route: [StretchNo]) -> State {
 }
 
 fn report_pickup(edit state: State, car: Str) {
-  _ = kept_list.report(edit state, "0", it => switching.pick_up(edit it, "0", car))
+  _ = kept_list.report(edit state, "0", none, it => switching.pick_up(edit it, "0", car))
 }
 
 fn report_spot(edit state: State, car: Str, siding: railroad.Name) {
-  _ = kept_list.report(edit state, "0", it => switching.spot(edit it, "0", car, siding))
+  _ = kept_list.report(edit state, "0", none, it => switching.spot(edit it, "0", car, siding))
 }
 
 fn report_move(edit state: State, to: Str) {
-  _ = kept_list.report(edit state, "0", it => warrants.move_train(edit it, "0", to))
+  _ = kept_list.report(edit state, "0", none, it => warrants.move_train(edit it, "0", to))
 }
 
 fn travel(edit state: State, stretch: Str) {

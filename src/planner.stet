@@ -23,12 +23,29 @@ fn Turn.of(load: Load, goal: Goal) -> Turn {
   if load.start is none { :aboard } else if goal is :deliver(_) { :deliveries } else { :yard_moves }
 }
 
-// Returns a goal for each load.
-pub fn plan(tracks: [Track], loads: [Load]) -> List<Goal> {
+// Planning can be slow, so this holds the goals along with all that they depend on.
+pub type Plan { tracks: List<Track>, loads: List<Load>, goals: List<Goal> }
+  claim is_sound(@tracks, @loads, @goals)
+
+pub fn Plan.of(tracks: [Track], loads: [Load]) -> Plan {
   proved require every load in loads { is_along(tracks, load) }
-  claim result.size == loads.size
-  claim every index, load in loads { suits(tracks, load, result[index]) }
-  claim every at, track in tracks { track.room + room_gained(loads, result, at) >= 0 }
+
+  Plan { tracks: copy tracks, loads: copy loads, goals: plan(tracks, loads) }
+}
+
+// The same as `plan`, but quick if the `earlier` one was for these tracks and loads.
+pub fn plan_again(tracks: [Track], loads: [Load], earlier: Plan?) -> List<Goal> {
+  proved require every load in loads { is_along(tracks, load) }
+  claim is_sound(tracks, loads, result)
+
+  if earlier is some(it) and it.tracks == tracks and it.loads == loads { return it.goals }
+  plan(tracks, loads)
+}
+
+// Returns a goal for each load.
+fn plan(tracks: [Track], loads: [Load]) -> List<Goal> {
+  proved require every load in loads { is_along(tracks, load) }
+  claim is_sound(tracks, loads, result)
 
   var draft = Draft {
     tracks: copy tracks,
@@ -53,6 +70,12 @@ pub fn plan(tracks: [Track], loads: [Load]) -> List<Goal> {
     or draft.clear_ways() {}
 
   draft.goals
+}
+
+pub spec fn is_sound(tracks: [Track], loads: [Load], goals: [Goal]) -> Bool {
+  goals.size == loads.size
+    and (every index, load in loads { suits(tracks, load, goals[index]) })
+    and every at, track in tracks { track.room + room_gained(loads, goals, at) >= 0 }
 }
 
 pub spec fn is_along(tracks: [Track], load: Load) -> Bool {

@@ -157,3 +157,16 @@ test "cars with nowhere else to go take the yards from the last, each in its tur
     if last is some(at) { left[at] -= loads[index].length }
   }
 }
+
+test "an earlier plan changes no goal, whatever has changed since" (
+  any_tracks: [AnyTrack; 4],
+  any_loads: [AnyLoad; 6],
+  new_track: AnyTrack?,
+  new_load: AnyLoad?,
+) {
+  var tracks = any_tracks.map(it => it.track()), loads = any_loads.map(it => it.load())
+  earlier = Plan.of(tracks, loads)
+  if new_track is some(it) { tracks[0] = it.track() }
+  if new_load is some(it) { loads[0] = it.load() }
+  expect plan_again(tracks, loads, earlier) == plan(tracks, loads)
+}

@@ -5,7 +5,7 @@ part proofs/switch_list
 import server/http { Request, SignedIn }
 import server/verbs { Verbs }
 import ./kept_list
-import ./planner { Goal, Load, Track }
+import ./planner { Goal, Load, Plan, Track }
 import ./railroad { Car, Job, Stop, SwitchList, Train }
 import ./state { database, State }
 import ./workable
@@ -14,21 +14,34 @@ pub fn add_routes(edit router: http.Router<Text>) {
   router.read("GET /trains/:train/switch-list", show)
 }
 
-pub fn for_train(state: State, train_name: Str) -> SwitchList {
+// An `earlier` plan only saves time, and is ignored if it's out of date.
+pub fn for_train(state: State, train_name: Str, earlier: Plan? = none) -> SwitchList {
   claim succeeds == (state.trains.row(train_name) is not none)
   claim if succeeds { workable.is_workable(state, train_name, result.stops) }
 
   train = state.train(train_name)
-  kept_list.rest(state, train_name, train) else plan_afresh(state, train_name, train)
+  kept_list.rest(state, train_name, train) else plan_afresh(state, train_name, train, earlier)
 }
 
-fn plan_afresh(state: State, train_name: Str, train: Train) -> SwitchList {
+// A report needs the train's list, but other writers wait for a change, and it's stopped after
+// about a second. So a route calls this first. There's no plan if the list won't need one.
+pub fn plan_ahead(request: Request, train_name: Str) -> Plan? {
+  database.read(request, state => {
+    train = try state.trains.get(train_name)
+    if kept_list.rest(state, train_name, train) is not none { return none }
+    way = Way.of(state, train)
+    cars = cars_to_handle(state, train_name, train.run, way)
+    Plan.of(way.tracks, cars.map(((_, car)) => way.load_of(car)))
+  })
+}
+
+fn plan_afresh(state: State, train_name: Str, train: Train, earlier: Plan?) -> SwitchList {
   claim succeeds and workable.is_workable(state, train_name, result.stops)
 
   way = Way.of(state, train)
   cars = cars_to_handle(state, train_name, train.run, way)
   loads = cars.map(((_, car)) => way.load_of(car))
-  goals = planner.plan(way.tracks, loads)
+  goals = planner.plan_again(way.tracks, loads, earlier)
 
   var list = SwitchList { stops: way.stretches.map(stretch => Stop { stretch }) }
   for index, goal in goals {

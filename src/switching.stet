@@ -9,6 +9,7 @@ import ./history
 import ./kept_list
 import ./railroad { Car, Move, Name, Train }
 import ./state { database, State }
+import ./switch_list
 
 pub fn add_routes(edit router: http.Router<Text>) {
   router.write("POST /trains/:train/pickups", post_pickup)
@@ -97,9 +98,10 @@ fn post_pickup(
   train: Name,
   form: PickupForm,
 ) -> Response {
+  plan = switch_list.plan_ahead(request, train)
   database.write(request, caller, (state, tx) => {
     access.check_crew(tx, state.train(train))
-    move = kept_list.report(edit state, train, it => pick_up(edit it, train, form.car))
+    move = kept_list.report(edit state, train, plan, it => pick_up(edit it, train, form.car))
     history.record(edit state, edit tx, move)
     http.json_of(200, cars.view(state, form.car))
   })
@@ -108,9 +110,11 @@ fn post_pickup(
 data SpotForm is Json { car: Name, siding: Name }
 
 fn post_spot(caller: SignedIn<Text>, request: Request, train: Name, form: SpotForm) -> Response {
+  plan = switch_list.plan_ahead(request, train)
   database.write(request, caller, (state, tx) => {
     access.check_crew(tx, state.train(train))
-    move = kept_list.report(edit state, train, it => spot(edit it, train, form.car, form.siding))
+    move =
+      kept_list.report(edit state, train, plan, it => spot(edit it, train, form.car, form.siding))
     history.record(edit state, edit tx, move)
     http.json_of(200, cars.view(state, form.car))
   })

@@ -55,7 +55,7 @@ fn travel(edit state: State, train: Str, to: Str) {
   from = state.train(train).at
   if from == to { return }
   warrants.grant(edit state, train, [to])
-  _ = kept_list.report(edit state, train, it => warrants.move_train(edit it, train, to))
+  _ = kept_list.report(edit state, train, none, it => warrants.move_train(edit it, train, to))
   warrants.release(edit state, train, from)
 }
 
@@ -146,11 +146,11 @@ fn cross_off_stop(edit paper: SwitchList, to: Str) {
 }
 
 fn report_pickup(edit state: State, train: Name, car: Str) {
-  _ = kept_list.report(edit state, train, it => switching.pick_up(edit it, train, car))
+  _ = kept_list.report(edit state, train, none, it => switching.pick_up(edit it, train, car))
 }
 
 fn report_spot(edit state: State, train: Name, car: Str, siding: Name) {
-  _ = kept_list.report(edit state, train, it => switching.spot(edit it, train, car, siding))
+  _ = kept_list.report(edit state, train, none, it => switching.spot(edit it, train, car, siding))
 }
 
 // The crew crosses each job off a printed list. Between stops, they pass through the `detours`.

@@ -169,6 +169,21 @@ fn check_list(api: web.Client, spots: Int) {
   if found != spots { panic("a list has the wrong number of spots") }
 }
 
+// A report keeps the drag's list, so the first has to plan it. The second finds it kept.
+fn report_promptly(api: web.Client, spots: Int) {
+  stop = json.parse(api.get("/trains/drag/switch-list").body).root().at("stops").item(0).tree()
+  for at in 0..2 {
+    car = stop.at("pickups").item(at).at("car").text()
+    began = Clock.monotonic()
+    send(api, "POST", "/trains/drag/pickups", json.object().put("car", car).finish())
+    took = Clock.monotonic() - began
+    Console.print("reported a pickup in {took}")
+    if took > 5s { panic("a report took too long") }
+  }
+
+  check_list(api, spots)
+}
+
 // 499 yards trade all of their cars with 499 industries, through room for one. Each move makes room
 // for just the next, so the planner needs a pass for each. The last two sidings are out of the way.
 fn trade_through_one_gap(api: web.Client) {
@@ -182,6 +197,7 @@ fn trade_through_one_gap(api: web.Client) {
     at => Car { length: 40, on: at / 10, bound_for: min(at / 10 + 499, 999) },
   )
   check_list(api, 9_980)
+  report_promptly(api, 9_980)
 }
 
 // Each of 500 industries has a car that's bound for the next, and fits there only if a short, later
@@ -234,6 +250,8 @@ fn main() {
   }
 
   if count(api, "/history?train=drag&limit=200", "reports") != 200 { panic("the history is lost") }
+
+  check_list(api, 9_980)
 
   // On Windows, :term is a kill.
   stopped = exec.stop(server, :term, 10s)
