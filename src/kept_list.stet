@@ -127,17 +127,45 @@ fn has_cars_in_turn(state: State, train: Str, stops: [Stop]) -> Bool {
   }
 
   var picked_up = Set<Text>(), spotted = Set<Text>()
-  for stop in stops {
-    for job in stop.pickups {
-      if picked_up.has(job.car) { return false }
-      picked_up.add(job.car)
+  for at, stop in stops {
+    invariant workable.handles_cars_once(stops[..at])
+    invariant workable.spots_cars_aboard(state, train, stops[..at])
+    invariant every car: Text {
+      picked_up.has(car) == any earlier in 0..at { workable.has_car(stops[earlier].pickups, car) }
     }
 
-    for job in stop.spots {
-      if spotted.has(job.car) { return false }
-      if not picked_up.has(job.car) and not is_aboard(state, train, job.car) { return false }
-      spotted.add(job.car)
+    invariant every earlier in 0..at {
+      every job in stops[earlier].spots { spotted.has(job.car) }
     }
+
+    is_in_turn = add_new_cars(edit picked_up, stop.pickups)
+      and add_new_cars(edit spotted, stop.spots)
+      and stop.spots.all(job => picked_up.has(job.car) or is_aboard(state, train, job.car))
+    if not is_in_turn { return false }
+  }
+
+  true
+}
+
+// Returns false if a car has been seen already.
+fn add_new_cars(edit seen: Set<Text>, jobs: [Job]) -> Bool {
+  claim if result {
+    workable.share_no_car(jobs, jobs, true)
+      and (every job in jobs { not (old seen).has(job.car) })
+      and every car: Text {
+        seen.has(car) == ((old seen).has(car) or workable.has_car(jobs, car))
+      }
+  }
+
+  for done, job in jobs {
+    invariant workable.share_no_car(jobs[..done], jobs[..done], true)
+    invariant every earlier in jobs[..done] { not (old seen).has(earlier.car) }
+    invariant every car: Text {
+      seen.has(car) == ((old seen).has(car) or workable.has_car(jobs[..done], car))
+    }
+
+    if seen.has(job.car) { return false }
+    seen.add(job.car)
   }
 
   true
@@ -148,21 +176,40 @@ fn fits(state: State, stops: [Stop]) -> Bool {
     every done in 0..=stops.size { workable.fits_after(state, stops[..done]) }
   }
 
-  var gained = Map<Text, Int>()
-  for stop in stops {
-    for job in stop.pickups {
-      car = state.cars.get(job.car) else return false
-      gained.get_or_insert(job.siding, 0) += car.length
+  var pulled = Map<Text, Int>(), left = Map<Text, Int>()
+  for at, stop in stops {
+    invariant every done in 0..=at { workable.fits_after(state, stops[..done]) }
+    invariant every name: Text {
+      total(pulled, name) - total(left, name) == workable.room_gained(state, stops[..at], name)
     }
 
-    for job in stop.spots {
-      car = state.cars.get(job.car) else return false
-      siding = state.sidings.get(job.siding) else return false
-      edit room_gained = gained.get_or_insert(job.siding, 0)
-      room_gained -= car.length
-      if siding.room() + room_gained < 0 { return false }
-    }
+    add_lengths(edit pulled, state, stop.pickups)
+    add_lengths(edit left, state, stop.spots)
+    has_room = stop.spots.all(job => {
+      state.sidings.get(job.siding) is some(siding)
+        and total(left, job.siding) - total(pulled, job.siding) <= siding.room()
+    })
+
+    if not has_room { return false }
   }
 
   true
 }
+
+// Adds each car's length to the total for its job's siding.
+fn add_lengths(edit totals: Map<Text, Int>, state: State, jobs: [Job]) {
+  claim every name: Text {
+    total(totals, name) == total(old totals, name) + workable.length_at(state, jobs, name)
+  }
+
+  for done, job in jobs {
+    invariant every name: Text {
+      total(totals, name) == total(old totals, name) + workable.length_at(state, jobs[..done], name)
+    }
+
+    car = state.cars.get(job.car) else panic("a job's car has been found")
+    totals.get_or_insert(job.siding, 0) += car.length
+  }
+}
+
+fn total(totals: Map<Text, Int>, siding: Text) -> Int { totals.get(siding) else 0 }
