@@ -28,6 +28,7 @@
 - A kept list's jobs are done when the cars are where it wants them, by a report or by a correction. A pickup is done while its car is in the train, and a spot while the car is on that siding. A delivery also has to count as left there by the train's run. So a correction can take back the last job that was reported, but removing a car that was just spotted doesn't.
 - A kept list names a car under `stay_aboard` only while it's in the train. Stops in a row on one stretch become one when the train reaches them.
 - Making up a train keeps no list, even with cars. Nor does a correction, or a report that's refused.
+- A report that needs a fresh list takes as long as planning it. If the sidings or cars on the route change meanwhile, it's planned again as the report is saved. Should that take over about a second, which needs thousands of crowded cars, the report gets 422 and can be sent again.
 - Two lists may name the same car, and the first report wins. A delivered car doesn't wait to be loaded, so any other run may pull it at once.
 - A run lasts until the train ends, or is given a new route after reaching its last stop. But a route that's set after a train's correction, and before its next move, continues its run.
 - A list never sends a train back for a car that it left on the same run, unless another train has spotted it since, or a correction has taken it off that siding.

@@ -44,7 +44,7 @@ In another shell, this lays some track, and takes a boxcar from the yard to a mi
 - **Overflow cars** stay in their train, on the same step. The list sends them to the last yard on the route that has room, where they wait until a train can deliver them. With no such yard, it names them under `stay_aboard`.
 - **Mistaken reports** are corrected by a dispatcher, who says where the car or train really is, and why. The history keeps both the mistake and the correction, with the place and step before each.
 - **After a correction,** a train isn't sent back for a car that was corrected onto its destination and its next step. A correction doesn't name a report, so that stops short:
-  - If neither the pickup nor the spot was reported, nothing says which train had the car, and any list may name it.
+  - If neither the pickup nor the spot was reported, nothing says which train had the car. It counts only for the run that left the car where it stood before, if any.
   - It counts for the run that the car's train is on now, even if the car was delivered on an earlier one.
   - It doesn't cover a car that's corrected onto any other siding or step, such as one that was left to wait in a yard, or whose place and step are corrected one at a time.
 - **Putting a train back** doesn't restore its route, so the dispatcher sets that again. Any route that's set after a train's correction, and before its next move, continues its run. That stops short too:
@@ -105,10 +105,10 @@ All of the proofs take it that the store works as its authors say. None rules ou
 - A move succeeds exactly when it's to another stretch, which adjoins the train's and which the train holds. It puts the train there, and changes no other train, no car and no warrant.
 - A grant succeeds exactly when the train and all of the stretches exist, and no other train holds any of them. The train then holds them all, and no other warrant changes.
 - A release succeeds exactly when the train holds the stretch and isn't standing on it. It frees that warrant and no other.
-- A car's correction succeeds exactly when the car and the place exist and the car fits there, and a train's exactly when the train holds the stretch. It puts its car on the place and step that it gives, or its train on the stretch, and leaves the other cars, or the other trains, alone.
+- A car's correction succeeds exactly when the car and the place exist and the car fits there, and a train's exactly when the train holds the stretch. It puts its car on the place and step that it gives, or its train on the stretch, and leaves the other cars, or the other trains, alone. A car that's corrected onto its destination and its next step counts as left there by its train's run, or by the run that left it on its siding.
 
-**For switch lists.** On any layout, every train gets a list, and none of its pickups or spots is refused if the crew does them in order and nothing else changes meanwhile. The proof puts the train at each stop, so it says nothing of the warrants or the track for getting there. An empty list would meet it too, so what a list ought to hold is tested, as below.
+**For switch lists.** On any layout, every train gets a list, and none of its pickups or spots is refused if the crew does them in order and nothing else changes meanwhile. A fresh list is proved to be planned that way. A kept list is checked each time that it's used, and the check is proved to pass only such a list. The proof puts the train at each stop, so it says nothing of the warrants or the track for getting there. An empty list would meet it too, so what a list ought to hold is tested, as below.
 
 **Checked at every change, and tested:** that nobody changes the railroad beyond their role or for another crew's train, which includes who may set a route, who may correct and who may set a step by hand, and that the history is never rewritten.
 
-**Only tested:** which cars a list names, the order in which it gives out room, its choice of yard and its `stay_aboard`; how stops come off a route; when a train, a car or a piece of track may be added or removed; that each move is in the history; that every new name can be sent in a path; sign-in, and who may manage members; and what each reply shows. The tests compare generated sessions with a plain model, check three trains' lists on generated layouts by trying every choice of later cars to leave standing, race crews and dispatchers against each other, crash the server as it saves, and time the largest layouts in the built program.
+**Only tested:** which cars a list names, the order in which it gives out room, its choice of yard and its `stay_aboard`; when a list is kept and when it's planned afresh, and that a crew that works it gets just the rest; how stops come off a route, and when a route starts a new run; when a train, a car or a piece of track may be added or removed; that each move is in the history; that every new name can be sent in a path; sign-in, and who may manage members; and what each reply shows. The tests compare generated sessions with a plain model, check three trains' lists on generated layouts by trying every choice of later cars to leave standing, compare kept lists with a printed one that's crossed off by hand, race crews and dispatchers against each other, crash the server as it saves, and time the largest layouts in the built program.

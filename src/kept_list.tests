@@ -3,11 +3,14 @@ import server/scenarios { TestClient }
 import ./club {
   add_waiting, correct_onto, move_to, open_branch, outcome, reroute, summary, warrant, with_server,
 }
+import ./stretches
+import ./trains
+import ./warrants
 
 with scenarios
 
-// Z and A fill the two yards only as the first list has them. Planned afresh once they're both in
-// the train, A takes y1. K is for a delivery on the way, and M is too long for either yard.
+// Z and A fit the two yards only as the first list has them. If it's planned afresh once both are
+// in the train, A takes y1. K is to be delivered on the way, and M is too long for either yard.
 fn open_tight_branch() -> TestClient {
   open_branch([
     ("Z", 50, "dock", "far"),
@@ -163,5 +166,27 @@ test "reports that are sent at once all keep the same list" {
     sue = open_branch([("Z", 50, "dock", "far"), ("A", 40, "mill", "far")])
     _ = simulate(only: [], () => tasks.map(["+Z", "+A"], pickup => club.report(sue, pickup)))
     expect summary(sue) == "a:; b:; {both_placed}"
+  })
+}
+
+test "a train's kept list ends with it" {
+  var state = State {}
+  for name in ["a", "b"] { stretches.save(edit state, name, ["junction"]) }
+  trains.make_up(edit state, "local", "a", crew: [], run: "1")
+  warrants.grant(edit state, "local", ["b"])
+  _ = report(edit state, "local", none, it => warrants.move_train(edit it, "local", "b"))
+  expect state.kept_lists.size() == 1
+  trains.end(edit state, "local")
+  expect state.kept_lists.size() == 0
+}
+
+test "a move keeps the list, as does a spot" {
+  first_report = each("b", "M>mill")
+  with_server(() => {
+    sue = open_branch([("Z", 50, "dock", "far"), ("M", 60, "mill", "far")], coupled: ["Z", "M"])
+    club.report(sue, first_report)
+    add_waiting(sue, ("N", 40, "farm", "shed"))
+    expect summary(sue)
+      == if first_report == "b" { "b:; c: Z>y1; M stays" } else { "a:; b:; c: Z>y1" }
   })
 }

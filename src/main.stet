@@ -16,7 +16,9 @@
 // - Something names a siding, a stretch or a train that's gone. `State.rules` proves that nothing
 //   does.
 // - A switch list asks for a pickup or a spot that would be refused. `workable.work_list` proves
-//   that none does.
+//   that none does, whether the list is kept or fresh.
+// - A crew that follows its list loses a place for a car. Each report goes through
+//   `kept_list.report`, and workable.tests checks that the crew then gets just the rest.
 // - Someone acts beyond their role. Each handler names its caller, and `State.rules` checks again.
 
 import cores
