@@ -159,7 +159,6 @@ fn add_new_cars(edit seen: Set<Text>, jobs: [Job]) -> Bool {
 
   for done, job in jobs {
     invariant workable.share_no_car(jobs[..done], jobs[..done], true)
-    invariant every earlier in jobs[..done] { not (old seen).has(earlier.car) }
     invariant every car: Text {
       seen.has(car) == ((old seen).has(car) or workable.has_car(jobs[..done], car))
     }
