@@ -1,8 +1,8 @@
 # Notes
 
 ## Open questions
-- **Does a waiting car keep its room for any delivery that it makes room for?** Say that W would wait in a yard that D is bound for, and W's move would let E be delivered. For now W gets the room only if E comes before D, since deliveries go in their order. The ticket could also mean that W always does.
-- **Should a job that the crew skips always end the kept list?** For now it's dropped with its stop. That nearly always leaves a spot without its car, or a car without its spot, so the list is planned afresh. But if both jobs for a car were at that stop, the rest of the list stands.
+- **Should a car in the train take its nearest yard from a delivery?** Say that W is in the train, D is bound for W's nearest yard, and only one of them fits. For now D is delivered if W has another yard to wait in, as it was when W wanted the last yard. Giving room first to the train's cars could also mean that W gets it.
+- **Does a transfer get room last even if it stands in the way of a delivery?** For now it doesn't. It goes ahead of other cars just as a car on an industry would.
 
 ## Rules that must always hold
 1. Every car is in exactly one place: on one siding or in one train. No car gets lost, and no report or order adds or removes one, or changes its length or its four destinations.
@@ -13,17 +13,23 @@
 6. Only the superintendent changes the layout, only a dispatcher makes up trains, sets their routes and grants warrants, and a crew reports only for its own train.
 7. No switch list, kept or fresh, asks for a pickup or a spot that would be refused, as things stand.
 8. Except by a correction, a train moves only to an adjoining stretch, and picks up and spots cars only on the stretch where it stands.
-9. A waybill names sidings that exist. A siding, a route and a warrant name stretches that exist, and a warrant belongs to a train that exists.
+9. A waybill names sidings that exist. A siding, a route, a warrant and a `served_from` name stretches that exist, and a warrant belongs to a train that exists.
 10. If a crew works its list in order, and nothing else changes, then each time they ask they get just the rest of that list, until it's done.
+11. No switch list, kept or fresh, asks for a car to be pulled from a yard, except to deliver it or to leave it in a strictly nearer yard. So lists never shuttle a car between yards.
 
 ## Other rules
 - A crew may pick up any car within reach, and spot it on any siding there that has room, whatever its list says. Only a spot on the car's destination is a delivery.
 - A car that's added on its destination, or whose waybill names a siding twice running, isn't delivered until a crew picks it up and spots it again.
 - Changing a car's waybill keeps its step, unless the request gives one. A correction sets the step that it's given, and never moves the waybill on by itself.
-- A list that's planned afresh gives room first to the cars in the train, then to the other cars' deliveries, and last to the cars that it pulls only to wait in a yard. Each of those goes in the order that the train reaches the cars. Ties go by the siding's name, and then the car's.
+- A list that's planned afresh gives room first to the cars in the train, then to the other cars' deliveries, then to the cars that it pulls from industries to wait in a yard, and last to transfers. Each of those goes in the order that the train reaches the cars. Ties go by the siding's name, and then the car's.
 - So no car misses its delivery, or a place in a yard, for room that later cars could have done without. A later car keeps its room only if its own move is what makes room for that car or an earlier one.
-- A car that stands in the way of a delivery is pulled to a yard ahead of any other standing car, if the delivery is of a car in the train. Otherwise it goes ahead of those that the train reaches after both its siding and the car to be delivered. That doesn't extend to a car that's only in the way through a chain of other deliveries.
-- A list takes a car off an industry if it has room at its destination or in a yard ahead. It takes one out of a yard only to deliver it, so a transfer between yards is made up by the dispatcher.
+- A car that stands in the way of a delivery is pulled to a yard ahead of any other standing car, if the delivery is of a car in the train. Otherwise it goes ahead of every transfer, and of the cars that the train reaches after both its siding and the car to be delivered. That doesn't extend to a car that's only in the way through a chain of other deliveries.
+- A list takes a car off an industry if it has room at its destination or in a yard ahead. It takes one out of a yard if it has room at its destination or in a strictly nearer yard ahead.
+- A car that's to wait goes to the nearest yard ahead that has room, and of those to the last on the route. It gets a nearer yard ahead of later cars that only wait, and a yard that's as near but later ahead of transfers. But no delivery is turned back for a car that has another yard to wait in.
+- Two cars that would stay are traded if each could go to the other's siding, and both would then fit. The car that's first in the order of room gets the first choice of partner. If one is longer, it needs the difference, and gets that room in its own turn, or as a car in the way of the other's delivery. Three or more cars that block each other in a ring may stay.
+- A kept list is planned afresh while it has still to pull a car from a yard, and would neither deliver it nor leave it in a nearer yard. That goes by the track, the sidings and `served_from` as they are now.
+- A job that the crew skips is dropped with its stop. If both jobs for a car were at that stop, the rest of the kept list stands.
+- `GET /transfers` names a car whether or not any track leads to its `served_from`, or any yard has room for it.
 - A list that's planned afresh may, where room is tight, leave in the train a car that an earlier one had a place for.
 - A kept list's jobs are done when the cars are where it wants them, by a report or by a correction. A pickup is done while its car is in the train, and a spot while the car is on that siding. A delivery also has to count as left there by the train's run. So a correction can take back the last job that was reported, but removing a car that was just spotted doesn't.
 - A kept list names a car under `stay_aboard` only while it's in the train. Stops in a row on one stretch become one when the train reaches them.
@@ -39,7 +45,7 @@
 - A correction is refused if it would overfill a siding, or put a train on a stretch that it doesn't hold. To swap two cars between full sidings, correct one into a train first.
 - The history has moves and corrections, and all of it is kept. It doesn't have warrants, or the superintendent's edits.
 - A siding that's moved to another stretch takes its cars with it.
-- A siding can't be removed while a car stands on it or a waybill names it. A stretch can't while it has a siding, is under a warrant or is on a route.
+- A siding can't be removed while a car stands on it or a waybill names it. A stretch can't while it has a siding, is under a warrant or is on a route, or while another is served from it.
 - A superintendent manages every account but their own, so there's always one left. They can set another member's password, and so could sign in as that member. A removed member leaves their crews.
 - The names of track, cars and trains are 1 to 40 characters, with no slash, and their case matters. They have to fit in a path, so no part between backslashes or semicolons is just `.` or `..`, and U+FFFD isn't a name. Members' names ignore case.
 - A layout can have 1,000 stretches, 1,000 sidings, 10,000 cars and 200 trains. A stretch can have 16 ends, a route 200 stops and a crew 20 members. A length is 1 to 1,000,000, and a request's body is at most 64 KiB.
