@@ -73,7 +73,7 @@ Each role may do all that those above it in this table may. A `?` marks a field 
 | | `POST /trains/:train/warrants` | `stretches` |
 | | `POST /trains/:train/corrections` | `at`, `reason` |
 | | `POST /cars/:car/corrections` | `place`, `step`, `reason` |
-| A superintendent | `PUT`, `DELETE /stretches/:stretch` | `ends` |
+| A superintendent | `PUT`, `DELETE /stretches/:stretch` | `ends`, `served_from?` |
 | | `PUT`, `DELETE /sidings/:siding` | `stretch`, `length`, `kind?` |
 | | `POST /cars` | `name`, `length`, `place`, `waybill`, `step?` |
 | | `PATCH`, `DELETE /cars/:car` | `length?`, `waybill?`, `step?` |

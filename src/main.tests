@@ -84,7 +84,7 @@ fn set_up_line(name: Str) -> Customer {
     (sue, "PUT", "/members/@-spare/role", `{"role":"dispatcher"}`),
     (sue, "PUT", "/members/@-spare/password", `{"password":"@-spare password"}`),
     (sue, "PUT", "/stretches/@-west", `{"ends":["@-A","@-B"]}`),
-    (sue, "PUT", "/stretches/@-east", `{"ends":["@-B","@-C"]}`),
+    (sue, "PUT", "/stretches/@-east", `{"ends":["@-B","@-C"],"served_from":"@-west"}`),
     (sue, "PUT", "/stretches/@-spur", `{"ends":["@-C"]}`),
     (sue, "PUT", "/sidings/@-yard", `{"stretch":"@-west","length":3,"kind":"yard"}`),
     (sue, "PUT", "/sidings/@-mill", `{"stretch":"@-east","length":2}`),

@@ -25,8 +25,9 @@ fn fits_in_path(name: Str) -> Bool {
 pub type Ends = List<Name> where 1 <= it.size <= 16, "must list 1 to 16 ends"
 
 // A piece of running track, which is what a warrant covers. Its `ends` are the names of the points
-// where it stops. Most have two, and a junction or a crossing has more.
-pub data Stretch { ends: Ends }
+// where it stops. Most have two, and a junction or a crossing has more. It's `served_from` the
+// stretch whose yard sends out the trains that work it.
+pub data Stretch { ends: Ends, served_from: Text? = none }
 
 pub fn Stretch.adjoins(self, other: Stretch) -> Bool { @ends.any(end => other.ends.has(end)) }
 

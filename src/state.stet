@@ -106,6 +106,12 @@ pub fn State.has_route_to(self, stretch: Str) -> Bool {
   @trains.all().values().any(train => train.route.any(stop => stop == stretch))
 }
 
+pub fn State.serves_another(self, stretch: Str) -> Bool {
+  @stretches.all()
+    .to_list()
+    .any(((name, other)) => name != stretch and other.served_from == stretch)
+}
+
 pub State is saved_state.Stored {
   keeps_members = true
 
@@ -180,6 +186,10 @@ pub State is saved_state.Stored {
     )
     proved require kept_stretches
 
+    kept_served =
+      tx.keeps_rule("a stretch is served from one that exists", after.finds_served_from(before))
+    proved require kept_served
+
     kept_holders =
       tx.keeps_rule("a warrant belongs to a train that exists", after.finds_holders(before))
     proved require kept_holders
@@ -225,13 +235,16 @@ spec fn State.protects_its_trains(self) -> Bool {
   }
 }
 
-// No waybill, siding, route or warrant names something that isn't there.
+// No waybill, stretch, siding, route or warrant names something that isn't there.
 spec fn State.has_what_it_names(self) -> Bool {
   (every name: Text {
     if @cars.row(name) is some(car) {
       every destination in car.waybill { @sidings.row(destination) is not none }
     }
   })
+    and (every name: Text {
+      if @stretches.row(name)?.served_from is some(other) { @stretches.row(other) is not none }
+    })
     and (every name: Text {
       if @sidings.row(name) is some(siding) { @stretches.row(siding.stretch) is not none }
     })
@@ -344,7 +357,7 @@ pub fn State.reaches(self, train: Str, siding: Str) -> Bool {
   @trains.get(train) is some(it) and @sidings.get(siding)?.stretch == it.at
 }
 
-// Each of the next three can be broken by saving a name, or by removing the thing that has it.
+// Each of the next four can be broken by saving a name, or by removing the thing that has it.
 
 fn State.finds_destinations(self, before: State) -> Bool {
   @cars.all_new_values(before.cars, car => car.waybill, names => names.all(it => @sidings.has(it)))
@@ -372,6 +385,13 @@ fn State.finds_stretches(self, before: State) -> Bool {
           and not @warrants.has(name)
           and not @has_route_to(name))
     })
+}
+
+fn State.finds_served_from(self, before: State) -> Bool {
+  @stretches.all_changes(before.stretches, (name, _, now) => {
+    stretch = now else return not @serves_another(name)
+    if stretch.served_from is some(other) { @stretches.has(other) } else { true }
+  })
 }
 
 fn State.finds_holders(self, before: State) -> Bool {

@@ -367,3 +367,22 @@ test "the history is never rewritten" {
   expect broken_rule(:superintendent, state => _ = state.history.update("1", it => it.by = "Cy"))
     == rule
 }
+
+fn serve(edit state: State, name: Str, from: Str) {
+  _ = state.stretches.update(name, stretch => stretch.served_from = from)
+}
+
+test "a stretch is served from one that exists" {
+  rule = "a stretch is served from one that exists"
+  expect broken_rule(:superintendent, state => serve(edit state, "ashby", "dale")) == ""
+  expect broken_rule(:superintendent, state => serve(edit state, "ashby", "moon")) == rule
+  expect broken_rule(:dispatcher, state => serve(edit state, "ashby", "dale"))
+    == "only the superintendent changes the layout"
+
+  for (served, expected) in [("ashby", rule), ("dale", "")] {
+    var before = railroad_at_work()
+    serve(edit before, served, "dale")
+    expect broken_rule_from(before, :superintendent, state => state.stretches.remove("dale"))
+      == expected
+  }
+}

@@ -15,13 +15,14 @@ pub fn add_routes(edit router: http.Router<Text>) {
 
 const max_stretches = 1_000
 
-// Adds a stretch, or changes its ends.
-pub fn save(edit state: State, name: Name, ends: Ends) {
+// Adds a stretch, or replaces one. Even a new one may be served from itself.
+pub fn save(edit state: State, name: Name, ends: Ends, served_from: Text? = none) {
+  if served_from is some(other) and other != name { _ = state.stretch(other) }
   if not state.stretches.has(name) and state.stretches.size() >= max_stretches {
     fail error.conflict("A layout can have {max_stretches} stretches.", code: "too_many")
   }
 
-  state.stretches.put(name, Stretch { ends })
+  state.stretches.put(name, Stretch { ends, served_from })
 }
 
 pub fn remove(edit state: State, name: Str) {
@@ -34,15 +35,27 @@ pub fn remove(edit state: State, name: Str) {
     fail error.conflict("A train holds that stretch, or is to stop there.", code: "in_use")
   }
 
+  if state.serves_another(name) {
+    fail error.conflict("Another stretch is served from that one.", code: "in_use")
+  }
+
   state.stretches.remove(name)
 }
 
-data StretchView is Json { name: Text, ends: List<Text>, sidings: List<Text>, held_by: Text? }
+data StretchView is Json {
+  name: Text,
+  ends: List<Text>,
+  served_from: Text?,
+  sidings: List<Text>,
+  held_by: Text?,
+}
 
 fn view(state: State, name: Str) -> StretchView {
+  stretch = state.stretch(name)
   StretchView {
     name,
-    ends: state.stretch(name).ends,
+    ends: stretch.ends,
+    served_from: stretch.served_from,
     sidings: state.sidings_at(name),
     held_by: state.warrants.get(name),
   }
@@ -56,11 +69,11 @@ fn list(_: SignedIn<Text>, request: Request) -> StretchList {
   })
 }
 
-data StretchForm is Json { ends: Ends }
+data StretchForm is Json { ends: Ends, served_from: Name? = none }
 
 fn put(by: Superintendent, request: Request, stretch: Name, form: StretchForm) -> Response {
   database.write(request, by.caller, (state, _) => {
-    save(edit state, stretch, form.ends)
+    save(edit state, stretch, form.ends, form.served_from)
     http.json_of(200, view(state, stretch))
   })
 }
