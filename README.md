@@ -61,6 +61,7 @@ Each role may do all that those above it in this table may. A `?` marks a field 
 | Any member | `GET /stretches`, `/sidings`, `/cars`, `/trains`, `/members` | |
 | | `GET /sidings/:siding`, `/cars/:car`, `/trains/:train` | |
 | | `GET /trains/:train/switch-list` | |
+| | `GET /transfers`, the cars that wait in the wrong yard | |
 | | `GET /history`, newest first. Narrow it by `?car=` or `?train=`, and page it by `?limit=` and `?from=`, which takes the last page's `next` | |
 | | `PUT /me/password`, which returns a new `token` | `old_password`, `password` |
 | | `POST /logout` | |

@@ -148,8 +148,7 @@ pub fn open_branch(cars: List<Waiting>, coupled: List<Text> = []) -> TestClient 
     ("y2", "c", "yard", 40),
     ("far", "d", "industry", 100),
   ] {
-    siding = json.object().put("stretch", stretch).put("kind", kind).put("length", length)
-    expect sue.put("/sidings/{name}", siding.finish()).status() == 200
+    lay_siding(sue, name, stretch, kind, length)
   }
 
   for car in cars { add_waiting(sue, car) }
@@ -177,4 +176,53 @@ pub fn report(by: TestClient, reports: Str) {
 pub fn correct_onto(dee: TestClient, car: Str, siding: Str, step: Int) {
   form = json.object().object("place", json.object().put("siding", siding)).put("step", step)
   expect outcome(dee.post("/cars/{car}/corrections", form.put("reason", "seen").finish())) == "200"
+}
+
+const line: List<Text> = ["a", "b", "c", "d", "e"]
+
+// Puts a stretch of `open_line`, with that `served_from`.
+pub fn serve(sue: TestClient, stretch: Str, from: Text?) -> Reply {
+  at = line.find(stretch) else panic("the stretch is on the line")
+  ends: List<Text> = ["{at}", "{at + 1}"]
+  var form = json.object().put("ends", ends)
+  if from is some(name) { form = form.put("served_from", name) }
+  sue.put("/stretches/{stretch}", form.finish())
+}
+
+pub fn lay_siding(sue: TestClient, name: Str, stretch: Str, kind: Str, length: Int) {
+  siding = json.object().put("stretch", stretch).put("kind", kind).put("length", length)
+  expect sue.put("/sidings/{name}", siding.finish()).status() == 200
+}
+
+// Adds a 50-foot car, whose waybill names only that destination.
+pub fn add_bound(sue: TestClient, name: Str, siding: Str, destination: Text) {
+  waybill = List.filled(4, destination)
+  form = json.object().put("name", name).put("length", 50).put("waybill", waybill)
+  place = json.object().put("siding", siding)
+  expect sue.post("/cars", form.object("place", place).finish()).status() == 201
+}
+
+// Has Sue lay this track, and add the cars, each with its siding and its destination. A siding is
+// 100 long, unless it's in `lengths`. The town b is served from a, and d from e.
+//
+//     --- a ------- b ------- c ------- d ------- e ---
+//     west yard    mill    mid yard    farm    east yard
+pub fn open_line(cars: List<(Text, Text, Text)>, lengths: List<(Text, Int)> = []) -> TestClient {
+  sue = signed_in("sue")
+  for stretch in line { expect serve(sue, stretch, none).status() == 200 }
+  expect serve(sue, "b", "a").status() == 200 and serve(sue, "d", "e").status() == 200
+  for at, name in ["west", "mill", "mid", "farm", "east"] {
+    length = lengths.first_where(it => it.0 == name).map(it => it.1) else 100
+    lay_siding(sue, name, line[at], if at % 2 == 0 { "yard" } else { "industry" }, length)
+  }
+
+  for (name, siding, destination) in cars { add_bound(sue, name, siding, destination) }
+  sue
+}
+
+// Makes up the local on `open_line`, and grants it the whole line.
+pub fn make_up_at(dee: TestClient, at: Str, route: List<Text>, coupled: List<Text> = []) {
+  local = json.object().put("name", "local").put("at", at).put("route", route)
+  expect dee.post("/trains", local.put("cars", coupled).finish()).status() == 201
+  expect warrant(dee, "local", line).status() == 200
 }

@@ -40,6 +40,7 @@ import ./stretches
 import ./switch_list
 import ./switching
 import ./trains
+import ./transfers
 import ./warrants
 
 fn add_routes(edit router: http.Router<Text>) {
@@ -50,6 +51,7 @@ fn add_routes(edit router: http.Router<Text>) {
   trains.add_routes(edit router)
   warrants.add_routes(edit router)
   switch_list.add_routes(edit router)
+  transfers.add_routes(edit router)
   switching.add_routes(edit router)
   corrections.add_routes(edit router)
   history.add_routes(edit router)
