@@ -1,0 +1,20 @@
+// A yard's distance for a car, as the owner defined it, written without any of distances.stet's code.
+import ./state { State }
+
+// More than any number of moves on these tests' layouts.
+pub const farthest = 1_000
+
+pub fn distance(state: State, yard: Str, destination: Str) -> Int {
+  (from, town) = (state.siding(yard).stretch, state.siding(destination).stretch)
+  to = state.stretch(town).served_from else return 0
+  if from == town { return 0 }
+
+  stretches = state.stretches.all().to_list()
+  var reached = stretches.filter(((name, _)) => name == from)
+  for moves in 0..stretches.size {
+    if reached.any(((name, _)) => name == to) { return moves }
+    reached = stretches.filter(((_, next)) => reached.any(((_, it)) => it.adjoins(next)))
+  }
+
+  farthest
+}

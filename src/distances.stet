@@ -1,0 +1,92 @@
+// How far each yard is from where a car should wait for its destination.
+import ./railroad { Train }
+import ./state { State }
+
+// A number of moves, or `unreachable` if no track leads there.
+pub type Distance = Int where it >= 0
+pub const unreachable: Distance = Int.max_value()
+
+// A town is a stretch that has a `served_from`. `towns` has the number of each siding's town, if
+// it's in one, and `yards` has each yard siding's distance for each town.
+pub data Distances { towns: Map<Text, Size> = Map(), yards: Map<Text, List<Distance>> = Map() }
+
+// Covers the yards where the train stands and where it's to stop.
+pub fn Distances.along(state: State, train: Train) -> Distances {
+  var distances = Distances {}, towns = List<Town>()
+  network = Network.of(state)
+  for (name, stretch) in state.stretches.all().to_list() {
+    served_from = stretch.served_from else continue
+    for siding in state.sidings_at(name) { distances.towns[siding] = towns.size }
+    towns.push(Town { stretch: network.number(name), served_from: network.number(served_from) })
+  }
+
+  for stop in Set.of([train.at] + train.route.map(it => Text(it))) {
+    yards = state.sidings_at(stop).filter(name => state.sidings.get(name)?.kind == :yard)
+    if yards.is_empty() { continue }
+    for_towns = network.distances_from(network.number(stop), towns)
+    for yard in yards { distances.yards[yard] = for_towns }
+  }
+
+  distances
+}
+
+// The yard's distance for a car that's bound for that siding, or none if it isn't a yard on the
+// train's way.
+pub fn Distances.of_yard(self, yard: Str, destination: Str) -> Distance? {
+  for_towns = try @yards.get(yard)
+  town = @towns.get(destination) else return 0
+  for_towns[town]
+}
+
+type Town { stretch: Size, served_from: Size }
+
+// The track, with its stretches and their ends numbered. All 1,000 stretches may share an end, so
+// this lists the stretches at each end, and not each stretch's neighbors.
+type Network {
+  numbers: Map<Text, Size> = Map(),
+  ends_of: List<List<Size>> = [],
+  stretches_at: List<List<Size>> = [],
+}
+
+fn Network.of(state: State) -> Network {
+  var network = Network {}, end_numbers = Map<Text, Size>()
+  for number, (name, stretch) in state.stretches.all().to_list() {
+    network.numbers[name] = number
+    ends = stretch.ends.map(end => end_numbers.get_or_insert(end, end_numbers.size))
+    network.stretches_at.grow_to(end_numbers.size, [])
+    for end in ends { network.stretches_at[end].push(number) }
+    network.ends_of.push(ends)
+  }
+
+  network
+}
+
+fn Network.number(self, stretch: Str) -> Size {
+  @numbers.get(stretch) else panic("a stretch isn't removed while anything names it")
+}
+
+fn Network.distances_from(self, yard: Size, towns: [Town]) -> List<Distance> {
+  if towns.is_empty() { return [] }
+  moves = @moves_from(yard)
+  towns.map(town => if town.stretch == yard { 0 } else { moves[town.served_from] })
+}
+
+// The fewest moves to each stretch, by a breadth-first search.
+fn Network.moves_from(self, start: Size) -> List<Distance> {
+  var moves = List.filled(@ends_of.size, unreachable), queue = Deque<Size>()
+  var is_crossed = List.filled(@stretches_at.size, false)
+  moves[start] = 0
+  queue.push_back(start)
+  while queue.pop_front() is some(stretch) {
+    for end in @ends_of[stretch] {
+      if replace(edit is_crossed[end], true) { continue }
+      for next in @stretches_at[end] {
+        if moves[next] != unreachable { continue }
+        moves[next] = moves[stretch] + 1
+        queue.push_back(next)
+      }
+    }
+  }
+
+  moves
+}
