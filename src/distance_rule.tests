@@ -1,4 +1,5 @@
-// A yard's distance for a car, as the owner defined it, written without any of distances.stet's code.
+// A yard's distance for a car, as the owner defined it, written without any of distances.stet's
+// code.
 import ./state { State }
 
 // More than any number of moves on these tests' layouts.

@@ -18,16 +18,15 @@ pub fn expect_room_used(tracks: [Track], loads: [Load], goals: [Goal]) {
   room = room_left(tracks, loads, goals)
   expect room.all(left => left >= 0)
   for index, load in loads {
-    picked_up_at = load.start.map(start => tracks[start].first_stop) else 0
     is_in_yard = load.start is some(start) and tracks[start].kind is :yard
     for at, track in tracks {
-      is_ahead = picked_up_at <= track.last_stop
-      is_open = is_ahead and load.length <= room[at]
+      is_reached = is_ahead(tracks, load, track)
+      is_open = is_reached and load.length <= room[at]
       match goals[index] {
-        :deliver(end) => if end == at { expect is_ahead and load.destination == at }
+        :deliver(end) => if end == at { expect is_reached and load.destination == at }
         :wait_in_yard(end) => {
           if end == at {
-            expect is_ahead and track.kind is :yard and load.destination != at
+            expect is_reached and track.kind is :yard and load.destination != at
           }
 
           expect not is_in_yard and not (is_open and load.destination == at)
@@ -43,10 +42,9 @@ pub fn expect_room_used(tracks: [Track], loads: [Load], goals: [Goal]) {
 // The goals that a car would rather have: a delivery, or failing that, a place in a yard.
 fn better_goals(tracks: [Track], load: Load, goal: Goal) -> List<Goal> {
   var better = List<Goal>()
-  picked_up_at = load.start.map(start => tracks[start].first_stop) else 0
   is_in_yard = load.start is some(start) and tracks[start].kind is :yard
   for at, track in tracks {
-    if track.last_stop < picked_up_at { continue }
+    if not is_ahead(tracks, load, track) { continue }
     if load.destination == at and goal is not :deliver(_) { better.push(:deliver(at)) }
     if track.kind is :yard and goal is :stay and not is_in_yard { better.push(:wait_in_yard(at)) }
   }
@@ -115,13 +113,24 @@ fn expect_no_way_cleared(tracks: [Track], loads: [Load], goals: [Goal], index: S
   }
 }
 
-// Fails if a car waits in one yard though a later one has room for it.
-pub fn expect_last_yards(tracks: [Track], loads: [Load], goals: [Goal]) {
+fn distance(track: Track, load: Load) -> Int {
+  if load.town is some(town) { track.distances[town] } else { 0 }
+}
+
+fn is_ahead(tracks: [Track], load: Load, track: Track) -> Bool {
+  (load.start.map(start => tracks[start].first_stop) else 0) <= track.last_stop
+}
+
+// Fails if a car waits in one yard though there's room in a nearer one ahead, or in a later one
+// that's as near.
+pub fn expect_best_yards(tracks: [Track], loads: [Load], goals: [Goal]) {
   room = room_left(tracks, loads, goals)
   for index, load in loads {
     :wait_in_yard(end) = goals[index] else continue
     for at, track in tracks {
-      if track.kind is :yard and track.last_stop > tracks[end].last_stop {
+      if track.kind is not :yard or not is_ahead(tracks, load, track) { continue }
+      nearer_by = distance(tracks[end], load) - distance(track, load)
+      if nearer_by > 0 or (nearer_by == 0 and track.last_stop > tracks[end].last_stop) {
         expect room[at] < load.length
       }
     }

@@ -3,16 +3,27 @@
 // A crew does its pickups from a siding at its first stop there, and before any spots. So all the
 // room that a siding will have is free by the time it's needed, and the plan can ignore time: it
 // only has to leave every siding with room for the cars that end up on it.
+import ./distances { Distance }
 import ./railroad { Length, SidingKind }
 
 pub type Room = Int where it >= 0
 
-// A siding along the route. The train first reaches it at one stop, and last at another.
-pub data Track { kind: SidingKind, room: Room, first_stop: Size, last_stop: Size }
+// A siding along the route. The train first reaches it at one stop, and last at another. A yard
+// has a distance for each town.
+pub data Track {
+  kind: SidingKind,
+  room: Room,
+  first_stop: Size,
+  last_stop: Size,
+  distances: List<Distance> = [],
+}
 
 // A car that the train could move. `start` and `destination` are positions in the list of tracks.
-// It has no `start` if it's in the train, and no `destination` if that isn't along the route.
-pub data Load { length: Length, start: Size?, destination: Size? }
+// It has no `start` if it's in the train, and no `destination` if that isn't along the route. It
+// has no `town` if its destination isn't served from anywhere.
+pub data Load { length: Length, start: Size?, destination: Size?, town: Size? = none }
+
+fn Track.distance_for(self, load: Load) -> Distance { @distances[load.town else return 0] }
 
 pub type Goal = stay | deliver(track: Size) | wait_in_yard(track: Size)
 
@@ -64,10 +75,12 @@ fn plan(tracks: [Track], loads: [Load]) -> List<Goal> {
 
   // Taking a car to a yard may make room for a delivery, and the other way round. By then a later
   // car may have taken part of the room that an earlier one needs, and has to give it back.
+  yards = Yards.of(tracks, loads)
+  var offer = draft.first_offer()
   while draft.add_deliveries()
-    or draft.add_yard_moves()
-    or draft.reclaim_room()
-    or draft.clear_ways() {}
+    or draft.add_yard_moves(yards, edit offer)
+    or draft.reclaim_room(yards)
+    or draft.clear_ways(yards) {}
 
   draft.goals
 }
@@ -223,33 +236,52 @@ fn Draft.add_deliveries(edit self) -> Bool {
   has_changed
 }
 
-// A car goes to the last yard with room, so that a train can carry cars from one yard to the next.
-fn Draft.add_yard_moves(edit self) -> Bool {
+// Each car takes the best yard that has room, if that's better than the one that it has.
+fn Draft.add_yard_moves(edit self, yards: Yards, edit offer: Offer) -> Bool {
   claim if (old self).fits() { @fits() }
 
-  yards = @yards_from_last()
-  var most = most_room(yards, it => @room[it]), has_changed = false
-  for index in 0..@loads.size {
-    load = @loads[index]
-    if @goals[index] is :deliver(_) or @is_in_yard(load) { continue }
-
-    first = @first_to_try(load, yards, most) else continue
-    yard = yards[first..].first_where(it => load.length <= @room[it] and @may_wait_in(load, it))
-      else continue
-    if @goals[index] is :wait_in_yard(held) and @tracks[yard].last_stop <= @tracks[held].last_stop {
+  refused = replace(edit offer.room, copy @room)
+  var opened = yards.from_last.filter(yard => @room[yard] > refused[yard]), has_changed = false
+  for index in offer.cars {
+    (load, goal) = (@loads[index], @goals[index])
+    has_same_goal = replace(edit offer.goals[index], goal) == goal
+    if goal is :deliver(_) { continue }
+    if has_same_goal and not opened.any(it => load.length <= @room[it] and @prefers(index, it)) {
       continue
     }
 
+    yard = yards.best_first(load)
+        .first_where(it => load.length <= @room[it] and @prefers(index, it))
+      else continue
     @assign(index, :wait_in_yard(yard))
-    most = most_room(yards, it => @room[it])
     has_changed = true
+
+    offer.goals[index] = :wait_in_yard(yard)
+    offer.room[yard] = min(offer.room[yard], @room[yard])
+    if goal is :wait_in_yard(held) { opened.push_unique(held) }
+    opened.retain(it => @room[it] > refused[it])
   }
 
   has_changed
 }
 
+// What the last pass of `add_yard_moves` offered to the `cars`, in their order. A car that still
+// has its goal from then has no use for a yard, unless that now has more than this `room`. A plan
+// can take a pass for each car, so a pass can't afford to look at every yard for every car.
+type Offer { cars: List<Size>, goals: List<Goal>, room: List<Int> }
+
+fn Draft.first_offer(self) -> Offer {
+  Offer {
+    cars: List
+      .filled_by(@loads.size, index => Size(index))
+      .filter(it => not @is_in_yard(@loads[it])),
+    goals: List.filled(@loads.size, Goal.stay),
+    room: List.filled(@tracks.size, 0),
+  }
+}
+
 // A car takes room from later ones to be delivered, or if it has no other place, to wait in a yard.
-fn Draft.reclaim_room(edit self) -> Bool {
+fn Draft.reclaim_room(edit self, yards: Yards) -> Bool {
   claim if (old self).fits() { @fits() }
 
   // For each track, the cars after the current one that are to move there.
@@ -262,7 +294,6 @@ fn Draft.reclaim_room(edit self) -> Bool {
     }
   }
 
-  yards = @yards_from_last()
   var most = most_room(yards, it => @room_without(later, it))
   for turn in Turn.all {
     // A car whose goal has changed may now be listed in the wrong turn.
@@ -286,8 +317,8 @@ fn Draft.reclaim_room(edit self) -> Bool {
       }
 
       if turn is :deliveries or @goals[index] is not :stay or @is_in_yard(load) { continue }
-      first = @first_to_try(load, yards, most) else continue
-      for yard in yards[first..] {
+      if not @may_find_room(load, yards, most) { continue }
+      for yard in yards.best_first(load) {
         if @could_wait_in(load, yard, later)
             and @take_room(index, :wait_in_yard(yard), edit later) {
           has_changed = true
@@ -304,7 +335,7 @@ fn Draft.reclaim_room(edit self) -> Bool {
 
 // A car that would only wait goes ahead of others if its move makes room for an earlier delivery.
 // Unless that's of a car in the train, it only goes ahead of cars that are reached after them both.
-fn Draft.clear_ways(edit self) -> Bool {
+fn Draft.clear_ways(edit self, yards: Yards) -> Bool {
   claim if (old self).fits() { @fits() }
 
   var later = List.filled(@tracks.size, Arrivals {}), has_changed = false
@@ -314,7 +345,6 @@ fn Draft.clear_ways(edit self) -> Bool {
     }
   }
 
-  yards = @yards_from_last()
   in_the_way = @cars_in_the_way(yards, most_room(yards, it => @room_without(later, it)))
 
   // For each load, the blocked cars that are to be tried once it has been reached.
@@ -350,10 +380,9 @@ fn Draft.clear_way_for(
   edit self,
   index: Size,
   in_the_way: [Standing],
-  yards: [Size],
+  yards: Yards,
   edit later: [Arrivals],
 ) -> Bool {
-  proved require every yard in yards { yard < @tracks.size and @tracks[yard].kind is :yard }
   claim if (old self).fits() { @fits() }
 
   track = @destination_ahead(@loads[index]) else return false
@@ -363,12 +392,12 @@ fn Draft.clear_way_for(
 }
 
 // The cars that are to stay on each industry, leaving out those that no yard could take.
-fn Draft.cars_in_the_way(self, yards: [Size], most: [Int]) -> List<Standing> {
+fn Draft.cars_in_the_way(self, yards: Yards, most: [Int]) -> List<Standing> {
   var standing = List.filled(@tracks.size, Standing {})
   for index, load in @loads {
     track = load.start else continue
     if @goals[index] is not :stay or @is_in_yard(load) { continue }
-    if @first_to_try(load, yards, most) is not none {
+    if @may_find_room(load, yards, most) {
       standing[track].cars.push(index)
       standing[track].length += load.length
     }
@@ -386,18 +415,17 @@ fn Draft.clear_way(
   track: Size,
   standing: [Size],
   spare: Int,
-  yards: [Size],
+  yards: Yards,
   edit later: [Arrivals],
 ) -> Bool {
   proved require if @loads.get(index) is some(load) { suits(@tracks, load, :deliver(track)) }
-  proved require every yard in yards { yard < @tracks.size and @tracks[yard].kind is :yard }
   claim if result { @fits() } else { @goals == old @goals and @room == old @room }
 
   var left = spare
   for at, other in standing {
     if left < 0 or @tries >= max_tries { break }
     @tries += 1
-    for yard in yards {
+    for yard in yards.best_first(@loads[other]) {
       if @goals[other] is not :stay or @tries >= max_tries { break }
       if not @could_wait_in(@loads[other], yard, later) { continue }
       @tries += 1
@@ -472,36 +500,62 @@ fn Draft.is_in_yard(self, load: Load) -> Bool {
   load.start is some(start) and @tracks[start].kind is :yard
 }
 
-fn Draft.may_wait_in(self, load: Load, yard: Size) -> Bool {
-  @is_ahead(load, yard) and load.destination != yard
+fn Draft.may_wait_in(self, load: Load, track: Size) -> Bool {
+  @tracks[track].kind is :yard and @is_ahead(load, track) and load.destination != track
 }
 
-fn Draft.yards_from_last(self) -> List<Size> {
-  claim every yard in result { yard < @tracks.size and @tracks[yard].kind is :yard }
+// Whether the load may wait in that yard, and it's better than any that the load has.
+fn Draft.prefers(self, index: Size, yard: Size) -> Bool {
+  load = @loads[index]
+  if not @may_wait_in(load, yard) { return false }
+  :wait_in_yard(held) = @goals[index] else return true
+  @tracks[yard].rank_for(load) < @tracks[held].rank_for(load)
+}
 
-  var yards = List<Size>()
-  for index, track in @tracks {
-    if track.kind is :yard { yards.push(index) }
+// The best yard has the lowest rank. It's the nearest, and then the last, so that a train carries a
+// car as far as it can.
+fn Track.rank_for(self, load: Load) -> (Distance, Int) { (@distance_for(load), -@last_stop) }
+
+// The tracks that are yards, from the last on the route, and by their rank for each town.
+type Yards { from_last: List<Size> = [], by_town: Map<Size, List<Size>> = Map() }
+
+fn Yards.of(tracks: [Track], loads: [Load]) -> Yards {
+  var yards = Yards {}
+  for index, track in tracks {
+    if track.kind is :yard { yards.from_last.push(index) }
   }
 
-  yards.sort_by(yard => -@tracks[yard].last_stop)
+  yards.from_last.sort_by(yard => -tracks[yard].last_stop)
+  for load in loads {
+    town = load.town else continue
+    if yards.by_town.has(town) { continue }
+    var in_order = copy yards.from_last
+    in_order.sort_by_int(yard => tracks[yard].distance_for(load))
+    yards.by_town[town] = in_order
+  }
+
   yards
 }
 
-// For each of the yards, the most room that it or one before it has. A plan can take a pass for
-// each car, so a pass can't afford to look at every yard for every car.
-fn most_room(yards: [Size], room_in: fn(Size) -> Int) -> List<Int> {
-  var most = yards.map(yard => room_in(yard))
+fn Yards.best_first(self, load: Load) -> [Size] {
+  town = load.town else return @from_last
+  @by_town.get(town) else panic("each load's town has its yards")
+}
+
+// For each of the yards `from_last`, the most room that it or one before it has. This spares a pass
+// from looking at every yard for every car.
+fn most_room(yards: Yards, room_in: fn(Size) -> Int) -> List<Int> {
+  var most = yards.from_last.map(yard => room_in(yard))
   for at in 1..most.size { most[at] = max(most[at], most[at - 1]) }
   most
 }
 
-// The position of the first of `yards_from_last` that may have room for the load. There's none if
-// that yard is behind the load, since so are all of those after it.
-fn Draft.first_to_try(self, load: Load, yards: [Size], most: [Int]) -> Size? {
-  if (try most.last()) < load.length { return none }
-  first = most.partition_point(room => room < load.length)
-  if @is_ahead(load, yards[first]) { first } else { none }
+// Whether a yard ahead of the load has room for it. If the last with room is behind it, they all
+// are.
+fn Draft.may_find_room(self, load: Load, yards: Yards, most: [Int]) -> Bool {
+  most.last() is some(longest)
+    and load.length <= longest
+    and @is_ahead(load, yards.from_last[most.partition_point(room => room < load.length)])
 }
 
 // Cars that stand on one track, earliest first, and their combined length.

@@ -92,6 +92,27 @@ test "a car gets the last yard once another has no more need of it" {
   expect plan(tracks, [car(none, 0), car(0, none)]) == [:deliver(0), :wait_in_yard(2)]
 }
 
+// A yard with that distance for each town.
+fn yard_at(stop: Size, room: Room, distances: List<Distance>) -> Track {
+  Track { ..yard(stop, room), distances }
+}
+
+// A 40-foot car that's bound for that town.
+fn car_for(town: Size, start: Size?, destination: Size? = none) -> Load {
+  Load { ..car(start, destination), town }
+}
+
+test "cars take the yards from the nearest, and the later of two that are as near" {
+  tracks = [yard_at(0, 40, [1]), yard_at(1, 40, [2]), yard_at(2, 40, [2]), yard_at(3, 40, [3])]
+  expect plan(tracks, List.filled(3, car_for(0, none)))
+    == [:wait_in_yard(0), :wait_in_yard(2), :wait_in_yard(1)]
+}
+
+test "a delivery isn't turned back for a car that has a farther yard to wait in" {
+  tracks = [industry(0, 0), yard_at(1, 40, [0]), yard_at(2, 40, [1])]
+  expect plan(tracks, [car_for(0, none), car(0, 1)]) == [:wait_in_yard(2), :deliver(1)]
+}
+
 // The second car needs 31 of the 60 short ones to stay, and the first leaves room for only 30. To
 // find that out by trying every choice would take for ever.
 test "a search with too many choices gives up, and its plan still fits" {
@@ -105,11 +126,26 @@ test "a search with too many choices gives up, and its plan still fits" {
 }
 
 type Small = Int where 0 <= it <= 3
-data AnyTrack { kind: SidingKind, room: Small, first_stop: Small, later: Small }
-data AnyLoad { extra_length: Small, start: Small?, destination: Small? }
+
+data AnyTrack {
+  kind: SidingKind,
+  room: Small,
+  first_stop: Small,
+  later: Small,
+  distances: [Small; 2],
+}
+
+type Town = Int where 0 <= it <= 1
+data AnyLoad { extra_length: Small, start: Small?, destination: Small?, town: Town? }
 
 fn AnyTrack.track(self) -> Track {
-  Track { kind: @kind, room: @room, first_stop: @first_stop, last_stop: @first_stop + @later }
+  Track {
+    kind: @kind,
+    room: @room,
+    first_stop: @first_stop,
+    last_stop: @first_stop + @later,
+    distances: @distances.map(n => Distance(n)),
+  }
 }
 
 fn AnyLoad.load(self) -> Load {
@@ -117,6 +153,7 @@ fn AnyLoad.load(self) -> Load {
     length: 1 + @extra_length,
     start: @start.map(n => Size(n)),
     destination: @destination.map(n => Size(n)),
+    town: @town.map(n => Size(n)),
   }
 }
 
@@ -136,12 +173,12 @@ test "no car goes short of room that later cars could have done without" (
   plan_rules.expect_room_in_order(tracks, loads, plan(tracks, loads))
 }
 
-test "a car waits in the last yard that has room for it" (
+test "a car waits in the nearest yard that has room for it, and of those in the last" (
   any_tracks: [AnyTrack; 4],
   any_loads: List<AnyLoad>,
 ) {
   (tracks, loads) = (any_tracks.map(it => it.track()), any_loads.map(it => it.load()))
-  plan_rules.expect_last_yards(tracks, loads, plan(tracks, loads))
+  plan_rules.expect_best_yards(tracks, loads, plan(tracks, loads))
 }
 
 test "cars with nowhere else to go take the yards from the last, each in its turn" (

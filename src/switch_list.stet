@@ -4,6 +4,7 @@ part proofs/switch_list
 
 import server/http { Request, SignedIn }
 import server/verbs { Verbs }
+import ./distances { Distances }
 import ./kept_list
 import ./planner { Goal, Load, Plan, Track }
 import ./railroad { Car, Job, Stop, SwitchList, Train }
@@ -20,7 +21,9 @@ pub fn for_train(state: State, train_name: Str, earlier: Plan? = none) -> Switch
   claim if succeeds { workable.is_workable(state, train_name, result.stops) }
 
   train = state.train(train_name)
-  kept_list.rest(state, train_name, train) else plan_afresh(state, train_name, train, earlier)
+  distances = Distances.along(state, train)
+  kept_list.rest(state, train_name, train)
+    else plan_afresh(state, train_name, train, distances, earlier)
 }
 
 // A report needs the train's list, but other writers wait for a change, and it's stopped after
@@ -29,16 +32,22 @@ pub fn plan_ahead(request: Request, train_name: Str) -> Plan? {
   database.read(request, state => {
     train = try state.trains.get(train_name)
     if kept_list.rest(state, train_name, train) is not none { return none }
-    way = Way.of(state, train)
+    way = Way.of(state, train, Distances.along(state, train))
     cars = cars_to_handle(state, train_name, train.run, way)
     Plan.of(way.tracks, cars.map(((_, car)) => way.load_of(car)))
   })
 }
 
-fn plan_afresh(state: State, train_name: Str, train: Train, earlier: Plan?) -> SwitchList {
+fn plan_afresh(
+  state: State,
+  train_name: Str,
+  train: Train,
+  distances: Distances,
+  earlier: Plan?,
+) -> SwitchList {
   claim succeeds and workable.is_workable(state, train_name, result.stops)
 
-  way = Way.of(state, train)
+  way = Way.of(state, train, distances)
   cars = cars_to_handle(state, train_name, train.run, way)
   loads = cars.map(((_, car)) => way.load_of(car))
   goals = planner.plan_again(way.tracks, loads, earlier)
@@ -142,9 +151,11 @@ fn add_jobs(
 }
 
 // What lies ahead of a train. `stretches` has one for each stop. `sidings` names the `tracks`, in
-// the order that the train first reaches them, and `positions` finds one by its name.
+// the order that the train first reaches them, and `positions` finds one by its name. `towns` has
+// the town of each siding on the layout that's in one.
 type Way {
   stretches: List<Text>,
+  towns: Map<Text, Size>,
   sidings: List<Text> = [],
   tracks: List<Track> = [],
   positions: Map<Text, Size> = Map(),
@@ -153,10 +164,10 @@ type Way {
   claim every at, name in @sidings { @positions.get(name) == at }
   claim every name, at in @positions { @sidings.get(at) == name }
 
-fn Way.of(state: State, train: Train) -> Way {
+fn Way.of(state: State, train: Train, distances: Distances) -> Way {
   claim succeeds and result.matches(state)
 
-  var way = Way { stretches: [train.at] }
+  var way = Way { stretches: [train.at], towns: distances.towns }
   for stretch in train.route { way.stretches.push(stretch) }
   for stop in 0..way.stretches.size {
     for name in state.sidings_at(way.stretches[stop]) {
@@ -175,6 +186,7 @@ fn Way.of(state: State, train: Train) -> Way {
         room: siding.room(),
         first_stop: stop,
         last_stop: stop,
+        distances: distances.yards.get(name) else [],
       })
     }
   }
@@ -189,6 +201,7 @@ fn Way.load_of(self, car: Car) -> Load {
     length: car.length,
     start: if car.place is :siding(name) { @positions.get(name) } else { none },
     destination: @positions.get(car.destination()),
+    town: @towns.get(car.destination()),
   }
 }
 

@@ -1,7 +1,7 @@
 import server/scenarios { power_loss, start }
 import ./club {
-  Club, add_car, move_to, open_branch, outcome, pick_up, report, reroute, spot, start_session,
-  summary, with_server,
+  Club, add_car, move_to, make_up_at, open_branch, open_line, outcome, pick_up, report, reroute,
+  spot, start_session, summary, with_server,
 }
 
 test "a list follows the waybills, and shrinks as the crew reports" with scenarios {
@@ -101,5 +101,14 @@ test "a crew that pulls the cars on its list still has a place for each, and can
     expect summary(sue) == "c: Z>y1 A>y2"
     report(sue, "Z>y1 A>y2")
     expect outcome(sue.delete("/trains/local")) == "204"
+  })
+}
+
+test "a car waits in the yard that's nearest to where its town is served from" with scenarios {
+  is_coupled = each(false, true)
+  with_server(() => {
+    sue = open_line([("M", "mill", "farm")])
+    make_up_at(sue, "b", ["c", "a"], coupled: if is_coupled { ["M"] } else { [] })
+    expect summary(sue) == if is_coupled { "b:; c: M>mid; a:" } else { "b: +M; c: M>mid; a:" }
   })
 }

@@ -2,6 +2,8 @@
 // no job is refused, which an empty list would meet too. These also check what each list ought to
 // hold.
 import ./cars
+import ./distance_rule
+import ./distances { Distance }
 import ./kept_list
 import ./plan_rules
 import ./planner { Goal, Load, Track }
@@ -18,8 +20,9 @@ type TrainNo = Int where 0 <= it <= 2
 type Feet = Int where 1 <= it <= 3
 type Spare = Int where 0 <= it <= 4
 
-// A siding is longer than its first cars by `spare`, so that room is always tight.
-data AnySiding { stretch: StretchNo, kind: SidingKind, spare: Spare }
+// A siding is longer than its first cars by `spare`, so that room is always tight. Its stretch
+// is `served_from` whichever its last siding says.
+data AnySiding { stretch: StretchNo, kind: SidingKind, spare: Spare, served_from: StretchNo? }
 type Where = on(SidingNo) | aboard(TrainNo)
 data AnyCar { length: Feet, place: Where, waybill: [SidingNo; 4] }
 data Run { train: TrainNo, start: StretchNo, route: [StretchNo; 5] }
@@ -36,6 +39,8 @@ fn lay_out(any_sidings: [AnySiding], any_cars: [AnyCar]) -> State {
   for at, siding in any_sidings {
     taken = any_cars.sum(car => if car.place is :on(it) and it == at { car.length } else { 0 })
     sidings.save(edit state, "{at}", "{siding.stretch}", siding.kind, max(taken + siding.spare, 1))
+    served_from = siding.served_from.map(from => "{from}")
+    stretches.save(edit state, "{siding.stretch}", ["junction"], served_from)
   }
 
   for number, car in any_cars {
@@ -65,13 +70,22 @@ fn expect_fair(state: State, train_name: Str, list: SwitchList) {
   stops = list.stops.map(stop => stop.stretch)
   expect stops == [train.at] + train.route.map(stop => Text(stop))
 
+  // Each siding is a town of its own.
+  towns = state.sidings.all().keys()
   var names = List<Text>(), tracks = List<Track>()
   for first_stop, stretch in stops {
     for (name, siding) in state.sidings.all().to_list() {
       if siding.stretch != stretch or names.has(name) { continue }
       last_stop = stops.find_last_where(it => it == stretch) else first_stop
       names.push(name)
-      tracks.push(Track { kind: siding.kind, room: siding.room(), first_stop, last_stop })
+      distances = towns.map(town => Distance(distance_rule.distance(state, name, town)))
+      tracks.push(Track {
+        kind: siding.kind,
+        room: siding.room(),
+        first_stop,
+        last_stop,
+        distances,
+      })
     }
   }
 
@@ -86,7 +100,7 @@ fn expect_fair(state: State, train_name: Str, list: SwitchList) {
   for (name, car) in in_order {
     start = names.find_where(siding => car.is_on(siding))
     destination = names.find(car.destination())
-    loads.push(Load { length: car.length, start, destination })
+    loads.push(Load { length: car.length, start, destination, town: towns.find(car.destination()) })
     end = spots.first_where(job => job.car == name).map(job => names.find(job.siding))
     goals.push(match end {
       some(some(at)) => if destination == at { :deliver(at) } else { :wait_in_yard(at) }
@@ -97,7 +111,7 @@ fn expect_fair(state: State, train_name: Str, list: SwitchList) {
   expect goals.count(goal => goal is not :stay) == spots.size
   plan_rules.expect_room_used(tracks, loads, goals)
   plan_rules.expect_room_in_order(tracks, loads, goals)
-  plan_rules.expect_last_yards(tracks, loads, goals)
+  plan_rules.expect_best_yards(tracks, loads, goals)
 }
 
 test "trains take turns, and each list gives out room in order and can be worked" (
