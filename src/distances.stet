@@ -21,7 +21,7 @@ pub fn Distances.along(state: State, train: Train) -> Distances {
   }
 
   for stop in Set.of([train.at] + train.route.map(it => Text(it))) {
-    yards = state.sidings_at(stop).filter(name => state.sidings.get(name)?.kind == :yard)
+    yards = state.sidings_at(stop).filter(name => state.is_yard(name))
     if yards.is_empty() { continue }
     for_towns = network.distances_from(network.number(stop), towns)
     for yard in yards { distances.yards[yard] = for_towns }
@@ -36,6 +36,12 @@ pub fn Distances.of_yard(self, yard: Str, destination: Str) -> Distance? {
   for_towns = try @yards.get(yard)
   town = @towns.get(destination) else return 0
   for_towns[town]
+}
+
+pub fn Distances.is_nearer(self, yard: Str, other: Str, destination: Str) -> Bool {
+  @of_yard(yard, destination) is some(one)
+    and @of_yard(other, destination) is some(two)
+    and one < two
 }
 
 type Town { stretch: Size, served_from: Size }

@@ -1,6 +1,7 @@
 // The list that a crew has started. Which of its jobs are done is read from where the cars are, so
 // a correction can take a job back, or stand in for its report.
 import error
+import ./distances { Distances }
 import ./planner { Plan }
 import ./railroad { Job, KeptList, Move, Stop, SwitchList, Train }
 import ./state { State }
@@ -22,7 +23,7 @@ pub fn report(
 }
 
 // What's left of the train's kept list, or none if its list has to be planned afresh.
-pub fn rest(state: State, name: Str, train: Train) -> SwitchList? {
+pub fn rest(state: State, name: Str, train: Train, distances: Distances) -> SwitchList? {
   claim if result is some(list) { workable.is_workable(state, name, list.stops) }
 
   list = cross_off(state, name, train, try state.kept_lists.get(name))
@@ -30,6 +31,7 @@ pub fn rest(state: State, name: Str, train: Train) -> SwitchList? {
     and can_be_worked(state, name, list.stops)
     and has_same_destinations(state, list.stops)
     and names_cars_aboard(state, name, list)
+    and forwards_yard_cars(state, distances, list.stops)
   if stands { list } else { none }
 }
 
@@ -102,6 +104,21 @@ fn names_cars_aboard(state: State, train: Str, list: SwitchList) -> Bool {
   }
 
   state.cars_in(train).all(car => named.has(car))
+}
+
+// Whether each car that's to be pulled from a yard is to be delivered, or left in a nearer yard.
+fn forwards_yard_cars(state: State, distances: Distances, stops: [Stop]) -> Bool {
+  var ends = Map<Text, Text>()
+  for stop in stops {
+    for job in stop.spots { ends[job.car] = job.siding }
+  }
+
+  stops.all(stop => stop.pickups.all(job => {
+    if not state.is_yard(job.siding) { return true }
+    (some(car), some(end)) = (state.cars.get(job.car), ends.get(job.car)) else return false
+    end == car.destination()
+      or (state.is_yard(end) and distances.is_nearer(end, job.siding, car.destination()))
+  }))
 }
 
 // Whether each of the jobs would be accepted in its turn.

@@ -1,7 +1,8 @@
 import tasks
 import server/scenarios { TestClient }
 import ./club {
-  add_waiting, correct_onto, move_to, open_branch, outcome, reroute, summary, warrant, with_server,
+  add_waiting, correct_onto, lay_siding, make_up_at, move_to, open_branch, open_line, outcome,
+  reroute, serve, summary, warrant, with_server,
 }
 import ./stretches
 import ./trains
@@ -188,5 +189,29 @@ test "a move keeps the list, as does a spot" {
     add_waiting(sue, ("N", 40, "farm", "shed"))
     expect summary(sue)
       == if first_report == "b" { "b:; c: Z>y1; M stays" } else { "a:; b:; c: Z>y1" }
+  })
+}
+
+test "a list is planned afresh while it would pull a car from a yard for one that's no nearer" {
+  with_server(() => {
+    sue = open_line([("M", "mill", "farm")])
+    expect outcome(serve(sue, "d", none)) == "200"
+    make_up_at(sue, "a", ["b", "c", "e"])
+    club.report(sue, "b")
+    kept = "b: +M; c:; e: M>east"
+    expect summary(sue) == kept
+
+    lay_siding(sue, "mill", "b", "yard", 100)
+    expect summary(sue) == "b:; c:; e:"
+    expect outcome(serve(sue, "d", "e")) == "200"
+    expect summary(sue) == kept
+    expect outcome(serve(sue, "d", "a")) == "200"
+    expect summary(sue) == "b:; c:; e:"
+
+    // It has to be a yard that the car is left in.
+    expect outcome(serve(sue, "d", "e")) == "200"
+    lay_siding(sue, "east", "e", "industry", 100)
+    lay_siding(sue, "mid", "c", "industry", 100)
+    expect summary(sue) == "b:; c:; e:"
   })
 }

@@ -80,6 +80,8 @@ pub fn State.train(self, name: Str) -> Train {
   @trains.get(name) else fail error.new(404, "There's no such train.", code: "no_such_train")
 }
 
+pub fn State.is_yard(self, siding: Str) -> Bool { @sidings.get(siding)?.kind == :yard }
+
 pub fn State.sidings_at(self, stretch: Str) -> List<Text> {
   @sidings.all_with_key(it => it.stretch, stretch).keys()
 }

@@ -22,7 +22,7 @@ pub fn for_train(state: State, train_name: Str, earlier: Plan? = none) -> Switch
 
   train = state.train(train_name)
   distances = Distances.along(state, train)
-  kept_list.rest(state, train_name, train)
+  kept_list.rest(state, train_name, train, distances)
     else plan_afresh(state, train_name, train, distances, earlier)
 }
 
@@ -31,8 +31,9 @@ pub fn for_train(state: State, train_name: Str, earlier: Plan? = none) -> Switch
 pub fn plan_ahead(request: Request, train_name: Str) -> Plan? {
   database.read(request, state => {
     train = try state.trains.get(train_name)
-    if kept_list.rest(state, train_name, train) is not none { return none }
-    way = Way.of(state, train, Distances.along(state, train))
+    distances = Distances.along(state, train)
+    if kept_list.rest(state, train_name, train, distances) is not none { return none }
+    way = Way.of(state, train, distances)
     cars = cars_to_handle(state, train_name, train.run, way)
     Plan.of(way.tracks, cars.map(((_, car)) => way.load_of(car)))
   })

@@ -207,6 +207,23 @@ type Event =
   | move(StretchNo)
   | edit_car(CarNo, Feet, railroad.Step)
   | remove_car(CarNo)
+  | serve(StretchNo, StretchNo?)
+  | set_kind(SidingNo, SidingKind)
+
+// Whether the list pulls a car from a yard only to deliver it, or to leave it in a nearer yard.
+fn only_forwards(state: State, list: SwitchList) -> Bool {
+  spots = list.stops.flat_map(stop => stop.spots)
+  for pickup in list.stops.flat_map(stop => stop.pickups) {
+    if state.siding(pickup.siding).kind is :industry { continue }
+    end = (spots.first_where(job => job.car == pickup.car) else return false).siding
+    destination = state.car(pickup.car).destination()
+    is_nearer = distance_rule.distance(state, end, destination)
+      < distance_rule.distance(state, pickup.siding, destination)
+    if end != destination and not (state.siding(end).kind is :yard and is_nearer) { return false }
+  }
+
+  true
+}
 
 // Whether a list should still be used, found by trying its jobs.
 fn still_stands(before: State, train: Name, paper: SwitchList) -> Bool {
@@ -223,7 +240,9 @@ fn still_stands(before: State, train: Name, paper: SwitchList) -> Bool {
     }
   }
 
-  has_jobs(paper) and state.cars_in(train).all(car => paper.stay_aboard.has(car))
+  has_jobs(paper)
+    and only_forwards(before, paper)
+    and state.cars_in(train).all(car => paper.stay_aboard.has(car))
 }
 
 // Makes the event happen, and returns the list that's kept if it's a report.
@@ -264,6 +283,15 @@ fn happen(edit state: State, train: Name, event: Event, take list: SwitchList) -
       cars.remove(edit state, "{car}")
       return none
     }
+    :serve(stretch, from) => {
+      stretches.save(edit state, "{stretch}", ["junction"], from.map(it => "{it}"))
+      return none
+    }
+    :set_kind(number, kind) => {
+      siding = state.siding("{number}")
+      sidings.save(edit state, "{number}", siding.stretch, kind, siding.length)
+      return none
+    }
   }
 
   list
@@ -290,7 +318,7 @@ test "whatever the crew and the superintendent do, a list is kept for just as lo
       }
     }
 
-    expect switch_list.for_train(state, train) == expected
+    expect switch_list.for_train(state, train) == expected and only_forwards(state, expected)
     crossed_off = happen(edit state, train, event, expected) catch _ { continue }
     if crossed_off is not none { kept = crossed_off }
   }
