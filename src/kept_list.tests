@@ -215,3 +215,14 @@ test "a list is planned afresh while it would pull a car from a yard for one tha
     expect summary(sue) == "b:; c:; e:"
   })
 }
+
+test "a transfer that's no longer nearer ends a kept list, unless its car is in the train" {
+  (reports, expected) = each(("+J", "a: J>west; e:"), ("+J +K", "a:; e: J>east K>east"))
+  with_server(() => {
+    sue = open_line([("J", "west", "farm"), ("K", "west", "farm")])
+    make_up_at(sue, "a", ["e"])
+    club.report(sue, reports)
+    expect outcome(serve(sue, "d", "a")) == "200"
+    expect summary(sue) == expected
+  })
+}

@@ -18,7 +18,6 @@ pub fn expect_room_used(tracks: [Track], loads: [Load], goals: [Goal]) {
   room = room_left(tracks, loads, goals)
   expect room.all(left => left >= 0)
   for index, load in loads {
-    is_in_yard = load.start is some(start) and tracks[start].kind is :yard
     for at, track in tracks {
       is_reached = is_ahead(tracks, load, track)
       is_open = is_reached and load.length <= room[at]
@@ -26,13 +25,13 @@ pub fn expect_room_used(tracks: [Track], loads: [Load], goals: [Goal]) {
         :deliver(end) => if end == at { expect is_reached and load.destination == at }
         :wait_in_yard(end) => {
           if end == at {
-            expect is_reached and track.kind is :yard and load.destination != at
+            expect may_wait_in(tracks, load, track) and load.destination != at
           }
 
-          expect not is_in_yard and not (is_open and load.destination == at)
+          expect not (is_open and load.destination == at)
         }
         :stay => if is_open {
-          expect load.destination != at and (is_in_yard or track.kind is :industry)
+          expect load.destination != at and not may_wait_in(tracks, load, track)
         }
       }
     }
@@ -42,20 +41,20 @@ pub fn expect_room_used(tracks: [Track], loads: [Load], goals: [Goal]) {
 // The goals that a car would rather have: a delivery, or failing that, a place in a yard.
 fn better_goals(tracks: [Track], load: Load, goal: Goal) -> List<Goal> {
   var better = List<Goal>()
-  is_in_yard = load.start is some(start) and tracks[start].kind is :yard
   for at, track in tracks {
     if not is_ahead(tracks, load, track) { continue }
     if load.destination == at and goal is not :deliver(_) { better.push(:deliver(at)) }
-    if track.kind is :yard and goal is :stay and not is_in_yard { better.push(:wait_in_yard(at)) }
+    if goal is :stay and may_wait_in(tracks, load, track) { better.push(:wait_in_yard(at)) }
   }
 
   better
 }
 
-// Room goes to the lowest of these first: the train's own cars, then the others' deliveries, and
-// then their places in a yard.
-fn place_in_line(loads: [Load], index: Size, goal: Goal) -> (Int, Size) {
-  (if loads[index].start is none { 0 } else if goal is :deliver(_) { 1 } else { 2 }, index)
+// Room goes to the lowest of these first: the train's own cars, then the others' deliveries, then
+// places in a yard for the cars on industries, and last transfers.
+fn place_in_line(tracks: [Track], loads: [Load], index: Size, goal: Goal) -> (Int, Size) {
+  start = loads[index].start else return (0, index)
+  (if goal is :deliver(_) { 1 } else if tracks[start].kind is :industry { 2 } else { 3 }, index)
 }
 
 // Whether the goals would fit if some of the `later` cars were left where they are. It tries every
@@ -69,11 +68,12 @@ fn fits_without_some(tracks: [Track], loads: [Load], goals: [Goal], later: [Size
 }
 
 // The cars that are to move, and whose place in line is after that one.
-fn moves_after(loads: [Load], goals: [Goal], place: (Int, Size)) -> List<Size> {
+fn moves_after(tracks: [Track], loads: [Load], goals: [Goal], place: (Int, Size)) -> List<Size> {
   List
     .filled_by(loads.size, index => Size(index))
     .filter(
-      index => goals[index] is not :stay and place_in_line(loads, index, goals[index]) > place
+      index => goals[index] is not :stay
+        and place_in_line(tracks, loads, index, goals[index]) > place
     )
 }
 
@@ -87,7 +87,8 @@ fn with_goal(goals: [Goal], index: Size, goal: Goal) -> List<Goal> {
 pub fn expect_room_in_order(tracks: [Track], loads: [Load], goals: [Goal]) {
   for index, load in loads {
     for goal in better_goals(tracks, load, goals[index]) {
-      later = moves_after(loads, goals, place_in_line(loads, index, goal)).filter(it => it != index)
+      later = moves_after(tracks, loads, goals, place_in_line(tracks, loads, index, goal))
+        .filter(it => it != index)
       expect not fits_without_some(tracks, loads, with_goal(goals, index, goal), later)
       if goal is :deliver(end) { expect_no_way_cleared(tracks, loads, goals, index, end) }
     }
@@ -95,12 +96,14 @@ pub fn expect_room_in_order(tracks: [Track], loads: [Load], goals: [Goal]) {
 }
 
 // Fails if a car on `end` would make room for that delivery by going to a yard, and its room there
-// has gone to later cars. Unless the delivery is of a car in the train, those are the ones that the
-// train reaches after both that car and `end`.
+// has gone to later cars. Unless the delivery is of a car in the train, those are the transfers,
+// and the cars that the train reaches after both that car and `end`.
 fn expect_no_way_cleared(tracks: [Track], loads: [Load], goals: [Goal], index: Size, end: Size) {
   last = max(index, loads.find_last_where(load => load.start == end) else return)
-  later =
-    moves_after(loads, goals, (0, loads.size)).filter(it => loads[index].start is none or it > last)
+  later = moves_after(tracks, loads, goals, (0, loads.size)).filter(it => {
+    loads[index].start is none or it > last or place_in_line(tracks, loads, it, goals[it]).0 == 3
+  })
+
   for other, load in loads {
     if load.start != end or goals[other] is not :stay { continue }
     for goal in better_goals(tracks, load, :stay) {
@@ -119,6 +122,13 @@ fn distance(track: Track, load: Load) -> Int {
 
 fn is_ahead(tracks: [Track], load: Load, track: Track) -> Bool {
   (load.start.map(start => tracks[start].first_stop) else 0) <= track.last_stop
+}
+
+// A car that stands in a yard may wait only in a nearer one.
+fn may_wait_in(tracks: [Track], load: Load, track: Track) -> Bool {
+  if track.kind is :industry or not is_ahead(tracks, load, track) { return false }
+  from = tracks[load.start else return true]
+  from.kind is :industry or distance(track, load) < distance(from, load)
 }
 
 // Fails if a car waits in one yard though there's room in a nearer one ahead, or in a later one

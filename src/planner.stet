@@ -25,14 +25,17 @@ pub data Load { length: Length, start: Size?, destination: Size?, town: Size? = 
 
 fn Track.distance_for(self, load: Load) -> Distance { @distances[load.town else return 0] }
 
+// The yard that the load stands in.
+fn Load.yard(self, tracks: [Track]) -> Size? {
+  start = try @start
+  if tracks[start].kind is :yard { start } else { none }
+}
+
 pub type Goal = stay | deliver(track: Size) | wait_in_yard(track: Size)
 
-// Room is given out in three turns, and in each of them the earlier loads come first.
-type Turn = aboard | deliveries | yard_moves
-
-fn Turn.of(load: Load, goal: Goal) -> Turn {
-  if load.start is none { :aboard } else if goal is :deliver(_) { :deliveries } else { :yard_moves }
-}
+// Room is given out in four turns, and in each of them the earlier loads come first. A transfer
+// takes a car from one yard to wait in another.
+type Turn = aboard | deliveries | yard_moves | transfers
 
 // Planning can be slow, so this holds the goals along with all that they depend on.
 pub type Plan { tracks: List<Track>, loads: List<Load>, goals: List<Goal> }
@@ -73,16 +76,25 @@ fn plan(tracks: [Track], loads: [Load]) -> List<Goal> {
   // A car that's turned back takes up its old room again, which may turn back another.
   while draft.turn_back_overflow() {}
 
-  // Taking a car to a yard may make room for a delivery, and the other way round. By then a later
-  // car may have taken part of the room that an earlier one needs, and has to give it back.
-  yards = Yards.of(tracks, loads)
-  var offer = draft.first_offer()
-  while draft.add_deliveries()
-    or draft.add_yard_moves(yards, edit offer)
-    or draft.reclaim_room(yards)
-    or draft.clear_ways(yards) {}
+  // Transfers come in once the rest is settled, so that they can't use up the tries that it needs.
+  var yards = Yards.of(tracks, loads)
+  draft.settle(yards)
+  yards.allow_transfers(tracks, loads)
+  draft.settle(yards)
 
   draft.goals
+}
+
+// Taking a car to a yard may make room for a delivery, and the other way round. By then a later car
+// may have taken part of the room that an earlier one needs, and has to give it back.
+fn Draft.settle(edit self, yards: Yards) {
+  claim if (old self).fits() { @fits() }
+
+  var offer = @first_offer(yards)
+  while @add_deliveries()
+    or @add_yard_moves(yards, edit offer)
+    or @reclaim_room(yards)
+    or @clear_ways(yards) {}
 }
 
 pub spec fn is_sound(tracks: [Track], loads: [Load], goals: [Goal]) -> Bool {
@@ -186,6 +198,14 @@ fn Draft.is_ahead(self, load: Load, track: Size) -> Bool {
   @tracks[start].first_stop <= @tracks[track].last_stop
 }
 
+fn Draft.turn_of(self, index: Size, goal: Goal) -> Turn {
+  start = @loads[index].start else return :aboard
+  if goal is :deliver(_) { return :deliveries }
+  if @tracks[start].kind is :yard { :transfers } else { :yard_moves }
+}
+
+fn Draft.turn(self, index: Size) -> Turn { @turn_of(index, @goals[index]) }
+
 fn Draft.destination_ahead(self, load: Load) -> Size? {
   track = try load.destination
   if @is_ahead(load, track) { track } else { none }
@@ -236,30 +256,37 @@ fn Draft.add_deliveries(edit self) -> Bool {
   has_changed
 }
 
-// Each car takes the best yard that has room, if that's better than the one that it has.
+// Each car takes the best yard that has room, if that's better than the one that it has. The room
+// that a transfer leaves behind isn't offered until the next pass, so that earlier cars get it
+// first.
 fn Draft.add_yard_moves(edit self, yards: Yards, edit offer: Offer) -> Bool {
   claim if (old self).fits() { @fits() }
 
   refused = replace(edit offer.room, copy @room)
-  var opened = yards.from_last.filter(yard => @room[yard] > refused[yard]), has_changed = false
+  var room = copy @room, has_changed = false
+  var opened = yards.from_last.filter(yard => room[yard] > refused[yard])
   for index in offer.cars {
-    (load, goal) = (@loads[index], @goals[index])
+    (length, goal) = (@loads[index].length, @goals[index])
     has_same_goal = replace(edit offer.goals[index], goal) == goal
     if goal is :deliver(_) { continue }
-    if has_same_goal and not opened.any(it => load.length <= @room[it] and @prefers(index, it)) {
+    if has_same_goal and not opened.any(it => length <= room[it] and @prefers(index, it)) {
       continue
     }
 
-    yard = yards.best_first(load)
-        .first_where(it => load.length <= @room[it] and @prefers(index, it))
+    yard = yards.best_first(index).first_where(it => length <= room[it] and @prefers(index, it))
       else continue
     @assign(index, :wait_in_yard(yard))
     has_changed = true
 
+    room[yard] -= length
+    offer.room[yard] = min(offer.room[yard], room[yard])
     offer.goals[index] = :wait_in_yard(yard)
-    offer.room[yard] = min(offer.room[yard], @room[yard])
-    if goal is :wait_in_yard(held) { opened.push_unique(held) }
-    opened.retain(it => @room[it] > refused[it])
+    if goal is :wait_in_yard(held) {
+      room[held] += length
+      opened.push_unique(held)
+    }
+
+    opened.retain(it => room[it] > refused[it])
   }
 
   has_changed
@@ -270,11 +297,14 @@ fn Draft.add_yard_moves(edit self, yards: Yards, edit offer: Offer) -> Bool {
 // can take a pass for each car, so a pass can't afford to look at every yard for every car.
 type Offer { cars: List<Size>, goals: List<Goal>, room: List<Int> }
 
-fn Draft.first_offer(self) -> Offer {
+fn Draft.first_offer(self, yards: Yards) -> Offer {
+  var cars = List<Size>()
+  for index in 0..@loads.size {
+    if not yards.best_first(index).is_empty() { cars.push(index) }
+  }
+
   Offer {
-    cars: List
-      .filled_by(@loads.size, index => Size(index))
-      .filter(it => not @is_in_yard(@loads[it])),
+    cars: cars.sorted_by(index => @loads[index].yard(@tracks) is not none),
     goals: List.filled(@loads.size, Goal.stay),
     room: List.filled(@tracks.size, 0),
   }
@@ -288,7 +318,7 @@ fn Draft.reclaim_room(edit self, yards: Yards) -> Bool {
   var later = List.filled(@tracks.size, Arrivals {}), has_changed = false
   for turn in Turn.all {
     for index, load in @loads {
-      if Turn.of(load, @goals[index]) == turn and @new_track(index) is some(track) {
+      if @turn(index) == turn and @new_track(index) is some(track) {
         later[track].push(index, load.length)
       }
     }
@@ -303,12 +333,10 @@ fn Draft.reclaim_room(edit self, yards: Yards) -> Bool {
       if @tries >= max_tries { break }
       load = @loads[index]
       if (load.start is none) != (turn is :aboard) { continue }
-      if Turn.of(load, @goals[index]) == turn and @new_track(index) is some(track) {
-        later[track].drop_first()
-      }
+      if @turn(index) == turn and @new_track(index) is some(track) { later[track].drop_first() }
 
       if @goals[index] is :deliver(_) { continue }
-      if turn is not :yard_moves and @destination_ahead(load) is some(track) {
+      if turn is :aboard | :deliveries and @destination_ahead(load) is some(track) {
         if load.length <= @room_without(later, track)
             and @take_room(index, :deliver(track), edit later) {
           most = most_room(yards, it => @room_without(later, it))
@@ -316,9 +344,9 @@ fn Draft.reclaim_room(edit self, yards: Yards) -> Bool {
         }
       }
 
-      if turn is :deliveries or @goals[index] is not :stay or @is_in_yard(load) { continue }
-      if not @may_find_room(load, yards, most) { continue }
-      for yard in yards.best_first(load) {
+      if @goals[index] is not :stay or @turn(index) != turn { continue }
+      if not @could_wait(index, yards, most, later) { continue }
+      for yard in yards.best_first(index) {
         if @could_wait_in(load, yard, later)
             and @take_room(index, :wait_in_yard(yard), edit later) {
           has_changed = true
@@ -334,18 +362,20 @@ fn Draft.reclaim_room(edit self, yards: Yards) -> Bool {
 }
 
 // A car that would only wait goes ahead of others if its move makes room for an earlier delivery.
-// Unless that's of a car in the train, it only goes ahead of cars that are reached after them both.
+// Unless that's of a car in the train, it only goes ahead of transfers, and of cars that are
+// reached after them both.
 fn Draft.clear_ways(edit self, yards: Yards) -> Bool {
   claim if (old self).fits() { @fits() }
 
   var later = List.filled(@tracks.size, Arrivals {}), has_changed = false
-  for index, load in @loads {
-    if load.start is not none and @new_track(index) is some(track) {
-      later[track].push(index, load.length)
+  for is_transfer in [false, true] {
+    for index, load in @loads {
+      if load.start is none or (@turn(index) is :transfers) != is_transfer { continue }
+      if @new_track(index) is some(track) { later[track].push(index, load.length) }
     }
   }
 
-  in_the_way = @cars_in_the_way(yards, most_room(yards, it => @room_without(later, it)))
+  in_the_way = @cars_in_the_way(yards, later)
 
   // For each load, the blocked cars that are to be tried once it has been reached.
   var blocked = List.filled(@loads.size, List<Size>())
@@ -364,7 +394,7 @@ fn Draft.clear_ways(edit self, yards: Yards) -> Bool {
   if has_changed { return true }
 
   for reached, indexes in blocked {
-    if @loads[reached].start is not none and @new_track(reached) is some(track) {
+    if @turn(reached) is :deliveries | :yard_moves and @new_track(reached) is some(track) {
       later[track].drop_first()
     }
 
@@ -391,15 +421,17 @@ fn Draft.clear_way_for(
   @clear_way(index, track, cars, spare, yards, edit later)
 }
 
-// The cars that are to stay on each industry, leaving out those that no yard could take.
-fn Draft.cars_in_the_way(self, yards: Yards, most: [Int]) -> List<Standing> {
+// The cars that are to stay on each track, leaving out those that no yard could take.
+fn Draft.cars_in_the_way(edit self, yards: Yards, later: [Arrivals]) -> List<Standing> {
+  claim @goals == old @goals and @room == old @room
+
+  most = most_room(yards, it => @room_without(later, it))
   var standing = List.filled(@tracks.size, Standing {})
-  for index, load in @loads {
-    track = load.start else continue
-    if @goals[index] is not :stay or @is_in_yard(load) { continue }
-    if @may_find_room(load, yards, most) {
+  for index in 0..@loads.size {
+    track = @loads[index].start else continue
+    if @goals[index] is :stay and @could_wait(index, yards, most, later) {
       standing[track].cars.push(index)
-      standing[track].length += load.length
+      standing[track].length += @loads[index].length
     }
   }
 
@@ -425,7 +457,7 @@ fn Draft.clear_way(
   for at, other in standing {
     if left < 0 or @tries >= max_tries { break }
     @tries += 1
-    for yard in yards.best_first(@loads[other]) {
+    for yard in yards.best_first(other) {
       if @goals[other] is not :stay or @tries >= max_tries { break }
       if not @could_wait_in(@loads[other], yard, later) { continue }
       @tries += 1
@@ -449,6 +481,18 @@ fn Draft.clear_way(
   }
 
   false
+}
+
+// Whether some yard could take the load, if the `later` cars gave way. `most` is from `most_room`.
+fn Draft.could_wait(edit self, index: Size, yards: Yards, most: [Int], later: [Arrivals]) -> Bool {
+  load = @loads[index]
+  if yards.best_first(index).is_empty() or not @may_find_room(load, yards, most) { return false }
+  if load.yard(@tracks) is none { return true }
+
+  // A transfer needs a nearer yard, and looking for one takes about as long as a try.
+  if @tries >= max_tries { return false }
+  @tries += 1
+  yards.best_first(index).any(yard => @could_wait_in(load, yard, later))
 }
 
 fn Draft.could_wait_in(self, load: Load, yard: Size, later: [Arrivals]) -> Bool {
@@ -496,12 +540,14 @@ fn Draft.new_track(self, index: Size) -> Size? {
   if @loads[index].start == track { none } else { track }
 }
 
-fn Draft.is_in_yard(self, load: Load) -> Bool {
-  load.start is some(start) and @tracks[start].kind is :yard
-}
-
 fn Draft.may_wait_in(self, load: Load, track: Size) -> Bool {
-  @tracks[track].kind is :yard and @is_ahead(load, track) and load.destination != track
+  yard = @tracks[track]
+  if yard.kind is not :yard or not @is_ahead(load, track) or load.destination == track {
+    return false
+  }
+
+  start = load.yard(@tracks) else return true
+  yard.distance_for(load) < @tracks[start].distance_for(load)
 }
 
 // Whether the load may wait in that yard, and it's better than any that the load has.
@@ -516,30 +562,48 @@ fn Draft.prefers(self, index: Size, yard: Size) -> Bool {
 // car as far as it can.
 fn Track.rank_for(self, load: Load) -> (Distance, Int) { (@distance_for(load), -@last_stop) }
 
-// The tracks that are yards, from the last on the route, and by their rank for each town.
-type Yards { from_last: List<Size> = [], by_town: Map<Size, List<Size>> = Map() }
+// The tracks that are yards. `orders` has them by their rank for each town, and `choices` says
+// which of those each load could use.
+type Yards { from_last: List<Size>, orders: List<List<Size>> = [], choices: List<Choice> = [] }
 
+// The first `count` yards in that order.
+type Choice { order: Size, count: Size }
+
+// A car that stands in a yard has no choices until `allow_transfers`.
 fn Yards.of(tracks: [Track], loads: [Load]) -> Yards {
-  var yards = Yards {}
+  var from_last = List<Size>()
   for index, track in tracks {
-    if track.kind is :yard { yards.from_last.push(index) }
+    if track.kind is :yard { from_last.push(index) }
   }
 
-  yards.from_last.sort_by(yard => -tracks[yard].last_stop)
+  from_last.sort_by(yard => -tracks[yard].last_stop)
+  var yards = Yards { from_last }, order_for = Map<Size?, Size>()
   for load in loads {
-    town = load.town else continue
-    if yards.by_town.has(town) { continue }
-    var in_order = copy yards.from_last
-    in_order.sort_by_int(yard => tracks[yard].distance_for(load))
-    yards.by_town[town] = in_order
+    order = order_for.get_or_insert(load.town, yards.orders.size)
+    if order == yards.orders.size {
+      yards.orders.push(from_last)
+      yards.orders[order].sort_by_int(yard => tracks[yard].distance_for(load))
+    }
+
+    count = if load.yard(tracks) is none { from_last.size } else { 0 }
+    yards.choices.push(Choice { order, count })
   }
 
   yards
 }
 
-fn Yards.best_first(self, load: Load) -> [Size] {
-  town = load.town else return @from_last
-  @by_town.get(town) else panic("each load's town has its yards")
+fn Yards.allow_transfers(edit self, tracks: [Track], loads: [Load]) {
+  for index, load in loads {
+    distance = tracks[load.yard(tracks) else continue].distance_for(load)
+    edit choice = @choices[index]
+    choice.count =
+      @orders[choice.order].partition_point(it => tracks[it].distance_for(load) < distance)
+  }
+}
+
+fn Yards.best_first(self, index: Size) -> [Size] {
+  Choice { order, count } = @choices[index]
+  @orders[order][..count]
 }
 
 // For each of the yards `from_last`, the most room that it or one before it has. This spares a pass

@@ -34,7 +34,7 @@ test "taking one car to a yard makes room to deliver another" {
   expect plan(tracks, [car(0, 1), car(1, none)]) == [:deliver(1), :wait_in_yard(2)]
 }
 
-test "a car in a yard stays there until it can be delivered" {
+test "a car in a yard stays there until it can be delivered, if no yard is nearer" {
   expect plan([yard(0, 0), industry(1, 39), yard(2, 40)], [car(0, 1)]) == [:stay]
 }
 
@@ -111,6 +111,28 @@ test "cars take the yards from the nearest, and the later of two that are as nea
 test "a delivery isn't turned back for a car that has a farther yard to wait in" {
   tracks = [industry(0, 0), yard_at(1, 40, [0]), yard_at(2, 40, [1])]
   expect plan(tracks, [car_for(0, none), car(0, 1)]) == [:wait_in_yard(2), :deliver(1)]
+}
+
+test "a car is transferred only to a yard that's strictly nearer, and ahead" {
+  for (distance, goal) in [(1, Goal.wait_in_yard(2)), (2, Goal.stay), (3, Goal.stay)] {
+    tracks = [yard_at(0, 40, [0]), yard_at(1, 0, [2]), yard_at(2, 40, [distance])]
+    expect plan(tracks, [car_for(0, 1)]) == [goal]
+  }
+}
+
+// A 30-foot car.
+fn short(load: Load) -> Load { Load { ..load, length: 30 } }
+
+test "the room that a transfer leaves goes to a car from an industry before another transfer" {
+  tracks = [yard_at(0, 0, [2]), industry(1, 0), yard_at(2, 10, [1]), yard_at(3, 30, [0])]
+  expect plan(tracks, [car_for(0, 0), car(1, none), short(car_for(0, 2))])
+    == [:stay, :wait_in_yard(2), :wait_in_yard(3)]
+}
+
+test "a transfer goes ahead of a car from an industry if it makes room for a delivery" {
+  tracks = [industry(0, 0), yard_at(1, 10, [1]), yard_at(2, 30, [0])]
+  expect plan(tracks, [car(none, 1), short(car(0, none)), short(car_for(0, 1))])
+    == [:deliver(1), :stay, :wait_in_yard(2)]
 }
 
 // The second car needs 31 of the 60 short ones to stay, and the first leaves room for only 30. To

@@ -1,7 +1,7 @@
 import server/scenarios { power_loss, start }
 import ./club {
   Club, add_car, move_to, make_up_at, open_branch, open_line, outcome, pick_up, report, reroute,
-  spot, start_session, summary, with_server,
+  serve, spot, start_session, summary, with_server,
 }
 
 test "a list follows the waybills, and shrinks as the crew reports" with scenarios {
@@ -110,5 +110,43 @@ test "a car waits in the yard that's nearest to where its town is served from" w
     sue = open_line([("M", "mill", "farm")])
     make_up_at(sue, "b", ["c", "a"], coupled: if is_coupled { ["M"] } else { [] })
     expect summary(sue) == if is_coupled { "b:; c: M>mid; a:" } else { "b: +M; c: M>mid; a:" }
+  })
+}
+
+test "a list forwards cars to a nearer yard on the same step, and doesn't bring them back"
+    with scenarios {
+  with_server(() => {
+    sue = open_line([("J", "west", "farm"), ("K", "west", "farm")])
+    make_up_at(sue, "a", ["c", "e"])
+    expect summary(sue) == "a: +J +K; c:; e: J>east K>east"
+    report(sue, "+J +K b c d e J>east K>east")
+    expect ["J", "K"].all(car => sue.get("/cars/{car}").int_at("step") == 1)
+    expect sue.get("/transfers").body == `{"transfers":[]}`
+    reroute(sue, ["c", "a"])
+    expect summary(sue) == "e:; c:; a:"
+  })
+}
+
+test "a car is forwarded as far as there's room, unless it can be delivered" with scenarios {
+  with_server(() => {
+    sue = open_line([("K", "west", "farm")], [("east", 40)])
+    make_up_at(sue, "a", ["c", "e"])
+    expect summary(sue) == "a: +K; c: K>mid; e:"
+    reroute(sue, ["c", "d"])
+    expect summary(sue) == "a: +K; c:; d: K>farm"
+    reroute(sue, ["c", "e"])
+    expect outcome(serve(sue, "d", none)) == "200"
+    expect summary(sue) == "a:; c:; e:"
+    expect sue.get("/transfers").body == `{"transfers":[]}`
+  })
+}
+
+test "a transfer gets room after a car from an industry" with scenarios {
+  with_server(() => {
+    sue = open_line([("K", "west", "farm"), ("M", "mill", "farm")], [("east", 50)])
+    make_up_at(sue, "a", ["b", "e"])
+    expect summary(sue) == "a:; b: +M; e: M>east"
+    reroute(sue, ["b", "c", "e"])
+    expect summary(sue) == "a: +K; b: +M; c: K>mid; e: M>east"
   })
 }

@@ -126,6 +126,7 @@ test "trains take turns, and each list gives out room in order and can be worked
     trains.set_route(edit state, train, run.route.map(stop => Name("{stop}")), "run {number}")
     list = switch_list.for_train(state, train)
     expect_fair(state, train, list)
+    expect only_forwards(state, list)
 
     for stop in list.stops {
       travel(edit state, train, stop.stretch)
