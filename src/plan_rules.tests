@@ -92,6 +92,27 @@ pub fn expect_room_in_order(tracks: [Track], loads: [Load], goals: [Goal]) {
       expect not fits_without_some(tracks, loads, with_goal(goals, index, goal), later)
       if goal is :deliver(end) { expect_no_way_cleared(tracks, loads, goals, index, end) }
     }
+
+    if goals[index] is :wait_in_yard(end) { expect_no_yard_lost(tracks, loads, goals, index, end) }
+  }
+}
+
+// Fails if a car that waits on `end` lost a nearer yard to later cars that only wait, or lost to
+// transfers a later yard that's as near.
+fn expect_no_yard_lost(tracks: [Track], loads: [Load], goals: [Goal], index: Size, end: Size) {
+  load = loads[index]
+  waits = moves_after(tracks, loads, goals, place_in_line(tracks, loads, index, goals[index]))
+    .filter(it => goals[it] is :wait_in_yard(_))
+  transfers = waits.filter(it => place_in_line(tracks, loads, it, goals[it]).0 == 3)
+  for at, track in tracks {
+    if not may_wait_in(tracks, load, track) or load.destination == at { continue }
+    nearer_by = distance(tracks[end], load) - distance(track, load)
+    moved = with_goal(goals, index, :wait_in_yard(at))
+    if nearer_by > 0 {
+      expect not fits_without_some(tracks, loads, moved, waits)
+    } else if nearer_by == 0 and track.last_stop > tracks[end].last_stop {
+      expect not fits_without_some(tracks, loads, moved, transfers)
+    }
   }
 }
 

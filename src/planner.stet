@@ -94,7 +94,8 @@ fn Draft.settle(edit self, yards: Yards) {
   while @add_deliveries()
     or @add_yard_moves(yards, edit offer)
     or @reclaim_room(yards)
-    or @clear_ways(yards) {}
+    or @clear_ways(yards)
+    or @reclaim_yards(yards) {}
 }
 
 pub spec fn is_sound(tracks: [Track], loads: [Load], goals: [Goal]) -> Bool {
@@ -315,15 +316,7 @@ fn Draft.reclaim_room(edit self, yards: Yards) -> Bool {
   claim if (old self).fits() { @fits() }
 
   // For each track, the cars after the current one that are to move there.
-  var later = List.filled(@tracks.size, Arrivals {}), has_changed = false
-  for turn in Turn.all {
-    for index, load in @loads {
-      if @turn(index) == turn and @new_track(index) is some(track) {
-        later[track].push(index, load.length)
-      }
-    }
-  }
-
+  var later = @arrivals(_ => true), has_changed = false
   var most = most_room(yards, it => @room_without(later, it))
   for turn in Turn.all {
     // A car whose goal has changed may now be listed in the wrong turn.
@@ -359,6 +352,52 @@ fn Draft.reclaim_room(edit self, yards: Yards) -> Bool {
   }
 
   has_changed
+}
+
+// A car that's to wait takes a nearer yard from later cars that would only wait there. It takes one
+// that's as near, and later on the route, if a transfer has room there.
+fn Draft.reclaim_yards(edit self, yards: Yards) -> Bool {
+  claim if (old self).fits() { @fits() }
+
+  if @loads.all(load => load.town is none) { return false }
+  var later = @arrivals(index => @goals[index] is :wait_in_yard(_)), has_changed = false
+  for turn in Turn.all {
+    for index in 0..@loads.size {
+      :wait_in_yard(held) = @goals[index] else continue
+      if @turn(index) != turn { continue }
+      later[held].drop_first()
+      if @take_better_yard(index, held, yards, edit later) { has_changed = true }
+    }
+  }
+
+  has_changed
+}
+
+fn Draft.take_better_yard(
+  edit self,
+  index: Size,
+  held: Size,
+  yards: Yards,
+  edit later: [Arrivals],
+) -> Bool {
+  claim if (old self).fits() { @fits() }
+
+  if @tries >= max_tries { return false }
+  @tries += 1
+  load = @loads[index]
+  rank = @tracks[held].rank_for(load)
+  for yard in yards.best_first(index) {
+    if @tracks[yard].rank_for(load) >= rank { break }
+    (last, _) = later[yard].cars.last() else continue
+    is_due = @tracks[yard].distance_for(load) < rank.0 or @turn(last) is :transfers
+    if is_due
+        and @could_wait_in(load, yard, later)
+        and @take_room(index, :wait_in_yard(yard), edit later) {
+      return true
+    }
+  }
+
+  false
 }
 
 // A car that would only wait goes ahead of others if its move makes room for an earlier delivery.
@@ -497,6 +536,19 @@ fn Draft.could_wait(edit self, index: Size, yards: Yards, most: [Int], later: [A
 
 fn Draft.could_wait_in(self, load: Load, yard: Size, later: [Arrivals]) -> Bool {
   load.length <= @room_without(later, yard) and @may_wait_in(load, yard)
+}
+
+// For each track, the chosen cars that are to move there, in the order that they get room.
+fn Draft.arrivals(self, is_chosen: fn(Size) -> Bool) -> List<Arrivals> {
+  var arrivals = List.filled(@tracks.size, Arrivals {})
+  for turn in Turn.all {
+    for index, load in @loads {
+      track = @new_track(index) else continue
+      if @turn(index) == turn and is_chosen(index) { arrivals[track].push(index, load.length) }
+    }
+  }
+
+  arrivals
 }
 
 // The room that a track would have if none of the `later` cars came to it.

@@ -135,6 +135,21 @@ test "a transfer goes ahead of a car from an industry if it makes room for a del
     == [:deliver(1), :stay, :wait_in_yard(2)]
 }
 
+// The third track has room for the first car only once the last has gone. A short transfer fits
+// there before that.
+test "a car takes a better yard from a transfer that got there first" {
+  distance = each(Distance(1), Distance(2))
+  tracks = [
+    yard_at(0, 0, [3]),
+    yard_at(1, 40, [2]),
+    yard_at(2, 30, [distance]),
+    yard_at(3, 10, [0]),
+  ]
+  leaving = Load { ..car_for(0, 2), length: 10 }
+  expect plan(tracks, [car_for(0, none), short(car_for(0, 0)), leaving])
+    == [:wait_in_yard(2), :wait_in_yard(1), :wait_in_yard(3)]
+}
+
 // The second car needs 31 of the 60 short ones to stay, and the first leaves room for only 30. To
 // find that out by trying every choice would take for ever.
 test "a search with too many choices gives up, and its plan still fits" {
