@@ -45,6 +45,7 @@ In another shell, this lays some track, and takes a boxcar from the yard to a mi
 - **Distance.** A stretch may be `served_from` the one whose yard sends out the trains that work it. A yard's distance for a car is the fewest moves from the yard to the `served_from` of the stretch that the car is bound for, whatever the warrants. It's 0 if the yard is on the stretch that the car is bound for, or if that has no `served_from`. Yards from which no track leads there are the farthest, and equally far.
 - **Overflow cars** stay in their train, on the same step. The list sends them to the nearest yard ahead that has room, and of those to the last on the route, where they wait until a train can deliver them. With no such yard, it names them under `stay_aboard`.
 - **Transfers.** If a fresh list doesn't deliver a car that stands in a yard, it takes the car to the nearest yard ahead that has room, so long as that's strictly nearer. The waybill stays on its step. `GET /transfers` has the cars in yards whose distance isn't 0, with an entry for each yard's stretch and `served_from`.
+- **Trades.** If two cars that would stay could each go to the other's siding, as a delivery, a wait or a transfer, and both would then fit, the list trades them. The route has to reach each siding once it has the car for it, so the train has to come back, unless both are on one stretch. Only pairs are found, and the search for them has a limit too.
 - **Mistaken reports** are corrected by a dispatcher, who says where the car or train really is, and why. The history keeps both the mistake and the correction, with the place and step before each.
 - **After a correction,** a train isn't sent back for a car that was corrected onto its destination and its next step. A correction doesn't name a report, so that stops short:
   - If neither the pickup nor the spot was reported, nothing says which train had the car. It counts only for the run that left the car where it stood before, if any.

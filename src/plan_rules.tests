@@ -167,3 +167,31 @@ pub fn expect_best_yards(tracks: [Track], loads: [Load], goals: [Goal]) {
     }
   }
 }
+
+// Fails if two cars stay though they could be traded, as things are or once later cars give way.
+// The longer of the two takes room in its own turn.
+pub fn expect_no_trade_missed(tracks: [Track], loads: [Load], goals: [Goal]) {
+  for one, long in loads {
+    for other, short in loads {
+      if goals[one] is not :stay or goals[other] is not :stay or long.length < short.length {
+        continue
+      }
+
+      for goal in goals_at(tracks, long, short.start) {
+        later = moves_after(tracks, loads, goals, place_in_line(tracks, loads, one, goal))
+        for other_goal in goals_at(tracks, short, long.start) {
+          traded = with_goal(with_goal(goals, one, goal), other, other_goal)
+          expect not fits_without_some(tracks, loads, traded, later)
+        }
+      }
+    }
+  }
+}
+
+fn goals_at(tracks: [Track], load: Load, track: Size?) -> List<Goal> {
+  better_goals(tracks, load, :stay).filter(goal => match goal {
+    :deliver(end) => end == track
+    :wait_in_yard(end) => end == track and load.destination != end
+    :stay => false
+  })
+}

@@ -3,6 +3,8 @@
 // A crew does its pickups from a siding at its first stop there, and before any spots. So all the
 // room that a siding will have is free by the time it's needed, and the plan can ignore time: it
 // only has to leave every siding with room for the cars that end up on it.
+part trades
+
 import ./distances { Distance }
 import ./railroad { Length, SidingKind }
 
@@ -81,6 +83,7 @@ fn plan(tracks: [Track], loads: [Load]) -> List<Goal> {
   draft.settle(yards)
   yards.allow_transfers(tracks, loads)
   draft.settle(yards)
+  while draft.add_trades(yards) { draft.settle(yards) }
 
   draft.goals
 }
@@ -148,6 +151,7 @@ type Draft {
   goals: List<Goal>,
   room: List<Int>,
   tries: Size = 0,
+  looks: Size = 0,
 }
   claim @goals.size == @loads.size and @room.size == @tracks.size
   claim every load in @loads { is_along(@tracks, load) }

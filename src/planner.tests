@@ -150,6 +150,46 @@ test "a car takes a better yard from a transfer that got there first" {
     == [:wait_in_yard(2), :wait_in_yard(1), :wait_in_yard(3)]
 }
 
+// The train comes back to this track.
+fn and_back(track: Track) -> Track { Track { ..track, last_stop: 9 } }
+
+test "two cars aren't traded unless both then fit" {
+  for (room, goals) in [(10, [Goal.deliver(1), :wait_in_yard(0)]), (9, [Goal.stay, :stay])] {
+    expect plan([and_back(yard(0, room)), industry(1, 0)], [short(car(0, 1)), car(1, none)])
+      == goals
+  }
+}
+
+test "a car is traded into a yard that's no nearer only from an industry" {
+  tracks = [and_back(yard_at(0, 0, [1])), yard_at(1, 0, [1])]
+  expect plan(tracks, [car(0, 1), car_for(0, 1)]) == [:stay, :stay]
+}
+
+test "a delivery gets a partner before a transfer does, and takes the first in line" {
+  tracks = [and_back(yard_at(0, 0, [1, 0])), yard_at(1, 0, [0, 1])]
+  expect plan(tracks, [car_for(0, 0), car(0, 1), car_for(1, 1)])
+    == [:stay, :deliver(1), :wait_in_yard(0)]
+  expect plan(tracks, [car(0, 1), car_for(1, 1), car_for(1, 1)])
+    == [:deliver(1), :wait_in_yard(0), :stay]
+}
+
+test "a trade's longer car takes room from a later car, but not from an earlier one" {
+  tracks = [and_back(yard(0, 10)), industry(1, 0), industry(2, 0), industry(3, 0)]
+  small = Load { ..car(3, none), length: 10 }
+  expect plan(tracks, [short(car(0, 2)), car(2, none), small])
+    == [:deliver(2), :wait_in_yard(0), :stay]
+  expect plan(tracks, [short(car(0, 2)), car(2, none), Load { ..small, destination: 0 }])
+    == [:deliver(2), :wait_in_yard(0), :stay]
+  expect plan(tracks, [short(car(0, 2)), Load { ..small, start: 1 }, car(2, none)])
+    == [:stay, :wait_in_yard(0), :stay]
+}
+
+test "a trade may make room for another" {
+  tracks = [and_back(yard(0, 0)), industry(1, 0), industry(2, 10)]
+  expect plan(tracks, [short(car(0, 1)), car(0, 2), car(1, none), short(car(2, none))])
+    == [:deliver(1), :deliver(2), :wait_in_yard(0), :wait_in_yard(0)]
+}
+
 // The second car needs 31 of the 60 short ones to stay, and the first leaves room for only 30. To
 // find that out by trying every choice would take for ever.
 test "a search with too many choices gives up, and its plan still fits" {
@@ -208,6 +248,11 @@ test "no car goes short of room that later cars could have done without" (
 ) {
   (tracks, loads) = (any_tracks.map(it => it.track()), any_loads.map(it => it.load()))
   plan_rules.expect_room_in_order(tracks, loads, plan(tracks, loads))
+}
+
+test "no two cars stay that could be traded" (any_tracks: [AnyTrack; 4], any_loads: [AnyLoad; 9]) {
+  (tracks, loads) = (any_tracks.map(it => it.track()), any_loads.map(it => it.load()))
+  plan_rules.expect_no_trade_missed(tracks, loads, plan(tracks, loads))
 }
 
 test "a car waits in the nearest yard that has room for it, and of those in the last" (

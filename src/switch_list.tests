@@ -150,3 +150,34 @@ test "a transfer gets room after a car from an industry" with scenarios {
     expect summary(sue) == "a: +K; b: +M; c: K>mid; e: M>east"
   })
 }
+
+test "two full yards trade transfers, if the train comes back" with scenarios {
+  with_server(() => {
+    sue = open_line([("K", "west", "farm"), ("L", "east", "mill")], [("west", 50), ("east", 50)])
+    expect sue.get("/transfers").json_at("transfers")
+      == `[{"from":"a","to":"e","cars":["K"],"length":50},{"from":"e","to":"a","cars":["L"],"length":50}]`
+    make_up_at(sue, "a", ["e"])
+    expect summary(sue) == "a:; e:"
+    reroute(sue, ["e", "a"])
+    expect summary(sue) == "a: +K; e: +L K>east; a: L>west"
+    report(sue, "+K b c d e +L K>east d c b a L>west")
+    expect sue.get("/transfers").body == `{"transfers":[]}`
+  })
+}
+
+test "a full yard and a full industry trade a delivery for a wait, if the train comes back"
+    with scenarios {
+  is_served = each(true, false)
+  with_server(() => {
+    sue = open_line([("N", "west", "mill"), ("M", "mill", "farm")], [("west", 50), ("mill", 50)])
+    if not is_served {
+      expect ["b", "d"].all(town => outcome(serve(sue, town, none)) == "200")
+    }
+
+    make_up_at(sue, "a", ["b"])
+    expect summary(sue) == "a:; b:"
+    reroute(sue, ["b", "a"])
+    expect summary(sue) == "a: +N; b: +M N>mill; a: M>west"
+    report(sue, "+N b +M N>mill a M>west")
+  })
+}

@@ -112,6 +112,7 @@ fn expect_fair(state: State, train_name: Str, list: SwitchList) {
   plan_rules.expect_room_used(tracks, loads, goals)
   plan_rules.expect_room_in_order(tracks, loads, goals)
   plan_rules.expect_best_yards(tracks, loads, goals)
+  plan_rules.expect_no_trade_missed(tracks, loads, goals)
 }
 
 test "trains take turns, and each list gives out room in order and can be worked" (

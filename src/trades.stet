@@ -1,0 +1,128 @@
+// Two cars that each need the other's room can only move together, which is a trade.
+part of planner
+
+// A trade may make room for another, so they're looked for in rounds. After this many looks at a
+// car or a track, no more are made. It's enough to try every pair of the most cars that a layout
+// can have.
+const max_looks = 100_000_000
+
+// The cars that were `staying` on a track when the round began. The `willing` ones could go `to`
+// the track that was last asked about, and are in the order that they'd get room there. `arriving`
+// is the length of the standing cars that were to come here.
+type Partners {
+  arriving: Int,
+  staying: List<Size> = [],
+  to: Size? = none,
+  willing: List<Size> = [],
+}
+
+// Makes one round of trades, and returns whether there were any. Each has a delivery or a transfer,
+// since only a delivery goes to an industry, and cars choose their partners in that order.
+fn Draft.add_trades(edit self, yards: Yards) -> Bool {
+  claim if (old self).fits() { @fits() }
+
+  @looks += @loads.size * @tracks.size
+  var partners = @arrivals(index => @loads[index].start is not none)
+    .map(arrivals => Partners { arriving: arrivals.length })
+  for index, load in @loads {
+    if @goals[index] is :stay and load.start is some(track) { partners[track].staying.push(index) }
+  }
+
+  var has_changed = false
+  for index in 0..@loads.size {
+    track = @loads[index].destination else continue
+    if @trade_onto(index, track, edit partners) { has_changed = true }
+  }
+
+  for index in 0..@loads.size {
+    if @goals[index] is not :stay or @turn(index) is not :transfers { continue }
+    for yard in yards.best_first(index) {
+      if @trade_onto(index, yard, edit partners) { has_changed = true }
+    }
+  }
+
+  has_changed
+}
+
+// Trades the load, if it would stay, for a car on that track. It prefers one that takes no room
+// from later cars.
+fn Draft.trade_onto(edit self, index: Size, track: Size, edit partners: [Partners]) -> Bool {
+  claim if (old self).fits() { @fits() }
+
+  load = @loads[index]
+  start = load.start else return false
+  if @goals[index] is not :stay or @looks >= max_looks or @goal_at(load, track) is none {
+    return false
+  }
+
+  if partners[track].to != start {
+    partners[track].willing = @cars_for(start, partners[track].staying)
+    partners[track].to = start
+  }
+
+  (here, there) = (partners[start], partners[track])
+  @looks += there.willing.size
+  for other in there.willing {
+    extra = @loads[other].length - load.length
+    if -@room[track] <= extra <= @room[start] and @trade(index, other) { return true }
+  }
+
+  if here.arriving + there.arriving == 0 { return false }
+  for other in there.willing {
+    if @tries >= max_tries { break }
+    extra = @loads[other].length - load.length
+    if -@room[track] - there.arriving <= extra <= @room[start] + here.arriving
+        and @trade(index, other) {
+      return true
+    }
+  }
+
+  false
+}
+
+// Those of the cars that could go to that track, in the order that they'd get room there.
+fn Draft.cars_for(self, track: Size, cars: [Size]) -> List<Size> {
+  var willing = cars.filter(index => @goal_at(@loads[index], track) is not none)
+  willing.sort_by(index => @loads[index].destination != track)
+  willing
+}
+
+// What it would be for the load to go to that track, if it may.
+fn Draft.goal_at(self, load: Load, track: Size) -> Goal? {
+  if @destination_ahead(load) == track { return :deliver(track) }
+  if @may_wait_in(load, track) { :wait_in_yard(track) } else { none }
+}
+
+// Sends each of two cars that would stay to the other's track, or else returns false and changes
+// nothing.
+fn Draft.trade(edit self, first: Size, second: Size) -> Bool {
+  claim if (old self).fits() { @fits() }
+
+  if first == second or @goals[first] is not :stay or @goals[second] is not :stay { return false }
+  (one, other) = (@loads[first], @loads[second])
+  (some(from), some(to)) = (one.start, other.start) else return false
+  (some(goal), some(other_goal)) = (@goal_at(one, to), @goal_at(other, from)) else return false
+  @assign(first, goal)
+  @assign(second, other_goal)
+  if @room[from] >= 0 and @room[to] >= 0 { return true }
+
+  // Listing the later cars takes about as long as a try for each hundred of them.
+  @tries += @loads.size / 100
+  var later = @cars_after(first, second)
+  if @make_room(edit later) { return true }
+  @assign(second, :stay)
+  @assign(first, :stay)
+  false
+}
+
+// The cars that give way to a trade. Its longer car needs room, which it gets in its own turn. If
+// the first car is delivered, the other is in its way, and goes ahead as it would in `clear_ways`.
+fn Draft.cars_after(self, first: Size, second: Size) -> List<Arrivals> {
+  longer = if @loads[first].length > @loads[second].length { first } else { second }
+  @arrivals(index => {
+    turn = @turn(index)
+    if turn is :aboard or index == first or index == second { return false }
+    (Int(turn), index) > (Int(@turn(longer)), longer)
+      or (@turn(first) is :deliveries and (turn is :transfers or index > max(first, second)))
+  })
+}
