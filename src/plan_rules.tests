@@ -131,8 +131,9 @@ fn expect_no_way_cleared(tracks: [Track], loads: [Load], goals: [Goal], index: S
       :wait_in_yard(yard) = goal else continue
       if load.destination == yard { continue }
       cleared = with_goal(goals, other, goal)
+      delivered = with_goal(cleared, index, :deliver(end))
       expect not (fits_without_some(tracks, loads, cleared, later)
-        and fits_without_some(tracks, loads, with_goal(cleared, index, :deliver(end)), later))
+        and fits_without_some(tracks, loads, delivered, later.filter(it => it != index)))
     }
   }
 }
