@@ -41,7 +41,7 @@ In another shell, this lays some track, and takes a boxcar from the yard to a mi
   - A car that it has still to handle has a different destination now.
   - The train has a car that it has no spot for, and doesn't name under `stay_aboard`.
   - It has still to pull a car from a yard, and would neither deliver that car nor leave it in a nearer yard.
-- **Room** in a fresh list goes first to the cars in the train, then to other deliveries, then to cars that are pulled from industries to wait in a yard, and last to transfers. Finding which cars should give way is a search, and it's limited to 100,000 tries for a list, which as few as 23 cars can reach. The list then still fits, but its later cars may be out of order.
+- **Room** in a fresh list goes first to the cars in the train, then to other deliveries, then to cars that are pulled from industries to wait in a yard, and last to transfers. Finding which cars should give way is a search, and after 100,000 tries for a list, which as few as 23 cars can reach, it only looks for a quick way to make room. It stops at 500,000. The list still fits, but its later cars may be out of order.
 - **Distance.** A stretch may be `served_from` the one whose yard sends out the trains that work it. A yard's distance for a car is the fewest moves from the yard to the `served_from` of the stretch that the car is bound for, whatever the warrants. It's 0 if the yard is on the stretch that the car is bound for, or if that has no `served_from`. Yards from which no track leads there are the farthest, and equally far.
 - **Overflow cars** stay in their train, on the same step. The list sends them to the nearest yard ahead that has room, and of those to the last on the route, where they wait until a train can deliver them. With no such yard, it names them under `stay_aboard`.
 - **Transfers.** If a fresh list doesn't deliver a car that stands in a yard, it takes the car to the nearest yard ahead that has room, so long as that's strictly nearer. The waybill stays on its step. `GET /transfers` has the cars in yards whose distance isn't 0, with an entry for each yard's stretch and `served_from`.

@@ -141,8 +141,10 @@ pub spec fn gain(load: Load, goal: Goal, track: Int) -> Int {
 }
 
 // Choosing which later cars give way is a packing problem, which can take exponential time. After
-// this many tries, the plan stays as it is. It still fits, but may not be in order.
-const max_tries = 100_000
+// `full_tries`, the search is hurried: it tries just one choice, of cars that fit where they stand.
+// After `max_tries`, no more give way. The plan still fits, but may not be in order.
+const full_tries = 100_000
+const max_tries = 500_000
 
 // `room` is what each track will have once the goals are met.
 type Draft {
@@ -573,21 +575,36 @@ fn Draft.take_room(edit self, index: Size, goal: Goal, edit later: [Arrivals]) -
 }
 
 // Turns back some of the `later` cars so that no track overfills, or else returns false and changes
-// nothing. It tries the last car first. That may overfill the track that the car stands on.
-// allow(may-not-terminate): each level takes a car from `later`, so the cars limit its depth
+// nothing.
 fn Draft.make_room(edit self, edit later: [Arrivals]) -> Bool {
   claim if result { @fits() } else { @goals == old @goals and @room == old @room }
 
   track = @room.find_where(left => left < 0) else return true
+  @make_room_on(track, edit later)
+}
+
+// Starts with that overfull track, and tries its last car first. That may overfill the track that
+// the car stands on.
+// allow(may-not-terminate): each level takes a car from `later`, so the cars limit its depth
+fn Draft.make_room_on(edit self, track: Size, edit later: [Arrivals]) -> Bool {
+  claim if result { @fits() } else { @goals == old @goals and @room == old @room }
+
   if @room_without(later, track) < 0 or @tries >= max_tries { return false }
   @tries += 1
 
   // A car that was to wait here may since have been given its delivery.
   (index, length) = later[track].pop()
-  if @new_track(index) == track and @take_room(index, :stay, edit later) { return true }
-  is_made = @make_room(edit later)
+  is_tried = @new_track(index) == track and (not @is_hurried() or @fits_where_it_stands(index))
+  if is_tried and @take_room(index, :stay, edit later) { return true }
+  is_made = not (is_tried and @is_hurried()) and @make_room_on(track, edit later)
   later[track].push(index, length)
   is_made
+}
+
+fn Draft.is_hurried(self) -> Bool { @tries > full_tries }
+
+fn Draft.fits_where_it_stands(self, index: Size) -> Bool {
+  @loads[index].length <= @room[@loads[index].start else return true]
 }
 
 // The track that the load is to move to, unless it ends where it starts.

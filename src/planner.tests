@@ -202,6 +202,20 @@ test "a search with too many choices gives up, and its plan still fits" {
     == [Goal.deliver(0), :stay] + List.filled(60, Goal.deliver(1))
 }
 
+// Two full yards trade 30 pairs of transfers. No choice of those makes room for the car on the
+// first industry. The car on the second is traded into one yard, and can then take a transfer's
+// place in the other, which it's bound for.
+test "a car still takes room from a later one after a search has given up" {
+  tracks = [and_back(yard_at(0, 0, [1, 0])), industry(1, 0), industry(2, 0), yard_at(3, 0, [0, 1])]
+  loads = [car(0, 2)]
+    + List.filled(30, car_for(0, 0))
+    + [car(1, 3), car(2, 3)]
+    + List.filled(30, car_for(1, 3))
+  goals = plan(tracks, loads)
+  expect goals[30..33] == [:stay, :stay, :deliver(3)]
+  expect goals.count(goal => goal is :stay) == 2
+}
+
 type Small = Int where 0 <= it <= 3
 
 data AnyTrack {
