@@ -94,11 +94,11 @@ fn Draft.settle(edit self, yards: Yards) {
   claim if (old self).fits() { @fits() }
 
   var offer = @first_offer(yards)
-  while @add_deliveries()
-    or @add_yard_moves(yards, edit offer)
-    or @reclaim_room(yards)
-    or @clear_ways(yards)
-    or @reclaim_yards(yards) {}
+  loop {
+    while @add_deliveries() or @add_yard_moves(yards, edit offer) {}
+    offer.goals_before_search = copy @goals
+    if not (@reclaim_room(yards) or @clear_ways(yards) or @reclaim_yards(yards)) { return }
+  }
 }
 
 pub spec fn is_sound(tracks: [Track], loads: [Load], goals: [Goal]) -> Bool {
@@ -269,13 +269,14 @@ fn Draft.add_deliveries(edit self) -> Bool {
 fn Draft.add_yard_moves(edit self, yards: Yards, edit offer: Offer) -> Bool {
   claim if (old self).fits() { @fits() }
 
-  refused = replace(edit offer.room, copy @room)
+  (refused, before) = (replace(edit offer.room, copy @room), offer.goals_before_search.take())
   var room = copy @room, has_changed = false
   var opened = yards.from_last.filter(yard => room[yard] > refused[yard])
   for index in offer.cars {
+    if opened.is_empty() and before is none { break }
     (length, goal) = (@loads[index].length, @goals[index])
-    has_same_goal = replace(edit offer.goals[index], goal) == goal
     if goal is :deliver(_) { continue }
+    has_same_goal = if before is some(goals) { goals[index] == goal } else { true }
     if has_same_goal and not opened.any(it => length <= room[it] and @prefers(index, it)) {
       continue
     }
@@ -287,7 +288,6 @@ fn Draft.add_yard_moves(edit self, yards: Yards, edit offer: Offer) -> Bool {
 
     room[yard] -= length
     offer.room[yard] = min(offer.room[yard], room[yard])
-    offer.goals[index] = :wait_in_yard(yard)
     if goal is :wait_in_yard(held) {
       room[held] += length
       opened.push_unique(held)
@@ -299,10 +299,10 @@ fn Draft.add_yard_moves(edit self, yards: Yards, edit offer: Offer) -> Bool {
   has_changed
 }
 
-// What the last pass of `add_yard_moves` offered to the `cars`, in their order. A car that still
-// has its goal from then has no use for a yard, unless that now has more than this `room`. A plan
+// What the last pass of `add_yard_moves` offered to the `cars`, in their order. A car has no use
+// for a yard that has no more than this `room`, unless a search has since changed its goal. A plan
 // can take a pass for each car, so a pass can't afford to look at every yard for every car.
-type Offer { cars: List<Size>, goals: List<Goal>, room: List<Int> }
+type Offer { cars: List<Size>, room: List<Int>, goals_before_search: List<Goal>? = none }
 
 fn Draft.first_offer(self, yards: Yards) -> Offer {
   var cars = List<Size>()
@@ -312,7 +312,6 @@ fn Draft.first_offer(self, yards: Yards) -> Offer {
 
   Offer {
     cars: cars.sorted_by(index => @loads[index].yard(@tracks) is not none),
-    goals: List.filled(@loads.size, Goal.stay),
     room: List.filled(@tracks.size, 0),
   }
 }
@@ -626,9 +625,12 @@ fn Draft.may_wait_in(self, load: Load, track: Size) -> Bool {
 // Whether the load may wait in that yard, and it's better than any that the load has.
 fn Draft.prefers(self, index: Size, yard: Size) -> Bool {
   load = @loads[index]
-  if not @may_wait_in(load, yard) { return false }
-  :wait_in_yard(held) = @goals[index] else return true
-  @tracks[yard].rank_for(load) < @tracks[held].rank_for(load)
+  if @goals[index] is :wait_in_yard(held)
+      and @tracks[held].rank_for(load) <= @tracks[yard].rank_for(load) {
+    return false
+  }
+
+  @may_wait_in(load, yard)
 }
 
 // The best yard has the lowest rank. It's the nearest, and then the last, so that a train carries a

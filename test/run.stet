@@ -226,6 +226,35 @@ fn give_way_in_a_chain(api: web.Client) {
   check_list(api, 501)  // One short car keeps its room, on the first industry.
 }
 
+// Every stretch gets 16 ends, and a `served_from` of its own. Stretch 0 is on one line with the
+// even stretches, and 1 on another with the odd ones. The two lines meet only at 0 and 1.
+fn serve_every_stretch(api: web.Client) {
+  _ = tasks.map_index(stretches, max_tasks: 32, at => {
+    var ends = List.filled_by(16, end => "{at + 2 * end}")
+    if at < 2 { ends[0] = "junction" }
+    form = json.object().put("ends", ends).put("served_from", "{at}")
+    send(api, "PUT", "/stretches/{at}", form.finish())
+  })
+}
+
+// The 250 yards on each of the drag's two stretches are full of cars that are nearer in the
+// other's, and bound for 500 towns. With no `gap`, they're all traded. With room for one car, each
+// transfer makes room for just the next, so the planner needs a pass for each.
+fn swap_two_yards(api: web.Client, gap: Int) {
+  rearrange(
+    api,
+    at => if at < 500 {
+      Siding { stretch: at / 250, kind: "yard", length: if at == 0 { 800 + gap } else { 800 } }
+    } else {
+      Siding { stretch: at, kind: "industry", length: 40 }
+    },
+    at => Car { length: 40, on: at / 20, bound_for: 501 + at % 250 * 2 - at / 5_000 },
+  )
+  if count(api, "/transfers", "transfers") != 500 { panic("a transfer is missing") }
+  check_list(api, 10_000)
+  report_promptly(api, 10_000)
+}
+
 fn main() {
   url = settings.url("URL") else panic("URL isn't set")
   var api = web.Client { site: web.site(url) }, server = start()
@@ -235,6 +264,8 @@ fn main() {
   run_trains(api)
   crowd_one_yard(api)
   give_way_in_a_chain(api)
+  serve_every_stretch(api)
+  for gap in [0, 40] { swap_two_yards(api, gap) }
   trade_through_one_gap(api)
 
   // It's all really on the disk.
