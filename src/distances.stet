@@ -39,9 +39,22 @@ pub fn Distances.of_yard(self, yard: Str, destination: Str) -> Distance? {
 }
 
 pub fn Distances.is_nearer(self, yard: Str, other: Str, destination: Str) -> Bool {
+  claim if result { @says_nearer(yard, other, destination) }
+
   @of_yard(yard, destination) is some(one)
     and @of_yard(other, destination) is some(two)
     and one < two
+}
+
+pub spec fn Distances.says_nearer(self, yard: Str, other: Str, destination: Str) -> Bool {
+  @yards.get(yard) is some(one)
+    and @yards.get(other) is some(two)
+    and is_less(one, two, @towns.get(destination))
+}
+
+// Whether one yard's distance for the town is less than another's. With no town, both are 0.
+pub spec fn is_less(one: [Distance], other: [Distance], town: Size?) -> Bool {
+  town is some(at) and at < one.size and at < other.size and one[at] < other[at]
 }
 
 type Town { stretch: Size, served_from: Size }

@@ -25,6 +25,7 @@ pub fn report(
 // What's left of the train's kept list, or none if its list has to be planned afresh.
 pub fn rest(state: State, name: Str, train: Train, distances: Distances) -> SwitchList? {
   claim if result is some(list) { workable.is_workable(state, name, list.stops) }
+  claim if result is some(list) { workable.never_shuttles(state, distances, list.stops) }
 
   list = cross_off(state, name, train, try state.kept_lists.get(name))
   stands = list.stops.any(stop => not stop.pickups.is_empty() or not stop.spots.is_empty())
@@ -108,17 +109,33 @@ fn names_cars_aboard(state: State, train: Str, list: SwitchList) -> Bool {
 
 // Whether each car that's to be pulled from a yard is to be delivered, or left in a nearer yard.
 fn forwards_yard_cars(state: State, distances: Distances, stops: [Stop]) -> Bool {
-  var ends = Map<Text, Text>()
-  for stop in stops {
-    for job in stop.spots { ends[job.car] = job.siding }
-  }
+  claim if result { workable.never_shuttles(state, distances, stops) }
 
+  ends = spotted_on(stops)
   stops.all(stop => stop.pickups.all(job => {
     if not state.is_yard(job.siding) { return true }
     (some(car), some(end)) = (state.cars.get(job.car), ends.get(job.car)) else return false
     end == car.destination()
       or (state.is_yard(end) and distances.is_nearer(end, job.siding, car.destination()))
   }))
+}
+
+// The siding that each car is to be left on.
+fn spotted_on(stops: [Stop]) -> Map<Text, Text> {
+  claim every car, siding in result { workable.has_spot(stops, car, siding) }
+
+  var ends = Map<Text, Text>()
+  for stop in stops {
+    invariant every car, siding in ends { workable.has_spot(stops, car, siding) }
+
+    for job in stop.spots {
+      invariant every car, siding in ends { workable.has_spot(stops, car, siding) }
+
+      ends[job.car] = job.siding
+    }
+  }
+
+  ends
 }
 
 // Whether each of the jobs would be accepted in its turn.

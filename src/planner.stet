@@ -112,8 +112,8 @@ pub spec fn is_along(tracks: [Track], load: Load) -> Bool {
     and (load.destination is none or (load.destination else 0) < tracks.size)
 }
 
-// A car is delivered only to its destination, and waits only in a yard. The train is at that track
-// once it has the car.
+// A car is delivered only to its destination, and waits only in a yard, which is nearer than any
+// that it stands in. The train is at that track once it has the car.
 pub spec fn suits(tracks: [Track], load: Load, goal: Goal) -> Bool {
   :deliver(end) | :wait_in_yard(end) = goal else return true
   track = tracks.get(end) else return false
@@ -122,6 +122,9 @@ pub spec fn suits(tracks: [Track], load: Load, goal: Goal) -> Bool {
   })
     and (load.destination == end) == (goal is :deliver(_))
     and (goal is :deliver(_) or track.kind is :yard)
+    and (if goal is :wait_in_yard(_) and load.start is some(start) and tracks[start].kind is :yard {
+      distances.is_less(track.distances, tracks[start].distances, load.town)
+    })
 }
 
 // The length of the cars that leave a track, less that of those that come to it.
@@ -273,6 +276,11 @@ fn Draft.add_yard_moves(edit self, yards: Yards, edit offer: Offer) -> Bool {
   var room = copy @room, has_changed = false
   var opened = yards.from_last.filter(yard => room[yard] > refused[yard])
   for index in offer.cars {
+    invariant room.size == @room.size
+    invariant if (old self).fits() {
+      every at, left in room { 0 <= left <= @room[at] }
+    }
+
     if opened.is_empty() and before is none { break }
     (length, goal) = (@loads[index].length, @goals[index])
     if goal is :deliver(_) { continue }

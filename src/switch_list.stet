@@ -19,6 +19,10 @@ pub fn add_routes(edit router: http.Router<Text>) {
 pub fn for_train(state: State, train_name: Str, earlier: Plan? = none) -> SwitchList {
   claim succeeds == (state.trains.row(train_name) is not none)
   claim if succeeds { workable.is_workable(state, train_name, result.stops) }
+  claim if succeeds {
+    state.trains.row(train_name) is some(it)
+      and workable.never_shuttles(state, Distances.along(state, it), result.stops)
+  }
 
   train = state.train(train_name)
   distances = Distances.along(state, train)
@@ -47,6 +51,7 @@ fn plan_afresh(
   earlier: Plan?,
 ) -> SwitchList {
   claim succeeds and workable.is_workable(state, train_name, result.stops)
+  claim if succeeds { workable.never_shuttles(state, distances, result.stops) }
 
   way = Way.of(state, train, distances)
   cars = cars_to_handle(state, train_name, train.run, way)
@@ -57,6 +62,7 @@ fn plan_afresh(
   for index, goal in goals {
     // The jobs so far are safe, none is for a car still to come, and they use room as planned.
     invariant is_safe_so_far(state, train_name, way, list.stops)
+    invariant workable.never_shuttles(state, distances, list.stops)
     invariant every later in index..cars.size { has_no_job(list.stops, cars[later].0) }
     invariant every at, name in way.sidings {
       workable.room_gained(state, list.stops, name)
@@ -73,6 +79,7 @@ fn plan_afresh(
         goal,
         proof_only(state),
         proof_only(Text(train_name)),
+        proof_only(distances),
       )
     } else if loads[index].start is none {
       list.stay_aboard.push(name)
@@ -113,11 +120,14 @@ fn add_jobs(
   goal: Goal,
   state: ProofOnly<State>,
   train: ProofOnly<Text>,
+  distances: ProofOnly<Distances>,
 ) {
+  proved require way.measures(state, distances) and workable.never_shuttles(state, distances, stops)
   proved require way.matches(state) and can_handle(state, train, way, name, car)
   proved require planner.suits(way.tracks, way.load_of(car), goal)
   proved require is_safe_so_far(state, train, way, stops) and has_no_job(stops, name)
   claim is_safe_so_far(state, train, way, stops)
+  claim workable.never_shuttles(state, distances, stops)
   claim every other: Text {
     if other != name and has_no_job(old stops, other) { has_no_job(stops, other) }
   }
@@ -166,13 +176,14 @@ type Way {
   claim every name, at in @positions { @sidings.get(at) == name }
 
 fn Way.of(state: State, train: Train, distances: Distances) -> Way {
-  claim succeeds and result.matches(state)
+  claim succeeds and result.matches(state) and result.measures(state, distances)
 
   var way = Way { stretches: [train.at], towns: distances.towns }
   for stretch in train.route { way.stretches.push(stretch) }
   for stop in 0..way.stretches.size {
     for name in state.sidings_at(way.stretches[stop]) {
       invariant way.matches(state) and every track in way.tracks { track.first_stop <= stop }
+      invariant way.measures(state, distances)
 
       if way.positions.get(name) is some(track) {
         way.tracks[track].last_stop = stop

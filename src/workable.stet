@@ -1,4 +1,5 @@
 // What makes a switch list safe to work, and the proof that a crew can work such a list.
+import ./distances { Distances }
 import ./railroad { Job, Name, Stop, Train }
 import ./state { State }
 import ./switch_list
@@ -69,6 +70,38 @@ pub spec fn spots_cars_aboard(state: State, train: Str, stops: [Stop]) -> Bool {
 pub spec fn has_car(jobs: [Job], car: Text) -> Bool {
   any job in jobs { job.car == car }
 }
+
+// Each car that's pulled from a yard is then spotted on its destination, or in a nearer yard.
+pub spec fn never_shuttles(state: State, distances: Distances, stops: [Stop]) -> Bool {
+  every stop in stops {
+    every pickup in stop.pickups {
+      if is_yard(state, pickup.siding) { is_forwarded(state, distances, stops, pickup) }
+    }
+  }
+}
+
+pub spec fn is_forwarded(state: State, distances: Distances, stops: [Stop], pickup: Job) -> Bool {
+  any stop in stops {
+    any spot in stop.spots {
+      spot.car == pickup.car and is_forward(state, distances, pickup, spot.siding)
+    }
+  }
+}
+
+pub spec fn has_spot(stops: [Stop], car: Text, siding: Text) -> Bool {
+  any stop in stops {
+    any spot in stop.spots { spot.car == car and spot.siding == siding }
+  }
+}
+
+pub spec fn is_forward(state: State, distances: Distances, pickup: Job, end: Text) -> Bool {
+  car = state.cars.row(pickup.car) else return false
+  destination = car.waybill[car.step - 1]
+  end == destination
+    or (is_yard(state, end) and distances.says_nearer(end, pickup.siding, destination))
+}
+
+pub spec fn is_yard(state: State, siding: Text) -> Bool { state.sidings.row(siding)?.kind == :yard }
 
 // The length of the cars that these stops take off a siding, less that of those that they leave.
 pub spec fn room_gained(state: State, stops: [Stop], siding: Text) -> Int {

@@ -12,6 +12,14 @@ spec fn Way.matches(self, state: State) -> Bool {
   }
 }
 
+// Each track has its siding's kind and distances.
+spec fn Way.measures(self, state: State, distances: Distances) -> Bool {
+  identical(@towns, distances.towns) and every at, track in @tracks {
+    state.sidings.row(@sidings[at])?.kind == track.kind
+      and track.distances == (distances.yards.get(@sidings[at]) else [])
+  }
+}
+
 spec fn can_handle(state: State, train: Str, way: Way, name: Text, car: Car) -> Bool {
   state.cars.row(name) == car and match car.place {
     :train(carrier) => carrier == train
