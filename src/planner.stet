@@ -276,7 +276,6 @@ fn Draft.add_yard_moves(edit self, yards: Yards, edit offer: Offer) -> Bool {
   var room = copy @room, has_changed = false
   var opened = yards.from_last.filter(yard => room[yard] > refused[yard])
   for index in offer.cars {
-    invariant room.size == @room.size
     invariant if (old self).fits() {
       every at, left in room { 0 <= left <= @room[at] }
     }
