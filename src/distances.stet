@@ -13,17 +13,17 @@ pub data Distances { towns: Map<Text, Size> = Map(), yards: Map<Text, List<Dista
 // Covers the yards where the train stands and where it's to stop.
 pub fn Distances.along(state: State, train: Train) -> Distances {
   var distances = Distances {}, towns = List<Town>()
-  network = Network.of(state)
   for (name, stretch) in state.stretches.all().to_list() {
     served_from = stretch.served_from else continue
     for siding in state.sidings_at(name) { distances.towns[siding] = towns.size }
-    towns.push(Town { stretch: network.number(name), served_from: network.number(served_from) })
+    towns.push(Town { stretch: name, served_from })
   }
 
+  network = if towns.is_empty() { Network {} } else { Network.of(state, towns) }
   for stop in Set.of([train.at] + train.route.map(it => Text(it))) {
     yards = state.sidings_at(stop).filter(name => state.is_yard(name))
     if yards.is_empty() { continue }
-    for_towns = network.distances_from(network.number(stop), towns)
+    for_towns = network.distances_from(stop)
     for yard in yards { distances.yards[yard] = for_towns }
   }
 
@@ -57,17 +57,19 @@ pub spec fn is_less(one: [Distance], other: [Distance], town: Size?) -> Bool {
   town is some(at) and at < one.size and at < other.size and one[at] < other[at]
 }
 
-type Town { stretch: Size, served_from: Size }
+type Town { stretch: Text, served_from: Text }
 
 // The track, with its stretches and their ends numbered. All 1,000 stretches may share an end, so
-// this lists the stretches at each end, and not each stretch's neighbors.
+// this lists the stretches at each end, and not each stretch's neighbors. `towns` has the numbers
+// of each town's stretch and its `served_from`.
 type Network {
   numbers: Map<Text, Size> = Map(),
   ends_of: List<List<Size>> = [],
   stretches_at: List<List<Size>> = [],
+  towns: List<(Size, Size)> = [],
 }
 
-fn Network.of(state: State) -> Network {
+fn Network.of(state: State, towns: [Town]) -> Network {
   var network = Network {}, end_numbers = Map<Text, Size>()
   for number, (name, stretch) in state.stretches.all().to_list() {
     network.numbers[name] = number
@@ -77,6 +79,8 @@ fn Network.of(state: State) -> Network {
     network.ends_of.push(ends)
   }
 
+  network.towns =
+    towns.map(town => (network.number(town.stretch), network.number(town.served_from)))
   network
 }
 
@@ -84,25 +88,27 @@ fn Network.number(self, stretch: Str) -> Size {
   @numbers.get(stretch) else panic("a stretch isn't removed while anything names it")
 }
 
-fn Network.distances_from(self, yard: Size, towns: [Town]) -> List<Distance> {
-  if towns.is_empty() { return [] }
-  moves = @moves_from(yard)
-  towns.map(town => if town.stretch == yard { 0 } else { moves[town.served_from] })
+fn Network.distances_from(self, stretch: Str) -> List<Distance> {
+  if @towns.is_empty() { return [] }
+  start = @number(stretch)
+  moves = @moves_from(start)
+  @towns.map(((town, served_from)) => if town == start { 0 } else { moves[served_from] })
 }
 
 // The fewest moves to each stretch, by a breadth-first search.
 fn Network.moves_from(self, start: Size) -> List<Distance> {
-  var moves = List.filled(@ends_of.size, unreachable), queue = Deque<Size>()
-  var is_crossed = List.filled(@stretches_at.size, false)
+  var moves = List.filled(@ends_of.size, unreachable), reached: List<Size> = [start]
+  var is_crossed = List.filled(@stretches_at.size, false), searched = 0
   moves[start] = 0
-  queue.push_back(start)
-  while queue.pop_front() is some(stretch) {
+  while searched < reached.size < moves.size {
+    stretch = reached[searched]
+    searched += 1
     for end in @ends_of[stretch] {
       if replace(edit is_crossed[end], true) { continue }
       for next in @stretches_at[end] {
         if moves[next] != unreachable { continue }
         moves[next] = moves[stretch] + 1
-        queue.push_back(next)
+        reached.push(next)
       }
     }
   }

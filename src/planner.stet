@@ -507,7 +507,9 @@ fn Draft.clear_way(
   var left = spare
   for at, other in standing {
     if left < 0 or @tries >= max_tries { break }
-    @tries += 1
+
+    // Looking through a hundred yards takes about as long as a try.
+    @tries += 1 + yards.best_first(other).size / 100
     for yard in yards.best_first(other) {
       if @goals[other] is not :stay or @tries >= max_tries { break }
       if not @could_wait_in(@loads[other], yard, later) { continue }

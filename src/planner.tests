@@ -184,6 +184,29 @@ test "a trade's longer car takes room from a later car, but not from an earlier 
     == [:stay, :wait_in_yard(0), :stay]
 }
 
+// A search of drawn plans found this. The 4-foot car needs a later delivery to go back to the yard,
+// which has room for that only if the shortest car is the partner.
+test "a trade that fails with one partner is tried with a shorter one" {
+  tracks = [and_back(industry(1, 0)), yard(2, 1), industry(2, 1)]
+  cars: List<(Length, Size?, Size?)> = [
+    (1, none, none),
+    (2, 0, none),
+    (1, 0, 2),
+    (1, 0, 2),
+    (4, 1, 2),
+    (2, 1, 1),
+    (3, 1, 1),
+    (3, 1, 2),
+    (2, 2, none),
+    (1, 2, none),
+    (3, 2, none),
+  ]
+  loads = cars.map(((length, start, destination)) => Load { length, start, destination })
+  goals = plan(tracks, loads)
+  expect goals[4] == :deliver(2)
+  plan_rules.expect_no_trade_missed(tracks, loads, goals)
+}
+
 test "a trade may make room for another" {
   tracks = [and_back(yard(0, 0)), industry(1, 0), industry(2, 10)]
   expect plan(tracks, [short(car(0, 1)), car(0, 2), car(1, none), short(car(2, none))])

@@ -2,7 +2,7 @@
 part of planner
 
 // A trade may make room for another, so they're looked for in rounds. After this many looks at a
-// car or a track, no more are made. It's enough to try every pair of the most cars that a layout
+// car or a track, no more are made. That's about one for each pair of the most cars that a layout
 // can have.
 const max_looks = 100_000_000
 
@@ -68,13 +68,16 @@ fn Draft.trade_onto(edit self, index: Size, track: Size, edit partners: [Partner
   }
 
   if here.arriving + there.arriving == 0 { return false }
+
+  // Room that can't be had for one partner can't be had for a later one of the same length.
+  var refused = List<Int>()
   for other in there.willing {
     if @tries >= max_tries { break }
     extra = @loads[other].length - load.length
-    if -@room[track] - there.arriving <= extra <= @room[start] + here.arriving
-        and @trade(index, other) {
-      return true
-    }
+    may_fit = -@room[track] - there.arriving <= extra <= @room[start] + here.arriving
+    if not may_fit or @goals[other] is not :stay or refused.has(extra) { continue }
+    if @trade(index, other) { return true }
+    refused.push(extra)
   }
 
   false
@@ -106,8 +109,8 @@ fn Draft.trade(edit self, first: Size, second: Size) -> Bool {
   @assign(second, other_goal)
   if @room[from] >= 0 and @room[to] >= 0 { return true }
 
-  // Listing the later cars takes about as long as a try for each hundred of them.
-  @tries += @loads.size / 100
+  // Listing the later cars takes about as long as a try for every ten cars or tracks.
+  @tries += (@loads.size + @tracks.size) / 10
   var later = @cars_after(first, second)
   if @make_room(edit later) { return true }
   @assign(second, :stay)
