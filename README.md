@@ -31,6 +31,22 @@ In another shell, this lays some track, and takes a boxcar from the yard to a mi
     api DELETE /trains/local/warrants/ashby
     api POST /trains/local/spots '{"car":"ATSF-1234","siding":"mill"}'
 
+This goes on to add a second yard, which serves the town of dale. A car for dale is waiting in the first yard, so the local goes back and transfers it:
+
+    api PUT /stretches/cove '{"ends":["C","D"]}'
+    api PUT /stretches/dale '{"ends":["D","E"],"served_from":"cove"}'
+    api PUT /sidings/east '{"stretch":"cove","length":400,"kind":"yard"}'
+    api PUT /sidings/farm '{"stretch":"dale","length":100}'
+    api POST /cars '{"name":"UP-77","length":50,"place":{"siding":"yard"},"waybill":["farm","mill","farm","mill"]}'
+
+    api GET /transfers
+    # {"transfers":[{"from":"ashby","to":"cove","cars":["UP-77"],"length":50}]}
+
+    api PATCH /trains/local '{"route":["ashby","cove"]}'
+    api POST /trains/local/warrants '{"stretches":["ashby","cove"]}'
+    api GET /trains/local/switch-list
+    # UP-77 is to be pulled from yard and spotted on east, and its destination is still farm.
+
 ## How it works
 - **Track.** A *stretch* is what a warrant covers. Two stretches adjoin if they share the name of an end. Each *siding* is worked from one stretch, and is an `industry` or part of a `yard`. Lengths are whole numbers, in any one unit.
 - **Warrants.** A train always holds the stretch that it stands on, from when it's made up. It moves to an adjoining stretch that it holds, and keeps the one behind until that's released.
@@ -43,9 +59,9 @@ In another shell, this lays some track, and takes a boxcar from the yard to a mi
   - It has still to pull a car from a yard, and would neither deliver that car nor leave it in a nearer yard.
 - **Room** in a fresh list goes first to the cars in the train, then to other deliveries, then to cars that are pulled from industries to wait in a yard, and last to transfers. Finding which cars should give way is a search, and after 100,000 tries for a list, which as few as 23 cars can reach, it only looks for a quick way to make room. It stops at 500,000. The list still fits, but its later cars may be out of order.
 - **Distance.** A stretch may be `served_from` the one whose yard sends out the trains that work it. A yard's distance for a car is the fewest moves from the yard to the `served_from` of the stretch that the car is bound for, whatever the warrants. It's 0 if the yard is on the stretch that the car is bound for, or if that has no `served_from`. Yards from which no track leads there are the farthest, and equally far.
-- **Overflow cars** stay in their train, on the same step. The list sends them to the nearest yard ahead that has room, and of those to the last on the route, where they wait until a train can deliver them. With no such yard, it names them under `stay_aboard`.
+- **Overflow cars** stay in their train, on the same step. The list sends them to the nearest yard ahead that has room, and of those to the last on the route, where they wait until a train can deliver or transfer them. With no such yard, it names them under `stay_aboard`.
 - **Transfers.** If a fresh list doesn't deliver a car that stands in a yard, it takes the car to the nearest yard ahead that has room, so long as that's strictly nearer. The waybill stays on its step. `GET /transfers` has the cars in yards whose distance isn't 0, with an entry for each yard's stretch and `served_from`.
-- **Trades.** If two cars that would stay could each go to the other's siding, as a delivery, a wait or a transfer, and both would then fit, the list trades them. The route has to reach each siding once it has the car for it, so the train has to come back, unless both are on one stretch. Only pairs are found, and the search for them has a limit too.
+- **Trades.** If two cars that would stay could each go to the other's siding, as a delivery, a wait or a transfer, and both would then fit, the list trades them. The route has to reach each siding once it has the car for it, so the train has to come back, unless both are on one stretch. Only pairs are found. The search for them stops after 100 million looks at a car or a siding.
 - **Mistaken reports** are corrected by a dispatcher, who says where the car or train really is, and why. The history keeps both the mistake and the correction, with the place and step before each.
 - **After a correction,** a train isn't sent back for a car that was corrected onto its destination and its next step. A correction doesn't name a report, so that stops short:
   - If neither the pickup nor the spot was reported, nothing says which train had the car. It counts only for the run that left the car where it stood before, if any.
@@ -102,7 +118,7 @@ All of the proofs take it that the store works as its authors say. None rules ou
 - A train only ever moves to a stretch that it already held, even by a correction.
 - A train moves only to an adjoining stretch, and a car only between a train and a siding on that train's stretch, unless the history records the move as a correction.
 - Whoever sends a report, it moves a waybill on one step if it delivers the car, and otherwise leaves the step alone. A step is set in just two other ways: by a correction that the history records, or by an edit that moves no car and changes no train, warrant or history.
-- A waybill names sidings that exist. A siding, a route and a warrant name stretches that exist, and a warrant belongs to a train that exists.
+- A waybill names sidings that exist. A siding, a route, a warrant and a `served_from` name stretches that exist, and a warrant belongs to a train that exists.
 
 **For the function behind each request.** That the routes pass them the right names is only tested. Each of these changes nothing if it's refused.
 - A pickup succeeds exactly when the car is on a siding on the train's stretch. It puts the car in the train, and leaves its waybill alone.
@@ -114,6 +130,8 @@ All of the proofs take it that the store works as its authors say. None rules ou
 
 **For switch lists.** On any layout, every train gets a list, and none of its pickups or spots is refused if the crew does them in order and nothing else changes meanwhile. A fresh list is proved to be planned that way. A kept list is checked each time that it's used, and the check is proved to pass only such a list. The proof puts the train at each stop, so it says nothing of the warrants or the track for getting there. An empty list would meet it too, so what a list ought to hold is tested, as below.
 
+No list pulls a car from a yard, unless it also spots that car on its destination or in a yard whose distance is strictly less. That's proved of a fresh list, and of the check on a kept one. Working out the distances from the track is only tested.
+
 **Checked at every change, and tested:** that nobody changes the railroad beyond their role or for another crew's train, which includes who may set a route, who may correct and who may set a step by hand, and that the history is never rewritten.
 
-**Only tested:** which cars a list names, the order in which it gives out room, its choice of yard and its `stay_aboard`; when a list is kept and when it's planned afresh, and that a crew that works it gets just the rest; how stops come off a route, and when a route starts a new run; when a train, a car or a piece of track may be added or removed; that each move is in the history; that every new name can be sent in a path; sign-in, and who may manage members; and what each reply shows. The tests compare generated sessions with a plain model, check three trains' lists on generated layouts by trying every choice of later cars to leave standing, compare kept lists with a printed one that's crossed off by hand, race crews and dispatchers against each other, crash the server as it saves, and time the largest layouts in the built program.
+**Only tested:** which cars a list names, the order in which it gives out room, its choice of yard, which transfers and trades it finds, and its `stay_aboard`; what `GET /transfers` names; when a list is kept and when it's planned afresh, and that a crew that works it gets just the rest; how stops come off a route, and when a route starts a new run; when a train, a car or a piece of track may be added or removed; that each move is in the history; that every new name can be sent in a path; sign-in, and who may manage members; and what each reply shows. The tests compare generated sessions with a plain model, check three trains' lists on generated layouts by trying every choice of later cars to leave standing, compare distances with a slow version on generated track, compare kept lists with a printed one that's crossed off by hand, race crews and dispatchers against each other, crash the server as it saves, and time the largest layouts in the built program.

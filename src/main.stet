@@ -17,6 +17,8 @@
 //   does.
 // - A switch list asks for a pickup or a spot that would be refused. `workable.work_list` proves
 //   that none does, whether the list is kept or fresh.
+// - Lists shuttle a car between yards. `switch_list.for_train` claims that a car is pulled from a
+//   yard only to be delivered or brought nearer, and distances.tests checks how near that is.
 // - A crew that follows its list loses a place for a car. Each report goes through
 //   `kept_list.report`, and workable.tests checks that the crew then gets just the rest.
 // - Someone acts beyond their role. Each handler names its caller, and `State.rules` checks again.
