@@ -1,8 +1,8 @@
 # Notes
 
 ## Open questions
-- **Should a car in the train take its nearest yard from a delivery?** Say that W is in the train, D is bound for W's nearest yard, and only one of them fits. For now D is delivered if W has another yard to wait in, as it was when W wanted the last yard. Giving room first to the train's cars could also mean that W gets it.
-- **Does a transfer get room last even if it stands in the way of a delivery?** For now it doesn't. It goes ahead of other cars just as a car on an industry would.
+- **Can a pickup or a spot be undone after its train has been corrected onto another stretch?** For now it can. "That report's car or train" is taken to mean the car for a pickup or a spot, and the train for a move.
+- **Should undoing a move take back a warrant that has been released?** For now it doesn't, even if the stretch is free, since no train moves without a warrant. The undo gets `no_warrant` until the dispatcher grants it again.
 
 ## Rules that must always hold
 1. Every car is in exactly one place: on one siding or in one train. No car gets lost, and no report or order adds or removes one, or changes its length or its four destinations.
@@ -10,12 +10,14 @@
 3. A waybill moves on one step when its car is delivered. A refused spot, or any other report, leaves it where it was, whoever sends it.
 4. No two trains hold a warrant for the same stretch, or stand on the same stretch.
 5. No train moves without a warrant.
-6. Only the superintendent changes the layout, only a dispatcher makes up trains, sets their routes and grants warrants, and a crew reports only for its own train.
+6. Only the superintendent changes the layout, only a dispatcher makes up trains, sets their routes, grants warrants and undoes reports, and a crew reports only for its own train.
 7. No switch list, kept or fresh, asks for a pickup or a spot that would be refused, as things stand.
 8. Except by a correction, a train moves only to an adjoining stretch, and picks up and spots cars only on the stretch where it stands.
 9. A waybill names sidings that exist. A siding, a route, a warrant and a `served_from` name stretches that exist, and a warrant belongs to a train that exists.
 10. If a crew works its list in order, and nothing else changes, then each time they ask they get just the rest of that list, until it's done.
 11. No switch list, kept or fresh, asks for a car to be pulled from a yard, except to deliver it or to leave it in a strictly nearer yard. So lists never shuttle a car between yards.
+12. If nothing else has changed since a report, undoing it leaves the cars, the train and its list just as they were before it.
+13. An undo that's refused changes nothing.
 
 ## Other rules
 - A crew may pick up any car within reach, and spot it on any siding there that has room, whatever its list says. Only a spot on the car's destination is a delivery.
@@ -23,9 +25,9 @@
 - Changing a car's waybill keeps its step, unless the request gives one. A correction sets the step that it's given, and never moves the waybill on by itself.
 - A list that's planned afresh gives room first to the cars in the train, then to the other cars' deliveries, then to the cars that it pulls from industries to wait in a yard, and last to transfers. Each of those goes in the order that the train reaches the cars. Ties go by the siding's name, and then the car's.
 - So no car misses its delivery, or a place in a yard, for room that later cars could have done without. A later car keeps its room only if its own move is what makes room for that car or an earlier one.
-- A car that stands in the way of a delivery is pulled to a yard ahead of any other standing car, if the delivery is of a car in the train. Otherwise it goes ahead of every transfer, and of the cars that the train reaches after both its siding and the car to be delivered. That doesn't extend to a car that's only in the way through a chain of other deliveries.
+- A car that stands in the way of a delivery, on an industry or in a yard, is pulled to a yard ahead of any other standing car, if the delivery is of a car in the train. Otherwise it goes ahead of every transfer, and of the cars that the train reaches after both its siding and the car to be delivered. That doesn't extend to a car that's only in the way through a chain of other deliveries.
 - A list takes a car off an industry if it has room at its destination or in a yard ahead. It takes one out of a yard if it has room at its destination or in a strictly nearer yard ahead.
-- A car that's to wait goes to the nearest yard ahead that has room, and of those to the last on the route. It gets a nearer yard ahead of later cars that only wait, and a yard that's as near but later ahead of transfers. But no delivery is turned back for a car that has another yard to wait in.
+- A car that's to wait goes to the nearest yard ahead that has room, and of those to the last on the route. It gets a nearer yard ahead of later cars that only wait, and a yard that's as near but later ahead of transfers. But no delivery is turned back for a car that has another yard to wait in, even a car in the train.
 - Two cars that would stay are traded if each could go to the other's siding, and both would then fit. The car that's first in the order of room gets the first choice of partner. If one is longer, it needs the difference, and gets that room in its own turn, or as a car in the way of the other's delivery. Three or more cars that block each other in a ring may stay.
 - A kept list is planned afresh while it has still to pull a car from a yard, and would neither deliver it nor leave it in a nearer yard. That goes by the track, the sidings and `served_from` as they are now.
 - A job that the crew skips is dropped with its stop. If both jobs for a car were at that stop, the rest of the kept list stands.
@@ -36,13 +38,17 @@
 - Making up a train keeps no list, even with cars. Nor does a correction, or a report that's refused.
 - A report that needs a fresh list takes as long as planning it. If the sidings or cars on the route change meanwhile, it's planned again as the report is saved. Should that take over about a second, which needs thousands of crowded cars, the report gets 422 and can be sent again.
 - Two lists may name the same car, and the first report wins. A delivered car doesn't wait to be loaded, so any other run may pull it at once.
-- A run lasts until the train ends, or is given a new route after reaching its last stop. But a route that's set after a train's correction, and before its next move, continues its run.
+- A run lasts until the train ends, or is given a new route after reaching its last stop. But a route that's set after a train's correction, and before its next move, continues its run. An undo doesn't count as a train's correction for that, and a move that's undone doesn't count as a move.
 - A list never sends a train back for a car that it left on the same run, unless another train has spotted it since, or a correction has taken it off that siding.
 - A correction that puts a car on the destination that it had, and on its next step, counts as the car being left there by the run of the train that it was in. If it was on a siding, it counts for the run that left it there, if any.
 - A route's stops only have to exist, so a list may have a crew pull a car for a stop that no track leads to.
 - A stop comes off the route when the train reaches it in its turn. If a stop is skipped, or came off through a mistaken report, the dispatcher sets the route again.
 - A request for several warrants is granted whole or not at all. Only a train with no cars can end, and that frees its warrants.
 - A correction is refused if it would overfill a siding, or put a train on a stretch that it doesn't hold. To swap two cars between full sidings, correct one into a train first.
+- An undo is also refused if the car no longer fits on its siding (`siding_full`), if the train no longer holds the stretch that it came from (`no_warrant`), or if that siding or a stop that's to go back on has been removed (`no_such_siding`, `no_such_stretch`). It can be sent again once that's put right.
+- An undo goes by where the car or train of that name is now, even if it has been elsewhere since the report. It keeps any later change to a car's length or destinations, or to a train's crew or warrants.
+- Undoing a move gives the train the whole route that it had before, including any stops that corrections have taken off since.
+- A report that was saved by a version without undo can't be undone, and gets `nothing_to_undo`.
 - The history has moves and corrections, and all of it is kept. It doesn't have warrants, or the superintendent's edits.
 - A siding that's moved to another stretch takes its cars with it.
 - A siding can't be removed while a car stands on it or a waybill names it. A stretch can't while it has a siding, is under a warrant or is on a route, or while another is served from it.
