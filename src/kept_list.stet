@@ -6,10 +6,11 @@ import ./planner { Plan }
 import ./railroad { Job, KeptList, Move, Stop, SwitchList, Train }
 import ./state { State }
 import ./switch_list
+import ./undo
 import ./workable
 
-// Makes a crew's report. If it's accepted, this keeps the list that stood just before it. The
-// `plan` comes from `switch_list.plan_ahead`.
+// Makes a crew's report. If it's accepted, this keeps the list that stood just before it, and what
+// it takes to undo it. The `plan` comes from `switch_list.plan_ahead`.
 pub fn report(
   edit state: State,
   train: Str,
@@ -17,7 +18,9 @@ pub fn report(
   make: fn(edit State) -> Move fails error.Error,
 ) -> Move {
   list = switch_list.for_train(state, train, plan)
+  before = copy state
   move = make(edit state)
+  undo.remember(edit state, before, train, move)
   state.kept_lists.put(train, KeptList { list, report: move })
   move
 }

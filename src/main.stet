@@ -43,6 +43,7 @@ import ./switch_list
 import ./switching
 import ./trains
 import ./transfers
+import ./undo
 import ./warrants
 
 fn add_routes(edit router: http.Router<Text>) {
@@ -56,6 +57,7 @@ fn add_routes(edit router: http.Router<Text>) {
   transfers.add_routes(edit router)
   switching.add_routes(edit router)
   corrections.add_routes(edit router)
+  undo.add_routes(edit router)
   history.add_routes(edit router)
   router.health("/healthz", () => true)
 }

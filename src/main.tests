@@ -117,6 +117,8 @@ fn set_up_line(name: Str) -> Customer {
     (cal, "DELETE", "/trains/@-local/warrants/@-spur", ""),
     (cal, "POST", "/trains/@-local/pickups", `{"car":"@-box"}`),
     (cal, "POST", "/trains/@-local/moves", `{"to":"@-east"}`),
+    (dee, "POST", "/trains/@-local/undo", `{"reason":"too soon"}`),
+    (cal, "POST", "/trains/@-local/moves", `{"to":"@-east"}`),
     (cal, "POST", "/trains/@-local/spots", `{"car":"@-box","siding":"@-mill"}`),
     (
       dee,

@@ -123,6 +123,14 @@ pub SwitchList is Json
 // The list that stood just before a train's last `report`.
 pub data KeptList { list: SwitchList, report: Move }
 
+// What it takes to undo a report. `earlier_list` is the kept list that the report replaced.
+pub data LastReport { change: Change, earlier_list: KeptList? }
+
+// A report's move, with the earlier values of the other fields that it can change.
+pub type Change =
+  | car(move: CarMove, left_on_run: Text?)
+  | train(move: TrainMove, route: Route, is_corrected: Bool)
+
 pub data CarMove { car: Text, from: Place, to: Place, from_step: Step, to_step: Step }
 pub data TrainMove { train: Text, from: Text, to: Text }
 

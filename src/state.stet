@@ -3,7 +3,7 @@ import error
 import server/saved_state { Tx }
 import server/store
 import ./access
-import ./railroad { Car, KeptList, Move, Report, Siding, Stretch, Train }
+import ./railroad { Car, KeptList, LastReport, Move, Report, Siding, Stretch, Train }
 
 pub data SidingIndexes { stretch: store.Index<Text> }
 
@@ -55,6 +55,9 @@ pub type State {
 
   // The list that each train's crew has started, by the train's name.
   pub kept_lists: store.Table<Text, KeptList> = store.Table(),
+
+  // Each train's last report, by the train's name, until it's undone or the route is set.
+  pub last_reports: store.Table<Text, LastReport> = store.Table(),
 
   // The keys come from `tx.new_id()`, so the oldest is first.
   pub history: store.Table<Text, Report, store.InMemory, ReportIndexes> = store.Table(),
@@ -120,8 +123,16 @@ pub State is saved_state.Stored {
   // This runs after every change, whichever route made it. If a rule is broken, nothing is saved.
   fn rules(before: State, after: State, edit tx: Tx) {
     // A new table won't compile until it's listed here.
-    State { stretches: _, sidings: _, cars: _, trains: _, warrants: _, kept_lists: _, history } =
-      after
+    State {
+      stretches: _,
+      sidings: _,
+      cars: _,
+      trains: _,
+      warrants: _,
+      kept_lists: _,
+      last_reports: _,
+      history,
+    } = after
 
     // Each handler has already refused the wrong role. These are for the day that one forgets.
     tx.guard_rule(
@@ -472,6 +483,7 @@ fn State.changes_only_own_train(self, before: State, tx: Tx) -> Bool {
   @trains.all_old_rows(before.trains, train => access.may_report_for(tx, train))
     and @warrants.all_old_rows(before.warrants, name => before.lets_report(tx, name))
     and @kept_lists.all_changes(before.kept_lists, (name, _, _) => before.lets_report(tx, name))
+    and @last_reports.all_changes(before.last_reports, (name, _, _) => before.lets_report(tx, name))
     and @cars.all_changes(before.cars, (_, was, now) => match (was?.place, now?.place) {
       (some(:siding(_)), some(:train(name))) | (some(:train(name)), some(:siding(_))) =>
         before.lets_report(tx, name)

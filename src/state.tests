@@ -130,6 +130,9 @@ test "a crew acts only for its own train" {
   kept = KeptList { list: railroad.SwitchList { stops: [] }, report: arrival.move }
   expect broken_rule(:crew, state => state.kept_lists.put("local", kept)) == ""
   expect broken_rule(:crew, state => state.kept_lists.put("extra", kept)) == rule
+  last = LastReport { change: :car(box_to_step_3, none), earlier_list: kept }
+  expect broken_rule(:crew, state => state.last_reports.put("local", last)) == ""
+  expect broken_rule(:crew, state => state.last_reports.put("extra", last)) == rule
   expect broken_rule(:crew, state => place_car(edit state, "tank", :train("local"))) == rule
 }
 

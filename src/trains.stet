@@ -65,13 +65,15 @@ spec fn has_only_pickups(before: State, after: State, train: Name) -> Bool {
     }
 }
 
-// This drops the list that the crew has started, even if the stops are the same.
+// This drops the list that the crew has started and the chance to undo, even if the stops are the
+// same.
 pub fn set_route(edit state: State, name: Str, route: Route, new_run: Str) {
   var train = state.train(name)
   for stop in route { _ = state.stretch(stop) }
   train.set_route(route, new_run)
   state.trains.put(name, train)
   state.kept_lists.remove(name)
+  state.last_reports.remove(name)
 }
 
 // Takes a train off the track, and frees its warrants.
@@ -90,6 +92,7 @@ pub fn end(edit state: State, name: Str) {
 
   state.trains.remove(name)
   state.kept_lists.remove(name)
+  state.last_reports.remove(name)
   freed = state.warrants_of(name)
   for done, next in freed {
     invariant every stretch: Text {
