@@ -1,3 +1,4 @@
+import tasks
 import server/scenarios { Reply, TestClient, kill, start }
 import ./club {
   Club, correct_onto, enroll, lay_siding, move_to, outcome, report, reroute, serve, signed_in, spot,
@@ -150,5 +151,143 @@ test "an undo needs a dispatcher, a reason and a train" {
     expect dee.post("/trains/local/undo", `{"reason":" "}`).status() == 400
     expect outcome(dee.post("/trains/ghost/undo", `{"reason":"a slip"}`)) == "404 no_such_train"
     expect outcome(undo(dee)) == "200"
+  })
+}
+
+fn correct_train(dee: TestClient, at: Str) {
+  form = json.object().put("at", at).put("reason", "seen")
+  expect outcome(dee.post("/trains/local/corrections", form.finish())) == "200"
+}
+
+test "a move can't be undone once the train is elsewhere, but a spot can" {
+  with_server(() => {
+    Club { dee, cal, .. } = open_short_line()
+    report(cal, "+K b")
+    correct_train(dee, "c")
+    expect_refused(dee)
+
+    report(cal, "K>farm")
+    correct_train(dee, "b")
+    expect undo(dee).text_at("at") == "b" and summary(dee) == "b: K>mill"
+  })
+}
+
+test "a report can't be undone once its car is removed, or its train has ended" {
+  with_server(() => {
+    Club { sue, dee, cal, .. } = open_short_line()
+    report(cal, "+K")
+    expect outcome(sue.delete("/cars/K")) == "204"
+    expect_refused(dee)
+
+    report(cal, "b")
+    expect outcome(dee.delete("/trains/local")) == "204"
+    expect outcome(dee.post("/trains", `{"name":"local","at":"b"}`)) == "201"
+    expect_refused(dee)
+  })
+}
+
+test "a pickup isn't undone while its siding is full, or gone" {
+  with_server(() => {
+    Club { sue, dee, cal, .. } = open_short_line()
+    report(cal, "+K")
+    lay_siding(sue, "west", "a", "yard", 99)
+    club.add_bound(sue, "L", "west", "mill")
+    expect_refused(dee, "409 siding_full")
+    for path in ["cars/L", "sidings/west"] { expect outcome(sue.delete("/{path}")) == "204" }
+    expect_refused(dee, "404 no_such_siding")
+    lay_siding(sue, "west", "a", "yard", 50)
+    expect outcome(undo(dee)) == "200" and find_k(dee) == "west 1"
+  })
+}
+
+test "a move isn't undone while the train lacks the warrant behind it" {
+  with_server(() => {
+    Club { dee, cal, .. } = open_short_line()
+    report(cal, "b")
+    expect outcome(cal.delete("/trains/local/warrants/a")) == "204"
+    expect_refused(dee, "409 no_warrant")
+    expect outcome(dee.post("/trains", `{"name":"extra","at":"a"}`)) == "201"
+    expect_refused(dee, "409 no_warrant")
+    expect outcome(dee.delete("/trains/extra")) == "204"
+    expect outcome(warrant(dee, "local", ["a"])) == "200"
+    expect undo(dee).text_at("at") == "a"
+  })
+}
+
+test "stops that a correction took off go back on too, unless one has been removed" {
+  with_server(() => {
+    Club { sue, dee, cal, .. } = open_short_line(["b", "c"])
+    report(cal, "+K b")
+    for at in ["c", "b"] { correct_train(dee, at) }
+    lay_siding(sue, "farm", "b", "industry", 100)
+    expect outcome(cal.delete("/trains/local/warrants/c")) == "204"
+    expect outcome(sue.delete("/stretches/c")) == "204"
+    expect_refused(dee, "404 no_such_stretch")
+    expect outcome(serve(sue, "c", none)) == "200"
+    expect undo(dee).json_at("route") == `["b","c"]` and summary(dee) == "a:; b: K>mill; c:"
+  })
+}
+
+test "a train's correction still continues its run, whether it came before or after the undone move" {
+  comes_first = each(true, false)
+  with_server(() => {
+    Club { dee, cal, .. } = open_short_line()
+    report(cal, "+K b K>mill")
+    if comes_first { correct_train(dee, "b") }
+    report(cal, "c")
+    if not comes_first { correct_train(dee, "c") }
+    expect outcome(undo(dee)) == "200"
+    reroute(dee, ["c"])
+    expect summary(dee) == "b:; c:"
+  })
+}
+
+test "an undo keeps later changes to the car and the crew" {
+  reports = each("+K", "+K b", "+K b K>mill")
+  with_server(() => {
+    Club { sue, dee, cal, .. } = open_short_line()
+    report(cal, reports)
+    changes = `{"length":60,"waybill":["farm","farm","farm","farm"]}`
+    expect outcome(sue.patch("/cars/K", changes)) == "200"
+    expect outcome(dee.patch("/trains/local", `{"crew":["cy"]}`)) == "200"
+    expect undo(dee).json_at("crew") == `["cy"]`
+    car = dee.get("/cars/K")
+    expect car.int_at("length") == 60 and car.text_at("destination") == "farm"
+  })
+}
+
+test "a list is still kept after an undo, unless the undone report was what kept it" {
+  (reports, expected) = each(("+K", "a: +K +L; b: K>mill L>mill"), ("+K b", "a:; b: K>mill"))
+  with_server(() => {
+    Club { sue, dee, cal, .. } = open_short_line()
+    report(cal, reports)
+    club.add_bound(sue, "L", "west", "mill")
+    expect outcome(undo(dee)) == "200" and summary(dee) == expected
+  })
+}
+
+test "of two undos that are sent at once, just one is accepted" {
+  set_time_limit(120s)
+  with_server(() => {
+    Club { sue, dee, cal, .. } = open_short_line()
+    report(cal, "+K b")
+    outcomes = simulate(only: [], () => tasks.map([sue, dee], by => outcome(undo(by))))
+    expect outcomes.sorted() == ["200", "409 nothing_to_undo"]
+    expect find_k(dee) == "local 1" and summary(dee) == "a:; b: K>mill"
+  })
+}
+
+test "an undo that races a report takes back whichever was last" {
+  set_time_limit(120s)
+  with_server(() => {
+    Club { dee, cal, .. } = open_short_line()
+    report(cal, "+K b")
+    (undone, spotted) = simulate(
+      only: [],
+      () => tasks.all(() => outcome(undo(dee)), () => outcome(spot(cal, "K", "mill"))),
+    )
+
+    expect undone == "200" and find_k(dee) == "local 1"
+    expect (spotted, summary(dee)) is ("200", "b: K>mill") | ("409 out_of_reach", "a:; b: K>mill")
   })
 }
