@@ -10,6 +10,7 @@ import ./stretches
 import ./switch_list
 import ./switching
 import ./trains
+import ./undo
 import ./warrants
 
 // The world is small, so that trains and cars often want the same track. Things are known by their
@@ -35,9 +36,19 @@ type Action =
   | spot(TrainNo, CarNo, SidingNo)
   | correct_car(CarNo, Where, StepNo)
   | correct_train(TrainNo, StretchNo)
+  | set_route(TrainNo)
+  | undo(TrainNo)
+
+// What a report changed, as it was before and after.
+type Reported = car(CarNo, ModelCar, ModelCar) | train(Int, Int)
 
 // Each train has its own list of warrants, so nothing here stops two from holding the same one.
-type Model { cars: List<ModelCar> = [], at: [Int; 2] = [0, 2], held: [List<Int>; 2] = [[0], [2]] }
+type Model {
+  cars: List<ModelCar> = [],
+  at: [Int; 2] = [0, 2],
+  held: [List<Int>; 2] = [[0], [2]],
+  last: [Reported?; 2] = [none, none],
+}
 
 fn Model.cars_length(self, siding: Int) -> Int {
   @cars.sum(car => if car.place is :on(it) and it == siding { car.length } else { 0 })
@@ -58,22 +69,31 @@ fn Model.after(self, action: Action) -> Model? {
     :move(train, stretch) => {
       if (stretch - @at[train]).abs() != 1 { return none }
       next.at[train] = stretch
+      next.last[train] = :train(@at[train], stretch)
     }
     :correct_train(train, stretch) => next.at[train] = stretch
     :pick_up(train, number) => {
       :on(siding) = (try @cars.get(number)).place else return none
       if siding % 3 != @at[train] { return none }
       next.cars[number].place = :aboard(train)
+      next.last[train] = :car(number, @cars[number], next.cars[number])
     }
     :spot(train, number, siding) => {
       car = try @cars.get(number)
       if car.place != :aboard(train) or siding % 3 != @at[train] { return none }
       next.cars[number].place = :on(siding)
       if siding == car.waybill[car.step - 1] { next.cars[number].step = [2, 3, 4, 1][car.step - 1] }
+      next.last[train] = :car(number, car, next.cars[number])
     }
     :correct_car(number, place, step) => {
       car = try @cars.get(number)
       next.cars[number] = ModelCar { ..car, place, step }
+    }
+    :set_route(train) => next.last[train] = none
+    :undo(train) => match try next.last[train].take() {
+      :car(number, before, after) if @cars[number] == after => next.cars[number] = before
+      :train(before, after) if @at[train] == after => next.at[train] = before
+      else => return none
     }
   }
 
@@ -91,13 +111,15 @@ fn act(edit state: State, action: Action) {
   match action {
     :grant(train, stretch) => warrants.grant(edit state, "{train}", ["{stretch}"])
     :release(train, stretch) => warrants.release(edit state, "{train}", "{stretch}")
-    :move(train, stretch) => _ = warrants.move_train(edit state, "{train}", "{stretch}")
-    :pick_up(train, car) => _ = switching.pick_up(edit state, "{train}", "{car}")
-    :spot(train, car, siding) => _ = switching.spot(edit state, "{train}", "{car}", "{siding}")
+    :move(train, stretch) => report_move(edit state, "{stretch}", "{train}")
+    :pick_up(train, car) => report_pickup(edit state, "{car}", "{train}")
+    :spot(train, car, siding) => report_spot(edit state, "{car}", "{siding}", "{train}")
     :correct_car(car, place, step) =>
       _ = corrections.correct_car(edit state, "{car}", real_place(place), step)
     :correct_train(train, stretch) =>
       _ = corrections.correct_train(edit state, "{train}", "{stretch}")
+    :set_route(train) => trains.set_route(edit state, "{train}", ["1", "0", "2"], "new")
+    :undo(train) => _ = undo.take_back(edit state, "{train}")
   }
 }
 
@@ -179,16 +201,16 @@ fn set_up_run(wanted: [ModelCar], route: [StretchNo]) -> State {
   state
 }
 
-fn report_pickup(edit state: State, car: Str) {
-  _ = kept_list.report(edit state, "0", none, it => switching.pick_up(edit it, "0", car))
+fn report_pickup(edit state: State, car: Str, train: railroad.Name = "0") {
+  _ = kept_list.report(edit state, train, none, it => switching.pick_up(edit it, train, car))
 }
 
-fn report_spot(edit state: State, car: Str, siding: railroad.Name) {
-  _ = kept_list.report(edit state, "0", none, it => switching.spot(edit it, "0", car, siding))
+fn report_spot(edit state: State, car: Str, siding: railroad.Name, train: railroad.Name = "0") {
+  _ = kept_list.report(edit state, train, none, it => switching.spot(edit it, train, car, siding))
 }
 
-fn report_move(edit state: State, to: Str) {
-  _ = kept_list.report(edit state, "0", none, it => warrants.move_train(edit it, "0", to))
+fn report_move(edit state: State, to: Str, train: railroad.Name = "0") {
+  _ = kept_list.report(edit state, train, none, it => warrants.move_train(edit it, train, to))
 }
 
 fn travel(edit state: State, stretch: Str) {

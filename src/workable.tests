@@ -1,6 +1,7 @@
 // Generated layouts, on which several trains take turns to work their lists. The proof shows that
 // no job is refused, which an empty list would meet too. These also check what each list ought to
 // hold.
+import error
 import ./cars
 import ./distance_rule
 import ./distances { Distance }
@@ -11,6 +12,7 @@ import ./railroad { Car, Place, SidingKind, SwitchList }
 import ./sidings
 import ./stretches
 import ./trains
+import ./undo
 import ./warrants
 
 // Things are named by their numbers. Between runs, each train stands on a stretch of its own.
@@ -323,6 +325,43 @@ test "whatever the crew and the superintendent do, a list is kept for just as lo
     expect switch_list.for_train(state, train) == expected and only_forwards(state, expected)
     crossed_off = happen(edit state, train, event, expected) catch _ { continue }
     if crossed_off is not none { kept = crossed_off }
+  }
+}
+
+fn expect_undone(
+  before: State,
+  train: Name,
+  make: fn(edit State) -> railroad.Move fails error.Error,
+) {
+  var state = copy before
+  _ = kept_list.report(edit state, train, none, make) catch _ { return }
+  _ = undo.take_back(edit state, train)
+  expect state.cars.all().to_list() == before.cars.all().to_list()
+  expect state.sidings.all().to_list() == before.sidings.all().to_list()
+  expect state.train(train) == before.train(train)
+  expect switch_list.for_train(state, train) == switch_list.for_train(before, train)
+}
+
+test "whatever came before, undoing a report gives back the cars, the train and its list" (
+  any_sidings: [AnySiding; 7],
+  any_cars: [AnyCar; 10],
+  run: Run,
+  steps: [(Event, CarNo, StretchNo); 12],
+) {
+  var state = lay_out(any_sidings, any_cars)
+  train = Name("{run.train}")
+  travel(edit state, train, "{run.start}")
+  trains.set_route(edit state, train, run.route.map(stop => Name("{stop}")), "run")
+  for (event, car, stretch) in steps {
+    warrants.grant(edit state, train, ["{stretch}"])
+    expect_undone(state, train, it => warrants.move_train(edit it, train, "{stretch}"))
+    expect_undone(state, train, it => switching.pick_up(edit it, train, "{car}"))
+    for siding in state.sidings_at(state.train(train).at) {
+      expect_undone(state, train, it => switching.spot(edit it, train, "{car}", siding))
+    }
+
+    list = switch_list.for_train(state, train)
+    _ = happen(edit state, train, event, list) catch _ { continue }
   }
 }
 
