@@ -174,14 +174,18 @@ fn report_promptly(api: web.Client, spots: Int) {
   stop = json.parse(api.get("/trains/drag/switch-list").body).root().at("stops").item(0).tree()
   for at in 0..2 {
     car = stop.at("pickups").item(at).at("car").text()
-    began = Clock.monotonic()
-    send(api, "POST", "/trains/drag/pickups", json.object().put("car", car).finish())
-    took = Clock.monotonic() - began
-    Console.print("reported a pickup in {took}")
-    if took > 5s { panic("a report took too long") }
+    post_promptly(api, "pickups", json.object().put("car", car).finish())
   }
 
   check_list(api, spots)
+}
+
+fn post_promptly(api: web.Client, what: Str, body: Str) {
+  began = Clock.monotonic()
+  send(api, "POST", "/trains/drag/{what}", body)
+  took = Clock.monotonic() - began
+  Console.print("posted to {what} in {took}")
+  if took > 5s { panic("a report or an undo took too long") }
 }
 
 // 499 yards trade all of their cars with 499 industries, through room for one. Each move makes room
@@ -267,6 +271,8 @@ fn main() {
   serve_every_stretch(api)
   for gap in [0, 40] { swap_two_yards(api, gap) }
   trade_through_one_gap(api)
+  list = api.get("/trains/drag/switch-list").body
+  post_promptly(api, "pickups", json.object().put("car", short_name(100)).finish())
 
   // It's all really on the disk.
   _ = exec.stop(server, :kill, 0s)
@@ -283,6 +289,8 @@ fn main() {
   if count(api, "/history?train=drag&limit=200", "reports") != 200 { panic("the history is lost") }
 
   check_list(api, 9_980)
+  post_promptly(api, "undo", `{"reason":"the wrong car"}`)
+  if api.get("/trains/drag/switch-list").body != list { panic("an undo left the list changed") }
 
   // On Windows, :term is a kill.
   stopped = exec.stop(server, :term, 10s)
