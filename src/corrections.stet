@@ -54,7 +54,7 @@ spec fn counts_for_right_run(state: State, was: Car, now: Car) -> Bool {
   }
 }
 
-spec fn can_correct_car(state: State, name: Str, place: Place) -> Bool {
+pub spec fn can_correct_car(state: State, name: Str, place: Place) -> Bool {
   car = state.cars.row(name) else return false
   match place {
     :train(train) => state.trains.row(train) is not none

@@ -21,6 +21,8 @@
 //   yard only to be delivered or brought nearer, and distances.tests checks how near that is.
 // - A crew that follows its list loses a place for a car. Each report goes through
 //   `kept_list.report`, and workable.tests checks that the crew then gets just the rest.
+// - An undo leaves part of its report behind, or is refused halfway. `undo.report_and_undo` proves
+//   that it reverses any report, and `undo.take_back` claims that a refusal changes nothing.
 // - Someone acts beyond their role. Each handler names its caller, and `State.rules` checks again.
 
 import cores

@@ -242,14 +242,14 @@ pub spec fn State.length_on(self, siding: Text) -> Int {
   @cars.sum(car => if car.place is :siding(name) and name == siding { car.length } else { 0 })
 }
 
-spec fn State.protects_its_trains(self) -> Bool {
+pub spec fn State.protects_its_trains(self) -> Bool {
   every name: Text {
     if @trains.row(name) is some(train) { @warrants.row(train.at) == name }
   }
 }
 
 // No waybill, stretch, siding, route or warrant names something that isn't there.
-spec fn State.has_what_it_names(self) -> Bool {
+pub spec fn State.has_what_it_names(self) -> Bool {
   (every name: Text {
     if @cars.row(name) is some(car) {
       every destination in car.waybill { @sidings.row(destination) is not none }

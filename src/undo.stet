@@ -1,14 +1,19 @@
 // Taking back a train's last report. An undo is a correction, so it keeps to the rules on room and
 // warrants.
+part proofs/undo
+
 import error
 import json { Json }
 import server/http { Request, Response }
 import server/verbs { Verbs }
 import ./access { Dispatcher }
 import ./cars
+import ./corrections
 import ./history
-import ./railroad { Car, CarMove, LastReport, Move, Reason, Route, Train, TrainMove }
+import ./kept_list
+import ./railroad { Car, CarMove, LastReport, Move, Name, Reason, Route, Train, TrainMove }
 import ./state { database, State }
+import ./switching
 import ./trains
 import ./warrants
 
@@ -30,6 +35,19 @@ pub fn remember(edit state: State, before: State, name: Str, report: Move) {
 
 // Returns the move that puts the car or the train back.
 pub fn take_back(edit state: State, name: Str) -> Move {
+  claim succeeds == can_take_back(old state, name)
+  claim if fails { identical(state, old state) } else { state.last_reports.row(name) is none }
+
+  // `State.rules` needs these for the stops that go back on a route.
+  claim if succeeds {
+    state.trains.row(name) is some(now)
+      and (now == (old state).trains.row(name)
+        or every stop in now.route { state.stretches.row(stop) is not none })
+  }
+
+  claim state.trains.differs_only_at((old state).trains, name)
+  claim if (old state).has_what_it_names() { state.has_what_it_names() }
+
   _ = state.train(name)
   last = state.last_reports.get(name)
     else fail error.conflict("The train has no report to undo.", code: "nothing_to_undo")
@@ -45,6 +63,20 @@ pub fn take_back(edit state: State, name: Str) -> Move {
 
   state.last_reports.remove(name)
   back
+}
+
+spec fn can_take_back(state: State, name: Str) -> Bool {
+  train = state.trains.row(name) else return false
+  last = state.last_reports.row(name) else return false
+  match last.change {
+    :car(move, _) => state.cars.row(move.car) is some(car)
+      and car.place == move.to
+      and car.step == move.to_step
+      and corrections.can_correct_car(state, move.car, move.from)
+    :train(move, route, _) => train.at == move.to
+      and state.warrants.row(move.from) == name
+      and every stop in route { state.stretches.row(stop) is not none }
+  }
 }
 
 fn put_car_back(edit state: State, move: CarMove, left_on_run: Text?) -> Move {
