@@ -47,6 +47,12 @@ This goes on to add a second yard, which serves the town of dale. A car for dale
     api GET /trains/local/switch-list
     # UP-77 is to be pulled from yard and spotted on east, and its destination is still farm.
 
+The crew then reports its move too soon, so the dispatcher undoes it:
+
+    api POST /trains/local/moves '{"to":"ashby"}'
+    api POST /trains/local/undo '{"reason":"The local is still at barrow"}'
+    # The local is at barrow again, and ashby is back on its route.
+
 ## How it works
 - **Track.** A *stretch* is what a warrant covers. Two stretches adjoin if they share the name of an end. Each *siding* is worked from one stretch, and is an `industry` or part of a `yard`. Lengths are whole numbers, in any one unit.
 - **Warrants.** A train always holds the stretch that it stands on, from when it's made up. It moves to an adjoining stretch that it holds, and keeps the one behind until that's released.
@@ -62,12 +68,16 @@ This goes on to add a second yard, which serves the town of dale. A car for dale
 - **Overflow cars** stay in their train, on the same step. The list sends them to the nearest yard ahead that has room, and of those to the last on the route, where they wait until a train can deliver or transfer them. With no such yard, it names them under `stay_aboard`.
 - **Transfers.** If a fresh list doesn't deliver a car that stands in a yard, it takes the car to the nearest yard ahead that has room, so long as that's strictly nearer. The waybill stays on its step. `GET /transfers` has the cars in yards whose distance isn't 0, with an entry for each yard's stretch and `served_from`.
 - **Trades.** If two cars that would stay could each go to the other's siding, as a delivery, a wait or a transfer, and both would then fit, the list trades them. The route has to reach each siding once it has the car for it, so the train has to come back, unless both are on one stretch. Only pairs are found. The search for them stops after 100 million looks at a car or a siding.
-- **Mistaken reports** are corrected by a dispatcher, who says where the car or train really is, and why. The history keeps both the mistake and the correction, with the place and step before each.
+- **An undo** takes back a train's last accepted pickup, spot or move. The car goes back to its place and step, or the train to its stretch and route. The train's list, and whether its next route starts a new run, are as if the report hadn't been sent. The history keeps the report, and shows the undo as a correction. Like any correction, it needs room for the car, or a warrant for the train. It gets 409 `nothing_to_undo` if:
+  - The train has sent no report since it was made up, or since its route was last set. The cars that it's made up with don't count.
+  - Its last report has already been undone. An undo never reaches further back.
+  - The car or the train that the report moved is no longer where it left it, or the car is on another step.
+- **Other mistaken reports** are corrected by a dispatcher, who says where the car or train really is, and why. The history keeps both the mistake and the correction, with the place and step before each.
 - **After a correction,** a train isn't sent back for a car that was corrected onto its destination and its next step. A correction doesn't name a report, so that stops short:
   - If neither the pickup nor the spot was reported, nothing says which train had the car. It counts only for the run that left the car where it stood before, if any.
   - It counts for the run that the car's train is on now, even if the car was delivered on an earlier one.
   - It doesn't cover a car that's corrected onto any other siding or step, such as one that was left to wait in a yard, or whose place and step are corrected one at a time.
-- **Putting a train back** doesn't restore its route, so the dispatcher sets that again. Any route that's set after a train's correction, and before its next move, continues its run. That stops short too:
+- **Putting a train back** by a correction doesn't restore its route, so the dispatcher sets that again. Any route that's set after a train's correction, and before its next move, continues its run. That stops short too:
   - If the route had run out, and is set before the correction or after the next move, it starts a new run.
   - It continues the run even if the correction only supplied a missing report of the last stop. The cars that the train left then stay off its list until its next run.
 
@@ -92,6 +102,7 @@ Each role may do all that those above it in this table may. A `?` marks a field 
 | A dispatcher | `POST /trains` | `name`, `at`, `route?`, `crew?`, `cars?` |
 | | `PATCH`, `DELETE /trains/:train` | `route?`, `crew?` |
 | | `POST /trains/:train/warrants` | `stretches` |
+| | `POST /trains/:train/undo` | `reason` |
 | | `POST /trains/:train/corrections` | `at`, `reason` |
 | | `POST /cars/:car/corrections` | `place`, `step`, `reason` |
 | A superintendent | `PUT`, `DELETE /stretches/:stretch` | `ends`, `served_from?` |
@@ -127,11 +138,13 @@ All of the proofs take it that the store works as its authors say. None rules ou
 - A grant succeeds exactly when the train and all of the stretches exist, and no other train holds any of them. The train then holds them all, and no other warrant changes.
 - A release succeeds exactly when the train holds the stretch and isn't standing on it. It frees that warrant and no other.
 - A car's correction succeeds exactly when the car and the place exist and the car fits there, and a train's exactly when the train holds the stretch. It puts its car on the place and step that it gives, or its train on the stretch, and leaves the other cars, or the other trains, alone. A car that's corrected onto its destination and its next step counts as left there by its train's run, or by the run that left it on its siding.
+- An undo straight after an accepted report succeeds, and leaves every car, train, siding, stretch, warrant and kept list as it was before the report. That the train then gets the same list from those is only tested.
+- Later, an undo succeeds exactly when the train still has its last report saved, the car or train is as that left it, and it can go back: the car's place exists and has room, or the train holds the stretch and its stops exist. A report is never undone twice.
 
 **For switch lists.** On any layout, every train gets a list, and none of its pickups or spots is refused if the crew does them in order and nothing else changes meanwhile. A fresh list is proved to be planned that way. A kept list is checked each time that it's used, and the check is proved to pass only such a list. The proof puts the train at each stop, so it says nothing of the warrants or the track for getting there. An empty list would meet it too, so what a list ought to hold is tested, as below.
 
 No list pulls a car from a yard, unless it also spots that car on its destination or in a yard whose distance is strictly less. That's proved of a fresh list, and of the check on a kept one. Working out the distances from the track is only tested.
 
-**Checked at every change, and tested:** that nobody changes the railroad beyond their role or for another crew's train, which includes who may set a route, who may correct and who may set a step by hand, and that the history is never rewritten.
+**Checked at every change, and tested:** that nobody changes the railroad beyond their role or for another crew's train, which includes who may set a route, who may correct or undo and who may set a step by hand, and that the history is never rewritten.
 
-**Only tested:** which cars a list names, the order in which it gives out room, its choice of yard, which transfers and trades it finds, and its `stay_aboard`; what `GET /transfers` names; when a list is kept and when it's planned afresh, and that a crew that works it gets just the rest; how stops come off a route, and when a route starts a new run; when a train, a car or a piece of track may be added or removed; that each move is in the history; that every new name can be sent in a path; sign-in, and who may manage members; and what each reply shows. The tests compare generated sessions with a plain model, check three trains' lists on generated layouts by trying every choice of later cars to leave standing, compare distances with a slow version on generated track, compare kept lists with a printed one that's crossed off by hand, race crews and dispatchers against each other, crash the server as it saves, and time the largest layouts in the built program.
+**Only tested:** which cars a list names, the order in which it gives out room, its choice of yard, which transfers and trades it finds, and its `stay_aboard`; what `GET /transfers` names; when a list is kept and when it's planned afresh, and that a crew that works it gets just the rest; how stops come off a route, and when a route starts a new run; that setting a route or ending a train drops its last report, and what an undo puts back once other things have changed; when a train, a car or a piece of track may be added or removed; that each move is in the history; that every new name can be sent in a path; sign-in, and who may manage members; and what each reply shows. The tests compare generated sessions with a plain model, check three trains' lists on generated layouts by trying every choice of later cars to leave standing, compare distances with a slow version on generated track, compare kept lists with a printed one that's crossed off by hand, race crews and dispatchers against each other, crash the server as it saves, and time the largest layouts in the built program.
