@@ -139,7 +139,7 @@ All of the proofs take it that the store works as its authors say. None rules ou
 - A release succeeds exactly when the train holds the stretch and isn't standing on it. It frees that warrant and no other.
 - A car's correction succeeds exactly when the car and the place exist and the car fits there, and a train's exactly when the train holds the stretch. It puts its car on the place and step that it gives, or its train on the stretch, and leaves the other cars, or the other trains, alone. A car that's corrected onto its destination and its next step counts as left there by its train's run, or by the run that left it on its siding.
 - An undo straight after an accepted report succeeds, and leaves every car, train, siding, stretch, warrant and kept list as it was before the report. That the train then gets the same list from those is only tested.
-- Later, an undo succeeds exactly when the train still has its last report saved, the car or train is as that left it, and it can go back: the car's place exists and has room, or the train holds the stretch and its stops exist. A report is never undone twice.
+- Later, an undo succeeds exactly when the train still has its last report saved, the car or train is as that left it, and it can go back: the car's place exists and has room, or the train holds the stretch and its stops exist. It drops that report, so an undo straight after it is refused.
 
 **For switch lists.** On any layout, every train gets a list, and none of its pickups or spots is refused if the crew does them in order and nothing else changes meanwhile. A fresh list is proved to be planned that way. A kept list is checked each time that it's used, and the check is proved to pass only such a list. The proof puts the train at each stop, so it says nothing of the warrants or the track for getting there. An empty list would meet it too, so what a list ought to hold is tested, as below.
 
