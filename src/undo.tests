@@ -291,3 +291,22 @@ test "an undo that races a report takes back whichever was last" {
     expect (spotted, summary(dee)) is ("200", "b: K>mill") | ("409 out_of_reach", "a:; b: K>mill")
   })
 }
+
+// Both races with as little set-up as they need, so that many more orders are tried.
+test "two undos that race a move never take back the same report" {
+  with_server(() => {
+    sue = signed_in("sue")
+    for stretch in ["a", "b", "c"] { expect outcome(serve(sue, stretch, none)) == "200" }
+    expect outcome(sue.post("/trains", `{"name":"local","at":"a"}`)) == "201"
+    expect outcome(warrant(sue, "local", ["b", "c"])) == "200"
+    report(sue, "b")
+    outcomes = simulate(
+      only: [],
+      () => tasks.map_index(3, at => outcome(if at == 0 { move_to(sue, "c") } else { undo(sue) })),
+    )
+
+    expect outcomes[1..].sorted() == ["200", "409 nothing_to_undo"]
+    end = sue.get("/trains/local").text_at("at")
+    expect (outcomes[0], end) is ("200", "b") | ("409 not_adjoining", "a")
+  })
+}
