@@ -121,7 +121,7 @@ A refused request changes nothing, and gets a code and a sentence, as in `{"erro
 ## What's proved
 All of the proofs take it that the store works as its authors say. None rules out a panic, or a request that runs out of time.
 
-**For every route.** These hold after any requests to a server that started empty. The store also checks each change for them as it's made.
+**For every route.** These hold after any requests to a server that started empty. The store also checks each change for them as it's made. Here, an undo counts as a correction.
 - Every car is on one siding or in one train, and that siding or train exists.
 - A request that changes a train, a warrant or the history adds no car, removes none, and changes no car's length or four destinations.
 - The cars on a siding are never longer, together, than the siding.
@@ -137,9 +137,10 @@ All of the proofs take it that the store works as its authors say. None rules ou
 - A move succeeds exactly when it's to another stretch, which adjoins the train's and which the train holds. It puts the train there, and changes no other train, no car and no warrant.
 - A grant succeeds exactly when the train and all of the stretches exist, and no other train holds any of them. The train then holds them all, and no other warrant changes.
 - A release succeeds exactly when the train holds the stretch and isn't standing on it. It frees that warrant and no other.
-- A car's correction succeeds exactly when the car and the place exist and the car fits there, and a train's exactly when the train holds the stretch. It puts its car on the place and step that it gives, or its train on the stretch, and leaves the other cars, or the other trains, alone. A car that's corrected onto its destination and its next step counts as left there by its train's run, or by the run that left it on its siding.
+- A car's correction succeeds exactly when the car and the place exist and the car fits there. It puts the car on the place and step that it gives, and changes no other car. A car that's corrected onto its destination and its next step counts as left there by its train's run, or by the run that left it on its siding. That a list then leaves the car alone is only tested.
+- A train's correction succeeds exactly when the train holds the stretch. It puts the train there, and changes no other train.
 - An undo straight after an accepted report succeeds, and leaves every car, train, siding, stretch, warrant and kept list as it was before the report. That the train then gets the same list from those is only tested.
-- Later, an undo succeeds exactly when the train still has its last report saved, the car or train is as that left it, and it can go back: the car's place exists and has room, or the train holds the stretch and its stops exist. It drops that report, so an undo straight after it is refused.
+- A later undo succeeds exactly when the train's last report is still saved, its car or train is as it left it, and that can go back. A car can if its old place exists and has room. A train can if it holds its old stretch, and its old stops exist. A second undo straight afterwards is refused. How long a report stays saved, and what a later undo puts back, are only tested.
 
 **For switch lists.** On any layout, every train gets a list, and none of its pickups or spots is refused if the crew does them in order and nothing else changes meanwhile. A fresh list is proved to be planned that way. A kept list is checked each time that it's used, and the check is proved to pass only such a list. The proof puts the train at each stop, so it says nothing of the warrants or the track for getting there. An empty list would meet it too, so what a list ought to hold is tested, as below.
 
@@ -147,4 +148,12 @@ No list pulls a car from a yard, unless it also spots that car on its destinatio
 
 **Checked at every change, and tested:** that nobody changes the railroad beyond their role or for another crew's train, which includes who may set a route, who may correct or undo and who may set a step by hand, and that the history is never rewritten.
 
-**Only tested:** which cars a list names, the order in which it gives out room, its choice of yard, which transfers and trades it finds, and its `stay_aboard`; what `GET /transfers` names; when a list is kept and when it's planned afresh, and that a crew that works it gets just the rest; how stops come off a route, and when a route starts a new run; that setting a route or ending a train drops its last report, and what an undo puts back once other things have changed; when a train, a car or a piece of track may be added or removed; that each move is in the history; that every new name can be sent in a path; sign-in, and who may manage members; and what each reply shows. The tests compare generated sessions with a plain model, check three trains' lists on generated layouts by trying every choice of later cars to leave standing, compare distances with a slow version on generated track, compare kept lists with a printed one that's crossed off by hand, race crews and dispatchers against each other, crash the server as it saves, and time the largest layouts in the built program.
+**Only tested,** besides what's named above:
+- **What a list holds:** which cars it names, the order in which it gives out room, its choice of yard, which transfers and trades it finds, and its `stay_aboard`. A list can miss a delivery that would fit, as REVIEWS.md shows.
+- **Kept lists:** when a list is kept and when it's planned afresh, and that a crew that works it gets just the rest.
+- **A train's route:** how stops come off it, and when a new one starts a new run.
+- **Records:** that each pickup, spot and move is put in the history, and saved for an undo.
+- **The layout:** when a train, a car or a piece of track may be added or removed, and that every new name can be sent in a path.
+- **Members and replies:** sign-in, who may manage members, and what each reply shows, including `GET /transfers`.
+
+The tests compare generated sessions with a plain model, check three trains' lists on generated layouts by trying every choice of later cars to leave standing, compare distances with a slow version on generated track, compare kept lists with a printed one that's crossed off by hand, race crews and dispatchers against each other, crash the server as it saves, and time the largest layouts in the built program.
