@@ -35,3 +35,53 @@ All of it was on the built server, over HTTP.
 - **Size:** four layouts of 10,000 cars, with up to 1,000 stretches and sidings, 198 stops, and long names of four-byte characters. No list, report, undo or restart took over half a second.
 
 Damaged data files, and data from older builds, weren't tried.
+
+## 2027-01-06, a second review, of b7c964e
+Three more bugs, each of them a delivery that a fresh list misses. Nothing panicked, overfilled a siding or let a caller past their role.
+
+In each case, stretches a to e are in a line, with the industries dock (500 long) at a and far (100) at e. Train t is made up at a. The program accepts the right answer's reports if the crew sends them anyway.
+
+### Bug 1: a delivery loses its room to a car in the train that could wait in another yard
+**Input.** The yards are mid (90) at b and east (500) at c, and the industry shed (100) is at d. d is served from b, and e from c. K (60) is on dock, bound for mid. W (40) is on dock, bound for shed. T (50) is on mid, bound for far. Make up t with the route b, c and `"cars":["W"]`, and get its switch list.
+
+**Right answer.** Deliver K to mid, and leave W and T on east. NOTES.md says that "no delivery is turned back for a car that has another yard to wait in, even a car in the train".
+
+**What it did.** W waits on mid, and K is carried past its destination to wait on east with T.
+
+K is delivered if W is left standing on dock, or if there's no T. A like case fails with no `served_from`, where T leaves its yard to be delivered. Of the 2,380 club-sized lists below, 77 missed a delivery that would have fitted if one car in the train had waited in another yard.
+
+### Bug 2: a car is left in the train if the car in its way is bound for the yard
+**Input.** The industry mill (60) is at b, and the yard east (50) is at c. K (60) is on dock, bound for mill. M (50) is on mill and X (50) is on dock, both bound for east. Make up t with the route b, c and `"cars":["K"]`, and get its switch list.
+
+**Right answer.** Deliver K to mill and M to east, and leave X standing. The cars in the train come first, and NOTES.md says that a car in the way of their delivery "is pulled to a yard ahead of any other standing car".
+
+**What it did.** It delivers X to east, leaves M on mill, and names K under `stay_aboard`. Once the crew has worked the list, ending the train gets 409 `has_cars`.
+
+The list is right if M is bound for far, and would only wait on east. K is also left aboard if there's no X and M is bound for mill itself: M is pulled and put back, and east stays empty. This differs from the first review's bug, since K fits in no yard. Five of the 2,380 lists had it.
+
+### Bug 3: two cars in the way aren't both pulled, though each has a yard
+**Input.** The industry mill (100) is at b, and the yards are mid (40) at c and east (60) at d. K (89) is on dock, bound for mill. M (40) and N (60) are on mill, both bound for far. Make up t with the route b, c, d and `"cars":["K"]`, and get its switch list.
+
+**Right answer.** Deliver K to mill, and leave M on mid and N on east, by both of the rules quoted above. M would rather have the last yard, but it has another to wait in.
+
+**What it did.** It takes M to east, leaves N on mill and mid empty, and names K under `stay_aboard`.
+
+The list is right if M is named P. A comment in the planner suggests that this is meant to save time, but neither README.md nor NOTES.md warns of it, and three cars are far short of the search's limit.
+
+### For the owner to decide
+1. **Ordinary layouts reach the search's limit, and the list doesn't say so.** In at least 110 of the 2,380 lists, a standing car missed its delivery for room that later cars could have done without, on layouts of as few as 93 cars. README.md allows that after 100,000 tries, and a scratch build showed that all 104 that were rechecked had passed that. The slowest list took 24 ms.
+2. **`GET /healthz` says `ok` while nothing can be saved.** If the data folder is removed, moved or has its files replaced while the server runs, reports get 503, but the health check still gets 200.
+3. **After a kill, a data file that's cut short opens without its later reports.** Only the log warns of it. After a clean stop, the same damage is refused. README.md says nothing of backups, so a club may well copy the folder while it's in use.
+4. **A kept list can send a car to wait on an industry.** K is picked up to wait on east, and east is then changed to an industry. The list still has K to east, though another yard on the route is empty.
+5. **A wrong `?from=` silently starts the history again.** `?from=zz`, or a `next` from a page with another filter, gets 200 and the first page.
+
+### What was tried
+- **Club-sized lists:** 238 layouts of up to 288 cars, with ten trains each, one after another. All 2,380 lists were worked to the end, and none of their 257,000 pickups and spots was refused.
+- **The planner alone:** 23 million drawn cases of up to 300 cars, in a scratch copy. None panicked or went round in circles.
+- **Older builds:** data from ecd0aa5, 4196f3b, 844e178 and cbbba69, each killed in the middle of a run. Its rows, lists, tokens, history pages and idempotency keys all carried over. The first and last of those builds refuse data that they'd have to drop, and leave it whole.
+- **Damaged data:** each file cut short, zeroed, changed by a bit or removed, after a kill and after a clean stop. Apart from item 3, the server either refused to start or lost nothing. A linked folder works, and a second server on the same data is refused.
+- **Kills:** 30 of them, while eight trains sent 27,000 moves and retried by key. Each train's history had just as many moves as were accepted.
+- **Callers:** requests whose body was held back until the sender had been demoted, removed, signed out or given a new password. All were refused.
+- **Text:** 9,000 odd names for stretches, sidings and cars, odd JSON and history queries, and README.md's examples. Every name that was accepted could be used in a path and removed.
+
+A full disk wasn't tried.
