@@ -1,8 +1,7 @@
 # Notes
 
 ## Open questions
-- **Can a pickup or a spot be undone after its train has been corrected onto another stretch?** For now it can. "That report's car or train" is taken to mean the car for a pickup or a spot, and the train for a move.
-- **Should undoing a move take back a warrant that has been released?** For now it doesn't, even if the stretch is free, since no train moves without a warrant. The undo gets `no_warrant` until the dispatcher grants it again.
+None.
 
 ## Rules that must always hold
 1. Every car is in exactly one place: on one siding or in one train. No car gets lost, and no report or order adds or removes one, or changes its length or its four destinations.
@@ -45,8 +44,8 @@
 - A stop comes off the route when the train reaches it in its turn. If a stop is skipped, or came off through a mistaken report, the dispatcher sets the route again.
 - A request for several warrants is granted whole or not at all. Only a train with no cars can end, and that frees its warrants.
 - A correction is refused if it would overfill a siding, or put a train on a stretch that it doesn't hold. To swap two cars between full sidings, correct one into a train first.
-- An undo is also refused if the car no longer fits on its siding (`siding_full`), if the train no longer holds the stretch that it came from (`no_warrant`), or if that siding or a stop that's to go back on has been removed (`no_such_siding`, `no_such_stretch`). It can be sent again once that's put right.
-- An undo goes by where the car or train of that name is now, even if it has been elsewhere since the report. It keeps any later change to a car's length or destinations, or to a train's crew or warrants.
+- An undo is also refused if the car no longer fits on its siding (`siding_full`), if the train no longer holds the stretch that it came from (`no_warrant`), or if that siding or a stop that's to go back on has been removed (`no_such_siding`, `no_such_stretch`). It can be sent again once that's put right, since an undo takes back no released warrant.
+- An undo goes by where the car or train of that name is now, even if it has been elsewhere since the report. So a pickup or a spot can be undone after its train was corrected elsewhere. It keeps any later change to a car's length or destinations, or to a train's crew or warrants.
 - Undoing a move gives the train the whole route that it had before, including any stops that corrections have taken off since.
 - A report that was saved by a version without undo can't be undone, and gets `nothing_to_undo`.
 - The history has moves and corrections, and all of it is kept. It doesn't have warrants, or the superintendent's edits.
