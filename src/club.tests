@@ -226,3 +226,28 @@ pub fn make_up_at(dee: TestClient, at: Str, route: List<Text>, coupled: List<Tex
   expect dee.post("/trains", local.put("cars", coupled).finish()).status() == 201
   expect warrant(dee, "local", line).status() == 200
 }
+
+// Has Sue lay stretches a to e in a line, with the industries dock (500) at a and far (100) at e,
+// and these sidings too. Each has its name, its stretch and its length.
+pub fn open_docks(
+  industries: List<(Text, Text, Int)>,
+  yards: List<(Text, Text, Int)> = [],
+) -> TestClient {
+  sue = signed_in("sue")
+  for stretch in line { expect serve(sue, stretch, none).status() == 200 }
+  lay_siding(sue, "dock", "a", "industry", 500)
+  lay_siding(sue, "far", "e", "industry", 100)
+  for (name, stretch, length) in industries { lay_siding(sue, name, stretch, "industry", length) }
+  for (name, stretch, length) in yards { lay_siding(sue, name, stretch, "yard", length) }
+  sue
+}
+
+// Each car's waybill goes back and forth between its destination and `then`.
+pub fn add_cars(sue: TestClient, cars: List<Waiting>, then: Text = "dock") {
+  for (name, length, siding, destination) in cars {
+    waybill: List<Text> = [destination, then, destination, then]
+    form = json.object().put("name", name).put("length", length).put("waybill", waybill)
+    place = json.object().put("siding", siding)
+    expect sue.post("/cars", form.object("place", place).finish()).status() == 201
+  }
+}
