@@ -360,6 +360,30 @@ test "putting a train back and setting its route again gives the crew its list b
   }
 }
 
+test "a refresh that gives a train nowhere new to go never sends it back for a car that it left" (
+  wanted: [ModelCar; 10],
+  route: [StretchNo; 3],
+) {
+  var state = set_up_run(wanted, route), left = Set<Text>()
+  for stop in switch_list.for_train(state, "0").stops {
+    travel(edit state, stop.stretch)
+    for job in stop.pickups { report_pickup(edit state, job.car) }
+    for job in stop.spots {
+      report_spot(edit state, job.car, job.siding)
+      left.add(job.car)
+    }
+
+    var refreshed = copy state
+    (here, ahead) = (railroad.Name(stop.stretch), state.train("0").route)
+    routes: List<railroad.Route> = [ahead, [here] + ahead, [here], [here, here], []]
+    for number, stops in routes {
+      trains.set_route(edit refreshed, "0", stops, "refresh {number}")
+      pickups = switch_list.for_train(refreshed, "0").stops.flat_map(it => it.pickups)
+      expect not pickups.any(job => left.has(job.car))
+    }
+  }
+}
+
 type TrainEvent = moved(StretchNo) | corrected(StretchNo) | routed(StretchNo?)
 
 test "a route starts a run just when the last is done, and no correction came since the last move" (
