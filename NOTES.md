@@ -17,6 +17,7 @@ None.
 11. No switch list, kept or fresh, asks for a car to be pulled from a yard, except to deliver it or to leave it in a strictly nearer yard. So lists never shuttle a car between yards.
 12. If nothing else has changed since a report, undoing it leaves the cars, the train and its list just as they were before it.
 13. An undo that's refused changes nothing.
+14. Refreshing a list without giving the train somewhere new to go never sends it back for a car that it has left.
 
 ## Other rules
 - A crew may pick up any car within reach, and spot it on any siding there that has room, whatever its list says. Only a spot on the car's destination is a delivery.
@@ -37,7 +38,7 @@ None.
 - Making up a train keeps no list, even with cars. Nor does a correction, or a report that's refused.
 - A report that needs a fresh list takes as long as planning it. If the sidings or cars on the route change meanwhile, it's planned again as the report is saved. Should that take over about a second, which needs thousands of crowded cars, the report gets 422 and can be sent again.
 - Two lists may name the same car, and the first report wins. A delivered car doesn't wait to be loaded, so any other run may pull it at once.
-- A run lasts until the train ends, or is given a new route after reaching its last stop. But a route that's set after a train's correction, and before its next move, continues its run. An undo doesn't count as a train's correction for that, and a move that's undone doesn't count as a move.
+- A run lasts until the train ends, or is given a new route after reaching its last stop. But a route that's empty, or names only the stretch where the train stands, continues its run. So does one that's set after a train's correction, and before its next move. An undo doesn't count as a train's correction for that, and a move that's undone doesn't count as a move.
 - A list never sends a train back for a car that it left on the same run, unless another train has spotted it since, or a correction has taken it off that siding.
 - A correction that puts a car on the destination that it had, and on its next step, counts as the car being left there by the run of the train that it was in. If it was on a siding, it counts for the run that left it there, if any.
 - A route's stops only have to exist, so a list may have a crew pull a car for a stop that no track leads to.

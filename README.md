@@ -63,6 +63,7 @@ The crew then reports its move too soon, so the dispatcher undoes it:
   - A car that it has still to handle has a different destination now.
   - The train has a car that it has no spot for, and doesn't name under `stay_aboard`.
   - It has still to pull a car from a yard, and would neither deliver that car nor leave it in a nearer yard.
+- **Runs.** A list doesn't send a train back for a car that it left on the same run. Once its route is done, a route that goes somewhere else starts a new run. One that's empty, or names only the stretch where the train stands, refreshes the list and continues the run. To start a new run in place, the dispatcher ends the train and makes it up again.
 - **Room** in a fresh list goes first to the cars in the train, then to other deliveries, then to cars that are pulled from industries to wait in a yard, and last to transfers. Finding which cars should give way is a search, and after 100,000 tries for a list, which as few as 23 cars can reach, it only looks for a quick way to make room. It stops at 500,000. The list still fits, but its later cars may be out of order.
 - **Distance.** A stretch may be `served_from` the one whose yard sends out the trains that work it. A yard's distance for a car is the fewest moves from the yard to the `served_from` of the stretch that the car is bound for, whatever the warrants. It's 0 if the yard is on the stretch that the car is bound for, or if that has no `served_from`. Yards from which no track leads there are the farthest, and equally far.
 - **Overflow cars** stay in their train, on the same step. The list sends them to the nearest yard ahead that has room, and of those to the last on the route, where they wait until a train can deliver or transfer them. With no such yard, it names them under `stay_aboard`.
@@ -78,7 +79,7 @@ The crew then reports its move too soon, so the dispatcher undoes it:
   - It counts for the run that the car's train is on now, even if the car was delivered on an earlier one.
   - It doesn't cover a car that's corrected onto any other siding or step, such as one that was left to wait in a yard, or whose place and step are corrected one at a time.
 - **Putting a train back** by a correction doesn't restore its route, so the dispatcher sets that again. Any route that's set after a train's correction, and before its next move, continues its run. That stops short too:
-  - If the route had run out, and is set before the correction or after the next move, it starts a new run.
+  - If the route had run out, and one that goes somewhere else is set before the correction or after the next move, it starts a new run.
   - It continues the run even if the correction only supplied a missing report of the last stop. The cars that the train left then stay off its list until its next run.
 
 ## Routes
@@ -151,7 +152,7 @@ No list pulls a car from a yard, unless it also spots that car on its destinatio
 **Only tested,** besides what's named above:
 - **What a list holds:** which cars it names, the order in which it gives out room, its choice of yard, which transfers and trades it finds, and its `stay_aboard`. A list can miss a delivery that would fit, as REVIEWS.md shows.
 - **Kept lists:** when a list is kept and when it's planned afresh, and that a crew that works it gets just the rest.
-- **A train's route:** how stops come off it, and when a new one starts a new run.
+- **A train's route:** how stops come off it, when a new one starts a new run, and that a refresh doesn't send the train back for a car that it has left.
 - **Records:** that each pickup, spot and move is put in the history, and saved for an undo.
 - **The layout:** when a train, a car or a piece of track may be added or removed, and that every new name can be sent in a path.
 - **Members and replies:** sign-in, who may manage members, and what each reply shows, including `GET /transfers`.

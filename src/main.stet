@@ -21,6 +21,8 @@
 //   yard only to be delivered or brought nearer, and distances.tests checks how near that is.
 // - A crew that follows its list loses a place for a car. Each report goes through
 //   `kept_list.report`, and workable.tests checks that the crew then gets just the rest.
+// - A refreshed list sends a train back for a car that it has left. `Train.set_route` keeps the run
+//   unless there's somewhere new to go, and model.tests refreshes lists at every stop.
 // - An undo leaves part of its report behind, or is refused halfway. `undo.report_and_undo` proves
 //   that it reverses any report, and `undo.take_back` claims that a refusal changes nothing.
 // - Someone acts beyond their role. Each handler names its caller, and `State.rules` checks again.

@@ -386,7 +386,7 @@ test "a refresh that gives a train nowhere new to go never sends it back for a c
 
 type TrainEvent = moved(StretchNo) | corrected(StretchNo) | routed(StretchNo?)
 
-test "a route starts a run just when the last is done, and no correction came since the last move" (
+test "a route elsewhere starts a run just when the last is done, with no correction since a move" (
   events: List<TrainEvent>,
 ) {
   var state = set_up_run([], []), may_start_run = true
@@ -405,7 +405,8 @@ test "a route starts a run just when the last is done, and no correction came si
       :routed(stop) => {
         route: railroad.Route = if stop is some(at) { ["{at}"] } else { [] }
         trains.set_route(edit state, "0", route, "run {number}")
-        if may_start_run and was.route.is_empty() { run = "run {number}" }
+        goes_elsewhere = route.any(it => it != was.at)
+        if may_start_run and was.route.is_empty() and goes_elsewhere { run = "run {number}" }
       }
     }
 

@@ -66,11 +66,12 @@ pub fn Train.arrive(edit self, stretch: Str) {
   @is_corrected = false
 }
 
-// Changing the route on the way continues the run. Once the route is done, a new one is a new run,
-// unless it follows a correction: a mistaken report may be what took the last stop off.
+// Changing the route on the way continues the run. Once the route is done, one that goes somewhere
+// is a new run, unless it follows a correction: a mistaken report may have taken the last stop off.
 pub fn Train.set_route(edit self, route: Route, new_run: Str) {
-  if @route.is_empty() and not @is_corrected { @run = new_run }
-  @route = stops_ahead(route, @at)
+  ahead = stops_ahead(route, @at)
+  if @route.is_empty() and not ahead.is_empty() and not @is_corrected { @run = new_run }
+  @route = ahead
 }
 
 fn stops_ahead(route: Route, at: Str) -> Route {

@@ -94,7 +94,9 @@ fn expect_fair(state: State, train_name: Str, list: SwitchList) {
   every_car = state.cars.all().to_list()
   var in_order = every_car.filter(((_, car)) => car.is_in(train_name))
   for siding in names {
-    in_order.append(every_car.filter(((_, car)) => car.is_on(siding)))
+    in_order.append(
+      every_car.filter(((_, car)) => car.is_on(siding) and car.left_on_run != train.run)
+    )
   }
 
   spots = list.stops.flat_map(stop => stop.spots)
