@@ -223,3 +223,30 @@ test "after a refresh, a train starts a new run by going elsewhere or being made
     }
   })
 }
+
+test "a car in the train waits in another yard, so that a standing car can be delivered"
+    with scenarios {
+  east = each(500, 50)
+  with_server(() => {
+    sue = open_docks([("shed", "d", 100)], yards: [("mid", "b", 90), ("east", "c", east)])
+    expect serve(sue, "d", "b").status() == 200 and serve(sue, "e", "c").status() == 200
+    add_cars(sue, [("K", 60, "dock", "mid"), ("W", 40, "dock", "shed"), ("T", 50, "mid", "far")])
+    make_up_at(sue, "a", ["b", "c"], coupled: ["W"])
+    if east == 500 {
+      expect summary(sue) == "a: +K; b: +T K>mid; c: W>east T>east"
+    } else {
+      expect summary(sue) == "a:; b: +T W>mid; c: T>east"
+    }
+  })
+}
+
+test "cars wait in another yard, so that a car can have the room that a delivery leaves"
+    with scenarios {
+  with_server(() => {
+    sue = open_docks([("shed", "b", 50)], yards: [("mid", "c", 500), ("east", "d", 90)])
+    add_cars(sue, [("K", 60, "dock", "east"), ("T", 50, "east", "shed")])
+    add_cars(sue, [("W", 40, "dock", "far"), ("U", 50, "shed", "far")])
+    make_up_at(sue, "a", ["b", "c", "d", "b"], coupled: ["W"])
+    expect summary(sue) == "a: +K; b: +U; c: W>mid U>mid; d: +T K>east; b: T>shed"
+  })
+}
