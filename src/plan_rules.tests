@@ -196,3 +196,69 @@ fn goals_at(tracks: [Track], load: Load, track: Size?) -> List<Goal> {
     :stay => false
   })
 }
+
+// Fails if a car isn't delivered, though there'd be a place for every other car if it were.
+pub fn expect_no_delivery_missed(tracks: [Track], loads: [Load], goals: [Goal]) {
+  for index, load in loads {
+    for goal in better_goals(tracks, load, goals[index]) {
+      :deliver(end) = goal else continue
+      later = moves_after(tracks, loads, goals, place_in_line(tracks, loads, index, goal))
+      var choices = with_other_yards(tracks, loads, goals, later)
+      choices[index] = [end]
+      expect not any_fit(loads, choices, room_when_empty(tracks, loads))
+    }
+  }
+}
+
+// The tracks that a car could end on. On none, it stays in the train.
+type Choices = List<Size?>
+
+fn end_of(load: Load, goal: Goal) -> Size? {
+  :deliver(end) | :wait_in_yard(end) = goal else return load.start
+  end
+}
+
+// The yards that the car could wait in, or be delivered to.
+fn yards_for(tracks: [Track], load: Load) -> Choices {
+  better_goals(tracks, load, :stay)
+    .map(goal => end_of(load, goal))
+    .filter(end => end is some(at) and tracks[at].kind is :yard)
+}
+
+// A car that waits could take any of its yards. So could one that's to move and `gives_way`, or it
+// could stay where it is.
+fn with_other_yards(
+  tracks: [Track],
+  loads: [Load],
+  goals: [Goal],
+  gives_way: [Size],
+) -> List<Choices> {
+  List.filled_by(loads.size, index => {
+    (load, goal) = (loads[index], goals[index])
+    if gives_way.has(index) and end_of(load, goal) != load.start {
+      [end_of(load, goal), load.start] + yards_for(tracks, load)
+    } else if goal is :wait_in_yard(_) {
+      yards_for(tracks, load)
+    } else {
+      [end_of(load, goal)]
+    }
+  })
+}
+
+// What each track would have with every load taken off it.
+fn room_when_empty(tracks: [Track], loads: [Load]) -> List<Int> {
+  List.filled_by(tracks.size, at => {
+    tracks[at].room + loads.sum(load => if load.start == at { load.length } else { 0 })
+  })
+}
+
+// Whether each load can have one of its choices in that room. It tries every way.
+fn any_fit(loads: [Load], choices: [Choices], room: [Int]) -> Bool {
+  if room.any(left => left < 0) { return false }
+  load = loads.first() else return true
+  Set.of(choices[0]).any(end => {
+    var left = copy room
+    if end is some(at) { left[at] -= load.length }
+    any_fit(loads[1..], choices[1..], left)
+  })
+}

@@ -287,6 +287,22 @@ test "no car goes short of room that later cars could have done without" (
   plan_rules.expect_room_in_order(tracks, loads, plan(tracks, loads))
 }
 
+// Most tracks have room for a car or two, and the train comes back to them all, so that there are
+// many ways to share them out.
+fn roomy(track: AnyTrack) -> Track { and_back(Track { ..track.track(), room: 2 * track.room }) }
+
+test "no delivery is missed that would fit if the other cars went elsewhere" (
+  any_tracks: [AnyTrack; 4],
+  any_loads: [AnyLoad; 8],
+) {
+  for tracks in [any_tracks.map(it => it.track()), any_tracks.map(it => roomy(it))] {
+    for size in 3..=8 {
+      loads = any_loads[..size].map(it => it.load())
+      plan_rules.expect_no_delivery_missed(tracks, loads, plan(tracks, loads))
+    }
+  }
+}
+
 test "no two cars stay that could be traded" (any_tracks: [AnyTrack; 4], any_loads: [AnyLoad; 9]) {
   (tracks, loads) = (any_tracks.map(it => it.track()), any_loads.map(it => it.load()))
   plan_rules.expect_no_trade_missed(tracks, loads, plan(tracks, loads))

@@ -115,6 +115,7 @@ fn expect_fair(state: State, train_name: Str, list: SwitchList) {
   expect goals.count(goal => goal is not :stay) == spots.size
   plan_rules.expect_room_used(tracks, loads, goals)
   plan_rules.expect_room_in_order(tracks, loads, goals)
+  plan_rules.expect_no_delivery_missed(tracks, loads, goals)
   plan_rules.expect_best_yards(tracks, loads, goals)
   plan_rules.expect_no_trade_missed(tracks, loads, goals)
 }
