@@ -27,7 +27,8 @@ None.
 - So no car misses its delivery, or a place in a yard, for room that later cars could have done without. A later car keeps its room only if its own move is what makes room for that car or an earlier one.
 - A car that stands in the way of a delivery, on an industry or in a yard, is pulled to a yard ahead of any other standing car, if the delivery is of a car in the train. Otherwise it goes ahead of every transfer, and of the cars that the train reaches after both its siding and the car to be delivered. That doesn't extend to a car that's only in the way through a chain of other deliveries.
 - A list takes a car off an industry if it has room at its destination or in a yard ahead. It takes one out of a yard if it has room at its destination or in a strictly nearer yard ahead.
-- A car that's to wait goes to the nearest yard ahead that has room, and of those to the last on the route. It gets a nearer yard ahead of later cars that only wait, and a yard that's as near but later ahead of transfers. But no delivery is turned back for a car that has another yard to wait in, even a car in the train.
+- A car that's to wait goes to the nearest yard ahead that has room, and of those to the last on the route. It gets a nearer yard ahead of later cars that only wait, and a yard that's as near but later ahead of transfers. But no delivery is turned back for a car that has another yard to wait in, even a car in the train. Any number of waiting cars change yards for it.
+- Those rules go round in a circle if a car in the train takes a nearer yard from another, and so leaves it open to a delivery that the other would take it back from. On such a list, no car in the train gives up a yard to one that has a farther yard.
 - Two cars that would stay are traded if each could go to the other's siding, and both would then fit. The car that's first in the order of room gets the first choice of partner. If one is longer, it needs the difference, and gets that room in its own turn, or as a car in the way of the other's delivery. Three or more cars that block each other in a ring may stay.
 - A kept list is planned afresh while it has still to pull a car from a yard, and would neither deliver it nor leave it in a nearer yard. That goes by the track, the sidings and `served_from` as they are now.
 - A job that the crew skips is dropped with its stop. If both jobs for a car were at that stop, the rest of the kept list stands.

@@ -83,8 +83,15 @@ fn with_goal(goals: [Goal], index: Size, goal: Goal) -> List<Goal> {
   changed
 }
 
-// Fails if a car goes short of room that later cars could have done without.
-pub fn expect_room_in_order(tracks: [Track], loads: [Load], goals: [Goal]) {
+// Fails if a car goes short of room that later cars could have done without. Where the rules go
+// round in a circle, the `train_keeps_yards`: its cars don't give theirs up to one that has
+// another.
+pub fn expect_room_in_order(
+  tracks: [Track],
+  loads: [Load],
+  goals: [Goal],
+  train_keeps_yards: Bool,
+) {
   for index, load in loads {
     for goal in better_goals(tracks, load, goals[index]) {
       later = moves_after(tracks, loads, goals, place_in_line(tracks, loads, index, goal))
@@ -93,16 +100,26 @@ pub fn expect_room_in_order(tracks: [Track], loads: [Load], goals: [Goal]) {
       if goal is :deliver(end) { expect_no_way_cleared(tracks, loads, goals, index, end) }
     }
 
-    if goals[index] is :wait_in_yard(end) { expect_no_yard_lost(tracks, loads, goals, index, end) }
+    if goals[index] is :wait_in_yard(end) {
+      expect_no_yard_lost(tracks, loads, goals, index, end, train_keeps_yards)
+    }
   }
 }
 
 // Fails if a car that waits on `end` lost a nearer yard to later cars that only wait, or lost to
 // transfers a later yard that's as near.
-fn expect_no_yard_lost(tracks: [Track], loads: [Load], goals: [Goal], index: Size, end: Size) {
+fn expect_no_yard_lost(
+  tracks: [Track],
+  loads: [Load],
+  goals: [Goal],
+  index: Size,
+  end: Size,
+  train_keeps_yards: Bool,
+) {
   load = loads[index]
   waits = moves_after(tracks, loads, goals, place_in_line(tracks, loads, index, goals[index]))
     .filter(it => goals[it] is :wait_in_yard(_))
+    .filter(it => not (train_keeps_yards and loads[it].start is none))
   transfers = waits.filter(it => place_in_line(tracks, loads, it, goals[it]).0 == 3)
   for at, track in tracks {
     if not may_wait_in(tracks, load, track) or load.destination == at { continue }

@@ -3,7 +3,7 @@
 // A crew does its pickups from a siding at its first stop there, and before any spots. So all the
 // room that a siding will have is free by the time it's needed, and the plan can ignore time: it
 // only has to leave every siding with room for the cars that end up on it.
-part trades
+part rearranging, trades
 
 import ./distances { Distance }
 import ./railroad { Length, SidingKind }
@@ -63,6 +63,13 @@ fn plan(tracks: [Track], loads: [Load]) -> List<Goal> {
   proved require every load in loads { is_along(tracks, load) }
   claim is_sound(tracks, loads, result)
 
+  work_out(tracks, loads).goals
+}
+
+fn work_out(tracks: [Track], loads: [Load]) -> Draft {
+  proved require every load in loads { is_along(tracks, load) }
+  claim is_sound(tracks, loads, result.goals)
+
   var draft = Draft {
     tracks: copy tracks,
     loads: copy loads,
@@ -82,10 +89,14 @@ fn plan(tracks: [Track], loads: [Load]) -> List<Goal> {
   var yards = Yards.of(tracks, loads)
   draft.settle(yards)
   yards.allow_transfers(tracks, loads)
-  draft.settle(yards)
-  while draft.add_trades(yards) { draft.settle(yards) }
-
-  draft.goals
+  var settled = List<List<Goal>>()
+  loop {
+    draft.settle(yards)
+    while draft.add_trades(yards) { draft.settle(yards) }
+    if settled.has(draft.goals) { draft.has_looped = true }
+    settled.push(draft.goals)
+    if not draft.rearrange(yards) { return draft }
+  }
 }
 
 // Taking a car to a yard may make room for a delivery, and the other way round. By then a later car
@@ -149,7 +160,8 @@ pub spec fn gain(load: Load, goal: Goal, track: Int) -> Int {
 const full_tries = 100_000
 const max_tries = 500_000
 
-// `room` is what each track will have once the goals are met.
+// `room` is what each track will have once the goals are met. It `has_looped` if it has settled on
+// the same goals twice.
 type Draft {
   tracks: List<Track>,
   loads: List<Load>,
@@ -157,6 +169,8 @@ type Draft {
   room: List<Int>,
   tries: Size = 0,
   looks: Size = 0,
+  steps: Int = 0,
+  has_looped: Bool = false,
 }
   claim @goals.size == @loads.size and @room.size == @tracks.size
   claim every load in @loads { is_along(@tracks, load) }
@@ -372,17 +386,24 @@ fn Draft.reclaim_yards(edit self, yards: Yards) -> Bool {
   claim if (old self).fits() { @fits() }
 
   if @loads.all(load => load.town is none) { return false }
-  var later = @arrivals(index => @goals[index] is :wait_in_yard(_)), has_changed = false
+  var later = @arrivals(index => @may_lose_yard(index)), has_changed = false
   for turn in Turn.all {
     for index in 0..@loads.size {
       :wait_in_yard(held) = @goals[index] else continue
       if @turn(index) != turn { continue }
-      later[held].drop_first()
+      if @may_lose_yard(index) { later[held].drop_first() }
       if @take_better_yard(index, held, yards, edit later) { has_changed = true }
     }
   }
 
   has_changed
+}
+
+// Cars can take a yard from each other for ever. A delivery takes it from a car in the train that
+// has another yard, a second that has no other takes it from the delivery, and the first takes it
+// back because it's nearer. That last is the step to leave out, since it strands a car.
+fn Draft.may_lose_yard(self, index: Size) -> Bool {
+  @goals[index] is :wait_in_yard(_) and not (@has_looped and @loads[index].start is none)
 }
 
 fn Draft.take_better_yard(

@@ -113,6 +113,33 @@ test "a delivery isn't turned back for a car that has a farther yard to wait in"
   expect plan(tracks, [car_for(0, none), car(0, 1)]) == [:wait_in_yard(2), :deliver(1)]
 }
 
+// Only the near yard is long enough for the second car.
+test "a car in the train takes a nearer yard from another, unless a delivery would then want it" {
+  tracks = [industry(0, 0), yard_at(1, 50, [0]), yard_at(2, 40, [1])]
+  aboard = [car_for(0, none), Load { ..car_for(0, none), length: 50 }]
+  expect plan(tracks, aboard) == [:wait_in_yard(1), :stay]
+  expect plan(tracks, [aboard[0], aboard[1], car(0, 1)])
+    == [:wait_in_yard(2), :wait_in_yard(1), :stay]
+}
+
+// The delivery needs the room of a transfer too. The first car's only other yard has the second.
+test "one waiting car moves another on, to make room for a delivery" {
+  tracks = [
+    industry(0, 0),
+    yard_at(1, 30, [3]),
+    yard_at(2, 40, [2]),
+    yard_at(3, 40, [1]),
+    yard_at(4, 10, [0]),
+  ]
+  loads = [
+    car_for(0, none),
+    short(car_for(0, none)),
+    Load { ..car(0, 3), length: 50 },
+    Load { ..car_for(0, 3), length: 10 },
+  ]
+  expect plan(tracks, loads) == [:wait_in_yard(2), :wait_in_yard(1), :deliver(3), :wait_in_yard(4)]
+}
+
 test "a car is transferred only to a yard that's strictly nearer, and ahead" {
   for (distance, goal) in [(1, Goal.wait_in_yard(2)), (2, Goal.stay), (3, Goal.stay)] {
     tracks = [yard_at(0, 40, [0]), yard_at(1, 0, [2]), yard_at(2, 40, [distance])]
@@ -284,7 +311,8 @@ test "no car goes short of room that later cars could have done without" (
   any_loads: [AnyLoad; 9],
 ) {
   (tracks, loads) = (any_tracks.map(it => it.track()), any_loads.map(it => it.load()))
-  plan_rules.expect_room_in_order(tracks, loads, plan(tracks, loads))
+  draft = work_out(tracks, loads)
+  plan_rules.expect_room_in_order(tracks, loads, draft.goals, train_keeps_yards: draft.has_looped)
 }
 
 // Most tracks have room for a car or two, and the train comes back to them all, so that there are

@@ -114,7 +114,9 @@ fn expect_fair(state: State, train_name: Str, list: SwitchList) {
 
   expect goals.count(goal => goal is not :stay) == spots.size
   plan_rules.expect_room_used(tracks, loads, goals)
-  plan_rules.expect_room_in_order(tracks, loads, goals)
+
+  // A list doesn't show whether its rules went round in a circle, so planner.tests covers the rest.
+  plan_rules.expect_room_in_order(tracks, loads, goals, train_keeps_yards: true)
   plan_rules.expect_no_delivery_missed(tracks, loads, goals)
   plan_rules.expect_best_yards(tracks, loads, goals)
   plan_rules.expect_no_trade_missed(tracks, loads, goals)

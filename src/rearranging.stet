@@ -1,0 +1,181 @@
+// A delivery that the quicker passes have left out may still fit if several cars move at once,
+// since the cars that wait can take other yards.
+part of planner
+
+// That's a packing problem too, and it's counted in steps, which are looks at a car or a track. So
+// that a hard car can't use them all up, each gets the `first_share`. Those that need more are only
+// tried again until a list has taken `full_steps`. After `max_steps`, no car is tried.
+const first_share = 2_000
+const full_steps = 1_000_000
+const max_steps = 3_000_000
+
+// A search for room to deliver the `car` to that `track`, which has to end by `last_step`. A car
+// `is_decided` once the branch that's being tried has moved it or passed over it.
+type Search {
+  car: Size,
+  track: Size,
+  ends: [Ends],
+  yards: read Yards,
+  last_step: Int,
+  is_decided: List<Bool>,
+  needs_more_knock_ons: Bool = false,
+}
+
+// A knock-on is a move to a track that has no room until another car leaves it.
+type Branch { knock_ons_left: Int }
+
+type Outcome = delivered | no_room | unfinished
+
+// Returns whether any more cars were delivered. If so, the plan has to be settled again.
+fn Draft.rearrange(edit self, yards: Yards) -> Bool {
+  claim if (old self).fits() { @fits() }
+
+  var blocked = List.filled_by(@loads.size, index => Size(index))
+  blocked.sort_by(index => @loads[index].start is not none)
+  var ends = @ends(), share = first_share, limit = max_steps, has_changed = false
+  while not has_changed and not blocked.is_empty() and @steps < limit {
+    for index in replace(edit blocked, []) {
+      if @goals[index] is :deliver(_) or @steps >= limit { continue }
+      match @rearrange_for(index, ends, yards, min(@steps + share, limit)) {
+        :delivered => {
+          // This takes several passes over the cars.
+          ends = @ends()
+          @steps += 5 * (@loads.size + @tracks.size)
+          has_changed = true
+        }
+        :no_room => {}
+        :unfinished => blocked.push(index)
+      }
+    }
+
+    (share, limit) = (4 * share, full_steps)
+  }
+
+  if not has_changed { return false }
+
+  // Settling may look at every track for every car. It also repeats its searches, so it gets its
+  // tries back while there are steps to pay for them. Otherwise it would leave cars out of order.
+  @steps += @loads.size * @tracks.size
+  if @steps < max_steps { @steps += replace(edit @tries, 0) }
+  true
+}
+
+// The cars that are to end on a track, in the order that they're asked to leave it.
+type Ends { arriving: List<Size> }
+
+fn Draft.ends(self) -> List<Ends> {
+  @arrivals(_ => true).map(it => Ends { arriving: it.cars.map(car => car.0).reversed() })
+}
+
+// Tries the ways with the fewest knock-ons first, since they're quick to find and move few cars.
+fn Draft.rearrange_for(
+  edit self,
+  car: Size,
+  ends: [Ends],
+  yards: Yards,
+  last_step: Int,
+) -> Outcome {
+  claim if (old self).fits() { @fits() }
+
+  track = @destination_ahead(@loads[car]) else return :no_room
+  is_decided = List.filled(@loads.size, false)
+  var search = Search { car, track, ends, yards, last_step, is_decided }
+  var branch = Branch { knock_ons_left: 0 }
+  search.is_decided[car] = true
+  loop {
+    if @try_goal(car, :deliver(track), edit search, branch) { return :delivered }
+    if @steps >= last_step { return :unfinished }
+    if not replace(edit search.needs_more_knock_ons, false) { return :no_room }
+    branch.knock_ons_left += 1
+  }
+}
+
+// Gives the load that goal if the undecided cars can make room, and otherwise changes no goal.
+// allow(may-not-terminate): each level decides a car, so the cars limit its depth
+fn Draft.try_goal(edit self, index: Size, goal: Goal, edit search: Search, branch: Branch) -> Bool {
+  proved require if @loads.get(index) is some(load) { suits(@tracks, load, goal) }
+  claim if result { @fits() } else { @goals == old @goals and @room == old @room }
+
+  previous = @goals[index]
+  @assign(index, goal)
+  track = @room.find_where(left => left < 0) else return true
+  if @relieve(track, edit search, branch) { return true }
+  @assign(index, previous)
+  false
+}
+
+// Tries each car that could leave that overfull track, for as long as those left would be enough.
+fn Draft.relieve(edit self, track: Size, edit search: Search, branch: Branch) -> Bool {
+  claim if result { @fits() } else { @goals == old @goals and @room == old @room }
+
+  var cars = copy search.ends[track].arriving
+  @steps += 1 + cars.size + @tracks.size / 10
+  cars.retain(index => {
+    not search.is_decided[index] and (@goals[index] is not :deliver(_) or @gives_way(index, search))
+  })
+
+  var spare = @room[track] + cars.sum(index => @loads[index].length)
+  for index in cars {
+    if spare < 0 or @steps >= search.last_step { break }
+    search.is_decided[index] = true
+    if @move_off(index, track, edit search, branch) { return true }
+    spare -= @loads[index].length
+  }
+
+  for index in cars { search.is_decided[index] = false }
+  false
+}
+
+// Whether the load may lose its place altogether, as any later car does for the search's car.
+fn Draft.gives_way(self, index: Size, search: Search) -> Bool {
+  (turn, own_turn) = (@turn(index), @turn_of(search.car, :deliver(search.track)))
+  (Int(turn), index) > (Int(own_turn), search.car)
+}
+
+// Tries each place that the load could have in place of that track.
+fn Draft.move_off(
+  edit self,
+  index: Size,
+  track: Size,
+  edit search: Search,
+  branch: Branch,
+) -> Bool {
+  claim if result { @fits() } else { @goals == old @goals and @room == old @room }
+
+  load = @loads[index]
+  places = @places_for(index, search)
+  @steps += places.size
+  for place in places {
+    if place == track or @steps >= search.last_step { continue }
+    goal = if place is some(end) and load.start != end {
+      @goal_at(load, end) else continue
+    } else {
+      Goal.stay
+    }
+
+    var next = branch
+    if place is some(end) and load.length > @room[end] { next.knock_ons_left -= 1 }
+
+    if next.knock_ons_left < 0 {
+      search.needs_more_knock_ons = true
+    } else if @try_goal(index, goal, edit search, next) {
+      return true
+    }
+  }
+
+  false
+}
+
+// The load's destination if that's a yard, then the other yards from the best, and then where it is
+// now, if it may be left there. A place that's none is the train.
+fn Draft.places_for(self, index: Size, search: Search) -> List<Size?> {
+  load = @loads[index]
+  var places = List<Size?>()
+  if load.destination is some(end) and @tracks[end].kind is :yard { places.push(end) }
+  for yard in search.yards.best_first(index) {
+    if load.destination != yard { places.push(yard) }
+  }
+
+  if @gives_way(index, search) { places.push(load.start) }
+  places
+}
