@@ -81,10 +81,10 @@ test "two cars keep a yard from a delivery if they make room for a long car in t
     == [:deliver(0), :wait_in_yard(2), :wait_in_yard(2), :stay]
 }
 
-test "an overflow car keeps its place in a yard from a later car that's in its way" {
+test "an overflow car gives up its place in a yard to a later car that's in its way" {
   tracks = [industry(0, 0), industry(1, 0), yard(2, 40)]
   expect plan(tracks, [car(each(none, some(Size(0))), 1), car(1, none)])
-    == [:wait_in_yard(2), :stay]
+    == [:deliver(1), :wait_in_yard(2)]
 }
 
 test "a car gets the last yard once another has no more need of it" {

@@ -250,3 +250,67 @@ test "cars wait in another yard, so that a car can have the room that a delivery
     expect summary(sue) == "a: +K; b: +U; c: W>mid U>mid; d: +T K>east; b: T>shed"
   })
 }
+
+test "a car in the way gets its own destination ahead of another standing car, so the train can end"
+    with scenarios {
+  with_server(() => {
+    sue = open_docks([("mill", "b", 60)], yards: [("east", "c", 50)])
+    add_cars(sue, [("K", 60, "dock", "mill"), ("M", 50, "mill", "east"), ("X", 50, "dock", "east")])
+    make_up_at(sue, "a", ["b", "c"], coupled: ["K"])
+    expect summary(sue) == "a:; b: +M K>mill; c: M>east"
+    report(sue, "b +M K>mill c M>east")
+    expect outcome(sue.delete("/trains/local")) == "204"
+  })
+}
+
+test "a car in the way is pulled to a yard, though it's bound for the siding that it stands on"
+    with scenarios {
+  with_server(() => {
+    sue = open_docks([("mill", "b", 60)], yards: [("east", "c", 50)])
+    add_cars(sue, [("K", 60, "dock", "mill"), ("M", 50, "mill", "mill")])
+    make_up_at(sue, "a", ["b", "c"], coupled: ["K"])
+    expect summary(sue) == "a:; b: +M K>mill; c: M>east"
+    report(sue, "b +M K>mill")
+    expect summary(sue) == "b:; c: M>east"
+  })
+}
+
+test "two cars in the way take whichever yards let a car be delivered" with scenarios {
+  (is_coupled, name) = (each(true, false), each("M", "P"))
+  with_server(() => {
+    sue = open_docks([("mill", "b", 100)], yards: [("mid", "c", 40), ("east", "d", 60)])
+    add_cars(sue, [("K", 89, "dock", "mill"), (name, 40, "mill", "far"), ("N", 60, "mill", "far")])
+    make_up_at(sue, "a", ["b", "c", "d"], coupled: if is_coupled { ["K"] } else { [] })
+    first_stop = if is_coupled { "a:" } else { "a: +K" }
+    pickups = if name == "M" { "+M +N" } else { "+N +P" }
+    expect summary(sue) == "{first_stop}; b: {pickups} K>mill; c: {name}>mid; d: N>east"
+  })
+}
+
+// K is bound for the mill, which M fills. The yard has room for K, and for nothing longer.
+fn block_the_mill(length: Int, coupled: List<Text>) -> TestClient {
+  sue = open_docks([("mill", "b", length)], yards: [("east", "c", 50)])
+  add_cars(sue, [("K", 50, "dock", "mill"), ("M", length, "mill", "far")])
+  make_up_at(sue, "a", ["b", "c"], coupled)
+  sue
+}
+
+test "a car in the train gives up its place in a yard to the car in its way, if that fits there"
+    with scenarios {
+  length = each(50, 60)
+  with_server(() => {
+    expect summary(block_the_mill(length, coupled: ["K"]))
+      == if length == 50 { "a:; b: +M K>mill; c: M>east" } else { "a:; b:; c: K>east" }
+  })
+}
+
+test "a standing car gives up its place in a yard too, and again once it's picked up"
+    with scenarios {
+  with_server(() => {
+    sue = block_the_mill(50, coupled: [])
+    expect summary(sue) == "a: +K; b: +M K>mill; c: M>east"
+    report(sue, "+K")
+    reroute(sue, ["b", "c"])
+    expect summary(sue) == "a:; b: +M K>mill; c: M>east"
+  })
+}
