@@ -223,8 +223,52 @@ pub fn expect_no_delivery_missed(tracks: [Track], loads: [Load], goals: [Goal]) 
       var choices = with_other_yards(tracks, loads, goals, later)
       choices[index] = [end]
       expect not any_fit(loads, choices, room_when_empty(tracks, loads))
+      expect_no_pulls_missed(tracks, loads, goals, index, end, later)
     }
   }
+}
+
+// Fails if that car would fit on `end` once some of the cars there were pulled to yards. Any of the
+// `later` cars gives up a place on `end` itself, but only some give way to the cars that are pulled.
+fn expect_no_pulls_missed(
+  tracks: [Track],
+  loads: [Load],
+  goals: [Goal],
+  index: Size,
+  end: Size,
+  later: [Size],
+) {
+  last = max(index, loads.find_last_where(load => load.start == end) else return)
+  gives_way = later.filter(it => {
+    (turn, _) = place_in_line(tracks, loads, it, goals[it])
+    is_behind = turn > 0 and (loads[index].start is none or turn == 3 or it > last)
+    is_behind or loads[it].start == end or end_of(loads[it], goals[it]) == end
+  })
+
+  var choices = with_other_yards(tracks, loads, goals, gives_way), in_the_way = List<Size>()
+  for other, load in loads {
+    if load.start != end or end_of(load, goals[other]) != end { continue }
+    if goals[other] is :stay or later.has(other) {
+      choices[other].extend(yards_for(tracks, load))
+      in_the_way.push(other)
+    }
+  }
+
+  choices[index] = [end]
+  var room = room_when_empty(tracks, loads)
+
+  // Only pairs are traded, so if the car was to stay, just one of those may count on its room.
+  if goals[index] is :stay and loads[index].start is some(home) {
+    for partner in in_the_way {
+      var traded = copy choices
+      for other in in_the_way.filter(it => it != partner) { traded[other].retain(it => it != home) }
+      expect not any_fit(loads, traded, room)
+    }
+
+    room[home] -= loads[index].length
+  }
+
+  expect not any_fit(loads, choices, room)
 }
 
 // The tracks that a car could end on. On none, it stays in the train.
