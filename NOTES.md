@@ -18,6 +18,7 @@ None.
 12. If nothing else has changed since a report, undoing it leaves the cars, the train and its list just as they were before it.
 13. An undo that's refused changes nothing.
 14. Refreshing a list without giving the train somewhere new to go never sends it back for a car that it has left.
+15. Short of the search's limit, no fresh list misses a delivery that would fit if waiting cars took other yards, or if the cars in its way were pulled to yards as the order of room allows.
 
 ## Other rules
 - A crew may pick up any car within reach, and spot it on any siding there that has room, whatever its list says. Only a spot on the car's destination is a delivery.
@@ -25,11 +26,13 @@ None.
 - Changing a car's waybill keeps its step, unless the request gives one. A correction sets the step that it's given, and never moves the waybill on by itself.
 - A list that's planned afresh gives room first to the cars in the train, then to the other cars' deliveries, then to the cars that it pulls from industries to wait in a yard, and last to transfers. Each of those goes in the order that the train reaches the cars. Ties go by the siding's name, and then the car's.
 - So no car misses its delivery, or a place in a yard, for room that later cars could have done without. A later car keeps its room only if its own move is what makes room for that car or an earlier one.
-- A car that stands in the way of a delivery, on an industry or in a yard, is pulled to a yard ahead of any other standing car, if the delivery is of a car in the train. Otherwise it goes ahead of every transfer, and of the cars that the train reaches after both its siding and the car to be delivered. That doesn't extend to a car that's only in the way through a chain of other deliveries.
+- A car that stands in the way of a delivery, on an industry or in a yard, is pulled to a yard ahead of any other standing car, if the delivery is of a car in the train. Otherwise it goes ahead of every transfer, of the other cars that would wait from its siding, and of the cars that the train reaches after both its siding and the car to be delivered. That holds whether it would wait in the yard or be delivered there. It doesn't extend to a car that's only in the way through a chain of other deliveries.
+- The cars in a delivery's way take whichever yards let it be delivered, including the place where the delivered car would have waited. They don't take the only yard of a car in the train, or of a car that's already making room for one.
+- A car that's bound for the siding that it stands on is pulled like any other, if it's in the way of a delivery that comes before its own in the order of room.
 - A list takes a car off an industry if it has room at its destination or in a yard ahead. It takes one out of a yard if it has room at its destination or in a strictly nearer yard ahead.
 - A car that's to wait goes to the nearest yard ahead that has room, and of those to the last on the route. It gets a nearer yard ahead of later cars that only wait, and a yard that's as near but later ahead of transfers. But no delivery is turned back for a car that has another yard to wait in, even a car in the train. Any number of waiting cars change yards for it.
 - Those rules go round in a circle if a car in the train takes a nearer yard from another, and so leaves it open to a delivery that the other would take it back from. On such a list, no car in the train gives up a yard to one that has a farther yard.
-- Two cars that would stay are traded if each could go to the other's siding, and both would then fit. The car that's first in the order of room gets the first choice of partner. If one is longer, it needs the difference, and gets that room in its own turn, or as a car in the way of the other's delivery. Three or more cars that block each other in a ring may stay.
+- Two cars that would stay are traded if each could go to the other's siding, and both would then fit. The car that's first in the order of room gets the first choice of partner. If one is longer, it needs the difference, and gets that room in its own turn, or as a car in the way of the other's delivery. Three or more cars that block each other in a ring may stay, and so may a long car in a yard whose room two short ones would need.
 - A kept list is planned afresh while it has still to pull a car from a yard, and would neither deliver it nor leave it in a nearer yard. That goes by the track, the sidings and `served_from` as they are now.
 - A job that the crew skips is dropped with its stop. If both jobs for a car were at that stop, the rest of the kept list stands.
 - `GET /transfers` names a car whether or not any track leads to its `served_from`, or any yard has room for it.

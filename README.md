@@ -65,7 +65,7 @@ The crew then reports its move too soon, so the dispatcher undoes it:
   - It has still to pull a car from a yard, and would neither deliver that car nor leave it in a nearer yard.
 - **Runs.** A list doesn't send a train back for a car that it left on the same run. Once its route is done, a route that goes somewhere else starts a new run. One that's empty, or names only the stretch where the train stands, refreshes the list and continues the run. To start a new run in place, the dispatcher ends the train and makes it up again.
 - **Room** in a fresh list goes first to the cars in the train, then to other deliveries, then to cars that are pulled from industries to wait in a yard, and last to transfers. Finding which cars should give way is a search, and after 100,000 tries for a list, which as few as 23 cars can reach, it only looks for a quick way to make room. It stops at 500,000. The list still fits, but its later cars may be out of order.
-- **Rearranging.** For each delivery that's still left out, a second search moves the waiting cars to other yards. It's counted in steps, which are looks at a car or a siding, and it stops short in these ways:
+- **Rearranging.** For each delivery that's still left out, a second search moves the waiting cars to other yards, and pulls the cars in its way to any yards that will do. It doesn't follow chains of deliveries. It's counted in steps, which are looks at a car or a siding, and it stops short in these ways:
   - Each delivery gets 2,000 steps. One that needs more is tried again, but only until the list has taken a million, which as few as 20 crowded cars can reach.
   - No delivery is tried after three million. Fitting the rest of the list around those that are found takes steps too, and more on a longer list. So 300 crowded cars can reach that, and on the largest layouts this search adds at most about 50 deliveries.
 - **Distance.** A stretch may be `served_from` the one whose yard sends out the trains that work it. A yard's distance for a car is the fewest moves from the yard to the `served_from` of the stretch that the car is bound for, whatever the warrants. It's 0 if the yard is on the stretch that the car is bound for, or if that has no `served_from`. Yards from which no track leads there are the farthest, and equally far.
@@ -153,11 +153,11 @@ No list pulls a car from a yard, unless it also spots that car on its destinatio
 **Checked at every change, and tested:** that nobody changes the railroad beyond their role or for another crew's train, which includes who may set a route, who may correct or undo and who may set a step by hand, and that the history is never rewritten.
 
 **Only tested,** besides what's named above:
-- **What a list holds:** which cars it names, the order in which it gives out room, its choice of yard, which transfers and trades it finds, and its `stay_aboard`. A list can miss a delivery that would fit, as REVIEWS.md shows.
+- **What a list holds:** which cars it names, the order in which it gives out room, its choice of yard, which transfers and trades it finds, and its `stay_aboard`. That includes missing no delivery that other yards would make room for.
 - **Kept lists:** when a list is kept and when it's planned afresh, and that a crew that works it gets just the rest.
 - **A train's route:** how stops come off it, when a new one starts a new run, and that a refresh doesn't send the train back for a car that it has left.
 - **Records:** that each pickup, spot and move is put in the history, and saved for an undo.
 - **The layout:** when a train, a car or a piece of track may be added or removed, and that every new name can be sent in a path.
 - **Members and replies:** sign-in, who may manage members, and what each reply shows, including `GET /transfers`.
 
-The tests compare generated sessions with a plain model, check three trains' lists on generated layouts by trying every choice of later cars to leave standing, compare distances with a slow version on generated track, compare kept lists with a printed one that's crossed off by hand, race crews and dispatchers against each other, crash the server as it saves, and time the largest layouts in the built program.
+The tests compare generated sessions with a plain model, check three trains' lists on generated layouts by trying every choice of later cars to leave standing and of yards for the cars that wait or are in the way, compare distances with a slow version on generated track, compare kept lists with a printed one that's crossed off by hand, race crews and dispatchers against each other, crash the server as it saves, and time the largest layouts in the built program.

@@ -19,6 +19,8 @@
 //   that none does, whether the list is kept or fresh.
 // - Lists shuttle a car between yards. `switch_list.for_train` claims that a car is pulled from a
 //   yard only to be delivered or brought nearer, and distances.tests checks how near that is.
+// - A list misses a delivery that there's room for. `Draft.rearrange` searches for one, and
+//   plan_rules.tests tries every way to place the other cars.
 // - A crew that follows its list loses a place for a car. Each report goes through
 //   `kept_list.report`, and workable.tests checks that the crew then gets just the rest.
 // - A refreshed list sends a train back for a car that it has left. `Train.set_route` keeps the run

@@ -229,7 +229,7 @@ pub fn expect_no_delivery_missed(tracks: [Track], loads: [Load], goals: [Goal]) 
 }
 
 // Fails if that car would fit on `end` once some of the cars there were pulled to yards. Any of the
-// `later` cars gives up a place on `end` itself, but only some give way to the cars that are pulled.
+// `later` cars gives up a place on `end` itself, but only some give way to the pulled cars.
 fn expect_no_pulls_missed(
   tracks: [Track],
   loads: [Load],

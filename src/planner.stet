@@ -271,7 +271,8 @@ fn Draft.add_deliveries(edit self) -> Bool {
   for index in 0..@loads.size {
     load = @loads[index]
     track = @destination_ahead(load) else continue
-    if @goals[index] is not :deliver(_) and load.length <= @room[track] {
+    has_room = load.length <= @room[track] or final_track(load, @goals[index]) == track
+    if @goals[index] is not :deliver(_) and has_room {
       @assign(index, :deliver(track))
       has_changed = true
     }
@@ -547,7 +548,7 @@ fn Draft.clear_way(
       if is_delivered { return true }
       @assign(other, :stay)
 
-      // Trying every yard for each of several cars would use up the tries.
+      // Trying every yard for each of several cars would use up the tries, so `rearrange` does it.
       if not is_enough { break }
     }
 

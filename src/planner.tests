@@ -87,6 +87,24 @@ test "an overflow car gives up its place in a yard to a later car that's in its 
     == [:deliver(1), :wait_in_yard(2)]
 }
 
+test "a car that's bound for where it stands is pulled only for an earlier delivery" {
+  tracks = [and_back(industry(0, 0)), industry(1, 0), yard(2, 40)]
+  expect plan(tracks, [car(0, 1), car(1, 1)]) == [:deliver(1), :wait_in_yard(2)]
+  expect plan(tracks, [car(0, 0), car(1, 0)]) == [:deliver(0), :wait_in_yard(2)]
+}
+
+test "of two cars in the way, the yard goes to the one that makes enough room" {
+  tracks = [industry(0, 0), industry(1, 10), yard(2, 40)]
+  loads = [Load { ..car(0, 1), length: 50 }, short(car(1, none)), car(1, none)]
+  expect plan(tracks, loads) == [:deliver(1), :stay, :wait_in_yard(2)]
+}
+
+test "a car in the train keeps its only yard from a car that's in the way of a delivery" {
+  tracks = [industry(0, 0), industry(1, 10), yard(2, 30)]
+  loads = [car(each(none, some(Size(0))), 1), short(car(none, none)), short(car(1, none))]
+  expect plan(tracks, loads) == [:stay, :wait_in_yard(2), :stay]
+}
+
 test "a car gets the last yard once another has no more need of it" {
   tracks = [industry(0, 0), yard(1, 40), yard(2, 40)]
   expect plan(tracks, [car(none, 0), car(0, none)]) == [:deliver(0), :wait_in_yard(2)]
@@ -234,6 +252,13 @@ test "a trade that fails with one partner is tried with a shorter one" {
   plan_rules.expect_no_trade_missed(tracks, loads, goals)
 }
 
+test "a long car isn't traded for two short ones, unless one of them has another yard" {
+  loads = [Load { ..car(0, 1), length: 60 }, short(car(1, none)), short(car(1, none))]
+  tracks = [and_back(yard(0, 0)), industry(1, 0)]
+  expect plan(tracks, loads) == [:stay, :stay, :stay]
+  expect plan(tracks + [yard(2, 30)], loads) == [:deliver(1), :wait_in_yard(0), :wait_in_yard(0)]
+}
+
 test "a trade may make room for another" {
   tracks = [and_back(yard(0, 0)), industry(1, 0), industry(2, 10)]
   expect plan(tracks, [short(car(0, 1)), car(0, 2), car(1, none), short(car(2, none))])
@@ -264,6 +289,17 @@ test "a car still takes room from a later one after a search has given up" {
   goals = plan(tracks, loads)
   expect goals[30..33] == [:stay, :stay, :deliver(3)]
   expect goals.count(goal => goal is :stay) == 2
+}
+
+// The yards end up full, so the first standing car's way can't be cleared. To find that out by
+// trying every way to share them would take for ever. The next car just gives up its own place.
+test "a delivery with too many ways to try doesn't hold up a later one" {
+  tracks = [industry(0, 0), industry(1, 0), industry(2, 0)] + List.filled(4, yard(3, 410))
+  tiny = Load { ..car(0, 2), length: 10 }
+  loads = List.filled(40, car(none, none))
+    + [car(0, 1), tiny, tiny, tiny, tiny, car(1, none), Load { ..car(2, none), length: 10 }]
+  goals = plan(tracks, loads)
+  expect goals[40] == :stay and goals[41] == :deliver(2) and goals[46] is :wait_in_yard(_)
 }
 
 type Small = Int where 0 <= it <= 3

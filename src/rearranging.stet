@@ -1,5 +1,5 @@
-// A delivery that the quicker passes have left out may still fit if several cars move at once,
-// since the cars that wait can take other yards.
+// A delivery that the quicker passes have left out may still fit if several cars move at once. The
+// cars that wait can take other yards, and the cars in its way can be pulled to any that will do.
 part of planner
 
 // That's a packing problem too, and it's counted in steps, which are looks at a car or a track. So
@@ -9,11 +9,13 @@ const first_share = 2_000
 const full_steps = 1_000_000
 const max_steps = 3_000_000
 
-// A search for room to deliver the `car` to that `track`, which has to end by `last_step`. A car
-// `is_decided` once the branch that's being tried has moved it or passed over it.
+// A search for room to deliver the `car` to that `track`, which has to end by `last_step`. `home`
+// is the track that the car was to stay on, if any. A car `is_decided` once the branch that's being
+// tried has moved it or passed over it.
 type Search {
   car: Size,
   track: Size,
+  home: Size?,
   ends: [Ends],
   yards: read Yards,
   last_step: Int,
@@ -21,8 +23,9 @@ type Search {
   needs_more_knock_ons: Bool = false,
 }
 
-// A knock-on is a move to a track that has no room until another car leaves it.
-type Branch { knock_ons_left: Int }
+// A knock-on is a move to a track that has no room until another car leaves it. The other fields
+// count the cars that have been pulled out of the way, and those of them that went to `home`.
+type Branch { knock_ons_left: Int, pulled: Int = 0, pulled_home: Int = 0 }
 
 type Outcome = delivered | no_room | unfinished
 
@@ -60,11 +63,21 @@ fn Draft.rearrange(edit self, yards: Yards) -> Bool {
   true
 }
 
-// The cars that are to end on a track, in the order that they're asked to leave it.
-type Ends { arriving: List<Size> }
+// The cars that are to end on a track, in the order that they're asked to leave it. `last_start` is
+// the last car that stands there, whether or not it's to stay.
+type Ends { arriving: List<Size>, standing: List<Size> = [], last_start: Size = 0 }
 
 fn Draft.ends(self) -> List<Ends> {
-  @arrivals(_ => true).map(it => Ends { arriving: it.cars.map(car => car.0).reversed() })
+  var ends = @arrivals(_ => true).map(it => Ends { arriving: it.cars.map(car => car.0).reversed() })
+  for index, load in @loads {
+    track = load.start else continue
+    ends[track].last_start = index
+    if @new_track(index) is none { ends[track].standing.push(index) }
+  }
+
+  // A car that's bound for the track that it stands on would lose its delivery.
+  for edit end in ends { end.standing.sort_by(index => @goals[index] is :deliver(_)) }
+  ends
 }
 
 // Tries the ways with the fewest knock-ons first, since they're quick to find and move few cars.
@@ -78,8 +91,9 @@ fn Draft.rearrange_for(
   claim if (old self).fits() { @fits() }
 
   track = @destination_ahead(@loads[car]) else return :no_room
+  home = if @goals[car] is :stay { @loads[car].start } else { none }
   is_decided = List.filled(@loads.size, false)
-  var search = Search { car, track, ends, yards, last_step, is_decided }
+  var search = Search { car, track, home, ends, yards, last_step, is_decided }
   var branch = Branch { knock_ons_left: 0 }
   search.is_decided[car] = true
   loop {
@@ -98,10 +112,27 @@ fn Draft.try_goal(edit self, index: Size, goal: Goal, edit search: Search, branc
 
   previous = @goals[index]
   @assign(index, goal)
-  track = @room.find_where(left => left < 0) else return true
+  track = @overfull_track(search, branch) else return true
   if @relieve(track, edit search, branch) { return true }
   @assign(index, previous)
   false
+}
+
+// The search's own track comes last, so that no car is pulled until the rest is worked out.
+fn Draft.overfull_track(self, search: Search, branch: Branch) -> Size? {
+  claim if result is none { @fits() }
+
+  for track in 0..@room.size {
+    if track != search.track and @room_for(track, search, branch) < 0 { return track }
+  }
+
+  if @room[search.track] < 0 { search.track } else { none }
+}
+
+// Only pairs are traded, so several cars in the way can't share the room that the car leaves.
+fn Draft.room_for(self, track: Size, search: Search, branch: Branch) -> Int {
+  is_held = branch.pulled_home > 1 and search.home == track
+  @room[track] - (if is_held { @loads[search.car].length } else { 0 })
 }
 
 // Tries each car that could leave that overfull track, for as long as those left would be enough.
@@ -109,12 +140,14 @@ fn Draft.relieve(edit self, track: Size, edit search: Search, branch: Branch) ->
   claim if result { @fits() } else { @goals == old @goals and @room == old @room }
 
   var cars = copy search.ends[track].arriving
+  if track == search.track { cars.extend(search.ends[track].standing) }
   @steps += 1 + cars.size + @tracks.size / 10
   cars.retain(index => {
-    not search.is_decided[index] and (@goals[index] is not :deliver(_) or @gives_way(index, search))
+    not search.is_decided[index]
+      and (@goals[index] is not :deliver(_) or @gives_way(index, search, branch))
   })
 
-  var spare = @room[track] + cars.sum(index => @loads[index].length)
+  var spare = @room_for(track, search, branch) + cars.sum(index => @loads[index].length)
   for index in cars {
     if spare < 0 or @steps >= search.last_step { break }
     search.is_decided[index] = true
@@ -126,10 +159,17 @@ fn Draft.relieve(edit self, track: Size, edit search: Search, branch: Branch) ->
   false
 }
 
-// Whether the load may lose its place altogether, as any later car does for the search's car.
-fn Draft.gives_way(self, index: Size, search: Search) -> Bool {
+// Whether the load may lose its place altogether. Any later car does for the search's car, but for
+// the cars in its way the order is that of `clear_ways`. Those may also take each other's places.
+fn Draft.gives_way(self, index: Size, search: Search, branch: Branch) -> Bool {
   (turn, own_turn) = (@turn(index), @turn_of(search.car, :deliver(search.track)))
-  (Int(turn), index) > (Int(own_turn), search.car)
+  if (Int(turn), index) < (Int(own_turn), search.car) { return false }
+  if branch.pulled == 0 { return true }
+  if turn is :aboard { return false }
+  own_turn is :aboard
+    or turn is :transfers
+    or index > max(search.car, search.ends[search.track].last_start)
+    or @loads[index].start == search.track
 }
 
 // Tries each place that the load could have in place of that track.
@@ -143,7 +183,7 @@ fn Draft.move_off(
   claim if result { @fits() } else { @goals == old @goals and @room == old @room }
 
   load = @loads[index]
-  places = @places_for(index, search)
+  places = @places_for(index, search, branch)
   @steps += places.size
   for place in places {
     if place == track or @steps >= search.last_step { continue }
@@ -154,7 +194,14 @@ fn Draft.move_off(
     }
 
     var next = branch
-    if place is some(end) and load.length > @room[end] { next.knock_ons_left -= 1 }
+    if load.start == track {
+      next.pulled += 1
+      if place == search.home { next.pulled_home += 1 }
+    }
+
+    if place is some(end) and load.length > @room_for(end, search, next) {
+      next.knock_ons_left -= 1
+    }
 
     if next.knock_ons_left < 0 {
       search.needs_more_knock_ons = true
@@ -168,7 +215,7 @@ fn Draft.move_off(
 
 // The load's destination if that's a yard, then the other yards from the best, and then where it is
 // now, if it may be left there. A place that's none is the train.
-fn Draft.places_for(self, index: Size, search: Search) -> List<Size?> {
+fn Draft.places_for(self, index: Size, search: Search, branch: Branch) -> List<Size?> {
   load = @loads[index]
   var places = List<Size?>()
   if load.destination is some(end) and @tracks[end].kind is :yard { places.push(end) }
@@ -176,6 +223,6 @@ fn Draft.places_for(self, index: Size, search: Search) -> List<Size?> {
     if load.destination != yard { places.push(yard) }
   }
 
-  if @gives_way(index, search) { places.push(load.start) }
+  if @gives_way(index, search, branch) { places.push(load.start) }
   places
 }
