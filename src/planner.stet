@@ -269,10 +269,10 @@ fn Draft.add_deliveries(edit self) -> Bool {
 
   var has_changed = false
   for index in 0..@loads.size {
-    load = @loads[index]
+    (load, goal) = (@loads[index], @goals[index])
+    if goal is :deliver(_) { continue }
     track = @destination_ahead(load) else continue
-    has_room = load.length <= @room[track] or final_track(load, @goals[index]) == track
-    if @goals[index] is not :deliver(_) and has_room {
+    if load.length <= @room[track] or (load.start == track and goal is :stay) {
       @assign(index, :deliver(track))
       has_changed = true
     }

@@ -122,10 +122,11 @@ fn Draft.try_goal(edit self, index: Size, goal: Goal, edit search: Search, branc
 fn Draft.overfull_track(self, search: Search, branch: Branch) -> Size? {
   claim if result is none { @fits() }
 
-  for track in 0..@room.size {
-    if track != search.track and @room_for(track, search, branch) < 0 { return track }
+  for track, left in @room {
+    if left < 0 and track != search.track { return track }
   }
 
+  if search.home is some(home) and @room_for(home, search, branch) < 0 { return home }
   if @room[search.track] < 0 { search.track } else { none }
 }
 
