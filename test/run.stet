@@ -230,6 +230,30 @@ fn give_way_in_a_chain(api: web.Client) {
   check_list(api, 501)  // One short car keeps its room, on the first industry.
 }
 
+// The cars on siding 499 fill 499 yards, nine to each. The first gives up its place to the car in
+// its way. Each car on siding 998 has one in its way too, and the search for a place for that
+// shuffles the yards until it has no steps left.
+fn shuffle_full_yards(api: web.Client) {
+  rearrange(
+    api,
+    at => match at {
+      0..=498 => Siding { stretch: 0, kind: "yard", length: 399 }
+      499 => Siding { stretch: 0, kind: "industry", length: 1_000_000 }
+      998 => Siding { stretch: 1, kind: "industry", length: 1_000_000 }
+      999 => Siding { stretch: 2, kind: "industry", length: 1 }
+      else => Siding { stretch: 1, kind: "industry", length: 40 }
+    },
+    at => match at {
+      0 => Car { length: 40, on: 499, bound_for: 500 }
+      1..=498 => Car { length: 40, on: 499 + at, bound_for: 999 }
+      499..=4_999 => Car { length: 40, on: 499, bound_for: 999 }
+      else => Car { length: 40, on: 998, bound_for: 501 + at % 497 }
+    },
+  )
+  check_list(api, 499 * 9 + 1)
+  report_promptly(api, 499 * 9 + 1)
+}
+
 // Every stretch gets 16 ends, and a `served_from` of its own. Stretch 0 is on one line with the
 // even stretches, and 1 on another with the odd ones. The two lines meet only at 0 and 1.
 fn serve_every_stretch(api: web.Client) {
@@ -268,6 +292,7 @@ fn main() {
   run_trains(api)
   crowd_one_yard(api)
   give_way_in_a_chain(api)
+  shuffle_full_yards(api)
   serve_every_stretch(api)
   for gap in [0, 40] { swap_two_yards(api, gap) }
   trade_through_one_gap(api)
