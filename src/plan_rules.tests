@@ -323,3 +323,30 @@ fn any_fit(loads: [Load], choices: [Choices], room: [Int]) -> Bool {
     any_fit(loads[1..], choices[1..], left)
   })
 }
+
+// Whether a car goes short of room that it would have if the later cars that want it were left where
+// they are, and there's room for them there. It finds less than `expect_room_in_order`, but it's
+// quick on any number of cars.
+pub fn is_plainly_out_of_order(tracks: [Track], loads: [Load], goals: [Goal]) -> Bool {
+  room = room_left(tracks, loads, goals)
+  for index, load in loads {
+    for goal in better_goals(tracks, load, goals[index]) {
+      end = end_of(load, goal) else continue
+      var left = copy room
+      for other in moves_after(tracks, loads, goals, place_in_line(tracks, loads, index, goal)) {
+        Load { length, start, .. } = loads[other]
+        if other == index or end_of(loads[other], goals[other]) != end { continue }
+        if start is some(at) {
+          if at == end or left[at] < length { continue }
+          left[at] -= length
+        }
+
+        left[end] += length
+      }
+
+      if load.length <= left[end] { return true }
+    }
+  }
+
+  false
+}

@@ -1,3 +1,4 @@
+import random
 import ./plan_rules
 
 fn industry(stop: Size, room: Room) -> Track {
@@ -405,4 +406,33 @@ test "an earlier plan changes no goal, whatever has changed since" (
   if new_track is some(it) { tracks[0] = it.track() }
   if new_load is some(it) { loads[0] = it.load() }
   expect plan_again(tracks, loads, earlier) == plan(tracks, loads)
+}
+
+// A club's layout, with two sidings at each stop, and little room on any. Every fourth is a yard.
+fn crowded(seed: Int, cars: Size) -> (List<Track>, List<Load>) {
+  var rng = random.new(seed)
+  tracks = List.filled_by(cars / 6, at => {
+    track = if at % 4 == 0 { yard(at / 2, rng.below(90)) } else { industry(at / 2, rng.below(60)) }
+    Track { ..track, last_stop: cars - at / 2 }
+  })
+
+  lengths: List<Length> = [40, 40, 40, 50, 50, 60]
+  loads = List.filled_by(cars, at => Load {
+    length: lengths[rng.below(lengths.size)],
+    start: if at < 10 { none } else { Size(at * tracks.size / cars) },
+    destination: if rng.chance(0.3) { none } else { Size(rng.below(tracks.size)) },
+  })
+
+  (tracks, loads)
+}
+
+test "a crowded plan that reaches the search's limit still uses its room, and is plainly in order" {
+  set_time_limit(120s)
+  cars = each(100, 200, 300)
+  (tracks, loads) = crowded(seed: cars, cars)
+  draft = work_out(tracks, loads)
+  expect draft.steps >= full_steps
+  plan_rules.expect_room_used(tracks, loads, draft.goals)
+  plan_rules.expect_best_yards(tracks, loads, draft.goals)
+  expect not plan_rules.is_plainly_out_of_order(tracks, loads, draft.goals)
 }
