@@ -1,7 +1,7 @@
 # Notes
 
 ## Open questions
-None.
+- **Two cars are in the way of two different cars in the train, and there's a yard for only one.** Each goes "ahead of any other standing car". For now, one that already has the yard keeps it, so it may be the later car in the train that's delivered. Should the earlier one always be?
 
 ## Rules that must always hold
 1. Every car is in exactly one place: on one siding or in one train. No car gets lost, and no report or order adds or removes one, or changes its length or its four destinations.
@@ -18,7 +18,7 @@ None.
 12. If nothing else has changed since a report, undoing it leaves the cars, the train and its list just as they were before it.
 13. An undo that's refused changes nothing.
 14. Refreshing a list without giving the train somewhere new to go never sends it back for a car that it has left.
-15. Short of the search's limit, no fresh list misses a delivery that would fit if waiting cars took other yards, or if the cars in its way were pulled to yards as the order of room allows.
+15. Short of the search's limit, no fresh list misses a delivery that would fit if waiting cars took other yards, or if the cars in its way were pulled to yards as the order of room allows. Chains of deliveries needn't be followed, and only pairs are traded.
 
 ## Other rules
 - A crew may pick up any car within reach, and spot it on any siding there that has room, whatever its list says. Only a spot on the car's destination is a delivery.

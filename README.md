@@ -68,6 +68,7 @@ The crew then reports its move too soon, so the dispatcher undoes it:
 - **Rearranging.** For each delivery that's still left out, a second search moves the waiting cars to other yards, and pulls the cars in its way to any yards that will do. It doesn't follow chains of deliveries. It's counted in steps, which are looks at a car or a siding, and it stops short in these ways:
   - Each delivery gets 2,000 steps. One that needs more is tried again, but only until the list has taken a million, which as few as 20 crowded cars can reach.
   - No delivery is tried after three million. Fitting the rest of the list around those that are found takes steps too, and more on a longer list. So 300 crowded cars can reach that, and on the largest layouts this search adds at most about 50 deliveries.
+  - While there are steps left, the first search's tries start again after each round of deliveries, and count as steps.
 - **Distance.** A stretch may be `served_from` the one whose yard sends out the trains that work it. A yard's distance for a car is the fewest moves from the yard to the `served_from` of the stretch that the car is bound for, whatever the warrants. It's 0 if the yard is on the stretch that the car is bound for, or if that has no `served_from`. Yards from which no track leads there are the farthest, and equally far.
 - **Overflow cars** stay in their train, on the same step. The list sends them to the nearest yard ahead that has room, and of those to the last on the route, where they wait until a train can deliver or transfer them. With no such yard, it names them under `stay_aboard`.
 - **Transfers.** If a fresh list doesn't deliver a car that stands in a yard, it takes the car to the nearest yard ahead that has room, so long as that's strictly nearer. The waybill stays on its step. `GET /transfers` has the cars in yards whose distance isn't 0, with an entry for each yard's stretch and `served_from`.
