@@ -333,7 +333,11 @@ test "a delivery that's put right by a correction ends as if it had been reporte
 fn expect_put_right(mistaken: State, reported: State, name: Str) {
   var state = copy mistaken
   _ = corrections.correct_car(edit state, name, reported.car(name).place, reported.car(name).step)
-  expect switch_list.for_train(state, "0") == switch_list.for_train(reported, "0")
+
+  // A correction keeps no list, so before the crew's first report the train gets a fresh one.
+  var expected = copy reported
+  if not mistaken.kept_lists.has("0") { expected.kept_lists.clear() }
+  expect switch_list.for_train(state, "0") == switch_list.for_train(expected, "0")
   expect state.car(name) == reported.car(name)
 }
 
