@@ -324,9 +324,9 @@ fn any_fit(loads: [Load], choices: [Choices], room: [Int]) -> Bool {
   })
 }
 
-// Whether a car goes short of room that it would have if the later cars that want it were left where
-// they are, and there's room for them there. It finds less than `expect_room_in_order`, but it's
-// quick on any number of cars.
+// Whether a car goes short of room that it would have if the later cars that want it were left
+// where they are, and there's room for them there. It finds less than `expect_room_in_order`, but
+// it's quick on any number of cars.
 pub fn is_plainly_out_of_order(tracks: [Track], loads: [Load], goals: [Goal]) -> Bool {
   room = room_left(tracks, loads, goals)
   for index, load in loads {
