@@ -66,7 +66,7 @@ The crew then reports its move too soon, so the dispatcher undoes it:
 - **Runs.** A list doesn't send a train back for a car that it left on the same run. Once its route is done, a route that goes somewhere else starts a new run. One that's empty, or names only the stretch where the train stands, refreshes the list and continues the run. To start a new run in place, the dispatcher ends the train and makes it up again.
 - **Room** in a fresh list goes first to the cars in the train, then to other deliveries, then to cars that are pulled from industries to wait in a yard, and last to transfers. Finding which cars should give way is a search, and after 100,000 tries for a list, which as few as 23 cars can reach, it only looks for a quick way to make room. It stops at 500,000. The list still fits, but its later cars may be out of order.
 - **Rearranging.** For each delivery that's still left out, a second search moves the waiting cars to other yards, and pulls the cars in its way to any yards that will do. It doesn't follow chains of deliveries. It's counted in steps, which are looks at a car or a siding, and it stops short in these ways:
-  - Each delivery gets 2,000 steps. One that needs more is tried again, but only until the list has taken a million, which as few as 20 crowded cars can reach.
+  - Each delivery gets 2,000 steps. One that needs more is tried again, but only until the list has taken a million. The steps multiply with each car that has to move and each yard that it could take, so even a list of ten cars can reach that. With ten yards that other standing cars want, it finds places for four cars in a delivery's way, but may not for five.
   - No delivery is tried after three million. Fitting the rest of the list around those that are found takes steps too, and more on a longer list. So 300 crowded cars can reach that, and on the largest layouts this search adds at most about 50 deliveries.
   - While there are steps left, the first search's tries start again after each round of deliveries, and count as steps.
 - **Distance.** A stretch may be `served_from` the one whose yard sends out the trains that work it. A yard's distance for a car is the fewest moves from the yard to the `served_from` of the stretch that the car is bound for, whatever the warrants. It's 0 if the yard is on the stretch that the car is bound for, or if that has no `served_from`. Yards from which no track leads there are the farthest, and equally far.

@@ -303,6 +303,18 @@ test "a delivery with too many ways to try doesn't hold up a later one" {
   expect goals[40] == :stay and goals[41] == :deliver(2) and goals[46] is :wait_in_yard(_)
 }
 
+// This is README.md's example of how far the search goes. Only the last yard takes the long car.
+test "four cars in the way take their places from other standing cars, among ten yards" {
+  tracks = [industry(0, 0), industry(1, 0)] + List.filled(9, yard(2, 40)) + [yard(3, 60)]
+  loads = [Load { ..car(none, 1), length: 180 }]
+    + List.filled(10, car(0, none))
+    + List.filled(3, car(1, none))
+    + [Load { ..car(1, none), length: 60 }]
+  goals = plan(tracks, loads)
+  expect goals[0] == :deliver(1) and goals[14] == :wait_in_yard(11)
+  expect goals[1..7].all(goal => goal is :wait_in_yard(_)) and goals[7..11].all(it => it is :stay)
+}
+
 type Small = Int where 0 <= it <= 3
 
 data AnyTrack {
