@@ -34,9 +34,11 @@
 - Those rules go round in a circle if a car in the train takes a nearer yard from another, and so leaves it open to a delivery that the other would take it back from. On such a list, no car in the train gives up a yard to one that has a farther yard.
 - Two cars that would stay are traded if each could go to the other's siding, and both would then fit. The car that's first in the order of room gets the first choice of partner. If one is longer, it needs the difference, and gets that room in its own turn, or as a car in the way of the other's delivery. Three or more cars that block each other in a ring may stay, and so may a long car in a yard whose room two short ones would need.
 - A kept list is planned afresh while it has still to pull a car from a yard, and would neither deliver it nor leave it in a nearer yard. That goes by the track, the sidings and `served_from` as they are now.
+- Otherwise a kept list may still send a car to wait on a yard that has since become an industry.
 - A job that the crew skips is dropped with its stop. If both jobs for a car were at that stop, the rest of the kept list stands.
 - `GET /transfers` names a car whether or not any track leads to its `served_from`, or any yard has room for it.
 - A list that's planned afresh may, where room is tight, leave in the train a car that an earlier one had a place for.
+- A list doesn't say whether its searches reached their limits.
 - A kept list's jobs are done when the cars are where it wants them, by a report or by a correction. A pickup is done while its car is in the train, and a spot while the car is on that siding. A delivery also has to count as left there by the train's run. So a correction can take back the last job that was reported, but removing a car that was just spotted doesn't.
 - A kept list names a car under `stay_aboard` only while it's in the train. Stops in a row on one stretch become one when the train reaches them.
 - Making up a train keeps no list, even with cars. Nor does a correction, or a report that's refused.
@@ -50,12 +52,16 @@
 - A request for several warrants is granted whole or not at all. Only a train with no cars can end, and that frees its warrants.
 - A correction is refused if it would overfill a siding, or put a train on a stretch that it doesn't hold. To swap two cars between full sidings, correct one into a train first.
 - An undo is also refused if the car no longer fits on its siding (`siding_full`), if the train no longer holds the stretch that it came from (`no_warrant`), or if that siding or a stop that's to go back on has been removed (`no_such_siding`, `no_such_stretch`). It can be sent again once that's put right, since an undo takes back no released warrant.
-- An undo goes by where the car or train of that name is now, even if it has been elsewhere since the report. So a pickup or a spot can be undone after its train was corrected elsewhere. It keeps any later change to a car's length or destinations, or to a train's crew or warrants.
+- An undo goes by where the car or train of that name is now, even if it has been elsewhere since the report. So a pickup or a spot can be undone after its train was corrected elsewhere. It keeps any later change to a car's length or destinations, or to a train's crew or warrants, but puts the car on its old step even of a new waybill.
 - Undoing a move gives the train the whole route that it had before, including any stops that corrections have taken off since.
 - A report that was saved by a version without undo can't be undone, and gets `nothing_to_undo`.
 - The history has moves and corrections, and all of it is kept. It doesn't have warrants, or the superintendent's edits.
+- A `?from=` that isn't the `next` of a page with the same filter gets the history's first page.
 - A siding that's moved to another stretch takes its cars with it.
+- A siding that's sent with no `kind` is an industry, even if it was a yard.
 - A siding can't be removed while a car stands on it or a waybill names it. A stretch can't while it has a siding, is under a warrant or is on a route, or while another is served from it.
 - A superintendent manages every account but their own, so there's always one left. They can set another member's password, and so could sign in as that member. A removed member leaves their crews.
 - The names of track, cars and trains are 1 to 40 characters, with no slash, and their case matters. They have to fit in a path, so no part between backslashes or semicolons is just `.` or `..`, and U+FFFD isn't a name. Members' names ignore case.
 - A layout can have 1,000 stretches, 1,000 sidings, 10,000 cars and 200 trains. A stretch can have 16 ends, a route 200 stops and a crew 20 members. A length is 1 to 1,000,000, and a request's body is at most 64 KiB.
+- `GET /healthz` only says that the server is running, and gets 200 even while nothing can be saved.
+- After a kill, a data file that's cut short opens without its later reports, and only the log warns of it. After a clean stop, it's refused.
