@@ -1,8 +1,5 @@
 # Notes
 
-## Open questions
-- **Two cars are in the way of two different cars in the train, and there's a yard for only one.** Each goes "ahead of any other standing car". For now, one that already has the yard keeps it, so it may be the later car in the train that's delivered. Should the earlier one always be?
-
 ## Rules that must always hold
 1. Every car is in exactly one place: on one siding or in one train. No car gets lost, and no report or order adds or removes one, or changes its length or its four destinations.
 2. The cars on a siding are never longer, together, than the siding.
@@ -27,7 +24,7 @@
 - A list that's planned afresh gives room first to the cars in the train, then to the other cars' deliveries, then to the cars that it pulls from industries to wait in a yard, and last to transfers. Each of those goes in the order that the train reaches the cars. Ties go by the siding's name, and then the car's.
 - So no car misses its delivery, or a place in a yard, for room that later cars could have done without. A later car keeps its room only if its own move is what makes room for that car or an earlier one.
 - A car that stands in the way of a delivery, on an industry or in a yard, is pulled to a yard ahead of any other standing car, if the delivery is of a car in the train. Otherwise it goes ahead of every transfer, of the other cars that would wait from its siding, and of the cars that the train reaches after both its siding and the car to be delivered. That holds whether it would wait in the yard or be delivered there. It doesn't extend to a car that's only in the way through a chain of other deliveries.
-- The cars in a delivery's way take whichever yards let it be delivered, including the place where the delivered car would have waited. They don't take the only yard of a car in the train, or of a car that's already making room for one.
+- The cars in a delivery's way take whichever yards let it be delivered, including the place where the delivered car would have waited. They don't take the only yard of a car in the train, or of a car that's already making room for one. So if two cars are in the way of two different cars in the train, and there's a yard for only one, the one that already has the yard keeps it, even if the later car in the train is then the one that's delivered.
 - A car that's bound for the siding that it stands on is pulled like any other, if it's in the way of a delivery that comes before its own in the order of room.
 - A list takes a car off an industry if it has room at its destination or in a yard ahead. It takes one out of a yard if it has room at its destination or in a strictly nearer yard ahead.
 - A car that's to wait goes to the nearest yard ahead that has room, and of those to the last on the route. It gets a nearer yard ahead of later cars that only wait, and a yard that's as near but later ahead of transfers. But no delivery is turned back for a car that has another yard to wait in, even a car in the train. Any number of waiting cars change yards for it.
