@@ -97,9 +97,9 @@ pub fn spot(by: TestClient, car: Str, siding: Str) -> Reply {
   by.post("/trains/local/spots", json.object().put("car", car).put("siding", siding).finish())
 }
 
-// The local's list, as in "ashby: +box; barrow: box>mill; cove:".
-pub fn summary(reader: TestClient) -> Text {
-  list = json.decode<SwitchList>(reader.get("/trains/local/switch-list").body)
+// The train's list, as in "ashby: +box; barrow: box>mill; cove:".
+pub fn summary(reader: TestClient, train: Str = "local") -> Text {
+  list = json.decode<SwitchList>(reader.get("/trains/{train}/switch-list").body)
   var lines = list.stops.map(stop => {
     pickups = stop.pickups.map(job => " +{job.car}").join("")
     spots = stop.spots.map(job => " {job.car}>{job.siding}").join("")

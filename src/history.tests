@@ -1,5 +1,8 @@
 import server/scenarios
-import ./club { Club, move_to, outcome, pick_up, spot, start_session, with_server }
+import ./club {
+  Club, add_cars, make_up_at, move_to, open_docks, outcome, pick_up, report, spot, start_session,
+  with_server,
+}
 
 with scenarios
 
@@ -35,5 +38,21 @@ test "the history comes in pages, and by car or by train" {
     second = cal.get("/history?train=local&limit=2&from={first.text_at("next")}")
     expect first.int_at("reports.size") == 2 and second.int_at("reports.size") == 1
     expect second.text_at("reports.0.move.car") == "box"
+  })
+}
+
+test "a `from` that isn't the `next` of a page with the same filter gets the first page" {
+  with_server(() => {
+    sue = open_docks([("mill", "b", 50)])
+    add_cars(sue, [("K", 50, "dock", "mill")])
+    make_up_at(sue, "a", ["b"])
+    report(sue, "+K b K>mill")
+    first = sue.get("/history?limit=1")
+    expect first.text_at("reports.0.move.to.siding") == "mill"
+    expect sue.get("/history?limit=1&from={first.text_at("next")}").json_at("reports.0.move")
+      == `{"type":"train","train":"local","from":"a","to":"b"}`
+    for from in ["zz", sue.get("/history?limit=1&car=K").text_at("next")] {
+      expect sue.get("/history?limit=1&from={from}").json_at("reports") == first.json_at("reports")
+    }
   })
 }

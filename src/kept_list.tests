@@ -1,8 +1,8 @@
 import tasks
 import server/scenarios { TestClient }
 import ./club {
-  add_waiting, correct_onto, lay_siding, make_up_at, move_to, open_branch, open_line, outcome,
-  reroute, serve, summary, warrant, with_server,
+  add_cars, add_waiting, correct_onto, lay_siding, make_up_at, move_to, open_branch, open_docks,
+  open_line, outcome, reroute, serve, summary, warrant, with_server,
 }
 import ./stretches
 import ./trains
@@ -224,5 +224,19 @@ test "a transfer that's no longer nearer ends a kept list, unless its car is in 
     club.report(sue, reports)
     expect outcome(serve(sue, "d", "a")) == "200"
     expect summary(sue) == expected
+  })
+}
+
+test "a kept list still sends a car to wait on a yard that has become an industry" {
+  with_server(() => {
+    sue = open_docks([], yards: [("mid", "b", 50), ("east", "c", 50)])
+    add_cars(sue, [("K", 50, "dock", "far")])
+    make_up_at(sue, "a", ["b", "c"])
+    expect summary(sue) == "a: +K; b:; c: K>east"
+    club.report(sue, "+K")
+    expect sue.put("/sidings/east", `{"stretch":"c","length":50}`).text_at("kind") == "industry"
+    expect summary(sue) == "a:; b:; c: K>east"
+    reroute(sue, ["b", "c"])
+    expect summary(sue) == "a:; b: K>mid; c:"
   })
 }

@@ -1,5 +1,7 @@
 import server/scenarios
-import ./club { Club, open_club, outcome, with_server }
+import ./club {
+  Club, add_cars, make_up_at, open_club, open_docks, outcome, pick_up, report, summary, with_server,
+}
 import ./stretches
 
 test "the superintendent keeps the sidings, and anyone can see them" with scenarios {
@@ -23,4 +25,18 @@ test "a full layout takes no new siding, but can still be changed" {
   for i in 0..1_000 { save(edit state, "s{i}", "ashby", :yard, 10) }
   expect save(edit state, "more", "ashby", :yard, 10) fails error.Error { status: 409, .. }
   save(edit state, "s0", "ashby", :yard, 20)
+}
+
+test "a siding that's moved to another stretch takes its cars with it" with scenarios {
+  with_server(() => {
+    sue = open_docks([("mill", "b", 50)])
+    add_cars(sue, [("M", 50, "mill", "far")])
+    make_up_at(sue, "a", ["c", "e"])
+    expect summary(sue) == "a:; c:; e:"
+    expect sue.put("/sidings/mill", `{"stretch":"c","length":50}`).json_at("cars") == `["M"]`
+    expect summary(sue) == "a:; c: +M; e: M>far"
+    report(sue, "b")
+    expect outcome(pick_up(sue, "M")) == "409 out_of_reach"
+    report(sue, "c +M")
+  })
 }

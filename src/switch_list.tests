@@ -1,7 +1,7 @@
 import server/scenarios { TestClient, power_loss, start }
 import ./club {
-  Club, add_car, add_cars, move_to, make_up_at, open_branch, open_docks, open_line, outcome,
-  pick_up, report, reroute, serve, spot, start_session, summary, with_server,
+  Club, add_car, add_cars, make_up_at, move_to, open_branch, open_docks, open_line, outcome,
+  pick_up, report, reroute, serve, spot, start_session, summary, warrant, with_server,
 }
 
 test "a list follows the waybills, and shrinks as the crew reports" with scenarios {
@@ -312,5 +312,42 @@ test "a standing car gives up its place in a yard too, and again once it's picke
     report(sue, "+K")
     reroute(sue, ["b", "c"])
     expect summary(sue) == "a:; b: +M K>mill; c: M>east"
+  })
+}
+
+// M has the only yard before N is asked to move, so the mill's car is delivered, first or not.
+test "of two cars in the way of two in the train, the one that has the yard keeps it"
+    with scenarios {
+  (for_k, for_l, expected) = each(
+    ("mill", "shed", "a:; b: +M K>mill; c:; d: M>east; L stays"),
+    ("shed", "mill", "a:; b: +M L>mill; c:; d: M>east; K stays"),
+  )
+  with_server(() => {
+    sue = open_docks([("mill", "b", 60), ("shed", "c", 60)], yards: [("east", "d", 50)])
+    add_cars(sue, [("M", 50, "mill", "far"), ("N", 50, "shed", "far")])
+    add_cars(sue, [("K", 60, "dock", for_k), ("L", 60, "dock", for_l)])
+    make_up_at(sue, "a", ["b", "c", "d"], coupled: ["K", "L"])
+    expect summary(sue) == expected
+  })
+}
+
+test "two lists may name the same car, and the first report wins" with scenarios {
+  with_server(() => {
+    sue = open_docks([("mill", "b", 50), ("shed", "c", 50)])
+    add_cars(sue, [("M", 50, "mill", "shed")])
+    for train in [
+      `{"name":"local","at":"a","route":["b","c"]}`,
+      `{"name":"extra","at":"c","route":["b","c"]}`,
+    ] {
+      expect outcome(sue.post("/trains", train)) == "201"
+    }
+
+    expect summary(sue) == "a:; b: +M; c: M>shed"
+    expect summary(sue, "extra") == "c:; b: +M; c: M>shed"
+    expect outcome(warrant(sue, "extra", ["b"])) == "200"
+    expect outcome(sue.post("/trains/extra/moves", `{"to":"b"}`)) == "200"
+    expect outcome(sue.post("/trains/extra/pickups", `{"car":"M"}`)) == "200"
+    expect summary(sue, "extra") == "b:; c: M>shed"
+    expect summary(sue) == "a:; b:; c:"
   })
 }

@@ -1,8 +1,8 @@
 import tasks
 import server/scenarios { Reply, TestClient, kill, start }
 import ./club {
-  Club, correct_onto, enroll, lay_siding, move_to, outcome, report, reroute, serve, signed_in, spot,
-  summary, warrant, with_server,
+  Club, add_cars, correct_onto, enroll, lay_siding, make_up_at, move_to, open_docks, outcome,
+  report, reroute, serve, signed_in, spot, summary, warrant, with_server,
 }
 
 with scenarios
@@ -308,5 +308,18 @@ test "two undos that race a move never take back the same report" {
     expect outcomes[1..].sorted() == ["200", "409 nothing_to_undo"]
     end = sue.get("/trains/local").text_at("at")
     expect (outcomes[0], end) is ("200", "b") | ("409 not_adjoining", "a")
+  })
+}
+
+test "an undo puts a car on its old step, even of a new waybill" {
+  with_server(() => {
+    sue = open_docks([("mill", "b", 50), ("shed", "c", 50)])
+    add_cars(sue, [("K", 50, "dock", "mill")], then: "far")
+    make_up_at(sue, "a", ["b", "c"])
+    report(sue, "+K b K>mill")
+    expect sue.patch("/cars/K", `{"waybill":["shed","dock","shed","dock"]}`).int_at("step") == 2
+    expect outcome(undo(sue)) == "200" and find_k(sue) == "local 1"
+    expect sue.get("/cars/K").text_at("destination") == "shed"
+    expect summary(sue) == "b:; c: K>shed"
   })
 }
