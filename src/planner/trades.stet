@@ -90,12 +90,6 @@ fn Draft.cars_for(self, track: Size, cars: [Size]) -> List<Size> {
   willing
 }
 
-// What it would be for the load to go to that track, if it may.
-fn Draft.goal_at(self, load: Load, track: Size) -> Goal? {
-  if @destination_ahead(load) == track { return :deliver(track) }
-  if @may_wait_in(load, track) { :wait_in_yard(track) } else { none }
-}
-
 // Sends each of two cars that would stay to the other's track, or else returns false and changes
 // nothing.
 fn Draft.trade(edit self, first: Size, second: Size) -> Bool {

@@ -1,0 +1,104 @@
+// The plain passes, which need no search. Each goes over the loads once, and returns whether it
+// changed a goal.
+part of planner
+
+fn Draft.turn_back_overflow(edit self) -> Bool {
+  proved require every goal in @goals { goal is not :wait_in_yard(_) }
+  claim every goal in @goals { goal is not :wait_in_yard(_) }
+  claim result or @fits()
+
+  var has_changed = false
+  for index in reverse 0..@loads.size {
+    invariant has_changed or every i in index..@loads.size {
+      if @goals[i] is :deliver(track) { @room[track] >= 0 or @loads[i].start == track }
+    }
+
+    if @goals[index] is :deliver(track) and @room[track] < 0 and @loads[index].start != track {
+      @assign(index, :stay)
+      has_changed = true
+    }
+  }
+
+  // If nothing was turned back, no car is bound for an overfull track, so there can't be one.
+  prove every at in 0..@room.size { has_changed or @room[at] >= 0 } by {
+    if not has_changed and @room[at] < 0 {
+      sum_le(range_list(0, @loads.size), _ => 0, i => gain_at(@loads, @goals, i, at))
+    }
+  }
+
+  has_changed
+}
+
+fn Draft.add_deliveries(edit self) -> Bool {
+  claim if (old self).fits() { @fits() }
+
+  var has_changed = false
+  for index in 0..@loads.size {
+    (load, goal) = (@loads[index], @goals[index])
+    if goal is :deliver(_) { continue }
+    track = @destination_ahead(load) else continue
+    if load.length <= @room[track] or (load.start == track and goal is :stay) {
+      @assign(index, :deliver(track))
+      has_changed = true
+    }
+  }
+
+  has_changed
+}
+
+// Each car takes the best yard that has room, if that's better than the one that it has. The room
+// that a transfer leaves behind isn't offered until the next pass, so that earlier cars get it
+// first.
+fn Draft.add_yard_moves(edit self, yards: Yards, edit offer: Offer) -> Bool {
+  claim if (old self).fits() { @fits() }
+
+  (refused, before) = (replace(edit offer.room, copy @room), offer.goals_before_search.take())
+  var room = copy @room, has_changed = false
+  var opened = yards.from_last.filter(yard => room[yard] > refused[yard])
+  for index in offer.cars {
+    invariant if (old self).fits() {
+      every at, left in room { 0 <= left <= @room[at] }
+    }
+
+    if opened.is_empty() and before is none { break }
+    (length, goal) = (@loads[index].length, @goals[index])
+    if goal is :deliver(_) { continue }
+    has_same_goal = if before is some(goals) { goals[index] == goal } else { true }
+    if has_same_goal and not opened.any(it => length <= room[it] and @prefers(index, it)) {
+      continue
+    }
+
+    yard = yards.best_first(index).first_where(it => length <= room[it] and @prefers(index, it))
+      else continue
+    @assign(index, :wait_in_yard(yard))
+    has_changed = true
+
+    room[yard] -= length
+    offer.room[yard] = min(offer.room[yard], room[yard])
+    if goal is :wait_in_yard(held) {
+      room[held] += length
+      opened.push_unique(held)
+    }
+
+    opened.retain(it => room[it] > refused[it])
+  }
+
+  has_changed
+}
+
+// What the last pass of `add_yard_moves` offered to the `cars`, in their order. A car has no use
+// for a yard that has no more than this `room`, unless a search has since changed its goal. A plan
+// can take a pass for each car, so a pass can't afford to look at every yard for every car.
+type Offer { cars: List<Size>, room: List<Int>, goals_before_search: List<Goal>? = none }
+
+fn Draft.first_offer(self, yards: Yards) -> Offer {
+  var cars = List<Size>()
+  for index in 0..@loads.size {
+    if not yards.best_first(index).is_empty() { cars.push(index) }
+  }
+
+  Offer {
+    cars: cars.sorted_by(index => @loads[index].yard(@tracks) is not none),
+    room: List.filled(@tracks.size, 0),
+  }
+}

@@ -1,0 +1,286 @@
+// The first search. The plain passes give room to any car that fits, so a later car may hold room
+// that an earlier one needs. This takes it back, by leaving later cars where they are.
+part of planner
+
+// Choosing which later cars give way is a packing problem, which can take exponential time. After
+// `full_tries`, the search is hurried: it tries just one choice, of cars that fit where they stand.
+// After `max_tries`, no more give way. The plan still fits, but may not be in order.
+const full_tries = 100_000
+const max_tries = 500_000
+
+// A car takes room from later ones to be delivered, or if it has no other place, to wait in a yard.
+fn Draft.reclaim_room(edit self, yards: Yards) -> Bool {
+  claim if (old self).fits() { @fits() }
+
+  // For each track, the cars after the current one that are to move there.
+  var later = @arrivals(_ => true), has_changed = false
+  var most = most_room(yards, it => @room_without(later, it))
+  for turn in Turn.all {
+    // A car whose goal has changed may now be listed in the wrong turn.
+    if has_changed { break }
+
+    for index in 0..@loads.size {
+      if @tries >= max_tries { break }
+      load = @loads[index]
+      if (load.start is none) != (turn is :aboard) { continue }
+      if @turn(index) == turn and @new_track(index) is some(track) { later[track].drop_first() }
+
+      if @goals[index] is :deliver(_) { continue }
+      if turn is :aboard | :deliveries and @destination_ahead(load) is some(track) {
+        if load.length <= @room_without(later, track)
+            and @take_room(index, :deliver(track), edit later) {
+          most = most_room(yards, it => @room_without(later, it))
+          has_changed = true
+        }
+      }
+
+      if @goals[index] is not :stay or @turn(index) != turn { continue }
+      if not @could_wait(index, yards, most, later) { continue }
+      for yard in yards.best_first(index) {
+        if @could_wait_in(load, yard, later)
+            and @take_room(index, :wait_in_yard(yard), edit later) {
+          has_changed = true
+          break
+        }
+      }
+
+      most = most_room(yards, it => @room_without(later, it))
+    }
+  }
+
+  has_changed
+}
+
+// A car that's to wait takes a nearer yard from later cars that would only wait there. It takes one
+// that's as near, and later on the route, if a transfer has room there.
+fn Draft.reclaim_yards(edit self, yards: Yards) -> Bool {
+  claim if (old self).fits() { @fits() }
+
+  if @loads.all(load => load.town is none) { return false }
+  var later = @arrivals(index => @may_lose_yard(index)), has_changed = false
+  for turn in Turn.all {
+    for index in 0..@loads.size {
+      :wait_in_yard(held) = @goals[index] else continue
+      if @turn(index) != turn { continue }
+      if @may_lose_yard(index) { later[held].drop_first() }
+      if @take_better_yard(index, held, yards, edit later) { has_changed = true }
+    }
+  }
+
+  has_changed
+}
+
+fn Draft.take_better_yard(
+  edit self,
+  index: Size,
+  held: Size,
+  yards: Yards,
+  edit later: [Arrivals],
+) -> Bool {
+  claim if (old self).fits() { @fits() }
+
+  if @tries >= max_tries { return false }
+  @tries += 1
+  load = @loads[index]
+  rank = @tracks[held].rank_for(load)
+  for yard in yards.best_first(index) {
+    if @tracks[yard].rank_for(load) >= rank { break }
+    (last, _) = later[yard].cars.last() else continue
+    is_due = @tracks[yard].distance_for(load) < rank.0 or @turn(last) is :transfers
+    if is_due
+        and @could_wait_in(load, yard, later)
+        and @take_room(index, :wait_in_yard(yard), edit later) {
+      return true
+    }
+  }
+
+  false
+}
+
+// A car that would only wait goes ahead of others if its move makes room for an earlier delivery.
+// Unless that's of a car in the train, it only goes ahead of transfers, and of cars that are
+// reached after them both.
+fn Draft.clear_ways(edit self, yards: Yards) -> Bool {
+  claim if (old self).fits() { @fits() }
+
+  var later = List.filled(@tracks.size, Arrivals {}), has_changed = false
+  for is_transfer in [false, true] {
+    for index, load in @loads {
+      if load.start is none or (@turn(index) is :transfers) != is_transfer { continue }
+      if @new_track(index) is some(track) { later[track].push(index, load.length) }
+    }
+  }
+
+  in_the_way = @cars_in_the_way(yards, later)
+
+  // For each load, the blocked cars that are to be tried once it has been reached.
+  var blocked = List.filled(@loads.size, List<Size>())
+  for index in 0..@loads.size {
+    if @goals[index] is :deliver(_) { continue }
+    track = @destination_ahead(@loads[index]) else continue
+    last = in_the_way[track].cars.last() else continue
+    if @loads[index].start is not none {
+      blocked[max(index, last)].push(index)
+    } else if @clear_way_for(index, in_the_way, yards, edit later) {
+      has_changed = true
+    }
+  }
+
+  // The cars that were sent to yards aren't listed in `later`.
+  if has_changed { return true }
+
+  for reached, indexes in blocked {
+    if @turn(reached) is :deliveries | :yard_moves and @new_track(reached) is some(track) {
+      later[track].drop_first()
+    }
+
+    for index in indexes {
+      if @clear_way_for(index, in_the_way, yards, edit later) { has_changed = true }
+    }
+  }
+
+  has_changed
+}
+
+fn Draft.clear_way_for(
+  edit self,
+  index: Size,
+  in_the_way: [Standing],
+  yards: Yards,
+  edit later: [Arrivals],
+) -> Bool {
+  claim if (old self).fits() { @fits() }
+
+  track = @destination_ahead(@loads[index]) else return false
+  Standing { cars, length } = in_the_way[track]
+  spare = @room_without(later, track) + length - @loads[index].length
+  @clear_way(index, track, cars, spare, yards, edit later)
+}
+
+// Cars that stand on one track, earliest first, and their combined length.
+type Standing { cars: List<Size> = [], length: Int = 0 }
+
+// The cars that are to stay on each track, leaving out those that no yard could take.
+fn Draft.cars_in_the_way(edit self, yards: Yards, later: [Arrivals]) -> List<Standing> {
+  claim @goals == old @goals and @room == old @room
+
+  most = most_room(yards, it => @room_without(later, it))
+  var standing = List.filled(@tracks.size, Standing {})
+  for index in 0..@loads.size {
+    track = @loads[index].start else continue
+    if @goals[index] is :stay and @could_wait(index, yards, most, later) {
+      standing[track].cars.push(index)
+      standing[track].length += @loads[index].length
+    }
+  }
+
+  standing
+}
+
+// Delivers the load to that track by sending some of the cars that are `standing` there to yards,
+// or else returns false and changes nothing. Up to `spare` of their length could stay.
+// allow(may-not-terminate): each level has fewer cars standing
+fn Draft.clear_way(
+  edit self,
+  index: Size,
+  track: Size,
+  standing: [Size],
+  spare: Int,
+  yards: Yards,
+  edit later: [Arrivals],
+) -> Bool {
+  proved require if @loads.get(index) is some(load) { suits(@tracks, load, :deliver(track)) }
+  claim if result { @fits() } else { @goals == old @goals and @room == old @room }
+
+  var left = spare
+  for at, other in standing {
+    if left < 0 or @tries >= max_tries { break }
+
+    // Looking through a hundred yards takes about as long as a try.
+    @tries += 1 + yards.best_first(other).size / 100
+    for yard in yards.best_first(other) {
+      if @goals[other] is not :stay or @tries >= max_tries { break }
+      if not @could_wait_in(@loads[other], yard, later) { continue }
+      @tries += 1
+
+      @assign(other, :wait_in_yard(yard))
+      is_enough = @loads[index].length <= @room_without(later, track)
+      is_delivered = if is_enough {
+        @take_room(index, :deliver(track), edit later)
+      } else {
+        @clear_way(index, track, standing[at + 1..], left, yards, edit later)
+      }
+
+      if is_delivered { return true }
+      @assign(other, :stay)
+
+      // Trying every yard for each of several cars would use up the tries, so `rearrange` does it.
+      if not is_enough { break }
+    }
+
+    left -= @loads[other].length
+  }
+
+  false
+}
+
+// Whether some yard could take the load, if the `later` cars gave way. `most` is from `most_room`.
+fn Draft.could_wait(edit self, index: Size, yards: Yards, most: [Int], later: [Arrivals]) -> Bool {
+  load = @loads[index]
+  if yards.best_first(index).is_empty() or not @may_find_room(load, yards, most) { return false }
+  if load.yard(@tracks) is none { return true }
+
+  // A transfer needs a nearer yard, and looking for one takes about as long as a try.
+  if @tries >= max_tries { return false }
+  @tries += 1
+  yards.best_first(index).any(yard => @could_wait_in(load, yard, later))
+}
+
+fn Draft.could_wait_in(self, load: Load, yard: Size, later: [Arrivals]) -> Bool {
+  load.length <= @room_without(later, yard) and @may_wait_in(load, yard)
+}
+
+// Gives the load that goal if the `later` cars can make room for it, and otherwise changes nothing.
+fn Draft.take_room(edit self, index: Size, goal: Goal, edit later: [Arrivals]) -> Bool {
+  proved require if @loads.get(index) is some(load) { suits(@tracks, load, goal) }
+  claim if result { @fits() } else { @goals == old @goals and @room == old @room }
+
+  previous = @goals[index]
+  @assign(index, goal)
+  if @make_room(edit later) { return true }
+  @assign(index, previous)
+  false
+}
+
+// Turns back some of the `later` cars so that no track overfills, or else returns false and changes
+// nothing.
+fn Draft.make_room(edit self, edit later: [Arrivals]) -> Bool {
+  claim if result { @fits() } else { @goals == old @goals and @room == old @room }
+
+  track = @room.find_where(left => left < 0) else return true
+  @make_room_on(track, edit later)
+}
+
+// Starts with that overfull track, and tries its last car first. That may overfill the track that
+// the car stands on.
+// allow(may-not-terminate): each level takes a car from `later`, so the cars limit its depth
+fn Draft.make_room_on(edit self, track: Size, edit later: [Arrivals]) -> Bool {
+  claim if result { @fits() } else { @goals == old @goals and @room == old @room }
+
+  if @room_without(later, track) < 0 or @tries >= max_tries { return false }
+  @tries += 1
+
+  // A car that was to wait here may since have been given its delivery.
+  (index, length) = later[track].pop()
+  is_tried = @new_track(index) == track and (not @is_hurried() or @fits_where_it_stands(index))
+  if is_tried and @take_room(index, :stay, edit later) { return true }
+  is_made = not (is_tried and @is_hurried()) and @make_room_on(track, edit later)
+  later[track].push(index, length)
+  is_made
+}
+
+fn Draft.is_hurried(self) -> Bool { @tries > full_tries }
+
+fn Draft.fits_where_it_stands(self, index: Size) -> Bool {
+  @loads[index].length <= @room[@loads[index].start else return true]
+}
