@@ -13,7 +13,7 @@ pub type Room = Int where it >= 0
 
 // A siding along the route. The train first reaches it at one stop, and last at another. A yard
 // has a distance for each town.
-pub data Track {
+pub data RouteSiding {
   kind: SidingKind,
   room: Room,
   first_stop: Size,
@@ -21,63 +21,63 @@ pub data Track {
   distances: List<Distance> = [],
 }
 
-// A car that the train could move. `start` and `destination` are positions in the list of tracks.
+// A car that the train could move. `start` and `destination` are positions in the list of sidings.
 // It has no `start` if it's in the train, and no `destination` if that isn't along the route. It
 // has no `town` if its destination isn't served from anywhere.
 pub data Load { length: Length, start: Size?, destination: Size?, town: Size? = none }
 
-pub type Goal = stay | deliver(track: Size) | wait_in_yard(track: Size)
+pub type Goal = stay | deliver(siding: Size) | wait_in_yard(siding: Size)
 
 // Planning can be slow, so this holds the goals along with all that they depend on.
-pub type Plan { tracks: List<Track>, loads: List<Load>, goals: List<Goal> }
-  claim is_sound(@tracks, @loads, @goals)
+pub type Plan { sidings: List<RouteSiding>, loads: List<Load>, goals: List<Goal> }
+  claim is_sound(@sidings, @loads, @goals)
 
-pub fn Plan.of(tracks: [Track], loads: [Load]) -> Plan {
-  proved require every load in loads { is_along(tracks, load) }
+pub fn Plan.of(sidings: [RouteSiding], loads: [Load]) -> Plan {
+  proved require every load in loads { is_along(sidings, load) }
 
-  Plan { tracks: copy tracks, loads: copy loads, goals: plan(tracks, loads) }
+  Plan { sidings: copy sidings, loads: copy loads, goals: plan(sidings, loads) }
 }
 
-// The same as `plan`, but quick if the `earlier` one was for these tracks and loads.
-pub fn plan_again(tracks: [Track], loads: [Load], earlier: Plan?) -> List<Goal> {
-  proved require every load in loads { is_along(tracks, load) }
-  claim is_sound(tracks, loads, result)
+// The same as `plan`, but quick if the `earlier` one was for these sidings and loads.
+pub fn plan_again(sidings: [RouteSiding], loads: [Load], earlier: Plan?) -> List<Goal> {
+  proved require every load in loads { is_along(sidings, load) }
+  claim is_sound(sidings, loads, result)
 
-  if earlier is some(it) and it.tracks == tracks and it.loads == loads { return it.goals }
-  plan(tracks, loads)
+  if earlier is some(it) and it.sidings == sidings and it.loads == loads { return it.goals }
+  plan(sidings, loads)
 }
 
 // Returns a goal for each load.
-fn plan(tracks: [Track], loads: [Load]) -> List<Goal> {
-  proved require every load in loads { is_along(tracks, load) }
-  claim is_sound(tracks, loads, result)
+fn plan(sidings: [RouteSiding], loads: [Load]) -> List<Goal> {
+  proved require every load in loads { is_along(sidings, load) }
+  claim is_sound(sidings, loads, result)
 
-  work_out(tracks, loads).goals
+  work_out(sidings, loads).goals
 }
 
-fn work_out(tracks: [Track], loads: [Load]) -> Draft {
-  proved require every load in loads { is_along(tracks, load) }
-  claim is_sound(tracks, loads, result.goals)
+fn work_out(sidings: [RouteSiding], loads: [Load]) -> Draft {
+  proved require every load in loads { is_along(sidings, load) }
+  claim is_sound(sidings, loads, result.goals)
 
   var draft = Draft {
-    tracks: copy tracks,
+    sidings: copy sidings,
     loads: copy loads,
     goals: List.filled(loads.size, Goal.stay),
-    room: tracks.map(track => Int(track.room)),
+    room: sidings.map(siding => Int(siding.room)),
   }
 
   // Starting with every delivery lets two full sidings trade cars, which no single move could.
   for index, load in loads {
-    if draft.destination_ahead(load) is some(track) { draft.assign(index, :deliver(track)) }
+    if draft.destination_ahead(load) is some(siding) { draft.assign(index, :deliver(siding)) }
   }
 
   // A car that's turned back takes up its old room again, which may turn back another.
   while draft.turn_back_overflow() {}
 
   // Transfers come in once the rest is settled, so that they can't use up the tries that it needs.
-  var yards = Yards.of(tracks, loads)
+  var yards = Yards.of(sidings, loads)
   draft.settle(yards)
-  yards.allow_transfers(tracks, loads)
+  yards.allow_transfers(sidings, loads)
   var settled = List<List<Goal>>()
   loop {
     draft.settle(yards)

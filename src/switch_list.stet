@@ -6,7 +6,7 @@ import server/http { Request, SignedIn }
 import server/verbs { Verbs }
 import ./distances { Distances }
 import ./kept_list
-import ./planner { Goal, Load, Plan, Track }
+import ./planner { Goal, Load, Plan, RouteSiding }
 import ./railroad { Car, Job, Stop, SwitchList, Train }
 import ./state { database, State }
 import ./workable
@@ -39,7 +39,7 @@ pub fn plan_ahead(request: Request, train_name: Str) -> Plan? {
     if kept_list.rest(state, train_name, train, distances) is not none { return none }
     way = Way.of(state, train, distances)
     cars = cars_to_handle(state, train_name, train.run, way)
-    Plan.of(way.tracks, cars.map(((_, car)) => way.load_of(car)))
+    Plan.of(way.sidings, cars.map(((_, car)) => way.load_of(car)))
   })
 }
 
@@ -56,7 +56,7 @@ fn plan_afresh(
   way = Way.of(state, train, distances)
   cars = cars_to_handle(state, train_name, train.run, way)
   loads = cars.map(((_, car)) => way.load_of(car))
-  goals = planner.plan_again(way.tracks, loads, earlier)
+  goals = planner.plan_again(way.sidings, loads, earlier)
 
   var list = SwitchList { stops: way.stretches.map(stretch => Stop { stretch }) }
   for index, goal in goals {
@@ -64,7 +64,7 @@ fn plan_afresh(
     invariant is_safe_so_far(state, train_name, way, list.stops)
     invariant workable.never_shuttles(state, distances, list.stops)
     invariant every later in index..cars.size { has_no_job(list.stops, cars[later].0) }
-    invariant every at, name in way.sidings {
+    invariant every at, name in way.names {
       workable.room_gained(state, list.stops, name)
         == range_list(0, index).sum(i => planner.gain_at(loads, goals, i, at))
     }
@@ -96,10 +96,10 @@ fn cars_to_handle(state: State, train_name: Str, run: Str, way: Way) -> List<(Te
   claim has_no_repeats(result)
 
   var cars = state.cars.all_with_key(it => it.train, train_name).to_list()
-  for at, siding in way.sidings {
+  for at, siding in way.names {
     invariant every (name, car) in cars { can_handle(state, train_name, way, name, car) }
     invariant every (_, car) in cars {
-      if car.place is :siding(name) { way.positions.get(name) is some(track) and track < at }
+      if car.place is :siding(name) { way.positions.get(name) is some(earlier) and earlier < at }
     }
 
     invariant has_no_repeats(cars)
@@ -124,7 +124,7 @@ fn add_jobs(
 ) {
   proved require way.measures(state, distances) and workable.never_shuttles(state, distances, stops)
   proved require way.matches(state) and can_handle(state, train, way, name, car)
-  proved require planner.suits(way.tracks, way.load_of(car), goal)
+  proved require planner.suits(way.sidings, way.load_of(car), goal)
   proved require is_safe_so_far(state, train, way, stops) and has_no_job(stops, name)
   claim is_safe_so_far(state, train, way, stops)
   claim workable.never_shuttles(state, distances, stops)
@@ -132,24 +132,24 @@ fn add_jobs(
     if other != name and has_no_job(old stops, other) { has_no_job(stops, other) }
   }
 
-  claim every at, siding in way.sidings {
+  claim every at, siding in way.names {
     workable.room_gained(state, stops, siding)
       == workable.room_gained(state, old stops, siding) + planner.gain(way.load_of(car), goal, at)
   }
 
   start = way.load_of(car).start
-  pickup_stop = start.map(track => way.tracks[track].first_stop) else 0
+  pickup_stop = start.map(siding => way.sidings[siding].first_stop) else 0
 
   // A car is delivered at the first chance. It goes to a yard at the last, in case room opens up.
-  (end, spot_stop) = match goal {
-    :deliver(track) => (track, way.next_stop_for(track, pickup_stop))
-    :wait_in_yard(track) => (track, way.tracks[track].last_stop)
+  (target, spot_stop) = match goal {
+    :deliver(siding) => (siding, way.next_stop_for(siding, pickup_stop))
+    :wait_in_yard(siding) => (siding, way.sidings[siding].last_stop)
     :stay => return
   }
 
-  job = Job { car: name, siding: way.sidings[end], destination: car.destination() }
-  if start is some(track) {
-    pickup = Job { ..job, siding: way.sidings[track] }
+  job = Job { car: name, siding: way.names[target], destination: car.destination() }
+  if start is some(siding) {
+    pickup = Job { ..job, siding: way.names[siding] }
     spec added = pickup
     stops[pickup_stop].pickups.push(pickup)
     proof adding_a_pickup(state, train, way, old stops, stops, pickup_stop, added)
@@ -161,19 +161,19 @@ fn add_jobs(
   proof adding_a_spot(state, train, way, before, stops, spot_stop, spot)
 }
 
-// What lies ahead of a train. `stretches` has one for each stop. `sidings` names the `tracks`, in
-// the order that the train first reaches them, and `positions` finds one by its name. `towns` has
-// the town of each siding on the layout that's in one.
+// What lies ahead of a train. `stretches` has one for each stop. `names` has those of the
+// `sidings`, in the order that the train first reaches them, and `positions` finds one by its name.
+// `towns` has the town of each siding on the layout that's in one.
 type Way {
   stretches: List<Text>,
   towns: Map<Text, Size>,
-  sidings: List<Text> = [],
-  tracks: List<Track> = [],
+  names: List<Text> = [],
+  sidings: List<RouteSiding> = [],
   positions: Map<Text, Size> = Map(),
 }
-  claim @sidings.size == @tracks.size
-  claim every at, name in @sidings { @positions.get(name) == at }
-  claim every name, at in @positions { @sidings.get(at) == name }
+  claim @names.size == @sidings.size
+  claim every at, name in @names { @positions.get(name) == at }
+  claim every name, at in @positions { @names.get(at) == name }
 
 fn Way.of(state: State, train: Train, distances: Distances) -> Way {
   claim succeeds and result.matches(state) and result.measures(state, distances)
@@ -182,18 +182,18 @@ fn Way.of(state: State, train: Train, distances: Distances) -> Way {
   for stretch in train.route { way.stretches.push(stretch) }
   for stop in 0..way.stretches.size {
     for name in state.sidings_at(way.stretches[stop]) {
-      invariant way.matches(state) and every track in way.tracks { track.first_stop <= stop }
+      invariant way.matches(state) and every listed in way.sidings { listed.first_stop <= stop }
       invariant way.measures(state, distances)
 
-      if way.positions.get(name) is some(track) {
-        way.tracks[track].last_stop = stop
+      if way.positions.get(name) is some(at) {
+        way.sidings[at].last_stop = stop
         continue
       }
 
       siding = state.siding(name)
-      way.positions[name] = way.tracks.size
-      way.sidings.push(name)
-      way.tracks.push(Track {
+      way.positions[name] = way.sidings.size
+      way.names.push(name)
+      way.sidings.push(RouteSiding {
         kind: siding.kind,
         room: siding.room(),
         first_stop: stop,
@@ -207,7 +207,7 @@ fn Way.of(state: State, train: Train, distances: Distances) -> Way {
 }
 
 fn Way.load_of(self, car: Car) -> Load {
-  claim planner.is_along(@tracks, result)
+  claim planner.is_along(@sidings, result)
 
   Load {
     length: car.length,
@@ -217,10 +217,10 @@ fn Way.load_of(self, car: Car) -> Load {
   }
 }
 
-// The first stop at that track, from `earliest` on.
-fn Way.next_stop_for(self, track: Size, earliest: Size) -> Size {
-  last = @tracks[track].last_stop
-  for stop in max(earliest, @tracks[track].first_stop)..last {
+// The first stop at that siding, from `earliest` on.
+fn Way.next_stop_for(self, siding: Size, earliest: Size) -> Size {
+  last = @sidings[siding].last_stop
+  for stop in max(earliest, @sidings[siding].first_stop)..last {
     if @stretches[stop] == @stretches[last] { return stop }
   }
 

@@ -7,7 +7,7 @@ import ./distance_rule
 import ./distances { Distance }
 import ./kept_list
 import ./plan_rules
-import ./planner { Goal, Load, Track }
+import ./planner { Goal, Load, RouteSiding }
 import ./railroad { Car, Place, SidingKind, SwitchList }
 import ./sidings
 import ./stretches
@@ -74,14 +74,14 @@ fn expect_fair(state: State, train_name: Str, list: SwitchList) {
 
   // Each siding is a town of its own.
   towns = state.sidings.all().keys()
-  var names = List<Text>(), tracks = List<Track>()
+  var names = List<Text>(), along = List<RouteSiding>()
   for first_stop, stretch in stops {
     for (name, siding) in state.sidings.all().to_list() {
       if siding.stretch != stretch or names.has(name) { continue }
       last_stop = stops.find_last_where(it => it == stretch) else first_stop
       names.push(name)
       distances = towns.map(town => Distance(distance_rule.distance(state, name, town)))
-      tracks.push(Track {
+      along.push(RouteSiding {
         kind: siding.kind,
         room: siding.room(),
         first_stop,
@@ -113,13 +113,13 @@ fn expect_fair(state: State, train_name: Str, list: SwitchList) {
   }
 
   expect goals.count(goal => goal is not :stay) == spots.size
-  plan_rules.expect_room_used(tracks, loads, goals)
+  plan_rules.expect_room_used(along, loads, goals)
 
   // A list doesn't show whether its rules went round in a circle, so planner.tests covers the rest.
-  plan_rules.expect_room_in_order(tracks, loads, goals, train_keeps_yards: true)
-  plan_rules.expect_no_delivery_missed(tracks, loads, goals)
-  plan_rules.expect_best_yards(tracks, loads, goals)
-  plan_rules.expect_no_trade_missed(tracks, loads, goals)
+  plan_rules.expect_room_in_order(along, loads, goals, train_keeps_yards: true)
+  plan_rules.expect_no_delivery_missed(along, loads, goals)
+  plan_rules.expect_best_yards(along, loads, goals)
+  plan_rules.expect_no_trade_missed(along, loads, goals)
 }
 
 test "trains take turns, and each list gives out room in order and can be worked" (

@@ -1,7 +1,7 @@
-// The cars that are to move to each track, which are the ones that a search can turn back.
+// The cars that are to move to each siding, which are the ones that a search can turn back.
 part of planner
 
-// Cars that are bound for one track, earliest first, and their combined length.
+// Cars that are bound for one siding, earliest first, and their combined length.
 type Arrivals { cars: Deque<(Size, Length)> = Deque(), length: Int = 0 }
 
 fn Arrivals.push(edit self, index: Size, length: Length) {
@@ -10,7 +10,7 @@ fn Arrivals.push(edit self, index: Size, length: Length) {
 }
 
 fn Arrivals.drop_first(edit self) {
-  (_, length) = @cars.pop_front() else panic("a car that's bound for a track is listed there")
+  (_, length) = @cars.pop_front() else panic("a car that's bound for a siding is listed there")
   @length -= length
 }
 
@@ -20,20 +20,20 @@ fn Arrivals.pop(edit self) -> (Size, Length) {
   (index, length)
 }
 
-// For each track, the chosen cars that are to move there, in the order that they get room.
+// For each siding, the chosen cars that are to move there, in the order that they get room.
 fn Draft.arrivals(self, is_chosen: fn(Size) -> Bool) -> List<Arrivals> {
-  var arrivals = List.filled(@tracks.size, Arrivals {})
+  var arrivals = List.filled(@sidings.size, Arrivals {})
   for turn in Turn.all {
     for index, load in @loads {
-      track = @new_track(index) else continue
-      if @turn(index) == turn and is_chosen(index) { arrivals[track].push(index, load.length) }
+      siding = @new_siding(index) else continue
+      if @turn(index) == turn and is_chosen(index) { arrivals[siding].push(index, load.length) }
     }
   }
 
   arrivals
 }
 
-// The room that a track would have if none of the `later` cars came to it.
-fn Draft.room_without(self, later: [Arrivals], track: Size) -> Int {
-  @room[track] + later[track].length
+// The room that a siding would have if none of the `later` cars came to it.
+fn Draft.room_without(self, later: [Arrivals], siding: Size) -> Int {
+  @room[siding] + later[siding].length
 }

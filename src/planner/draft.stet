@@ -2,10 +2,10 @@
 // a goal through `assign`, which keeps count of the room.
 part of planner
 
-// `room` is what each track will have once the goals are met. It `has_looped` if it has settled on
+// `room` is what each siding will have once the goals are met. It `has_looped` if it has settled on
 // the same goals twice.
 type Draft {
-  tracks: List<Track>,
+  sidings: List<RouteSiding>,
   loads: List<Load>,
   goals: List<Goal>,
   room: List<Int>,
@@ -14,17 +14,17 @@ type Draft {
   steps: Int = 0,
   has_looped: Bool = false,
 }
-  claim @goals.size == @loads.size and @room.size == @tracks.size
-  claim every load in @loads { is_along(@tracks, load) }
-  claim every index, load in @loads { suits(@tracks, load, @goals[index]) }
-  claim every at, track in @tracks { @room[at] == track.room + room_gained(@loads, @goals, at) }
+  claim @goals.size == @loads.size and @room.size == @sidings.size
+  claim every load in @loads { is_along(@sidings, load) }
+  claim every index, load in @loads { suits(@sidings, load, @goals[index]) }
+  claim every at, siding in @sidings { @room[at] == siding.room + room_gained(@loads, @goals, at) }
 
 spec fn Draft.fits(self) -> Bool {
   every left in @room { left >= 0 }
 }
 
 fn Draft.assign(edit self, index: Size, goal: Goal) {
-  proved require if @loads.get(index) is some(load) { suits(@tracks, load, goal) }
+  proved require if @loads.get(index) is some(load) { suits(@sidings, load, goal) }
   claim @goals == (old @goals).with_item_at(index, goal)
   claim every at, left in @room {
     left
@@ -34,8 +34,8 @@ fn Draft.assign(edit self, index: Size, goal: Goal) {
   }
 
   load = @loads[index]
-  if final_track(load, @goals[index]) is some(track) { @room[track] += load.length }
-  if final_track(load, goal) is some(track) { @room[track] -= load.length }
+  if final_siding(load, @goals[index]) is some(siding) { @room[siding] += load.length }
+  if final_siding(load, goal) is some(siding) { @room[siding] -= load.length }
   spec before = @goals
   @goals[index] = goal
   prove every at in 0..@room.size {
@@ -51,42 +51,42 @@ fn Draft.assign(edit self, index: Size, goal: Goal) {
   }
 }
 
-fn final_track(load: Load, goal: Goal) -> Size? {
+fn final_siding(load: Load, goal: Goal) -> Size? {
   match goal {
     :stay => load.start
-    :deliver(track) | :wait_in_yard(track) => track
+    :deliver(siding) | :wait_in_yard(siding) => siding
   }
 }
 
-// The track that the load is to move to, unless it ends where it starts.
-fn Draft.new_track(self, index: Size) -> Size? {
-  track = try final_track(@loads[index], @goals[index])
-  if @loads[index].start == track { none } else { track }
+// The siding that the load is to move to, unless it ends where it starts.
+fn Draft.new_siding(self, index: Size) -> Size? {
+  siding = try final_siding(@loads[index], @goals[index])
+  if @loads[index].start == siding { none } else { siding }
 }
 
-// Whether the train is at that track once it has the load.
-fn Draft.is_ahead(self, load: Load, track: Size) -> Bool {
+// Whether the train is at that siding once it has the load.
+fn Draft.is_ahead(self, load: Load, siding: Size) -> Bool {
   start = load.start else return true
-  @tracks[start].first_stop <= @tracks[track].last_stop
+  @sidings[start].first_stop <= @sidings[siding].last_stop
 }
 
 fn Draft.destination_ahead(self, load: Load) -> Size? {
-  track = try load.destination
-  if @is_ahead(load, track) { track } else { none }
+  siding = try load.destination
+  if @is_ahead(load, siding) { siding } else { none }
 }
 
-fn Draft.may_wait_in(self, load: Load, track: Size) -> Bool {
-  yard = @tracks[track]
-  if yard.kind is not :yard or not @is_ahead(load, track) or load.destination == track {
+fn Draft.may_wait_in(self, load: Load, siding: Size) -> Bool {
+  yard = @sidings[siding]
+  if yard.kind is not :yard or not @is_ahead(load, siding) or load.destination == siding {
     return false
   }
 
-  start = load.yard(@tracks) else return true
-  yard.distance_for(load) < @tracks[start].distance_for(load)
+  start = load.yard(@sidings) else return true
+  yard.distance_for(load) < @sidings[start].distance_for(load)
 }
 
-// What it would be for the load to go to that track, if it may.
-fn Draft.goal_at(self, load: Load, track: Size) -> Goal? {
-  if @destination_ahead(load) == track { return :deliver(track) }
-  if @may_wait_in(load, track) { :wait_in_yard(track) } else { none }
+// What it would be for the load to go to that siding, if it may.
+fn Draft.goal_at(self, load: Load, siding: Size) -> Goal? {
+  if @destination_ahead(load) == siding { return :deliver(siding) }
+  if @may_wait_in(load, siding) { :wait_in_yard(siding) } else { none }
 }

@@ -8,7 +8,7 @@ type Turn = aboard | deliveries | yard_moves | transfers
 fn Draft.turn_of(self, index: Size, goal: Goal) -> Turn {
   start = @loads[index].start else return :aboard
   if goal is :deliver(_) { return :deliveries }
-  if @tracks[start].kind is :yard { :transfers } else { :yard_moves }
+  if @sidings[start].kind is :yard { :transfers } else { :yard_moves }
 }
 
 fn Draft.turn(self, index: Size) -> Turn { @turn_of(index, @goals[index]) }

@@ -10,16 +10,16 @@ fn Draft.turn_back_overflow(edit self) -> Bool {
   var has_changed = false
   for index in reverse 0..@loads.size {
     invariant has_changed or every i in index..@loads.size {
-      if @goals[i] is :deliver(track) { @room[track] >= 0 or @loads[i].start == track }
+      if @goals[i] is :deliver(siding) { @room[siding] >= 0 or @loads[i].start == siding }
     }
 
-    if @goals[index] is :deliver(track) and @room[track] < 0 and @loads[index].start != track {
+    if @goals[index] is :deliver(siding) and @room[siding] < 0 and @loads[index].start != siding {
       @assign(index, :stay)
       has_changed = true
     }
   }
 
-  // If nothing was turned back, no car is bound for an overfull track, so there can't be one.
+  // If nothing was turned back, no car is bound for an overfull siding, so there can't be one.
   prove every at in 0..@room.size { has_changed or @room[at] >= 0 } by {
     if not has_changed and @room[at] < 0 {
       sum_le(range_list(0, @loads.size), _ => 0, i => gain_at(@loads, @goals, i, at))
@@ -36,9 +36,9 @@ fn Draft.add_deliveries(edit self) -> Bool {
   for index in 0..@loads.size {
     (load, goal) = (@loads[index], @goals[index])
     if goal is :deliver(_) { continue }
-    track = @destination_ahead(load) else continue
-    if load.length <= @room[track] or (load.start == track and goal is :stay) {
-      @assign(index, :deliver(track))
+    siding = @destination_ahead(load) else continue
+    if load.length <= @room[siding] or (load.start == siding and goal is :stay) {
+      @assign(index, :deliver(siding))
       has_changed = true
     }
   }
@@ -98,7 +98,7 @@ fn Draft.first_offer(self, yards: Yards) -> Offer {
   }
 
   Offer {
-    cars: cars.sorted_by(index => @loads[index].yard(@tracks) is not none),
-    room: List.filled(@tracks.size, 0),
+    cars: cars.sorted_by(index => @loads[index].yard(@sidings) is not none),
+    room: List.filled(@sidings.size, 0),
   }
 }

@@ -2,28 +2,28 @@
 // cars that wait can take other yards, and the cars in its way can be pulled to any that will do.
 part of planner
 
-// That's a packing problem too, and it's counted in steps, which are looks at a car or a track. So
+// That's a packing problem too, and it's counted in steps, which are looks at a car or a siding. So
 // that a hard car can't use them all up, each gets the `first_share`. Those that need more are only
 // tried again until a list has taken `full_steps`. After `max_steps`, no car is tried.
 const first_share = 2_000
 const full_steps = 1_000_000
 const max_steps = 3_000_000
 
-// A search for room to deliver the `car` to that `track`, which has to end by `last_step`. `home`
-// is the track that the car was to stay on, if any. A car `is_decided` once the branch that's being
-// tried has moved it or passed over it.
+// A search for room to deliver the `car` to that `siding`, which has to end by `last_step`. `home`
+// is the siding that the car was to stay on, if any. A car `is_decided` once the branch that's
+// being tried has moved it or passed over it.
 type Search {
   car: Size,
-  track: Size,
+  siding: Size,
   home: Size?,
-  ends: [Ends],
+  occupants: [Occupants],
   yards: read Yards,
   last_step: Int,
   is_decided: List<Bool>,
   needs_more_knock_ons: Bool = false,
 }
 
-// A knock-on is a move to a track that has no room until another car leaves it. The other fields
+// A knock-on is a move to a siding that has no room until another car leaves it. The other fields
 // count the cars that have been pulled out of the way, and those of them that went to `home`.
 type Branch { knock_ons_left: Int, pulled: Int = 0, pulled_home: Int = 0 }
 
@@ -35,15 +35,15 @@ fn Draft.rearrange(edit self, yards: Yards) -> Bool {
 
   var blocked = List.filled_by(@loads.size, index => Size(index))
   blocked.sort_by(index => @loads[index].start is not none)
-  var ends = @ends(), share = first_share, limit = max_steps, has_changed = false
+  var occupants = @occupants(), share = first_share, limit = max_steps, has_changed = false
   while not has_changed and not blocked.is_empty() and @steps < limit {
     for index in replace(edit blocked, []) {
       if @goals[index] is :deliver(_) or @steps >= limit { continue }
-      match @rearrange_for(index, ends, yards, min(@steps + share, limit)) {
+      match @rearrange_for(index, occupants, yards, min(@steps + share, limit)) {
         :delivered => {
           // This takes several passes over the cars.
-          ends = @ends()
-          @steps += 5 * (@loads.size + @tracks.size)
+          occupants = @occupants()
+          @steps += 5 * (@loads.size + @sidings.size)
           has_changed = true
         }
         :no_room => {}
@@ -56,48 +56,49 @@ fn Draft.rearrange(edit self, yards: Yards) -> Bool {
 
   if not has_changed { return false }
 
-  // Settling may look at every track for every car. It also repeats its searches, so it gets its
+  // Settling may look at every siding for every car. It also repeats its searches, so it gets its
   // tries back while there are steps to pay for them. Otherwise it would leave cars out of order.
-  @steps += @loads.size * @tracks.size
+  @steps += @loads.size * @sidings.size
   if @steps < max_steps { @steps += replace(edit @tries, 0) }
   true
 }
 
-// The cars that are to end on a track, in the order that they're asked to leave it. `last_start` is
-// the last car that stands there, whether or not it's to stay.
-type Ends { arriving: List<Size>, standing: List<Size> = [], last_start: Size = 0 }
+// The cars that are to end on a siding, in the order that they're asked to leave it. `last_start`
+// is the last car that stands there, whether or not it's to stay.
+type Occupants { arriving: List<Size>, standing: List<Size> = [], last_start: Size = 0 }
 
-fn Draft.ends(self) -> List<Ends> {
-  var ends = @arrivals(_ => true).map(it => Ends { arriving: it.cars.map(car => car.0).reversed() })
+fn Draft.occupants(self) -> List<Occupants> {
+  var occupants =
+    @arrivals(_ => true).map(it => Occupants { arriving: it.cars.map(car => car.0).reversed() })
   for index, load in @loads {
-    track = load.start else continue
-    ends[track].last_start = index
-    if @new_track(index) is none { ends[track].standing.push(index) }
+    siding = load.start else continue
+    occupants[siding].last_start = index
+    if @new_siding(index) is none { occupants[siding].standing.push(index) }
   }
 
-  // A car that's bound for the track that it stands on would lose its delivery.
-  for edit end in ends { end.standing.sort_by(index => @goals[index] is :deliver(_)) }
-  ends
+  // A car that's bound for the siding that it stands on would lose its delivery.
+  for edit here in occupants { here.standing.sort_by(index => @goals[index] is :deliver(_)) }
+  occupants
 }
 
 // Tries the ways with the fewest knock-ons first, since they're quick to find and move few cars.
 fn Draft.rearrange_for(
   edit self,
   car: Size,
-  ends: [Ends],
+  occupants: [Occupants],
   yards: Yards,
   last_step: Int,
 ) -> Outcome {
   claim if (old self).fits() { @fits() }
 
-  track = @destination_ahead(@loads[car]) else return :no_room
+  siding = @destination_ahead(@loads[car]) else return :no_room
   home = if @goals[car] is :stay { @loads[car].start } else { none }
   is_decided = List.filled(@loads.size, false)
-  var search = Search { car, track, home, ends, yards, last_step, is_decided }
+  var search = Search { car, siding, home, occupants, yards, last_step, is_decided }
   var branch = Branch { knock_ons_left: 0 }
   search.is_decided[car] = true
   loop {
-    if @try_goal(car, :deliver(track), edit search, branch) { return :delivered }
+    if @try_goal(car, :deliver(siding), edit search, branch) { return :delivered }
     if @steps >= last_step { return :unfinished }
     if not replace(edit search.needs_more_knock_ons, false) { return :no_room }
     branch.knock_ons_left += 1
@@ -107,52 +108,52 @@ fn Draft.rearrange_for(
 // Gives the load that goal if the undecided cars can make room, and otherwise changes no goal.
 // allow(may-not-terminate): each level decides a car, so the cars limit its depth
 fn Draft.try_goal(edit self, index: Size, goal: Goal, edit search: Search, branch: Branch) -> Bool {
-  proved require if @loads.get(index) is some(load) { suits(@tracks, load, goal) }
+  proved require if @loads.get(index) is some(load) { suits(@sidings, load, goal) }
   claim if result { @fits() } else { @goals == old @goals and @room == old @room }
 
   previous = @goals[index]
   @assign(index, goal)
-  track = @overfull_track(search, branch) else return true
-  if @relieve(track, edit search, branch) { return true }
+  siding = @overfull_siding(search, branch) else return true
+  if @relieve(siding, edit search, branch) { return true }
   @assign(index, previous)
   false
 }
 
-// The search's own track comes last, so that no car is pulled until the rest is worked out.
-fn Draft.overfull_track(self, search: Search, branch: Branch) -> Size? {
+// The search's own siding comes last, so that no car is pulled until the rest is worked out.
+fn Draft.overfull_siding(self, search: Search, branch: Branch) -> Size? {
   claim if result is none { @fits() }
 
-  for track, left in @room {
-    if left < 0 and track != search.track { return track }
+  for siding, left in @room {
+    if left < 0 and siding != search.siding { return siding }
   }
 
   if search.home is some(home) and @room_for(home, search, branch) < 0 { return home }
-  if @room[search.track] < 0 { search.track } else { none }
+  if @room[search.siding] < 0 { search.siding } else { none }
 }
 
 // Only pairs are traded, so several cars in the way can't share the room that the car leaves.
-fn Draft.room_for(self, track: Size, search: Search, branch: Branch) -> Int {
-  is_held = branch.pulled_home > 1 and search.home == track
-  @room[track] - (if is_held { @loads[search.car].length } else { 0 })
+fn Draft.room_for(self, siding: Size, search: Search, branch: Branch) -> Int {
+  is_held = branch.pulled_home > 1 and search.home == siding
+  @room[siding] - (if is_held { @loads[search.car].length } else { 0 })
 }
 
-// Tries each car that could leave that overfull track, for as long as those left would be enough.
-fn Draft.relieve(edit self, track: Size, edit search: Search, branch: Branch) -> Bool {
+// Tries each car that could leave that overfull siding, for as long as those left would be enough.
+fn Draft.relieve(edit self, siding: Size, edit search: Search, branch: Branch) -> Bool {
   claim if result { @fits() } else { @goals == old @goals and @room == old @room }
 
-  var cars = copy search.ends[track].arriving
-  if track == search.track { cars.extend(search.ends[track].standing) }
-  @steps += 1 + cars.size + @tracks.size / 10
+  var cars = copy search.occupants[siding].arriving
+  if siding == search.siding { cars.extend(search.occupants[siding].standing) }
+  @steps += 1 + cars.size + @sidings.size / 10
   cars.retain(index => {
     not search.is_decided[index]
       and (@goals[index] is not :deliver(_) or @gives_way(index, search, branch))
   })
 
-  var spare = @room_for(track, search, branch) + cars.sum(index => @loads[index].length)
+  var spare = @room_for(siding, search, branch) + cars.sum(index => @loads[index].length)
   for index in cars {
     if spare < 0 or @steps >= search.last_step { break }
     search.is_decided[index] = true
-    if @move_off(index, track, edit search, branch) { return true }
+    if @move_off(index, siding, edit search, branch) { return true }
     spare -= @loads[index].length
   }
 
@@ -163,21 +164,21 @@ fn Draft.relieve(edit self, track: Size, edit search: Search, branch: Branch) ->
 // Whether the load may lose its place altogether. Any later car does for the search's car, but for
 // the cars in its way the order is that of `clear_ways`. Those may also take each other's places.
 fn Draft.gives_way(self, index: Size, search: Search, branch: Branch) -> Bool {
-  (turn, own_turn) = (@turn(index), @turn_of(search.car, :deliver(search.track)))
+  (turn, own_turn) = (@turn(index), @turn_of(search.car, :deliver(search.siding)))
   if (Int(turn), index) < (Int(own_turn), search.car) { return false }
   if branch.pulled == 0 { return true }
   if turn is :aboard { return false }
   own_turn is :aboard
     or turn is :transfers
-    or index > max(search.car, search.ends[search.track].last_start)
-    or @loads[index].start == search.track
+    or index > max(search.car, search.occupants[search.siding].last_start)
+    or @loads[index].start == search.siding
 }
 
-// Tries each place that the load could have in place of that track.
+// Tries each place that the load could have in place of that siding.
 fn Draft.move_off(
   edit self,
   index: Size,
-  track: Size,
+  siding: Size,
   edit search: Search,
   branch: Branch,
 ) -> Bool {
@@ -187,20 +188,20 @@ fn Draft.move_off(
   places = @places_for(index, search, branch)
   @steps += places.size
   for place in places {
-    if place == track or @steps >= search.last_step { continue }
-    goal = if place is some(end) and load.start != end {
-      @goal_at(load, end) else continue
+    if place == siding or @steps >= search.last_step { continue }
+    goal = if place is some(target) and load.start != target {
+      @goal_at(load, target) else continue
     } else {
       Goal.stay
     }
 
     var next = branch
-    if load.start == track {
+    if load.start == siding {
       next.pulled += 1
       if place == search.home { next.pulled_home += 1 }
     }
 
-    if place is some(end) and load.length > @room_for(end, search, next) {
+    if place is some(target) and load.length > @room_for(target, search, next) {
       next.knock_ons_left -= 1
     }
 
@@ -219,7 +220,7 @@ fn Draft.move_off(
 fn Draft.places_for(self, index: Size, search: Search, branch: Branch) -> List<Size?> {
   load = @loads[index]
   var places = List<Size?>()
-  if load.destination is some(end) and @tracks[end].kind is :yard { places.push(end) }
+  if load.destination is some(target) and @sidings[target].kind is :yard { places.push(target) }
   for yard in search.yards.best_first(index) {
     if load.destination != yard { places.push(yard) }
   }

@@ -12,7 +12,7 @@ const max_tries = 500_000
 fn Draft.reclaim_room(edit self, yards: Yards) -> Bool {
   claim if (old self).fits() { @fits() }
 
-  // For each track, the cars after the current one that are to move there.
+  // For each siding, the cars after the current one that are to move there.
   var later = @arrivals(_ => true), has_changed = false
   var most = most_room(yards, it => @room_without(later, it))
   for turn in Turn.all {
@@ -23,12 +23,12 @@ fn Draft.reclaim_room(edit self, yards: Yards) -> Bool {
       if @tries >= max_tries { break }
       load = @loads[index]
       if (load.start is none) != (turn is :aboard) { continue }
-      if @turn(index) == turn and @new_track(index) is some(track) { later[track].drop_first() }
+      if @turn(index) == turn and @new_siding(index) is some(siding) { later[siding].drop_first() }
 
       if @goals[index] is :deliver(_) { continue }
-      if turn is :aboard | :deliveries and @destination_ahead(load) is some(track) {
-        if load.length <= @room_without(later, track)
-            and @take_room(index, :deliver(track), edit later) {
+      if turn is :aboard | :deliveries and @destination_ahead(load) is some(siding) {
+        if load.length <= @room_without(later, siding)
+            and @take_room(index, :deliver(siding), edit later) {
           most = most_room(yards, it => @room_without(later, it))
           has_changed = true
         }
@@ -82,11 +82,11 @@ fn Draft.take_better_yard(
   if @tries >= max_tries { return false }
   @tries += 1
   load = @loads[index]
-  rank = @tracks[held].rank_for(load)
+  rank = @sidings[held].rank_for(load)
   for yard in yards.best_first(index) {
-    if @tracks[yard].rank_for(load) >= rank { break }
+    if @sidings[yard].rank_for(load) >= rank { break }
     (last, _) = later[yard].cars.last() else continue
-    is_due = @tracks[yard].distance_for(load) < rank.0 or @turn(last) is :transfers
+    is_due = @sidings[yard].distance_for(load) < rank.0 or @turn(last) is :transfers
     if is_due
         and @could_wait_in(load, yard, later)
         and @take_room(index, :wait_in_yard(yard), edit later) {
@@ -103,11 +103,11 @@ fn Draft.take_better_yard(
 fn Draft.clear_ways(edit self, yards: Yards) -> Bool {
   claim if (old self).fits() { @fits() }
 
-  var later = List.filled(@tracks.size, Arrivals {}), has_changed = false
+  var later = List.filled(@sidings.size, Arrivals {}), has_changed = false
   for is_transfer in [false, true] {
     for index, load in @loads {
       if load.start is none or (@turn(index) is :transfers) != is_transfer { continue }
-      if @new_track(index) is some(track) { later[track].push(index, load.length) }
+      if @new_siding(index) is some(siding) { later[siding].push(index, load.length) }
     }
   }
 
@@ -117,8 +117,8 @@ fn Draft.clear_ways(edit self, yards: Yards) -> Bool {
   var blocked = List.filled(@loads.size, List<Size>())
   for index in 0..@loads.size {
     if @goals[index] is :deliver(_) { continue }
-    track = @destination_ahead(@loads[index]) else continue
-    last = in_the_way[track].cars.last() else continue
+    siding = @destination_ahead(@loads[index]) else continue
+    last = in_the_way[siding].cars.last() else continue
     if @loads[index].start is not none {
       blocked[max(index, last)].push(index)
     } else if @clear_way_for(index, in_the_way, yards, edit later) {
@@ -130,8 +130,8 @@ fn Draft.clear_ways(edit self, yards: Yards) -> Bool {
   if has_changed { return true }
 
   for reached, indexes in blocked {
-    if @turn(reached) is :deliveries | :yard_moves and @new_track(reached) is some(track) {
-      later[track].drop_first()
+    if @turn(reached) is :deliveries | :yard_moves and @new_siding(reached) is some(siding) {
+      later[siding].drop_first()
     }
 
     for index in indexes {
@@ -151,45 +151,45 @@ fn Draft.clear_way_for(
 ) -> Bool {
   claim if (old self).fits() { @fits() }
 
-  track = @destination_ahead(@loads[index]) else return false
-  Standing { cars, length } = in_the_way[track]
-  spare = @room_without(later, track) + length - @loads[index].length
-  @clear_way(index, track, cars, spare, yards, edit later)
+  siding = @destination_ahead(@loads[index]) else return false
+  Standing { cars, length } = in_the_way[siding]
+  spare = @room_without(later, siding) + length - @loads[index].length
+  @clear_way(index, siding, cars, spare, yards, edit later)
 }
 
-// Cars that stand on one track, earliest first, and their combined length.
+// Cars that stand on one siding, earliest first, and their combined length.
 type Standing { cars: List<Size> = [], length: Int = 0 }
 
-// The cars that are to stay on each track, leaving out those that no yard could take.
+// The cars that are to stay on each siding, leaving out those that no yard could take.
 fn Draft.cars_in_the_way(edit self, yards: Yards, later: [Arrivals]) -> List<Standing> {
   claim @goals == old @goals and @room == old @room
 
   most = most_room(yards, it => @room_without(later, it))
-  var standing = List.filled(@tracks.size, Standing {})
+  var standing = List.filled(@sidings.size, Standing {})
   for index in 0..@loads.size {
-    track = @loads[index].start else continue
+    siding = @loads[index].start else continue
     if @goals[index] is :stay and @could_wait(index, yards, most, later) {
-      standing[track].cars.push(index)
-      standing[track].length += @loads[index].length
+      standing[siding].cars.push(index)
+      standing[siding].length += @loads[index].length
     }
   }
 
   standing
 }
 
-// Delivers the load to that track by sending some of the cars that are `standing` there to yards,
+// Delivers the load to that siding by sending some of the cars that are `standing` there to yards,
 // or else returns false and changes nothing. Up to `spare` of their length could stay.
 // allow(may-not-terminate): each level has fewer cars standing
 fn Draft.clear_way(
   edit self,
   index: Size,
-  track: Size,
+  siding: Size,
   standing: [Size],
   spare: Int,
   yards: Yards,
   edit later: [Arrivals],
 ) -> Bool {
-  proved require if @loads.get(index) is some(load) { suits(@tracks, load, :deliver(track)) }
+  proved require if @loads.get(index) is some(load) { suits(@sidings, load, :deliver(siding)) }
   claim if result { @fits() } else { @goals == old @goals and @room == old @room }
 
   var left = spare
@@ -204,11 +204,11 @@ fn Draft.clear_way(
       @tries += 1
 
       @assign(other, :wait_in_yard(yard))
-      is_enough = @loads[index].length <= @room_without(later, track)
+      is_enough = @loads[index].length <= @room_without(later, siding)
       is_delivered = if is_enough {
-        @take_room(index, :deliver(track), edit later)
+        @take_room(index, :deliver(siding), edit later)
       } else {
-        @clear_way(index, track, standing[at + 1..], left, yards, edit later)
+        @clear_way(index, siding, standing[at + 1..], left, yards, edit later)
       }
 
       if is_delivered { return true }
@@ -228,7 +228,7 @@ fn Draft.clear_way(
 fn Draft.could_wait(edit self, index: Size, yards: Yards, most: [Int], later: [Arrivals]) -> Bool {
   load = @loads[index]
   if yards.best_first(index).is_empty() or not @may_find_room(load, yards, most) { return false }
-  if load.yard(@tracks) is none { return true }
+  if load.yard(@sidings) is none { return true }
 
   // A transfer needs a nearer yard, and looking for one takes about as long as a try.
   if @tries >= max_tries { return false }
@@ -242,7 +242,7 @@ fn Draft.could_wait_in(self, load: Load, yard: Size, later: [Arrivals]) -> Bool 
 
 // Gives the load that goal if the `later` cars can make room for it, and otherwise changes nothing.
 fn Draft.take_room(edit self, index: Size, goal: Goal, edit later: [Arrivals]) -> Bool {
-  proved require if @loads.get(index) is some(load) { suits(@tracks, load, goal) }
+  proved require if @loads.get(index) is some(load) { suits(@sidings, load, goal) }
   claim if result { @fits() } else { @goals == old @goals and @room == old @room }
 
   previous = @goals[index]
@@ -252,30 +252,30 @@ fn Draft.take_room(edit self, index: Size, goal: Goal, edit later: [Arrivals]) -
   false
 }
 
-// Turns back some of the `later` cars so that no track overfills, or else returns false and changes
-// nothing.
+// Turns back some of the `later` cars so that no siding overfills, or else returns false and
+// changes nothing.
 fn Draft.make_room(edit self, edit later: [Arrivals]) -> Bool {
   claim if result { @fits() } else { @goals == old @goals and @room == old @room }
 
-  track = @room.find_where(left => left < 0) else return true
-  @make_room_on(track, edit later)
+  siding = @room.find_where(left => left < 0) else return true
+  @make_room_on(siding, edit later)
 }
 
-// Starts with that overfull track, and tries its last car first. That may overfill the track that
+// Starts with that overfull siding, and tries its last car first. That may overfill the siding that
 // the car stands on.
 // allow(may-not-terminate): each level takes a car from `later`, so the cars limit its depth
-fn Draft.make_room_on(edit self, track: Size, edit later: [Arrivals]) -> Bool {
+fn Draft.make_room_on(edit self, siding: Size, edit later: [Arrivals]) -> Bool {
   claim if result { @fits() } else { @goals == old @goals and @room == old @room }
 
-  if @room_without(later, track) < 0 or @tries >= max_tries { return false }
+  if @room_without(later, siding) < 0 or @tries >= max_tries { return false }
   @tries += 1
 
   // A car that was to wait here may since have been given its delivery.
-  (index, length) = later[track].pop()
-  is_tried = @new_track(index) == track and (not @is_hurried() or @fits_where_it_stands(index))
+  (index, length) = later[siding].pop()
+  is_tried = @new_siding(index) == siding and (not @is_hurried() or @fits_where_it_stands(index))
   if is_tried and @take_room(index, :stay, edit later) { return true }
-  is_made = not (is_tried and @is_hurried()) and @make_room_on(track, edit later)
-  later[track].push(index, length)
+  is_made = not (is_tried and @is_hurried()) and @make_room_on(siding, edit later)
+  later[siding].push(index, length)
   is_made
 }
 

@@ -2,44 +2,46 @@
 // plans.
 part of planner
 
-pub spec fn is_sound(tracks: [Track], loads: [Load], goals: [Goal]) -> Bool {
+pub spec fn is_sound(sidings: [RouteSiding], loads: [Load], goals: [Goal]) -> Bool {
   goals.size == loads.size
-    and (every index, load in loads { suits(tracks, load, goals[index]) })
-    and every at, track in tracks { track.room + room_gained(loads, goals, at) >= 0 }
+    and (every index, load in loads { suits(sidings, load, goals[index]) })
+    and every at, siding in sidings { siding.room + room_gained(loads, goals, at) >= 0 }
 }
 
-pub spec fn is_along(tracks: [Track], load: Load) -> Bool {
-  (load.start is none or (load.start else 0) < tracks.size)
-    and (load.destination is none or (load.destination else 0) < tracks.size)
+pub spec fn is_along(sidings: [RouteSiding], load: Load) -> Bool {
+  (load.start is none or (load.start else 0) < sidings.size)
+    and (load.destination is none or (load.destination else 0) < sidings.size)
 }
 
 // A car is delivered only to its destination, and waits only in a yard, which is nearer than any
-// that it stands in. The train is at that track once it has the car.
-pub spec fn suits(tracks: [Track], load: Load, goal: Goal) -> Bool {
-  :deliver(end) | :wait_in_yard(end) = goal else return true
-  track = tracks.get(end) else return false
+// that it stands in. The train is at that siding once it has the car.
+pub spec fn suits(sidings: [RouteSiding], load: Load, goal: Goal) -> Bool {
+  :deliver(target) | :wait_in_yard(target) = goal else return true
+  siding = sidings.get(target) else return false
   (if load.start is some(start) {
-    start < tracks.size and tracks[start].first_stop <= track.last_stop
+    start < sidings.size and sidings[start].first_stop <= siding.last_stop
   })
-    and (load.destination == end) == (goal is :deliver(_))
-    and (goal is :deliver(_) or track.kind is :yard)
-    and (if goal is :wait_in_yard(_) and load.start is some(start) and tracks[start].kind is :yard {
-      distances.is_less(track.distances, tracks[start].distances, load.town)
-    })
+    and (load.destination == target) == (goal is :deliver(_))
+    and (goal is :deliver(_) or siding.kind is :yard)
+    and (if goal is :wait_in_yard(_)
+        and load.start is some(start)
+        and sidings[start].kind is :yard {
+          distances.is_less(siding.distances, sidings[start].distances, load.town)
+        })
 }
 
-// The length of the cars that leave a track, less that of those that come to it.
-pub spec fn room_gained(loads: [Load], goals: [Goal], track: Int) -> Int {
-  range_list(0, loads.size).sum(index => gain_at(loads, goals, index, track))
+// The length of the cars that leave a siding, less that of those that come to it.
+pub spec fn room_gained(loads: [Load], goals: [Goal], siding: Int) -> Int {
+  range_list(0, loads.size).sum(index => gain_at(loads, goals, index, siding))
 }
 
-pub spec fn gain_at(loads: [Load], goals: [Goal], index: Int, track: Int) -> Int {
+pub spec fn gain_at(loads: [Load], goals: [Goal], index: Int, siding: Int) -> Int {
   (some(load), some(goal)) = (loads.get(index), goals.get(index)) else return 0
-  gain(load, goal, track)
+  gain(load, goal, siding)
 }
 
-pub spec fn gain(load: Load, goal: Goal, track: Int) -> Int {
-  :deliver(end) | :wait_in_yard(end) = goal else return 0
-  (if load.start is some(start) and start == track { load.length } else { 0 })
-    - (if end == track { load.length } else { 0 })
+pub spec fn gain(load: Load, goal: Goal, siding: Int) -> Int {
+  :deliver(target) | :wait_in_yard(target) = goal else return 0
+  (if load.start is some(start) and start == siding { load.length } else { 0 })
+    - (if target == siding { load.length } else { 0 })
 }

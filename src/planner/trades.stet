@@ -2,12 +2,12 @@
 part of planner
 
 // A trade may make room for another, so they're looked for in rounds. After this many looks at a
-// car or a track, no more are made. That's about one for each pair of the most cars that a layout
+// car or a siding, no more are made. That's about one for each pair of the most cars that a layout
 // can have.
 const max_looks = 100_000_000
 
-// The cars that were `staying` on a track when the round began. The `willing` ones could go `to`
-// the track that was last asked about, and are in the order that they'd get room there. `arriving`
+// The cars that were `staying` on a siding when the round began. The `willing` ones could go `to`
+// the siding that was last asked about, and are in the order that they'd get room there. `arriving`
 // is the length of the standing cars that were to come here.
 type Partners {
   arriving: Int,
@@ -21,17 +21,19 @@ type Partners {
 fn Draft.add_trades(edit self, yards: Yards) -> Bool {
   claim if (old self).fits() { @fits() }
 
-  @looks += @loads.size * @tracks.size
+  @looks += @loads.size * @sidings.size
   var partners = @arrivals(index => @loads[index].start is not none)
     .map(arrivals => Partners { arriving: arrivals.length })
   for index, load in @loads {
-    if @goals[index] is :stay and load.start is some(track) { partners[track].staying.push(index) }
+    if @goals[index] is :stay and load.start is some(siding) {
+      partners[siding].staying.push(index)
+    }
   }
 
   var has_changed = false
   for index in 0..@loads.size {
-    track = @loads[index].destination else continue
-    if @trade_onto(index, track, edit partners) { has_changed = true }
+    siding = @loads[index].destination else continue
+    if @trade_onto(index, siding, edit partners) { has_changed = true }
   }
 
   for index in 0..@loads.size {
@@ -44,27 +46,27 @@ fn Draft.add_trades(edit self, yards: Yards) -> Bool {
   has_changed
 }
 
-// Trades the load, if it would stay, for a car on that track. It prefers one that takes no room
+// Trades the load, if it would stay, for a car on that siding. It prefers one that takes no room
 // from later cars.
-fn Draft.trade_onto(edit self, index: Size, track: Size, edit partners: [Partners]) -> Bool {
+fn Draft.trade_onto(edit self, index: Size, siding: Size, edit partners: [Partners]) -> Bool {
   claim if (old self).fits() { @fits() }
 
   load = @loads[index]
   start = load.start else return false
-  if @goals[index] is not :stay or @looks >= max_looks or @goal_at(load, track) is none {
+  if @goals[index] is not :stay or @looks >= max_looks or @goal_at(load, siding) is none {
     return false
   }
 
-  if partners[track].to != start {
-    partners[track].willing = @cars_for(start, partners[track].staying)
-    partners[track].to = start
+  if partners[siding].to != start {
+    partners[siding].willing = @cars_for(start, partners[siding].staying)
+    partners[siding].to = start
   }
 
-  (here, there) = (partners[start], partners[track])
+  (here, there) = (partners[start], partners[siding])
   @looks += there.willing.size
   for other in there.willing {
     extra = @loads[other].length - load.length
-    if -@room[track] <= extra <= @room[start] and @trade(index, other) { return true }
+    if -@room[siding] <= extra <= @room[start] and @trade(index, other) { return true }
   }
 
   if here.arriving + there.arriving == 0 { return false }
@@ -74,7 +76,7 @@ fn Draft.trade_onto(edit self, index: Size, track: Size, edit partners: [Partner
   for other in there.willing {
     if @tries >= max_tries { break }
     extra = @loads[other].length - load.length
-    may_fit = -@room[track] - there.arriving <= extra <= @room[start] + here.arriving
+    may_fit = -@room[siding] - there.arriving <= extra <= @room[start] + here.arriving
     if not may_fit or @goals[other] is not :stay or refused.has(extra) { continue }
     if @trade(index, other) { return true }
     refused.push(extra)
@@ -83,14 +85,14 @@ fn Draft.trade_onto(edit self, index: Size, track: Size, edit partners: [Partner
   false
 }
 
-// Those of the cars that could go to that track, in the order that they'd get room there.
-fn Draft.cars_for(self, track: Size, cars: [Size]) -> List<Size> {
-  var willing = cars.filter(index => @goal_at(@loads[index], track) is not none)
-  willing.sort_by(index => @loads[index].destination != track)
+// Those of the cars that could go to that siding, in the order that they'd get room there.
+fn Draft.cars_for(self, siding: Size, cars: [Size]) -> List<Size> {
+  var willing = cars.filter(index => @goal_at(@loads[index], siding) is not none)
+  willing.sort_by(index => @loads[index].destination != siding)
   willing
 }
 
-// Sends each of two cars that would stay to the other's track, or else returns false and changes
+// Sends each of two cars that would stay to the other's siding, or else returns false and changes
 // nothing.
 fn Draft.trade(edit self, first: Size, second: Size) -> Bool {
   claim if (old self).fits() { @fits() }
@@ -103,8 +105,8 @@ fn Draft.trade(edit self, first: Size, second: Size) -> Bool {
   @assign(second, other_goal)
   if @room[from] >= 0 and @room[to] >= 0 { return true }
 
-  // Listing the later cars takes about as long as a try for every ten cars or tracks.
-  @tries += (@loads.size + @tracks.size) / 10
+  // Listing the later cars takes about as long as a try for every ten cars or sidings.
+  @tries += (@loads.size + @sidings.size) / 10
   var later = @cars_after(first, second)
   if @make_room(edit later) { return true }
   @assign(second, :stay)

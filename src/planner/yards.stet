@@ -1,30 +1,30 @@
 // Which yards a car could wait in, and which of them it would rather have.
 part of planner
 
-fn Track.distance_for(self, load: Load) -> Distance { @distances[load.town else return 0] }
+fn RouteSiding.distance_for(self, load: Load) -> Distance { @distances[load.town else return 0] }
 
 // The best yard has the lowest rank. It's the nearest, and then the last, so that a train carries a
 // car as far as it can.
-fn Track.rank_for(self, load: Load) -> (Distance, Int) { (@distance_for(load), -@last_stop) }
+fn RouteSiding.rank_for(self, load: Load) -> (Distance, Int) { (@distance_for(load), -@last_stop) }
 
 // The yard that the load stands in.
-fn Load.yard(self, tracks: [Track]) -> Size? {
+fn Load.yard(self, sidings: [RouteSiding]) -> Size? {
   start = try @start
-  if tracks[start].kind is :yard { start } else { none }
+  if sidings[start].kind is :yard { start } else { none }
 }
 
 // Whether the load may wait in that yard, and it's better than any that the load has.
 fn Draft.prefers(self, index: Size, yard: Size) -> Bool {
   load = @loads[index]
   if @goals[index] is :wait_in_yard(held)
-      and @tracks[held].rank_for(load) <= @tracks[yard].rank_for(load) {
+      and @sidings[held].rank_for(load) <= @sidings[yard].rank_for(load) {
     return false
   }
 
   @may_wait_in(load, yard)
 }
 
-// The tracks that are yards. `orders` has them by their rank for each town, and `choices` says
+// The sidings that are yards. `orders` has them by their rank for each town, and `choices` says
 // which of those each load could use.
 type Yards { from_last: List<Size>, orders: List<List<Size>> = [], choices: List<Choice> = [] }
 
@@ -32,34 +32,34 @@ type Yards { from_last: List<Size>, orders: List<List<Size>> = [], choices: List
 type Choice { order: Size, count: Size }
 
 // A car that stands in a yard has no choices until `allow_transfers`.
-fn Yards.of(tracks: [Track], loads: [Load]) -> Yards {
+fn Yards.of(sidings: [RouteSiding], loads: [Load]) -> Yards {
   var from_last = List<Size>()
-  for index, track in tracks {
-    if track.kind is :yard { from_last.push(index) }
+  for index, siding in sidings {
+    if siding.kind is :yard { from_last.push(index) }
   }
 
-  from_last.sort_by(yard => -tracks[yard].last_stop)
+  from_last.sort_by(yard => -sidings[yard].last_stop)
   var yards = Yards { from_last }, order_for = Map<Size?, Size>()
   for load in loads {
     order = order_for.get_or_insert(load.town, yards.orders.size)
     if order == yards.orders.size {
       yards.orders.push(from_last)
-      yards.orders[order].sort_by_int(yard => tracks[yard].distance_for(load))
+      yards.orders[order].sort_by_int(yard => sidings[yard].distance_for(load))
     }
 
-    count = if load.yard(tracks) is none { from_last.size } else { 0 }
+    count = if load.yard(sidings) is none { from_last.size } else { 0 }
     yards.choices.push(Choice { order, count })
   }
 
   yards
 }
 
-fn Yards.allow_transfers(edit self, tracks: [Track], loads: [Load]) {
+fn Yards.allow_transfers(edit self, sidings: [RouteSiding], loads: [Load]) {
   for index, load in loads {
-    distance = tracks[load.yard(tracks) else continue].distance_for(load)
+    distance = sidings[load.yard(sidings) else continue].distance_for(load)
     edit choice = @choices[index]
     choice.count =
-      @orders[choice.order].partition_point(it => tracks[it].distance_for(load) < distance)
+      @orders[choice.order].partition_point(it => sidings[it].distance_for(load) < distance)
   }
 }
 

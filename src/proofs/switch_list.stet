@@ -1,22 +1,22 @@
 // The terms and lemmas that show `for_train`'s list to be workable.
 part of switch_list
 
-// Each track has its siding's room, and its two stops are on its siding's stretch.
+// Each siding is listed with its room, and with two stops that are on its stretch.
 spec fn Way.matches(self, state: State) -> Bool {
-  every at, track in @tracks {
-    state.sidings.row(@sidings[at]) is some(siding)
-      and track.room == siding.length - siding.occupied
-      and track.first_stop <= track.last_stop < @stretches.size
-      and @stretches[track.first_stop] == siding.stretch
-      and @stretches[track.last_stop] == siding.stretch
+  every at, listed in @sidings {
+    state.sidings.row(@names[at]) is some(siding)
+      and listed.room == siding.length - siding.occupied
+      and listed.first_stop <= listed.last_stop < @stretches.size
+      and @stretches[listed.first_stop] == siding.stretch
+      and @stretches[listed.last_stop] == siding.stretch
   }
 }
 
-// Each track has its siding's kind and distances.
+// Each siding is listed with its kind and distances.
 spec fn Way.measures(self, state: State, distances: Distances) -> Bool {
-  identical(@towns, distances.towns) and every at, track in @tracks {
-    state.sidings.row(@sidings[at])?.kind == track.kind
-      and track.distances == (distances.yards.get(@sidings[at]) else [])
+  identical(@towns, distances.towns) and every at, listed in @sidings {
+    state.sidings.row(@names[at])?.kind == listed.kind
+      and listed.distances == (distances.yards.get(@names[at]) else [])
   }
 }
 
@@ -50,7 +50,7 @@ spec fn is_safe_so_far(state: State, train: Str, way: Way, stops: [Stop]) -> Boo
 }
 
 spec fn Way.first_stop_at(self, siding: Text) -> Int? {
-  Int((try @tracks.get(try @positions.get(siding))).first_stop)
+  Int((try @sidings.get(try @positions.get(siding))).first_stop)
 }
 
 // A siding's pickups are all at its first stop, and none of its spots is before that.
@@ -118,8 +118,8 @@ proof fn adding_a_spot(
 // the end, they fit all along.
 proof fn fits_at_each_stop(state: State, way: Way, stops: [Stop]) {
   require way.matches(state) and clears_sidings_first(way, stops)
-  require every at, name in way.sidings {
-    way.tracks[at].room + workable.room_gained(state, stops, name) >= 0
+  require every at, name in way.names {
+    way.sidings[at].room + workable.room_gained(state, stops, name) >= 0
   }
 
   claim every done in 0..=stops.size { workable.fits_after(state, stops[..done]) } by {
