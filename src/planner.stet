@@ -82,8 +82,7 @@ fn work_out(sidings: [RouteSiding], loads: [Load]) -> Draft {
   loop {
     draft.settle(yards)
     while draft.add_trades(yards) { draft.settle(yards) }
-    if settled.has(draft.goals) { draft.has_looped = true }
-    settled.push(draft.goals)
+    draft.watch_for_circle(edit settled)
     if not draft.rearrange(yards) { return draft }
   }
 }

@@ -363,7 +363,12 @@ test "no car goes short of room that later cars could have done without" (
 ) {
   (sidings, loads) = (any_sidings.map(it => it.siding()), any_loads.map(it => it.load()))
   draft = work_out(sidings, loads)
-  plan_rules.expect_room_in_order(sidings, loads, draft.goals, train_keeps_yards: draft.has_looped)
+  plan_rules.expect_room_in_order(
+    sidings,
+    loads,
+    draft.goals,
+    train_keeps_yards: draft.is_in_circle,
+  )
 }
 
 // Most sidings have room for a car or two, and the train comes back to them all, so that there are

@@ -20,13 +20,15 @@ fn Arrivals.pop(edit self) -> (Size, Length) {
   (index, length)
 }
 
-// For each siding, the chosen cars that are to move there, in the order that they get room.
-fn Draft.arrivals(self, is_chosen: fn(Size) -> Bool) -> List<Arrivals> {
+// For each siding, the chosen cars that are to move there, in their order in that line.
+fn Draft.arrivals(self, is_chosen: fn(Size) -> Bool, line: Line = :usual) -> List<Arrivals> {
   var arrivals = List.filled(@sidings.size, Arrivals {})
   for turn in Turn.all {
     for index, load in @loads {
       siding = @new_siding(index) else continue
-      if @turn(index) == turn and is_chosen(index) { arrivals[siding].push(index, load.length) }
+      if @turn_in(line, index) == turn and is_chosen(index) {
+        arrivals[siding].push(index, load.length)
+      }
     }
   }
 

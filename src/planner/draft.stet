@@ -2,8 +2,8 @@
 // a goal through `assign`, which keeps count of the room.
 part of planner
 
-// `room` is what each siding will have once the goals are met. It `has_looped` if it has settled on
-// the same goals twice.
+// `room` is what each siding will have once the goals are met. `watch_for_circle` explains
+// `is_in_circle`.
 type Draft {
   sidings: List<RouteSiding>,
   loads: List<Load>,
@@ -12,7 +12,7 @@ type Draft {
   tries: Size = 0,
   looks: Size = 0,
   steps: Int = 0,
-  has_looped: Bool = false,
+  is_in_circle: Bool = false,
 }
   claim @goals.size == @loads.size and @room.size == @sidings.size
   claim every load in @loads { is_along(@sidings, load) }

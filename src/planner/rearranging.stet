@@ -10,12 +10,13 @@ const full_steps = 1_000_000
 const max_steps = 3_000_000
 
 // A search for room to deliver the `car` to that `siding`, which has to end by `last_step`. `home`
-// is the siding that the car was to stay on, if any. A car `is_decided` once the branch that's
-// being tried has moved it or passed over it.
+// is the siding that the car was to stay on, if any, and `cutoff` is for the cars in its way. A car
+// `is_decided` once the branch that's being tried has moved it or passed over it.
 type Search {
   car: Size,
   siding: Size,
   home: Size?,
+  cutoff: Size,
   occupants: [Occupants],
   yards: read Yards,
   last_step: Int,
@@ -93,8 +94,9 @@ fn Draft.rearrange_for(
 
   siding = @destination_ahead(@loads[car]) else return :no_room
   home = if @goals[car] is :stay { @loads[car].start } else { none }
+  cutoff = @cutoff_for(car, occupants[siding].last_start)
   is_decided = List.filled(@loads.size, false)
-  var search = Search { car, siding, home, occupants, yards, last_step, is_decided }
+  var search = Search { car, siding, home, cutoff, occupants, yards, last_step, is_decided }
   var branch = Branch { knock_ons_left: 0 }
   search.is_decided[car] = true
   loop {
@@ -146,7 +148,7 @@ fn Draft.relieve(edit self, siding: Size, edit search: Search, branch: Branch) -
   @steps += 1 + cars.size + @sidings.size / 10
   cars.retain(index => {
     not search.is_decided[index]
-      and (@goals[index] is not :deliver(_) or @gives_way(index, search, branch))
+      and (@goals[index] is not :deliver(_) or @gives_way_to_rearranging(index, search, branch))
   })
 
   var spare = @room_for(siding, search, branch) + cars.sum(index => @loads[index].length)
@@ -159,19 +161,6 @@ fn Draft.relieve(edit self, siding: Size, edit search: Search, branch: Branch) -
 
   for index in cars { search.is_decided[index] = false }
   false
-}
-
-// Whether the load may lose its place altogether. Any later car does for the search's car, but for
-// the cars in its way the order is that of `clear_ways`. Those may also take each other's places.
-fn Draft.gives_way(self, index: Size, search: Search, branch: Branch) -> Bool {
-  (turn, own_turn) = (@turn(index), @turn_of(search.car, :deliver(search.siding)))
-  if (Int(turn), index) < (Int(own_turn), search.car) { return false }
-  if branch.pulled == 0 { return true }
-  if turn is :aboard { return false }
-  own_turn is :aboard
-    or turn is :transfers
-    or index > max(search.car, search.occupants[search.siding].last_start)
-    or @loads[index].start == search.siding
 }
 
 // Tries each place that the load could have in place of that siding.
@@ -225,6 +214,6 @@ fn Draft.places_for(self, index: Size, search: Search, branch: Branch) -> List<S
     if load.destination != yard { places.push(yard) }
   }
 
-  if @gives_way(index, search, branch) { places.push(load.start) }
+  if @gives_way_to_rearranging(index, search, branch) { places.push(load.start) }
   places
 }

@@ -97,64 +97,63 @@ fn Draft.take_better_yard(
   false
 }
 
-// A car that would only wait goes ahead of others if its move makes room for an earlier delivery.
-// Unless that's of a car in the train, it only goes ahead of transfers, and of cars that are
-// reached after them both.
+// Delivers cars by pulling those in their way to yards, with room from the cars that give way to a
+// pull.
 fn Draft.clear_ways(edit self, yards: Yards) -> Bool {
   claim if (old self).fits() { @fits() }
 
-  var later = List.filled(@sidings.size, Arrivals {}), has_changed = false
-  for is_transfer in [false, true] {
-    for index, load in @loads {
-      if load.start is none or (@turn(index) is :transfers) != is_transfer { continue }
-      if @new_siding(index) is some(siding) { later[siding].push(index, load.length) }
-    }
-  }
-
+  // The cutoff rises from 0. In this line, each car that it passes is the first on its siding's
+  // list.
+  var later = @arrivals(index => @gives_way_to_pull(index, cutoff: 0), line: :against_pulls)
   in_the_way = @cars_in_the_way(yards, later)
+  blocked = @blocked_by_cutoff(in_the_way)
 
-  // For each load, the blocked cars that are to be tried once it has been reached.
-  var blocked = List.filled(@loads.size, List<Size>())
-  for index in 0..@loads.size {
-    if @goals[index] is :deliver(_) { continue }
-    siding = @destination_ahead(@loads[index]) else continue
-    last = in_the_way[siding].cars.last() else continue
-    if @loads[index].start is not none {
-      blocked[max(index, last)].push(index)
-    } else if @clear_way_for(index, in_the_way, yards, edit later) {
-      has_changed = true
-    }
-  }
+  // The cars that are pulled here aren't in `later`, so the cutoff couldn't pass them.
+  if @clear_ways_for(blocked[0], in_the_way, yards, edit later) { return true }
 
-  // The cars that were sent to yards aren't listed in `later`.
-  if has_changed { return true }
-
-  for reached, indexes in blocked {
-    if @turn(reached) is :deliveries | :yard_moves and @new_siding(reached) is some(siding) {
+  var has_changed = false
+  for passed in 0..@loads.size {
+    if @turn_in(:against_pulls, passed) is :deliveries and @new_siding(passed) is some(siding) {
       later[siding].drop_first()
     }
 
-    for index in indexes {
-      if @clear_way_for(index, in_the_way, yards, edit later) { has_changed = true }
-    }
+    if @clear_ways_for(blocked[passed + 1], in_the_way, yards, edit later) { has_changed = true }
   }
 
   has_changed
 }
 
-fn Draft.clear_way_for(
+// For each cutoff, the cars that have others in the way of their delivery.
+fn Draft.blocked_by_cutoff(self, in_the_way: [Standing]) -> List<List<Size>> {
+  var blocked = List.filled(@loads.size + 1, List<Size>())
+  for index, load in @loads {
+    if @goals[index] is :deliver(_) { continue }
+    siding = @destination_ahead(load) else continue
+    last = in_the_way[siding].cars.last() else continue
+    blocked[@cutoff_for(index, last)].push(index)
+  }
+
+  blocked
+}
+
+fn Draft.clear_ways_for(
   edit self,
-  index: Size,
+  blocked: [Size],
   in_the_way: [Standing],
   yards: Yards,
   edit later: [Arrivals],
 ) -> Bool {
   claim if (old self).fits() { @fits() }
 
-  siding = @destination_ahead(@loads[index]) else return false
-  Standing { cars, length } = in_the_way[siding]
-  spare = @room_without(later, siding) + length - @loads[index].length
-  @clear_way(index, siding, cars, spare, yards, edit later)
+  var has_changed = false
+  for index in blocked {
+    siding = @destination_ahead(@loads[index]) else continue
+    Standing { cars, length } = in_the_way[siding]
+    spare = @room_without(later, siding) + length - @loads[index].length
+    if @clear_way(index, siding, cars, spare, yards, edit later) { has_changed = true }
+  }
+
+  has_changed
 }
 
 // Cars that stand on one siding, earliest first, and their combined length.

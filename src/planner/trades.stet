@@ -107,21 +107,9 @@ fn Draft.trade(edit self, first: Size, second: Size) -> Bool {
 
   // Listing the later cars takes about as long as a try for every ten cars or sidings.
   @tries += (@loads.size + @sidings.size) / 10
-  var later = @cars_after(first, second)
+  var later = @arrivals(index => @gives_way_to_trade(index, first, second))
   if @make_room(edit later) { return true }
   @assign(second, :stay)
   @assign(first, :stay)
   false
-}
-
-// The cars that give way to a trade. Its longer car needs room, which it gets in its own turn. If
-// the first car is delivered, the other is in its way, and goes ahead as it would in `clear_ways`.
-fn Draft.cars_after(self, first: Size, second: Size) -> List<Arrivals> {
-  longer = if @loads[first].length > @loads[second].length { first } else { second }
-  @arrivals(index => {
-    turn = @turn(index)
-    if turn is :aboard or index == first or index == second { return false }
-    (Int(turn), index) > (Int(@turn(longer)), longer)
-      or (@turn(first) is :deliveries and (turn is :transfers or index > max(first, second)))
-  })
 }
