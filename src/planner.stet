@@ -3,8 +3,8 @@
 // A crew does its pickups from a siding at its first stop there, and before any spots. So all the
 // room that a siding will have is free by the time it's needed, and the plan can ignore time: it
 // only has to leave every siding with room for the cars that end up on it.
-part planner/arrivals, planner/draft, planner/order, planner/passes, planner/rearranging
-part planner/reclaiming, planner/soundness, planner/trades, planner/yards
+part planner/arrivals, planner/draft, planner/limits, planner/order, planner/passes
+part planner/rearranging, planner/reclaiming, planner/soundness, planner/trades, planner/yards
 
 import ./distances { Distance }
 import ./railroad { Length, SidingKind }

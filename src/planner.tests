@@ -455,7 +455,7 @@ test "a crowded plan that reaches the search's limit still uses its room, and is
   cars = each(100, 200, 300)
   (sidings, loads) = crowded(seed: cars, cars)
   draft = work_out(sidings, loads)
-  expect draft.steps >= full_steps
+  expect draft.effort.rearranging_looks >= max_looks_for_retries
   plan_rules.expect_room_used(sidings, loads, draft.goals)
   plan_rules.expect_best_yards(sidings, loads, draft.goals)
   expect not plan_rules.is_plainly_out_of_order(sidings, loads, draft.goals)

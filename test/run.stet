@@ -232,7 +232,7 @@ fn give_way_in_a_chain(api: web.Client) {
 
 // The cars on siding 499 fill 499 yards, nine to each. The first gives up its place to the car in
 // its way. Each car on siding 998 has one in its way too, and the search for a place for that
-// shuffles the yards until it has no steps left.
+// shuffles the yards until it has no looks left.
 fn shuffle_full_yards(api: web.Client) {
   rearrange(
     api,

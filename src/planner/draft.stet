@@ -9,9 +9,7 @@ type Draft {
   loads: List<Load>,
   goals: List<Goal>,
   room: List<Int>,
-  tries: Size = 0,
-  looks: Size = 0,
-  steps: Int = 0,
+  effort: Effort = Effort {},
   is_in_circle: Bool = false,
 }
   claim @goals.size == @loads.size and @room.size == @sidings.size

@@ -2,14 +2,7 @@
 // cars that wait can take other yards, and the cars in its way can be pulled to any that will do.
 part of planner
 
-// That's a packing problem too, and it's counted in steps, which are looks at a car or a siding. So
-// that a hard car can't use them all up, each gets the `first_share`. Those that need more are only
-// tried again until a list has taken `full_steps`. After `max_steps`, no car is tried.
-const first_share = 2_000
-const full_steps = 1_000_000
-const max_steps = 3_000_000
-
-// A search for room to deliver the `car` to that `siding`, which has to end by `last_step`. `home`
+// A search for room to deliver the `car` to that `siding`, which has to end by `last_look`. `home`
 // is the siding that the car was to stay on, if any, and `cutoff` is for the cars in its way. A car
 // `is_decided` once the branch that's being tried has moved it or passed over it.
 type Search {
@@ -19,7 +12,7 @@ type Search {
   cutoff: Size,
   occupants: [Occupants],
   yards: read Yards,
-  last_step: Int,
+  last_look: Int,
   is_decided: List<Bool>,
   needs_more_knock_ons: Bool = false,
 }
@@ -36,15 +29,15 @@ fn Draft.rearrange(edit self, yards: Yards) -> Bool {
 
   var blocked = List.filled_by(@loads.size, index => Size(index))
   blocked.sort_by(index => @loads[index].start is not none)
-  var occupants = @occupants(), share = first_share, limit = max_steps, has_changed = false
-  while not has_changed and not blocked.is_empty() and @steps < limit {
+  var occupants = @occupants(), round = Round {}, has_changed = false
+  while not has_changed and not blocked.is_empty() and @effort.has_looks_for(round) {
     for index in replace(edit blocked, []) {
-      if @goals[index] is :deliver(_) or @steps >= limit { continue }
-      match @rearrange_for(index, occupants, yards, min(@steps + share, limit)) {
+      if @goals[index] is :deliver(_) or not @effort.has_looks_for(round) { continue }
+      match @rearrange_for(index, occupants, yards, @effort.last_look_in(round)) {
         :delivered => {
           // This takes several passes over the cars.
           occupants = @occupants()
-          @steps += 5 * (@loads.size + @sidings.size)
+          @effort.rearranging_looks += 5 * (@loads.size + @sidings.size)
           has_changed = true
         }
         :no_room => {}
@@ -52,15 +45,14 @@ fn Draft.rearrange(edit self, yards: Yards) -> Bool {
       }
     }
 
-    (share, limit) = (4 * share, full_steps)
+    round = round.retry()
   }
 
   if not has_changed { return false }
 
-  // Settling may look at every siding for every car. It also repeats its searches, so it gets its
-  // tries back while there are steps to pay for them. Otherwise it would leave cars out of order.
-  @steps += @loads.size * @sidings.size
-  if @steps < max_steps { @steps += replace(edit @tries, 0) }
+  // Settling may look at every siding for every car.
+  @effort.rearranging_looks += @loads.size * @sidings.size
+  @effort.renew_tries()
   true
 }
 
@@ -88,7 +80,7 @@ fn Draft.rearrange_for(
   car: Size,
   occupants: [Occupants],
   yards: Yards,
-  last_step: Int,
+  last_look: Int,
 ) -> Outcome {
   claim if (old self).fits() { @fits() }
 
@@ -96,12 +88,12 @@ fn Draft.rearrange_for(
   home = if @goals[car] is :stay { @loads[car].start } else { none }
   cutoff = @cutoff_for(car, occupants[siding].last_start)
   is_decided = List.filled(@loads.size, false)
-  var search = Search { car, siding, home, cutoff, occupants, yards, last_step, is_decided }
+  var search = Search { car, siding, home, cutoff, occupants, yards, last_look, is_decided }
   var branch = Branch { knock_ons_left: 0 }
   search.is_decided[car] = true
   loop {
     if @try_goal(car, :deliver(siding), edit search, branch) { return :delivered }
-    if @steps >= last_step { return :unfinished }
+    if @effort.rearranging_looks >= last_look { return :unfinished }
     if not replace(edit search.needs_more_knock_ons, false) { return :no_room }
     branch.knock_ons_left += 1
   }
@@ -145,7 +137,7 @@ fn Draft.relieve(edit self, siding: Size, edit search: Search, branch: Branch) -
 
   var cars = copy search.occupants[siding].arriving
   if siding == search.siding { cars.extend(search.occupants[siding].standing) }
-  @steps += 1 + cars.size + @sidings.size / 10
+  @effort.rearranging_looks += 1 + cars.size + @sidings.size / 10
   cars.retain(index => {
     not search.is_decided[index]
       and (@goals[index] is not :deliver(_) or @gives_way_to_rearranging(index, search, branch))
@@ -153,7 +145,7 @@ fn Draft.relieve(edit self, siding: Size, edit search: Search, branch: Branch) -
 
   var spare = @room_for(siding, search, branch) + cars.sum(index => @loads[index].length)
   for index in cars {
-    if spare < 0 or @steps >= search.last_step { break }
+    if spare < 0 or @effort.rearranging_looks >= search.last_look { break }
     search.is_decided[index] = true
     if @move_off(index, siding, edit search, branch) { return true }
     spare -= @loads[index].length
@@ -175,9 +167,9 @@ fn Draft.move_off(
 
   load = @loads[index]
   places = @places_for(index, search, branch)
-  @steps += places.size
+  @effort.rearranging_looks += places.size
   for place in places {
-    if place == siding or @steps >= search.last_step { continue }
+    if place == siding or @effort.rearranging_looks >= search.last_look { continue }
     goal = if place is some(target) and load.start != target {
       @goal_at(load, target) else continue
     } else {

@@ -2,12 +2,6 @@
 // that an earlier one needs. This takes it back, by leaving later cars where they are.
 part of planner
 
-// Choosing which later cars give way is a packing problem, which can take exponential time. After
-// `full_tries`, the search is hurried: it tries just one choice, of cars that fit where they stand.
-// After `max_tries`, no more give way. The plan still fits, but may not be in order.
-const full_tries = 100_000
-const max_tries = 500_000
-
 // A car takes room from later ones to be delivered, or if it has no other place, to wait in a yard.
 fn Draft.reclaim_room(edit self, yards: Yards) -> Bool {
   claim if (old self).fits() { @fits() }
@@ -20,7 +14,7 @@ fn Draft.reclaim_room(edit self, yards: Yards) -> Bool {
     if has_changed { break }
 
     for index in 0..@loads.size {
-      if @tries >= max_tries { break }
+      if @effort.is_out_of_tries() { break }
       load = @loads[index]
       if (load.start is none) != (turn is :aboard) { continue }
       if @turn(index) == turn and @new_siding(index) is some(siding) { later[siding].drop_first() }
@@ -79,8 +73,8 @@ fn Draft.take_better_yard(
 ) -> Bool {
   claim if (old self).fits() { @fits() }
 
-  if @tries >= max_tries { return false }
-  @tries += 1
+  if @effort.is_out_of_tries() { return false }
+  @effort.tries += 1
   load = @loads[index]
   rank = @sidings[held].rank_for(load)
   for yard in yards.best_first(index) {
@@ -193,14 +187,14 @@ fn Draft.clear_way(
 
   var left = spare
   for at, other in standing {
-    if left < 0 or @tries >= max_tries { break }
+    if left < 0 or @effort.is_out_of_tries() { break }
 
     // Looking through a hundred yards takes about as long as a try.
-    @tries += 1 + yards.best_first(other).size / 100
+    @effort.tries += 1 + yards.best_first(other).size / 100
     for yard in yards.best_first(other) {
-      if @goals[other] is not :stay or @tries >= max_tries { break }
+      if @goals[other] is not :stay or @effort.is_out_of_tries() { break }
       if not @could_wait_in(@loads[other], yard, later) { continue }
-      @tries += 1
+      @effort.tries += 1
 
       @assign(other, :wait_in_yard(yard))
       is_enough = @loads[index].length <= @room_without(later, siding)
@@ -230,8 +224,8 @@ fn Draft.could_wait(edit self, index: Size, yards: Yards, most: [Int], later: [A
   if load.yard(@sidings) is none { return true }
 
   // A transfer needs a nearer yard, and looking for one takes about as long as a try.
-  if @tries >= max_tries { return false }
-  @tries += 1
+  if @effort.is_out_of_tries() { return false }
+  @effort.tries += 1
   yards.best_first(index).any(yard => @could_wait_in(load, yard, later))
 }
 
@@ -266,19 +260,18 @@ fn Draft.make_room(edit self, edit later: [Arrivals]) -> Bool {
 fn Draft.make_room_on(edit self, siding: Size, edit later: [Arrivals]) -> Bool {
   claim if result { @fits() } else { @goals == old @goals and @room == old @room }
 
-  if @room_without(later, siding) < 0 or @tries >= max_tries { return false }
-  @tries += 1
+  if @room_without(later, siding) < 0 or @effort.is_out_of_tries() { return false }
+  @effort.tries += 1
 
   // A car that was to wait here may since have been given its delivery.
   (index, length) = later[siding].pop()
-  is_tried = @new_siding(index) == siding and (not @is_hurried() or @fits_where_it_stands(index))
+  is_tried =
+    @new_siding(index) == siding and (not @effort.is_hurried() or @fits_where_it_stands(index))
   if is_tried and @take_room(index, :stay, edit later) { return true }
-  is_made = not (is_tried and @is_hurried()) and @make_room_on(siding, edit later)
+  is_made = not (is_tried and @effort.is_hurried()) and @make_room_on(siding, edit later)
   later[siding].push(index, length)
   is_made
 }
-
-fn Draft.is_hurried(self) -> Bool { @tries > full_tries }
 
 fn Draft.fits_where_it_stands(self, index: Size) -> Bool {
   @loads[index].length <= @room[@loads[index].start else return true]

@@ -1,11 +1,6 @@
 // Two cars that each need the other's room can only move together, which is a trade.
 part of planner
 
-// A trade may make room for another, so they're looked for in rounds. After this many looks at a
-// car or a siding, no more are made. That's about one for each pair of the most cars that a layout
-// can have.
-const max_looks = 100_000_000
-
 // The cars that were `staying` on a siding when the round began. The `willing` ones could go `to`
 // the siding that was last asked about, and are in the order that they'd get room there. `arriving`
 // is the length of the standing cars that were to come here.
@@ -21,7 +16,7 @@ type Partners {
 fn Draft.add_trades(edit self, yards: Yards) -> Bool {
   claim if (old self).fits() { @fits() }
 
-  @looks += @loads.size * @sidings.size
+  @effort.trade_looks += @loads.size * @sidings.size
   var partners = @arrivals(index => @loads[index].start is not none)
     .map(arrivals => Partners { arriving: arrivals.length })
   for index, load in @loads {
@@ -53,7 +48,9 @@ fn Draft.trade_onto(edit self, index: Size, siding: Size, edit partners: [Partne
 
   load = @loads[index]
   start = load.start else return false
-  if @goals[index] is not :stay or @looks >= max_looks or @goal_at(load, siding) is none {
+  if @goals[index] is not :stay
+      or @effort.is_out_of_trade_looks()
+      or @goal_at(load, siding) is none {
     return false
   }
 
@@ -63,7 +60,7 @@ fn Draft.trade_onto(edit self, index: Size, siding: Size, edit partners: [Partne
   }
 
   (here, there) = (partners[start], partners[siding])
-  @looks += there.willing.size
+  @effort.trade_looks += there.willing.size
   for other in there.willing {
     extra = @loads[other].length - load.length
     if -@room[siding] <= extra <= @room[start] and @trade(index, other) { return true }
@@ -74,7 +71,7 @@ fn Draft.trade_onto(edit self, index: Size, siding: Size, edit partners: [Partne
   // Room that can't be had for one partner can't be had for a later one of the same length.
   var refused = List<Int>()
   for other in there.willing {
-    if @tries >= max_tries { break }
+    if @effort.is_out_of_tries() { break }
     extra = @loads[other].length - load.length
     may_fit = -@room[siding] - there.arriving <= extra <= @room[start] + here.arriving
     if not may_fit or @goals[other] is not :stay or refused.has(extra) { continue }
@@ -106,7 +103,7 @@ fn Draft.trade(edit self, first: Size, second: Size) -> Bool {
   if @room[from] >= 0 and @room[to] >= 0 { return true }
 
   // Listing the later cars takes about as long as a try for every ten cars or sidings.
-  @tries += (@loads.size + @sidings.size) / 10
+  @effort.tries += (@loads.size + @sidings.size) / 10
   var later = @arrivals(index => @gives_way_to_trade(index, first, second))
   if @make_room(edit later) { return true }
   @assign(second, :stay)
