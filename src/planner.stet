@@ -3,6 +3,16 @@
 // A crew does its pickups from a siding at its first stop there, and before any spots. So all the
 // room that a siding will have is free by the time it's needed, and the plan can ignore time: it
 // only has to leave every siding with room for the cars that end up on it.
+//
+// `work_out` has the stages in order, and these parts of planner/ carry them out:
+// - passes.stet gives out the room that's free.
+// - reclaiming.stet takes room back from later cars.
+// - trades.stet swaps two cars that each need the other's room.
+// - rearranging.stet moves several cars at once, for one more delivery.
+//
+// They all go by order.stet for who gives way, yards.stet for the choice of yard, and limits.stet
+// for how long to search. They work on the types in draft.stet and arrivals.stet. soundness.stet
+// says what's proved of the result.
 part planner/arrivals, planner/draft, planner/limits, planner/order, planner/passes
 part planner/rearranging, planner/reclaiming, planner/soundness, planner/trades, planner/yards
 
@@ -55,40 +65,38 @@ fn plan(sidings: [RouteSiding], loads: [Load]) -> List<Goal> {
   work_out(sidings, loads).goals
 }
 
+// The stages of a plan, in order.
 fn work_out(sidings: [RouteSiding], loads: [Load]) -> Draft {
   proved require every load in loads { is_along(sidings, load) }
   claim is_sound(sidings, loads, result.goals)
 
-  var draft = Draft {
-    sidings: copy sidings,
-    loads: copy loads,
-    goals: List.filled(loads.size, Goal.stay),
-    room: sidings.map(siding => Int(siding.room)),
-  }
+  // 1. Make the deliveries that fit with no car going to a yard.
+  var draft = Draft.of_deliveries(sidings, loads)
 
-  // Starting with every delivery lets two full sidings trade cars, which no single move could.
-  for index, load in loads {
-    if draft.destination_ahead(load) is some(siding) { draft.assign(index, :deliver(siding)) }
-  }
-
-  // A car that's turned back takes up its old room again, which may turn back another.
-  while draft.turn_back_overflow() {}
-
-  // Transfers come in once the rest is settled, so that they can't use up the tries that it needs.
+  // 2. Settle the cars in the train and on industries, so that transfers can't use up their tries.
   var yards = Yards.of(sidings, loads)
   draft.settle(yards)
+
+  // This loop ends because each rearrangement costs looks, which are never given back, and none is
+  // made after `max_rearranging_looks`. The loop of trades ends likewise, by `max_trade_looks`.
   yards.allow_transfers(sidings, loads)
   var settled = List<List<Goal>>()
   loop {
+    // 3. Settle all of the cars, with transfers.
     draft.settle(yards)
+
+    // 4. Trade pairs of cars that block each other. One trade may make room for another.
     while draft.add_trades(yards) { draft.settle(yards) }
     draft.watch_for_circle(edit settled)
+
+    // 5. Rearrange cars for the deliveries that are still left out, and go back to stage 3.
     if not draft.rearrange(yards) { return draft }
   }
 }
 
-// Taking a car to a yard may make room for a delivery, and the other way round. By then a later car
-// may have taken part of the room that an earlier one needs, and has to give it back.
+// Runs the plain passes and then reclaims room, until neither changes anything. Taking a car to a
+// yard may make room for a delivery, and the other way round. A pass only betters a car's goal, and
+// reclaiming costs tries, so this ends.
 fn Draft.settle(edit self, yards: Yards) {
   claim if (old self).fits() { @fits() }
 

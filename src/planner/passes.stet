@@ -1,6 +1,27 @@
-// The plain passes, which need no search. Each goes over the loads once, and returns whether it
+// The plain passes, which need no search. A pass goes over the loads once, and returns whether it
 // changed a goal.
 part of planner
+
+// Starting with every delivery lets two full sidings swap cars, which no single move could.
+fn Draft.of_deliveries(sidings: [RouteSiding], loads: [Load]) -> Draft {
+  proved require every load in loads { is_along(sidings, load) }
+  claim result.sidings == sidings and result.loads == loads and result.fits()
+
+  var draft = Draft {
+    sidings: copy sidings,
+    loads: copy loads,
+    goals: List.filled(loads.size, Goal.stay),
+    room: sidings.map(siding => Int(siding.room)),
+  }
+
+  for index, load in loads {
+    if draft.destination_ahead(load) is some(siding) { draft.assign(index, :deliver(siding)) }
+  }
+
+  // A car that's turned back takes up its old room again, which may turn back another.
+  while draft.turn_back_overflow() {}
+  draft
+}
 
 fn Draft.turn_back_overflow(edit self) -> Bool {
   proved require every goal in @goals { goal is not :wait_in_yard(_) }

@@ -1,5 +1,11 @@
 // A delivery that the quicker passes have left out may still fit if several cars move at once. The
 // cars that wait can take other yards, and the cars in its way can be pulled to any that will do.
+//
+// So two searches clear ways, and neither can stand in for the other. `clear_ways` runs each time
+// that a plan is settled, so it has to be quick: it tries other yards only for the last car that it
+// pulls, and makes room only by leaving cars where they are. But it follows that through a chain of
+// deliveries, which this search doesn't. This one tries every yard for every car, which costs far
+// more, so it's kept for the deliveries that a settled plan still lacks.
 part of planner
 
 // A search for room to deliver the `car` to that `siding`, which has to end by `last_look`. `home`

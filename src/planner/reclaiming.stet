@@ -1,5 +1,6 @@
-// The first search. The plain passes give room to any car that fits, so a later car may hold room
-// that an earlier one needs. This takes it back, by leaving later cars where they are.
+// The search that reclaims room. The plain passes give room to any car that fits, so a later car
+// may hold room that an earlier one needs. This takes it back, by leaving later cars where they
+// are.
 part of planner
 
 // A car takes room from later ones to be delivered, or if it has no other place, to wait in a yard.
@@ -92,7 +93,7 @@ fn Draft.take_better_yard(
 }
 
 // Delivers cars by pulling those in their way to yards, with room from the cars that give way to a
-// pull.
+// pull. This is the quick way, and rearranging.stet says why there's a slow one too.
 fn Draft.clear_ways(edit self, yards: Yards) -> Bool {
   claim if (old self).fits() { @fits() }
 
