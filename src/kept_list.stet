@@ -1,28 +1,13 @@
 // The list that a crew has started. Which of its jobs are done is read from where the cars are, so
 // a correction can take a job back, or stand in for its report.
-import error
 import ./distances { Distances }
-import ./planner { Plan }
 import ./railroad { Job, KeptList, Move, Stop, SwitchList, Train }
 import ./state { State }
-import ./switch_list
-import ./undo
 import ./workable
 
-// Makes a crew's report. If it's accepted, this keeps the list that stood just before it, and what
-// it takes to undo it. The `plan` comes from `switch_list.plan_ahead`.
-pub fn report(
-  edit state: State,
-  train: Str,
-  plan: Plan?,
-  make: fn(edit State) -> Move fails error.Error,
-) -> Move {
-  list = switch_list.for_train(state, train, plan)
-  before = copy state
-  move = make(edit state)
-  undo.remember(edit state, before, train, move)
-  state.kept_lists.put(train, KeptList { list, report: move })
-  move
+// The `list` is the one that stood just before the `report`.
+pub fn keep(edit state: State, train: Str, take list: SwitchList, report: Move) {
+  state.kept_lists.put(train, KeptList { list, report })
 }
 
 // What's left of the train's kept list, or none if its list has to be planned afresh.

@@ -4,6 +4,7 @@ import ./club {
   add_cars, add_waiting, correct_onto, lay_siding, make_up_at, move_to, open_branch, open_docks,
   open_line, outcome, reroute, serve, summary, warrant, with_server,
 }
+import ./crew_report
 import ./stretches
 import ./trains
 import ./warrants
@@ -175,7 +176,7 @@ test "a train's kept list ends with it" {
   for name in ["a", "b"] { stretches.save(edit state, name, ["junction"]) }
   trains.make_up(edit state, "local", "a", crew: [], run: "1")
   warrants.grant(edit state, "local", ["b"])
-  _ = report(edit state, "local", none, it => warrants.move_train(edit it, "local", "b"))
+  _ = crew_report.make(edit state, "local", none, it => warrants.move_train(edit it, "local", "b"))
   expect state.kept_lists.size() == 1
   trains.end(edit state, "local")
   expect state.kept_lists.size() == 0

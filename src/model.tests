@@ -2,7 +2,7 @@
 import error
 import ./cars
 import ./corrections
-import ./kept_list
+import ./crew_report
 import ./railroad { Car, Place }
 import ./sidings
 import ./state { State }
@@ -202,15 +202,15 @@ fn set_up_run(wanted: [ModelCar], route: [StretchNo]) -> State {
 }
 
 fn report_pickup(edit state: State, car: Str, train: railroad.Name = "0") {
-  _ = kept_list.report(edit state, train, none, it => switching.pick_up(edit it, train, car))
+  _ = crew_report.make(edit state, train, none, it => switching.pick_up(edit it, train, car))
 }
 
 fn report_spot(edit state: State, car: Str, siding: railroad.Name, train: railroad.Name = "0") {
-  _ = kept_list.report(edit state, train, none, it => switching.spot(edit it, train, car, siding))
+  _ = crew_report.make(edit state, train, none, it => switching.spot(edit it, train, car, siding))
 }
 
 fn report_move(edit state: State, to: Str, train: railroad.Name = "0") {
-  _ = kept_list.report(edit state, train, none, it => warrants.move_train(edit it, train, to))
+  _ = crew_report.make(edit state, train, none, it => warrants.move_train(edit it, train, to))
 }
 
 fn travel(edit state: State, stretch: Str) {

@@ -31,7 +31,8 @@ pub fn for_train(state: State, train_name: Str, earlier: Plan? = none) -> Switch
 }
 
 // A report needs the train's list, but other writers wait for a change, and it's stopped after
-// about a second. So a route calls this first. There's no plan if the list won't need one.
+// about a second. So `crew_report.handle` calls this first. There's no plan if the list won't need
+// one.
 pub fn plan_ahead(request: Request, train_name: Str) -> Plan? {
   database.read(request, state => {
     train = try state.trains.get(train_name)

@@ -3,13 +3,11 @@ import error
 import json { Json }
 import server/http { Request, Response, SignedIn }
 import server/verbs { Verbs }
-import ./access
 import ./cars
+import ./crew_report
 import ./history
-import ./kept_list
 import ./railroad { Car, Move, Name, Train }
-import ./state { database, State }
-import ./switch_list
+import ./state { State }
 
 pub fn add_routes(edit router: http.Router<Text>) {
   router.write("POST /trains/:train/pickups", post_pickup)
@@ -98,24 +96,11 @@ fn post_pickup(
   train: Name,
   form: PickupForm,
 ) -> Response {
-  plan = switch_list.plan_ahead(request, train)
-  database.write(request, caller, (state, tx) => {
-    access.check_crew(tx, state.train(train))
-    move = kept_list.report(edit state, train, plan, it => pick_up(edit it, train, form.car))
-    history.record(edit state, edit tx, move)
-    http.json_of(200, cars.view(state, form.car))
-  })
+  crew_report.handle(caller, request, train, it => pick_up(edit it, train, form.car))
 }
 
 data SpotForm is Json { car: Name, siding: Name }
 
 fn post_spot(caller: SignedIn<Text>, request: Request, train: Name, form: SpotForm) -> Response {
-  plan = switch_list.plan_ahead(request, train)
-  database.write(request, caller, (state, tx) => {
-    access.check_crew(tx, state.train(train))
-    move =
-      kept_list.report(edit state, train, plan, it => spot(edit it, train, form.car, form.siding))
-    history.record(edit state, edit tx, move)
-    http.json_of(200, cars.view(state, form.car))
-  })
+  crew_report.handle(caller, request, train, it => spot(edit it, train, form.car, form.siding))
 }

@@ -9,8 +9,8 @@ import server/verbs { Verbs }
 import ./access { Dispatcher }
 import ./cars
 import ./corrections
+import ./crew_report
 import ./history
-import ./kept_list
 import ./railroad { Car, CarMove, LastReport, Move, Name, Reason, Route, Train, TrainMove }
 import ./state { database, State }
 import ./switching

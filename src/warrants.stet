@@ -4,11 +4,9 @@ import json { Json }
 import server/http { Request, Response, SignedIn }
 import server/verbs { Verbs }
 import ./access { Dispatcher }
-import ./history
-import ./kept_list
+import ./crew_report
 import ./railroad { Move, Name, TrainMove }
 import ./state { database, State }
-import ./switch_list
 import ./trains
 
 pub fn add_routes(edit router: http.Router<Text>) {
@@ -135,11 +133,5 @@ fn delete_warrant(caller: SignedIn<Text>, request: Request, train: Str, stretch:
 data MoveForm is Json { to: Name }
 
 fn post_move(caller: SignedIn<Text>, request: Request, train: Str, form: MoveForm) -> Response {
-  plan = switch_list.plan_ahead(request, train)
-  database.write(request, caller, (state, tx) => {
-    access.check_crew(tx, state.train(train))
-    move = kept_list.report(edit state, train, plan, it => move_train(edit it, train, form.to))
-    history.record(edit state, edit tx, move)
-    http.json_of(200, trains.view(state, train))
-  })
+  crew_report.handle(caller, request, train, it => move_train(edit it, train, form.to))
 }

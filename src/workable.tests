@@ -5,7 +5,7 @@ import error
 import ./cars
 import ./distance_rule
 import ./distances { Distance }
-import ./kept_list
+import ./crew_report
 import ./plan_rules
 import ./planner { Goal, Load, RouteSiding }
 import ./railroad { Car, Place, SidingKind, SwitchList }
@@ -62,7 +62,7 @@ fn travel(edit state: State, train: Str, to: Str) {
   from = state.train(train).at
   if from == to { return }
   warrants.grant(edit state, train, [to])
-  _ = kept_list.report(edit state, train, none, it => warrants.move_train(edit it, train, to))
+  _ = crew_report.make(edit state, train, none, it => warrants.move_train(edit it, train, to))
   warrants.release(edit state, train, from)
 }
 
@@ -169,11 +169,11 @@ fn cross_off_stop(edit paper: SwitchList, to: Str) {
 }
 
 fn report_pickup(edit state: State, train: Name, car: Str) {
-  _ = kept_list.report(edit state, train, none, it => switching.pick_up(edit it, train, car))
+  _ = crew_report.make(edit state, train, none, it => switching.pick_up(edit it, train, car))
 }
 
 fn report_spot(edit state: State, train: Name, car: Str, siding: Name) {
-  _ = kept_list.report(edit state, train, none, it => switching.spot(edit it, train, car, siding))
+  _ = crew_report.make(edit state, train, none, it => switching.spot(edit it, train, car, siding))
 }
 
 // The crew crosses each job off a printed list. Between stops, they pass through the `detours`.
@@ -339,7 +339,7 @@ fn expect_undone(
   make: fn(edit State) -> railroad.Move fails error.Error,
 ) {
   var state = copy before
-  _ = kept_list.report(edit state, train, none, make) catch _ { return }
+  _ = crew_report.make(edit state, train, none, make) catch _ { return }
   _ = undo.take_back(edit state, train)
   expect state.cars.all().to_list() == before.cars.all().to_list()
   expect state.sidings.all().to_list() == before.sidings.all().to_list()

@@ -8,7 +8,7 @@ pub fn report_and_undo(edit state: State, train: Name, report: AnyReport) {
   proved require state.has_what_it_names() and state.protects_its_trains()
   claim succeeds and is_same_railroad(state, old state)
 
-  _ = kept_list.report(edit state, train, none, it => match report {
+  _ = crew_report.make(edit state, train, none, it => match report {
     :pickup(car) => switching.pick_up(edit it, train, car)
     :spot(car, siding) => switching.spot(edit it, train, car, siding)
     :move(to) => warrants.move_train(edit it, train, to)
