@@ -1,6 +1,6 @@
 import tasks
 import server/scenarios { anonymous, as_user }
-import ./club { enroll, signed_in, outcome, with_server }
+import ./testing/club { enroll, outcome, signed_in, with_server }
 
 with scenarios
 

@@ -1,5 +1,6 @@
 import server/scenarios
-import ./club { Club, add_car, make_up_local, open_club, outcome, with_server }
+import ./testing/club { add_car, outcome, with_server }
+import ./testing/layouts { Club, make_up_local, open_club }
 import ./sidings
 import ./stretches
 

@@ -1,8 +1,8 @@
 import server/scenarios
-import ./club {
-  Club, add_car, correct_onto, move_to, open_branch, outcome, pick_up, report, reroute, spot,
-  start_session, summary, with_server,
+import ./testing/club {
+  add_car, correct_onto, move_to, outcome, pick_up, report, reroute, spot, summary, with_server,
 }
+import ./testing/layouts { Club, line_with_small_yards, start_session }
 
 with scenarios
 
@@ -57,7 +57,7 @@ test "a train can be put on any stretch that it holds, and on no other" {
 test "a train isn't sent back for a car whose delivery was misreported, or not reported" {
   reports = each("+K b K>shed", "+K b")
   with_server(() => {
-    sue = open_branch([("K", 40, "dock", "farm")])
+    sue = line_with_small_yards([("K", 40, "dock", "farm")])
     report(sue, reports)
     correct_onto(sue, "K", "farm", 2)
     expect summary(sue) == "b:; c:"
@@ -68,7 +68,7 @@ test "a train isn't sent back for a car whose delivery was misreported, or not r
 
 test "a car whose pickup is taken back is on the list again" {
   with_server(() => {
-    sue = open_branch([("K", 40, "dock", "farm")])
+    sue = line_with_small_yards([("K", 40, "dock", "farm")])
     report(sue, "+K")
     correct_onto(sue, "K", "dock", 1)
     expect summary(sue) == "a: +K; b: K>farm; c:"
@@ -77,7 +77,7 @@ test "a car whose pickup is taken back is on the list again" {
 
 test "a delivery counts for no run if neither its pickup nor its spot was reported" {
   with_server(() => {
-    sue = open_branch([("K", 40, "dock", "farm")])
+    sue = line_with_small_yards([("K", 40, "dock", "farm")])
     report(sue, "b")
     correct_onto(sue, "K", "farm", 2)
     expect summary(sue) == "b: +K; c: K>y1"
@@ -86,7 +86,7 @@ test "a delivery counts for no run if neither its pickup nor its spot was report
 
 test "a train that's put back from its last stop is still on its run, until it moves again" {
   with_server(() => {
-    sue = open_branch([("K", 40, "dock", "farm")])
+    sue = line_with_small_yards([("K", 40, "dock", "farm")])
     report(sue, "+K b K>farm c")
     expect outcome(sue.post("/trains/local/corrections", `{"at":"b","reason":"too soon"}`)) == "200"
     reroute(sue, ["c"])

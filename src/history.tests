@@ -1,8 +1,6 @@
 import server/scenarios
-import ./club {
-  Club, add_cars, make_up_at, move_to, open_docks, outcome, pick_up, report, spot, start_session,
-  with_server,
-}
+import ./testing/club { add_cars, dispatch, move_to, outcome, pick_up, report, spot, with_server }
+import ./testing/layouts { Club, open_line, start_session }
 
 with scenarios
 
@@ -43,9 +41,9 @@ test "the history comes in pages, and by car or by train" {
 
 test "a `from` that isn't the `next` of a page with the same filter gets the first page" {
   with_server(() => {
-    sue = open_docks([("mill", "b", 50)])
+    sue = open_line([("mill", "b", 50)])
     add_cars(sue, [("K", 50, "dock", "mill")])
-    make_up_at(sue, "a", ["b"])
+    dispatch(sue, "a", ["b"])
     report(sue, "+K b K>mill")
     first = sue.get("/history?limit=1")
     expect first.text_at("reports.0.move.to.siding") == "mill"

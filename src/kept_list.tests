@@ -1,9 +1,10 @@
 import tasks
 import server/scenarios { TestClient }
-import ./club {
-  add_cars, add_waiting, correct_onto, lay_siding, make_up_at, move_to, open_branch, open_docks,
-  open_line, outcome, reroute, serve, summary, warrant, with_server,
+import ./testing/club {
+  add_cars, correct_onto, dispatch, lay_siding, move_to, outcome, report, reroute, serve, summary,
+  warrant, with_server,
 }
+import ./testing/layouts { line_with_small_yards, line_with_towns, open_line }
 import ./crew_report
 import ./stretches
 import ./trains
@@ -13,8 +14,8 @@ with scenarios
 
 // Z and A fit the two yards only as the first list has them. If it's planned afresh once both are
 // in the train, A takes y1. K is to be delivered on the way, and M is too long for either yard.
-fn open_tight_branch() -> TestClient {
-  open_branch([
+fn fill_small_yards() -> TestClient {
+  line_with_small_yards([
     ("Z", 50, "dock", "far"),
     ("A", 40, "mill", "far"),
     ("K", 30, "dock", "farm"),
@@ -27,15 +28,19 @@ const replanned = "c: A>y1; Z stays"
 
 test "a kept list reserves nothing, and is planned afresh while another train's car has its room" {
   with_server(() => {
-    sue = open_branch([
+    sue = line_with_small_yards([
       ("Z", 50, "dock", "far"),
       ("A", 40, "mill", "far"),
       ("X", 40, "far", "dock"),
     ])
-    club.report(sue, "+Z +A")
-    expect outcome(sue.delete("/trains/local/warrants/c")) == "204"
-    expect outcome(sue.post("/trains", `{"name":"extra","at":"d","cars":["X"]}`)) == "201"
-    expect outcome(warrant(sue, "extra", ["c"])) == "200"
+    report(sue, "+Z +A")
+    for it in ["c", "d", "e"] {
+      expect outcome(sue.delete("/trains/local/warrants/{it}")) == "204"
+    }
+
+    expect outcome(sue.post("/trains", `{"name":"extra","at":"e","cars":["X"]}`)) == "201"
+    expect outcome(warrant(sue, "extra", ["d", "c"])) == "200"
+    expect outcome(sue.post("/trains/extra/moves", `{"to":"d"}`)) == "200"
     expect outcome(sue.post("/trains/extra/moves", `{"to":"c"}`)) == "200"
     expect summary(sue) == "a:; b:; {both_placed}"
     expect outcome(sue.post("/trains/extra/spots", `{"car":"X","siding":"y2"}`)) == "200"
@@ -47,9 +52,9 @@ test "a kept list reserves nothing, and is planned afresh while another train's 
 
 test "a kept list gains no jobs until the route is set" {
   with_server(() => {
-    sue = open_branch([("Z", 50, "dock", "far")])
-    club.report(sue, "+Z")
-    add_waiting(sue, ("N", 40, "farm", "shed"))
+    sue = line_with_small_yards([("Z", 50, "dock", "far")])
+    report(sue, "+Z")
+    add_cars(sue, [("N", 40, "farm", "shed")])
     expect summary(sue) == "a:; b:; c: Z>y1"
 
     // Neither new crew nor a route that's refused drops it.
@@ -63,36 +68,36 @@ test "a kept list gains no jobs until the route is set" {
 
 test "a kept list gains no jobs where the train only passes through, until it's done" {
   with_server(() => {
-    sue = open_branch([("Z", 50, "dock", "far"), ("N", 40, "farm", "shed")])
+    sue = line_with_small_yards([("Z", 50, "dock", "far"), ("N", 40, "farm", "shed")])
     reroute(sue, ["c"])
-    club.report(sue, "+Z b")
+    report(sue, "+Z b")
     expect summary(sue) == "b:; c: Z>y1"
-    club.report(sue, "c")
-    add_waiting(sue, ("X", 40, "y2", "y2"))
+    report(sue, "c")
+    add_cars(sue, [("X", 40, "y2", "y2")])
     expect summary(sue) == "c: Z>y1"
-    club.report(sue, "Z>y1")
+    report(sue, "Z>y1")
     expect summary(sue) == "c: +X X>y2"
   })
 }
 
 test "reading a list, a refused report and making up a train keep none" {
   with_server(() => {
-    sue = open_branch([("Z", 50, "dock", "far")], coupled: ["Z"])
+    sue = line_with_small_yards([("Z", 50, "dock", "far")], coupled: ["Z"])
     expect summary(sue) == "a:; b:; c: Z>y1"
     expect outcome(move_to(sue, "c")) == "409 not_adjoining"
-    add_waiting(sue, ("N", 40, "farm", "shed"))
+    add_cars(sue, [("N", 40, "farm", "shed")])
     expect summary(sue) == "a:; b: +N N>shed; c: Z>y1"
   })
 }
 
 test "a list is planned afresh while the train has a car that it doesn't name" {
   with_server(() => {
-    sue = open_branch([
+    sue = line_with_small_yards([
       ("Z", 50, "dock", "far"),
       ("A", 40, "mill", "far"),
       ("M", 60, "mill", "far"),
     ])
-    club.report(sue, "+Z +A +M")
+    report(sue, "+Z +A +M")
     expect summary(sue) == "a:; b:; c: A>y1; M stays; Z stays"
     correct_onto(sue, "M", "mill", 1)
     expect summary(sue) == "a:; b:; {both_placed}"
@@ -101,13 +106,13 @@ test "a list is planned afresh while the train has a car that it doesn't name" {
 
 test "a car that stays aboard is on a kept list only while it's in the train" {
   with_server(() => {
-    sue = open_branch(
+    sue = line_with_small_yards(
       [("Z", 50, "dock", "far"), ("A", 40, "mill", "far"), ("M", 60, "mill", "far")],
       coupled: ["M"],
     )
-    club.report(sue, "+Z +A")
+    report(sue, "+Z +A")
     expect summary(sue) == "a:; b:; {both_placed}; M stays"
-    club.report(sue, "M>mill")
+    report(sue, "M>mill")
     expect summary(sue) == "a:; b:; {both_placed}"
   })
 }
@@ -123,8 +128,8 @@ test "a list is planned afresh if a job that's left can't be done, or its car is
     ("PUT", "/sidings/y2", `{"stretch":"d","kind":"yard","length":40}`, "b: K>farm; {replanned}"),
   )
   with_server(() => {
-    sue = open_tight_branch()
-    club.report(sue, "+K +Z +A b")
+    sue = fill_small_yards()
+    report(sue, "+K +Z +A b")
     expect sue.call(method, path, body).status() < 300
     expect summary(sue) == expected
   })
@@ -134,8 +139,8 @@ test "a list is planned afresh if the crew leaves a stop without a car, or with 
   (reports, expected) =
     each(("+Z +A b", "b:; {replanned}"), ("+K +Z +A b c", "c: A>y1 K>y2; Z stays"))
   with_server(() => {
-    sue = open_tight_branch()
-    club.report(sue, reports)
+    sue = fill_small_yards()
+    report(sue, reports)
     expect summary(sue) == expected
   })
 }
@@ -143,8 +148,8 @@ test "a list is planned afresh if the crew leaves a stop without a car, or with 
 test "a job stays done if its car is then given a new waybill, or taken off the layout" {
   (method, body) = each(("PATCH", `{"waybill":["shed","shed","shed","shed"]}`), ("DELETE", ""))
   with_server(() => {
-    sue = open_tight_branch()
-    club.report(sue, "+K +Z +A b K>farm")
+    sue = fill_small_yards()
+    report(sue, "+K +Z +A b K>farm")
     expect sue.call(method, "/cars/K", body).status() < 300
     expect summary(sue) == "b:; {both_placed}"
   })
@@ -153,8 +158,8 @@ test "a job stays done if its car is then given a new waybill, or taken off the 
 test "a correction can do a job, or take it back" {
   reports = each("+K +Z +A b K>shed", "+K +Z +A b")
   with_server(() => {
-    sue = open_tight_branch()
-    club.report(sue, reports)
+    sue = fill_small_yards()
+    report(sue, reports)
     correct_onto(sue, "K", "farm", 2)
     expect summary(sue) == "b:; {both_placed}"
     aboard = `{"place":{"train":"local"},"step":1,"reason":"seen"}`
@@ -165,8 +170,8 @@ test "a correction can do a job, or take it back" {
 
 test "reports that are sent at once all keep the same list" {
   with_server(() => {
-    sue = open_branch([("Z", 50, "dock", "far"), ("A", 40, "mill", "far")])
-    _ = simulate(only: [], () => tasks.map(["+Z", "+A"], pickup => club.report(sue, pickup)))
+    sue = line_with_small_yards([("Z", 50, "dock", "far"), ("A", 40, "mill", "far")])
+    _ = simulate(only: [], () => tasks.map(["+Z", "+A"], pickup => report(sue, pickup)))
     expect summary(sue) == "a:; b:; {both_placed}"
   })
 }
@@ -185,9 +190,11 @@ test "a train's kept list ends with it" {
 test "a move keeps the list, as does a spot" {
   first_report = each("b", "M>mill")
   with_server(() => {
-    sue = open_branch([("Z", 50, "dock", "far"), ("M", 60, "mill", "far")], coupled: ["Z", "M"])
-    club.report(sue, first_report)
-    add_waiting(sue, ("N", 40, "farm", "shed"))
+    sue = line_with_small_yards([("Z", 50, "dock", "far"), ("M", 60, "mill", "far")], coupled: [
+      "Z", "M",
+    ])
+    report(sue, first_report)
+    add_cars(sue, [("N", 40, "farm", "shed")])
     expect summary(sue)
       == if first_report == "b" { "b:; c: Z>y1; M stays" } else { "a:; b:; c: Z>y1" }
   })
@@ -195,10 +202,10 @@ test "a move keeps the list, as does a spot" {
 
 test "a list is planned afresh while it would pull a car from a yard for one that's no nearer" {
   with_server(() => {
-    sue = open_line([("M", "mill", "farm")])
+    sue = line_with_towns([("M", 50, "mill", "farm")])
     expect outcome(serve(sue, "d", none)) == "200"
-    make_up_at(sue, "a", ["b", "c", "e"])
-    club.report(sue, "b")
+    dispatch(sue, "a", ["b", "c", "e"])
+    report(sue, "b")
     kept = "b: +M; c:; e: M>east"
     expect summary(sue) == kept
 
@@ -220,9 +227,9 @@ test "a list is planned afresh while it would pull a car from a yard for one tha
 test "a transfer that's no longer nearer ends a kept list, unless its car is in the train" {
   (reports, expected) = each(("+J", "a: J>west; e:"), ("+J +K", "a:; e: J>east K>east"))
   with_server(() => {
-    sue = open_line([("J", "west", "farm"), ("K", "west", "farm")])
-    make_up_at(sue, "a", ["e"])
-    club.report(sue, reports)
+    sue = line_with_towns([("J", 50, "west", "farm"), ("K", 50, "west", "farm")])
+    dispatch(sue, "a", ["e"])
+    report(sue, reports)
     expect outcome(serve(sue, "d", "a")) == "200"
     expect summary(sue) == expected
   })
@@ -230,11 +237,11 @@ test "a transfer that's no longer nearer ends a kept list, unless its car is in 
 
 test "a kept list still sends a car to wait on a yard that has become an industry" {
   with_server(() => {
-    sue = open_docks([], yards: [("mid", "b", 50), ("east", "c", 50)])
+    sue = open_line([], yards: [("mid", "b", 50), ("east", "c", 50)])
     add_cars(sue, [("K", 50, "dock", "far")])
-    make_up_at(sue, "a", ["b", "c"])
+    dispatch(sue, "a", ["b", "c"])
     expect summary(sue) == "a: +K; b:; c: K>east"
-    club.report(sue, "+K")
+    report(sue, "+K")
     expect sue.put("/sidings/east", `{"stretch":"c","length":50}`).text_at("kind") == "industry"
     expect summary(sue) == "a:; b:; c: K>east"
     reroute(sue, ["b", "c"])

@@ -4,10 +4,8 @@ import tasks
 import server/access_test { Customer }
 import server/request_search
 import server/scenarios { Reply, TestClient, anonymous, power_loss, start }
-import ./club {
-  Club, add_car, enroll, move_to, open_club, outcome, pick_up, signed_in, spot, start_session,
-  with_server,
-}
+import ./testing/club { add_car, enroll, move_to, outcome, pick_up, signed_in, spot, with_server }
+import ./testing/layouts { open_club, start_session }
 
 test "the railroad and its sessions outlast a power cut" with scenarios {
   with_server(() => {

@@ -1,7 +1,6 @@
 import server/scenarios
-import ./club {
-  Club, add_cars, make_up_at, open_club, open_docks, outcome, pick_up, report, summary, with_server,
-}
+import ./testing/club { add_cars, dispatch, outcome, pick_up, report, summary, with_server }
+import ./testing/layouts { Club, open_club, open_line }
 import ./stretches
 
 test "the superintendent keeps the sidings, and anyone can see them" with scenarios {
@@ -29,9 +28,9 @@ test "a full layout takes no new siding, but can still be changed" {
 
 test "a siding that's moved to another stretch takes its cars with it" with scenarios {
   with_server(() => {
-    sue = open_docks([("mill", "b", 50)])
+    sue = open_line([("mill", "b", 50)])
     add_cars(sue, [("M", 50, "mill", "far")])
-    make_up_at(sue, "a", ["c", "e"])
+    dispatch(sue, "a", ["c", "e"])
     expect summary(sue) == "a:; c:; e:"
     expect sue.put("/sidings/mill", `{"stretch":"c","length":50}`).json_at("cars") == `["M"]`
     expect summary(sue) == "a:; c: +M; e: M>far"

@@ -1,5 +1,6 @@
 import server/scenarios { anonymous }
-import ./club { open_club, outcome, signed_in, with_server }
+import ./testing/club { outcome, signed_in, with_server }
+import ./testing/layouts { open_club }
 
 test "the superintendent lays a stretch, and a stranger can't" with scenarios {
   with_server(() => {

@@ -1,8 +1,9 @@
 import server/scenarios { TestClient, power_loss, start }
-import ./club {
-  Club, add_car, add_cars, make_up_at, move_to, open_branch, open_docks, open_line, outcome,
-  pick_up, report, reroute, serve, spot, start_session, summary, warrant, with_server,
+import ./testing/club {
+  add_car, add_cars, dispatch, lay_siding, make_up, move_to, outcome, pick_up, report, reroute,
+  serve, spot, summary, warrant, with_server,
 }
+import ./testing/layouts { Club, line_with_small_yards, line_with_towns, open_line, start_session }
 
 test "a list follows the waybills, and shrinks as the crew reports" with scenarios {
   with_server(() => {
@@ -79,7 +80,7 @@ test "a delivery gets a yard's room ahead of a car that would only wait, unless 
   is_coupled = each(false, true)
   with_server(() => {
     coupled: List<Text> = if is_coupled { ["W"] } else { [] }
-    sue = open_branch([("W", 50, "dock", "far"), ("D", 50, "farm", "y1")], coupled)
+    sue = line_with_small_yards([("W", 50, "dock", "far"), ("D", 50, "farm", "y1")], coupled)
     expect summary(sue) == if is_coupled { "a:; b:; c: W>y1" } else { "a:; b: +D; c: D>y1" }
   })
 }
@@ -87,7 +88,7 @@ test "a delivery gets a yard's room ahead of a car that would only wait, unless 
 test "a crew that pulls the cars on its list still has a place for each, and can end its train"
     with scenarios {
   with_server(() => {
-    sue = open_branch([("Z", 50, "dock", "far"), ("A", 40, "mill", "far")])
+    sue = line_with_small_yards([("Z", 50, "dock", "far"), ("A", 40, "mill", "far")])
     expect summary(sue) == "a: +Z +A; b:; c: Z>y1 A>y2"
     report(sue, "+Z +A")
     expect summary(sue) == "a:; b:; c: Z>y1 A>y2"
@@ -107,8 +108,8 @@ test "a crew that pulls the cars on its list still has a place for each, and can
 test "a car waits in the yard that's nearest to where its town is served from" with scenarios {
   is_coupled = each(false, true)
   with_server(() => {
-    sue = open_line([("M", "mill", "farm")])
-    make_up_at(sue, "b", ["c", "a"], coupled: if is_coupled { ["M"] } else { [] })
+    sue = line_with_towns([("M", 50, "mill", "farm")])
+    dispatch(sue, "b", ["c", "a"], coupled: if is_coupled { ["M"] } else { [] })
     expect summary(sue) == if is_coupled { "b:; c: M>mid; a:" } else { "b: +M; c: M>mid; a:" }
   })
 }
@@ -116,8 +117,8 @@ test "a car waits in the yard that's nearest to where its town is served from" w
 test "a list forwards cars to a nearer yard on the same step, and doesn't bring them back"
     with scenarios {
   with_server(() => {
-    sue = open_line([("J", "west", "farm"), ("K", "west", "farm")])
-    make_up_at(sue, "a", ["c", "e"])
+    sue = line_with_towns([("J", 50, "west", "farm"), ("K", 50, "west", "farm")])
+    dispatch(sue, "a", ["c", "e"])
     expect summary(sue) == "a: +J +K; c:; e: J>east K>east"
     report(sue, "+J +K b c d e J>east K>east")
     expect ["J", "K"].all(car => sue.get("/cars/{car}").int_at("step") == 1)
@@ -129,8 +130,9 @@ test "a list forwards cars to a nearer yard on the same step, and doesn't bring 
 
 test "a car is forwarded as far as there's room, unless it can be delivered" with scenarios {
   with_server(() => {
-    sue = open_line([("K", "west", "farm")], [("east", 40)])
-    make_up_at(sue, "a", ["c", "e"])
+    sue = line_with_towns([("K", 50, "west", "farm")])
+    lay_siding(sue, "east", "e", "yard", 40)
+    dispatch(sue, "a", ["c", "e"])
     expect summary(sue) == "a: +K; c: K>mid; e:"
     reroute(sue, ["c", "d"])
     expect summary(sue) == "a: +K; c:; d: K>farm"
@@ -143,8 +145,9 @@ test "a car is forwarded as far as there's room, unless it can be delivered" wit
 
 test "a transfer gets room after a car from an industry" with scenarios {
   with_server(() => {
-    sue = open_line([("K", "west", "farm"), ("M", "mill", "farm")], [("east", 50)])
-    make_up_at(sue, "a", ["b", "e"])
+    sue = line_with_towns([("K", 50, "west", "farm"), ("M", 50, "mill", "farm")])
+    lay_siding(sue, "east", "e", "yard", 50)
+    dispatch(sue, "a", ["b", "e"])
     expect summary(sue) == "a:; b: +M; e: M>east"
     reroute(sue, ["b", "c", "e"])
     expect summary(sue) == "a: +K; b: +M; c: K>mid; e: M>east"
@@ -153,10 +156,12 @@ test "a transfer gets room after a car from an industry" with scenarios {
 
 test "two full yards trade transfers, if the train comes back" with scenarios {
   with_server(() => {
-    sue = open_line([("K", "west", "farm"), ("L", "east", "mill")], [("west", 50), ("east", 50)])
+    sue = line_with_towns([("K", 50, "west", "farm"), ("L", 50, "east", "mill")])
+    lay_siding(sue, "west", "a", "yard", 50)
+    lay_siding(sue, "east", "e", "yard", 50)
     expect sue.get("/transfers").json_at("transfers")
       == `[{"from":"a","to":"e","cars":["K"],"length":50},{"from":"e","to":"a","cars":["L"],"length":50}]`
-    make_up_at(sue, "a", ["e"])
+    dispatch(sue, "a", ["e"])
     expect summary(sue) == "a:; e:"
     reroute(sue, ["e", "a"])
     expect summary(sue) == "a: +K; e: +L K>east; a: L>west"
@@ -169,12 +174,14 @@ test "a full yard and a full industry trade a delivery for a wait, if the train 
     with scenarios {
   is_served = each(true, false)
   with_server(() => {
-    sue = open_line([("N", "west", "mill"), ("M", "mill", "farm")], [("west", 50), ("mill", 50)])
+    sue = line_with_towns([("N", 50, "west", "mill"), ("M", 50, "mill", "farm")])
+    lay_siding(sue, "west", "a", "yard", 50)
+    lay_siding(sue, "mill", "b", "industry", 50)
     if not is_served {
       expect ["b", "d"].all(town => outcome(serve(sue, town, none)) == "200")
     }
 
-    make_up_at(sue, "a", ["b"])
+    dispatch(sue, "a", ["b"])
     expect summary(sue) == "a:; b:"
     reroute(sue, ["b", "a"])
     expect summary(sue) == "a: +N; b: +M N>mill; a: M>west"
@@ -184,10 +191,10 @@ test "a full yard and a full industry trade a delivery for a wait, if the train 
 
 // The local is at its last stop, and has delivered K but not yet J. N has just been added.
 fn deliver_at_last_stop() -> TestClient {
-  sue = open_docks([("mill", "b", 150), ("shed", "b", 150)])
+  sue = open_line([("mill", "b", 150), ("shed", "b", 150)])
   add_cars(sue, [("K", 50, "dock", "mill")], then: "shed")
   add_cars(sue, [("J", 50, "dock", "mill")], then: "far")
-  make_up_at(sue, "a", ["b"])
+  dispatch(sue, "a", ["b"])
   report(sue, "+K +J b K>mill")
   add_cars(sue, [("N", 50, "shed", "mill")])
   sue
@@ -218,7 +225,7 @@ test "after a refresh, a train starts a new run by going elsewhere or being made
       expect summary(sue) == "b: +J +K K>shed; e: J>far"
     } else {
       expect outcome(sue.delete("/trains/local")) == "204"
-      make_up_at(sue, "b", [])
+      dispatch(sue, "b", [])
       expect summary(sue) == "b: +K K>shed"
     }
   })
@@ -228,10 +235,10 @@ test "a car in the train waits in another yard, so that a standing car can be de
     with scenarios {
   east = each(500, 50)
   with_server(() => {
-    sue = open_docks([("shed", "d", 100)], yards: [("mid", "b", 90), ("east", "c", east)])
+    sue = open_line([("shed", "d", 100)], yards: [("mid", "b", 90), ("east", "c", east)])
     expect serve(sue, "d", "b").status() == 200 and serve(sue, "e", "c").status() == 200
     add_cars(sue, [("K", 60, "dock", "mid"), ("W", 40, "dock", "shed"), ("T", 50, "mid", "far")])
-    make_up_at(sue, "a", ["b", "c"], coupled: ["W"])
+    dispatch(sue, "a", ["b", "c"], coupled: ["W"])
     if east == 500 {
       expect summary(sue) == "a: +K; b: +T K>mid; c: W>east T>east"
     } else {
@@ -243,10 +250,10 @@ test "a car in the train waits in another yard, so that a standing car can be de
 test "cars wait in another yard, so that a car can have the room that a delivery leaves"
     with scenarios {
   with_server(() => {
-    sue = open_docks([("shed", "b", 50)], yards: [("mid", "c", 500), ("east", "d", 90)])
+    sue = open_line([("shed", "b", 50)], yards: [("mid", "c", 500), ("east", "d", 90)])
     add_cars(sue, [("K", 60, "dock", "east"), ("T", 50, "east", "shed")])
     add_cars(sue, [("W", 40, "dock", "far"), ("U", 50, "shed", "far")])
-    make_up_at(sue, "a", ["b", "c", "d", "b"], coupled: ["W"])
+    dispatch(sue, "a", ["b", "c", "d", "b"], coupled: ["W"])
     expect summary(sue) == "a: +K; b: +U; c: W>mid U>mid; d: +T K>east; b: T>shed"
   })
 }
@@ -254,9 +261,9 @@ test "cars wait in another yard, so that a car can have the room that a delivery
 test "a car in the way gets its own destination ahead of another standing car, so the train can end"
     with scenarios {
   with_server(() => {
-    sue = open_docks([("mill", "b", 60)], yards: [("east", "c", 50)])
+    sue = open_line([("mill", "b", 60)], yards: [("east", "c", 50)])
     add_cars(sue, [("K", 60, "dock", "mill"), ("M", 50, "mill", "east"), ("X", 50, "dock", "east")])
-    make_up_at(sue, "a", ["b", "c"], coupled: ["K"])
+    dispatch(sue, "a", ["b", "c"], coupled: ["K"])
     expect summary(sue) == "a:; b: +M K>mill; c: M>east"
     report(sue, "b +M K>mill c M>east")
     expect outcome(sue.delete("/trains/local")) == "204"
@@ -266,9 +273,9 @@ test "a car in the way gets its own destination ahead of another standing car, s
 test "a car in the way is pulled to a yard, though it's bound for the siding that it stands on"
     with scenarios {
   with_server(() => {
-    sue = open_docks([("mill", "b", 60)], yards: [("east", "c", 50)])
+    sue = open_line([("mill", "b", 60)], yards: [("east", "c", 50)])
     add_cars(sue, [("K", 60, "dock", "mill"), ("M", 50, "mill", "mill")])
-    make_up_at(sue, "a", ["b", "c"], coupled: ["K"])
+    dispatch(sue, "a", ["b", "c"], coupled: ["K"])
     expect summary(sue) == "a:; b: +M K>mill; c: M>east"
     report(sue, "b +M K>mill")
     expect summary(sue) == "b:; c: M>east"
@@ -278,9 +285,9 @@ test "a car in the way is pulled to a yard, though it's bound for the siding tha
 test "two cars in the way take whichever yards let a car be delivered" with scenarios {
   (is_coupled, name) = (each(true, false), each("M", "P"))
   with_server(() => {
-    sue = open_docks([("mill", "b", 100)], yards: [("mid", "c", 40), ("east", "d", 60)])
+    sue = open_line([("mill", "b", 100)], yards: [("mid", "c", 40), ("east", "d", 60)])
     add_cars(sue, [("K", 89, "dock", "mill"), (name, 40, "mill", "far"), ("N", 60, "mill", "far")])
-    make_up_at(sue, "a", ["b", "c", "d"], coupled: if is_coupled { ["K"] } else { [] })
+    dispatch(sue, "a", ["b", "c", "d"], coupled: if is_coupled { ["K"] } else { [] })
     first_stop = if is_coupled { "a:" } else { "a: +K" }
     pickups = if name == "M" { "+M +N" } else { "+N +P" }
     expect summary(sue) == "{first_stop}; b: {pickups} K>mill; c: {name}>mid; d: N>east"
@@ -289,9 +296,9 @@ test "two cars in the way take whichever yards let a car be delivered" with scen
 
 // K is bound for the mill, which M fills. The yard has room for K, and for nothing longer.
 fn block_the_mill(length: Int, coupled: List<Text>) -> TestClient {
-  sue = open_docks([("mill", "b", length)], yards: [("east", "c", 50)])
+  sue = open_line([("mill", "b", length)], yards: [("east", "c", 50)])
   add_cars(sue, [("K", 50, "dock", "mill"), ("M", length, "mill", "far")])
-  make_up_at(sue, "a", ["b", "c"], coupled)
+  dispatch(sue, "a", ["b", "c"], coupled)
   sue
 }
 
@@ -323,25 +330,20 @@ test "of two cars in the way of two in the train, the one that has the yard keep
     ("shed", "mill", "a:; b: +M L>mill; c:; d: M>east; K stays"),
   )
   with_server(() => {
-    sue = open_docks([("mill", "b", 60), ("shed", "c", 60)], yards: [("east", "d", 50)])
+    sue = open_line([("mill", "b", 60), ("shed", "c", 60)], yards: [("east", "d", 50)])
     add_cars(sue, [("M", 50, "mill", "far"), ("N", 50, "shed", "far")])
     add_cars(sue, [("K", 60, "dock", for_k), ("L", 60, "dock", for_l)])
-    make_up_at(sue, "a", ["b", "c", "d"], coupled: ["K", "L"])
+    dispatch(sue, "a", ["b", "c", "d"], coupled: ["K", "L"])
     expect summary(sue) == expected
   })
 }
 
 test "two lists may name the same car, and the first report wins" with scenarios {
   with_server(() => {
-    sue = open_docks([("mill", "b", 50), ("shed", "c", 50)])
+    sue = open_line([("mill", "b", 50), ("shed", "c", 50)])
     add_cars(sue, [("M", 50, "mill", "shed")])
-    for train in [
-      `{"name":"local","at":"a","route":["b","c"]}`,
-      `{"name":"extra","at":"c","route":["b","c"]}`,
-    ] {
-      expect outcome(sue.post("/trains", train)) == "201"
-    }
-
+    make_up(sue, "a", ["b", "c"])
+    expect outcome(sue.post("/trains", `{"name":"extra","at":"c","route":["b","c"]}`)) == "201"
     expect summary(sue) == "a:; b: +M; c: M>shed"
     expect summary(sue, "extra") == "c:; b: +M; c: M>shed"
     expect outcome(warrant(sue, "extra", ["b"])) == "200"

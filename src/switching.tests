@@ -1,6 +1,7 @@
 import tasks
 import server/scenarios
-import ./club { Club, add_car, move_to, outcome, start_session, with_server }
+import ./testing/club { add_car, move_to, outcome, signed_in, with_server }
+import ./testing/layouts { Club, start_session }
 
 with scenarios
 
@@ -100,7 +101,7 @@ test "when two cars are spotted at once in room for one, only one is delivered" 
 // The same race with as little set-up as it needs, so that many more orders are tried.
 test "two spots that race for the last room never both get it" {
   with_server(() => {
-    sue = club.signed_in("sue")
+    sue = signed_in("sue")
     expect outcome(sue.put("/stretches/barrow", `{"ends":["B"]}`)) == "200"
     expect outcome(sue.put("/sidings/mill", `{"stretch":"barrow","length":40}`)) == "200"
     expect outcome(sue.post("/trains", `{"name":"local","at":"barrow"}`)) == "201"

@@ -1,5 +1,6 @@
 import server/scenarios
-import ./club { Club, enroll, make_up_local, open_club, outcome, with_server }
+import ./testing/club { enroll, outcome, with_server }
+import ./testing/layouts { Club, make_up_local, open_club }
 import ./stretches
 
 test "a new train holds the stretch that it stands on, until it ends" with scenarios {

@@ -1,6 +1,7 @@
 import tasks
 import server/scenarios
-import ./club { Club, make_up_local, move_to, open_club, outcome, warrant, with_server }
+import ./testing/club { move_to, outcome, warrant, with_server }
+import ./testing/layouts { Club, make_up_local, open_club }
 
 with scenarios
 
