@@ -1,7 +1,5 @@
 import server/scenarios
-import ./testing/club {
-  add_car, correct_onto, move_to, outcome, pick_up, report, reroute, spot, summary, with_server,
-}
+import ./testing/club { add_car, correct_onto, move_to, outcome, pick_up, report, reroute, spot, summary, with_server }
 import ./testing/layouts { Club, line_with_small_yards, start_session }
 
 with scenarios

@@ -1,9 +1,6 @@
 import tasks
 import server/scenarios { TestClient }
-import ./testing/club {
-  add_cars, correct_onto, dispatch, lay_siding, move_to, outcome, report, reroute, serve, summary,
-  warrant, with_server,
-}
+import ./testing/club { add_cars, correct_onto, dispatch, lay_siding, move_to, outcome, report, reroute, serve, summary, warrant, with_server }
 import ./testing/layouts { line_with_small_yards, line_with_towns, open_line }
 import ./crew_report
 import ./stretches

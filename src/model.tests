@@ -2,13 +2,13 @@
 import error
 import ./cars
 import ./corrections
-import ./crew_report
 import ./railroad { Car, Place }
 import ./sidings
 import ./state { State }
 import ./stretches
 import ./switch_list
-import ./switching
+import ./testing/club { correct_train, pick_up, spot }
+import ./testing/crew { report_move, report_pickup, report_spot, travel, work_stop }
 import ./trains
 import ./undo
 import ./warrants
@@ -111,9 +111,9 @@ fn act(edit state: State, action: Action) {
   match action {
     :grant(train, stretch) => warrants.grant(edit state, "{train}", ["{stretch}"])
     :release(train, stretch) => warrants.release(edit state, "{train}", "{stretch}")
-    :move(train, stretch) => report_move(edit state, "{stretch}", "{train}")
-    :pick_up(train, car) => report_pickup(edit state, "{car}", "{train}")
-    :spot(train, car, siding) => report_spot(edit state, "{car}", "{siding}", "{train}")
+    :move(train, stretch) => report_move(edit state, "{train}", "{stretch}")
+    :pick_up(train, car) => report_pickup(edit state, "{train}", "{car}")
+    :spot(train, car, siding) => report_spot(edit state, "{train}", "{car}", "{siding}")
     :correct_car(car, place, step) =>
       _ = corrections.correct_car(edit state, "{car}", real_place(place), step)
     :correct_train(train, stretch) =>
@@ -196,42 +196,23 @@ fn set_up_run(wanted: [ModelCar], route: [StretchNo]) -> State {
   }))
 
   trains.end(edit state, "1")
-  warrants.grant(edit state, "0", ["1", "2"])
   trains.set_route(edit state, "0", route.map(stretch => railroad.Name("{stretch}")), "new")
   state
-}
-
-fn report_pickup(edit state: State, car: Str, train: railroad.Name = "0") {
-  _ = crew_report.make(edit state, train, none, it => switching.pick_up(edit it, train, car))
-}
-
-fn report_spot(edit state: State, car: Str, siding: railroad.Name, train: railroad.Name = "0") {
-  _ = crew_report.make(edit state, train, none, it => switching.spot(edit it, train, car, siding))
-}
-
-fn report_move(edit state: State, to: Str, train: railroad.Name = "0") {
-  _ = crew_report.make(edit state, train, none, it => warrants.move_train(edit it, train, to))
-}
-
-fn travel(edit state: State, stretch: Str) {
-  if state.train("0").at == stretch { return }
-  if state.train("0").at != "1" and stretch != "1" { report_move(edit state, "1") }
-  report_move(edit state, stretch)
 }
 
 test "a crew can work a printed list to its end" (wanted: [ModelCar; 10], route: [StretchNo; 3]) {
   var state = set_up_run(wanted, route)
   list = switch_list.for_train(state, "0")
   for stop in list.stops {
-    travel(edit state, stop.stretch)
+    travel(edit state, "0", stop.stretch)
     for job in stop.pickups {
       expect state.car(job.car).is_on(job.siding)
-      report_pickup(edit state, job.car)
+      report_pickup(edit state, "0", job.car)
     }
 
     for job in stop.spots {
       step = state.car(job.car).step
-      report_spot(edit state, job.car, job.siding)
+      report_spot(edit state, "0", job.car, job.siding)
       expect (state.car(job.car).step != step) == (job.siding == job.destination)
       expect job.siding == job.destination or state.siding(job.siding).kind is :yard
     }
@@ -254,11 +235,11 @@ test "a crew that asks again after every job comes to an end, and handles no car
     if stops[0].pickups.first() is some(job) {
       expect not picked_up.has(job.car)
       picked_up.add(job.car)
-      report_pickup(edit state, job.car)
+      report_pickup(edit state, "0", job.car)
     } else if stops[0].spots.first() is some(job) {
-      report_spot(edit state, job.car, job.siding)
+      report_spot(edit state, "0", job.car, job.siding)
     } else {
-      travel(edit state, (stops.get(1) else break).stretch)
+      travel(edit state, "0", (stops.get(1) else break).stretch)
     }
   }
 
@@ -272,29 +253,27 @@ test "correcting a mistaken pickup, spot or step gives the crew its list back" (
 ) {
   var state = set_up_run(wanted, route)
   for stop in switch_list.for_train(state, "0").stops {
-    travel(edit state, stop.stretch)
-    for job in stop.pickups { report_pickup(edit state, job.car) }
-    for job in stop.spots { report_spot(edit state, job.car, job.siding) }
+    work_stop(edit state, "0", stop)
     if not keeps_lists { state.kept_lists.clear() }
-    for name in state.cars.all().keys() { expect_mistakes_undone(state, name, keeps_lists) }
+    for name in state.cars.all().keys() { expect_mistakes_corrected(state, name, keeps_lists) }
   }
 }
 
-fn expect_mistakes_undone(state: State, name: Str, keeps_lists: Bool) {
+fn expect_mistakes_corrected(state: State, name: Str, keeps_lists: Bool) {
   car = state.car(name)
-  expect_undone(state, name, keeps_lists, it => report_pickup(edit it, name))
-  expect_undone(
+  expect_corrected(state, name, keeps_lists, it => report_pickup(edit it, "0", name))
+  expect_corrected(
     state,
     name,
     keeps_lists,
     it => _ = corrections.correct_car(edit it, name, car.place, 5 - car.step),
   )
   for siding in state.sidings_at(state.train("0").at) {
-    expect_undone(state, name, keeps_lists, it => report_spot(edit it, name, siding))
+    expect_corrected(state, name, keeps_lists, it => report_spot(edit it, "0", name, siding))
   }
 }
 
-fn expect_undone(
+fn expect_corrected(
   before: State,
   name: Str,
   keeps_lists: Bool,
@@ -313,17 +292,17 @@ test "a delivery that's put right by a correction ends as if it had been reporte
 ) {
   var state = set_up_run(wanted, route)
   for stop in switch_list.for_train(state, "0").stops {
-    travel(edit state, stop.stretch)
-    for job in stop.pickups { report_pickup(edit state, job.car) }
+    travel(edit state, "0", stop.stretch)
+    for job in stop.pickups { report_pickup(edit state, "0", job.car) }
     for job in stop.spots {
       before = copy state
-      report_spot(edit state, job.car, job.siding)
+      report_spot(edit state, "0", job.car, job.siding)
       if job.siding != job.destination { continue }
 
       expect_put_right(before, state, job.car)
       for siding in before.sidings_at(stop.stretch).filter(it => it != job.siding) {
         var mistaken = copy before
-        report_spot(edit mistaken, job.car, siding) catch _ { continue }
+        report_spot(edit mistaken, "0", job.car, siding) catch _ { continue }
         expect_put_right(mistaken, state, job.car)
       }
     }
@@ -347,16 +326,15 @@ test "putting a train back and setting its route again gives the crew its list b
 ) {
   var state = set_up_run(wanted, route)
   for stop in switch_list.for_train(state, "0").stops {
-    travel(edit state, stop.stretch)
-    for job in stop.pickups { report_pickup(edit state, job.car) }
-    for job in stop.spots { report_spot(edit state, job.car, job.siding) }
+    work_stop(edit state, "0", stop)
 
     // Setting a route drops the kept list, mistake or not.
     var rerouted = copy state
     rerouted.kept_lists.clear()
     for too_soon in ["0", "1", "2"] {
       var put_back = copy state
-      travel(edit put_back, too_soon)
+      travel(edit put_back, "0", too_soon)
+      warrants.grant(edit put_back, "0", [stop.stretch])
       _ = corrections.correct_train(edit put_back, "0", stop.stretch)
       trains.set_route(edit put_back, "0", state.train("0").route, "another")
       expect switch_list.for_train(put_back, "0") == switch_list.for_train(rerouted, "0")
@@ -370,10 +348,10 @@ test "a refresh that gives a train nowhere new to go never sends it back for a c
 ) {
   var state = set_up_run(wanted, route), left = Set<Text>()
   for stop in switch_list.for_train(state, "0").stops {
-    travel(edit state, stop.stretch)
-    for job in stop.pickups { report_pickup(edit state, job.car) }
+    travel(edit state, "0", stop.stretch)
+    for job in stop.pickups { report_pickup(edit state, "0", job.car) }
     for job in stop.spots {
-      report_spot(edit state, job.car, job.siding)
+      report_spot(edit state, "0", job.car, job.siding)
       left.add(job.car)
     }
 
@@ -399,10 +377,11 @@ test "a route elsewhere starts a run just when the last is done, with no correct
     var run = was.run
     match event {
       :moved(to) => {
-        travel(edit state, "{to}")
+        travel(edit state, "0", "{to}")
         if was.at != "{to}" { may_start_run = true }
       }
       :corrected(at) => {
+        warrants.grant(edit state, "0", ["{at}"])
         _ = corrections.correct_train(edit state, "0", "{at}")
         may_start_run = false
       }

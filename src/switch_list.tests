@@ -1,8 +1,5 @@
 import server/scenarios { TestClient, power_loss, start }
-import ./testing/club {
-  add_car, add_cars, dispatch, lay_siding, make_up, move_to, outcome, pick_up, report, reroute,
-  serve, spot, summary, warrant, with_server,
-}
+import ./testing/club { add_car, add_cars, dispatch, lay_siding, make_up, move_to, outcome, pick_up, report, reroute, serve, spot, summary, warrant, with_server }
 import ./testing/layouts { Club, line_with_small_yards, line_with_towns, open_line, start_session }
 
 test "a list follows the waybills, and shrinks as the crew reports" with scenarios {

@@ -1,9 +1,6 @@
 import tasks
 import server/scenarios { Reply, TestClient, kill, start }
-import ./testing/club {
-  add_cars, correct_onto, correct_train, dispatch, lay_siding, move_to, outcome, report, reroute,
-  signed_in, spot, summary, warrant, with_server,
-}
+import ./testing/club { add_cars, correct_onto, correct_train, dispatch, lay_siding, move_to, outcome, report, reroute, signed_in, spot, summary, warrant, with_server }
 import ./testing/layouts { Club, lay_line, open_line, start_session }
 
 with scenarios

@@ -11,6 +11,8 @@ import ./planner { Goal, Load, RouteSiding }
 import ./railroad { Car, Place, SidingKind, SwitchList }
 import ./sidings
 import ./stretches
+import ./testing/club { pick_up, serve, spot }
+import ./testing/crew { report_pickup, report_spot, travel, work_stop }
 import ./trains
 import ./undo
 import ./warrants
@@ -56,14 +58,6 @@ fn lay_out(any_sidings: [AnySiding], any_cars: [AnyCar]) -> State {
   }
 
   state
-}
-
-fn travel(edit state: State, train: Str, to: Str) {
-  from = state.train(train).at
-  if from == to { return }
-  warrants.grant(edit state, train, [to])
-  _ = crew_report.make(edit state, train, none, it => warrants.move_train(edit it, train, to))
-  warrants.release(edit state, train, from)
 }
 
 // Reads the list back as a plan, with its cars in the order that NOTES.md gives, and checks that.
@@ -166,14 +160,6 @@ fn cross_off_stop(edit paper: SwitchList, to: Str) {
   }
 
   paper.stops.insert(0, here)
-}
-
-fn report_pickup(edit state: State, train: Name, car: Str) {
-  _ = crew_report.make(edit state, train, none, it => switching.pick_up(edit it, train, car))
-}
-
-fn report_spot(edit state: State, train: Name, car: Str, siding: Name) {
-  _ = crew_report.make(edit state, train, none, it => switching.spot(edit it, train, car, siding))
 }
 
 // The crew crosses each job off a printed list. Between stops, they pass through the `detours`.
@@ -376,12 +362,7 @@ fn run_turn(edit state: State, from: Name, to: Name, run: Str) -> Int {
   trains.set_route(edit state, "turn", [to, from], run)
   list = switch_list.for_train(state, "turn")
   expect only_forwards(state, list)
-  for stop in list.stops {
-    travel(edit state, "turn", stop.stretch)
-    for job in stop.pickups { report_pickup(edit state, "turn", job.car) }
-    for job in stop.spots { report_spot(edit state, "turn", job.car, job.siding) }
-  }
-
+  for stop in list.stops { work_stop(edit state, "turn", stop) }
   trains.end(edit state, "turn")
   list.stops.sum(stop => stop.spots.count(job => job.siding == job.destination))
 }
