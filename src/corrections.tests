@@ -1,6 +1,12 @@
+import error
 import server/scenarios
-import ./testing/club { add_car, correct_onto, move_to, outcome, pick_up, report, reroute, spot, summary, with_server }
+import ./switch_list
+import ./testing/club {
+  add_car, correct_onto, move_to, outcome, pick_up, report, reroute, spot, summary, with_server,
+}
+import ./testing/crew { report_pickup, report_spot, travel, work_stop }
 import ./testing/layouts { Club, line_with_small_yards, start_session }
+import ./testing/drawn_line { DrawnCar, StretchNo, set_up_run }
 
 with scenarios
 
@@ -94,4 +100,100 @@ test "a train that's put back from its last stop is still on its run, until it m
     reroute(sue, ["b", "c"])
     expect summary(sue) == "c:; b: +K; c: K>y1"
   })
+}
+
+test "correcting a mistaken pickup, spot or step gives the crew its list back" (
+  wanted: [DrawnCar; 10],
+  route: [StretchNo; 3],
+  keeps_lists: Bool,
+) {
+  var state = set_up_run(wanted, route)
+  for stop in switch_list.for_train(state, "0").stops {
+    work_stop(edit state, "0", stop)
+    if not keeps_lists { state.kept_lists.clear() }
+    for name in state.cars.all().keys() { expect_mistakes_corrected(state, name, keeps_lists) }
+  }
+}
+
+fn expect_mistakes_corrected(state: State, name: Str, keeps_lists: Bool) {
+  car = state.car(name)
+  expect_corrected(state, name, keeps_lists, it => report_pickup(edit it, "0", name))
+  expect_corrected(
+    state,
+    name,
+    keeps_lists,
+    it => _ = correct_car(edit it, name, car.place, 5 - car.step),
+  )
+  for siding in state.sidings_at(state.train("0").at) {
+    expect_corrected(state, name, keeps_lists, it => report_spot(edit it, "0", name, siding))
+  }
+}
+
+fn expect_corrected(
+  before: State,
+  name: Str,
+  keeps_lists: Bool,
+  mistake: fn(edit State) fails error.Error,
+) {
+  var state = copy before
+  mistake(edit state) catch _ { return }  // A report that's refused needs no correction.
+  if not keeps_lists { state.kept_lists.clear() }
+  _ = correct_car(edit state, name, before.car(name).place, before.car(name).step)
+  expect switch_list.for_train(state, "0") == switch_list.for_train(before, "0")
+}
+
+test "a delivery that's put right by a correction ends as if it had been reported" (
+  wanted: [DrawnCar; 10],
+  route: [StretchNo; 3],
+) {
+  var state = set_up_run(wanted, route)
+  for stop in switch_list.for_train(state, "0").stops {
+    travel(edit state, "0", stop.stretch)
+    for job in stop.pickups { report_pickup(edit state, "0", job.car) }
+    for job in stop.spots {
+      before = copy state
+      report_spot(edit state, "0", job.car, job.siding)
+      if job.siding != job.destination { continue }
+
+      expect_put_right(before, state, job.car)
+      for siding in before.sidings_at(stop.stretch).filter(it => it != job.siding) {
+        var mistaken = copy before
+        report_spot(edit mistaken, "0", job.car, siding) catch _ { continue }
+        expect_put_right(mistaken, state, job.car)
+      }
+    }
+  }
+}
+
+fn expect_put_right(mistaken: State, reported: State, name: Str) {
+  var state = copy mistaken
+  _ = correct_car(edit state, name, reported.car(name).place, reported.car(name).step)
+
+  // A correction keeps no list, so before the crew's first report the train gets a fresh one.
+  var expected = copy reported
+  if not mistaken.kept_lists.has("0") { expected.kept_lists.clear() }
+  expect switch_list.for_train(state, "0") == switch_list.for_train(expected, "0")
+  expect state.car(name) == reported.car(name)
+}
+
+test "putting a train back and setting its route again gives the crew its list back" (
+  wanted: [DrawnCar; 10],
+  route: [StretchNo; 3],
+) {
+  var state = set_up_run(wanted, route)
+  for stop in switch_list.for_train(state, "0").stops {
+    work_stop(edit state, "0", stop)
+
+    // Setting a route drops the kept list, mistake or not.
+    var rerouted = copy state
+    rerouted.kept_lists.clear()
+    for too_soon in ["0", "1", "2"] {
+      var put_back = copy state
+      travel(edit put_back, "0", too_soon)
+      warrants.grant(edit put_back, "0", [stop.stretch])
+      _ = correct_train(edit put_back, "0", stop.stretch)
+      trains.set_route(edit put_back, "0", state.train("0").route, "another")
+      expect switch_list.for_train(put_back, "0") == switch_list.for_train(rerouted, "0")
+    }
+  }
 }

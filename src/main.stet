@@ -24,7 +24,7 @@
 // - A crew that follows its list loses a place for a car. Each report goes through
 //   `crew_report.make`, and workable.tests checks that the crew then gets just the rest.
 // - A refreshed list sends a train back for a car that it has left. `Train.set_route` keeps the run
-//   unless there's somewhere new to go, and model.tests refreshes lists at every stop.
+//   unless there's somewhere new to go, and runs.tests refreshes lists at every stop.
 // - An undo leaves part of its report behind, or is refused halfway. `undo.report_and_undo` proves
 //   that it reverses any report, and `undo.take_back` claims that a refusal changes nothing.
 // - Someone acts beyond their role. Each handler names its caller, and `State.rules` checks again.

@@ -1,5 +1,8 @@
 import server/scenarios { TestClient, power_loss, start }
-import ./testing/club { add_car, add_cars, dispatch, lay_siding, make_up, move_to, outcome, pick_up, report, reroute, serve, spot, summary, warrant, with_server }
+import ./testing/club {
+  add_car, add_cars, dispatch, lay_siding, make_up, move_to, outcome, pick_up, report, reroute,
+  serve, spot, summary, warrant, with_server,
+}
 import ./testing/layouts { Club, line_with_small_yards, line_with_towns, open_line, start_session }
 
 test "a list follows the waybills, and shrinks as the crew reports" with scenarios {
@@ -183,48 +186,6 @@ test "a full yard and a full industry trade a delivery for a wait, if the train 
     reroute(sue, ["b", "a"])
     expect summary(sue) == "a: +N; b: +M N>mill; a: M>west"
     report(sue, "+N b +M N>mill a M>west")
-  })
-}
-
-// The local is at its last stop, and has delivered K but not yet J. N has just been added.
-fn deliver_at_last_stop() -> TestClient {
-  sue = open_line([("mill", "b", 150), ("shed", "b", 150)])
-  add_cars(sue, [("K", 50, "dock", "mill")], then: "shed")
-  add_cars(sue, [("J", 50, "dock", "mill")], then: "far")
-  dispatch(sue, "a", ["b"])
-  report(sue, "+K +J b K>mill")
-  add_cars(sue, [("N", 50, "shed", "mill")])
-  sue
-}
-
-test "a list that's refreshed at the last stop leaves alone the cars that were just delivered"
-    with scenarios {
-  stops = each(0..=2)
-  with_server(() => {
-    sue = deliver_at_last_stop()
-    reroute(sue, List.filled(stops, Text("b")))
-    expect summary(sue) == "b: +N J>mill N>mill"
-    expect outcome(sue.post("/trains/local/undo", `{"reason":"too soon"}`)) == "409 nothing_to_undo"
-  })
-}
-
-test "after a refresh, a train starts a new run by going elsewhere or being made up again"
-    with scenarios {
-  goes_on = each(true, false)
-  with_server(() => {
-    sue = deliver_at_last_stop()
-    reroute(sue, ["b"])
-    report(sue, "+N J>mill N>mill")
-    reroute(sue, ["b"])
-    expect summary(sue) == "b:"
-    if goes_on {
-      reroute(sue, ["e"])
-      expect summary(sue) == "b: +J +K K>shed; e: J>far"
-    } else {
-      expect outcome(sue.delete("/trains/local")) == "204"
-      dispatch(sue, "b", [])
-      expect summary(sue) == "b: +K K>shed"
-    }
   })
 }
 

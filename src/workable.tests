@@ -16,6 +16,7 @@ import ./testing/crew { report_pickup, report_spot, travel, work_stop }
 import ./trains
 import ./undo
 import ./warrants
+import ./testing/drawn_line { DrawnCar, set_up_run }
 
 // Things are named by their numbers. Between runs, each train stands on a stretch of its own.
 type StretchNo = Int where 0 <= it <= 4
@@ -394,4 +395,53 @@ test "a full layout with two yards is still delivering cars after many evenings"
     _ = run_turn(edit state, "west", "east", "{evening} transfer")
     expect delivered == 4
   }
+}
+
+test "a crew can work a printed list to its end" (
+  wanted: [DrawnCar; 10],
+  route: [drawn_line.StretchNo; 3],
+) {
+  var state = set_up_run(wanted, route)
+  list = switch_list.for_train(state, "0")
+  for stop in list.stops {
+    travel(edit state, "0", stop.stretch)
+    for job in stop.pickups {
+      expect state.car(job.car).is_on(job.siding)
+      report_pickup(edit state, "0", job.car)
+    }
+
+    for job in stop.spots {
+      step = state.car(job.car).step
+      report_spot(edit state, "0", job.car, job.siding)
+      expect (state.car(job.car).step != step) == (job.siding == job.destination)
+      expect job.siding == job.destination or state.siding(job.siding).kind is :yard
+    }
+  }
+
+  expect state.cars_in("0") == list.stay_aboard
+}
+
+// A list that's planned afresh may share out tight room differently from the last. So a car that
+// one list had a place for can end up waiting in the train, and the last list has to say so.
+test "a crew that asks again after every job comes to an end, and handles no car twice" (
+  wanted: [DrawnCar; 10],
+  route: [drawn_line.StretchNo; 3],
+  keeps_lists: Bool,
+) {
+  var state = set_up_run(wanted, route), picked_up = Set<Text>()
+  loop {
+    if not keeps_lists { state.kept_lists.clear() }
+    stops = switch_list.for_train(state, "0").stops
+    if stops[0].pickups.first() is some(job) {
+      expect not picked_up.has(job.car)
+      picked_up.add(job.car)
+      report_pickup(edit state, "0", job.car)
+    } else if stops[0].spots.first() is some(job) {
+      report_spot(edit state, "0", job.car, job.siding)
+    } else {
+      travel(edit state, "0", (stops.get(1) else break).stretch)
+    }
+  }
+
+  expect state.cars_in("0") == switch_list.for_train(state, "0").stay_aboard
 }
