@@ -1,8 +1,8 @@
 import server/scenarios
-import ./testing/club { add_car, outcome, with_server }
-import ./testing/layouts { Club, make_up_local, open_club }
 import ./sidings
 import ./stretches
+import ./testing/club { add_car, outcome, with_server }
+import ./testing/layouts { Club, make_up_local, open_club }
 
 test "a car takes room on its siding until it's removed" with scenarios {
   with_server(() => {

@@ -5,8 +5,8 @@ import ./testing/club {
   add_car, correct_onto, move_to, outcome, pick_up, report, reroute, spot, summary, with_server,
 }
 import ./testing/crew { report_pickup, report_spot, travel, work_stop }
-import ./testing/layouts { Club, line_with_small_yards, start_session }
 import ./testing/drawn_line { DrawnCar, StretchNo, set_up_run }
+import ./testing/layouts { Club, line_with_small_yards, start_session }
 
 with scenarios
 

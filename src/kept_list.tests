@@ -1,9 +1,19 @@
 import tasks
 import server/scenarios { TestClient }
-import ./testing/club { add_cars, correct_onto, dispatch, lay_siding, move_to, outcome, report, reroute, serve, summary, warrant, with_server }
-import ./testing/layouts { line_with_small_yards, line_with_towns, open_line }
-import ./crew_report
+import ./distance_rule { only_forwards }
+import ./railroad { Name }
 import ./stretches
+import ./switch_list
+import ./switching
+import ./testing/club {
+  add_cars, correct_onto, dispatch, lay_siding, move_to, outcome, report, reroute, serve, summary,
+  warrant, with_server,
+}
+import ./testing/crew { report_move, report_pickup, report_spot, travel }
+import ./testing/drawn_junction {
+  AnyCar, AnySiding, Event, Run, StretchNo, cross_off_stop, happen, lay_out, start_run,
+}
+import ./testing/layouts { line_with_small_yards, line_with_towns, open_line }
 import ./trains
 import ./warrants
 
@@ -178,7 +188,7 @@ test "a train's kept list ends with it" {
   for name in ["a", "b"] { stretches.save(edit state, name, ["junction"]) }
   trains.make_up(edit state, "local", "a", crew: [], run: "1")
   warrants.grant(edit state, "local", ["b"])
-  _ = crew_report.make(edit state, "local", none, it => warrants.move_train(edit it, "local", "b"))
+  report_move(edit state, "local", "b")
   expect state.kept_lists.size() == 1
   trains.end(edit state, "local")
   expect state.kept_lists.size() == 0
@@ -244,4 +254,82 @@ test "a kept list still sends a car to wait on a yard that has become an industr
     reroute(sue, ["b", "c"])
     expect summary(sue) == "a:; b: K>mid; c:"
   })
+}
+
+fn has_jobs(list: SwitchList) -> Bool {
+  list.stops.any(stop => not stop.pickups.is_empty() or not stop.spots.is_empty())
+}
+
+// The crew crosses each job off a printed list. Between stops, they pass through the `detours`.
+test "a crew that works its list gets just the rest of it each time that they ask" (
+  any_sidings: [AnySiding; 7],
+  any_cars: [AnyCar; 10],
+  run: Run,
+  detours: [StretchNo?; 8],
+) {
+  var state = lay_out(any_sidings, any_cars), moves = 0
+  train = start_run(edit state, run, "run")
+  var paper = switch_list.for_train(state, train)
+  while has_jobs(paper) {
+    expect switch_list.for_train(state, train) == paper
+    edit here = paper.stops[0]
+    if not here.pickups.is_empty() {
+      report_pickup(edit state, train, here.pickups.remove(0).car)
+    } else if not here.spots.is_empty() {
+      job = here.spots.remove(0)
+      report_spot(edit state, train, job.car, job.siding)
+    } else {
+      to = if detours.get(moves) is some(some(via)) { "{via}" } else { paper.stops[1].stretch }
+      travel(edit state, train, to)
+      cross_off_stop(edit paper, to)
+      moves += 1
+    }
+  }
+
+  expect state.cars_in(train) == paper.stay_aboard
+}
+
+// Whether a list should still be used, found by trying its jobs.
+fn still_stands(before: State, train: Name, paper: SwitchList) -> Bool {
+  var state = copy before
+  for stop in paper.stops {
+    travel(edit state, train, stop.stretch)
+    for job in stop.pickups {
+      _ = switching.pick_up(edit state, train, job.car) catch _ { return false }
+    }
+
+    for job in stop.spots {
+      if state.cars.get(job.car)?.destination() != job.destination { return false }
+      _ = switching.spot(edit state, train, job.car, job.siding) catch _ { return false }
+    }
+  }
+
+  has_jobs(paper)
+    and only_forwards(before, paper)
+    and state.cars_in(train).all(car => paper.stay_aboard.has(car))
+}
+
+test "whatever the crew and the superintendent do, a list is kept for just as long as it stands" (
+  any_sidings: [AnySiding; 7],
+  any_cars: [AnyCar; 10],
+  run: Run,
+  events: [Event; 24],
+) {
+  var state = lay_out(any_sidings, any_cars), kept: SwitchList? = none
+  train = start_run(edit state, run, "run")
+  for event in events {
+    var afresh = copy state
+    afresh.kept_lists.clear()
+    var expected = switch_list.for_train(afresh, train)
+    if kept is some(paper) and still_stands(state, train, paper) {
+      expected = SwitchList {
+        ..paper,
+        stay_aboard: paper.stay_aboard.filter(car => state.cars_in(train).has(car)),
+      }
+    }
+
+    expect switch_list.for_train(state, train) == expected and only_forwards(state, expected)
+    crossed_off = happen(edit state, train, event, expected) catch _ { continue }
+    if crossed_off is not none { kept = crossed_off }
+  }
 }

@@ -22,7 +22,7 @@
 // - A list misses a delivery that there's room for. `Draft.rearrange` searches for one, and
 //   plan_rules.tests tries every way to place the other cars.
 // - A crew that follows its list loses a place for a car. Each report goes through
-//   `crew_report.make`, and workable.tests checks that the crew then gets just the rest.
+//   `crew_report.make`, and kept_list.tests checks that the crew then gets just the rest.
 // - A refreshed list sends a train back for a car that it has left. `Train.set_route` keeps the run
 //   unless there's somewhere new to go, and runs.tests refreshes lists at every stop.
 // - An undo leaves part of its report behind, or is refused halfway. `undo.report_and_undo` proves

@@ -1,7 +1,6 @@
 // Generated operating sessions, run on both the real State and a plain model of SPEC.md.
 import ./corrections
 import ./state { State }
-import ./testing/club { correct_train, pick_up, spot }
 import ./testing/crew { report_move, report_pickup, report_spot }
 import ./testing/drawn_line {
   DrawnCar, SidingNo, StepNo, StretchNo, TrainNo, Where, real_place, siding_lengths,

@@ -6,8 +6,8 @@ import ./railroad
 import ./switch_list
 import ./testing/club { add_cars, dispatch, outcome, report, reroute, summary, with_server }
 import ./testing/crew { report_pickup, report_spot, travel }
-import ./testing/layouts { open_line }
 import ./testing/drawn_line { DrawnCar, StretchNo, set_up_run }
+import ./testing/layouts { open_line }
 import ./trains
 import ./warrants
 

@@ -1,7 +1,7 @@
 import server/scenarios
+import ./stretches
 import ./testing/club { add_cars, dispatch, outcome, pick_up, report, summary, with_server }
 import ./testing/layouts { Club, open_club, open_line }
-import ./stretches
 
 test "the superintendent keeps the sidings, and anyone can see them" with scenarios {
   with_server(() => {

@@ -1,7 +1,7 @@
 import server/scenarios
+import ./stretches
 import ./testing/club { enroll, outcome, with_server }
 import ./testing/layouts { Club, make_up_local, open_club }
-import ./stretches
 
 test "a new train holds the stretch that it stands on, until it ends" with scenarios {
   with_server(() => {

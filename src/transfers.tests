@@ -1,5 +1,7 @@
 import server/scenarios
-import ./testing/club { add_cars, dispatch, enroll, lay_siding, outcome, serve, summary, with_server }
+import ./testing/club {
+  add_cars, dispatch, enroll, lay_siding, outcome, serve, summary, with_server,
+}
 import ./testing/layouts { line_with_towns }
 
 with scenarios

@@ -1,6 +1,13 @@
 import tasks
 import server/scenarios { Reply, TestClient, kill, start }
-import ./testing/club { add_cars, correct_onto, correct_train, dispatch, lay_siding, move_to, outcome, report, reroute, signed_in, spot, summary, warrant, with_server }
+import ./switch_list
+import ./testing/club {
+  add_cars, correct_onto, correct_train, dispatch, lay_siding, move_to, outcome, report, reroute,
+  signed_in, spot, summary, warrant, with_server,
+}
+import ./testing/drawn_junction {
+  AnyCar, AnySiding, CarNo, Event, Run, StretchNo, happen, lay_out, start_run,
+}
 import ./testing/layouts { Club, lay_line, open_line, start_session }
 
 with scenarios
@@ -236,6 +243,19 @@ test "an undo keeps later changes to the car and the crew" {
   })
 }
 
+test "an undo puts a car on its old step, even of a new waybill" {
+  with_server(() => {
+    sue = open_line([("mill", "b", 50), ("shed", "c", 50)])
+    add_cars(sue, [("K", 50, "dock", "mill")], then: "far")
+    dispatch(sue, "a", ["b", "c"])
+    report(sue, "+K b K>mill")
+    expect sue.patch("/cars/K", `{"waybill":["shed","dock","shed","dock"]}`).int_at("step") == 2
+    expect outcome(undo(sue)) == "200" and find(sue, "K") == "local 1"
+    expect sue.get("/cars/K").text_at("destination") == "shed"
+    expect summary(sue) == "b:; c: K>shed"
+  })
+}
+
 test "a list is still kept after an undo, unless the undone report was what kept it" {
   (reports, expected) = each(
     ("+box", "ashby: +box +flat; barrow: box>mill flat>mill"),
@@ -296,15 +316,33 @@ test "two undos that race a move never take back the same report" {
   })
 }
 
-test "an undo puts a car on its old step, even of a new waybill" {
-  with_server(() => {
-    sue = open_line([("mill", "b", 50), ("shed", "c", 50)])
-    add_cars(sue, [("K", 50, "dock", "mill")], then: "far")
-    dispatch(sue, "a", ["b", "c"])
-    report(sue, "+K b K>mill")
-    expect sue.patch("/cars/K", `{"waybill":["shed","dock","shed","dock"]}`).int_at("step") == 2
-    expect outcome(undo(sue)) == "200" and find(sue, "K") == "local 1"
-    expect sue.get("/cars/K").text_at("destination") == "shed"
-    expect summary(sue) == "b:; c: K>shed"
-  })
+fn expect_undone(before: State, train: Name, make: fn(edit State) -> Move fails error.Error) {
+  var state = copy before
+  _ = crew_report.make(edit state, train, none, make) catch _ { return }
+  _ = take_back(edit state, train)
+  expect state.cars.all().to_list() == before.cars.all().to_list()
+  expect state.sidings.all().to_list() == before.sidings.all().to_list()
+  expect state.train(train) == before.train(train)
+  expect switch_list.for_train(state, train) == switch_list.for_train(before, train)
+}
+
+test "whatever came before, undoing a report gives back the cars, the train and its list" (
+  any_sidings: [AnySiding; 7],
+  any_cars: [AnyCar; 10],
+  run: Run,
+  steps: [(Event, CarNo, StretchNo); 12],
+) {
+  var state = lay_out(any_sidings, any_cars)
+  train = start_run(edit state, run, "run")
+  for (event, car, stretch) in steps {
+    warrants.grant(edit state, train, ["{stretch}"])
+    expect_undone(state, train, it => warrants.move_train(edit it, train, "{stretch}"))
+    expect_undone(state, train, it => switching.pick_up(edit it, train, "{car}"))
+    for siding in state.sidings_at(state.train(train).at) {
+      expect_undone(state, train, it => switching.spot(edit it, train, "{car}", siding))
+    }
+
+    list = switch_list.for_train(state, train)
+    _ = happen(edit state, train, event, list) catch _ { continue }
+  }
 }

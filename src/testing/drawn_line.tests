@@ -36,7 +36,10 @@ pub fn lay_out() -> State {
     sidings.save(edit state, "{at}", "{at % 3}", kind, length)
   }
 
-  for train, at in [0, 2] { trains.make_up(edit state, "{train}", "{at}", crew: [], run: "{train}") }
+  for train, at in [0, 2] {
+    trains.make_up(edit state, "{train}", "{at}", crew: [], run: "{train}")
+  }
+
   state
 }
 
