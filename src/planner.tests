@@ -357,6 +357,13 @@ test "no siding overfills, and no car is left short of a place that has room" (
   plan_rules.expect_room_used(sidings, loads, plan(sidings, loads))
 }
 
+// Whether the rules went round in a circle on the way to those goals, which a list doesn't show.
+pub fn goes_in_circle(sidings: [RouteSiding], loads: [Load], goals: [Goal]) -> Bool {
+  draft = work_out(sidings, loads)
+  expect draft.goals == goals
+  draft.is_in_circle
+}
+
 test "no car goes short of room that later cars could have done without" (
   any_sidings: [AnySiding; 4],
   any_loads: [AnyLoad; 9],

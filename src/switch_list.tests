@@ -154,6 +154,18 @@ test "a transfer gets room after a car from an industry" with scenarios {
   })
 }
 
+// Only B fits on mid until T has been transferred, so B is the first to be given it.
+test "a car in the train gets a nearer yard ahead of a later one in the train" with scenarios {
+  with_server(() => {
+    sue = line_with_towns([("A", 40, "dock", "farm"), ("B", 30, "dock", "farm")])
+    lay_siding(sue, "mid", "c", "yard", 40)
+    lay_siding(sue, "east", "e", "yard", 10)
+    add_cars(sue, [("T", 10, "mid", "farm")])
+    dispatch(sue, "a", ["c", "e"], coupled: ["A", "B"])
+    expect summary(sue) == "a: B>west; c: +T A>mid; e: T>east"
+  })
+}
+
 test "two full yards trade transfers, if the train comes back" with scenarios {
   with_server(() => {
     sue = line_with_towns([("K", 50, "west", "farm"), ("L", 50, "east", "mill")])
