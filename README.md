@@ -1,19 +1,35 @@
 # waybill
 
-An HTTP service for a model railroad club. It routes cars by four-step waybills, keeps sidings from overfilling, and gives each train sole use of its track.
+This is an HTTP service for a model railroad club that runs its layout like a real freight line. It tells each train's crew which cars to pick up and where to leave them. It keeps the sidings from overfilling, and it gives each train sole use of its track.
+
+The service uses the railroad's own words:
+- A **stretch** is a piece of the track that trains run on. Two stretches adjoin if they share the name of an end.
+- A **siding** is a side track of limited length, which a train works from one stretch. It's either an `industry`, where cars are loaded, or part of a `yard`, where they can wait. Lengths are whole numbers, in any one unit.
+- A **waybill** lists the four sidings that a car is to visit in turn. Each of those is a **step**, and the siding for the current step is the car's destination. After the fourth step, the waybill starts again.
+- A **pickup** takes a car from a siding into a train, and a **spot** leaves it on a siding. A spot on the car's destination is a **delivery**, and moves its waybill on one step.
+- A **warrant** is one train's permission to be on a stretch. A train always holds the warrant for the stretch that it stands on. It can only move to an adjoining stretch that it holds, and it keeps the one behind until that's released.
+- A **route** is the stretches that a train is to stop at. The train's **switch list** gives the pickups and then the spots, for where it stands and for each stop ahead.
+
+Members have one of three roles. The superintendent keeps the layout, the cars and the accounts. The dispatcher makes up trains and grants warrants. A crew works its train's list, and reports each pickup, spot and move.
 
 ## Running it
+Build the server, and start it:
 
     stet build
     SUPERINTENDENT_NAME=sue SUPERINTENDENT_PASSWORD='a long password' tmp/main
 
-Those two settings add the first superintendent, who adds everyone else. It listens on `HOST` and `PORT` (127.0.0.1 and 8080), and keeps its data in the folder `DATA` (data/). If members reach it by a domain name, put that in `HOSTS`.
+Those two settings add the first superintendent, who adds everyone else. The server listens on `HOST` and `PORT` (127.0.0.1 and 8080), and keeps its data in the folder `DATA` (data/). If members reach it by a domain name, put that in `HOSTS`.
 
-In another shell, this lays some track, and takes a boxcar from the yard to a mill:
+## An evening's work
+This example takes a boxcar from the yard to a mill, on a server that has no data yet. Run it in another bash shell. Sue sends every request, since a superintendent may also dispatch and report. A line that starts with `#` shows the reply to the request above it.
+
+First, she signs in:
 
     URL=http://127.0.0.1:8080
     TOKEN=$(curl -s $URL/login --json '{"name":"sue","password":"a long password"}' | sed 's/.*"token":"\([^"]*\)".*/\1/')
     api() { curl -s -X "$1" "$URL$2" -H "Authorization: Bearer $TOKEN" ${3:+--json "$3"}; echo; }
+
+The superintendent adds a member, the layout and a car. That only has to be done once.
 
     api POST /members '{"name":"cal","password":"another long one","role":"crew"}'
     api PUT /stretches/ashby '{"ends":["A","B"]}'
@@ -22,69 +38,24 @@ In another shell, this lays some track, and takes a boxcar from the yard to a mi
     api PUT /sidings/mill '{"stretch":"barrow","length":100}'
     api POST /cars '{"name":"ATSF-1234","length":40,"place":{"siding":"yard"},"waybill":["mill","yard","mill","yard"]}'
 
+The dispatcher makes up a train at ashby, and grants it the warrant for barrow:
+
     api POST /trains '{"name":"local","at":"ashby","route":["barrow"],"crew":["cal"]}'
     api POST /trains/local/warrants '{"stretches":["barrow"]}'
 
+The crew reads its list, and reports each job as it's done:
+
     api GET /trains/local/switch-list
+    # {"stops":[{"stretch":"ashby","pickups":[{"car":"ATSF-1234","siding":"yard","destination":"mill"}],"spots":[]},{"stretch":"barrow","pickups":[],"spots":[{"car":"ATSF-1234","siding":"mill","destination":"mill"}]}],"stay_aboard":[]}
     api POST /trains/local/pickups '{"car":"ATSF-1234"}'
     api POST /trains/local/moves '{"to":"barrow"}'
     api DELETE /trains/local/warrants/ashby
     api POST /trains/local/spots '{"car":"ATSF-1234","siding":"mill"}'
+    # {"name":"ATSF-1234","length":40,"place":{"siding":"mill"},"waybill":["mill","yard","mill","yard"],"step":2,"destination":"yard"}
 
-This goes on to add a second yard, which serves the town of dale. A car for dale is waiting in the first yard, so the local goes back and transfers it:
+The car has been delivered, so it's now on step 2, and a later train will take it back to the yard. The dispatcher ends the empty train, which frees its warrants:
 
-    api PUT /stretches/cove '{"ends":["C","D"]}'
-    api PUT /stretches/dale '{"ends":["D","E"],"served_from":"cove"}'
-    api PUT /sidings/east '{"stretch":"cove","length":400,"kind":"yard"}'
-    api PUT /sidings/farm '{"stretch":"dale","length":100}'
-    api POST /cars '{"name":"UP-77","length":50,"place":{"siding":"yard"},"waybill":["farm","mill","farm","mill"]}'
-
-    api GET /transfers
-    # {"transfers":[{"from":"ashby","to":"cove","cars":["UP-77"],"length":50}]}
-
-    api PATCH /trains/local '{"route":["ashby","cove"]}'
-    api POST /trains/local/warrants '{"stretches":["ashby","cove"]}'
-    api GET /trains/local/switch-list
-    # UP-77 is to be pulled from yard and spotted on east, and its destination is still farm.
-
-The crew then reports its move too soon, so the dispatcher undoes it:
-
-    api POST /trains/local/moves '{"to":"ashby"}'
-    api POST /trains/local/undo '{"reason":"The local is still at barrow"}'
-    # The local is at barrow again, and ashby is back on its route.
-
-## How it works
-- **Track.** A *stretch* is what a warrant covers. Two stretches adjoin if they share the name of an end. Each *siding* is worked from one stretch, and is an `industry` or part of a `yard`. Lengths are whole numbers, in any one unit.
-- **Warrants.** A train always holds the stretch that it stands on, from when it's made up. It moves to an adjoining stretch that it holds, and keeps the one behind until that's released.
-- **Switch lists.** A train's `route` is the stretches that it's to stop at. Its list gives the pickups and then the spots, for where it stands and for each stop ahead.
-- **A list that a crew has started is kept.** Each pickup, spot or move keeps the list that stood just before it. From then on the train's list is that one, less the jobs that are done and the stops that are passed. It gains no jobs, and reserves nothing against other trains. Setting the route, even to the same stops, drops it, and that's how a dispatcher gets a crew a fresh one. The list is also planned afresh while any of these is true:
-  - The kept list has no job left.
-  - Its remaining jobs can't all be done, in order, at the stops that are left.
-  - A car that it has still to handle has a different destination now.
-  - The train has a car that it has no spot for, and doesn't name under `stay_aboard`.
-  - It has still to pull a car from a yard, and would neither deliver that car nor leave it in a nearer yard.
-- **Runs.** A list doesn't send a train back for a car that it left on the same run. Once its route is done, a route that goes somewhere else starts a new run. One that's empty, or names only the stretch where the train stands, refreshes the list and continues the run. To start a new run in place, the dispatcher ends the train and makes it up again.
-- **Room** in a fresh list goes first to the cars in the train, then to other deliveries, then to cars that are pulled from industries to wait in a yard, and last to transfers. Finding which cars should give way is a search, and after 100,000 tries for a list, which as few as 23 cars can reach, it only looks for a quick way to make room. It stops at 500,000. The list still fits, but its later cars may be out of order.
-- **Rearranging.** For each delivery that's still left out, a second search moves the waiting cars to other yards, and pulls the cars in its way to any yards that will do. It doesn't follow chains of deliveries. It's counted in steps, which are looks at a car or a siding, and it stops short in these ways:
-  - Each delivery gets 2,000 steps. One that needs more is tried again, but only until the list has taken a million. The steps multiply with each car that has to move and each yard that it could take, so even a list of ten cars can reach that. With ten yards that other standing cars want, it finds places for four cars in a delivery's way, but may not for five.
-  - No delivery is tried after three million. Fitting the rest of the list around those that are found takes steps too, and more on a longer list. So 300 crowded cars can reach that, and on the largest layouts this search adds at most about 50 deliveries.
-  - While there are steps left, the first search's tries start again after each round of deliveries, and count as steps.
-- **Distance.** A stretch may be `served_from` the one whose yard sends out the trains that work it. A yard's distance for a car is the fewest moves from the yard to the `served_from` of the stretch that the car is bound for, whatever the warrants. It's 0 if the yard is on the stretch that the car is bound for, or if that has no `served_from`. Yards from which no track leads there are the farthest, and equally far.
-- **Overflow cars** stay in their train, on the same step. The list sends them to the nearest yard ahead that has room, and of those to the last on the route, where they wait until a train can deliver or transfer them. With no such yard, it names them under `stay_aboard`.
-- **Transfers.** If a fresh list doesn't deliver a car that stands in a yard, it takes the car to the nearest yard ahead that has room, so long as that's strictly nearer. The waybill stays on its step. `GET /transfers` has the cars in yards whose distance isn't 0, with an entry for each yard's stretch and `served_from`.
-- **Trades.** If two cars that would stay could each go to the other's siding, as a delivery, a wait or a transfer, and both would then fit, the list trades them. The route has to reach each siding once it has the car for it, so the train has to come back, unless both are on one stretch. Only pairs are found. The search for them stops after 100 million looks at a car or a siding.
-- **An undo** takes back a train's last accepted pickup, spot or move. The car goes back to its place and step, or the train to its stretch and route. The train's list, and whether its next route starts a new run, are as if the report hadn't been sent. The history keeps the report, and shows the undo as a correction. Like any correction, it needs room for the car, or a warrant for the train. It gets 409 `nothing_to_undo` if:
-  - The train has sent no report since it was made up, or since its route was last set. The cars that it's made up with don't count.
-  - Its last report has already been undone. An undo never reaches further back.
-  - The car or the train that the report moved is no longer where it left it, or the car is on another step.
-- **Other mistaken reports** are corrected by a dispatcher, who says where the car or train really is, and why. The history keeps both the mistake and the correction, with the place and step before each.
-- **After a correction,** a train isn't sent back for a car that was corrected onto its destination and its next step. A correction doesn't name a report, so that stops short:
-  - If neither the pickup nor the spot was reported, nothing says which train had the car. It counts only for the run that left the car where it stood before, if any.
-  - It counts for the run that the car's train is on now, even if the car was delivered on an earlier one.
-  - It doesn't cover a car that's corrected onto any other siding or step, such as one that was left to wait in a yard, or whose place and step are corrected one at a time.
-- **Putting a train back** by a correction doesn't restore its route, so the dispatcher sets that again. Any route that's set after a train's correction, and before its next move, continues its run. That stops short too:
-  - If the route had run out, and one that goes somewhere else is set before the correction or after the next move, it starts a new run.
-  - It continues the run even if the correction only supplied a missing report of the last stop. The cars that the train left then stay off its list until its next run.
+    api DELETE /trains/local
 
 ## Routes
 Each role may do all that those above it in this table may. A `?` marks a field that can be left out.
@@ -123,7 +94,83 @@ A `place` is `{"siding":"mill"}` or `{"train":"local"}`, a `step` is 1 to 4, and
 
 A refused request changes nothing, and gets a code and a sentence, as in `{"error":"siding_full","message":"The car needs 40, and the siding has room for 39."}`. To retry a report safely, send it with an `Idempotency-Key` header.
 
-## What's proved
+## What a club should know
+- **A car can be passed over evening after evening.** Room doesn't go by how long a car has waited, so a car for a busy industry may keep losing it to others.
+- **A crowded club layout can reach the limits of the searches that plan a list.** The list still fits, but it may give out room in the wrong order or miss a delivery, and it doesn't say so.
+- **A `PUT` replaces the whole siding or stretch.** Leaving out `kind` makes an industry, even of a yard, and leaving out `served_from` clears it.
+- **An undo takes the train's newest report.** The crew may have sent another since its mistake, so read `GET /history?train=local` first.
+- **Stop the server before you copy its data.** After a kill, a data file that's cut short opens without its later reports, and only the log warns of it. After a clean stop, such a file is refused.
+- **`GET /healthz` doesn't show whether data can be saved.** It only says that the server is running, and gets 200 even while nothing can be saved.
+
+## How a switch list is made
+Until its crew starts work, a train's list is planned afresh each time that it's read. A fresh list takes each car to its destination, if the train gets there once it has the car, and there's room. When there isn't room for all, it goes first to the cars in the train, then to the other deliveries, then to the cars that are pulled from industries to wait in a yard, and last to transfers between yards. NOTES.md has the details of that order.
+
+A car in the train or on an industry that can't be delivered is sent to wait in a yard, on the same step. It goes to the nearest yard ahead that has room, and of those to the last on the route. If there's no such yard, it stays where it is, and the list names a car that's in the train under `stay_aboard`.
+
+Two cars that would stay are traded if each could go to the other's siding, as a delivery, a wait or a transfer, and both would then fit. The route has to reach each siding once it has the car for it, so the train has to come back, unless both sidings are on one stretch.
+
+### Several yards
+A stretch may be `served_from` the one whose yard sends out the trains that work it, and that's what makes one yard nearer than another. A yard's distance for a car is the fewest moves from the yard to the `served_from` of the stretch that the car is bound for, whatever the warrants. It's 0 if the yard is on the stretch that the car is bound for, or if that has no `served_from`. Yards from which no track leads there are the farthest, and equally far.
+
+If a fresh list doesn't deliver a car that stands in a yard, it transfers the car to the nearest yard ahead that has room, so long as that's strictly nearer. The waybill stays on its step. `GET /transfers` has the cars in yards whose distance isn't 0, with an entry for each yard's stretch and `served_from`.
+
+This goes on from the example above. It adds a second yard, which serves the town of dale, and a car for dale that's waiting in the first yard:
+
+    api PUT /stretches/cove '{"ends":["C","D"]}'
+    api PUT /stretches/dale '{"ends":["D","E"],"served_from":"cove"}'
+    api PUT /sidings/east '{"stretch":"cove","length":400,"kind":"yard"}'
+    api PUT /sidings/farm '{"stretch":"dale","length":100}'
+    api POST /cars '{"name":"UP-77","length":50,"place":{"siding":"yard"},"waybill":["farm","mill","farm","mill"]}'
+    api GET /transfers
+    # {"transfers":[{"from":"ashby","to":"cove","cars":["UP-77"],"length":50}]}
+
+A train from ashby to cove is then asked to leave the car on east, though its destination is still farm:
+
+    api POST /trains '{"name":"local","at":"ashby","route":["cove"]}'
+    api POST /trains/local/warrants '{"stretches":["barrow","cove"]}'
+    api GET /trains/local/switch-list
+    # {"stops":[{"stretch":"ashby","pickups":[{"car":"UP-77","siding":"yard","destination":"farm"}],"spots":[]},{"stretch":"cove","pickups":[],"spots":[{"car":"UP-77","siding":"east","destination":"farm"}]}],"stay_aboard":[]}
+
+### Kept lists
+A list that a crew has started is kept. Each pickup, spot or move keeps the list that stood just before it. From then on the train's list is that one, less the jobs that are done and the stops that are passed. It gains no jobs, and reserves nothing against other trains. Setting the route, even to the same stops, drops it, and that's how a dispatcher gets a crew a fresh one. The list is also planned afresh while any of these is true:
+- The kept list has no job left.
+- Its remaining jobs can't all be done, in order, at the stops that are left.
+- A car that it has still to handle has a different destination now.
+- The train has a car that it has no spot for, and doesn't name under `stay_aboard`.
+- It has still to pull a car from a yard, and would neither deliver that car nor leave it in a nearer yard.
+
+### Runs
+A run is a train's trip along its route, and a list doesn't send a train back for a car that it left on the same run. Once the route is done, a route that goes somewhere else starts a new run. One that's empty, or names only the stretch where the train stands, refreshes the list and continues the run. To start a new run in place, the dispatcher ends the train and makes it up again.
+
+## Putting a mistake right
+An **undo** takes back a train's last accepted pickup, spot or move. Here the crew reports its move too soon, and the dispatcher undoes it:
+
+    api POST /trains/local/moves '{"to":"barrow"}'
+    api POST /trains/local/undo '{"reason":"The local is still at ashby"}'
+    # {"name":"local","at":"ashby","route":["cove"],"crew":[],"warrants":["ashby","barrow","cove"],"cars":[]}
+
+The car goes back to its place and step, or the train to its stretch and route. The train's list, and whether its next route starts a new run, are as if the report hadn't been sent. An undo gets 409 `nothing_to_undo` in these cases:
+- The train has sent no report since it was made up, or since its route was last set. The cars that it's made up with don't count.
+- Its last report has already been undone. An undo never reaches further back.
+- The car or the train that the report moved is no longer where it left it, or the car is on another step.
+
+For any other mistake, the dispatcher sends a **correction**, which says where the car or the train really is, and why. Putting a train back that way doesn't restore its route, so the dispatcher sets that again. NOTES.md says how a correction bears on a run.
+
+An undo or a correction needs room for the car, or a warrant for the train. The history keeps both the mistake and its correction, with the place and step before each, and it shows an undo as a correction.
+
+## The searches' limits
+Sharing out room can take very long, so each of three searches stops at a limit.
+
+**Finding which cars should give way** is counted in tries. After 100,000 tries for a list, which as few as 23 cars can reach, it only looks for a quick way to make room. It stops at 500,000. The list still fits, but its later cars may be out of order.
+
+**Finding trades** stops after 100 million looks at a car or a siding. It only finds pairs.
+
+**Rearranging** is for each delivery that's still left out. It moves the waiting cars to other yards, and pulls the cars in the delivery's way to any yards that will do. It doesn't follow chains of deliveries. It counts its own looks at a car or a siding, and it stops short in these ways:
+- Each delivery gets 2,000 looks. One that needs more is tried again, but only until the list has taken a million. The looks multiply with each car that has to move and each yard that it could take, so even a list of ten cars can reach that. With ten yards that other standing cars want, it finds places for four cars in a delivery's way, but may not for five.
+- No delivery is tried after three million. Fitting the rest of the list around those that are found takes looks too, and more on a longer list. So 300 crowded cars can reach that, and on the largest layouts this search adds at most about 50 deliveries.
+- While there are looks left, the first search's tries start again after each round of deliveries, and count as looks.
+
+## What's proved, and what's only tested
 All of the proofs take it that the store works as its authors say. None rules out a panic, or a request that runs out of time.
 
 **For every route.** These hold after any requests to a server that started empty. The store also checks each change for them as it's made. Here, an undo counts as a correction.
@@ -151,14 +198,16 @@ All of the proofs take it that the store works as its authors say. None rules ou
 
 No list pulls a car from a yard, unless it also spots that car on its destination or in a yard whose distance is strictly less. That's proved of a fresh list, and of the check on a kept one. Working out the distances from the track is only tested.
 
-**Checked at every change, and tested:** that nobody changes the railroad beyond their role or for another crew's train, which includes who may set a route, who may correct or undo and who may set a step by hand, and that the history is never rewritten.
+**Checked at every change, and tested.** Nobody changes the railroad beyond their role or for another crew's train. That includes who may set a route, who may correct or undo, and who may set a step by hand. The history is never rewritten.
 
-**Only tested,** besides what's named above:
-- **What a list holds:** which cars it names, the order in which it gives out room, its choice of yard, which transfers and trades it finds, and its `stay_aboard`. That includes missing no delivery that other yards would make room for.
-- **Kept lists:** when a list is kept and when it's planned afresh, and that a crew that works it gets just the rest.
-- **A train's route:** how stops come off it, when a new one starts a new run, and that a refresh doesn't send the train back for a car that it has left.
-- **Records:** that each pickup, spot and move is put in the history, and saved for an undo.
-- **The layout:** when a train, a car or a piece of track may be added or removed, and that every new name can be sent in a path.
-- **Members and replies:** sign-in, who may manage members, and what each reply shows, including `GET /transfers`.
+**Only tested.** Besides what's named above, these have tests but no proof:
+- Tests check which cars a list names, the order in which it gives out room, its choice of yard, the transfers and trades that it finds, and its `stay_aboard`. They check that it misses no delivery that other yards would make room for.
+- They check when a list is kept and when it's planned afresh, and that a crew that works it gets just the rest.
+- They check how stops come off a route, when a new route starts a new run, and that a refresh doesn't send the train back for a car that it has left.
+- They check that each pickup, spot and move is put in the history, and saved for an undo.
+- They check when a train, a car or a piece of track may be added or removed, and that every new name can be sent in a path.
+- They check sign-in, who may manage members, and what each reply shows, including `GET /transfers`.
 
-The tests compare generated sessions with a plain model, check three trains' lists on generated layouts by trying every choice of later cars to leave standing and of yards for the cars that wait or are in the way, compare distances with a slow version on generated track, compare kept lists with a printed one that's crossed off by hand, race crews and dispatchers against each other, crash the server as it saves, and time the largest layouts in the built program.
+The tests compare generated sessions with a plain model, distances with a slow version, and kept lists with a printed one that's crossed off by hand. They check three trains' lists on generated layouts, by trying every choice of later cars to leave standing, and of yards for the cars that wait or are in the way. They also race crews and dispatchers against each other, crash the server as it saves, and time the largest layouts in the built program.
+
+To run the proofs and the tests, use `stet prove` and `stet test --scripts`. AGENTS.md says where things are in the code.
