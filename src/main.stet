@@ -1,6 +1,6 @@
 // A waybill dispatcher for a model railroad club. railroad.stet has the plain values, state.stet
-// has the stored data and its rules, and access.stet has the roles. Each other module is one
-// feature.
+// has the stored data and its rules, and access.stet has the roles. planner.stet decides where
+// cars go, and crew_report.stet takes every report from a crew. Each other module is one feature.
 //
 // What must never happen, and what stops it:
 // - A car is lost, or is in two places. A Car has one Place, and `State.rules` proves that it

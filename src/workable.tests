@@ -57,7 +57,6 @@ fn expect_fair(state: State, train_name: Str, list: SwitchList) {
 
   expect goals.count(goal => goal is not :stay) == spots.size
   plan_rules.expect_room_used(along, loads, goals)
-
   is_circular = planner.goes_in_circle(along, loads, goals)
   plan_rules.expect_room_in_order(along, loads, goals, train_keeps_yards: is_circular)
   plan_rules.expect_no_delivery_missed(along, loads, goals)
