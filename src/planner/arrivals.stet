@@ -22,13 +22,17 @@ fn Arrivals.pop(edit self) -> (Size, Length) {
 
 // For each siding, the chosen cars that are to move there, in their order in that line.
 fn Draft.arrivals(self, is_chosen: fn(Size) -> Bool, line: Line = :usual) -> List<Arrivals> {
+  var moves = List<(Turn, Size, Size)>()
+  moves.reserve(@loads.size)
+  for index in 0..@loads.size {
+    siding = @new_siding(index) else continue
+    if is_chosen(index) { moves.push((@turn_in(line, index), index, siding)) }
+  }
+
   var arrivals = List.filled(@sidings.size, Arrivals {})
   for turn in Turn.all {
-    for index, load in @loads {
-      siding = @new_siding(index) else continue
-      if @turn_in(line, index) == turn and is_chosen(index) {
-        arrivals[siding].push(index, load.length)
-      }
+    for (own_turn, index, siding) in moves {
+      if own_turn == turn { arrivals[siding].push(index, @loads[index].length) }
     }
   }
 

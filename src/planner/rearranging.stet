@@ -207,6 +207,7 @@ fn Draft.move_off(
 fn Draft.places_for(self, index: Size, search: Search, branch: Branch) -> List<Size?> {
   load = @loads[index]
   var places = List<Size?>()
+  places.reserve(search.yards.best_first(index).size + 2)
   if load.destination is some(target) and @sidings[target].kind is :yard { places.push(target) }
   for yard in search.yards.best_first(index) {
     if load.destination != yard { places.push(yard) }
