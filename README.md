@@ -208,6 +208,6 @@ No list pulls a car from a yard, unless it also spots that car on its destinatio
 - They check when a train, a car or a piece of track may be added or removed, and that every new name can be sent in a path.
 - They check sign-in, who may manage members, and what each reply shows, including `GET /transfers`.
 
-The tests compare generated sessions with a plain model, distances with a slow version, and kept lists with a printed one that's crossed off by hand. They check three trains' lists on generated layouts, by trying every choice of later cars to leave standing, and of yards for the cars that wait or are in the way. They also race crews and dispatchers against each other, crash the server as it saves, and time the largest layouts in the built program.
+The tests compare generated sessions with a plain model, distances with a slow version, and kept lists with a printed one that's crossed off by hand. They check three trains' lists on generated layouts, by trying every choice of later cars to leave standing, and of yards for the cars that wait or are in the way. They take the planner's word for which lists have the circle of rules that NOTES.md describes. They also race crews and dispatchers against each other, crash the server as it saves, and time the largest layouts in the built program.
 
 To run the proofs and the tests, use `stet prove` and `stet test --scripts`. AGENTS.md says where things are in the code.

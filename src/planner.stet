@@ -73,7 +73,7 @@ fn work_out(sidings: [RouteSiding], loads: [Load]) -> Draft {
   // 1. Make the deliveries that fit with no car going to a yard.
   var draft = Draft.of_deliveries(sidings, loads)
 
-  // 2. Settle the cars in the train and on industries, so that transfers can't use up their tries.
+  // 2. Settle the plan without transfers, so that they can't use up the tries that the rest need.
   var yards = Yards.of(sidings, loads)
   draft.settle(yards)
 

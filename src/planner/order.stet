@@ -20,6 +20,7 @@ fn Draft.is_behind(self, index: Size, other: Size, goal: Goal) -> Bool {
 }
 
 // A pull takes a car out of a delivery's way, and goes out of turn. This says who gives way to it.
+// The `cutoff` is the first load that it goes ahead of, from `cutoff_for`.
 fn Draft.gives_way_to_pull(self, index: Size, cutoff: Size) -> Bool {
   match @turn(index) {
     :aboard => false
@@ -29,7 +30,8 @@ fn Draft.gives_way_to_pull(self, index: Size, cutoff: Size) -> Bool {
 }
 
 // For a `blocked` car in the train, a pull goes ahead of every standing car. For one that stands,
-// it goes ahead of those that the train reaches after both that car and the cars in its way.
+// it goes ahead of those that the train reaches after both that car and the cars in its way. Each
+// search counts as in the way just the cars that it could pull.
 fn Draft.cutoff_for(self, blocked: Size, last_in_way: Size) -> Size {
   if @loads[blocked].start is none { 0 } else { max(blocked, last_in_way) + 1 }
 }

@@ -118,8 +118,8 @@ pub fn spot(by: TestClient, car: Str, siding: Str) -> Reply {
   by.post("/trains/local/spots", json.object().put("car", car).put("siding", siding).finish())
 }
 
-// Sends reports, which all have to be accepted. In "+K b K>farm", the crew picks up
-// K, moves to b, and spots K on farm.
+// Sends reports, which all have to be accepted. In "+K b K>farm", the crew picks up K, moves to b,
+// and spots K on farm.
 pub fn report(by: TestClient, reports: Str) {
   for word in reports.words() {
     reply = match (word.strip_prefix("+"), word.cut('>')) {
