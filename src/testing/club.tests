@@ -91,14 +91,8 @@ pub fn warrant(by: TestClient, train: Str, stretches: List<Text>) -> Reply {
 }
 
 // Makes up the local, and grants it every stretch of the layout.
-pub fn dispatch(
-  dee: TestClient,
-  at: Str,
-  route: List<Text>,
-  coupled: List<Text> = [],
-  crew: List<Text> = [],
-) {
-  make_up(dee, at, route, coupled, crew)
+pub fn dispatch(dee: TestClient, at: Str, route: List<Text>, coupled: List<Text> = []) {
+  make_up(dee, at, route, coupled)
   expect warrant(dee, "local", laid_stretches(dee).map(it => it.name)).status() == 200
 }
 

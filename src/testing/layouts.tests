@@ -2,7 +2,7 @@
 // switch lists.
 import json
 import server/scenarios { TestClient }
-import ./club { NewCar, add_car, add_cars, dispatch, enroll, lay_siding, make_up, serve, signed_in }
+import ./club { NewCar, add_car, add_cars, dispatch, enroll, lay_siding, make_up, serve, signed_in, warrant }
 
 // A superintendent, a dispatcher and two crew members.
 pub data Club { sue: TestClient, dee: TestClient, cal: TestClient, cy: TestClient }
@@ -32,7 +32,8 @@ pub fn make_up_local(dee: TestClient) { make_up(dee, "ashby", ["barrow", "cove"]
 pub fn start_session(route: List<Text> = ["barrow", "cove"], coupled: List<Text> = []) -> Club {
   club = open_club()
   expect add_car(club.sue, "box", 40, "yard").status() == 201
-  dispatch(club.dee, "ashby", route, coupled, crew: ["cal"])
+  make_up(club.dee, "ashby", route, coupled, crew: ["cal"])
+  expect warrant(club.dee, "local", ["barrow", "cove"]).status() == 200
   club
 }
 
